@@ -1,0 +1,112 @@
+// Compiles the passes for a rack.
+//
+// The passes are a radix sort done by hand. Each stop gets a code that rises in walking order, and
+// each pass deals the mail by one digit of that code, starting with the lowest. The first pass has
+// one slot fewer than the others, because it also sets aside the mail to check by hand.
+
+pub type RackSize = Int where it >= 2, "must be at least 2"
+pub type Positive = Int where it >= 1
+pub type Code = Int where it >= 0
+
+// One digit of the codes: `unit` is its place value, and `slots` is its base.
+pub data Pass { unit: Positive, slots: Positive }
+
+// Slots are counted from 0, in the order that they're picked up.
+pub fn Pass.slot(self, code: Code) -> Int {
+  claim 0 <= result < @slots
+
+  code / @unit % @slots
+}
+
+// How many codes are told apart by this pass and those before it.
+pub spec fn span(pass: Pass) -> Int { pass.unit * pass.slots }
+
+pub spec fn are_digits(passes: [Pass]) -> Bool {
+  passes.size > 0
+    and passes[0].unit == 1
+    and every i in 1..passes.size { passes[i].unit == span(passes[i - 1]) }
+}
+
+pub spec fn rise_below(codes: [Code], limit: Int) -> Bool {
+  every j in 0..codes.size {
+    codes[j] < limit and every i in 0..j { codes[i] < codes[j] }
+  }
+}
+
+// `codes` has an item for each stop, in walking order.
+pub type Plan { pub readonly passes: List<Pass>, pub readonly codes: List<Code> }
+  claim are_digits(@passes) and rise_below(@codes, span(@passes[@passes.size - 1]))
+
+// The number of ways through the rack. Two stops whose mail took the same way would stay in the
+// order of the bag, so no plan with this many passes can sort more stops.
+spec fn ways_through(rack: Int, passes: Int) -> Int {
+  if passes <= 1 { rack - 1 } else { ways_through(rack, passes - 1) * rack }
+}
+
+// `carriers` says who serves each stop, in walking order.
+pub fn Plan.new(carriers: [Size], rack: RackSize) -> Plan {
+  claim result.codes.size == carriers.size
+
+  // The plan fits the rack, and one pass fewer wouldn't do.
+  claim result.check_slot() < rack and every pass in result.passes { pass.slots <= rack }
+  claim result.passes.size == 1 or ways_through(rack, result.passes.size - 1) < carriers.size
+
+  passes = fewest_passes(carriers.size, rack)
+  last = passes[passes.size - 1]
+  codes = codes_with_own_slots(carriers, last) else consecutive_codes(carriers.size)
+  Plan { passes, codes }
+}
+
+// The slot of the first pass that takes the mail to check by hand.
+pub fn Plan.check_slot(self) -> Int {
+  // No stop's mail is dealt into it.
+  claim every code in @codes { @passes[0].slot(code) < result }
+
+  @passes[0].slots
+}
+
+fn fewest_passes(stops: Size, rack: RackSize) -> List<Pass> {
+  claim are_digits(result) and stops <= span(result[result.size - 1])
+  claim result[0].slots < rack and every pass in result { pass.slots <= rack }
+  claim result.size == 1 or ways_through(rack, result.size - 1) < stops
+
+  if stops < rack { return [Pass { unit: 1, slots: max(stops, 1) }] }
+
+  var passes: List<Pass> = [Pass { unit: 1, slots: rack - 1 }], unit: Positive = rack - 1
+  while unit < stops {
+    invariant are_digits(passes) and unit == span(passes[passes.size - 1])
+    invariant passes[0].slots < rack and every pass in passes { pass.slots <= rack }
+    invariant unit == ways_through(rack, passes.size)
+    invariant passes.size == 1 or ways_through(rack, passes.size - 1) < stops
+
+    passes.push(Pass { unit, slots: rack })
+    unit *= rack
+  }
+
+  passes
+}
+
+// Skips codes so that each carrier starts a new slot in the last pass, and nobody has to split a
+// pile. Returns none if that takes more slots than there are.
+fn codes_with_own_slots(carriers: [Size], last: Pass) -> List<Code>? {
+  claim if result is some(codes) {
+    codes.size == carriers.size and rise_below(codes, span(last))
+  }
+
+  var codes = List<Code>(), next: Code = 0
+  for stop, carrier in carriers {
+    invariant codes.size == stop and rise_below(codes, next)
+
+    if stop > 0 and carrier != carriers[stop - 1] { next = next.round_up(last.unit) }
+    codes.push(next)
+    next += 1
+  }
+
+  if next <= last.unit * last.slots { codes } else { none }
+}
+
+fn consecutive_codes(stops: Size) -> List<Code> {
+  claim result.size == stops and rise_below(result, stops)
+
+  List<Code>.filled_by(stops, stop => stop)
+}
