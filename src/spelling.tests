@@ -1,0 +1,21 @@
+test "case, accents, punctuation and abbreviations don't matter" {
+  written =
+    each("Travessa São João 12A", "TV. SAO JOAO, 12-a", "trav  sa\u{303}o joa\u{303}o\u{a0}012 A.")
+  expect key(written) == "travessa sao joao 12 a"
+}
+
+test "each way to write nº is the same word" {
+  expect key("Beco {each("nº", "N°", "n.º", "n.", "No.", "número")} 5") == "beco n 5"
+}
+
+expect key("s/nº") == key("SN") and key("s/n") == key("SN")
+expect key("R. R 000") == "rua r 0"
+expect key(" -- ") == ""
+
+// Different doors stay different.
+expect key("Rua 1, 23") != key("Rua 12, 3")
+expect key("Rua Um 12") != key("Rua Um 12A")
+expect key("Rua Um 10") != key("Rua Um 1")
+
+expect ["s/n", "10", "8A", "9", "8"].sorted_by(number => listing_order(number))
+  == ["8", "8A", "9", "10", "s/n"]
