@@ -1,0 +1,109 @@
+// The map: the lanes, and what one passes on the way up each of them.
+import ./directory { Address, DoorId }
+import ./names
+import ./outline { Line }
+
+// Sides are as they're seen on the way up. A door that's `ahead` is on neither side.
+pub type Side = left | right | ahead
+
+// A mark is a landmark or a corner, which gets no mail.
+pub type Place = door(id: DoorId, side: Side) | mark
+
+// `title` is the door's main address, as in "Beco da Paz 14 (fundos)".
+pub data Door { title: Text, line: Int }
+
+// `places` goes from the bottom of the lane, or its mouth, to the top.
+pub type Lane { names: List<Text>, pub readonly places: List<Place>, place_index: names.Index }
+
+pub type Hillside {
+  lanes: List<Lane> = [],
+  lane_index: names.Index,
+  pub readonly doors: List<Door> = [],
+  pub readonly addresses: List<Address> = [],
+}
+
+pub fn Hillside.new() -> Hillside { Hillside { lane_index: names.Index() } }
+
+pub fn Hillside.door(self, id: DoorId) -> read Door { @doors[Int(id)] }
+
+pub fn Lane.name(self) -> Str { @names[0] }
+
+// `line` is the one that mentions the lane, and is blamed if the name doesn't settle which it is.
+pub fn Hillside.find_lane(self, name: Str, line: Line) -> read Lane {
+  found = @lane_index.find(name)
+  if found.is_empty() { fail line.mistake("no lane is called \"{name}\"") }
+  if found.size > 1 {
+    choices = found.map(lane => @lanes[lane].name()).join(" or ")
+    fail line.mistake("\"{name}\" could mean {choices}")
+  }
+
+  @lanes[found[0]]
+}
+
+pub fn Lane.find_place(self, name: Str, line: Line) -> Size {
+  found = @place_index.find(name)
+  if found.is_empty() {
+    fail line.mistake("{@name()} has no door or mark called \"{name}\"")
+  }
+
+  if found.size > 1 {
+    fail line.mistake("\"{name}\" could mean {found.size} places on {@name()}")
+  }
+
+  found[0]
+}
+
+// Adds the lane whose heading is `line`. `written_names` is what follows the word "lane".
+pub fn Hillside.add_lane(edit self, written_names: Str, line: Line) {
+  var lane = Lane {
+    names: names.parse(written_names, line),
+    places: [],
+    place_index: names.Index(),
+  }
+
+  if @lane_index.has_main_name(lane.name()) {
+    fail line.mistake(
+      "another lane's first name is \"{lane.name()}\", so put a different one first"
+    )
+  }
+
+  for child in line.children {
+    child.refuse_children()
+    (keyword, rest) = child.text.cut(' ')
+    if Side.from_name(keyword) is some(side) {
+      for written in (rest else "").split(',') { @add_door(edit lane, written.trim(), side, child) }
+    } else if keyword == "mark" {
+      lane.add_place(:mark, names.parse(rest else "", child))
+    } else {
+      fail child.mistake("expected left, right, ahead or mark")
+    }
+  }
+
+  @lane_index.add(lane.names, @lanes.size)
+  @lanes.push(lane)
+}
+
+fn Hillside.add_door(edit self, edit lane: Lane, written: Str, side: Side, line: Line) {
+  numbers = parse_numbers(written, line)
+  door = DoorId(@doors.size)
+  @doors.push(Door { title: "{lane.name()} {numbers[0]}", line: line.number })
+
+  lane.add_place(:door(door, side), numbers)
+  for name in lane.names {
+    for number in numbers { @addresses.push(Address { lane: name, number, door }) }
+  }
+}
+
+fn Lane.add_place(edit self, place: Place, place_names: [Text]) {
+  @place_index.add(place_names, @places.size)
+  @places.push(place)
+}
+
+// Reads "21 = 7 (bar)" as all that a sender might write: each number with the note, and without it.
+fn parse_numbers(written: Str, line: Line) -> List<Text> {
+  (before, some(after)) = written.cut('(') else return names.parse(written, line)
+  inside = after.strip_suffix(")") else fail line.mistake("\"{written}\" should end with \")\"")
+  numbers = names.parse(before, line)
+  notes = names.parse(inside, line)
+  numbers.flat_map(number => notes.map(note => "{number} ({note})")) + numbers
+}

@@ -1,0 +1,36 @@
+// The names by which a walks file refers to its own lanes and places.
+import ./outline { Line }
+import ./spelling
+
+// Reads "A = B = C", where A is the main name.
+pub fn parse(written: Str, line: Line) -> List<Text> {
+  written.split('=').map(part => {
+    name = part.trim()
+    if spelling.key(name).is_empty() { fail line.mistake("a name or a number is missing") }
+    if name.bytes.any(byte => byte is ',' | '(' | ')') {
+      fail line.mistake("\"{name}\" has a stray comma or parenthesis")
+    }
+
+    copy name
+  })
+}
+
+// Finds the items of a list by name.
+pub type Index { main: Map<Text, List<Size>>, any: Map<Text, List<Size>> }
+
+pub fn Index.new() -> Index { Index { main: Map(), any: Map() } }
+
+pub fn Index.add(edit self, names: [Text], item: Size) {
+  keys = names.map(name => spelling.key(name))
+  @main.get_or_insert(keys[0], []).push(item)
+  for key in Set.of(keys) { @any.get_or_insert(key, []).push(item) }
+}
+
+pub fn Index.has_main_name(self, name: Str) -> Bool { @main.has(spelling.key(name)) }
+
+// A main name wins, or an item whose only name is another's nickname could never be mentioned. That
+// suits the file's author, but not a letter's sender, so mail is looked up in a Directory instead.
+pub fn Index.find(self, name: Str) -> List<Size> {
+  key = spelling.key(name)
+  @main.get(key) else @any.get(key) else []
+}
