@@ -1,0 +1,82 @@
+import ./outline { Mistake }
+
+const lanes = """
+  S = Stairs
+    left 2
+    right 1
+    mark tap
+    left 4
+    right 3
+    ahead 9
+  A
+    left 2
+    right 1
+    left 4
+    right 3
+  B
+    left 1, 2
+  Bare
+  """
+
+// The doors that are passed, as in "S2 S1". A semicolon in `directions` starts a new line.
+fn passed(directions: Str) -> Text {
+  var map = Hillside()
+  for line in outline.parse(lanes) { map.add_lane(line.text, line) }
+  doors = expand(outline.parse(directions.replace(";", "\n")), map)
+  doors.map(door => map.door(door).title.replace(" ", "")).join(" ")
+}
+
+test "walks along one lane" {
+  expect passed("up Stairs") == "S2 S1 S4 S3 S9"
+  expect passed("down S, right side") == "S9 S3 S1"
+  expect passed("up S, from 1, to 4") == "S1 S4"
+  expect passed("down S, to tap") == "S9 S3 S4"
+  expect passed("down S, from 4, to 4") == "S4"
+  expect passed("up Bare") == ""
+}
+
+test "the other side is walked back the way one came" {
+  expect passed("up S, left side;other side") == "S2 S4 S9 S9 S3 S1"
+  expect passed("down S, right side, from 3;other side") == "S3 S1 S2 S4"
+}
+
+test "out and back" {
+  expect passed("out and back A") == "A2 A1 A4 A3 A3 A4 A1 A2"
+  expect passed("out and back A, right side first") == "A1 A3 A4 A2"
+  expect passed("out and back A, left side") == "A2 A4 A4 A2"
+  expect passed("out and back A, from 3, to 4") == "A3 A4 A4 A3"
+}
+
+test "detours nest, and are taken as their places are reached" {
+  expect passed("up S, to 4; at tap;  up A, left side;   at 2;    down B;  other side")
+    == "S2 S1 A2 B2 B1 A4 A3 A1 S4"
+  expect passed("down A; at 2;  up B; at 4;  down B") == "A3 A4 B2 B1 A1 A2 B1 B2"
+  expect passed("up A, left side; at 1;  up B;other side") == "A2 B1 B2 A4 A3 A1"
+}
+
+test "on a walk out and back, a detour is taken once, from its door's side" {
+  expect passed("out and back A, left side first; at 1;  up B") == "A2 A4 A3 A1 B1 B2"
+  expect passed("out and back A, to 1; at 2;  up B") == "A2 B1 B2 A1 A1 A2"
+}
+
+fn complaint(directions: Str) -> Text {
+  passed(directions) catch e { "{e.line}: {e.message}" }
+}
+
+test "mistakes in directions" {
+  expect complaint("climb S") == "1: expected up, down, out and back, or other side"
+  expect complaint("up S, left")
+    == `1: expected left side, right side, from or to, but found "left"`
+  expect complaint("up S, to 1, to 2") == `1: "to 2" clashes with what comes before it`
+  expect complaint("up S, left side first") == `1: "left side first" only goes with "out and back"`
+  expect complaint("up S, from 4, to 2") == "1: that way is down S, not up"
+  expect complaint("down S, from 2, to 4") == "1: that way is up S, not down"
+  expect complaint("up S; up A") == `2: expected "at" and the place to turn off`
+  expect complaint("up S, to tap; at 9;  up A") == `2: this walk doesn't pass "9"`
+  expect complaint("up S; at 9") == `2: indent the directions for "9" under it`
+}
+
+test "there has to be another side" {
+  before = each("", "up S", "out and back S, left side first", "up S, left side;other side")
+  expect complaint("{before};other side").ends_with("a walk up or down one side of a lane")
+}
