@@ -1,0 +1,88 @@
+// Compiles a whole walks file, and decides where each address's mail goes.
+import ./directions
+import ./directory { Directory, DoorId }
+import ./hillside { Hillside }
+import ./outline { Line, Mistake }
+import ./plan { RackSize }
+import ./route { Route, Stop }
+import ./spelling
+
+pub data District {
+  map: Hillside,
+  directory: Directory,
+  route: Route,
+  overlaps: List<Stop>,  // where a carrier passes a door that an earlier one serves
+  rack: RackSize?,
+}
+
+pub type Destination = stop(Size) | check(Doubt)
+pub type Doubt = ambiguous(List<DoorId>) | unknown | unserved(DoorId)
+
+pub fn District.destination(self, address: Str) -> Destination {
+  // Mail goes to a stop just when its address means one door, and that's the stop's door. A door
+  // that nobody serves still counts as a second meaning.
+  claim if result is :stop(at) {
+    at < @route.stops.size and @directory.read(address) == :door(@route.stops[at].door)
+  } else {
+    every stop in @route.stops { @directory.read(address) != :door(stop.door) }
+  }
+
+  match @directory.read(address) {
+    :door(door) => if @route.stop_at(door) is some(at) {
+      :stop(at)
+    } else {
+      :check(:unserved(door))
+    }
+    :ambiguous(doors) => :check(:ambiguous(doors))
+    :unknown => :check(:unknown)
+  }
+}
+
+pub fn compile(source: Str) -> District {
+  lines = outline.parse(source)
+  var map = Hillside(), rack: RackSize? = none
+  for line in lines {
+    if line.after("lane") is some(names) {
+      map.add_lane(names, line)
+    } else if line.after("rack") is some(size) {
+      if rack is not none { fail line.mistake("the rack's size is given twice") }
+      rack = read_rack(size, line)
+    } else if line.after("carrier") is none {
+      fail line.mistake("expected rack, lane or carrier")
+    }
+  }
+
+  (route, overlaps) = read_rounds(lines, map)
+  District { directory: Directory(map.addresses), map, route, overlaps, rack }
+}
+
+fn read_rack(size: Str, line: Line) -> RackSize {
+  line.refuse_children()
+  if size.to_int() is some(slots) and RackSize.of(slots) is some(rack) { return rack }
+
+  fail line.mistake("expected the number of slots, which must be at least 2")
+}
+
+// The rounds are read last, so that they can mention lanes that are further down the file.
+fn read_rounds(lines: [Line], map: Hillside) -> (Route, List<Stop>) {
+  var route = Route(), overlaps = List<Stop>(), names = Set<Text>()
+  for line in lines {
+    name = line.after("carrier") else continue
+    if name.is_empty() { fail line.mistake("the carrier's name is missing") }
+    if not names.add(spelling.key(name)) { fail line.mistake("{name} already has a round") }
+
+    carrier = route.carriers.size
+    passed = directions.expand(line.children, map)
+    for door in Set.of(passed) {
+      if route.stop_at(door) is not none { overlaps.push(Stop { door, carrier }) }
+    }
+
+    route.add_round(name, passed)
+  }
+
+  if route.stops.is_empty() {
+    fail Mistake { line: 1, message: "no carrier passes any door" }
+  }
+
+  (route, overlaps)
+}

@@ -1,0 +1,46 @@
+const two_alleys = """
+  rack 3
+  carrier Marta
+    out and back Beco A
+  carrier João
+    up Beco B, to 5
+    down Beco A, from 1
+  lane Beco A = Beco Novo
+    left 1, 2
+  lane Beco B = Beco Novo
+    left 5, 2
+  """
+
+test "mail goes to a stop, or is checked for a reason" {
+  district = compile(two_alleys)
+  expect district.rack == 3 and district.route.carriers == ["Marta", "João"]
+  expect district.destination("Beco Novo 5") == :stop(2)
+  expect district.destination("Beco B 2") == :check(:unserved(DoorId(3)))
+  expect district.destination("Beco B 1") == :check(:unknown)
+
+  // Only one of these doors is served, but the letter may be for the other.
+  expect district.destination("Beco Novo 2") == :check(:ambiguous([DoorId(1), DoorId(3)]))
+}
+
+test "on an envelope, a lane's first name doesn't win over another's nickname" {
+  district = compile("lane A\n left 1\nlane B = A\n left 1\ncarrier M\n up A\n up B")
+  expect district.destination("A 1") is :check(:ambiguous(_))
+  expect district.destination("B 1") == :stop(1)
+}
+
+expect compile(two_alleys).overlaps == [Stop { door: DoorId(0), carrier: 1 }]
+
+fn complaint(source: Str) -> Text {
+  _ = compile(source) catch e { return "{e.line}: {e.message}" }
+  ""
+}
+
+test "mistakes at the top level" {
+  expect complaint("") == "1: no carrier passes any door"
+  expect complaint("street A") == "1: expected rack, lane or carrier"
+  expect complaint("rack 3\nrack 3") == "2: the rack's size is given twice"
+  expect complaint("carrier") == "1: the carrier's name is missing"
+  expect complaint("carrier João\ncarrier joao") == "2: joao already has a round"
+  expect complaint("rack {each("1", "-4", "six", "", "99999999999999999999")}")
+    == "1: expected the number of slots, which must be at least 2"
+}
