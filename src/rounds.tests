@@ -1,0 +1,33 @@
+import ./district { compile }
+
+test "rounds are numbered straight through, and followed by any warnings" {
+  source = """
+    lane Beco
+      left 1, 1 (bar)
+      right 2, 3
+    carrier Marta
+      down Beco, left side
+    carrier Bia
+    carrier João
+      up Beco, from 1 bar, to 2
+    """
+  expect printout(compile(source)) == """
+    ROUNDS
+    ======
+
+    Marta, 2 doors
+      1  Beco 1 (bar)
+      2  Beco 1
+
+    Bia, 0 doors
+
+    João, 1 door
+      3  Beco 2
+
+    Warnings
+      Beco 1 (line 2) has no address to itself, so its mail is checked by hand.
+      Beco 3 (line 3) is on nobody's walk, so its mail is checked by hand.
+      João passes Beco 1 (bar), but Marta serves it.
+
+    """
+}
