@@ -3,7 +3,7 @@ import ./directions
 import ./directory { Directory, DoorId }
 import ./hillside { Hillside }
 import ./outline { Line, Mistake }
-import ./plan { RackSize }
+import ./plan { Plan, RackSize }
 import ./route { Route, Stop }
 import ./spelling
 
@@ -36,6 +36,12 @@ pub fn District.destination(self, address: Str) -> Destination {
     :ambiguous(doors) => :check(:ambiguous(doors))
     :unknown => :check(:unknown)
   }
+}
+
+pub fn District.door_title(self, stop: Size) -> Str { @map.door(@route.stops[stop].door).title }
+
+pub fn District.plan_for(self, rack: RackSize) -> Plan {
+  Plan(@route.stops.map(stop => stop.carrier), rack)
 }
 
 pub fn compile(source: Str) -> District {

@@ -3,11 +3,14 @@ import cli
 import io
 import system
 import ./district
+import ./passes
+import ./plan { RackSize }
 import ./rounds
 
 // Turns carriers' walks into a plan for sorting their mail in a small rack.
 data Options {
-  walks: cli.File,  // the lanes, and each carrier's directions
+  walks: cli.File,   // the lanes, and each carrier's directions
+  slots: RackSize?,  // plan for a rack with N slots, whatever the walks file says
 }
 
 Options is cli.Cli { walks as "WALKS" }
@@ -20,7 +23,15 @@ fn run(options: Options) {
     fail Failure.bad_walks("{options.walks.text()}:{mistake.line}: {mistake.message}")
   }
 
-  io.with_stdout(print => print(rounds.printout(compiled))) catch e {
+  rack = options.slots
+    else compiled.rack
+    else fail Failure.bad_walks(
+      "{options.walks.text()}: add a line such as \"rack 6\", or use --slots"
+    )
+
+  plan = compiled.plan_for(rack)
+  parts = [rounds.printout(compiled), passes.printout(compiled, plan)]
+  io.with_stdout(print => print(parts.join("\n"))) catch e {
     fail Failure.write_failed("the output is incomplete: {e.text()}")
   }
 }

@@ -26,3 +26,15 @@ test "nothing is printed for walks that are wrong or unreadable" with scenarios 
     expect run_command("absent") == refusal(2, `"absent": no such file or folder`)
   })
 }
+
+test "the rack's size comes from --slots, or else from the file" with scenarios {
+  with_tool(() => {
+    expect run_command("sabia").stdout.contains("PASS 1 OF 3")
+    expect run_command("sabia --slots 7").stdout.contains("PASS 1 OF 2")
+    expect run_command("sabia --slots 1").exit_code == 2
+
+    write_file("rackless", "lane A\n left 1\ncarrier M\n up A")
+    expect run_command("rackless")
+      == refusal(1, `rackless: add a line such as "rack 6", or use --slots`)
+  })
+}

@@ -7,7 +7,7 @@ import ./layout
 pub fn printout(district: District) -> Text {
   var rows = List.filled(district.route.carriers.size, List<List<Text>>())
   for at, stop in district.route.stops {
-    rows[stop.carrier].push(["{at + 1}", district.map.door(stop.door).title])
+    rows[stop.carrier].push(["{at + 1}", district.door_title(at)])
   }
 
   var text = layout.heading("ROUNDS")
@@ -37,7 +37,7 @@ fn warnings(district: District) -> List<Text> {
 
   for overlap in district.overlaps {
     stop = route.stop_at(overlap.door) else panic("an overlap is at a door that's served")
-    title = district.map.door(overlap.door).title
+    title = district.door_title(stop)
     passer = route.carriers[overlap.carrier]
     found.push("{passer} passes {title}, but {route.carrier_at(stop)} serves it.")
   }
