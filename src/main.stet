@@ -6,19 +6,28 @@ import ./district
 import ./passes
 import ./plan { RackSize }
 import ./rounds
+import ./trial
 
 // Turns carriers' walks into a plan for sorting their mail in a small rack.
 data Options {
   walks: cli.File,   // the lanes, and each carrier's directions
   slots: RackSize?,  // plan for a rack with N slots, whatever the walks file says
+  bag: cli.File?,    // try the plan on these addresses, one to a line
+  only: Part?,       // print just this part
 }
 
-Options is cli.Cli { walks as "WALKS" }
+type Part = rounds | passes | trial
+
+Options is cli.Cli { walks as "WALKS", only as "--only" }
 
 type Failure = bad_walks(Text) | read_failed(Text) | write_failed(Text)
 
+fn read_file(file: cli.File) -> Text {
+  io.read_text(file.path()) catch e { fail Failure.read_failed("{e}") }
+}
+
 fn run(options: Options) {
-  source = io.read_text(options.walks.path()) catch e { fail Failure.read_failed("{e}") }
+  source = read_file(options.walks)
   compiled = district.compile(source) catch mistake {
     fail Failure.bad_walks("{options.walks.text()}:{mistake.line}: {mistake.message}")
   }
@@ -30,7 +39,19 @@ fn run(options: Options) {
     )
 
   plan = compiled.plan_for(rack)
-  parts = [rounds.printout(compiled), passes.printout(compiled, plan)]
+  bag = if options.bag is some(file) {
+    trial.read_bag(read_file(file))
+  } else {
+    trial.sample_bag(compiled)
+  }
+
+  wanted = Part.all.filter(part => options.only is none or options.only == part)
+  parts = wanted.map(part => match part {
+    :rounds => rounds.printout(compiled)
+    :passes => passes.printout(compiled, plan)
+    :trial => trial.printout(compiled, plan, bag)
+  })
+
   io.with_stdout(print => print(parts.join("\n"))) catch e {
     fail Failure.write_failed("the output is incomplete: {e.text()}")
   }

@@ -38,3 +38,20 @@ test "the rack's size comes from --slots, or else from the file" with scenarios 
       == refusal(1, `rackless: add a line such as "rack 6", or use --slots`)
   })
 }
+
+test "--bag replaces the sample bag" with scenarios {
+  with_tool(() => {
+    expect run_command("sabia").stdout.contains("TRIAL ON A BAG OF 33 LETTERS")
+
+    write_file("bag", "Beco do Zé 5\n")
+    expect run_command("sabia --bag bag").stdout.ends_with("Paz 5 or Beco das Mangueiras 5\n")
+    expect run_command("sabia --bag absent") == refusal(2, `"absent": no such file or folder`)
+  })
+}
+
+test "--only prints one part of the whole" with scenarios {
+  with_tool(() => {
+    parts = Part.all.map(part => run_command("sabia --only {part.name}").stdout)
+    expect parts.join("\n") == run_command("sabia").stdout
+  })
+}

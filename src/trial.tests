@@ -1,0 +1,51 @@
+import ./district { compile }
+
+const source = """
+  lane Beco = Atalho
+    left 10, 9 (bar), 9 (casa)
+    right 2, 4
+  carrier Marta
+    up Beco, left side
+  carrier João
+    up Beco, right side, to 2
+  """
+
+fn tried(bag: [Text]) -> Text {
+  district = compile(source)
+  printout(district, district.plan_for(3), bag)
+}
+
+expect read_bag("\u{feff} Beco\t1 \r\n\n#2 Beco\nBeco 1") == ["Beco 1", "#2 Beco", "Beco 1"]
+
+test "a bag with each kind of letter" {
+  bag = read_bag("Beco 2\nAtalho 9 casa\nBeco 9\nbc. 10\nBeco 4\nBeco 5\nAtalho, nº 10")
+  expect tried(bag) == """
+    TRIAL ON A BAG OF 7 LETTERS
+    ===========================
+
+    Letters in each slot
+      Pass 1: 4 in A, 3 in C (check)
+      Pass 2: 2 in A, 1 in B, 1 in C
+
+    Marta, 3 letters
+      1  Beco 10        "bc. 10"
+      1  Beco 10        "Atalho, nº 10"
+      3  Beco 9 (casa)  "Atalho 9 casa"
+
+    João, 1 letter
+      4  Beco 2  "Beco 2"
+
+    Check by hand, 3 letters
+      "Beco 9" could be Beco 9 (bar) or Beco 9 (casa)
+      "Beco 4" is for Beco 4, which is on nobody's walk
+      "Beco 5" isn't on the map
+
+    """
+}
+
+expect tried([]).ends_with("Pass 2: none\n\nCheck by hand, 0 letters\n")
+
+test "the sample bag has mail for every door, and one letter more" {
+  expect sample_bag(compile("lane A\n left 1, 2\ncarrier M\n up A")).sorted()
+    == ["(illegible)", "A 1", "A 2"]
+}
