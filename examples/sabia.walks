@@ -34,6 +34,7 @@ lane Ladeira da Pedreira = Rua Dois
   right 4
 
 lane Travessa do Mirante
+  right 2 same as 18B on Rua Dois   # a corner house
   left 10
   right 11
   mark caixa d'água

@@ -28,6 +28,14 @@ test "on an envelope, a lane's first name doesn't win over another's nickname" {
   expect district.destination("B 1") == :stop(1)
 }
 
+test "a corner house is served once, and gets the mail for both its lanes" {
+  district =
+    compile("lane A\n left 1, 2\nlane B\n left 7 same as 2 on A, 8\ncarrier M\n up B\n up A")
+  expect district.route.stops.size == 3
+  expect district.destination("A 2") == :stop(0) and district.destination("B 7") == :stop(0)
+  expect district.destination(each("A 7", "B 2")) == :check(:unknown)
+}
+
 expect compile(two_alleys).overlaps == [Stop { door: DoorId(0), carrier: 1 }]
 
 fn complaint(source: Str) -> Text {

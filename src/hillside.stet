@@ -84,14 +84,35 @@ pub fn Hillside.add_lane(edit self, written_names: Str, line: Line) {
 }
 
 fn Hillside.add_door(edit self, edit lane: Lane, written: Str, side: Side, line: Line) {
-  numbers = parse_numbers(written, line)
-  door = DoorId(@doors.size)
-  @doors.push(Door { title: "{lane.name()} {numbers[0]}", line: line.number })
+  (own, elsewhere) = written.cut_text(" same as ")
+  numbers = parse_numbers(own, line)
+  door = if elsewhere is some(reference) {
+    @find_door(reference, line)
+  } else {
+    @doors.push(Door { title: "{lane.name()} {numbers[0]}", line: line.number })
+    DoorId(@doors.size - 1)
+  }
 
   lane.add_place(:door(door, side), numbers)
   for name in lane.names {
     for number in numbers { @addresses.push(Address { lane: name, number, door }) }
   }
+}
+
+// Reads a reference such as "14 on Escadão".
+fn Hillside.find_door(self, reference: Str, line: Line) -> DoorId {
+  (number, some(name)) =
+    reference.cut_text(" on ") else fail line.mistake("expected \"same as NUMBER on LANE\"")
+
+  if @lane_index.find(name).is_empty() {
+    fail line.mistake("no lane above this one is called \"{name}\"")
+  }
+
+  lane = @find_lane(name, line)
+  :door(door, _) = lane.places[lane.find_place(number, line)]
+    else fail line.mistake("\"{number}\" is a mark, not a door")
+
+  door
 }
 
 fn Lane.add_place(edit self, place: Place, place_names: [Text]) {

@@ -42,6 +42,9 @@ test "mistakes in a lane" {
     ("A\n left 1 ()", 2, "a name or a number is missing"),
     ("A\n left 1 (bar, azul)", 2, `"1 (bar" should end with ")"`),
     ("A, B", 1, `"A, B" has a stray comma or parenthesis`),
+    ("A\n left 1 same as B 2", 2, `expected "same as NUMBER on LANE"`),
+    ("A\n left 1 same as 2 on B\nB\n left 2", 2, `no lane above this one is called "B"`),
+    ("A\n mark bica\nB\n left 1 same as bica on A", 4, `"bica" is a mark, not a door`),
     ("A\n middle 1", 2, "expected left, right, ahead or mark"),
     ("A\n left 1\n  left 2", 3, `nothing can be indented under "left 1"`),
     ("A\ná", 2, `another lane's first name is "á", so put a different one first`),
