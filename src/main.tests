@@ -55,3 +55,31 @@ test "--only prints one part of the whole" with scenarios {
     expect parts.join("\n") == run_command("sabia").stdout
   })
 }
+
+type Damage = cut_off | drop_byte | write(u8)
+
+test "a damaged walks file is refused or compiled, and never crashes" (
+  damages: List<(u16, Damage)>,
+) {
+  var bytes = copy sabia
+  for (position, damage) in damages {
+    if bytes.is_empty() { break }
+    at = Int(position) % bytes.size
+    match damage {
+      :cut_off => bytes.truncate(at)
+      :drop_byte => _ = bytes.remove(at)
+      :write(byte) => bytes[at] = byte
+    }
+  }
+
+  source = bytes.utf8_lossy()
+  compiled = district.compile(source) catch mistake {
+    expect 1 <= mistake.line <= source.count("\n") + 1
+    return
+  }
+
+  plan = compiled.plan_for(3)
+  _ = rounds.printout(compiled)
+  _ = passes.printout(compiled, plan)
+  _ = trial.printout(compiled, plan, trial.sample_bag(compiled))
+}
