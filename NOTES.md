@@ -12,3 +12,19 @@
 4. An address that could mean two different doors goes to the slot for checking by hand. It's never guessed.
 5. No letter is lost or doubled.
 6. The plan never needs more slots than my rack has, or more passes than it must.
+
+## Other rules
+- Carriers get slots of their own in the last pass if they all fit that way. Otherwise the pickup order says which piles to split, since that's quicker than another pass.
+- Letters for the same door stay in the order of the bag.
+- A misspelled address, or one with anything extra such as a name or a postcode, isn't recognized, and is checked by hand.
+- `9, 9 fundos` are two different numbers, so mail for 9 goes to the first. `9, 9 (fundos)` share a number, so mail for 9 is checked by hand.
+- A door on nobody's walk still makes an address that it shares ambiguous.
+- No two lanes may have the same first name, and no two carriers the same name. In directions, the first name of a lane or a place wins over another's later one. On an envelope it doesn't.
+- A detour at a door comes after that door. On a walk out and back it's taken once: on the way out, unless its door is only served on the way back.
+- Detours are taken as their places are reached, whatever order they're written in.
+- Directions aren't checked for whether one lane really meets the next.
+- `same as` can only refer to a lane that's higher up in the file.
+- Names and numbers can't contain `,`, `=` or `#`, or parentheses other than a door's note. Files are UTF-8, and are indented with spaces.
+- A rack has at least 2 slots, and at least one door has to be served.
+- Only the first mistake in a walks file is reported. Warnings and mail to check don't change the exit code.
+- The sample bag is the same on every run: a letter for each door on the map, and an illegible one.
