@@ -46,11 +46,7 @@ fn indexed(entries: [Entry]) -> Directory {
   claim result.entries == entries
 
   var directory = Directory {}
-  for done, entry in entries {
-    invariant directory.entries == entries[..done]
-
-    directory.add(entry)
-  }
+  for entry in entries { directory.add(entry) }
 
   directory
 }

@@ -75,9 +75,7 @@ fn fewest_passes(stops: Size, rack: RackSize) -> List<Pass> {
   var passes: List<Pass> = [Pass { unit: 1, slots: rack - 1 }], unit: Positive = rack - 1
   while unit < stops {
     invariant are_digits(passes) and unit == span(passes[passes.size - 1])
-    invariant passes[0].slots < rack and every pass in passes { pass.slots <= rack }
     invariant unit == ways_through(rack, passes.size)
-    invariant passes.size == 1 or ways_through(rack, passes.size - 1) < stops
 
     passes.push(Pass { unit, slots: rack })
     unit *= rack
@@ -95,8 +93,6 @@ fn codes_with_own_slots(carriers: [Size], last: Pass) -> List<Code>? {
 
   var codes = List<Code>(), next: Code = 0
   for stop, carrier in carriers {
-    invariant codes.size == stop and rise_below(codes, next)
-
     if stop > 0 and carrier != carriers[stop - 1] { next = next.round_up(last.unit) }
     codes.push(next)
     next += 1

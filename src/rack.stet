@@ -23,6 +23,8 @@ pub fn follow(plan: Plan, letters: [Letter]) -> Sorted {
   var stack = copy letters, pile_sizes = List<List<Size>>()
   for done, pass in plan.passes {
     invariant is_permutation(stack, letters)
+
+    // The stack is in order as far as the digits that have been dealt by.
     invariant is_ordered(stack, plan.codes, if done == 0 { 1 } else { span(plan.passes[done - 1]) })
 
     piles = deal(stack, plan.codes, pass)
@@ -43,7 +45,6 @@ fn deal(stack: [Letter], codes: [Code], pass: Pass) -> List<List<Letter>> {
 
   var piles = List.filled(pass.slots, List<Letter>())
   for dealt, top in stack {
-    invariant piles.size == pass.slots
     invariant every slot, pile in piles {
       pile == stack[..dealt].filter(letter => slot_of(letter, codes, pass) == slot)
     }

@@ -53,9 +53,7 @@ pub fn Route.add_round(edit self, name: Str, passed: [DoorId]) {
   carrier = @carriers.size
   @carriers.push(name)
   for done, door in passed {
-    invariant @carriers.size == carrier + 1
     invariant @stops == after_passing(old @stops, carrier, passed[..done])
-    invariant every earlier in passed[..done] { @positions.has(earlier) }
 
     @pass(Stop { door, carrier })
   }

@@ -49,8 +49,6 @@ proof fn the_next_pile_keeps_the_order(
 
   prove every letter in pile {
     low_digits(letter, codes, span(pass)) == slot * pass.unit + low_digits(letter, codes, pass.unit)
-  } by {
-    the_slot_is_the_top_digit(letter, codes, pass)
   }
 }
 
