@@ -59,9 +59,9 @@ fn Directory.add(edit self, entry: Entry) {
   @entries.push(entry)
 }
 
-pub fn Directory.read(self, written: Str) -> Reading { @look_up(spelling.key(written)) }
+pub fn Directory.read(self, written: Str) -> Reading {
+  spec key = spelling.key(written)
 
-fn Directory.look_up(self, key: Text) -> Reading {
   // A door is only named if the address is one of its own, and is no other door's.
   claim if result is :door(door) { are_the_doors_of([door], key, @entries) }
 
@@ -71,6 +71,6 @@ fn Directory.look_up(self, key: Text) -> Reading {
     every entry in @entries { entry.key != key }
   }
 
-  doors = @doors_by_key.get(key) else return :unknown
+  doors = @doors_by_key.get(spelling.key(written)) else return :unknown
   if doors.size == 1 { :door(doors[0]) } else { :ambiguous(doors) }
 }
