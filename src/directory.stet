@@ -10,65 +10,70 @@ pub type Reading = door(DoorId) | ambiguous(List<DoorId>) | unknown
 
 pub fn Address.written(self) -> Text { "{@lane} {@number}" }
 
+pub fn Address.with_sign(self) -> Address { Address { ..self, number: "nº {@number}" } }
+
 // The key covers the lane and the number together, because an envelope needn't show where one ends.
 // "Rua 1 2 3" could be door 2-3 of Rua 1, or door 3 of Rua 1-2, and those have to collide.
-data Entry { key: Text, door: DoorId }
+pub fn Address.key(self) -> Text { spelling.key(@written()) }
 
-fn Address.entries(self) -> List<Entry> {
-  [
-    Entry { key: spelling.key(@written()), door: @door },
-    Entry { key: spelling.key("{@lane} nº {@number}"), door: @door },
-  ]
+// Whether an envelope with this key shows the address, with nº or without.
+pub spec fn shows(key: Text, address: Address) -> Bool {
+  key == address.key() or key == address.with_sign().key()
 }
 
-// `doors` has just the doors that are entered under `key`, each of them once.
-spec fn are_the_doors_of(doors: [DoorId], key: Text, entries: [Entry]) -> Bool {
-  (every entry in entries { entry.key != key or doors.has(entry.door) })
+// `doors` has just the doors that an envelope with this key could mean, each of them once.
+pub spec fn are_the_doors_of(doors: [DoorId], key: Text, addresses: [Address]) -> Bool {
+  (every address in addresses { not shows(key, address) or doors.has(address.door) })
     and (every door in doors {
-      any entry in entries { entry.key == key and entry.door == door }
+      any address in addresses { shows(key, address) and address.door == door }
     })
     and every j in 0..doors.size {
       every i in 0..j { doors[i] != doors[j] }
     }
 }
 
-pub type Directory { entries: List<Entry> = [], doors_by_key: Map<Text, List<DoorId>> = Map() }
-  claim every entry in @entries { @doors_by_key.has(entry.key) }
+pub type Directory {
+  pub readonly addresses: ProofOnly<List<Address>> = proof_only([]),
+  doors_by_key: Map<Text, List<DoorId>> = Map(),
+}
+  claim every address in @addresses {
+    @doors_by_key.has(address.key()) and @doors_by_key.has(address.with_sign().key())
+  }
   claim every key, doors in @doors_by_key {
-    doors.size > 0 and are_the_doors_of(doors, key, @entries)
+    doors.size > 0 and are_the_doors_of(doors, key, @addresses)
   }
 
 pub fn Directory.new(addresses: [Address]) -> Directory {
-  indexed(addresses.flat_map(address => address.entries()))
-}
-
-fn indexed(entries: [Entry]) -> Directory {
-  claim result.entries == entries
+  // No address is dropped, so an ambiguous one can't look certain.
+  claim result.addresses == addresses
 
   var directory = Directory {}
-  for entry in entries { directory.add(entry) }
+  for address in addresses { directory.add(address) }
 
   directory
 }
 
-fn Directory.add(edit self, entry: Entry) {
-  claim @entries == old @entries + [entry]
+fn Directory.add(edit self, address: Address) {
+  claim @addresses == old @addresses + [address]
 
-  edit doors = @doors_by_key.get_or_insert(entry.key, [])
-  if not doors.has(entry.door) { doors.push(entry.door) }
-  @entries.push(entry)
+  @doors_by_key.get_or_insert(address.key(), []).push_unique(address.door)
+  @doors_by_key.get_or_insert(address.with_sign().key(), []).push_unique(address.door)
+  @addresses = proof_only(@addresses + [address])
 }
 
 pub fn Directory.read(self, written: Str) -> Reading {
   spec key = spelling.key(written)
 
   // A door is only named if the address is one of its own, and is no other door's.
-  claim if result is :door(door) { are_the_doors_of([door], key, @entries) }
+  claim if result is :door(door) { are_the_doors_of([door], key, @addresses) }
 
   // Nothing is sent to be checked without a reason.
-  claim if result is :ambiguous(doors) { doors.size > 1 and are_the_doors_of(doors, key, @entries) }
+  claim if result is :ambiguous(doors) {
+    doors.size > 1 and are_the_doors_of(doors, key, @addresses)
+  }
+
   claim if result is :unknown {
-    every entry in @entries { entry.key != key }
+    every address in @addresses { not shows(key, address) }
   }
 
   doors = @doors_by_key.get(spelling.key(written)) else return :unknown

@@ -1,30 +1,45 @@
 // Compiles a whole walks file, and decides where each address's mail goes.
 import ./directions
-import ./directory { Directory, DoorId }
+import ./directory { Directory, DoorId, are_the_doors_of, shows }
 import ./hillside { Hillside }
 import ./outline { Line, Mistake }
 import ./plan { Plan, RackSize }
 import ./route { Route, Stop }
 import ./spelling
 
-pub data District {
-  map: Hillside,
-  directory: Directory,
-  route: Route,
-  overlaps: List<Stop>,  // where a carrier passes a door that an earlier one serves
-  rack: RackSize?,
+pub type District {
+  pub readonly map: Hillside,
+  pub readonly directory: Directory,
+  pub readonly route: Route,
+  pub readonly overlaps: List<Stop>,  // where a carrier passes a door that an earlier one serves
+  pub readonly rack: RackSize?,
 }
+  claim @directory.addresses == @map.addresses
 
 pub type Destination = stop(Size) | check(Doubt)
 pub type Doubt = ambiguous(List<DoorId>) | unknown | unserved(DoorId)
 
 pub fn District.destination(self, address: Str) -> Destination {
+  spec key = spelling.key(address)
+
   // Mail goes to a stop just when its address means one door, and that's the stop's door. A door
   // that nobody serves still counts as a second meaning.
   claim if result is :stop(at) {
     at < @route.stops.size and @directory.read(address) == :door(@route.stops[at].door)
   } else {
     every stop in @route.stops { @directory.read(address) != :door(stop.door) }
+  }
+
+  // A letter is never sent to one door when the map has its address for another.
+  claim if result is :stop(at) {
+    every listed in @map.addresses {
+      not shows(key, listed) or listed.door == @route.stops[at].door
+    }
+  }
+
+  // Nor is it checked by hand when the map has its address for a door on a walk, and no other.
+  claim every at, stop in @route.stops {
+    if are_the_doors_of([stop.door], key, @map.addresses) { result == :stop(at) }
   }
 
   match @directory.read(address) {
