@@ -60,6 +60,8 @@ An address is any of a lane's names and then any of a door's numbers, with or wi
 
 The first pass sends a letter to be checked by hand if its address could mean two doors, isn't on the map, or is on nobody's walk. So `Escadão 14` is checked, and `Esc. do Sabia, nº 14 - bar` is sorted. Lanes may share a nickname, and then only the numbers that they have in common are checked.
 
+`nº` matters only where it changes which doors an address could mean. If `Rua 1` has a door `2-3` and `Rua 1-2` a door `3`, then `Rua 1 2-3` is checked, but `Rua 1 nº 2-3` is sorted. The lookup sheet then has a row for `2-3` and another for `nº 2-3`.
+
 ## What's proved, and what's tested
 
 Proved, for any route, rack and bag:

@@ -22,7 +22,7 @@ pub spec fn shows(key: Text, address: Address) -> Bool {
 }
 
 // `doors` has just the doors that an envelope with this key could mean, each of them once.
-pub spec fn are_the_doors_of(doors: [DoorId], key: Text, addresses: [Address]) -> Bool {
+spec fn are_the_doors_of(doors: [DoorId], key: Text, addresses: [Address]) -> Bool {
   (every address in addresses { not shows(key, address) or doors.has(address.door) })
     and (every door in doors {
       any address in addresses { shows(key, address) and address.door == door }
@@ -30,6 +30,12 @@ pub spec fn are_the_doors_of(doors: [DoorId], key: Text, addresses: [Address]) -
     and every j in 0..doors.size {
       every i in 0..j { doors[i] != doors[j] }
     }
+}
+
+// An envelope with this key shows one of the door's addresses, and none of any other door's.
+pub spec fn means_only(key: Text, door: DoorId, addresses: [Address]) -> Bool {
+  (any address in addresses { shows(key, address) })
+    and every address in addresses { not shows(key, address) or address.door == door }
 }
 
 pub type Directory {
@@ -64,8 +70,8 @@ fn Directory.add(edit self, address: Address) {
 pub fn Directory.read(self, written: Str) -> Reading {
   spec key = spelling.key(written)
 
-  // A door is only named if the address is one of its own, and is no other door's.
-  claim if result is :door(door) { are_the_doors_of([door], key, @addresses) }
+  // A door is named just when the address is one of its own, and is no other door's.
+  claim every door: DoorId { (result == :door(door)) == means_only(key, door, @addresses) }
 
   // Nothing is sent to be checked without a reason.
   claim if result is :ambiguous(doors) {
@@ -78,4 +84,38 @@ pub fn Directory.read(self, written: Str) -> Reading {
 
   doors = @doors_by_key.get(spelling.key(written)) else return :unknown
   if doors.size == 1 { :door(doors[0]) } else { :ambiguous(doors) }
+}
+
+// Like `read`, for a caller that already has the key.
+pub fn Directory.only_door(self, key: Str) -> DoorId? {
+  claim every door: DoorId { (result == door) == means_only(key, door, @addresses) }
+
+  doors = try @doors_by_key.get(key)
+  if doors.size == 1 { doors[0] } else { none }
+}
+
+// The doors that some envelope can name without any doubt.
+pub fn Directory.doors_with_their_own_address(self) -> Set<DoorId> {
+  claim every key: Text, door: DoorId { not means_only(key, door, @addresses) or result.has(door) }
+  claim every door in result {
+    any key: Text { means_only(key, door, @addresses) }
+  }
+
+  var found = Set<DoorId>()
+  for key, doors in @doors_by_key {
+    invariant every seen, its_doors in @doors_by_key {
+      _rest.has(seen) or its_doors.size > 1 or found.has(its_doors[0])
+    }
+
+    invariant every door in found {
+      any own: Text { means_only(own, door, @addresses) }
+    }
+
+    if doors.size == 1 {
+      prove means_only(key, doors[0], @addresses)
+      found.add(doors[0])
+    }
+  }
+
+  found
 }

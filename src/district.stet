@@ -1,6 +1,6 @@
 // Compiles a whole walks file, and decides where each address's mail goes.
 import ./directions
-import ./directory { Directory, DoorId, are_the_doors_of, shows }
+import ./directory { Directory, DoorId, means_only, shows }
 import ./hillside { Hillside }
 import ./outline { Line, Mistake }
 import ./plan { Plan, RackSize }
@@ -39,7 +39,7 @@ pub fn District.destination(self, address: Str) -> Destination {
 
   // Nor is it checked by hand when the map has its address for a door on a walk, and no other.
   claim every at, stop in @route.stops {
-    if are_the_doors_of([stop.door], key, @map.addresses) { result == :stop(at) }
+    if means_only(key, stop.door, @map.addresses) { result == :stop(at) }
   }
 
   match @directory.read(address) {
@@ -50,6 +50,26 @@ pub fn District.destination(self, address: Str) -> Destination {
     }
     :ambiguous(doors) => :check(:ambiguous(doors))
     :unknown => :check(:unknown)
+  }
+}
+
+// The stop for any address that has this key, or none if its mail is checked by hand.
+pub fn District.stop_for(self, key: Str) -> Size? {
+  claim if result is some(at) { at < @route.stops.size }
+  claim every at, stop in @route.stops {
+    (result == at) == means_only(key, stop.door, @map.addresses)
+  }
+
+  @route.stop_at(try @directory.only_door(key))
+}
+
+// The lookup sheets ask `stop_for`, and the trial asks `destination`.
+pub proof fn the_sheets_agree_with_the_trial(district: District, address: Str) {
+  claim if spelling.key(address) returns key and district.destination(address) returns destination {
+    match destination {
+      :stop(at) => district.stop_for(key) == at
+      :check(_) => district.stop_for(key) is none
+    }
   }
 }
 

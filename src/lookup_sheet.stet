@@ -1,6 +1,7 @@
 // The sheet on which a clerk looks up an address to find its slot.
 import unicode
-import ./district { Destination, District }
+import ./directory { Address }
+import ./district { District }
 import ./layout { slot_name }
 import ./plan { Plan }
 import ./spelling
@@ -12,30 +13,96 @@ const sheet_width = 76
 pub type Listing { headings: List<Heading> }
 
 // Each name of a lane gets a full heading, so that no letter takes two lookups. Lanes that share a
-// name share its heading.
-data Heading { name: Text, rows: List<Row> }
-data Row { number: Text, destination: Destination }
+// name share its heading. `key` is how that name is read.
+data Heading { name: Text, key: Text, rows: List<Row> }
 
-pub fn Listing.new(district: District) -> Listing {
-  var headings = List<Heading>()
-  for _, addresses in district.map.addresses.group_by(address => spelling.key(address.lane)) {
-    rows = addresses.map(address => {
-      Row { number: address.number, destination: district.destination(address.written()) }
-    })
+// `key` is how the whole address is read. If `stop` is none, the mail is checked by hand.
+data Row { number: Text, key: Text, stop: Size? }
 
-    headings.push(Heading { name: addresses[0].lane, rows: listed(rows, row => row.number) })
-  }
-
-  Listing { headings: listed(headings, heading => heading.name) }
+// A clerk ignores an envelope's nº unless a row has it, so a row has to wherever it matters.
+spec fn covers(rows: [Row], address: Address, district: District) -> Bool {
+  spec plain = address.key()
+  spec signed = address.with_sign().key()
+  (any row in rows { row.key == plain })
+    and (district.stop_for(signed) == district.stop_for(plain)
+      or any row in rows { row.key == signed })
 }
 
-// Sorts the items by name, and keeps the first of any that are spelled alike.
-fn listed<T: Copy>(items: [T], name: fn(T) -> Text) -> List<T> {
-  keys = items.map(item => spelling.listing_order(name(item)))
-  var order = List.filled_by(items.size, at => at)
-  order.sort_with((a, b) => keys[a] < keys[b])
-  order.dedup_by(at => keys[at])
-  order.map(at => items[at])
+// The row shows one of these addresses, with nº or without, and sends its mail where the trial
+// does.
+spec fn is_right(row: Row, addresses: [Address], district: District) -> Bool {
+  row.stop == district.stop_for(row.key) and any address in addresses {
+    (row.number == address.number and row.key == address.key())
+      or (row.number == address.with_sign().number and row.key == address.with_sign().key())
+  }
+}
+
+spec fn on_lane(key: Text, district: District) -> [Address] {
+  district.map.addresses.filter(address => spelling.key(address.lane) == key)
+}
+
+pub fn Listing.new(district: District) -> Listing {
+  // Every address on the map can be found under its lane.
+  claim every address in district.map.addresses {
+    any heading in result.headings {
+      heading.key == spelling.key(address.lane) and covers(heading.rows, address, district)
+    }
+  }
+
+  // Nothing on the sheet disagrees with the trial.
+  claim every heading in result.headings { is_right_heading(heading, district) }
+
+  var headings = List<Heading>()
+  by_lane = district.map.addresses.group_by(address => spelling.key(address.lane))
+  for key, addresses in by_lane {
+    invariant every heading in headings { is_right_heading(heading, district) }
+    invariant every address in district.map.addresses {
+      _rest.has(spelling.key(address.lane)) or any heading in headings {
+        heading.key == spelling.key(address.lane) and covers(heading.rows, address, district)
+      }
+    }
+
+    prove addresses == on_lane(key, district)
+    headings.push(Heading { name: addresses[0].lane, key, rows: rows_for(addresses, district) })
+  }
+
+  headings.sort_by(heading => spelling.listing_order(heading.name))
+  Listing { headings }
+}
+
+spec fn is_right_heading(heading: Heading, district: District) -> Bool {
+  heading.key == spelling.key(heading.name)
+    and every row in heading.rows { is_right(row, on_lane(heading.key, district), district) }
+}
+
+// Addresses that are read alike share the row of the first of them.
+fn rows_for(addresses: [Address], district: District) -> List<Row> {
+  claim every address in addresses { covers(result, address, district) }
+  claim every row in result { is_right(row, addresses, district) }
+
+  var rows = List<Row>(), keys = Set<Text>()
+  for done, address in addresses {
+    invariant every key in keys {
+      any row in rows { row.key == key }
+    }
+
+    invariant every earlier in addresses[..done] { covers(rows, earlier, district) }
+    invariant every row in rows { is_right(row, addresses, district) }
+
+    plain = row_for(address, district)
+    signed = row_for(address.with_sign(), district)
+    sign_matters = signed.stop != plain.stop
+    if keys.add(plain.key) { rows.push(plain) }
+    if sign_matters and keys.add(signed.key) { rows.push(signed) }
+  }
+
+  rows.sort_by(row => spelling.listing_order(row.number))
+  rows
+}
+
+fn row_for(address: Address, district: District) -> Row {
+  key = address.key()
+  Row { number: address.number, stop: district.stop_for(key), key }
 }
 
 // `pass` counts from 0.
@@ -44,9 +111,9 @@ pub fn Listing.sheet(self, plan: Plan, pass: Size) -> Text {
   doubtful = if pass == 0 { "{slot_name(plan.check_slot())} (check)" } else { "set aside" }
   var text = ""
   for heading in @headings {
-    cells = heading.rows.map(row => match row.destination {
-      :stop(stop) => "{row.number} → {slot_name(plan.passes[pass].slot(plan.codes[stop]))}"
-      :check(_) => "{row.number} → {doubtful}"
+    cells = heading.rows.map(row => match row.stop {
+      some(stop) => "{row.number} → {slot_name(plan.passes[pass].slot(plan.codes[stop]))}"
+      none => "{row.number} → {doubtful}"
     })
 
     text += "{heading.name}\n{layout.indented(in_columns(cells))}"

@@ -83,3 +83,37 @@ test "a slot that two carriers share has both their labels, and is split" {
 
     """)
 }
+
+fn first_sheet(walks: Str) -> Text {
+  district = compile(walks)
+  Listing(district).sheet(district.plan_for(9), 0)
+}
+
+test "a number has a second row where nº settles which door is meant" {
+  walks = "lane Rua 1\n left 2-3\nlane Rua 1-2\n left 3\ncarrier M\n up Rua 1\n up Rua 1-2"
+  expect first_sheet(walks) == """
+    Rua 1
+      2-3 → C (check)           nº 2-3 → A
+    Rua 1-2
+      3 → C (check)             nº 3 → B
+    Anything else → C (check)
+
+    """
+}
+
+test "a number has a second row where nº makes it doubtful" {
+  walks = "lane Rua\n left 5\nlane Rua N\n left 5\ncarrier M\n up Rua\n up Rua N"
+  expect first_sheet(walks) == """
+    Rua
+      5 → A        nº 5 → C (check)
+    Rua N
+      5 → C (check)             nº 5 → B
+    Anything else → C (check)
+
+    """
+}
+
+test "doors that are listed alike but read differently each have a row" {
+  expect first_sheet("lane Vila\n left R, Rua\ncarrier M\n up Vila")
+    .contains("R → A        Rua → B")
+}

@@ -24,7 +24,7 @@ pub fn printout(district: District) -> Text {
 
 fn warnings(district: District) -> List<Text> {
   route = district.route
-  reachable = doors_with_their_own_address(district)
+  reachable = district.directory.doors_with_their_own_address()
   var found = List<Text>()
   for id, door in district.map.doors {
     subject = "{door.title} (line {door.line})"
@@ -43,13 +43,4 @@ fn warnings(district: District) -> List<Text> {
   }
 
   found
-}
-
-fn doors_with_their_own_address(district: District) -> Set<DoorId> {
-  var doors = Set<DoorId>()
-  for address in district.map.addresses {
-    if district.directory.read(address.written()) is :door(door) { doors.add(door) }
-  }
-
-  doors
 }

@@ -31,3 +31,8 @@ test "rounds are numbered straight through, and followed by any warnings" {
 
     """
 }
+
+test "there's no warning for a door that nº tells from another" {
+  source = "lane Rua 1\n left 2-3\nlane Rua 1-2\n left 3\ncarrier M\n up Rua 1\n up Rua 1-2"
+  expect warnings(compile(source)).is_empty()
+}
