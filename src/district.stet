@@ -3,7 +3,7 @@ import ./directions
 import ./directory { Directory, DoorId, means_only, shows }
 import ./hillside { Hillside }
 import ./outline { Line, Mistake }
-import ./plan { Plan, RackSize }
+import ./plan { Plan, RackSize, fits, has_no_spare_pass }
 import ./route { Route, Stop }
 import ./spelling
 
@@ -75,8 +75,21 @@ pub proof fn the_sheets_agree_with_the_trial(district: District, address: Str) {
 
 pub fn District.door_title(self, stop: Size) -> Str { @map.door(@route.stops[stop].door).title }
 
+// The plan has a code for just those stops that some envelope could be sorted to.
+pub spec fn is_plan_for(plan: Plan, district: District) -> Bool {
+  plan.codes.size == district.route.stops.size and every at, stop in district.route.stops {
+    (plan.codes[at] is not none)
+      == any key: Text { means_only(key, stop.door, district.map.addresses) }
+  }
+}
+
 pub fn District.plan_for(self, rack: RackSize) -> Plan {
-  Plan(@route.stops.map(stop => stop.carrier), rack)
+  claim is_plan_for(result, self) and fits(result, rack) and has_no_spare_pass(result, rack)
+
+  reachable = @directory.doors_with_their_own_address()
+  carriers: List<Size?> =
+    @route.stops.map(stop => if reachable.has(stop.door) { stop.carrier } else { none })
+  Plan(carriers, rack)
 }
 
 pub fn compile(source: Str) -> District {

@@ -111,9 +111,10 @@ pub fn Listing.sheet(self, plan: Plan, pass: Size) -> Text {
   doubtful = if pass == 0 { "{slot_name(plan.check_slot())} (check)" } else { "set aside" }
   var text = ""
   for heading in @headings {
-    cells = heading.rows.map(row => match row.stop {
-      some(stop) => "{row.number} → {slot_name(plan.passes[pass].slot(plan.codes[stop]))}"
-      none => "{row.number} → {doubtful}"
+    cells = heading.rows.map(row => {
+      stop = row.stop else return "{row.number} → {doubtful}"
+      slot = plan.slot(pass, stop) else panic("a stop that has an address is in the plan")
+      "{row.number} → {slot_name(slot)}"
     })
 
     text += "{heading.name}\n{layout.indented(in_columns(cells))}"

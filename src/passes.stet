@@ -42,7 +42,7 @@ pub fn printout(district: District, plan: Plan) -> Text {
 data Guide { labels: List<List<Text>>, pickup: List<Text> }
 
 fn early_guide(plan: Plan, pass: Size) -> Guide {
-  used = Set.of(plan.codes.map(code => plan.passes[pass].slot(code))).keys().sorted()
+  used = Set.of(plan.codes.filter_map(code => plan.passes[pass].slot(try code))).keys().sorted()
   names = used.map(slot => slot_name(slot))
   Guide {
     labels: List<List<Text>>.filled_by(names.size, at => [
@@ -57,10 +57,9 @@ fn early_guide(plan: Plan, pass: Size) -> Guide {
 data Share { slot: Int, carrier: Size, first: Size, last: Size }
 
 fn final_shares(district: District, plan: Plan) -> List<Share> {
-  pass = plan.passes[plan.passes.size - 1]
   var shares = List<Share>()
   for at, stop in district.route.stops {
-    slot = pass.slot(plan.codes[at])
+    slot = plan.slot(plan.passes.size - 1, at) else continue
     if edit shares.last() is some(share) and share.slot == slot and share.carrier == stop.carrier {
       share.last = at
     } else {

@@ -117,3 +117,33 @@ test "doors that are listed alike but read differently each have a row" {
   expect first_sheet("lane Vila\n left R, Rua\ncarrier M\n up Vila")
     .contains("R → A        Rua → B")
 }
+
+test "doors that no address can reach don't cost a pass" {
+  district = compile("lane Beco\n left 1, 2, s/n, s/n\ncarrier Marta\n up Beco")
+  expect printout(district, district.plan_for(3)).ends_with("""
+    PASS 1 OF 1
+    ===========
+
+    Slot labels
+      A  Marta: Beco 1
+      B  Marta: Beco 2
+      C  CHECK BY HAND
+
+    Lookup sheet
+      Beco
+        1 → A        2 → B        s/n → C (check)
+      Anything else → C (check)
+
+    Pickup order
+      Empty C first, and keep that mail apart to check by hand.
+      For Marta: A, B
+
+    """)
+}
+
+test "if no door can be reached, all the mail is checked" {
+  district = compile("lane Beco\n left s/n, s/n\ncarrier Marta\n up Beco")
+  printed = printout(district, district.plan_for(each(2, 9)))
+  expect printed.contains("PASS 1 OF 1") and printed.contains("labels\n  B  CHECK BY HAND\n\n")
+  expect printed.ends_with("order\n  Empty B first, and keep that mail apart to check by hand.\n")
+}

@@ -27,14 +27,19 @@ pub spec fn are_digits(passes: [Pass]) -> Bool {
     and every i in 1..passes.size { passes[i].unit == span(passes[i - 1]) }
 }
 
-pub spec fn rise_below(codes: [Code], limit: Int) -> Bool {
+pub spec fn rise_below(codes: [Code?], limit: Int) -> Bool {
   every j in 0..codes.size {
-    codes[j] < limit and every i in 0..j { codes[i] < codes[j] }
+    if codes[j] is some(later) {
+      later < limit and every i in 0..j {
+        if codes[i] is some(earlier) { earlier < later }
+      }
+    }
   }
 }
 
-// `codes` has an item for each stop, in walking order.
-pub type Plan { pub readonly passes: List<Pass>, pub readonly codes: List<Code> }
+// `codes` has an item for each stop, in walking order. A stop that no letter can be sorted to has
+// no code, so that it takes no room in the rack.
+pub type Plan { pub readonly passes: List<Pass>, pub readonly codes: List<Code?> }
   claim are_digits(@passes) and rise_below(@codes, span(@passes[@passes.size - 1]))
 
 // The number of ways through the rack. Two stops whose mail took the same way would stay in the
@@ -43,24 +48,43 @@ spec fn ways_through(rack: Int, passes: Int) -> Int {
   if passes <= 1 { rack - 1 } else { ways_through(rack, passes - 1) * rack }
 }
 
-// `carriers` says who serves each stop, in walking order.
-pub fn Plan.new(carriers: [Size], rack: RackSize) -> Plan {
-  claim result.codes.size == carriers.size
+pub spec fn fits(plan: Plan, rack: Int) -> Bool {
+  plan.passes[0].slots < rack and every pass in plan.passes { pass.slots <= rack }
+}
 
-  // The plan fits the rack, and one pass fewer wouldn't do.
-  claim result.check_slot() < rack and every pass in result.passes { pass.slots <= rack }
-  claim result.passes.size == 1 or ways_through(rack, result.passes.size - 1) < carriers.size
+pub spec fn has_no_spare_pass(plan: Plan, rack: Int) -> Bool {
+  plan.passes.size == 1
+    or ways_through(rack, plan.passes.size - 1) < plan.codes.count(code => code is not none)
+}
 
-  passes = fewest_passes(carriers.size, rack)
+spec fn are_for(codes: [Code?], carriers: [Size?]) -> Bool {
+  codes.size == carriers.size
+    and every stop in 0..codes.size { (codes[stop] is none) == (carriers[stop] is none) }
+}
+
+// `carriers` says who gets the mail that's sorted to each stop, in walking order. It has none for a
+// stop that no letter can be sorted to.
+pub fn Plan.new(carriers: [Size?], rack: RackSize) -> Plan {
+  claim are_for(result.codes, carriers)
+  claim fits(result, rack) and has_no_spare_pass(result, rack)
+
+  passes = fewest_passes(carriers.count(carrier => carrier is not none), rack)
   last = passes[passes.size - 1]
-  codes = codes_with_own_slots(carriers, last) else consecutive_codes(carriers.size)
+  codes = codes_with_own_slots(carriers, last) else consecutive_codes(carriers)
   Plan { passes, codes }
 }
 
+// The slot that a stop's mail is dealt into, or none if it gets no mail. `pass` counts from 0.
+pub fn Plan.slot(self, pass: Size, stop: Size) -> Int? { @passes[pass].slot(try @codes[stop]) }
+
 // The slot of the first pass that takes the mail to check by hand.
 pub fn Plan.check_slot(self) -> Int {
+  claim every rack: Int { not fits(self, rack) or result < rack }
+
   // No stop's mail is dealt into it.
-  claim every code in @codes { @passes[0].slot(code) < result }
+  claim every stop in 0..@codes.size {
+    if @slot(0, stop) is some(slot) { slot < result }
+  }
 
   @passes[0].slots
 }
@@ -86,23 +110,38 @@ fn fewest_passes(stops: Size, rack: RackSize) -> List<Pass> {
 
 // Skips codes so that each carrier starts a new slot in the last pass, and nobody has to split a
 // pile. Returns none if that takes more slots than there are.
-fn codes_with_own_slots(carriers: [Size], last: Pass) -> List<Code>? {
-  claim if result is some(codes) {
-    codes.size == carriers.size and rise_below(codes, span(last))
-  }
+fn codes_with_own_slots(carriers: [Size?], last: Pass) -> List<Code?>? {
+  claim if result is some(codes) { are_for(codes, carriers) and rise_below(codes, span(last)) }
 
-  var codes = List<Code>(), next: Code = 0
-  for stop, carrier in carriers {
-    if stop > 0 and carrier != carriers[stop - 1] { next = next.round_up(last.unit) }
+  var codes = List<Code?>(), next: Code = 0, previous: Size? = none
+  for carrier in carriers {
+    if carrier is none {
+      codes.push(none)
+      continue
+    }
+
+    if carrier != previous { next = next.round_up(last.unit) }
     codes.push(next)
     next += 1
+    previous = carrier
   }
 
   if next <= last.unit * last.slots { codes } else { none }
 }
 
-fn consecutive_codes(stops: Size) -> List<Code> {
-  claim result.size == stops and rise_below(result, stops)
+fn consecutive_codes(carriers: [Size?]) -> List<Code?> {
+  claim are_for(result, carriers)
+  claim rise_below(result, carriers.count(carrier => carrier is not none))
 
-  List<Code>.filled_by(stops, stop => stop)
+  var codes = List<Code?>(), next: Code = 0
+  for carrier in carriers {
+    if carrier is none {
+      codes.push(none)
+    } else {
+      codes.push(next)
+      next += 1
+    }
+  }
+
+  codes
 }

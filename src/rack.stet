@@ -12,7 +12,9 @@ pub data Sorted {
 }
 
 pub fn follow(plan: Plan, letters: [Letter]) -> Sorted {
-  require every letter in letters { letter.stop < plan.codes.size }
+  require every letter in letters {
+    letter.stop < plan.codes.size and plan.codes[letter.stop] is not none
+  }
 
   // No letter is lost or doubled, and they end up in walking order.
   claim is_permutation(result.stack, letters)
@@ -37,7 +39,7 @@ pub fn follow(plan: Plan, letters: [Letter]) -> Sorted {
 }
 
 // Each pile keeps its letters in the order that they were dealt.
-fn deal(stack: [Letter], codes: [Code], pass: Pass) -> List<List<Letter>> {
+fn deal(stack: [Letter], codes: [Code?], pass: Pass) -> List<List<Letter>> {
   claim result.size == pass.slots
   claim every slot, pile in result {
     pile == stack.filter(letter => slot_of(letter, codes, pass) == slot)
@@ -49,7 +51,8 @@ fn deal(stack: [Letter], codes: [Code], pass: Pass) -> List<List<Letter>> {
       pile == stack[..dealt].filter(letter => slot_of(letter, codes, pass) == slot)
     }
 
-    piles[pass.slot(codes[top.stop])].push(top)
+    code = codes[top.stop] else panic("a stop that gets mail has a code")
+    piles[pass.slot(code)].push(top)
   }
 
   piles
@@ -57,18 +60,20 @@ fn deal(stack: [Letter], codes: [Code], pass: Pass) -> List<List<Letter>> {
 
 fn pick_up(piles: [List<Letter>]) -> List<Letter> { piles.flat_map(pile => pile) }
 
-spec fn code_of(letter: Letter, codes: [Code]) -> Int { codes.get(letter.stop) else 0 }
+spec fn code_of(letter: Letter, codes: [Code?]) -> Int {
+  if letter.stop < codes.size { codes[letter.stop] else 0 } else { 0 }
+}
 
-spec fn slot_of(letter: Letter, codes: [Code], pass: Pass) -> Int {
+spec fn slot_of(letter: Letter, codes: [Code?], pass: Pass) -> Int {
   code_of(letter, codes) / pass.unit % pass.slots
 }
 
 // The part of a letter's code that's below the place value `unit`.
-spec fn low_digits(letter: Letter, codes: [Code], unit: Int) -> Int {
+spec fn low_digits(letter: Letter, codes: [Code?], unit: Int) -> Int {
   if unit < 1 { 0 } else { code_of(letter, codes) % unit }
 }
 
-spec fn is_ordered(stack: [Letter], codes: [Code], unit: Int) -> Bool {
+spec fn is_ordered(stack: [Letter], codes: [Code?], unit: Int) -> Bool {
   every j in 0..stack.size {
     every i in 0..j {
       low_digits(stack[i], codes, unit) <= low_digits(stack[j], codes, unit)

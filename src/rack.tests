@@ -18,7 +18,7 @@ test "every small rack sorts rounds of every small size" {
   rack = each(2..8)
   round_size = each(1, 7, 100)
   for stops in 0..70 {
-    carriers = List<Size>.filled_by(stops, stop => stop / round_size)
+    carriers = List<Size?>.filled_by(stops, stop => stop / round_size)
     letters = shuffled_letters(stops, 2)
     expect follow(Plan(carriers, rack), letters).stack == letters.sorted_by(letter => letter.stop)
   }

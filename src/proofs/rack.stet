@@ -4,7 +4,7 @@ part of rack
 // The first `count` piles, picked up in order, are ordered by one digit more than the stack was.
 proof fn a_pass_orders_its_digit(
   stack: [Letter],
-  codes: [Code],
+  codes: [Code?],
   pass: Pass,
   piles: [List<Letter>],
   count: Int,
@@ -34,7 +34,7 @@ proof fn a_pass_orders_its_digit(
 proof fn the_next_pile_keeps_the_order(
   earlier: [Letter],
   pile: [Letter],
-  codes: [Code],
+  codes: [Code?],
   pass: Pass,
   slot: Int,
 ) {
@@ -52,7 +52,7 @@ proof fn the_next_pile_keeps_the_order(
   }
 }
 
-proof fn the_slot_is_the_top_digit(letter: Letter, codes: [Code], pass: Pass) {
+proof fn the_slot_is_the_top_digit(letter: Letter, codes: [Code?], pass: Pass) {
   claim low_digits(letter, codes, span(pass))
     == slot_of(letter, codes, pass) * pass.unit + low_digits(letter, codes, pass.unit)
 }
