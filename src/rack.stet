@@ -16,10 +16,21 @@ pub fn follow(plan: Plan, letters: [Letter]) -> Sorted {
     letter.stop < plan.codes.size and plan.codes[letter.stop] is not none
   }
 
+  proved require every j in 0..letters.size {
+    every i in 0..j { letters[i].id <= letters[j].id }
+  }
+
   // No letter is lost or doubled, and they end up in walking order.
   claim is_permutation(result.stack, letters)
   claim every j in 0..result.stack.size {
     every i in 0..j { result.stack[i].stop <= result.stack[j].stop }
+  }
+
+  // Letters for one stop stay in the order of the bag.
+  claim every j in 0..result.stack.size {
+    every i in 0..j {
+      result.stack[i].stop != result.stack[j].stop or result.stack[i].id <= result.stack[j].id
+    }
   }
 
   var stack = copy letters, pile_sizes = List<List<Size>>()
@@ -73,10 +84,13 @@ spec fn low_digits(letter: Letter, codes: [Code?], unit: Int) -> Int {
   if unit < 1 { 0 } else { code_of(letter, codes) % unit }
 }
 
+// Letters whose low digits are the same are still in the order of the bag.
 spec fn is_ordered(stack: [Letter], codes: [Code?], unit: Int) -> Bool {
   every j in 0..stack.size {
     every i in 0..j {
-      low_digits(stack[i], codes, unit) <= low_digits(stack[j], codes, unit)
+      low_digits(stack[i], codes, unit) < low_digits(stack[j], codes, unit)
+        or (low_digits(stack[i], codes, unit) == low_digits(stack[j], codes, unit)
+          and stack[i].id <= stack[j].id)
     }
   }
 }

@@ -1,10 +1,10 @@
 import random
 
 fn shuffled_letters(stops: Size, copies: Size) -> List<Letter> {
-  var letters = List.filled_by(stops * copies, id => Letter { id, stop: id % stops })
+  var bag = List.filled_by(stops * copies, at => at % stops)
   var rng = random.new(1)
-  rng.shuffle(edit letters)
-  letters
+  rng.shuffle(edit bag)
+  List.filled_by(bag.size, id => Letter { id, stop: bag[id] })
 }
 
 test "two passes through three slots" {

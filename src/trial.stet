@@ -55,6 +55,11 @@ fn sort_bag(district: District, plan: Plan, bag: [Text]) -> Outcome {
     }
   }
 
+  // Letters for one door stay in the order of the bag.
+  claim every j in 0..stack.size {
+    every i in 0..j { stack[i].stop != stack[j].stop or stack[i].id <= stack[j].id }
+  }
+
   var recognized = List<Letter>(), to_check = List<DoubtfulLetter>()
   for next, address in bag {
     invariant every letter in recognized {
@@ -65,6 +70,10 @@ fn sort_bag(district: District, plan: Plan, bag: [Text]) -> Outcome {
 
     invariant every letter in to_check {
       letter.id < next and district.destination(bag[letter.id]) == :check(letter.doubt)
+    }
+
+    invariant every j in 0..recognized.size {
+      every i in 0..j { recognized[i].id <= recognized[j].id }
     }
 
     invariant every id in 0..next {
