@@ -3,7 +3,7 @@ import ./directions
 import ./directory { Directory, DoorId, means_only, shows }
 import ./hillside { Hillside }
 import ./outline { Line, Mistake }
-import ./plan { Plan, RackSize, fits, has_no_spare_pass }
+import ./plan { Plan, RackSize, fits, has_no_spare_pass, shares_only_if_it_must }
 import ./route { Route, Stop }
 import ./spelling
 
@@ -85,11 +85,18 @@ pub spec fn is_plan_for(plan: Plan, district: District) -> Bool {
 
 pub fn District.plan_for(self, rack: RackSize) -> Plan {
   claim is_plan_for(result, self) and fits(result, rack) and has_no_spare_pass(result, rack)
+  claim shares_only_if_it_must(result, @carriers_of_sorted_mail(), rack)
+
+  Plan(@carriers_of_sorted_mail(), rack)
+}
+
+// Has each stop's carrier, or none where all the stop's mail is checked by hand.
+fn District.carriers_of_sorted_mail(self) -> List<Size?> {
+  claim result.size == @route.stops.size
+  claim every at, stop in @route.stops { result[at] is none or result[at] == stop.carrier }
 
   reachable = @directory.doors_with_their_own_address()
-  carriers: List<Size?> =
-    @route.stops.map(stop => if reachable.has(stop.door) { stop.carrier } else { none })
-  Plan(carriers, rack)
+  @route.stops.map(stop => if reachable.has(stop.door) { stop.carrier } else { none })
 }
 
 pub fn compile(source: Str) -> District {
