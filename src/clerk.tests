@@ -4,11 +4,24 @@
 // `bundles` has each carrier's mail, from the top of the stack down.
 pub data Handout { bundles: Map<Text, List<Text>> = Map(), to_check: List<Text> = [] }
 
-// Each letter is addressed as "LANE NUMBER". `carrier_of` is only asked where a pile is to be
-// split.
-pub fn sort_by_hand(printout: Str, bag: [Text], carrier_of: fn(Str) -> Text) -> Handout {
+// These are the words that `sort_by_hand` acts out. With any others, check that it still does.
+const handling = "Hold the stack face up. Look up the top letter, and lay it FACE DOWN on the "
+  + "pile in its slot. When the stack is dealt, pick up the piles in order, still face down, each "
+  + "on top of the one before. Then turn the whole stack over."
+
+// Each letter is addressed as "LANE NUMBER". The clerk knows which house an address means, and so
+// can tell that a letter is for a door that the printout names. Whose round it's on, and where in
+// that round, have to come from the printout.
+pub fn sort_by_hand(printout: Str, bag: [Text], house_at: fn(Str) -> Int?) -> Handout {
+  expect printout.replace("\n", " ").contains(handling)
+
+  var stops = Map<Int, Size>()
+  for stop, (_, door) in doors_on_rounds(printout) {
+    if house_at(door) is some(house) { stops[house] = stop }
+  }
+
   var stack = copy bag, handout = Handout {}
-  for page in printout.split_text("\nPASS ").list()[1..] {
+  for page in pages(printout) {
     // The letters lie face down, so a pile is listed from the bottom up.
     var piles = Map.of(slots_on(page), slot => (copy slot, List<Text>()))
     for letter in stack {
@@ -16,7 +29,11 @@ pub fn sort_by_hand(printout: Str, bag: [Text], carrier_of: fn(Str) -> Text) -> 
       pile.push(letter)
     }
 
-    stack = pick_up(page, edit piles, edit handout, carrier_of)
+    stack = pick_up(page, edit piles, edit handout, address => {
+      house = house_at(address) else panic("the clerk can't tell which door that is")
+      stops.get(house) else panic("that door isn't on the rounds")
+    })
+
     expect piles.all((_, pile) => pile.is_empty())
   }
 
@@ -24,37 +41,84 @@ pub fn sort_by_hand(printout: Str, bag: [Text], carrier_of: fn(Str) -> Text) -> 
   handout
 }
 
+// The carrier and the address of each door that the rounds list.
+pub fn doors_on_rounds(printout: Str) -> List<(Text, Text)> {
+  var doors = List<(Text, Text)>()
+  for round in printout.cut_text("\nHOW TO").0.split_text("\n\n").list()[1..] {
+    lines = round.lines()
+    if lines[0] == "Warnings" { break }
+    for line in lines[1..] {
+      (number, door) = cut_at(line.trim(), "  ")
+      expect number == "{doors.size + 1}"
+      doors.push((cut_at(lines[0], ", ").0, door))
+    }
+  }
+
+  doors
+}
+
+// The text for each pass.
+pub fn pages(printout: Str) -> List<Text> {
+  printout.split_text("\nPASS ").list()[1..].map(page => copy page)
+}
+
 // The slots that have labels in one pass.
 pub fn slots_on(page: Str) -> List<Text> {
   Set.of(lines_under(page, "Slot labels").map(label => copy label.cut(' ').0)).keys()
 }
 
-// Returns the stack for the next pass.
+// Returns the stack for the next pass. `stop_of` finds an address on the rounds.
 fn pick_up(
   page: Str,
   edit piles: Map<Text, List<Text>>,
   edit handout: Handout,
-  carrier_of: fn(Str) -> Text,
+  stop_of: fn(Str) -> Size,
 ) -> List<Text> {
-  var stack = List<Text>(), to_split = Set<Text>()
-  for order in lines_under(page, "Pickup order") {
-    plain = order.replace(",", "").replace(":", "")
-    words = plain.words().list()
-    match words {
-      ["Empty", slot, ..] => handout.to_check = replace(edit piles[slot], [])
-      ["Split", slot, ..] => _ = to_split.add(slot)
-      ["For", "pass", ..] => for slot in words[3..] { stack += replace(edit piles[slot], []) }
-      ["For", carrier, ..] => for slot in words[2..] {
-        edit pile = piles[slot]
-        while pile.size > 0 and (not to_split.has(slot) or carrier_of(pile[0]) == carrier) {
-          handout.bundles.get_or_insert(carrier, []).push(pile.remove(0))
+  // These are the parts that were split off, by their slot and their carrier.
+  var parts = Map<(Text, Text), List<Text>>()
+  orders = lines_under(page, "Pickup order")
+  for order in reverse orders {
+    if not order.starts_with("Split ") { continue }
+    (slot, rest) = cut_at(order.trim_prefix("Split "), " where the mail for ")
+    (carrier, door) = cut_at(cut_at(rest, " or the next door with mail.").0, " begins, at ")
+    start = stop_of(door)
+    edit pile = piles[slot]
+    at = pile.find_where(letter => stop_of(letter) >= start) else pile.size
+    parts[(slot, carrier)] = pile.split_off(at)
+  }
+
+  var stack = List<Text>()
+  for order in orders {
+    if order.starts_with("Empty ") {
+      handout.to_check = replace(edit piles[cut_at(order.trim_prefix("Empty "), " first").0], [])
+    } else if not order.starts_with("Split ") {
+      (whose, slots) = cut_at(order.trim_prefix("For "), ": ")
+      for slot in slots.split_text(", ") {
+        pile = parts.swap_remove((copy slot, whose)) else replace(edit piles[slot], [])
+        if whose.starts_with("pass ") {
+          stack += pile
+        } else {
+          (first, last) = doors_on_label(page, slot, whose)
+          expect pile.all(letter => stop_of(first) <= stop_of(letter) <= stop_of(last))
+          if not pile.is_empty() { handout.bundles.get_or_insert(whose, []).extend(pile) }
         }
       }
-      else => panic("the clerk doesn't understand the pickup order")
     }
   }
 
+  expect parts.is_empty()
   stack
+}
+
+// The first and last of a carrier's doors in a slot of the last pass.
+fn doors_on_label(page: Str, slot: Str, carrier: Str) -> (Text, Text) {
+  for label in lines_under(page, "Slot labels") {
+    doors = label.strip_prefix("{slot}  {carrier}: ") else continue
+    (first, last) = doors.cut_text(" to ")
+    return (first, last else first)
+  }
+
+  panic("that slot has no label for that carrier")
 }
 
 fn look_up(page: Str, letter: Str) -> Text {
@@ -73,6 +137,10 @@ fn look_up(page: Str, letter: Str) -> Text {
 }
 
 fn lines_under(page: Str, title: Str) -> List<Text> {
-  rest = page.cut_text("\n{title}\n").1 else panic("a section is missing")
-  rest.cut_text("\n\n").0.lines().map(line => copy line[2..])
+  cut_at(page, "\n{title}\n").1.cut_text("\n\n").0.lines().map(line => copy line[2..])
+}
+
+fn cut_at(text: Str, separator: Str) -> (Text, Text) {
+  (before, some(after)) = text.cut_text(separator) else panic("the clerk can't read the printout")
+  (before, after)
 }

@@ -94,28 +94,33 @@ pub fn Directory.only_door(self, key: Str) -> DoorId? {
   if doors.size == 1 { doors[0] } else { none }
 }
 
-// The doors that some envelope can name without any doubt.
-pub fn Directory.doors_with_their_own_address(self) -> Set<DoorId> {
-  claim every key: Text, door: DoorId { not means_only(key, door, @addresses) or result.has(door) }
-  claim every door in result {
-    any key: Text { means_only(key, door, @addresses) }
+// `own` has an address that means only that door, for every door that has any.
+pub spec fn are_own_addresses(own: Map<DoorId, Text>, addresses: [Address]) -> Bool {
+  (every door, written in own { means_only(spelling.key(written), door, addresses) })
+    and every key: Text, door: DoorId { not means_only(key, door, addresses) or own.has(door) }
+}
+
+// Returns the first address that each door has to itself. A door that has none is left out.
+pub fn Directory.own_addresses(self, addresses: [Address]) -> Map<DoorId, Text> {
+  proved require addresses == @addresses
+  claim are_own_addresses(result, addresses)
+
+  var own = Map<DoorId, Text>()
+  for done, address in addresses {
+    invariant every door, written in own { means_only(spelling.key(written), door, addresses) }
+    invariant every earlier in addresses[..done] {
+      own.has(earlier.door)
+        or not (means_only(earlier.key(), earlier.door, addresses)
+          or means_only(earlier.with_sign().key(), earlier.door, addresses))
+    }
+
+    if own.has(address.door) { continue }
+    if @only_door(address.key()) == address.door {
+      own[address.door] = address.written()
+    } else if @only_door(address.with_sign().key()) == address.door {
+      own[address.door] = address.with_sign().written()
+    }
   }
 
-  var found = Set<DoorId>()
-  for key, doors in @doors_by_key {
-    invariant every seen, its_doors in @doors_by_key {
-      _rest.has(seen) or its_doors.size > 1 or found.has(its_doors[0])
-    }
-
-    invariant every door in found {
-      any own: Text { means_only(own, door, @addresses) }
-    }
-
-    if doors.size == 1 {
-      prove means_only(key, doors[0], @addresses)
-      found.add(doors[0])
-    }
-  }
-
-  found
+  own
 }

@@ -1,6 +1,6 @@
 // Compiles a whole walks file, and decides where each address's mail goes.
 import ./directions
-import ./directory { Directory, DoorId, means_only, shows }
+import ./directory { Directory, DoorId, are_own_addresses, means_only, shows }
 import ./hillside { Hillside }
 import ./outline { Line, Mistake }
 import ./plan { Plan, RackSize, fits, has_no_spare_pass, shares_only_if_it_must }
@@ -10,11 +10,13 @@ import ./spelling
 pub type District {
   pub readonly map: Hillside,
   pub readonly directory: Directory,
+  pub readonly own_addresses: Map<DoorId, Text>,
   pub readonly route: Route,
   pub readonly overlaps: List<Stop>,  // where a carrier passes a door that an earlier one serves
   pub readonly rack: RackSize?,
 }
   claim @directory.addresses == @map.addresses
+  claim are_own_addresses(@own_addresses, @map.addresses)
 
 pub type Destination = stop(Size) | check(Doubt)
 pub type Doubt = ambiguous(List<DoorId>) | unknown | unserved(DoorId)
@@ -73,7 +75,19 @@ pub proof fn the_sheets_agree_with_the_trial(district: District, address: Str) {
   }
 }
 
-pub fn District.door_title(self, stop: Size) -> Str { @map.door(@route.stops[stop].door).title }
+// What the printout calls a door. That's its main address, unless another door shares that one.
+pub fn District.title(self, door: DoorId) -> Str {
+  // A clerk who is told to split a pile at a door can't take another for it.
+  claim every key: Text {
+    if means_only(key, door, @map.addresses) {
+      means_only(spelling.key(result), door, @map.addresses)
+    }
+  }
+
+  if @own_addresses.get(door) is some(address) { address } else { @map.door(door).title }
+}
+
+pub fn District.door_title(self, stop: Size) -> Str { @title(@route.stops[stop].door) }
 
 // The plan has a code for just those stops that some envelope could be sorted to.
 pub spec fn is_plan_for(plan: Plan, district: District) -> Bool {
@@ -95,8 +109,7 @@ fn District.carriers_of_sorted_mail(self) -> List<Size?> {
   claim result.size == @route.stops.size
   claim every at, stop in @route.stops { result[at] is none or result[at] == stop.carrier }
 
-  reachable = @directory.doors_with_their_own_address()
-  @route.stops.map(stop => if reachable.has(stop.door) { stop.carrier } else { none })
+  @route.stops.map(stop => if @own_addresses.has(stop.door) { stop.carrier } else { none })
 }
 
 pub fn compile(source: Str) -> District {
@@ -114,7 +127,9 @@ pub fn compile(source: Str) -> District {
   }
 
   (route, overlaps) = read_rounds(lines, map)
-  District { directory: Directory(map.addresses), map, route, overlaps, rack }
+  directory = Directory(map.addresses)
+  own_addresses = directory.own_addresses(map.addresses)
+  District { map, directory, own_addresses, route, overlaps, rack }
 }
 
 fn read_rack(size: Str, line: Line) -> RackSize {

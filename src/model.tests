@@ -3,6 +3,7 @@ import random
 import ./clerk { Handout }
 import ./district
 import ./passes
+import ./rounds
 
 // A made-up lane has one name of its own and one that other lanes may share. Its doors are numbered
 // from a small range, so that many addresses are ambiguous.
@@ -79,15 +80,17 @@ fn World.pass_corner(edit self, corner: Int, carrier: Str, indent: Str) {
   }
 }
 
-// The first visit to the one door that has this address.
-fn World.delivery(self, address: Str) -> Size? {
+// The one door that has this address.
+fn World.door_at(self, address: Str) -> Int? {
   doors = @lanes.flat_map(lane => lane.doors.filter(door => door.addresses.has(address)))
   [door] = doors else return none
-  @visits.find_where(visit => visit.door == door.id)
+  door.id
 }
 
-fn World.carrier_of(self, address: Str) -> Text {
-  @visits[@delivery(address) else panic("nobody delivers this")].carrier
+// The first visit to that door.
+fn World.delivery(self, address: Str) -> Size? {
+  door = try @door_at(address)
+  @visits.find_where(visit => visit.door == door)
 }
 
 fn World.right_handout(self, bag: [Text]) -> Handout {
@@ -113,10 +116,10 @@ test "a clerk who follows the printout gets the mail into walking order" (
   world.rng.shuffle(edit bag)
 
   compiled = district.compile(world.source)
-  printout = passes.printout(compiled, compiled.plan_for(rack))
-  expect clerk.sort_by_hand(printout, bag, letter => world.carrier_of(letter))
+  printout = rounds.printout(compiled) + "\n" + passes.printout(compiled, compiled.plan_for(rack))
+  expect clerk.sort_by_hand(printout, bag, address => world.door_at(address))
     == world.right_handout(bag)
 
-  slots = Set.of(printout.split_text("\nPASS ").list()[1..].flat_map(page => clerk.slots_on(page)))
+  slots = Set.of(clerk.pages(printout).flat_map(page => clerk.slots_on(page)))
   expect slots.size <= rack
 }

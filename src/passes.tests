@@ -147,3 +147,17 @@ test "if no door can be reached, all the mail is checked" {
   expect printed.contains("PASS 1 OF 1") and printed.contains("labels\n  B  CHECK BY HAND\n\n")
   expect printed.ends_with("order\n  Empty B first, and keep that mail apart to check by hand.\n")
 }
+
+test "a pile is split at an address that only one door has" {
+  district = compile("""
+    lane Vila
+      left 1, 2, 5 = 7, 5 = 9, 3, 4
+    carrier Marta
+      up Vila, to 7
+    carrier João
+      up Vila, from 9
+    """)
+  printed = printout(district, district.plan_for(3))
+  expect printed.contains("  B  Marta: Vila 7\n  B  João: Vila 9\n")
+  expect printed.contains("Split B where the mail for João begins, at Vila 9 or")
+}

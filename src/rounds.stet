@@ -24,13 +24,12 @@ pub fn printout(district: District) -> Text {
 
 fn warnings(district: District) -> List<Text> {
   route = district.route
-  reachable = district.directory.doors_with_their_own_address()
   var found = List<Text>()
   for id, door in district.map.doors {
-    subject = "{door.title} (line {door.line})"
+    subject = "{district.title(DoorId(id))} (line {door.line})"
     if route.stop_at(DoorId(id)) is none {
       found.push("{subject} is on nobody's walk, so its mail is checked by hand.")
-    } else if not reachable.has(DoorId(id)) {
+    } else if not district.own_addresses.has(DoorId(id)) {
       found.push("{subject} has no address to itself, so its mail is checked by hand.")
     }
   }

@@ -128,8 +128,8 @@ fn slot_counts(outcome: Outcome, plan: Plan) -> Text {
 
 fn explain(doubt: Doubt, district: District) -> Text {
   match doubt {
-    :ambiguous(doors) => "could be {doors.map(door => district.map.door(door).title).join(" or ")}"
+    :ambiguous(doors) => "could be {doors.map(door => district.title(door)).join(" or ")}"
     :unknown => "isn't on the map"
-    :unserved(door) => "is for {district.map.door(door).title}, which is on nobody's walk"
+    :unserved(door) => "is for {district.title(door)}, which is on nobody's walk"
   }
 }
