@@ -1,5 +1,6 @@
 // A clerk who sees nothing but the printout, and does what it says. This calls none of the
 // program's code, so it shows that the paper works and not only the plan behind it.
+import ./handwriting
 
 // `bundles` has each carrier's mail, from the top of the stack down.
 pub data Handout { bundles: Map<Text, List<Text>> = Map(), to_check: List<Text> = [] }
@@ -9,9 +10,8 @@ const handling = "Hold the stack face up. Look up the top letter, and lay it FAC
   + "pile in its slot. When the stack is dealt, pick up the piles in order, still face down, each "
   + "on top of the one before. Then turn the whole stack over."
 
-// Each letter is addressed as "LANE NUMBER". The clerk knows which house an address means, and so
-// can tell that a letter is for a door that the printout names. Whose round it's on, and where in
-// that round, have to come from the printout.
+// The clerk knows which house an address means, and so can tell that a letter is for a door that
+// the printout names. Whose round it's on, and where in that round, have to come from the printout.
 pub fn sort_by_hand(printout: Str, bag: [Text], house_at: fn(Str) -> Int?) -> Handout {
   expect printout.replace("\n", " ").contains(handling)
 
@@ -24,8 +24,9 @@ pub fn sort_by_hand(printout: Str, bag: [Text], house_at: fn(Str) -> Int?) -> Ha
   for page in pages(printout) {
     // The letters lie face down, so a pile is listed from the bottom up.
     var piles = Map.of(slots_on(page), slot => (copy slot, List<Text>()))
+    sheet = read_sheet(page)
     for letter in stack {
-      edit pile = piles.get(look_up(page, letter)) else panic("that slot has no label")
+      edit pile = piles.get(sheet.look_up(letter)) else panic("that slot has no label")
       pile.push(letter)
     }
 
@@ -121,19 +122,35 @@ fn doors_on_label(page: Str, slot: Str, carrier: Str) -> (Text, Text) {
   panic("that slot has no label for that carrier")
 }
 
-fn look_up(page: Str, letter: Str) -> Text {
-  (lane, number) = letter.cut(' ')
-  var heading = ""
+// `rows` has the slot for each address on a lookup sheet, as the clerk reads them.
+data Sheet { rows: Map<Text, Text> = Map(), anything_else: Text = "" }
+
+fn read_sheet(page: Str) -> Sheet {
+  var sheet = Sheet {}, with_signs = Map<Text, Text>(), heading = ""
   for line in lines_under(page, "Lookup sheet") {
-    if not line.starts_with(" ") { heading = line }
-    words = line.words().list()
-    if words[0] == "Anything" { return words[3] }
-    for at, word in words {
-      if heading == lane and word == "→" and words[at - 1] == number { return words[at + 1] }
+    if line.strip_prefix("Anything else → ") is some(slot) {
+      sheet.anything_else = slot.trim_suffix(" (check)")
+    } else if line.starts_with(" ") {
+      for cell in line.split_text("  ").filter(cell => not cell.is_blank()) {
+        (number, slot) = cut_at(cell.trim_suffix(" (check)"), " → ")
+
+        // It can't matter which of two rows that fit an envelope the clerk finds.
+        expect sheet.rows.get_or_insert(handwriting.read("{heading} {number}"), slot) == slot
+        with_signs[handwriting.read("{heading} nº {number}")] = slot
+      }
+    } else {
+      heading = line
     }
   }
 
-  panic("the sheet doesn't say where this letter goes")
+  // An envelope's nº is ignored, unless a row has it.
+  for address, slot in with_signs { _ = sheet.rows.get_or_insert(address, slot) }
+
+  sheet
+}
+
+fn Sheet.look_up(self, letter: Str) -> Text {
+  @rows.get(handwriting.read(letter)) else @anything_else
 }
 
 fn lines_under(page: Str, title: Str) -> List<Text> {

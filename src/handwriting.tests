@@ -1,0 +1,77 @@
+// Writes plain words as people might, and reads them back. This calls none of the program's code.
+import random
+import unicode
+
+const accented = [
+  ("esperanca", "Esperança"),
+  ("joao", "João"),
+  ("sabia", "Sabiá"),
+  ("sao", "São"),
+  ("ze", "Zé"),
+]
+
+const abbreviated = [
+  ("beco", "Bc"),
+  ("escadaria", "Esc"),
+  ("ladeira", "Lad"),
+  ("rua", "R"),
+  ("travessa", "Tv"),
+]
+
+const signs = ["nº", "N°", "n.º", "No.", "número"]
+
+pub fn pick<T: Copy>(edit rng: random.Rng, choices: [T]) -> T { choices[rng.below(choices.size)] }
+
+pub fn any_sign(edit rng: random.Rng) -> Text { pick(edit rng, signs) }
+
+// `plain` is in lower case, with no accents and one space between its words.
+pub fn respell(edit rng: random.Rng, plain: Str) -> Text {
+  var text = ""
+  for at, word in plain.words().list() {
+    var spellings: List<Text> = [word, word.upper_ascii()]
+    for (long, spelled) in accented {
+      if word == long { spellings.push(spelled) }
+    }
+
+    for (long, short) in abbreviated {
+      if word == long and at == 0 { spellings.push("{short}.") }
+    }
+
+    if word[0].is_digit() { spellings.push("0{word}") }
+    if at > 0 {
+      can_touch = text[text.size - 1].is_digit() != word[0].is_digit()
+      text += pick(edit rng, [" ", " ", "-", "/", if can_touch { "" } else { " " }])
+    }
+
+    text += pick(edit rng, spellings)
+  }
+
+  text
+}
+
+// Undoes `respell`, and reads any sign as "n".
+pub fn read(written: Str) -> Text {
+  var text = unicode.lower(written)
+  for sign in signs { text = text.replace(unicode.lower(sign), " n ") }
+  for (plain, spelled) in accented { text = text.replace(unicode.lower(spelled), plain) }
+
+  var spaced = "", was_digit = false
+  for byte in text.bytes {
+    if byte.is_digit() != was_digit { spaced += " " }
+    spaced.push_char(if byte.is_digit() or byte.is_letter() { Char(byte) } else { ' ' })
+    was_digit = byte.is_digit()
+  }
+
+  var words = spaced.words().map(word => if word.to_int() is some(n) { "{n}" } else { copy word })
+  for (long, short) in abbreviated {
+    if words.first() == short.lower_ascii() { words[0] = long }
+  }
+
+  words.join(" ")
+}
+
+test "what's respelled reads back the same" (seed: u32) {
+  var rng = random.new(seed)
+  expect read(respell(edit rng, "travessa sao joao 8 a")) == "travessa sao joao 8 a"
+  expect read("{respell(edit rng, "rua 1")}, {any_sign(edit rng)}2-03") == "rua 1 n 2 3"
+}

@@ -1,0 +1,194 @@
+// Makes up a walks file, and writes down what it means at the same time. This calls none of the
+// program's code. Every name is kept in plain words, and is respelled each time that it's written.
+import random
+import ./handwriting { any_sign, pick, respell }
+
+// There are few of each, so that many addresses are ambiguous. Some only collide once a lane and a
+// number are joined, as "rua 1" and "2 3" do with "rua 1 2" and "3".
+const lane_names: List<Text> = [
+  "beco da paz",
+  "escadaria do sabia",
+  "ladeira 7 de abril",
+  "rua",
+  "rua n",
+  "rua 1",
+  "rua 1 2",
+  "travessa sao joao",
+  "vila esperanca",
+]
+
+const nicknames: List<Text> = ["beco do ze", "escadao", "rua um", "beco da paz", "rua 1"]
+const odd_numbers: List<Text> = ["2 3", "3", "3", "8 a", "9 fundos", "9", "casa 1", "s n"]
+const notes: List<Text> = ["bar", "fundos", "dona zica"]
+
+type Side = left | right | ahead
+
+// A place with no door is a mark. The first of `names` is its main one.
+data Place { names: List<Text>, door: Int?, side: Side }
+data Lane { names: List<Text>, places: List<Place> }
+pub data Address { lane: Text, number: Text, door: Int }
+pub data Visit { carrier: Text, door: Int }
+
+// `visits` has the doors that the carriers pass, each as often as it's passed.
+pub type World {
+  rng: random.Rng,
+  lanes: List<Lane> = [],
+  pub readonly source: Text = "",
+  pub readonly door_count: Int = 0,
+  pub readonly addresses: List<Address> = [],
+  pub readonly visits: List<Visit> = [],
+}
+
+pub fn World.new(seed: u32) -> World {
+  var world = World { rng: random.new(seed) }
+  lane_count = world.rng.between(1, 7)
+  for name in world.rng.sample(lane_names, lane_count) { world.add_lane(name) }
+  for carrier in ["Marta", "João", "Dona Bia"].first_items(world.rng.below(3) + 1) {
+    world.source += "carrier {carrier}\n"
+    world.add_walk(carrier, " ")
+  }
+
+  world
+}
+
+// Has some letters for each address, and some for addresses that may not be on the map.
+pub fn World.fill_bag(edit self) -> List<Text> {
+  var bag: List<Text> = ["Beco da Paz 99", "Rua 1"]
+  for address in copy @addresses {
+    for _ in 0..@rng.below(3) { bag.push(@envelope(address.lane, address.number)) }
+  }
+
+  for _ in 0..5 {
+    lane = pick(edit @rng, lane_names + nicknames)
+    number = @any_number()
+    bag.push(@envelope(lane, number))
+  }
+
+  @rng.shuffle(edit bag)
+  bag
+}
+
+fn World.envelope(edit self, lane: Str, number: Str) -> Text {
+  sign = if @rng.chance(0.4) { "{any_sign(edit @rng)} " } else { "" }
+  "{@write(lane)}{pick(edit @rng, [" ", ", "])}{sign}{@write(number)}"
+}
+
+fn World.write(edit self, plain: Str) -> Text { respell(edit @rng, plain) }
+
+fn World.write_names(edit self, names: [Text]) -> Text {
+  names.map(name => @write(name)).join(" = ")
+}
+
+fn World.any_number(edit self) -> Text {
+  if @rng.chance(0.3) { pick(edit @rng, odd_numbers) } else { "{@rng.below(30)}" }
+}
+
+fn World.add_lane(edit self, name: Str) {
+  var lane = Lane { names: [name], places: [] }
+  for _ in 0..@rng.below(3) { lane.names.push(pick(edit @rng, nicknames)) }
+  @source += "lane {@write_names(lane.names)}\n"
+  for _ in 0..@rng.between(1, 6) {
+    side = pick(edit @rng, [Side.left, :left, :right, :right, :ahead])
+    var doors = List<Text>()
+    for _ in 0..@rng.between(1, 2) { doors.push(@add_door(edit lane, side)) }
+    @source += " {side.name} {doors.join(", ")}\n"
+    if @rng.chance(0.4) {
+      names: List<Text> = ["poste {lane.places.size}", "bica"]
+      @source += " mark {@write_names(names)}\n"
+      lane.places.push(Place { names, door: none, side: :ahead })
+    }
+  }
+
+  @lanes.push(lane)
+}
+
+// Returns the door as the walks file has it.
+fn World.add_door(edit self, edit lane: Lane, side: Side) -> Text {
+  var names: List<Text> = [@any_number()]
+  if @rng.chance(0.25) { names.push(@any_number()) }
+  var written = @write_names(names)
+  if @rng.chance(0.25) {
+    note = pick(edit @rng, notes)
+    written += " ({@write(note)})"
+    names = names.map(number => "{number} {note}") + names
+  }
+
+  var door = @door_count
+  if @rng.chance(0.15) and @corner_house() is some((house, reference)) {
+    door = house
+    written += " same as {reference}"
+  } else {
+    @door_count += 1
+  }
+
+  for name in lane.names {
+    for number in names { @addresses.push(Address { lane: name, number, door }) }
+  }
+
+  lane.places.push(Place { names, door, side })
+  written
+}
+
+// A door on an earlier lane, and a reference to it.
+fn World.corner_house(edit self) -> (Int, Text)? {
+  lane = try @rng.choice(@lanes)
+  at = @rng.below(lane.places.size)
+  door = try lane.places[at].door
+  (door, "{try @mention_place(lane, at)} on {@mention_lane(lane)}")
+}
+
+fn World.mention_lane(edit self, lane: Lane) -> Text {
+  others = @lanes.filter(other => other != lane).map(other => other.names)
+  @mention(lane.names, others) else panic("no two lanes have the same first name")
+}
+
+fn World.mention_place(edit self, lane: Lane, at: Size) -> Text? {
+  @mention(
+    lane.places[at].names,
+    (lane.places[..at] + lane.places[at + 1..]).map(other => other.names),
+  )
+}
+
+// One of `names` that none of the `others` has, though a first name wins over a later one.
+fn World.mention(edit self, names: [Text], others: [List<Text>]) -> Text? {
+  clear = names.filter(name => {
+    others.all(other => if name == names[0] { other[0] != name } else { not other.has(name) })
+  })
+
+  name = try @rng.choice(clear)
+  @write(name)
+}
+
+table Style       | verb: Str      | detail: Str         | is_left_first: Bool {
+  up              | "up"           | ""                  | false
+  down            | "down"         | ""                  | false
+  there_and_back  | "out and back" | ""                  | false
+  around          | "out and back" | ", left side first" | true
+  then_other_side | "down"         | ", left side"       | true
+}
+
+fn World.add_walk(edit self, carrier: Str, indent: Str) {
+  lane = pick(edit @rng, @lanes)
+  style = pick(edit @rng, Style.all)
+  @source += "{indent}{style.verb} {@mention_lane(lane)}{style.detail}\n"
+  var path = List.filled_by(lane.places.size, at => at)
+  if style.verb == "down" { path.reverse() }
+
+  for at in path {
+    place = lane.places[at]
+    if place.door is some(door) {
+      if place.side is not :right or not style.is_left_first {
+        @visits.push(Visit { carrier, door })
+      }
+    } else if indent.size < 6 and @rng.chance(0.5) and @mention_place(lane, at) is some(mark) {
+      @source += "{indent} at {mark}\n"
+      @add_walk(carrier, "{indent}  ")
+    }
+  }
+
+  // Whatever wasn't served on the way out is served on the way back.
+  if style is :then_other_side { @source += "{indent}other side\n" }
+  for at in reverse path {
+    if lane.places[at].door is some(door) { @visits.push(Visit { carrier, door }) }
+  }
+}
