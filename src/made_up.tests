@@ -45,7 +45,9 @@ pub fn World.new(seed: u32) -> World {
   for name in world.rng.sample(lane_names, lane_count) { world.add_lane(name) }
   for carrier in ["Marta", "João", "Dona Bia"].first_items(world.rng.below(3) + 1) {
     world.source += "carrier {carrier}\n"
-    world.add_walk(carrier, " ")
+    trip = world.directions(0)
+    for line in trip.lines { world.source += " {line}\n" }
+    for door in trip.doors { world.visits.push(Visit { carrier, door }) }
   }
 
   world
@@ -159,36 +161,109 @@ fn World.mention(edit self, names: [Text], others: [List<Text>]) -> Text? {
   @write(name)
 }
 
-table Style       | verb: Str      | detail: Str         | is_left_first: Bool {
-  up              | "up"           | ""                  | false
-  down            | "down"         | ""                  | false
-  there_and_back  | "out and back" | ""                  | false
-  around          | "out and back" | ", left side first" | true
-  then_other_side | "down"         | ", left side"       | true
+// Some lines of directions, and the doors that one passes by following them.
+data Trip { lines: List<Text> = [], doors: List<Int> = [] }
+
+fn Trip.add(edit self, more: Trip) {
+  @lines += more.lines
+  @doors += more.doors
 }
 
-fn World.add_walk(edit self, carrier: Str, indent: Str) {
-  lane = pick(edit @rng, @lanes)
-  style = pick(edit @rng, Style.all)
-  @source += "{indent}{style.verb} {@mention_lane(lane)}{style.detail}\n"
-  var path = List.filled_by(lane.places.size, at => at)
-  if style.verb == "down" { path.reverse() }
+fn World.directions(edit self, depth: Int) -> Trip {
+  var trip = @walk(depth)
+  if @rng.chance(0.3) { trip.add(@walk(depth)) }
 
-  for at in path {
+  trip
+}
+
+// A place that's reached, and whether the carrier is working its side just then.
+data Step { at: Size, is_served: Bool }
+
+fn steps_along(lane: Lane, path: [Size], skipped: Side?) -> List<Step> {
+  path.map(at => {
     place = lane.places[at]
-    if place.door is some(door) {
-      if place.side is not :right or not style.is_left_first {
-        @visits.push(Visit { carrier, door })
-      }
-    } else if indent.size < 6 and @rng.chance(0.5) and @mention_place(lane, at) is some(mark) {
-      @source += "{indent} at {mark}\n"
-      @add_walk(carrier, "{indent}  ")
-    }
+    Step { at, is_served: place.door is not none and place.side != skipped }
+  })
+}
+
+table Sides   | detail: Str          | skipped_out: Side? | skipped_back: Side? {
+  unstated    | ""                   | none               | none
+  both        | ", both sides"       | none               | none
+  left        | ", left side"        | :right             | :right
+  right       | ", right side"       | :left              | :left
+  left_first  | ", left side first"  | :right             | :left
+  right_first | ", right side first" | :left              | :right
+}
+
+fn World.walk(edit self, depth: Int) -> Trip {
+  lane = pick(edit @rng, @lanes)
+  verb = pick(edit @rng, ["up", "down", "out and back"])
+  returns = verb == "out and back"
+  sides =
+    pick(edit @rng, Sides.all.filter(each => returns or each.skipped_out == each.skipped_back))
+  var line = "{verb} {@mention_lane(lane)}{sides.detail}"
+  var path = List<Size>.filled_by(lane.places.size, at => at)
+  if verb == "down" { path.reverse() }
+
+  start = @rng.below(path.size)
+  if @rng.chance(0.25) and @mention_place(lane, path[start]) is some(name) {
+    line += ", from {name}"
+    path.remove_range(0, start)
   }
 
-  // Whatever wasn't served on the way out is served on the way back.
-  if style is :then_other_side { @source += "{indent}other side\n" }
-  for at in reverse path {
-    if lane.places[at].door is some(door) { @visits.push(Visit { carrier, door }) }
+  end = @rng.below(path.size)
+  if @rng.chance(0.25) and @mention_place(lane, path[end]) is some(name) {
+    line += ", to {name}"
+    path.truncate(end + 1)
   }
+
+  var steps = steps_along(lane, path, sides.skipped_out)
+  if returns {
+    steps += steps_along(lane, path.reversed(), sides.skipped_back)
+  }
+
+  var trip = @with_detours(line, lane, steps, depth)
+  if not returns and sides.skipped_out is some(skipped) and @rng.chance(0.6) {
+    back = steps_along(lane, path.reversed(), if skipped is :left { :right } else { :left })
+    trip.add(@with_detours("other side", lane, back, depth))
+  }
+
+  trip
+}
+
+// The detours are written in any order, and there may be two at one place.
+fn World.with_detours(edit self, line: Str, lane: Lane, steps: [Step], depth: Int) -> Trip {
+  var trip = Trip { lines: [line] }
+  var doors = List.filled(steps.size, List<Int>())
+  for index, step in steps {
+    if step.is_served and lane.places[step.at].door is some(door) { doors[index].push(door) }
+  }
+
+  for _ in 0..if depth < 3 { pick(edit @rng, [0, 0, 1, 2]) } else { 0 } {
+    at = pick(edit @rng, steps).at
+    name = @mention_place(lane, at) else continue
+    detour = @directions(depth + 1)
+    trip.lines.push(" at {name}")
+    trip.lines += detour.lines.map(inner => "  {inner}")
+
+    // It's taken when its door is first served, or else when its place is first reached.
+    index = steps.find_where(step => step.at == at and step.is_served)
+      else steps.find_where(step => step.at == at)
+      else panic("the place is on the walk")
+
+    doors[index] += detour.doors
+  }
+
+  trip.doors = doors.flat_map(some_doors => some_doors)
+  trip
+}
+
+test "the made-up files use every part of the format" {
+  sources = List.filled_by(50, seed => World(u32(seed)).source).join("")
+  for part in [" = ", ")", " same as ", " ahead ", ", from ", ", to ", "     at "] {
+    expect sources.contains(part)
+  }
+
+  expect Sides.all.all(sides => sources.contains(sides.detail))
+  expect sources.contains("\n other side\n  at ")
 }

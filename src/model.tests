@@ -3,6 +3,7 @@ import ./clerk { Handout }
 import ./district
 import ./handwriting
 import ./made_up { Visit, World }
+import ./outline { Mistake }
 import ./passes
 import ./rounds
 
@@ -56,6 +57,14 @@ test "a clerk who follows the printout gets the mail into walking order" (
   var world = World(seed)
   bag = world.fill_bag()
   model = Model(world)
+  if model.stops.is_empty() {
+    expect district.compile(world.source) fails Mistake {
+      message: "no carrier passes any door",
+      ..,
+    }
+
+    return
+  }
 
   compiled = district.compile(world.source)
   printout = rounds.printout(compiled) + "\n" + passes.printout(compiled, compiled.plan_for(rack))
