@@ -1,11 +1,12 @@
 // Compares what a clerk gets from the printouts of made-up hillsides with what the brief asks.
 import ./clerk { Handout }
-import ./district
+import ./district { District }
 import ./handwriting
 import ./made_up { Visit, World }
 import ./outline { Mistake }
 import ./passes
 import ./rounds
+import ./trial
 
 // `meanings` has the doors that each address could mean, with a sign and without. `stops` has the
 // first visit to each door.
@@ -48,29 +49,94 @@ fn Model.right_handout(self, bag: [Text]) -> Handout {
   handout
 }
 
+fn Model.has_own_address(self, door: Int) -> Bool {
+  @meanings.any((_, doors) => doors.size == 1 and doors.has(door))
+}
+
+// For each carrier, how many of their doors a letter can be sorted to.
+fn Model.round_sizes(self) -> List<Int> {
+  stops = @stops.filter(stop => @has_own_address(stop.door))
+  stops.chunks_by(stop => copy stop.carrier).map(round => round.size)
+}
+
+// Returns none for a file that's refused, as it has to be if nobody passes a door.
+fn compiled(world: World) -> District? {
+  if not world.visits.is_empty() { return district.compile(world.source) }
+
+  expect district.compile(world.source) fails Mistake { message: "no carrier passes any door", .. }
+  none
+}
+
 type SmallRack = Int where 2 <= it <= 9
 
-test "a clerk who follows the printout gets the mail into walking order" (
+test "a clerk who follows the printout gets the mail into walking order, as the trial does" (
   seed: u32,
   rack: SmallRack,
 ) {
   var world = World(seed)
   bag = world.fill_bag()
   model = Model(world)
-  if model.stops.is_empty() {
-    expect district.compile(world.source) fails Mistake {
-      message: "no carrier passes any door",
-      ..,
-    }
+  hillside = compiled(world) else return
+  plan = hillside.plan_for(rack)
 
-    return
+  printout = rounds.printout(hillside) + "\n" + passes.printout(hillside, plan)
+  handout = clerk.sort_by_hand(printout, bag, address => model.door_at(address))
+  expect handout == model.right_handout(bag)
+  expect read_trial(trial.printout(hillside, plan, trial.read_bag(bag.join("\n")))) == handout
+}
+
+// The letters that a trial lists for each carrier, and those to check.
+fn read_trial(printout: Str) -> Handout {
+  var handout = Handout {}
+  for section in printout.split_text("\n\n").list()[2..] {
+    lines = section.lines()
+    letters = lines[1..].map(line => copy line.split('"').list()[1])
+    (whose, count) = lines[0].cut_text(", ")
+    expect count == letters.size.with_noun("letter")
+    if whose == "Check by hand" {
+      handout.to_check = letters
+    } else {
+      handout.bundles[whose] = letters
+    }
   }
 
-  compiled = district.compile(world.source)
-  printout = rounds.printout(compiled) + "\n" + passes.printout(compiled, compiled.plan_for(rack))
-  expect clerk.sort_by_hand(printout, bag, address => model.door_at(address))
-    == model.right_handout(bag)
+  handout
+}
 
-  slots = Set.of(clerk.pages(printout).flat_map(page => clerk.slots_on(page)))
-  expect slots.size <= rack
+test "the printout needs no more slots, passes or splitting than it must" (
+  seed: u32,
+  rack: SmallRack,
+) {
+  world = World(seed)
+  hillside = compiled(world) else return
+  pages = clerk.pages(passes.printout(hillside, hillside.plan_for(rack)))
+  expect Set.of(pages.flat_map(page => clerk.slots_on(page))).size <= rack
+
+  sizes = Model(world).round_sizes()
+  needed = [1, 2, 3, 4, 5, 6, 7, 8, 9].first_where(
+    count => (rack - 1) * Int(rack).pow(count - 1) >= sizes.sum()
+  )
+  expect pages.size == needed
+
+  // The earlier passes can put this many doors in order, within one slot of the last.
+  per_slot = if pages.size == 1 { 1 } else { (rack - 1) * Int(rack).pow(pages.size - 2) }
+  expect pages.any(page => page.contains("Split"))
+    == (sizes.sum(size => size.ceil_div(per_slot)) > rack)
+}
+
+test "the rounds have each door once, where it's first passed, and warn of the rest" (seed: u32) {
+  world = World(seed)
+  model = Model(world)
+  printout = rounds.printout(compiled(world) else return)
+  listed = clerk.doors_on_rounds(printout)
+  expect listed.size == model.stops.size
+  for at, (carrier, address) in listed {
+    stop = model.stops[at]
+    expect carrier == stop.carrier and model.meanings[handwriting.read(address)].has(stop.door)
+    expect (model.door_at(address) == stop.door) == model.has_own_address(stop.door)
+  }
+
+  expect printout.count("on nobody's walk") == world.door_count - model.stops.size
+  expect printout.count("no address to itself") == model.stops.size - model.round_sizes().sum()
+  expect printout.count(" serves it.") == Set.of(world.visits).size - model.stops.size
 }
