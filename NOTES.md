@@ -18,6 +18,7 @@
 - Letters for the same door stay in the order of the bag.
 - A misspelled address, or one with anything extra such as a name or a postcode, isn't recognized, and is checked by hand.
 - `9, 9 fundos` are two different numbers, so mail for 9 goes to the first. `9, 9 (fundos)` share a number, so mail for 9 is checked by hand.
+- A name or a number that the walks file writes with `nº` also goes by the same without it, so `nº 5, 5` share a number. `N5` and `5` don't.
 - A door whose addresses are all shared with other doors is on its round, but takes no room in the rack and is on no slot's label. A carrier with only such doors has no slot.
 - The printout calls a door by its lane's first name and its first number. If another door shares that address, it uses the first one that the door has to itself, so `5 = 7, 5 = 9` are printed as 7 and 9.
 - A door on nobody's walk still makes an address that it shares ambiguous.

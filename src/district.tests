@@ -36,6 +36,13 @@ test "a corner house is served once, and gets the mail for both its lanes" {
   expect district.destination(each("A 7", "B 2")) == :check(:unknown)
 }
 
+test "nº in the walks file doesn't hide that two doors share an address" {
+  district =
+    compile("lane A = X\n left nº 5\nlane Tv. nº 2 = X\n left 5\ncarrier M\n up A\n up Tv. 2")
+  expect district.destination(each("X 5", "X nº 5")) is :check(:ambiguous(_))
+  expect district.destination("A 5") == :stop(0) and district.destination("Tv. 2, 5") == :stop(1)
+}
+
 expect compile(two_alleys).overlaps == [Stop { door: DoorId(0), carrier: 1 }]
 
 fn complaint(source: Str) -> Text {

@@ -109,6 +109,11 @@ fn World.add_door(edit self, edit lane: Lane, side: Side) -> Text {
   var names: List<Text> = [@any_number()]
   if @rng.chance(0.25) { names.push(@any_number()) }
   var written = @write_names(names)
+  if names[0][0].is_digit() and @rng.chance(0.1) {
+    written = "{any_sign(edit @rng)} {written}"
+    names.insert(0, "n {names[0]}")
+  }
+
   if @rng.chance(0.25) {
     note = pick(edit @rng, notes)
     written += " ({@write(note)})"

@@ -2,17 +2,21 @@
 import ./outline { Line }
 import ./spelling
 
-// Reads "A = B = C", where A is the main name.
+// Reads "A = B = C", where A is the main name. A name such as "nº 5" also goes by "5".
 pub fn parse(written: Str, line: Line) -> List<Text> {
-  written.split('=').map(part => {
+  var names = List<Text>()
+  for part in written.split('=') {
     name = part.trim()
     if spelling.key(name).is_empty() { fail line.mistake("a name or a number is missing") }
     if name.bytes.any(byte => byte is ',' | '(' | ')') {
       fail line.mistake("\"{name}\" has a stray comma or parenthesis")
     }
 
-    copy name
-  })
+    names.push(name)
+    if spelling.without_signs(name) is some(shorter) { names.push(shorter) }
+  }
+
+  names
 }
 
 // Finds the items of a list by name.

@@ -17,6 +17,23 @@ pub fn key(written: Str) -> Text {
   words.join(" ")
 }
 
+// Reads "casa nº 5" as "casa 5", or returns none if no number has such a sign before it. A bare N
+// stays, since N5 may be house 5 of block N.
+pub fn without_signs(name: Str) -> Text? {
+  var shorter = "", kept = 0
+  for start, byte in name.bytes {
+    if byte is not ('n' | 'N') or (start > 0 and name[start - 1] != ' ') { continue }
+    end = start + (name.bytes[start..].find_where(next => next.is_digit()) else break)
+    sign = name[start..end]
+    if sign.trim_chars(ascii_set(" -")).size > 1 and key(sign) == "n" {
+      shorter += name[kept..start]
+      kept = end
+    }
+  }
+
+  if kept == 0 { none } else { shorter + name[kept..] }
+}
+
 // Returns the runs of letters and the runs of digits, so that 12A, 12-A and 12 A come out alike.
 fn split_words(text: Str) -> List<Text> {
   var words = List<Text>(), previous = CharKind.separator

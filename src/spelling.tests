@@ -23,3 +23,22 @@ expect ["s/n", "10", "8A", "9", "8"].sorted_by(number => listing_order(number))
 test "any text has a key and a place in a listing" (written: Text) {
   expect listing_order(written).size == key(written).words().count()
 }
+
+test without_signs {
+  "nº 5"            => "5"
+  "N.º5A"           => "5A"
+  "casa No. 1"      => "casa 1"
+  "bloco nº 2 nr 3" => "bloco 2 3"
+  "N5"              => none
+  "N - 5"           => none
+  "s/nº 2"          => none
+  "Nova 5"          => none
+  "Beco no Alto"    => none
+}
+
+test "dropping signs keeps every digit" (name: Text, number: u8) {
+  written = "{name} nº {number} {name}"
+  shorter = without_signs(written) else panic("there is a sign")
+  expect shorter.bytes.filter(byte => byte.is_digit())
+    == written.bytes.filter(byte => byte.is_digit())
+}
