@@ -1,9 +1,10 @@
 // Prints what a clerk needs for each pass: slot labels, a lookup sheet and the pickup order.
 import unicode
-import ./district { District }
+import ./district { District, is_plan_for }
 import ./layout { section, slot_name }
 import ./lookup_sheet { Listing }
 import ./plan { Plan }
+import ./route { Stop }
 
 // Dealing face up would reverse each pile, and undo the passes before it.
 const handling = """
@@ -13,6 +14,8 @@ const handling = """
   """
 
 pub fn printout(district: District, plan: Plan) -> Text {
+  proved require is_plan_for(plan, district)
+
   listing = Listing(district)
   shares = final_shares(district, plan)
   check_slot = slot_name(plan.check_slot())
@@ -41,9 +44,33 @@ pub fn printout(district: District, plan: Plan) -> Text {
 // Each row of `labels` has a slot and what to write on it.
 data Guide { labels: List<List<Text>>, pickup: List<Text> }
 
+fn pickup_order(plan: Plan, pass: Size) -> List<Int> {
+  // No pile is left in the rack, and each is picked up once, in the order that the trial uses.
+  claim every stop in 0..plan.codes.size {
+    if plan.slot(pass, stop) is some(slot) { result.has(slot) }
+  }
+
+  claim every j in 0..result.size {
+    every i in 0..j { result[i] < result[j] }
+  }
+
+  var used = Set<Int>()
+  for stop in 0..plan.codes.size {
+    invariant every earlier in 0..stop {
+      if plan.slot(pass, earlier) is some(slot) { used.has(slot) }
+    }
+
+    if plan.slot(pass, stop) is some(slot) { used.add(slot) }
+  }
+
+  var order = used.keys()
+  order.sort()
+  prove every slot in used { order.has(slot) }
+  order
+}
+
 fn early_guide(plan: Plan, pass: Size) -> Guide {
-  used = Set.of(plan.codes.filter_map(code => plan.passes[pass].slot(try code))).keys().sorted()
-  names = used.map(slot => slot_name(slot))
+  names = pickup_order(plan, pass).map(slot => slot_name(slot))
   Guide {
     labels: List<List<Text>>.filled_by(names.size, at => [
       names[at],
@@ -56,9 +83,38 @@ fn early_guide(plan: Plan, pass: Size) -> Guide {
 // The run of one carrier's stops that the last pass puts in one slot.
 data Share { slot: Int, carrier: Size, first: Size, last: Size }
 
+// The last pass puts this stop's mail in the share's slot, and it's that carrier's.
+spec fn belongs_to(at: Int, share: Share, stops: [Stop], plan: Plan) -> Bool {
+  0 <= at < min(stops.size, plan.codes.size)
+    and plan.codes[at] is some(code)
+    and code / plan.passes[plan.passes.size - 1].unit == share.slot
+    and stops[at].carrier == share.carrier
+}
+
+// The first `count` stops' mail is each in the right share, and the shares are in walking order.
+spec fn are_shares(shares: [Share], count: Int, stops: [Stop], plan: Plan) -> Bool {
+  (every at in 0..min(count, plan.codes.size) {
+    plan.codes[at] is none or any share in shares {
+      share.first <= at <= share.last and belongs_to(at, share, stops, plan)
+    }
+  })
+    and (every share in shares {
+      share.first <= share.last < count
+        and belongs_to(share.first, share, stops, plan)
+        and belongs_to(share.last, share, stops, plan)
+    })
+    and every j in 0..shares.size {
+      every i in 0..j { shares[i].last < shares[j].first }
+    }
+}
+
 fn final_shares(district: District, plan: Plan) -> List<Share> {
+  claim are_shares(result, district.route.stops.size, district.route.stops, plan)
+
   var shares = List<Share>()
   for at, stop in district.route.stops {
+    invariant are_shares(shares, at, district.route.stops, plan)
+
     slot = plan.slot(plan.passes.size - 1, at) else continue
     if edit shares.last() is some(share) and share.slot == slot and share.carrier == stop.carrier {
       share.last = at

@@ -12,7 +12,7 @@ pub data Sorted {
 }
 
 pub fn follow(plan: Plan, letters: [Letter]) -> Sorted {
-  require every letter in letters {
+  proved require every letter in letters {
     letter.stop < plan.codes.size and plan.codes[letter.stop] is not none
   }
 

@@ -43,6 +43,8 @@ spec fn after_passing(stops: [Stop], carrier: Size, passed: [DoorId]) -> [Stop] 
 
 // `passed` has the doors that the carrier passes, in order, each as often as it's passed.
 pub fn Route.add_round(edit self, name: Str, passed: [DoorId]) {
+  claim @carriers.size == (old @carriers).size + 1 and @carriers[(old @carriers).size] == name
+  claim @carriers[..(old @carriers).size] == old @carriers
   claim @stops == after_passing(old @stops, (old @carriers).size, passed)
 
   // No door on the walk is left out.

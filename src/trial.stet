@@ -2,7 +2,7 @@
 import printf
 import random
 import unicode
-import ./district { District, Doubt }
+import ./district { District, Doubt, is_plan_for }
 import ./layout { section, slot_name }
 import ./plan { Plan }
 import ./rack { Letter }
@@ -33,6 +33,8 @@ data DoubtfulLetter { id: Size, doubt: Doubt }
 data Outcome { sorted: rack.Sorted, to_check: List<DoubtfulLetter> }
 
 fn sort_bag(district: District, plan: Plan, bag: [Text]) -> Outcome {
+  proved require is_plan_for(plan, district)
+
   spec stack = result.sorted.stack
   spec stops = district.route.stops
 
@@ -65,6 +67,7 @@ fn sort_bag(district: District, plan: Plan, bag: [Text]) -> Outcome {
     invariant every letter in recognized {
       letter.id < next
         and letter.stop < stops.size
+        and plan.codes[letter.stop] is not none
         and district.destination(bag[letter.id]) == :stop(letter.stop)
     }
 
@@ -90,6 +93,8 @@ fn sort_bag(district: District, plan: Plan, bag: [Text]) -> Outcome {
 }
 
 pub fn printout(district: District, plan: Plan, bag: [Text]) -> Text {
+  proved require is_plan_for(plan, district)
+
   outcome = sort_bag(district, plan, bag)
   stack = outcome.sorted.stack
   var text = layout.heading("TRIAL ON A BAG OF {bag.size.with_noun("LETTER", "LETTERS")}")

@@ -29,6 +29,12 @@ END
 expect_exit 0 "$PROGRAM" walks
 expect_text out '3  Beco da Paz 7'
 
+# A printout that was cut short mustn't pass for a whole one.
+if [ -w /dev/full ]; then
+  expect_exit 3 sh -c '"$PROGRAM" walks > /dev/full'
+  expect_text err 'the output is incomplete'
+fi
+
 expect_exit 2 "$PROGRAM" missing
 expect_text err 'no such file or folder'
 
