@@ -4,6 +4,7 @@
 - Should the walks file and the sheets be in Portuguese? The brief is in English, so their own words are too. Addresses are read as Portuguese.
 - When two carriers pass the same door, whose is it? Here it goes to the one who comes first in the file, and the printout says so.
 - Is the slot for checking by hand needed after the first pass? Here it's emptied and used for sorting, which can save a pass.
+- Should `nº` be trusted to show where a lane's name ends? Here it is: `Rua 1 nº 2-3` is sorted even if `Rua 1 2-3` could also be door 3 of `Rua 1-2`, and the sheet has a row for each.
 
 ## Rules that must always hold
 1. If I follow the passes, every recognized letter ends up in walking order, however the bag was mixed.
