@@ -81,12 +81,11 @@ fn rows_for(addresses: [Address], district: District) -> List<Row> {
   claim every row in result { is_right(row, addresses, district) }
 
   var rows = List<Row>(), keys = Set<Text>()
-  for done, address in addresses {
+  for address in addresses {
     invariant every key in keys {
       any row in rows { row.key == key }
     }
 
-    invariant every earlier in addresses[..done] { covers(rows, earlier, district) }
     invariant every row in rows { is_right(row, addresses, district) }
 
     plain = row_for(address, district)

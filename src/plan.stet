@@ -159,6 +159,8 @@ fn codes_with_own_slots(carriers: [Size?], last: Pass) -> List<Code?>? {
   var codes = List<Code?>(), next: Code = 0, previous: Size? = none
   for at, carrier in carriers {
     invariant are_for(codes, carriers[..at]) and rise_below(codes, next)
+
+    // Carriers have been kept apart so far, and the slot that's being filled has only the latest's.
     invariant keep_apart(codes, carriers[..at], last.unit)
     invariant every i in 0..at {
       if codes[i] is some(code) and carriers[i] != previous {

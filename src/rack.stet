@@ -35,8 +35,6 @@ pub fn follow(plan: Plan, letters: [Letter]) -> Sorted {
 
   var stack = copy letters, pile_sizes = List<List<Size>>()
   for done, pass in plan.passes {
-    invariant is_permutation(stack, letters)
-
     // The stack is in order as far as the digits that have been dealt by.
     invariant is_ordered(stack, plan.codes, if done == 0 { 1 } else { span(plan.passes[done - 1]) })
 

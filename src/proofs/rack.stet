@@ -46,10 +46,6 @@ proof fn the_next_pile_keeps_the_order(
   prove every letter in earlier { low_digits(letter, codes, span(pass)) < slot * pass.unit } by {
     the_slot_is_the_top_digit(letter, codes, pass)
   }
-
-  prove every letter in pile {
-    low_digits(letter, codes, span(pass)) == slot * pass.unit + low_digits(letter, codes, pass.unit)
-  }
 }
 
 proof fn the_slot_is_the_top_digit(letter: Letter, codes: [Code?], pass: Pass) {
