@@ -43,6 +43,12 @@ test "nº in the walks file doesn't hide that two doors share an address" {
   expect district.destination("A 5") == :stop(0) and district.destination("Tv. 2, 5") == :stop(1)
 }
 
+test "nor does a nº that follows punctuation, comes before a letter or is typed as №" {
+  (signed, plain) = each(("casa-nº 1", "casa 1"), ("nº A5", "A5"), ("№ 5", "5"))
+  district = compile("lane Vila\n left {signed}, {plain}\ncarrier M\n up Vila")
+  expect district.destination("Vila {plain}") is :check(:ambiguous(_))
+}
+
 expect compile(two_alleys).overlaps == [Stop { door: DoorId(0), carrier: 1 }]
 
 fn complaint(source: Str) -> Text {
