@@ -36,6 +36,27 @@ test without_signs {
   "Beco no Alto"    => none
 }
 
+type Sign = Int where 0 <= it < signs.size
+type Gap = Int where 0 <= it < gaps.size
+type Word = Int where 0 <= it < words.size
+
+const signs = ["nº", "N°", "n.º", "№"]
+const gaps = [" ", "-", "/", ".", " - "]
+const words = ["5", "12A", "A", "N5", "casa", "Zé", "sa\u{303}no", "bloco B"]
+
+test "a name reads the same once its signs are dropped, wherever they were" (
+  parts: List<(Sign?, Word, Gap)>,
+) {
+  var written = "", plain = ""
+  for (sign, word, gap) in parts {
+    if sign is some(which) { written += "{signs[which]} " }
+    written += "{words[word]}{gaps[gap]}"
+    plain += "{words[word]}{gaps[gap]}"
+  }
+
+  expect key(without_signs(written) else written) == key(plain)
+}
+
 test "dropping signs keeps every digit" (name: Text, number: u8) {
   written = "{name} nº {number} {name}"
   shorter = without_signs(written) else panic("there is a sign")
