@@ -17,21 +17,54 @@ pub fn key(written: Str) -> Text {
   words.join(" ")
 }
 
-// Reads "casa nº 5" as "casa 5", or returns none if no number has such a sign before it. A bare N
-// stays, since N5 may be house 5 of block N.
+// Reads "casa nº 5" as "casa 5", or returns none if the name has no such sign.
 pub fn without_signs(name: Str) -> Text? {
-  var shorter = "", kept = 0
-  for start, byte in name.bytes {
-    if byte is not ('n' | 'N') or (start > 0 and name[start - 1] != ' ') { continue }
-    end = start + (name.bytes[start..].find_where(next => next.is_digit()) else break)
-    sign = name[start..end]
-    if sign.trim_chars(ascii_set(" -")).size > 1 and key(sign) == "n" {
-      shorter += name[kept..start]
-      kept = end
-    }
+  words = written_words(name)
+  var kept = List<Text>()
+  for at, word in words {
+    if not is_sign(words, at) { kept.push(word) }
   }
 
-  if kept == 0 { none } else { shorter + name[kept..] }
+  if kept.size == words.size { none } else { kept.join("") }
+}
+
+fn is_sign(words: [Text], at: Size) -> Bool {
+  word = words[at]
+  next = words.get(at + 1) else return false
+  if key(word) != "n" { return false }
+
+  // The N of "12N" or "s/n" belongs to what comes before it.
+  if at > 0 {
+    before = words[at - 1]
+    if before.chars.all(char => kind_as_written(char) is not :separator) { return false }
+    if key(before) == "s" and not before.ends_with(" ") { return false }
+  }
+
+  // Without its º, it may be a word, as in "Beco no Alto". A bare N may be a block, as in N5.
+  word.chars.any(char => char is 'º' | '°' | '№')
+    or (next[0].is_digit() and word.trim_chars(ascii_set(" -/")).size > 1)
+}
+
+// Cuts a name before each run of letters or digits, and keeps its punctuation.
+fn written_words(name: Str) -> List<Text> {
+  var words = List<Text>(), previous = CharKind.separator
+  for char in unicode.nfc(name).chars {
+    kind = kind_as_written(char)
+    if words.is_empty() or (kind != previous and kind is not :separator) { words.push("") }
+    words[words.size - 1].push_char(char)
+    previous = kind
+  }
+
+  words
+}
+
+// The kind that a character has once `key` has simplified it.
+fn kind_as_written(char: Char) -> CharKind {
+  match char {
+    'º' => :separator
+    '№' => :letter
+    else => kind_of_char(char)
+  }
 }
 
 // Returns the runs of letters and the runs of digits, so that 12A, 12-A and 12 A come out alike.

@@ -31,6 +31,9 @@ test without_signs {
   "bloco nº 2 nr 3" => "bloco 2 3"
   "N5"              => none
   "N - 5"           => none
+  "bloco N/5"       => none
+  "12N.3"           => none
+  "N. Sra. da Paz"  => none
   "s/nº 2"          => none
   "Nova 5"          => none
   "Beco no Alto"    => none
