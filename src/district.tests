@@ -49,6 +49,15 @@ test "nor does a nº that follows punctuation, comes before a letter or is typed
   expect district.destination("Vila {plain}") is :check(:ambiguous(_))
 }
 
+test "a letter doesn't go to whichever of two doors the file happens to write with nº" {
+  walks = each(
+    "lane A = Tv. 2\n left casa nº 1\nlane B = Tv. 2\n left casa 1",
+    "lane A = Tv. nº 2\n left casa 1\nlane B = Tv. 2\n left casa 1",
+  )
+  district = compile("{walks}\ncarrier M\n up A\n up B")
+  expect district.destination(each("Tv. 2, casa nº 1", "Tv. nº 2, casa 1")) is :check(_)
+}
+
 expect compile(two_alleys).overlaps == [Stop { door: DoorId(0), carrier: 1 }]
 
 fn complaint(source: Str) -> Text {

@@ -36,3 +36,10 @@ test "there's no warning for a door that nº tells from another" {
   source = "lane Rua 1\n left 2-3\nlane Rua 1-2\n left 3\ncarrier M\n up Rua 1\n up Rua 1-2"
   expect warnings(compile(source)).is_empty()
 }
+
+test "doors that differ only by nº both get a warning" {
+  expect warnings(compile("lane Beco\n left nº 5, 5\ncarrier M\n up Beco")) == [
+    "Beco nº 5 (line 2) has no address to itself, so its mail is checked by hand.",
+    "Beco 5 (line 2) has no address to itself, so its mail is checked by hand.",
+  ]
+}
