@@ -58,6 +58,37 @@ test "a letter doesn't go to whichever of two doors the file happens to write wi
   expect district.destination(each("Tv. 2, casa nº 1", "Tv. nº 2, casa 1")) is :check(_)
 }
 
+// Which of an address's numbers have a sign before them.
+data Signs { lane: Bool, block: Bool, house: Bool, flat: Bool }
+
+fn sign(is_written: Bool) -> Str {
+  if is_written { "nº " } else { "" }
+}
+
+fn Signs.lane_name(self) -> Text { "Travessa {sign(@lane)}2" }
+
+fn Signs.number(self) -> Text { "{sign(@block)}7 casa {sign(@house)}1 {sign(@flat)}3" }
+
+test "wherever the file and the envelope put nº, doors that differ in nothing else aren't guessed" (
+  first: Signs,
+  second: Signs,
+  envelope: Signs,
+) {
+  district = compile("""
+    lane A = {first.lane_name()}
+      left {first.number()}
+    lane B = {second.lane_name()}
+      left {second.number()}
+    carrier M
+      up A
+      up B
+    """)
+  expect district.destination("{envelope.lane_name()}, {envelope.number()}") is :check(_)
+  expect district.destination("{first.lane_name()}, {first.number()}") is :check(:ambiguous(_))
+  expect district.destination("A {first.number()}") == :stop(0)
+  expect district.destination("B {second.number()}") == :stop(1)
+}
+
 expect compile(two_alleys).overlaps == [Stop { door: DoorId(0), carrier: 1 }]
 
 fn complaint(source: Str) -> Text {

@@ -15,9 +15,10 @@ data Model { meanings: Map<Text, Set<Int>> = Map(), stops: List<Visit> = [] }
 fn Model.new(world: World) -> Model {
   var model = Model {}
   for address in world.addresses {
+    // It makes no difference whether the walks file has the sign.
+    number = address.number.trim_prefix("n ")
     for between in [" ", " n "] {
-      model.meanings.get_or_insert("{address.lane}{between}{address.number}", Set())
-        .add(address.door)
+      model.meanings.get_or_insert("{address.lane}{between}{number}", Set()).add(address.door)
     }
   }
 
