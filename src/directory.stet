@@ -10,7 +10,9 @@ pub type Reading = door(DoorId) | ambiguous(List<DoorId>) | unknown
 
 pub fn Address.written(self) -> Text { "{@lane} {@number}" }
 
-pub fn Address.with_sign(self) -> Address { Address { ..self, number: "nº {@number}" } }
+pub fn Address.with_sign(self) -> Address {
+  Address { ..self, number: spelling.with_sign(@number) }
+}
 
 // The key covers the lane and the number together, because an envelope needn't show where one ends.
 // "Rua 1 2 3" could be door 2-3 of Rua 1, or door 3 of Rua 1-2, and those have to collide.

@@ -126,6 +126,7 @@ pub fn compile(source: Str) -> District {
     }
   }
 
+  map.share_signed_addresses()
   (route, overlaps) = read_rounds(lines, map)
   directory = Directory(map.addresses)
   own_addresses = directory.own_addresses(map.addresses)

@@ -2,6 +2,7 @@
 import ./directory { Address, DoorId }
 import ./names
 import ./outline { Line }
+import ./spelling
 
 // Sides are as they're seen on the way up. A door that's `ahead` is on neither side.
 pub type Side = left | right | ahead
@@ -96,6 +97,27 @@ fn Hillside.add_door(edit self, edit lane: Lane, written: Str, side: Side, line:
   lane.add_place(:door(door, side), numbers)
   for name in lane.names {
     for number in numbers { @addresses.push(Address { lane: name, number, door }) }
+  }
+}
+
+// An address that's written with nº could mean any door that has it without, so this gives it to
+// them all. It has to wait until every lane has been added.
+pub fn Hillside.share_signed_addresses(edit self) {
+  var signed = Map<(Text, Text), Map<Text, Address>>()
+  for address in @addresses {
+    lane = spelling.without_signs(address.lane)
+    number = spelling.without_signs(address.number)
+    if lane is none and number is none { continue }
+    plain = (spelling.key(lane else address.lane), spelling.key(number else address.number))
+    _ = signed.get_or_insert(plain, Map()).get_or_insert(address.key(), address)
+  }
+
+  if signed.is_empty() { return }
+  for address in copy @addresses {
+    others = signed.get((spelling.key(address.lane), spelling.key(address.number))) else continue
+    for _, other in others {
+      if other.door != address.door { @addresses.push(Address { ..other, door: address.door }) }
+    }
   }
 }
 

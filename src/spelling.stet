@@ -28,9 +28,14 @@ pub fn without_signs(name: Str) -> Text? {
   if kept.size == words.size { none } else { kept.join("") }
 }
 
+// Puts nº before a door's number, unless it's there already.
+pub fn with_sign(number: Str) -> Text {
+  if is_sign(written_words(number), 0) { number } else { "nº {number}" }
+}
+
 fn is_sign(words: [Text], at: Size) -> Bool {
-  word = words[at]
   next = words.get(at + 1) else return false
+  word = words[at]
   if key(word) != "n" { return false }
 
   // The N of "12N" or "s/n" belongs to what comes before it.
