@@ -8,6 +8,12 @@ test "a door is found under each of its addresses, however they're written" {
   expect directory.read(written) == :door(DoorId(0))
 }
 
+test "nº can come after a word in the number" {
+  directory = directory_of([("Vila", "casa 2", 0), ("Vila", "casa 7", 1), ("Vila", "casa N7", 2)])
+  expect directory.read("Vila, casa nº 2") == :door(DoorId(0))
+  expect directory.read("Vila, casa nº 7") == :ambiguous([DoorId(1), DoorId(2)])
+}
+
 test "nothing is guessed from a near miss" {
   directory = directory_of([("Rua Um", "8A", 0), ("Rua N", "5", 1)])
   written = each("Rua Um 8", "Rua Um", "Um 8A", "Rua Un 8A", "Rua Um 8A fundos", "Rua 5", "")
