@@ -136,8 +136,8 @@ fn read_sheet(page: Str) -> Sheet {
 
         // It can't matter which of two rows that fit an envelope the clerk finds.
         expect sheet.rows.get_or_insert(handwriting.read("{heading} {number}"), slot) == slot
-        if not handwriting.read(number).starts_with("n ") {
-          with_signs[handwriting.read("{heading} nº {number}")] = slot
+        for way in handwriting.ways_to_sign(handwriting.read(number)) {
+          with_signs[handwriting.read("{heading} {way}")] = slot
         }
       }
     } else {

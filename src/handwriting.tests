@@ -24,6 +24,27 @@ pub fn pick<T: Copy>(edit rng: random.Rng, choices: [T]) -> T { choices[rng.belo
 
 pub fn any_sign(edit rng: random.Rng) -> Text { pick(edit rng, signs) }
 
+// Each way to write a plain number, with or without an "n" at its start and between any word and
+// the digits that follow. The first has none added.
+pub fn ways_to_sign(number: Str) -> List<Text> {
+  var ways: List<Text> = [""], previous = ""
+  for word in number.words() {
+    takes_sign = if previous.is_empty() {
+      word != "n"
+    } else {
+      previous != "n" and not previous[0].is_digit() and word[0].is_digit()
+    }
+
+    if takes_sign { ways += ways.map(way => "{way} n") }
+    ways = ways.map(way => "{way} {word}")
+    previous = word
+  }
+
+  ways.map(way => copy way.trim())
+}
+
+expect ways_to_sign("9 casa 1") == ["9 casa 1", "n 9 casa 1", "9 casa n 1", "n 9 casa n 1"]
+
 // `plain` is in lower case, with no accents and one space between its words.
 pub fn respell(edit rng: random.Rng, plain: Str) -> Text {
   var text = ""

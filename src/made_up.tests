@@ -19,7 +19,7 @@ const lane_names: List<Text> = [
 
 const nicknames: List<Text> = ["beco do ze", "escadao", "rua um", "beco da paz", "rua 1"]
 const odd_numbers: List<Text> = ["2 3", "3", "3", "8 a", "9 fundos", "9", "casa 1", "s n"]
-const notes: List<Text> = ["bar", "fundos", "dona zica"]
+const notes: List<Text> = ["bar", "fundos", "dona zica", "casa 2"]
 
 type Side = left | right | ahead
 
@@ -72,7 +72,12 @@ pub fn World.fill_bag(edit self) -> List<Text> {
 
 fn World.envelope(edit self, lane: Str, number: Str) -> Text {
   sign = if @rng.chance(0.4) { "{any_sign(edit @rng)} " } else { "" }
-  "{@write(lane)}{pick(edit @rng, [" ", ", "])}{sign}{@write(number)}"
+  var written = @write(number)
+  if number.cut_text("casa ") is (before, some(house)) and @rng.chance(0.4) {
+    written = "{@write("{before}casa")} {any_sign(edit @rng)} {@write(house)}"
+  }
+
+  "{@write(lane)}{pick(edit @rng, [" ", ", "])}{sign}{written}"
 }
 
 fn World.write(edit self, plain: Str) -> Text { respell(edit @rng, plain) }

@@ -16,9 +16,8 @@ fn Model.new(world: World) -> Model {
   var model = Model {}
   for address in world.addresses {
     // It makes no difference whether the walks file has the sign.
-    number = address.number.trim_prefix("n ")
-    for between in [" ", " n "] {
-      model.meanings.get_or_insert("{address.lane}{between}{number}", Set()).add(address.door)
+    for number in handwriting.ways_to_sign(address.number.trim_prefix("n ")) {
+      model.meanings.get_or_insert("{address.lane} {number}", Set()).add(address.door)
     }
   }
 
