@@ -10,8 +10,11 @@ pub type Reading = door(DoorId) | ambiguous(List<DoorId>) | unknown
 
 pub fn Address.written(self) -> Text { "{@lane} {@number}" }
 
-pub fn Address.with_sign(self) -> Address {
-  Address { ..self, number: spelling.with_sign(@number) }
+// The address as the map has it, and then with nº wherever a sender might add one to its number.
+pub fn Address.forms(self) -> List<Address> {
+  claim result.size > 0 and result[0] == self
+
+  [self] + spelling.with_signs(@number).map(number => Address { ..self, number })
 }
 
 // The key covers the lane and the number together, because an envelope needn't show where one ends.
@@ -20,7 +23,7 @@ pub fn Address.key(self) -> Text { spelling.key(@written()) }
 
 // Whether an envelope with this key shows the address, with nº or without.
 pub spec fn shows(key: Text, address: Address) -> Bool {
-  key == address.key() or key == address.with_sign().key()
+  any form in address.forms() { key == form.key() }
 }
 
 // `doors` has just the doors that an envelope with this key could mean, each of them once.
@@ -45,7 +48,7 @@ pub type Directory {
   doors_by_key: Map<Text, List<DoorId>> = Map(),
 }
   claim every address in @addresses {
-    @doors_by_key.has(address.key()) and @doors_by_key.has(address.with_sign().key())
+    every form in address.forms() { @doors_by_key.has(form.key()) }
   }
   claim every key, doors in @doors_by_key {
     doors.size > 0 and are_the_doors_of(doors, key, @addresses)
@@ -64,9 +67,37 @@ pub fn Directory.new(addresses: [Address]) -> Directory {
 fn Directory.add(edit self, address: Address) {
   claim @addresses == old @addresses + [address]
 
-  @doors_by_key.get_or_insert(address.key(), []).push_unique(address.door)
-  @doors_by_key.get_or_insert(address.with_sign().key(), []).push_unique(address.door)
+  file_under(edit @doors_by_key, address.forms().map(form => form.key()), address.door)
   @addresses = proof_only(@addresses + [address])
+}
+
+spec fn with_door(doors: [DoorId], door: DoorId) -> [DoorId] {
+  if doors.has(door) { doors } else { doors + [door] }
+}
+
+fn file_under(edit doors_by_key: Map<Text, List<DoorId>>, keys: [Text], door: DoorId) {
+  spec before = old doors_by_key
+  claim every key: Text { doors_by_key.has(key) == (before.has(key) or keys.has(key)) }
+  claim every key, doors in doors_by_key {
+    doors == if keys.has(key) { with_door(before.get(key) else [], door) } else { before[key] }
+  }
+
+  for done, next in keys {
+    invariant every key: Text {
+      doors_by_key.has(key) == (before.has(key) or keys[..done].has(key))
+    }
+
+    invariant every key, doors in doors_by_key {
+      doors
+        == if keys[..done].has(key) {
+          with_door(before.get(key) else [], door)
+        } else {
+          before[key]
+        }
+    }
+
+    doors_by_key.get_or_insert(next, []).push_unique(door)
+  }
 }
 
 pub fn Directory.read(self, written: Str) -> Reading {
@@ -112,15 +143,13 @@ pub fn Directory.own_addresses(self, addresses: [Address]) -> Map<DoorId, Text> 
     invariant every door, written in own { means_only(spelling.key(written), door, addresses) }
     invariant every earlier in addresses[..done] {
       own.has(earlier.door)
-        or not (means_only(earlier.key(), earlier.door, addresses)
-          or means_only(earlier.with_sign().key(), earlier.door, addresses))
+        or every form in earlier.forms() { not means_only(form.key(), earlier.door, addresses) }
     }
 
     if own.has(address.door) { continue }
-    if @only_door(address.key()) == address.door {
-      own[address.door] = address.written()
-    } else if @only_door(address.with_sign().key()) == address.door {
-      own[address.door] = address.with_sign().written()
+    forms = address.forms()
+    if forms.first_where(form => @only_door(form.key()) == address.door) is some(form) {
+      own[address.door] = form.written()
     }
   }
 

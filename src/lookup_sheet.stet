@@ -22,18 +22,17 @@ data Row { number: Text, key: Text, stop: Size? }
 // A clerk ignores an envelope's nº unless a row has it, so a row has to wherever it matters.
 spec fn covers(rows: [Row], address: Address, district: District) -> Bool {
   spec plain = address.key()
-  spec signed = address.with_sign().key()
-  (any row in rows { row.key == plain })
-    and (district.stop_for(signed) == district.stop_for(plain)
-      or any row in rows { row.key == signed })
+  (any row in rows { row.key == plain }) and every form in address.forms() {
+    district.stop_for(form.key()) == district.stop_for(plain)
+      or any row in rows { row.key == form.key() }
+  }
 }
 
 // The row shows one of these addresses, with nº or without, and sends its mail where the trial
 // does.
 spec fn is_right(row: Row, addresses: [Address], district: District) -> Bool {
   row.stop == district.stop_for(row.key) and any address in addresses {
-    (row.number == address.number and row.key == address.key())
-      or (row.number == address.with_sign().number and row.key == address.with_sign().key())
+    any form in address.forms() { row.number == form.number and row.key == form.key() }
   }
 }
 
@@ -80,23 +79,40 @@ fn rows_for(addresses: [Address], district: District) -> List<Row> {
   claim every address in addresses { covers(result, address, district) }
   claim every row in result { is_right(row, addresses, district) }
 
-  var rows = List<Row>(), keys = Set<Text>()
-  for address in addresses {
-    invariant every key in keys {
-      any row in rows { row.key == key }
-    }
-
-    invariant every row in rows { is_right(row, addresses, district) }
-
-    plain = row_for(address, district)
-    signed = row_for(address.with_sign(), district)
-    sign_matters = signed.stop != plain.stop
-    if keys.add(plain.key) { rows.push(plain) }
-    if sign_matters and keys.add(signed.key) { rows.push(signed) }
-  }
+  needed = addresses.flat_map(address => needed_rows(address, district))
+  prove every address in addresses { covers(needed, address, district) }
+  prove every row in needed { is_right(row, addresses, district) }
+  var rows = first_of_each_key(needed)
 
   rows.sort_by(row => spelling.listing_order(row.number))
   rows
+}
+
+fn needed_rows(address: Address, district: District) -> List<Row> {
+  claim covers(result, address, district)
+  claim every row in result { is_right(row, [address], district) }
+
+  rows = address.forms().map(form => row_for(form, district))
+  [rows[0]] + rows.filter(row => row.stop != rows[0].stop)
+}
+
+fn first_of_each_key(rows: [Row]) -> List<Row> {
+  claim every row in rows {
+    any kept in result { kept.key == row.key }
+  }
+
+  claim every kept in result { rows.has(kept) }
+
+  var firsts = List<Row>(), keys = Set<Text>()
+  for row in rows {
+    invariant every key in keys {
+      any kept in firsts { kept.key == key }
+    }
+
+    if keys.add(row.key) { firsts.push(row) }
+  }
+
+  firsts
 }
 
 fn row_for(address: Address, district: District) -> Row {

@@ -28,9 +28,28 @@ pub fn without_signs(name: Str) -> Text? {
   if kept.size == words.size { none } else { kept.join("") }
 }
 
-// Puts nº before a door's number, unless it's there already.
-pub fn with_sign(number: Str) -> Text {
-  if is_sign(written_words(number), 0) { number } else { "nº {number}" }
+// Each place for a sign doubles the ways to write a number, so only the first four are used.
+const max_ways = 16
+
+// The ways to add nº to a door's number: at its start, or where digits follow a word in it.
+pub fn with_signs(number: Str) -> List<Text> {
+  words = written_words(number)
+  var ways: List<Text> = [""]
+  for at, word in words {
+    if ways.size < max_ways and has_room_for_sign(words, at) {
+      ways += ways.map(way => if at == 0 { "nº " } else { "{way.trim_end()} nº " })
+    }
+
+    for edit way in ways { way += word }
+  }
+
+  ways.split_off(1)
+}
+
+fn has_room_for_sign(words: [Text], at: Size) -> Bool {
+  if at == 0 { return not is_sign(words, 0) }
+
+  words[at][0].is_digit() and not words[at - 1][0].is_digit() and not is_sign(words, at - 1)
 }
 
 fn is_sign(words: [Text], at: Size) -> Bool {

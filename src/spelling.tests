@@ -39,6 +39,11 @@ test without_signs {
   "Beco no Alto"    => none
 }
 
+expect with_signs("14 (casa2)") == ["nº 14 (casa2)", "14 (casa nº 2)", "nº 14 (casa nº 2)"]
+expect with_signs("2-3A") == ["nº 2-3A"]
+expect with_signs("nº 5").is_empty()
+expect with_signs("casa 1 ".repeat(100)).size == 15
+
 type Sign = Int where 0 <= it < signs.size
 type Gap = Int where 0 <= it < gaps.size
 type Word = Int where 0 <= it < words.size
