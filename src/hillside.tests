@@ -52,3 +52,8 @@ test "mistakes in a lane" {
   _ = hillside_of(source) catch mistake { expect mistake == Mistake { line, message } }
   expect hillside_of(source) fails Mistake { .. }
 }
+
+test "the format's own words aren't taken for a door's number" {
+  doors = each("7, same as 2 on A", "7 Same as 2 on A", "7, right 4", "7, mark bica")
+  expect hillside_of("A\n left 2\nB\n left {doors}") fails Mistake { line: 4, .. }
+}
