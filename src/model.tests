@@ -140,3 +140,31 @@ test "the rounds have each door once, where it's first passed, and warn of the r
   expect printout.count("no address to itself") == model.stops.size - model.round_sizes().sum()
   expect printout.count(" serves it.") == Set.of(world.visits).size - model.stops.size
 }
+
+// The ways to get one line of a lane wrong without misspelling anything. `next` follows it.
+fn slips(line: Str, next: Str) -> List<Text> {
+  var found = List<Text>()
+  if line.cut_text(" same as ") is (door, some(reference)) {
+    found.push("{door}, same as {reference}\n{next}")
+    found.push("{door} Same As {reference}\n{next}")
+    found.push("{door} same as\n{next}")
+  }
+
+  if line.starts_with(" ") and next.starts_with(" ") { found.push("{line},{next}") }
+  found
+}
+
+test "a lane's line that has a slip is refused, and isn't read as other doors" (seed: u32) {
+  lines = World(seed).source.cut_text("carrier ").0.lines()
+  for at in 1..lines.size {
+    for slip in slips(lines[at - 1], lines[at]) {
+      source = lines[..at - 1].map(line => "{line}\n").join("") + slip
+      _ = district.compile(source) catch mistake {
+        expect mistake.line == at
+        continue
+      }
+
+      panic("a file with no carriers is refused")
+    }
+  }
+}
