@@ -86,6 +86,7 @@ pub fn Hillside.add_lane(edit self, written_names: Str, line: Line) {
 
 fn Hillside.add_door(edit self, edit lane: Lane, written: Str, side: Side, line: Line) {
   (own, elsewhere) = written.cut_text(" same as ")
+  refuse_keywords(own, line)
   numbers = parse_numbers(own, line)
   door = if elsewhere is some(reference) {
     @find_door(reference, line)
@@ -97,6 +98,19 @@ fn Hillside.add_door(edit self, edit lane: Lane, written: Str, side: Side, line:
   lane.add_place(:door(door, side), numbers)
   for name in lane.names {
     for number in numbers { @addresses.push(Address { lane: name, number, door }) }
+  }
+}
+
+// Almost any text can be a number, so a slip of the pen would otherwise make up a door.
+fn refuse_keywords(written: Str, line: Line) {
+  (number, _) = written.cut('(')
+  if " {number.lower_ascii()} ".contains(" same as ") {
+    fail line.mistake("expected \"NUMBER same as NUMBER on LANE\", but found \"{written}\"")
+  }
+
+  (first, some(_)) = number.trim().cut(' ') else return
+  if Side.from_name(first) is not none or first == "mark" {
+    fail line.mistake("\"{written}\" needs a line of its own")
   }
 }
 

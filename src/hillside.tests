@@ -45,6 +45,8 @@ test "mistakes in a lane" {
     ("A\n left 1 same as B 2", 2, `expected "same as NUMBER on LANE"`),
     ("A\n left 1 same as 2 on B\nB\n left 2", 2, `no lane above this one is called "B"`),
     ("A\n mark bica\nB\n left 1 same as bica on A", 4, `"bica" is a mark, not a door`),
+    ("A\n left same as 2", 2, `expected "NUMBER same as NUMBER on LANE", but found "same as 2"`),
+    ("A\n left 1, right 2", 2, `"right 2" needs a line of its own`),
     ("A\n middle 1", 2, "expected left, right, ahead or mark"),
     ("A\n left 1\n  left 2", 3, `nothing can be indented under "left 1"`),
     ("A\ná", 2, `another lane's first name is "á", so put a different one first`),
@@ -57,3 +59,5 @@ test "the format's own words aren't taken for a door's number" {
   doors = each("7, same as 2 on A", "7 Same as 2 on A", "7, right 4", "7, mark bica")
   expect hillside_of("A\n left 2\nB\n left {doors}") fails Mistake { line: 4, .. }
 }
+
+expect hillside_of("A\n left 9 left, 9 (right door), Mark 2").doors.size == 3
