@@ -49,3 +49,12 @@ test "the sample bag has mail for every door, and one letter more" {
   expect sample_bag(compile("lane A\n left 1, 2\ncarrier M\n up A")).sorted()
     == ["(illegible)", "A 1", "A 2"]
 }
+
+test "a letter that could be for many doors doesn't list them all" {
+  doors = List.filled_by(60, at => "s/n (casa {at + 1})").join(", ")
+  district = compile("lane Beco\n left {doors}\ncarrier M\n up Beco")
+  expect printout(district, district.plan_for(3), ["Beco s/n"]).ends_with(
+    `"Beco s/n" could be Beco s/n (casa 1) or Beco s/n (casa 2) or Beco s/n (casa 3) or 57 more`
+      + "\n"
+  )
+}
