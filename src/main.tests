@@ -83,3 +83,36 @@ test "a damaged walks file is refused or compiled, and never crashes" (
   _ = passes.printout(compiled, plan)
   _ = trial.printout(compiled, plan, trial.sample_bag(compiled))
 }
+
+type Crowd = Int where 20 <= it <= 60
+type Sharing = no_number | note | second_number | nickname
+
+// The size of the whole printout, when this many doors share an address.
+fn printed_size(doors: Int, sharing: Sharing) -> Size {
+  var lanes = "", round = "carrier M\n"
+  for door in 100..100 + doors {
+    if door == 100 or sharing is :nickname {
+      lanes += "lane Beco {door} = Morro\n"
+      round += " up Beco {door}\n"
+    }
+
+    lanes += match sharing {
+      :no_number | :nickname => " left s/n\n"
+      :note => " left 1 (casa {door})\n"
+      :second_number => " left {door} = 1\n"
+    }
+  }
+
+  compiled = district.compile(lanes + round)
+  plan = compiled.plan_for(200)
+  rounds.printout(compiled).size
+    + passes.printout(compiled, plan).size
+    + trial.printout(compiled, plan, trial.sample_bag(compiled)).size
+}
+
+test "twice the doors take about twice the paper, however they share addresses" (
+  doors: Crowd,
+  sharing: Sharing,
+) {
+  expect printed_size(2 * doors, sharing) * 2 <= printed_size(doors, sharing) * 5
+}
