@@ -19,7 +19,15 @@ pub type District {
   claim are_own_addresses(@own_addresses, @map.addresses)
 
 pub type Destination = stop(Size) | check(Doubt)
-pub type Doubt = ambiguous(List<DoorId>) | unknown | unserved(DoorId)
+pub type Doubt = ambiguous(Candidates) | unknown | unserved(DoorId)
+
+// A whole lane may share "s/n", so a letter keeps only the first few doors that it could be for.
+pub data Candidates { first: List<DoorId>, more: Size = 0 }
+
+fn Candidates.new(doors: [DoorId]) -> Candidates {
+  first = doors.first_items(3)
+  Candidates { first, more: doors.size - first.size }
+}
 
 pub fn District.destination(self, address: Str) -> Destination {
   spec key = spelling.key(address)
@@ -50,7 +58,7 @@ pub fn District.destination(self, address: Str) -> Destination {
     } else {
       :check(:unserved(door))
     }
-    :ambiguous(doors) => :check(:ambiguous(doors))
+    :ambiguous(doors) => :check(:ambiguous(Candidates(doors)))
     :unknown => :check(:unknown)
   }
 }

@@ -19,7 +19,8 @@ test "mail goes to a stop, or is checked for a reason" {
   expect district.destination("Beco B 1") == :check(:unknown)
 
   // Only one of these doors is served, but the letter may be for the other.
-  expect district.destination("Beco Novo 2") == :check(:ambiguous([DoorId(1), DoorId(3)]))
+  expect district.destination("Beco Novo 2")
+    == :check(:ambiguous(Candidates { first: [DoorId(1), DoorId(3)] }))
 }
 
 test "on an envelope, a lane's first name doesn't win over another's nickname" {

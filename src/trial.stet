@@ -133,7 +133,10 @@ fn slot_counts(outcome: Outcome, plan: Plan) -> Text {
 
 fn explain(doubt: Doubt, district: District) -> Text {
   match doubt {
-    :ambiguous(doors) => "could be {doors.map(door => district.title(door)).join(" or ")}"
+    :ambiguous(doors) => {
+      titles = doors.first.map(door => district.title(door)).join(" or ")
+      if doors.more == 0 { "could be {titles}" } else { "could be {titles} or {doors.more} more" }
+    }
     :unknown => "isn't on the map"
     :unserved(door) => "is for {district.title(door)}, which is on nobody's walk"
   }
