@@ -161,3 +161,17 @@ test "a pile is split at an address that only one door has" {
   expect printed.contains("  B  Marta: Vila 7\n  B  João: Vila 9\n")
   expect printed.contains("Split B where the mail for João begins, at Vila 9 or")
 }
+
+test "the last sheet says whose a letter is, where its pile has to be split" {
+  district = compile("""
+    lane Vila
+      left 1, 2, 5 = 70, 6 = 9, 3, 4
+    carrier Marta
+      up Vila, to 5
+    carrier João
+      up Vila, from 6
+    """)
+  printed = printout(district, district.plan_for(3))
+  expect printed.contains("70 → B for Marta") and printed.contains("9 → B for João")
+  expect printed.count(" → B for ") == 4 and not printed.contains(" → A for ")
+}
