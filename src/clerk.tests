@@ -10,8 +10,8 @@ const handling = "Hold the stack face up. Look up the top letter, and lay it FAC
   + "pile in its slot. When the stack is dealt, pick up the piles in order, still face down, each "
   + "on top of the one before. Then turn the whole stack over."
 
-// The clerk knows which house an address means, and so can tell that a letter is for a door that
-// the printout names. Whose round it's on, and where in that round, have to come from the printout.
+// The clerk sorts and splits by the paper alone. `house_at` only serves to check that the doors
+// which the labels and the splits name are the right ones.
 pub fn sort_by_hand(printout: Str, bag: [Text], house_at: fn(Str) -> Int?) -> Handout {
   expect printout.replace("\n", " ").contains(handling)
 
@@ -26,11 +26,11 @@ pub fn sort_by_hand(printout: Str, bag: [Text], house_at: fn(Str) -> Int?) -> Ha
     var piles = Map.of(slots_on(page), slot => (copy slot, List<Text>()))
     sheet = read_sheet(page)
     for letter in stack {
-      edit pile = piles.get(sheet.look_up(letter)) else panic("that slot has no label")
+      edit pile = piles.get(sheet.look_up(letter).slot) else panic("that slot has no label")
       pile.push(letter)
     }
 
-    stack = pick_up(page, edit piles, edit handout, address => {
+    stack = pick_up(page, sheet, edit piles, edit handout, address => {
       house = house_at(address) else panic("the clerk can't tell which door that is")
       stops.get(house) else panic("that door isn't on the rounds")
     })
@@ -71,6 +71,7 @@ pub fn slots_on(page: Str) -> List<Text> {
 // Returns the stack for the next pass. `stop_of` finds an address on the rounds.
 fn pick_up(
   page: Str,
+  sheet: Sheet,
   edit piles: Map<Text, List<Text>>,
   edit handout: Handout,
   stop_of: fn(Str) -> Size,
@@ -82,9 +83,9 @@ fn pick_up(
     if not order.starts_with("Split ") { continue }
     (slot, rest) = cut_at(order.trim_prefix("Split "), " where the mail for ")
     (carrier, door) = cut_at(cut_at(rest, " or the next door with mail.").0, " begins, at ")
-    start = stop_of(door)
     edit pile = piles[slot]
-    at = pile.find_where(letter => stop_of(letter) >= start) else pile.size
+    at = pile.find_where(letter => sheet.look_up(letter).carrier == carrier) else pile.size
+    expect at == pile.count(letter => stop_of(letter) < stop_of(door))
     parts[(slot, carrier)] = pile.split_off(at)
   }
 
@@ -122,22 +123,26 @@ fn doors_on_label(page: Str, slot: Str, carrier: Str) -> (Text, Text) {
   panic("that slot has no label for that carrier")
 }
 
-// `rows` has the slot for each address on a lookup sheet, as the clerk reads them.
-data Sheet { rows: Map<Text, Text> = Map(), anything_else: Text = "" }
+data Answer { slot: Text, carrier: Text? = none }
+
+// `rows` has the answer for each address on a lookup sheet, as the clerk reads them.
+data Sheet { rows: Map<Text, Answer> = Map(), anything_else: Text = "" }
 
 fn read_sheet(page: Str) -> Sheet {
-  var sheet = Sheet {}, with_signs = Map<Text, Text>(), heading = ""
+  var sheet = Sheet {}, with_signs = Map<Text, Answer>(), heading = ""
   for line in lines_under(page, "Lookup sheet") {
     if line.strip_prefix("Anything else → ") is some(slot) {
       sheet.anything_else = slot.trim_suffix(" (check)")
     } else if line.starts_with(" ") {
       for cell in line.split_text("  ").filter(cell => not cell.is_blank()) {
-        (number, slot) = cut_at(cell.trim_suffix(" (check)"), " → ")
+        (number, rest) = cut_at(cell.trim_suffix(" (check)"), " → ")
+        (slot, carrier) = rest.cut_text(" for ")
+        answer = Answer { slot, carrier }
 
         // It can't matter which of two rows that fit an envelope the clerk finds.
-        expect sheet.rows.get_or_insert(handwriting.read("{heading} {number}"), slot) == slot
+        expect sheet.rows.get_or_insert(handwriting.read("{heading} {number}"), answer) == answer
         for way in handwriting.ways_to_sign(handwriting.read(number)) {
-          with_signs[handwriting.read("{heading} {way}")] = slot
+          with_signs[handwriting.read("{heading} {way}")] = answer
         }
       }
     } else {
@@ -146,13 +151,13 @@ fn read_sheet(page: Str) -> Sheet {
   }
 
   // An envelope's nº is ignored, unless a row has it.
-  for address, slot in with_signs { _ = sheet.rows.get_or_insert(address, slot) }
+  for address, answer in with_signs { _ = sheet.rows.get_or_insert(address, answer) }
 
   sheet
 }
 
-fn Sheet.look_up(self, letter: Str) -> Text {
-  @rows.get(handwriting.read(letter)) else @anything_else
+fn Sheet.look_up(self, letter: Str) -> Answer {
+  @rows.get(handwriting.read(letter)) else Answer { slot: @anything_else }
 }
 
 fn lines_under(page: Str, title: Str) -> List<Text> {

@@ -59,6 +59,20 @@ fn Model.round_sizes(self) -> List<Int> {
   stops.chunks_by(stop => copy stop.carrier).map(round => round.size)
 }
 
+fn Model.passes_needed(self, rack: Int) -> Int {
+  doors = @round_sizes().sum()
+  var count = 1
+  while (rack - 1) * rack.pow(count - 1) < doors { count += 1 }
+  count
+}
+
+fn Model.has_to_split(self, rack: Int) -> Bool {
+  // The earlier passes can put this many doors in order, within one slot of the last.
+  count = @passes_needed(rack)
+  per_slot = if count == 1 { 1 } else { (rack - 1) * rack.pow(count - 2) }
+  @round_sizes().sum(size => size.ceil_div(per_slot)) > rack
+}
+
 // Returns none for a file that's refused, as it has to be if nobody passes a door.
 fn compiled(world: World) -> District? {
   if not world.visits.is_empty() { return district.compile(world.source) }
@@ -73,7 +87,20 @@ test "a clerk who follows the printout gets the mail into walking order, as the 
   seed: u32,
   rack: SmallRack,
 ) {
-  var world = World(seed)
+  check_with_clerk(World(seed), rack)
+}
+
+type TinyRack = Int where 2 <= it <= 3
+
+// Few hillsides have a pile to split, so this looks for one that does.
+test "so does a clerk who has to split a pile" (seed: u32, rack: TinyRack) {
+  var next = seed
+  while not Model(World(next)).has_to_split(rack) { next = next +% 1 }
+
+  check_with_clerk(World(next), rack)
+}
+
+fn check_with_clerk(take world: World, rack: SmallRack) {
   bag = world.fill_bag()
   model = Model(world)
   hillside = compiled(world) else return
@@ -112,16 +139,9 @@ test "the printout needs no more slots, passes or splitting than it must" (
   pages = clerk.pages(passes.printout(hillside, hillside.plan_for(rack)))
   expect Set.of(pages.flat_map(page => clerk.slots_on(page))).size <= rack
 
-  sizes = Model(world).round_sizes()
-  needed = [1, 2, 3, 4, 5, 6, 7, 8, 9].first_where(
-    count => (rack - 1) * Int(rack).pow(count - 1) >= sizes.sum()
-  )
-  expect pages.size == needed
-
-  // The earlier passes can put this many doors in order, within one slot of the last.
-  per_slot = if pages.size == 1 { 1 } else { (rack - 1) * Int(rack).pow(pages.size - 2) }
-  expect pages.any(page => page.contains("Split"))
-    == (sizes.sum(size => size.ceil_div(per_slot)) > rack)
+  model = Model(world)
+  expect pages.size == model.passes_needed(rack)
+  expect pages.any(page => page.contains("Split")) == model.has_to_split(rack)
 }
 
 test "the rounds have each door once, where it's first passed, and warn of the rest" (seed: u32) {
