@@ -120,8 +120,8 @@ fn row_for(address: Address, district: District) -> Row {
   Row { number: address.number, stop: district.stop_for(key), key }
 }
 
-// `pass` counts from 0.
-pub fn Listing.sheet(self, plan: Plan, pass: Size) -> Text {
+// `pass` counts from 0. `owners` has the carrier for each stop whose rows have to name one.
+pub fn Listing.sheet(self, plan: Plan, pass: Size, owners: Map<Size, Text> = Map()) -> Text {
   // After the first pass there's no slot for these, but one may have been dealt by mistake.
   doubtful = if pass == 0 { "{slot_name(plan.check_slot())} (check)" } else { "set aside" }
   var text = ""
@@ -129,7 +129,8 @@ pub fn Listing.sheet(self, plan: Plan, pass: Size) -> Text {
     cells = heading.rows.map(row => {
       stop = row.stop else return "{row.number} → {doubtful}"
       slot = plan.slot(pass, stop) else panic("a stop that has an address is in the plan")
-      "{row.number} → {slot_name(slot)}"
+      cell = "{row.number} → {slot_name(slot)}"
+      if owners.get(stop) is some(carrier) { "{cell} for {carrier}" } else { cell }
     })
 
     text += "{heading.name}\n{layout.indented(in_columns(cells))}"

@@ -34,15 +34,16 @@ pub fn printout(district: District, plan: Plan) -> Text {
 
     text += "\n" + layout.heading("PASS {pass + 1} OF {plan.passes.size}")
     text += section("Slot labels", unicode.format_table(guide.labels, []))
-    text += section("Lookup sheet", listing.sheet(plan, pass))
+    text += section("Lookup sheet", listing.sheet(plan, pass, guide.owners))
     text += section("Pickup order", guide.pickup.join("\n"))
   }
 
   text
 }
 
-// Each row of `labels` has a slot and what to write on it.
-data Guide { labels: List<List<Text>>, pickup: List<Text> }
+// Each row of `labels` has a slot and what to write on it. `owners` has the carrier of each stop in
+// a slot that has to be split, since a clerk can't tell that from a door's other names and numbers.
+data Guide { labels: List<List<Text>>, pickup: List<Text>, owners: Map<Size, Text> = Map() }
 
 fn pickup_order(plan: Plan, pass: Size) -> List<Int> {
   // No pile is left in the rack, and each is picked up once, in the order that the trial uses.
@@ -135,13 +136,18 @@ fn last_guide(district: District, shares: [Share]) -> Guide {
     guide.labels.push([slot_name(share.slot), label])
   }
 
-  for at in 1..shares.size {
-    share = shares[at]
-    if share.slot != shares[at - 1].slot { continue }
-    guide.pickup.push(
-      "Split {slot_name(share.slot)} where the mail for {carriers[share.carrier]} begins, at "
-        + "{district.door_title(share.first)} or the next door with mail."
-    )
+  for pile in shares.chunks_by(share => share.slot) {
+    if pile.size == 1 { continue }
+    for stop in pile[0].first..=pile[pile.size - 1].last {
+      guide.owners[stop] = district.route.carrier_at(stop)
+    }
+
+    for share in pile[1..] {
+      guide.pickup.push(
+        "Split {slot_name(share.slot)} where the mail for {carriers[share.carrier]} begins, at "
+          + "{district.door_title(share.first)} or the next door with mail."
+      )
+    }
   }
 
   for round in shares.chunks_by(share => share.carrier) {
