@@ -5,6 +5,11 @@
 - When two carriers pass the same door, whose is it? Here it goes to the one who comes first in the file, and the printout says so.
 - Is the slot for checking by hand needed after the first pass? Here it's emptied and used for sorting, which can save a pass.
 - Should `nº` be trusted to show where a lane's name ends? Here it is: `Rua 1 nº 2-3` is sorted even if `Rua 1 2-3` could also be door 3 of `Rua 1-2`, and the sheet has a row for each.
+- Should `1.200` be door 1200? Here it's two numbers, like `1-200`, because `1.101` may be flat 101 of number 1. So a letter for `1.200` is checked by hand unless the file has `1200 = 1.200`. If two lanes with one nickname have `1.200` and `1200`, each gets the letters that are written its way.
+- Should mail for 9 be checked when there's also a `9 fundos`? Here it goes to 9, though a sender may have left out "fundos". Writing `9 (frente), 9 (fundos)` has it checked.
+- Should `same as 5 on X` be refused when a lane further down is also called X? Here it means the X higher up, with no warning, so an author who meant the other joins two different houses.
+- Should a `#` in a list of doors be refused? Here it always starts a comment, so `left casa #2, casa #3` is one door called `casa`, with no warning.
+- Should there be a warning for doors `N5, 5`? A letter for `N5` could be for nº 5, so it's checked by hand. There's no warning, because `nº N5` still reaches the door.
 
 ## Rules that must always hold
 1. If I follow the passes, every recognized letter ends up in walking order, however the bag was mixed.
@@ -19,16 +24,18 @@
 - Letters for the same door stay in the order of the bag.
 - A misspelled address, or one with anything extra such as a name or a postcode, isn't recognized, and is checked by hand.
 - `9, 9 fundos` are two different numbers, so mail for 9 goes to the first. `9, 9 (fundos)` share a number, so mail for 9 is checked by hand.
-- A name or a number that the walks file writes with `nº` also goes by the same without it, so `nº 5, 5` share a number. `N5` and `5` don't.
+- A name or a number that the walks file writes with `nº` also goes by the same without it, so `nº 5, 5` share a number, and so do `casa nº 1, casa 1`. `N5` and `5` don't.
+- `nº` inside a lane's name, as in `Rua nº 1`, is recognized only if the walks file has it there. In a door's number, only the first four places for one are.
 - A door whose addresses are all shared with other doors is on its round, but takes no room in the rack and is on no slot's label. A carrier with only such doors has no slot.
 - The printout calls a door by its lane's first name and its first number. If another door shares that address, it uses the first one that the door has to itself, so `5 = 7, 5 = 9` are printed as 7 and 9.
 - A door on nobody's walk still makes an address that it shares ambiguous.
 - No two lanes may have the same first name, and no two carriers the same name. In directions, the first name of a lane or a place wins over another's later one. On an envelope it doesn't.
-- A detour at a door comes after that door. On a walk out and back it's taken once: on the way out, unless its door is only served on the way back.
+- A detour at a door comes after that door, unless its direction skips that side. On a walk out and back it's taken once: on the way out, unless its door is only served on the way back.
 - Detours are taken as their places are reached, whatever order they're written in.
 - Directions aren't checked for whether one lane really meets the next.
 - `same as` can only refer to a lane that's higher up in the file.
-- Names and numbers can't contain `,`, `=` or `#`, or parentheses other than a door's note. Files are UTF-8, and are indented with spaces.
+- Names and numbers can't contain `,`, `=` or `#`, or parentheses other than a door's note. A number can't contain `same as`, or begin with `left`, `right`, `ahead` or `mark` and go on. Files are UTF-8, and are indented with spaces.
 - A rack has at least 2 slots, and at least one door has to be served.
 - Only the first mistake in a walks file is reported. Warnings and mail to check don't change the exit code.
+- For a letter that could be for more than three doors, the trial names three and counts the rest.
 - The sample bag is the same on every run: a letter for each door on the map, and an illegible one.

@@ -10,7 +10,7 @@ Turns mail carriers' walks through stairways and alleys into a plan for a rack w
 It prints three parts, or the one that `--only` names:
 
 - `rounds`: each carrier's doors in walking order, and warnings, such as of a door on nobody's walk.
-- `passes`: the slot labels, lookup sheet and pickup order for each pass. `--slots` overrides the rack in the file.
+- `passes`: the slot labels, lookup sheet and pickup order for each pass. Where two carriers share a slot, the last sheet says whose each letter is. `--slots` overrides the rack in the file.
 - `trial`: what the passes do to a bag. `--bag` names a file with an address on each line. Without it, a sample bag is made up.
 
 It exits with 1 for a mistake in the walks file, 2 for a wrong option or an unreadable file, and 3 if output was lost.
@@ -56,7 +56,7 @@ A door is served the first time that a carrier passes it on a side they're worki
 
 ## Addresses
 
-An address is any of a lane's names and then any of a door's numbers, with or without the note in parentheses. Case, accents, punctuation, leading zeros, `nº` before the number, and abbreviations such as `R.`, `Tv.` and `Bc.` don't matter.
+An address is any of a lane's names and then any of a door's numbers, with or without the note in parentheses. Case, accents, punctuation and leading zeros don't matter, except that punctuation between digits separates two numbers, so `1.200` isn't `1200`. An address may begin with an abbreviation such as `R.`, `Tv.` or `Bc.`, and have `nº` before the number or after a word in it, as in `casa nº 2`.
 
 The first pass sends a letter to be checked by hand if its address could mean two doors, isn't on the map, or is on nobody's walk. So `Escadão 14` is checked, and `Esc. do Sabia, nº 14 - bar` is sorted. Lanes may share a nickname, and then only the numbers that they have in common are checked.
 
@@ -64,7 +64,7 @@ The first pass sends a letter to be checked by hand if its address could mean tw
 
 ## What's proved, and what's tested
 
-The proofs begin once the walks file has been read, with the map's list of addresses and the doors that each carrier passes. They end just before the results are turned into text. They take as given which spellings count as the same, and they're about runs that finish.
+The proofs begin once the walks file has been read, with the map's list of addresses and the doors that each carrier passes. They end just before the results are turned into text. They take as given which spellings count as the same and where `nº` may stand, and they're about runs that finish.
 
 Proved, for any map, rounds, rack and bag:
 
@@ -73,14 +73,14 @@ Proved, for any map, rounds, rack and bag:
 - A letter is sent to a door just when the map has its address for that door and no other, and somebody serves the door.
 - The plan fits the rack, and no door shares the checking slot in the first pass. It makes room for just the served doors that some address can reach, and with one pass fewer there would be more of those than ways through the rack.
 - Carriers share a slot in the last pass only if no numbering of the doors could keep them apart in that many passes.
-- The lookup sheets' list has every address on the map under its lane, with a second row wherever `nº` changes the answer, and no other rows. Each row has the door that the trial would choose, or says to check when the trial would.
+- The lookup sheets' list has every address on the map under its lane, with another row wherever `nº` changes the answer. Each row is an address on the map, and has the door that the trial would choose, or says to check when the trial would.
 - The list of piles to pick up before another pass has every slot that can get mail, once, in the trial's order. For the last pass, the runs of doors on the labels are in walking order, and each door that gets mail is in a run with its own slot and carrier.
 - The name that's worked out for such a door is an address that no other door has.
 
 Only tested:
 
-- Reading the walks file and the bag, expanding directions into the doors passed, handing those to the route, listing each door's addresses, and which spellings count as the same.
-- The printed text, including each row's slot letter, the warnings, and the lines that say where to split a pile and who gets it. A simulated clerk sorts respelled letters for generated hillsides, which use every part of the format. The clerk knows which house an address means, and reads all the rest from the printout. The clerk, the printed trial and a separate model have to agree.
+- Reading the walks file and the bag, expanding directions into the doors passed, handing those to the route, listing each door's addresses, which spellings count as the same, and where `nº` may stand.
+- The printed text, including each row's slot letter and carrier, the warnings, the trial's counts and its reasons for checking a letter, and the lines that say where to split a pile and who gets it. A simulated clerk sorts respelled letters for generated hillsides, which use every part of the format, by the printout alone. The clerk, the printed trial and a separate model have to agree.
 - The options and exit codes, that a damaged file doesn't crash it, and that it copes with 50,000 doors.
 
 Checked at run time: that a row of a lookup sheet, or a letter being dealt, has a slot in the plan, and any index or sum that the compiler couldn't show to be in range. If one of these failed, the program would stop before it printed anything.
