@@ -11,6 +11,8 @@ fn refusal(exit_code: u8, message: Str) -> CommandResult {
   CommandResult { exit_code, stderr: "pigeonhole: {message}\n" }
 }
 
+fn success(lines: Str) -> CommandResult { CommandResult { exit_code: 0, stdout: "{lines}\n" } }
+
 test "the example compiles without warnings" with scenarios {
   with_tool(() => {
     ran = run_command("sabia")
@@ -53,6 +55,55 @@ test "--only prints one part of the whole" with scenarios {
   with_tool(() => {
     parts = Part.all.map(part => run_command("sabia --only {part.name}").stdout)
     expect parts.join("\n") == run_command("sabia").stdout
+  })
+}
+
+test "a # that's written for nº is refused, and doesn't hide the rest of the line" with scenarios {
+  with_tool(() => {
+    write_file(
+      "w.walks",
+      """
+        rack 4
+        lane Vila Nova
+          right casa 4
+          left casa #2, casa #3
+        carrier Marta
+          up Vila Nova
+        """,
+    )
+    expect run_command("w.walks") == refusal(
+      1,
+      `w.walks:4: write "nº" for a number, or put a space after the "#" for a comment`,
+    )
+  })
+}
+
+test "any other # starts a comment" with scenarios {
+  with_tool(() => {
+    write_file(
+      "w.walks",
+      """
+        rack 4
+        #1 first lane
+        lane Vila Nova
+          left 2, 6 # 2 dogs
+          #2 is blue
+          right 3 #dog
+          right 5 # see #4
+        carrier Marta
+          up Vila Nova
+        """,
+    )
+    expect run_command("w.walks --only rounds") == success("""
+      ROUNDS
+      ======
+
+      Marta, 4 doors
+        1  Vila Nova 2
+        2  Vila Nova 6
+        3  Vila Nova 3
+        4  Vila Nova 5
+      """)
   })
 }
 
