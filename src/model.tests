@@ -1,7 +1,8 @@
 // Compares what a clerk gets from the printouts of made-up hillsides with what the brief asks.
+import random
 import ./clerk { Handout }
 import ./district { District }
-import ./handwriting
+import ./handwriting { pick }
 import ./made_up { Visit, World }
 import ./outline { Mistake }
 import ./passes
@@ -187,4 +188,40 @@ test "a lane's line that has a slip is refused, and isn't read as other doors" (
       panic("a file with no carriers is refused")
     }
   }
+}
+
+// `lines` as a file, with another line in place of the one at `at`.
+fn with_line(lines: [Str], at: Size, line: Str) -> Text {
+  (lines[..at] + [line] + lines[at + 1..]).join("\n")
+}
+
+test "a # before any number in the file is refused at its line" (seed: u32) {
+  source = "rack 4\n{World(seed).source}"
+  lines = source.lines()
+  for at, line in lines {
+    for column in 0..line.size {
+      if not line[column].is_digit() { continue }
+      marked = with_line(lines, at, "{line[..column]}#{line[column..]}")
+      _ = district.compile(marked) catch mistake {
+        expect mistake.line == at + 1 and mistake.message.contains("nº")
+        continue
+      }
+
+      panic("the rest of the line was dropped")
+    }
+  }
+}
+
+test "comments change nothing, whatever numbers are in them" (seed: u32) {
+  world = World(seed)
+  plain = compiled(world) else return
+  var rng = random.new(seed), source = ""
+  for line in world.source.lines() {
+    source += line + pick(edit rng, ["", "#", " # 2 dogs", "#dog 2", " # see #4", " ##2", " #-2"])
+    source += pick(edit rng, ["\n", "\n#1 first\n", "\n  #2\n", "\n\t#3 #4\n"])
+  }
+
+  commented = district.compile(source)
+  expect commented.map.addresses == plain.map.addresses
+  expect commented.route.stops == plain.route.stops
 }
