@@ -8,7 +8,6 @@
 - Should `1.200` be door 1200? Here it's two numbers, like `1-200`, because `1.101` may be flat 101 of number 1. So a letter for `1.200` is checked by hand unless the file has `1200 = 1.200`. If two lanes with one nickname have `1.200` and `1200`, each gets the letters that are written its way.
 - Should mail for 9 be checked when there's also a `9 fundos`? Here it goes to 9, though a sender may have left out "fundos". Writing `9 (frente), 9 (fundos)` has it checked.
 - Should `same as 5 on X` be refused when a lane further down is also called X? Here it means the X higher up, with no warning, so an author who meant the other joins two different houses.
-- Should a `#` in a list of doors be refused? Here it always starts a comment, so `left casa #2, casa #3` is one door called `casa`, with no warning.
 - Should there be a warning for doors `N5, 5`? A letter for `N5` could be for nº 5, so it's checked by hand. There's no warning, because `nº N5` still reaches the door.
 
 ## Rules that must always hold

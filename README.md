@@ -52,6 +52,8 @@ List a lane's doors and marks in the order that one passes them, from the bottom
 | `other side` | Go back over the last direction at this level, serving the side that it skipped. |
 | `at PLACE` | Indented under a direction: on reaching that place, follow the directions indented under this line, and then carry on. |
 
+A `#` starts a comment. But if a line has other text before its first `#` and a digit directly after it, as in `left casa #2`, the file is refused: write `casa nº 2`. With a space, `casa # 2` still starts a comment, and the door is just `casa`.
+
 A door is served the first time that a carrier passes it on a side they're working.
 
 ## Addresses

@@ -34,9 +34,15 @@ pub fn parse(source: Str) -> List<Line> {
 data Row { indent: Size, line: Line }
 
 fn read_row(written: Str, number: Int) -> Row? {
-  (content, _) = written.cut('#')
+  (content, comment) = written.cut('#')
   words = unicode.words(content)
   if words.is_empty() { return none }
+
+  // The # of "casa #2" is meant as nº, and as a comment it would hide the rest of the line.
+  if comment?.chars.first() is some(next) and unicode.is_digit(next) {
+    message = `write "nº" for a number, or put a space after the "#" for a comment`
+    fail Mistake { line: number, message }
+  }
 
   indent = content.skip(0, " ")
   if not content[indent..].starts_with(words[0]) {
