@@ -107,6 +107,68 @@ test "any other # starts a comment" with scenarios {
   })
 }
 
+// Runs a file in which Beco do Zé is a nickname above a "same as", and a name of `lower` below it.
+fn run_with_lower_lane(lower: Str) -> CommandResult {
+  write_file(
+    "w.walks",
+    """
+      rack 4
+      lane Beco da Paz = Beco do Zé
+        left 5, 7
+      lane Rua Um
+        left 2 same as 5 on Beco do Zé, 4
+      lane {lower}
+        left 5, 9
+      carrier Marta
+        up Beco da Paz
+      carrier João
+        up Rua Um
+        up {lower.cut_text(" = ").0}
+      """,
+  )
+  run_command("w.walks")
+}
+
+test "same as doesn't take a nickname above for a name that a lane below has too" with scenarios {
+  with_tool(() => {
+    expect run_with_lower_lane("Beco do Zé")
+      == refusal(1, `w.walks:5: "Beco do Zé" means a lane that isn't above this one`)
+    expect run_with_lower_lane("Beco das Flores = Beco do Zé")
+      == refusal(1, `w.walks:5: "Beco do Zé" could mean Beco da Paz or Beco das Flores`)
+  })
+}
+
+test "after same as, a first name above wins over a nickname below" with scenarios {
+  with_tool(() => {
+    write_file(
+      "w.walks",
+      """
+        rack 4
+        lane Beco do Zé
+          left 5, 7
+        lane Rua Um
+          left 2 same as 5 on Beco do Zé, 4
+        lane Beco das Flores = Beco do Zé
+          left 9
+        carrier Marta
+          up Beco do Zé
+          up Rua Um
+          up Beco das Flores
+        """,
+    )
+    expect run_command("w.walks --only rounds") == success("""
+      ROUNDS
+      ======
+
+      Marta, 4 doors
+        1  Beco do Zé 5
+        2  Beco do Zé 7
+        3  Rua Um 4
+        4  Beco das Flores 9
+      """)
+  })
+}
+
 type Damage = cut_off | drop_byte | write(u8)
 
 test "a damaged walks file is refused or compiled, and never crashes" (
