@@ -106,3 +106,40 @@ test "mistakes at the top level" {
   expect complaint("rack {each("1", "-4", "six", "", "99999999999999999999")}")
     == "1: expected the number of slots, which must be at least 2"
 }
+
+type Name = a | b | c | d | x
+type Position = Int where 0 <= it < 4
+
+// Lanes a to d, each with its nicknames and a door 5. The one at `corner` also has `more`.
+fn four_lanes(nicknames: [List<Name>; 4], corner: Position, more: Str) -> Text {
+  var source = ""
+  for at, others in nicknames {
+    source += "lane {([Name.all[at]] + others).map(name => name.name).join(" = ")}\n"
+    source += " left 5{if at == corner { more } else { "" }}\n"
+  }
+
+  source
+}
+
+// The door that a direction reaches on the lane of this name, if the name settles which that is.
+fn door_by_direction(lanes: Str, name: Name) -> DoorId? {
+  district = compile("{lanes}carrier M\n up {name.name}") catch _ { return none }
+  district.route.stops[0].door
+}
+
+test "a name means the same lane after same as that it does in a direction" (
+  nicknames: [List<Name>; 4],
+) {
+  for corner in 0..4 {
+    for name in Name.all {
+      lanes = four_lanes(nicknames, corner, ", 2 same as 5 on {name.name}")
+      source = "{lanes}carrier M\n up {Name.all[corner].name}"
+      meant = door_by_direction(four_lanes(nicknames, corner, ""), name)
+      if meant is some(door) and Int(door) < corner {
+        expect compile(source).route.stops[1].door == door
+      } else {
+        expect complaint(source).starts_with("{2 * corner + 2}: ")
+      }
+    }
+  }
+}

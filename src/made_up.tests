@@ -29,9 +29,11 @@ data Lane { names: List<Text>, places: List<Place> }
 pub data Address { lane: Text, number: Text, door: Int }
 pub data Visit { carrier: Text, door: Int }
 
-// `visits` has the doors that the carriers pass, each as often as it's passed.
+// `headings` has the names of every lane, even before it's in `lanes`. `visits` has the doors that
+// the carriers pass, each as often as it's passed.
 pub type World {
   rng: random.Rng,
+  headings: List<List<Text>> = [],
   lanes: List<Lane> = [],
   pub readonly source: Text = "",
   pub readonly door_count: Int = 0,
@@ -42,7 +44,8 @@ pub type World {
 pub fn World.new(seed: u32) -> World {
   var world = World { rng: random.new(seed) }
   lane_count = world.rng.between(1, 7)
-  for name in world.rng.sample(lane_names, lane_count) { world.add_lane(name) }
+  for name in world.rng.sample(lane_names, lane_count) { world.add_heading(name) }
+  for heading in copy world.headings { world.add_lane(heading) }
   for carrier in ["Marta", "João", "Dona Bia"].first_items(world.rng.below(3) + 1) {
     world.source += "carrier {carrier}\n"
     trip = world.directions(0)
@@ -90,9 +93,14 @@ fn World.any_number(edit self) -> Text {
   if @rng.chance(0.3) { pick(edit @rng, odd_numbers) } else { "{@rng.below(30)}" }
 }
 
-fn World.add_lane(edit self, name: Str) {
-  var lane = Lane { names: [name], places: [] }
-  for _ in 0..@rng.below(3) { lane.names.push(pick(edit @rng, nicknames)) }
+fn World.add_heading(edit self, name: Str) {
+  var names: List<Text> = [name]
+  for _ in 0..@rng.below(3) { names.push(pick(edit @rng, nicknames)) }
+  @headings.push(names)
+}
+
+fn World.add_lane(edit self, heading: [Text]) {
+  var lane = Lane { names: heading, places: [] }
   @source += "lane {@write_names(lane.names)}\n"
   for _ in 0..@rng.between(1, 6) {
     side = pick(edit @rng, [Side.left, :left, :right, :right, :ahead])
@@ -150,7 +158,7 @@ fn World.corner_house(edit self) -> (Int, Text)? {
 }
 
 fn World.mention_lane(edit self, lane: Lane) -> Text {
-  others = @lanes.filter(other => other != lane).map(other => other.names)
+  others = @headings.filter(other => other != lane.names)
   @mention(lane.names, others) else panic("no two lanes have the same first name")
 }
 
