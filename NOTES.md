@@ -7,7 +7,6 @@
 - Should `nº` be trusted to show where a lane's name ends? Here it is: `Rua 1 nº 2-3` is sorted even if `Rua 1 2-3` could also be door 3 of `Rua 1-2`, and the sheet has a row for each.
 - Should `1.200` be door 1200? Here it's two numbers, like `1-200`, because `1.101` may be flat 101 of number 1. So a letter for `1.200` is checked by hand unless the file has `1200 = 1.200`. If two lanes with one nickname have `1.200` and `1200`, each gets the letters that are written its way.
 - Should mail for 9 be checked when there's also a `9 fundos`? Here it goes to 9, though a sender may have left out "fundos". Writing `9 (frente), 9 (fundos)` has it checked.
-- Should `same as 5 on X` be refused when a lane further down is also called X? Here it means the X higher up, with no warning, so an author who meant the other joins two different houses.
 - Should there be a warning for doors `N5, 5`? A letter for `N5` could be for nº 5, so it's checked by hand. There's no warning, because `nº N5` still reaches the door.
 
 ## Rules that must always hold
@@ -17,6 +16,7 @@
 4. An address that could mean two different doors goes to the slot for checking by hand. It's never guessed.
 5. No letter is lost or doubled.
 6. The plan never needs more slots than my rack has, or more passes than it must.
+7. A lane's name means the same lane wherever the walks file refers to it.
 
 ## Other rules
 - Carriers get slots of their own in the last pass if they all fit that way. Otherwise the pickup order says which piles to split, since that's quicker than another pass.
@@ -28,11 +28,11 @@
 - A door whose addresses are all shared with other doors is on its round, but takes no room in the rack and is on no slot's label. A carrier with only such doors has no slot.
 - The printout calls a door by its lane's first name and its first number. If another door shares that address, it uses the first one that the door has to itself, so `5 = 7, 5 = 9` are printed as 7 and 9.
 - A door on nobody's walk still makes an address that it shares ambiguous.
-- No two lanes may have the same first name, and no two carriers the same name. In directions, the first name of a lane or a place wins over another's later one. On an envelope it doesn't.
+- No two lanes may have the same first name, and no two carriers the same name. In directions and after `same as`, the first name of a lane or a place wins over another's later one. On an envelope it doesn't.
 - A detour at a door comes after that door, unless its direction skips that side. On a walk out and back it's taken once: on the way out, unless its door is only served on the way back.
 - Detours are taken as their places are reached, whatever order they're written in.
 - Directions aren't checked for whether one lane really meets the next.
-- `same as` can only refer to a lane that's higher up in the file.
+- The name after `same as` is looked up among all the file's lanes. If it could mean two, or means one that isn't above the lane being listed, the file is refused at that line.
 - Names and numbers can't contain `,`, `=` or `#`, or parentheses other than a door's note. A number can't contain `same as`, or begin with `left`, `right`, `ahead` or `mark` and go on. Files are UTF-8, and are indented with spaces.
 - A rack has at least 2 slots, and at least one door has to be served.
 - Only the first mistake in a walks file is reported. Warnings and mail to check don't change the exit code.

@@ -21,7 +21,9 @@ const lanes = """
 // The doors that are passed, as in "S2 S1". A semicolon in `directions` starts a new line.
 fn passed(directions: Str) -> Text {
   var map = Hillside()
-  for line in outline.parse(lanes) { map.add_lane(line.text, line) }
+  headings = outline.parse(lanes)
+  for line in headings { map.name_lane(line.text, line) }
+  for line in headings { map.add_lane(line.text, line) }
   doors = expand(outline.parse(directions.replace(";", "\n")), map)
   doors.map(door => map.door(door).title.replace(" ", "")).join(" ")
 }

@@ -124,6 +124,10 @@ pub fn compile(source: Str) -> District {
   lines = outline.parse(source)
   var map = Hillside(), rack: RackSize? = none
   for line in lines {
+    if line.after("lane") is some(names) { map.name_lane(names, line) }
+  }
+
+  for line in lines {
     if line.after("lane") is some(names) {
       map.add_lane(names, line)
     } else if line.after("rack") is some(size) {

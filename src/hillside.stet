@@ -16,8 +16,10 @@ pub data Door { title: Text, line: Int }
 // `places` goes from the bottom of the lane, or its mouth, to the top.
 pub type Lane { names: List<Text>, pub readonly places: List<Place>, place_index: names.Index }
 
+// `first_names` and `lane_index` cover every lane in the file, and `lanes` has those added so far.
 pub type Hillside {
   lanes: List<Lane> = [],
+  first_names: List<Text> = [],
   lane_index: names.Index,
   pub readonly doors: List<Door> = [],
   pub readonly addresses: List<Address> = [],
@@ -31,14 +33,18 @@ pub fn Lane.name(self) -> Str { @names[0] }
 
 // `line` is the one that mentions the lane, and is blamed if the name doesn't settle which it is.
 pub fn Hillside.find_lane(self, name: Str, line: Line) -> read Lane {
+  @lanes[@lane_position(name, line)]
+}
+
+fn Hillside.lane_position(self, name: Str, line: Line) -> Size {
   found = @lane_index.find(name)
   if found.is_empty() { fail line.mistake("no lane is called \"{name}\"") }
   if found.size > 1 {
-    choices = found.map(lane => @lanes[lane].name()).join(" or ")
+    choices = found.map(lane => @first_names[lane][..]).join(" or ")
     fail line.mistake("\"{name}\" could mean {choices}")
   }
 
-  @lanes[found[0]]
+  found[0]
 }
 
 pub fn Lane.find_place(self, name: Str, line: Line) -> Size {
@@ -54,6 +60,16 @@ pub fn Lane.find_place(self, name: Str, line: Line) -> Size {
   found[0]
 }
 
+// Every lane has to be named before any is added, since a lane further down can change what a name
+// means. A mistake in the heading is left to `add_lane`, so that one above it is reported first.
+pub fn Hillside.name_lane(edit self, written_names: Str, line: Line) {
+  lane_names = names.parse(written_names, line) catch _ { return }
+  if @lane_index.has_main_name(lane_names[0]) { return }
+
+  @lane_index.add(lane_names, @first_names.size)
+  @first_names.push(lane_names[0])
+}
+
 // Adds the lane whose heading is `line`. `written_names` is what follows the word "lane".
 pub fn Hillside.add_lane(edit self, written_names: Str, line: Line) {
   var lane = Lane {
@@ -62,7 +78,7 @@ pub fn Hillside.add_lane(edit self, written_names: Str, line: Line) {
     place_index: names.Index(),
   }
 
-  if @lane_index.has_main_name(lane.name()) {
+  if @lane_position(lane.name(), line) < @lanes.size {
     fail line.mistake(
       "another lane's first name is \"{lane.name()}\", so put a different one first"
     )
@@ -80,7 +96,6 @@ pub fn Hillside.add_lane(edit self, written_names: Str, line: Line) {
     }
   }
 
-  @lane_index.add(lane.names, @lanes.size)
   @lanes.push(lane)
 }
 
@@ -140,11 +155,13 @@ fn Hillside.find_door(self, reference: Str, line: Line) -> DoorId {
   (number, some(name)) =
     reference.cut_text(" on ") else fail line.mistake("expected \"same as NUMBER on LANE\"")
 
-  if @lane_index.find(name).is_empty() {
+  if not @lane_index.has_name_before(name, @lanes.size) {
     fail line.mistake("no lane above this one is called \"{name}\"")
   }
 
-  lane = @find_lane(name, line)
+  lane = @lanes.get(@lane_position(name, line))
+    else fail line.mistake("\"{name}\" means a lane that isn't above this one")
+
   :door(door, _) = lane.places[lane.find_place(number, line)]
     else fail line.mistake("\"{number}\" is a mark, not a door")
 

@@ -3,7 +3,9 @@ import ./outline { Mistake }
 // Each heading is a lane's names.
 fn hillside_of(source: Str) -> Hillside {
   var hillside = Hillside()
-  for line in outline.parse(source) { hillside.add_lane(line.text, line) }
+  lines = outline.parse(source)
+  for line in lines { hillside.name_lane(line.text, line) }
+  for line in lines { hillside.add_lane(line.text, line) }
   hillside
 }
 
@@ -44,6 +46,8 @@ test "mistakes in a lane" {
     ("A, B", 1, `"A, B" has a stray comma or parenthesis`),
     ("A\n left 1 same as B 2", 2, `expected "same as NUMBER on LANE"`),
     ("A\n left 1 same as 2 on B\nB\n left 2", 2, `no lane above this one is called "B"`),
+    ("A = B\n left 2\nB\n left 1 same as 2 on B", 4, `"B" means a lane that isn't above this one`),
+    ("A = X\n left 2\nB = X\n left 1 same as 2 on X", 4, `"X" could mean A or B`),
     ("A\n mark bica\nB\n left 1 same as bica on A", 4, `"bica" is a mark, not a door`),
     ("A\n left same as 2", 2, `expected "NUMBER same as NUMBER on LANE", but found "same as 2"`),
     ("A\n left 1, right 2", 2, `"right 2" needs a line of its own`),
@@ -53,6 +57,19 @@ test "mistakes in a lane" {
   )
   _ = hillside_of(source) catch mistake { expect mistake == Mistake { line, message } }
   expect hillside_of(source) fails Mistake { .. }
+}
+
+test "a mistake in a heading is reported in its turn" {
+  heading = each("A", "C, D", "C =")
+  expect hillside_of("A\n left 2\nB\n left 1 same as 2 on A\n{heading}") fails Mistake {
+    line: 5,
+    ..,
+  }
+
+  expect hillside_of("A\n left 2\nB\n left 1 same as 3 on A\n{heading}") fails Mistake {
+    line: 4,
+    ..,
+  }
 }
 
 test "the format's own words aren't taken for a door's number" {

@@ -32,6 +32,11 @@ pub fn Index.add(edit self, names: [Text], item: Size) {
 
 pub fn Index.has_main_name(self, name: Str) -> Bool { @main.has(spelling.key(name)) }
 
+// Whether an item that comes before `end` has this name, as its main one or not.
+pub fn Index.has_name_before(self, name: Str, end: Size) -> Bool {
+  @any.get(spelling.key(name)) is some(items) and items[0] < end
+}
+
 // A main name wins, or an item whose only name is another's nickname could never be mentioned. That
 // suits the file's author, but not a letter's sender, so mail is looked up in a Directory instead.
 pub fn Index.find(self, name: Str) -> List<Size> {
