@@ -169,6 +169,63 @@ test "after same as, a first name above wins over a nickname below" with scenari
   })
 }
 
+fn write_rua_um(rack: Int, doors: Str) {
+  write_file("w.walks", "rack {rack}\nlane Rua Um\n  left {doors}\ncarrier Marta\n  up Rua Um\n")
+}
+
+test "1.200 is door 1200, on an envelope and in the walks file" with scenarios {
+  with_tool(() => {
+    write_rua_um(5, "1200, 1.350, 1-200, 1-20")
+    write_file(
+      "b.bag",
+      """
+        Rua Um 1.20
+        Rua Um 1. 200
+        Rua Um 1350
+        Rua Um, nº 1.200
+        Rua Um 1-350
+        Rua Um 1200
+        """,
+    )
+    expect run_command("w.walks --bag b.bag --only trial") == success("""
+      TRIAL ON A BAG OF 6 LETTERS
+      ===========================
+
+      Letters in each slot
+        Pass 1: 2 in A, 1 in B, 1 in C, 1 in D, 1 in E (check)
+
+      Marta, 5 letters
+        1  Rua Um 1200   "Rua Um, nº 1.200"
+        1  Rua Um 1200   "Rua Um 1200"
+        2  Rua Um 1.350  "Rua Um 1350"
+        3  Rua Um 1-200  "Rua Um 1. 200"
+        4  Rua Um 1-20   "Rua Um 1.20"
+
+      Check by hand, 1 letter
+        "Rua Um 1-350" isn't on the map
+      """)
+  })
+}
+
+test "doors 1.200 and 1200 share a number" with scenarios {
+  with_tool(() => {
+    write_rua_um(4, "1.200, 1200, 7")
+    expect run_command("w.walks --only rounds") == success("""
+      ROUNDS
+      ======
+
+      Marta, 3 doors
+        1  Rua Um 1.200
+        2  Rua Um 1200
+        3  Rua Um 7
+
+      Warnings
+        Rua Um 1.200 (line 3) has no address to itself, so its mail is checked by hand.
+        Rua Um 1200 (line 3) has no address to itself, so its mail is checked by hand.
+      """)
+  })
+}
+
 type Damage = cut_off | drop_byte | write(u8)
 
 test "a damaged walks file is refused or compiled, and never crashes" (
