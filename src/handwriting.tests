@@ -19,6 +19,7 @@ const abbreviated = [
 ]
 
 const signs = ["nº", "N°", "n.º", "No.", "número"]
+const digits = ascii_set("0123456789")
 
 pub fn pick<T: Copy>(edit rng: random.Rng, choices: [T]) -> T { choices[rng.below(choices.size)] }
 
@@ -58,17 +59,30 @@ pub fn respell(edit rng: random.Rng, plain: Str) -> Text {
       if word == long and at == 0 { spellings.push("{short}.") }
     }
 
-    if word[0].is_digit() { spellings.push("0{word}") }
-    if at > 0 {
-      can_touch = text[text.size - 1].is_digit() != word[0].is_digit()
-      text += pick(edit rng, [" ", " ", "-", "/", if can_touch { "" } else { " " }])
+    if word.to_int() is some(number) {
+      spellings.push("0{word}")
+      spellings.push(number.with_commas().replace(",", "."))
     }
 
-    text += pick(edit rng, spellings)
+    spelled = pick(edit rng, spellings)
+    if at > 0 { text += pick(edit rng, gaps_between(text, spelled)) }
+    text += spelled
   }
 
   text
 }
+
+// What may stand between two words, and leave them two.
+fn gaps_between(before: Str, after: Str) -> List<Text> {
+  var gaps: List<Text> = [" ", " ", "-", "/", ". "]
+  ends_in_digit = before[before.size - 1].is_digit()
+  if ends_in_digit != after[0].is_digit() { gaps.push("") }
+  if not (ends_in_digit and leading_digits(after) == 3) { gaps.push(".") }
+
+  gaps
+}
+
+fn leading_digits(text: Str) -> Size { text.skip(0, digits) }
 
 // Undoes `respell`, and reads any sign as "n".
 pub fn read(written: Str) -> Text {
@@ -77,7 +91,8 @@ pub fn read(written: Str) -> Text {
   for (plain, spelled) in accented { text = text.replace(unicode.lower(spelled), plain) }
 
   var spaced = "", was_digit = false
-  for byte in text.bytes {
+  for at, byte in text.bytes {
+    if was_digit and byte == '.' and leading_digits(text[at + 1..]) == 3 { continue }
     if byte.is_digit() != was_digit { spaced += " " }
     spaced.push_char(if byte.is_digit() or byte.is_letter() { Char(byte) } else { ' ' })
     was_digit = byte.is_digit()
@@ -96,3 +111,5 @@ test "what's respelled reads back the same" (seed: u32) {
   expect read(respell(edit rng, "travessa sao joao 8 a")) == "travessa sao joao 8 a"
   expect read("{respell(edit rng, "rua 1")}, {any_sign(edit rng)}2-03") == "rua 1 n 2 3"
 }
+
+expect read("1.200.050 1.20 1.2000 1. 200 1-200") == "1200050 1 20 1 2000 1 200 1 200"

@@ -19,6 +19,7 @@ const lane_names: List<Text> = [
 
 const nicknames: List<Text> = ["beco do ze", "escadao", "rua um", "beco da paz", "rua 1"]
 const odd_numbers: List<Text> = ["2 3", "3", "3", "8 a", "9 fundos", "9", "casa 1", "s n"]
+const look_alikes: List<Text> = ["1200", "1 200", "1 20", "1020", "1 2000"]
 const notes: List<Text> = ["bar", "fundos", "dona zica", "casa 2"]
 
 type Side = left | right | ahead
@@ -90,7 +91,8 @@ fn World.write_names(edit self, names: [Text]) -> Text {
 }
 
 fn World.any_number(edit self) -> Text {
-  if @rng.chance(0.3) { pick(edit @rng, odd_numbers) } else { "{@rng.below(30)}" }
+  if @rng.chance(0.3) { return pick(edit @rng, odd_numbers) }
+  if @rng.chance(0.2) { pick(edit @rng, look_alikes) } else { "{@rng.below(30)}" }
 }
 
 fn World.add_heading(edit self, name: Str) {

@@ -1,3 +1,6 @@
+import random
+import ./handwriting
+
 test "case, accents, punctuation and abbreviations don't matter" {
   written =
     each("Travessa São João 12A", "TV. SAO JOAO, 12-a", "trav  sa\u{303}o joa\u{303}o\u{a0}012 A.")
@@ -70,4 +73,27 @@ test "dropping signs keeps every digit" (name: Text, number: u8) {
   shorter = without_signs(written) else panic("there is a sign")
   expect shorter.bytes.filter(byte => byte.is_digit())
     == written.bytes.filter(byte => byte.is_digit())
+}
+
+// Numbers of one to seven digits come up about equally often.
+fn any_numbers(edit rng: random.Rng) -> Text {
+  List.filled_by(rng.between(1, 4), _ => "{rng.below(10.pow(rng.between(1, 7)))}").join(" ")
+}
+
+test "however some numbers are written, they're read as just those numbers" (seed: u32) {
+  var rng = random.new(seed)
+  for _ in 0..20 {
+    numbers = any_numbers(edit rng)
+    expect key(handwriting.respell(edit rng, numbers)) == numbers
+  }
+}
+
+test "dropping a sign from between two numbers leaves them two" (seed: u32) {
+  var rng = random.new(seed)
+  for _ in 0..20 {
+    (first, second) = (any_numbers(edit rng), any_numbers(edit rng))
+    before = handwriting.respell(edit rng, first) + handwriting.pick(edit rng, gaps)
+    written = "{before}{handwriting.any_sign(edit rng)} {handwriting.respell(edit rng, second)}"
+    expect without_signs(written).map(shorter => key(shorter)) == "{first} {second}"
+  }
 }
