@@ -5,7 +5,6 @@
 - When two carriers pass the same door, whose is it? Here it goes to the one who comes first in the file, and the printout says so.
 - Is the slot for checking by hand needed after the first pass? Here it's emptied and used for sorting, which can save a pass.
 - Should `nº` be trusted to show where a lane's name ends? Here it is: `Rua 1 nº 2-3` is sorted even if `Rua 1 2-3` could also be door 3 of `Rua 1-2`, and the sheet has a row for each.
-- Should `1.200` be door 1200? Here it's two numbers, like `1-200`, because `1.101` may be flat 101 of number 1. So a letter for `1.200` is checked by hand unless the file has `1200 = 1.200`. If two lanes with one nickname have `1.200` and `1200`, each gets the letters that are written its way.
 - Should mail for 9 be checked when there's also a `9 fundos`? Here it goes to 9, though a sender may have left out "fundos". Writing `9 (frente), 9 (fundos)` has it checked.
 - Should there be a warning for doors `N5, 5`? A letter for `N5` could be for nº 5, so it's checked by hand. There's no warning, because `nº N5` still reaches the door.
 
@@ -17,6 +16,7 @@
 5. No letter is lost or doubled.
 6. The plan never needs more slots than my rack has, or more passes than it must.
 7. A lane's name means the same lane wherever the walks file refers to it.
+8. Two ways of writing one number reach the same door, on the lookup sheets and in the trial alike. Digits that were written apart are never read as one number, except across a thousands dot.
 
 ## Other rules
 - Carriers get slots of their own in the last pass if they all fit that way. Otherwise the pickup order says which piles to split, since that's quicker than another pass.

@@ -22,11 +22,18 @@ pub fn without_signs(name: Str) -> Text? {
   words = written_words(name)
   var kept = List<Text>()
   for at, word in words {
-    if not is_sign(words, at) { kept.push(word) }
+    if not is_sign(words, at) {
+      kept.push(word)
+    } else if kept.last() is some(before) and would_merge(before, words[at + 1]) {
+      kept[kept.size - 1] += " "
+    }
   }
 
   if kept.size == words.size { none } else { kept.join("") }
 }
+
+// With nothing in place of its sign, "1.nº 200" would turn into 1.200.
+fn would_merge(before: Str, after: Str) -> Bool { key(before + after) != key("{before} {after}") }
 
 // Each place for a sign doubles the ways to write a number, so only the first four are used.
 const max_ways = 16
@@ -92,9 +99,12 @@ fn kind_as_written(char: Char) -> CharKind {
 }
 
 // Returns the runs of letters and the runs of digits, so that 12A, 12-A and 12 A come out alike.
+// A dot between a digit and exactly three digits marks thousands, so 1.200 is one run.
 fn split_words(text: Str) -> List<Text> {
   var words = List<Text>(), previous = CharKind.separator
-  for char in text.chars {
+  for (at, char) in unicode.char_indices(text) {
+    if previous is :digit and char == '.' and begins_with_three_digits(text[at + 1..]) { continue }
+
     kind = kind_of_char(char)
     if kind is not :separator {
       if kind != previous { words.push("") }
@@ -105,6 +115,11 @@ fn split_words(text: Str) -> List<Text> {
   }
 
   words
+}
+
+fn begins_with_three_digits(text: Str) -> Bool {
+  (digits, _) = unicode.split_prefix_where(text, char => unicode.is_digit(char))
+  digits.char_count() == 3
 }
 
 type CharKind = letter | digit | separator

@@ -20,6 +20,24 @@ expect key("Rua 1, 23") != key("Rua 12, 3")
 expect key("Rua Um 12") != key("Rua Um 12A")
 expect key("Rua Um 10") != key("Rua Um 1")
 
+test key {
+  "1.200"      => "1200"
+  "1.050.000A" => "1050000 a"
+  "1.200.5"    => "1200 5"
+  "1.20"       => "1 20"
+  "1.2000"     => "1 2000"
+  "1. 200"     => "1 200"
+  "1 .200"     => "1 200"
+  "1..200"     => "1 200"
+  "1º.200"     => "1 200"
+  "1,200"      => "1 200"
+  "1-200"      => "1 200"
+  "A.200"      => "a 200"
+}
+
+expect ["1.200", "1300", "999"].sorted_by(number => listing_order(number))
+  == ["999", "1.200", "1300"]
+
 expect ["s/n", "10", "8A", "9", "8"].sorted_by(number => listing_order(number))
   == ["8", "8A", "9", "10", "s/n"]
 
@@ -32,6 +50,7 @@ test without_signs {
   "N.º5A"           => "5A"
   "casa No. 1"      => "casa 1"
   "bloco nº 2 nr 3" => "bloco 2 3"
+  "1.nº 200"        => "1. 200"
   "N5"              => none
   "N - 5"           => none
   "bloco N/5"       => none
