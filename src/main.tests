@@ -226,6 +226,33 @@ test "doors 1.200 and 1200 share a number" with scenarios {
   })
 }
 
+test "a raised digit or a fraction doesn't join the digits beside it" with scenarios {
+  with_tool(() => {
+    write_rua_um(5, "52, 12½, 121/2, 7-2")
+    write_file(
+      "b.bag",
+      "Rua Um 7²\nRua Um 5²\nRua Um 121/2\nRua Um 12 1/2\nRua Um 12½\nRua Um 52\n",
+    )
+    expect run_command("w.walks --bag b.bag --only trial") == success("""
+      TRIAL ON A BAG OF 6 LETTERS
+      ===========================
+
+      Letters in each slot
+        Pass 1: 1 in A, 2 in B, 1 in C, 1 in D, 1 in E (check)
+
+      Marta, 5 letters
+        1  Rua Um 52     "Rua Um 52"
+        2  Rua Um 12½    "Rua Um 12 1/2"
+        2  Rua Um 12½    "Rua Um 12½"
+        3  Rua Um 121/2  "Rua Um 121/2"
+        4  Rua Um 7-2    "Rua Um 7²"
+
+      Check by hand, 1 letter
+        "Rua Um 5²" isn't on the map
+      """)
+  })
+}
+
 type Damage = cut_off | drop_byte | write(u8)
 
 test "a damaged walks file is refused or compiled, and never crashes" (
