@@ -20,6 +20,9 @@ const abbreviated = [
 
 const signs = ["nº", "N°", "n.º", "No.", "número"]
 const digits = ascii_set("0123456789")
+const raised = "⁰¹²³⁴⁵⁶⁷⁸⁹"
+const lowered = "₀₁₂₃₄₅₆₇₈₉"
+const fractions = [("1 2", "½"), ("2 3", "⅔"), ("3 4", "¾")]
 
 pub fn pick<T: Copy>(edit rng: random.Rng, choices: [T]) -> T { choices[rng.below(choices.size)] }
 
@@ -48,8 +51,12 @@ expect ways_to_sign("9 casa 1") == ["9 casa 1", "n 9 casa 1", "9 casa n 1", "n 9
 
 // `plain` is in lower case, with no accents and one space between its words.
 pub fn respell(edit rng: random.Rng, plain: Str) -> Text {
-  var text = ""
-  for at, word in plain.words().list() {
+  var words = " {plain} ", text = ""
+  for (numbers, fraction) in fractions {
+    if rng.chance(0.5) { words = words.replace(" {numbers} ", " {fraction} ") }
+  }
+
+  for at, word in words.words().list() {
     var spellings: List<Text> = [word, word.upper_ascii()]
     for (long, spelled) in accented {
       if word == long { spellings.push(spelled) }
@@ -62,6 +69,8 @@ pub fn respell(edit rng: random.Rng, plain: Str) -> Text {
     if word.to_int() is some(number) {
       spellings.push("0{word}")
       spellings.push(number.with_commas().replace(",", "."))
+      small = pick(edit rng, [raised, raised, lowered]).char_list()
+      spellings.push(word.bytes.map(digit => "{small[digit - '0']}").join(""))
     }
 
     spelled = pick(edit rng, spellings)
@@ -75,11 +84,20 @@ pub fn respell(edit rng: random.Rng, plain: Str) -> Text {
 // What may stand between two words, and leave them two.
 fn gaps_between(before: Str, after: Str) -> List<Text> {
   var gaps: List<Text> = [" ", " ", "-", "/", ". "]
-  ends_in_digit = before[before.size - 1].is_digit()
-  if ends_in_digit != after[0].is_digit() { gaps.push("") }
-  if not (ends_in_digit and leading_digits(after) == 3) { gaps.push(".") }
+  last = shape(before.char_list()[before.char_count() - 1])
+  if last != shape(after.char_list()[0]) or last is :fraction { gaps.push("") }
+  if not (last is :digit and leading_digits(after) == 3) { gaps.push(".") }
 
   gaps
+}
+
+type Shape = digit | raised | lowered | fraction | other
+
+fn shape(char: Char) -> Shape {
+  if char.is_digit() { return :digit }
+  if raised.contains("{char}") { return :raised }
+  if lowered.contains("{char}") { return :lowered }
+  if fractions.any(((_, fraction)) => fraction == "{char}") { :fraction } else { :other }
 }
 
 fn leading_digits(text: Str) -> Size { text.skip(0, digits) }
@@ -90,12 +108,22 @@ pub fn read(written: Str) -> Text {
   for sign in signs { text = text.replace(unicode.lower(sign), " n ") }
   for (plain, spelled) in accented { text = text.replace(unicode.lower(spelled), plain) }
 
-  var spaced = "", was_digit = false
-  for at, byte in text.bytes {
-    if was_digit and byte == '.' and leading_digits(text[at + 1..]) == 3 { continue }
-    if byte.is_digit() != was_digit { spaced += " " }
-    spaced.push_char(if byte.is_digit() or byte.is_letter() { Char(byte) } else { ' ' })
-    was_digit = byte.is_digit()
+  for (numbers, fraction) in fractions { text = text.replace(fraction, " {numbers} ") }
+
+  var spaced = "", last = Shape.other
+  for (at, char) in unicode.char_indices(text) {
+    if last is :digit and char == '.' and leading_digits(text[at + 1..]) == 3 { continue }
+    if shape(char) != last { spaced += " " }
+    spaced += if (raised.char_list().find(char) else lowered.char_list().find(char))
+        is some(digit) {
+      "{digit}"
+    } else if char is '0'..='9' | 'a'..='z' {
+      "{char}"
+    } else {
+      " "
+    }
+
+    last = shape(char)
   }
 
   var words = spaced.words().map(word => if word.to_int() is some(n) { "{n}" } else { copy word })
@@ -113,3 +141,4 @@ test "what's respelled reads back the same" (seed: u32) {
 }
 
 expect read("1.200.050 1.20 1.2000 1. 200 1-200") == "1200050 1 20 1 2000 1 200 1 200"
+expect read("5² 12½ 1²³4 5².200 ¹₂") == "5 2 12 1 2 1 23 4 5 2 200 1 2"

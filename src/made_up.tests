@@ -19,7 +19,11 @@ const lane_names: List<Text> = [
 
 const nicknames: List<Text> = ["beco do ze", "escadao", "rua um", "beco da paz", "rua 1"]
 const odd_numbers: List<Text> = ["2 3", "3", "3", "8 a", "9 fundos", "9", "casa 1", "s n"]
-const look_alikes: List<Text> = ["1200", "1 200", "1 20", "1020", "1 2000"]
+
+const look_alikes: List<Text> = [
+  "1200", "1 200", "1 20", "1020", "1 2000", "52", "5 2", "1 1 2", "11 2",
+]
+
 const notes: List<Text> = ["bar", "fundos", "dona zica", "casa 2"]
 
 type Side = left | right | ahead

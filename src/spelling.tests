@@ -116,3 +116,21 @@ test "dropping a sign from between two numbers leaves them two" (seed: u32) {
     expect without_signs(written).map(shorter => key(shorter)) == "{first} {second}"
   }
 }
+
+test "no character that has digits in it joins the ordinary digits beside it" {
+  for code in 0..0x20000 {
+    char = Char.of(u32(code)) else continue
+    if unicode.is_digit(char) or not unicode.nfkd("{char}").bytes.any(byte => byte.is_digit()) {
+      continue
+    }
+
+    expect key("7{char}700") == "7 {key("{char}")} 700"
+  }
+}
+
+test "nº has the same places in a number, however the number is written" (seed: u32) {
+  var rng = random.new(seed)
+  plain = handwriting.pick(edit rng, ["casa 1 2", "5 2 casa 3 4", "8 a 1200", "2 3 fundos"])
+  written = handwriting.respell(edit rng, plain)
+  expect with_signs(written).map(way => key(way)) == handwriting.ways_to_sign(plain)[1..]
+}
