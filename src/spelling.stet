@@ -7,7 +7,7 @@ import unicode
 // that would be a guess.
 pub fn key(written: Str) -> Text {
   // The º is dropped before it can turn into a letter, since people also type it as a degree sign.
-  plain = text_search.fold(unicode.nfkd(written.replace("º", " ")))
+  plain = text_search.fold(unicode.nfkd(with_numbers_apart(written.replace("º", " "))))
   var words = split_words(plain)
   for edit word in words { word = standard_word(word) }
 
@@ -15,6 +15,39 @@ pub fn key(written: Str) -> Text {
   if not words.is_empty() { words[0] = kind_of_lane(words[0]) }
 
   words.join(" ")
+}
+
+// Puts spaces around the ² of 5² and the ½ of 12½, which NFKD would turn into ordinary digits.
+fn with_numbers_apart(take written: Text) -> Text {
+  if written.is_ascii() { return written }
+
+  var text = "", previous = Style.ordinary
+  for char in written.chars {
+    style = style_of(char)
+    if style != previous or style is :alone { text += " " }
+    text.push_char(char)
+    previous = style
+  }
+
+  text
+}
+
+// Raised digits make a number with each other, as in 5²³, and so do lowered ones. Any other symbol
+// that has digits in it, such as ½ or ②, stands alone.
+type Style = ordinary | raised | lowered | alone
+
+fn style_of(char: Char) -> Style {
+  match char {
+    '⁰' | '¹' | '²' | '³' | '⁴'..='⁹' => :raised
+    '₀'..='₉' => :lowered
+    else => if is_symbol_with_digits(char) { :alone } else { :ordinary }
+  }
+}
+
+fn is_symbol_with_digits(char: Char) -> Bool {
+  char.utf8_size() > 1
+    and kind_of_char(char) is :separator
+    and unicode.nfkd("{char}").bytes.any(byte => byte.is_digit())
 }
 
 // Reads "casa nº 5" as "casa 5", or returns none if the name has no such sign.
@@ -56,7 +89,9 @@ pub fn with_signs(number: Str) -> List<Text> {
 fn has_room_for_sign(words: [Text], at: Size) -> Bool {
   if at == 0 { return not is_sign(words, 0) }
 
-  words[at][0].is_digit() and not words[at - 1][0].is_digit() and not is_sign(words, at - 1)
+  begins_with_digit(words[at])
+    and not begins_with_digit(words[at - 1])
+    and not is_sign(words, at - 1)
 }
 
 fn is_sign(words: [Text], at: Size) -> Bool {
@@ -73,7 +108,11 @@ fn is_sign(words: [Text], at: Size) -> Bool {
 
   // Without its º, it may be a word, as in "Beco no Alto". A bare N may be a block, as in N5.
   word.chars.any(char => char is 'º' | '°' | '№')
-    or (next[0].is_digit() and word.trim_chars(ascii_set(" -/")).size > 1)
+    or (begins_with_digit(next) and word.trim_chars(ascii_set(" -/")).size > 1)
+}
+
+fn begins_with_digit(word: Str) -> Bool {
+  word.chars.first() is some(char) and kind_as_written(char) is :digit
 }
 
 // Cuts a name before each run of letters or digits, and keeps its punctuation.
@@ -94,7 +133,7 @@ fn kind_as_written(char: Char) -> CharKind {
   match char {
     'º' => :separator
     '№' => :letter
-    else => kind_of_char(char)
+    else => if is_symbol_with_digits(char) { :digit } else { kind_of_char(char) }
   }
 }
 

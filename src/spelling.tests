@@ -21,18 +21,29 @@ expect key("Rua Um 12") != key("Rua Um 12A")
 expect key("Rua Um 10") != key("Rua Um 1")
 
 test key {
-  "1.200"      => "1200"
-  "1.050.000A" => "1050000 a"
-  "1.200.5"    => "1200 5"
-  "1.20"       => "1 20"
-  "1.2000"     => "1 2000"
-  "1. 200"     => "1 200"
-  "1 .200"     => "1 200"
-  "1..200"     => "1 200"
-  "1º.200"     => "1 200"
-  "1,200"      => "1 200"
-  "1-200"      => "1 200"
-  "A.200"      => "a 200"
+  "1.200"         => "1200"
+  "1.050.000A"    => "1050000 a"
+  "1.200.5"       => "1200 5"
+  "1.20"          => "1 20"
+  "1.2000"        => "1 2000"
+  "1. 200"        => "1 200"
+  "1 .200"        => "1 200"
+  "1..200"        => "1 200"
+  "1º.200"        => "1 200"
+  "1,200"         => "1 200"
+  "1-200"         => "1 200"
+  "5²"            => "5 2"
+  "²5"            => "2 5"
+  "5²³"           => "5 23"
+  "5₂"            => "5 2"
+  "12½"           => "12 1 2"
+  "12¹\u{2044}₁₆" => "12 1 16"
+  "½½"            => "1 2 1 2"
+  "1.200²"        => "1200 2"
+  "1.20²"         => "1 20 2"
+  "5².200"        => "5 2 200"
+  "５２"          => "52"
+  "A.200"         => "a 200"
 }
 
 expect ["1.200", "1300", "999"].sorted_by(number => listing_order(number))
@@ -51,6 +62,7 @@ test without_signs {
   "casa No. 1"      => "casa 1"
   "bloco nº 2 nr 3" => "bloco 2 3"
   "1.nº 200"        => "1. 200"
+  "No. ½"           => "½"
   "N5"              => none
   "N - 5"           => none
   "bloco N/5"       => none
