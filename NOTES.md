@@ -1,12 +1,7 @@
 # Notes
 
 ## Open questions
-- Should the walks file and the sheets be in Portuguese? The brief is in English, so their own words are too. Addresses are read as Portuguese.
-- When two carriers pass the same door, whose is it? Here it goes to the one who comes first in the file, and the printout says so.
-- Is the slot for checking by hand needed after the first pass? Here it's emptied and used for sorting, which can save a pass.
-- Should `nº` be trusted to show where a lane's name ends? Here it is: `Rua 1 nº 2-3` is sorted even if `Rua 1 2-3` could also be door 3 of `Rua 1-2`, and the sheet has a row for each.
-- Should mail for 9 be checked when there's also a `9 fundos`? Here it goes to 9, though a sender may have left out "fundos". Writing `9 (frente), 9 (fundos)` has it checked.
-- Should there be a warning for doors `N5, 5`? A letter for `N5` could be for nº 5, so it's checked by hand. There's no warning, because `nº N5` still reaches the door.
+None.
 
 ## Rules that must always hold
 1. If I follow the passes, every recognized letter ends up in walking order, however the bag was mixed.
@@ -19,11 +14,14 @@
 8. Two ways of writing one number reach the same door, on the lookup sheets and in the trial alike. Digits that were written apart are never read as one number, except across a thousands dot.
 
 ## Other rules
+- The keywords and the sheets are in English. Addresses are read as Portuguese.
+- A door that two carriers pass goes to the first of them in the file, and the printout says so.
+- The slot for checking by hand is emptied after the first pass, and is then used for sorting.
 - Carriers get slots of their own in the last pass if they all fit that way. Otherwise the pickup order says which piles to split, since that's quicker than another pass.
 - Letters for the same door stay in the order of the bag.
 - A misspelled address, or one with anything extra such as a name or a postcode, isn't recognized, and is checked by hand.
 - `9, 9 fundos` are two different numbers, so mail for 9 goes to the first. `9, 9 (fundos)` share a number, so mail for 9 is checked by hand.
-- A name or a number that the walks file writes with `nº` also goes by the same without it, so `nº 5, 5` share a number, and so do `casa nº 1, casa 1`. `N5` and `5` don't.
+- A name or a number that the walks file writes with `nº` also goes by the same without it, so `nº 5, 5` share a number, and so do `casa nº 1, casa 1`. `N5` and `5` don't. With both, a letter for `N5` could be for nº 5, so it's checked by hand. There's no warning, because `nº N5` still reaches the door.
 - `nº` inside a lane's name, as in `Rua nº 1`, is recognized only if the walks file has it there. In a door's number, only the first four places for one are.
 - Raised digits that are side by side make one number, so `5²³` is `5-23`. Lowered digits are read like raised ones, and a symbol such as `②` like a fraction sign. A dot beside any of these doesn't mark thousands.
 - A door whose addresses are all shared with other doors is on its round, but takes no room in the rack and is on no slot's label. A carrier with only such doors has no slot.
@@ -35,7 +33,7 @@
 - Directions aren't checked for whether one lane really meets the next.
 - The name after `same as` is looked up among all the file's lanes. If it could mean two, or means one that isn't above the lane being listed, the file is refused at that line.
 - Names and numbers can't contain `,`, `=` or `#`, or parentheses other than a door's note. A number can't contain `same as`, or begin with `left`, `right`, `ahead` or `mark` and go on. Files are UTF-8, and are indented with spaces.
-- A rack has at least 2 slots, and at least one door has to be served.
+- A rack has at least 2 slots, written with no thousands dot, and at least one door has to be served.
 - Only the first mistake in a walks file is reported. Warnings and mail to check don't change the exit code.
 - For a letter that could be for more than three doors, the trial names three and counts the rest.
 - The sample bag is the same on every run: a letter for each door on the map, and an illegible one.

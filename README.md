@@ -83,7 +83,7 @@ Proved, for any map, rounds, rack and bag:
 
 Only tested:
 
-- Reading the walks file and the bag, expanding directions into the doors passed, handing those to the route, listing each door's addresses, which spellings count as the same, and where `nº` may stand.
+- Reading the walks file and the bag, which lane a name in the file means, expanding directions into the doors passed, handing those to the route, listing each door's addresses, which spellings count as the same, where one number ends and the next begins, and where `nº` may stand.
 - The printed text, including each row's slot letter and carrier, the warnings, the trial's counts and its reasons for checking a letter, and the lines that say where to split a pile and who gets it. A simulated clerk sorts respelled letters for generated hillsides, which use every part of the format, by the printout alone. The clerk, the printed trial and a separate model have to agree.
 - The options and exit codes, that a damaged file doesn't crash it, and that it copes with 50,000 doors.
 
