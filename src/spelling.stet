@@ -6,9 +6,7 @@ import unicode
 // punctuation, leading zeros and the usual abbreviations. It never corrects a misspelling, since
 // that would be a guess.
 pub fn key(written: Str) -> Text {
-  // The º is dropped before it can turn into a letter, since people also type it as a degree sign.
-  plain = text_search.fold(unicode.nfkd(with_numbers_apart(written.replace("º", " "))))
-  var words = split_words(plain)
+  var words = split_words(without_thousands_dots(simplified(written)))
   for edit word in words { word = standard_word(word) }
 
   // Only the first word can be the kind of lane. In "Rua R", the R is its name.
@@ -17,9 +15,18 @@ pub fn key(written: Str) -> Text {
   words.join(" ")
 }
 
+// Drops case and accents, and spells out symbols such as ½ and №.
+fn simplified(written: Str) -> Text {
+  // Most addresses have nothing more to them, and this saves time.
+  if written.is_ascii() { return written.lower_ascii() }
+
+  // The º is dropped before it can turn into a letter, since people also type it as a degree sign.
+  text_search.fold(unicode.nfkd(with_numbers_apart(written.replace("º", " "))))
+}
+
 // Puts spaces around the ² of 5² and the ½ of 12½, which NFKD would turn into ordinary digits.
 fn with_numbers_apart(take written: Text) -> Text {
-  if written.is_ascii() { return written }
+  if not written.chars.any(char => is_symbol_with_digits(char)) { return written }
 
   var text = "", previous = Style.ordinary
   for char in written.chars {
@@ -45,9 +52,26 @@ fn style_of(char: Char) -> Style {
 }
 
 fn is_symbol_with_digits(char: Char) -> Bool {
-  char.utf8_size() > 1
-    and kind_of_char(char) is :separator
-    and unicode.nfkd("{char}").bytes.any(byte => byte.is_digit())
+  // Nearly every character is ASCII or an accented letter, and needs no looking up.
+  if char.utf8_size() == 1 or char is 'À'..='ÿ' { return false }
+
+  kind_of_char(char) is :separator and unicode.nfkd("{char}").bytes.any(byte => byte.is_digit())
+}
+
+// A dot directly between a digit and exactly three digits marks thousands, as in 1.200.
+fn without_thousands_dots(take plain: Text) -> Text {
+  if not plain.has('.') { return plain }
+
+  parts = plain.split('.').list()
+  var text = copy parts[0]
+  for at in 1..parts.size {
+    (_, before) = unicode.split_suffix_where(parts[at - 1], char => unicode.is_digit(char))
+    (after, _) = unicode.split_prefix_where(parts[at], char => unicode.is_digit(char))
+    if before.is_empty() or after.char_count() != 3 { text += "." }
+    text += parts[at]
+  }
+
+  text
 }
 
 // Reads "casa nº 5" as "casa 5", or returns none if the name has no such sign.
@@ -138,12 +162,9 @@ fn kind_as_written(char: Char) -> CharKind {
 }
 
 // Returns the runs of letters and the runs of digits, so that 12A, 12-A and 12 A come out alike.
-// A dot between a digit and exactly three digits marks thousands, so 1.200 is one run.
 fn split_words(text: Str) -> List<Text> {
   var words = List<Text>(), previous = CharKind.separator
-  for (at, char) in unicode.char_indices(text) {
-    if previous is :digit and char == '.' and begins_with_three_digits(text[at + 1..]) { continue }
-
+  for char in text.chars {
     kind = kind_of_char(char)
     if kind is not :separator {
       if kind != previous { words.push("") }
@@ -154,11 +175,6 @@ fn split_words(text: Str) -> List<Text> {
   }
 
   words
-}
-
-fn begins_with_three_digits(text: Str) -> Bool {
-  (digits, _) = unicode.split_prefix_where(text, char => unicode.is_digit(char))
-  digits.char_count() == 3
 }
 
 type CharKind = letter | digit | separator
