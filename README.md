@@ -58,7 +58,7 @@ A door is served the first time that a carrier passes it on a side they're worki
 
 ## Addresses
 
-An address is any of a lane's names and then any of a door's numbers, with or without the note in parentheses. Case, accents, punctuation and leading zeros don't matter, except that punctuation between digits separates two numbers. An address may begin with an abbreviation such as `R.`, `Tv.` or `Bc.`, and have `nº` before the number or after a word in it, as in `casa nº 2`.
+An address is any of a lane's names and then any of a door's numbers, with or without the note in parentheses. Case, accents, punctuation and leading zeros don't matter, except that punctuation between digits, other than a thousands dot, separates two numbers. An address may begin with an abbreviation such as `R.`, `Tv.` or `Bc.`, and have `nº` before the number or after a word in it, as in `casa nº 2`.
 
 A dot directly between a digit and exactly three digits marks thousands, on envelopes and in the walks file alike. So `1.200` is 1200, while `1.20`, `1.2000`, `1. 200` and `1-200` are two numbers each. That means that flat 101 of number 1 can't be written `1.101`: write `1-101`. A raised digit or a fraction sign never joins the ordinary digits beside it, so `5²` is `5-2` and `12½` is `12 1/2`. Doors are printed as the file writes them.
 
