@@ -1,17 +1,22 @@
 # Notes
 
 ## Open questions
-None.
+1. What's a door called if a resident tells it apart only at another of its addresses? Say that doors `5 = 7`, `5` and `7` are listed, and an Ana lives at each of the first two. For now the first is printed as `7 [Ana]`, since `5 [Ana]` could be either. A door keeps its main address if any resident tells it apart there.
+2. Should a door be printed with a name if only forwarded mail can reach it, because everyone there has a namesake at the same address? For now it isn't, since the name wouldn't tell it apart. It does take room in the rack, and has no warning.
+3. Should `forward Ana, Rui to …` forward two people? For now it's refused, since reading it as one name would leave both their mail at the old door.
 
 ## Rules that must always hold
 1. If I follow the passes, every recognized letter ends up in walking order, however the bag was mixed.
 2. Each carrier's mail ends up together.
 3. A door that's passed twice is served once, and no door on a walk is left out.
-4. An address that could mean two different doors goes to the slot for checking by hand. It's never guessed.
+4. An address that could mean two different doors goes to the slot for checking by hand, unless the addressee's name decides it. It's never guessed.
 5. No letter is lost or doubled.
 6. The plan never needs more slots than my rack has, or more passes than it must.
 7. A lane's name means the same lane wherever the walks file refers to it.
 8. Two ways of writing one number reach the same door, on the lookup sheets and in the trial alike. Digits that were written apart are never read as one number, except across a thousands dot.
+9. A name decides a letter only when it leaves exactly one door. Namesakes are never guessed between.
+10. For every name and address, the sheets and the trial agree, and the mail comes out in walking order in the fewest passes.
+11. With no residents in the file and no `|` in the bag, every printout is as it was before there were residents.
 
 ## Other rules
 - The keywords and the sheets are in English. Addresses are read as Portuguese.
@@ -19,12 +24,12 @@ None.
 - The slot for checking by hand is emptied after the first pass, and is then used for sorting.
 - Carriers get slots of their own in the last pass if they all fit that way. Otherwise the pickup order says which piles to split, since that's quicker than another pass.
 - Letters for the same door stay in the order of the bag.
-- A misspelled address, or one with anything extra such as a name or a postcode, isn't recognized, and is checked by hand.
+- A misspelled address, or one with a name or a postcode that no `|` sets apart, isn't recognized, and is checked by hand whoever it's for.
 - `9, 9 fundos` are two different numbers, so mail for 9 goes to the first. `9, 9 (fundos)` share a number, so mail for 9 is checked by hand.
 - A name or a number that the walks file writes with `nº` also goes by the same without it, so `nº 5, 5` share a number, and so do `casa nº 1, casa 1`. `N5` and `5` don't. With both, a letter for `N5` could be for nº 5, so it's checked by hand. There's no warning, because `nº N5` still reaches the door.
 - `nº` inside a lane's name, as in `Rua nº 1`, is recognized only if the walks file has it there. In a door's number, only the first four places for one are.
 - Raised digits that are side by side make one number, so `5²³` is `5-23`. Lowered digits are read like raised ones, and a symbol such as `②` like a fraction sign. A dot beside any of these doesn't mark thousands.
-- A door whose addresses are all shared with other doors is on its round, but takes no room in the rack and is on no slot's label. A carrier with only such doors has no slot.
+- A door that no letter can reach, by its address or by a name, is on its round, but takes no room in the rack and is on no slot's label. A carrier with only such doors has no slot.
 - The printout calls a door by its lane's first name and its first number. If another door shares that address, it uses the first one that the door has to itself, so `5 = 7, 5 = 9` are printed as 7 and 9.
 - A door on nobody's walk still makes an address that it shares ambiguous.
 - No two lanes may have the same first name, and no two carriers the same name. In directions and after `same as`, the first name of a lane or a place wins over another's later one. On an envelope it doesn't.
@@ -32,8 +37,13 @@ None.
 - Detours are taken as their places are reached, whatever order they're written in.
 - Directions aren't checked for whether one lane really meets the next.
 - The name after `same as` is looked up among all the file's lanes. If it could mean two, or means one that isn't above the lane being listed, the file is refused at that line.
-- Names and numbers can't contain `,`, `=` or `#`, or parentheses other than a door's note. A number can't contain `same as`, or begin with `left`, `right`, `ahead` or `mark` and go on. Files are UTF-8, and are indented with spaces.
+- The names of lanes and marks, and doors' numbers, can't contain `,`, `=` or `#`, or parentheses other than a door's note. A number can't contain `same as`, or begin with `left`, `right`, `ahead` or `mark` and go on. Files are UTF-8, and are indented with spaces.
+- A resident's name can't contain `,` or `#`, and after `forward` it ends at the first `to`. One with nothing but punctuation, da, das, de, do and dos is empty. An apostrophe separates words, so `D'Ávila` isn't `Davila`.
+- A door's residents are in the order of the lines that name them, `forward` lines included. If a cell on a sheet stands for several namesakes, it has the spelling that comes first in the file.
+- A door may forward a name to two doors, or forward someone who also lives there. Their mail to it is then checked. It can't forward to itself.
+- A number has a second row with `nº` wherever that changes the answer for any addressee.
+- `--only residents` prints just the heading if there are none.
 - A rack has at least 2 slots, written with no thousands dot, and at least one door has to be served.
-- Only the first mistake in a walks file is reported. Warnings and mail to check don't change the exit code.
+- Only the first mistake in a walks file is reported. Where a `forward` leads is checked after all the lanes, and before the directions. Warnings and mail to check don't change the exit code.
 - For a letter that could be for more than three doors, the trial names three and counts the rest.
-- The sample bag is the same on every run: a letter for each door on the map, and an illegible one.
+- The sample bag is the same on every run: a letter for each door on the map, and an illegible one. A letter has an addressee only if its door is printed with one. It may use any of the door's addresses, even one that has it checked.
