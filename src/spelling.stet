@@ -1,4 +1,4 @@
-// Decides which differences in the writing of an address don't matter.
+// Decides which differences in the writing of an address or a person's name don't matter.
 import text_search
 import unicode
 
@@ -12,6 +12,14 @@ pub fn key(written: Str) -> Text {
   // Only the first word can be the kind of lane. In "Rua R", the R is its name.
   if not words.is_empty() { words[0] = kind_of_lane(words[0]) }
 
+  words.join(" ")
+}
+
+// Two people's names match if they have the same key, and keys sort in alphabetical order. Unlike
+// an address, a name has no abbreviations: the R of "R. Dias" isn't Rua.
+pub fn name_key(written: Str) -> Text {
+  var words = split_words(simplified(written))
+  words.retain(word => word is not "da" | "das" | "de" | "do" | "dos")
   words.join(" ")
 }
 
