@@ -1,4 +1,5 @@
 // Compiles a whole walks file, and decides where each address's mail goes.
+import ./census { Census }
 import ./directions
 import ./directory { Directory, DoorId, are_own_addresses, means_only, shows }
 import ./hillside { Hillside }
@@ -9,6 +10,7 @@ import ./spelling
 
 pub type District {
   pub readonly map: Hillside,
+  pub readonly census: Census,
   pub readonly directory: Directory,
   pub readonly own_addresses: Map<DoorId, Text>,
   pub readonly route: Route,
@@ -139,10 +141,11 @@ pub fn compile(source: Str) -> District {
   }
 
   map.share_signed_addresses()
+  census = Census(map)
   (route, overlaps) = read_rounds(lines, map)
   directory = Directory(map.addresses)
   own_addresses = directory.own_addresses(map.addresses)
-  District { map, directory, own_addresses, route, overlaps, rack }
+  District { map, census, directory, own_addresses, route, overlaps, rack }
 }
 
 fn read_rack(size: Str, line: Line) -> RackSize {

@@ -1,6 +1,7 @@
 // The map: the lanes, and what one passes on the way up each of them.
 import ./directory { Address, DoorId }
 import ./names
+import ./notices { Notice }
 import ./outline { Line }
 import ./spelling
 
@@ -23,6 +24,7 @@ pub type Hillside {
   lane_index: names.Index,
   pub readonly doors: List<Door> = [],
   pub readonly addresses: List<Address> = [],
+  pub readonly notices: List<Notice> = [],
 }
 
 pub fn Hillside.new() -> Hillside { Hillside { lane_index: names.Index() } }
@@ -60,6 +62,13 @@ pub fn Lane.find_place(self, name: Str, line: Line) -> Size {
   found[0]
 }
 
+pub fn Lane.find_door(self, name: Str, line: Line) -> DoorId {
+  :door(door, _) =
+    @places[@find_place(name, line)] else fail line.mistake("\"{name}\" is a mark, not a door")
+
+  door
+}
+
 // Every lane has to be named before any is added, since a lane further down can change what a name
 // means. A mistake in the heading is left to `add_lane`, so that one above it is reported first.
 pub fn Hillside.name_lane(edit self, written_names: Str, line: Line) {
@@ -85,12 +94,18 @@ pub fn Hillside.add_lane(edit self, written_names: Str, line: Line) {
   }
 
   for child in line.children {
-    child.refuse_children()
     (keyword, rest) = child.text.cut(' ')
     if Side.from_name(keyword) is some(side) {
-      for written in (rest else "").split(',') { @add_door(edit lane, written.trim(), side, child) }
+      var doors = List<DoorId>()
+      for written in (rest else "").split(',') {
+        doors.push(@add_door(edit lane, written.trim(), side, child))
+      }
+
+      if doors.size > 1 { child.refuse_children() }
+      for notice in child.children { @notices.push(notices.parse(notice, doors[0])) }
     } else if keyword == "mark" {
       lane.add_place(:mark, names.parse(rest else "", child))
+      child.refuse_children()
     } else {
       fail child.mistake("expected left, right, ahead or mark")
     }
@@ -99,7 +114,7 @@ pub fn Hillside.add_lane(edit self, written_names: Str, line: Line) {
   @lanes.push(lane)
 }
 
-fn Hillside.add_door(edit self, edit lane: Lane, written: Str, side: Side, line: Line) {
+fn Hillside.add_door(edit self, edit lane: Lane, written: Str, side: Side, line: Line) -> DoorId {
   (own, elsewhere) = written.cut_text(" same as ")
   refuse_keywords(own, line)
   numbers = parse_numbers(own, line)
@@ -114,6 +129,8 @@ fn Hillside.add_door(edit self, edit lane: Lane, written: Str, side: Side, line:
   for name in lane.names {
     for number in numbers { @addresses.push(Address { lane: name, number, door }) }
   }
+
+  door
 }
 
 // Almost any text can be a number, so a slip of the pen would otherwise make up a door.
@@ -162,10 +179,7 @@ fn Hillside.find_door(self, reference: Str, line: Line) -> DoorId {
   lane = @lanes.get(@lane_position(name, line))
     else fail line.mistake("\"{name}\" means a lane that isn't above this one")
 
-  :door(door, _) = lane.places[lane.find_place(number, line)]
-    else fail line.mistake("\"{number}\" is a mark, not a door")
-
-  door
+  lane.find_door(number, line)
 }
 
 fn Lane.add_place(edit self, place: Place, place_names: [Text]) {

@@ -52,7 +52,8 @@ test "mistakes in a lane" {
     ("A\n left same as 2", 2, `expected "NUMBER same as NUMBER on LANE", but found "same as 2"`),
     ("A\n left 1, right 2", 2, `"right 2" needs a line of its own`),
     ("A\n middle 1", 2, "expected left, right, ahead or mark"),
-    ("A\n left 1\n  left 2", 3, `nothing can be indented under "left 1"`),
+    ("A\n left 1\n  left 2", 3, `expected "home of" or "forward" under a door`),
+    ("A\n left 1, 3\n  left 2", 3, `nothing can be indented under "left 1, 3"`),
     ("A\ná", 2, `another lane's first name is "á", so put a different one first`),
   )
   _ = hillside_of(source) catch mistake { expect mistake == Mistake { line, message } }

@@ -253,6 +253,46 @@ test "a raised digit or a fraction doesn't join the digits beside it" with scena
   })
 }
 
+test "residents under a line of two doors are refused" with scenarios {
+  with_tool(() => {
+    write_file(
+      "w.walks",
+      """
+        rack 4
+        lane Rua Um
+          left 2
+            home of Ana Lima
+          right 3, 5
+            home of Bia Reis
+        carrier Marta
+          up Rua Um
+        """,
+    )
+    expect run_command("w.walks")
+      == refusal(1, `w.walks:6: nothing can be indented under "right 3, 5"`)
+  })
+}
+
+test "a forward to a door that forwards the same name is refused" with scenarios {
+  with_tool(() => {
+    write_file(
+      "w.walks",
+      """
+        rack 4
+        lane Rua Um
+          left 2
+            forward Ana Lima to 4 on Rua Um
+          left 4
+            forward ANA DE LIMA to 6 on Rua Um
+          left 6
+        carrier Marta
+          up Rua Um
+        """,
+    )
+    expect run_command("w.walks") == refusal(1, "w.walks:4: Rua Um 4 forwards Ana Lima too")
+  })
+}
+
 type Damage = cut_off | drop_byte | write(u8)
 
 test "a damaged walks file is refused or compiled, and never crashes" (

@@ -1,0 +1,51 @@
+// Who lives at each door, and whose mail each door forwards.
+import ./directory { DoorId }
+import ./hillside { Hillside }
+import ./notices { Name }
+
+pub data Resident { name: Name, door: DoorId }
+pub data Forward { name: Name, from: DoorId, to: DoorId }
+
+// `residents` is in the order of the file, and has each name once for a door, as it's first
+// written.
+pub type Census {
+  pub readonly residents: List<Resident> = [],
+  pub readonly forwards: List<Forward> = [],
+  positions: Map<(DoorId, Text), Size> = Map(),
+}
+
+// This has to wait until every lane has been added, since a forward can lead anywhere in the file.
+pub fn Census.new(map: Hillside) -> Census {
+  departures = Set.of(
+    map.notices
+      .filter(notice => notice.moved_to is not none)
+      .flat_map(notice => notice.names.map(name => (notice.door, copy name.key)))
+  )
+
+  var census = Census {}
+  for notice in map.notices {
+    for name in notice.names {
+      if notice.moved_to is some(reference) {
+        lane = map.find_lane(reference.lane, notice.line)
+        door = lane.find_door(reference.place, notice.line)
+        if departures.has((door, name.key)) {
+          fail notice.line.mistake("{map.door(door).title} forwards {name.written} too")
+        }
+
+        census.forwards.push(Forward { name, from: notice.door, to: door })
+        census.add_resident(name, door)
+      } else {
+        census.add_resident(name, notice.door)
+      }
+    }
+  }
+
+  census
+}
+
+fn Census.add_resident(edit self, name: Name, door: DoorId) {
+  if @positions.has((door, name.key)) { return }
+
+  @positions[(door, name.key)] = @residents.size
+  @residents.push(Resident { name, door })
+}

@@ -1,0 +1,82 @@
+import ./district { compile }
+import ./outline { Mistake }
+
+// Door 0 is A 1, with `lines` under it. Doors 1 to 3 are on a lane further down.
+fn census_of(lines: Str) -> Census {
+  compile("""
+    lane A
+     left 1
+      {lines}
+    lane B = Nick
+     left 7 = 8, 14 (bar), 14 (capela)
+     mark bica
+     left 9 same as 1 on A
+      home of Eva
+    carrier M
+     up A
+    """).census
+}
+
+fn roll(census: Census) -> Text {
+  census.residents.map(resident => "{resident.name.written} {Int(resident.door)}").join(", ")
+}
+
+test "a name is kept once for each door, as it's first written" {
+  census = census_of("home of Ana de Lima, ÉVA\n  home of ANA LIMA\n  forward Ana Lima to 7 on B")
+  expect roll(census) == "Ana de Lima 0, ÉVA 0, Ana Lima 1"
+}
+
+test "a forward's place and lane are looked up as in directions" {
+  (reference, door) = each(("7 on B", 1), ("08 on nick", 1), ("14 bar on B", 2))
+  census = census_of("forward Ana to {reference}")
+  expect roll(census) == "Ana {door}, Eva 0"
+  expect census.forwards.map(forward => (forward.from, forward.to)) == [(DoorId(0), DoorId(door))]
+}
+
+test "mistakes under a door" {
+  (lines, message) = each(
+    ("home of", "a name is missing"),
+    ("home of Ana,", "a name is missing"),
+    ("home of Ana, de -, Rui", "a name is missing"),
+    ("forward dos to 7 on B", "a name is missing"),
+    ("forward to 7 on B", `expected "forward NAME to PLACE on LANE"`),
+    ("forward Ana to 7", `expected "forward NAME to PLACE on LANE"`),
+    ("forward Ana, Rui to 7 on B", "forward each name on a line of its own"),
+    ("forward Ana to 7 on C", `no lane is called "C"`),
+    ("forward Ana to 2 on B", `B has no door or mark called "2"`),
+    ("forward Ana to 14 on B", `"14" could mean 2 places on B`),
+    ("forward Ana to bica on B", `"bica" is a mark, not a door`),
+    ("forward Ana to 9 on B", "A 1 forwards Ana too"),
+    ("home Ana", `expected "home of" or "forward" under a door`),
+  )
+  _ = census_of(lines) catch mistake { expect mistake == Mistake { line: 3, message } }
+  expect census_of(lines) fails Mistake { .. }
+}
+
+test "a door that forwards one name can be sent another" {
+  source = "lane A\n left 1\n  forward Ana to 2 on A\n left 2\n  forward Rui to 1 on A"
+  expect roll(compile("{source}\ncarrier M\n up A").census) == "Ana 1, Rui 0"
+}
+
+test "a chain of forwards is refused at its first line, whatever is wrong further down" {
+  source = "lane A\n left 1\n  forward Ana to 2 on A\n left 2\n  forward ANA to {each(1, 3)} on A"
+  expect compile(source) fails Mistake { line: 3, .. }
+}
+
+test "residents stand only under a line that lists one door" {
+  notice = each("home of Ana", "forward Ana to 1 on A")
+  last = each(
+    "{notice}",
+    " {notice}",
+    " left 2, 3\n  {notice}",
+    " mark bica\n  {notice}",
+    " left 2\n  home of Rui\n   {notice}",
+    "rack 3\n {notice}",
+    "carrier N\n {notice}",
+    "carrier N\n up A\n  {notice}",
+    "carrier N\n up A\n  at 1\n   {notice}",
+  )
+  source = "carrier M\n up A\nlane A\n left 1\n{last}"
+  _ = compile(source) catch mistake { expect mistake.line == source.lines().size }
+  expect compile(source) fails Mistake { .. }
+}

@@ -1,0 +1,51 @@
+// Reads the lines under a door, which say who lives there and who has left.
+import ./directory { DoorId }
+import ./outline { Line }
+import ./spelling
+
+// A person's name. No key is empty, so a letter with no addressee matches nobody.
+pub type Name { pub readonly written: Text, pub readonly key: Text }
+  claim @key == spelling.name_key(@written) and @key != ""
+
+// A place on a lane that may be further down the file, and so can't be looked up yet.
+pub data Reference { place: Text, lane: Text }
+
+// What one line says of the people that it names. If `moved_to` is none, they live at `door`.
+pub data Notice { door: DoorId, names: List<Name>, moved_to: Reference?, line: Line }
+
+pub fn parse(line: Line, door: DoorId) -> Notice {
+  notice = if line.after("home of") is some(list) {
+    Notice {
+      door,
+      names: list.split(',').map(name => parse_name(name, line)),
+      moved_to: none,
+      line,
+    }
+  } else if line.after("forward") is some(rest) {
+    (name, moved_to) = parse_forward(rest, line)
+    Notice { door, names: [name], moved_to, line }
+  } else {
+    fail line.mistake("expected \"home of\" or \"forward\" under a door")
+  }
+
+  line.refuse_children()
+  notice
+}
+
+fn parse_forward(written: Str, line: Line) -> (Name, Reference) {
+  expected = "expected \"forward NAME to PLACE on LANE\""
+  (name, some(reference)) = written.cut_text(" to ") else fail line.mistake(expected)
+  (place, some(lane)) = reference.cut_text(" on ") else fail line.mistake(expected)
+
+  // Read as one name, a list would forward nobody's mail.
+  if name.has(',') { fail line.mistake("forward each name on a line of its own") }
+
+  (parse_name(name, line), Reference { place, lane })
+}
+
+fn parse_name(written: Str, line: Line) -> Name {
+  key = spelling.name_key(written.trim())
+  if key == "" { fail line.mistake("a name is missing") }
+
+  Name { written: written.trim(), key }
+}
