@@ -5,6 +5,7 @@ import system
 import ./district
 import ./passes
 import ./plan { RackSize }
+import ./residents
 import ./rounds
 import ./trial
 
@@ -16,7 +17,7 @@ data Options {
   only: Part?,       // print just this part
 }
 
-type Part = rounds | passes | trial
+type Part = rounds | passes | residents | trial
 
 Options is cli.Cli { walks as "WALKS", only as "--only" }
 
@@ -45,10 +46,16 @@ fn run(options: Options) {
     trial.sample_bag(compiled)
   }
 
-  wanted = Part.all.filter(part => options.only is none or options.only == part)
+  wanted = Part.all.filter(part => if options.only is some(only) {
+    part == only
+  } else {
+    part is not :residents or not compiled.census.residents.is_empty()
+  })
+
   parts = wanted.map(part => match part {
     :rounds => rounds.printout(compiled)
     :passes => passes.printout(compiled, plan)
+    :residents => residents.printout(compiled)
     :trial => trial.printout(compiled, plan, bag)
   })
 

@@ -53,8 +53,13 @@ test "--bag replaces the sample bag" with scenarios {
 
 test "--only prints one part of the whole" with scenarios {
   with_tool(() => {
-    parts = Part.all.map(part => run_command("sabia --only {part.name}").stdout)
+    parts =
+      [Part.rounds, :passes, :trial].map(part => run_command("sabia --only {part.name}").stdout)
     expect parts.join("\n") == run_command("sabia").stdout
+
+    write_file("homes", "rack 3\nlane A\n left 1\n  home of Ana\ncarrier M\n up A")
+    all_parts = Part.all.map(part => run_command("homes --only {part.name}").stdout)
+    expect all_parts.join("\n") == run_command("homes").stdout
   })
 }
 
@@ -290,6 +295,48 @@ test "a forward to a door that forwards the same name is refused" with scenarios
         """,
     )
     expect run_command("w.walks") == refusal(1, "w.walks:4: Rua Um 4 forwards Ana Lima too")
+  })
+}
+
+test "residents are listed alphabetically, and then in walking order" with scenarios {
+  with_tool(() => {
+    write_file(
+      "w.walks",
+      """
+        rack 5
+        lane Beco Alto
+          left 1
+            home of Ana Lima
+        lane Rua Um
+          left 2
+            home of Maria da Silva, Ana Lima
+            forward Érica Reis to 8 on Rua Dois
+          right 4
+            home of Maria Lopes, Fábio Dias
+        lane Rua Dois
+          left 1 same as 4 on Rua Um
+            home of Davi Melo, FABIO DIAS
+          right 8
+            home of Ana Lima
+        carrier João
+          up Rua Dois, right side
+        carrier Marta
+          up Rua Um
+        """,
+    )
+    expect run_command("w.walks --only residents") == success("""
+      RESIDENTS
+      =========
+
+      Ana Lima        Rua Dois 8   stop 1, João
+      Ana Lima        Rua Um 2     stop 2, Marta
+      Ana Lima        Beco Alto 1  on nobody's walk
+      Davi Melo       Rua Um 4     stop 3, Marta
+      Érica Reis      Rua Dois 8   stop 1, João
+      Fábio Dias      Rua Um 4     stop 3, Marta
+      Maria Lopes     Rua Um 4     stop 3, Marta
+      Maria da Silva  Rua Um 2     stop 2, Marta
+      """)
   })
 }
 
