@@ -6,7 +6,7 @@ pub type DoorId = distinct Int
 // One way to address a door. A door may have many, and several doors may share one.
 pub data Address { lane: Text, number: Text, door: DoorId }
 
-pub type Reading = door(DoorId) | ambiguous(List<DoorId>) | unknown
+pub type Reading = door(DoorId) | ambiguous([DoorId]) | unknown
 
 pub fn Address.written(self) -> Text { "{@lane} {@number}" }
 
@@ -26,12 +26,15 @@ pub spec fn shows(key: Text, address: Address) -> Bool {
   any form in address.forms() { key == form.key() }
 }
 
+// An envelope with this key shows one of the door's addresses.
+pub spec fn could_mean(key: Text, door: DoorId, addresses: [Address]) -> Bool {
+  any address in addresses { shows(key, address) and address.door == door }
+}
+
 // `doors` has just the doors that an envelope with this key could mean, each of them once.
 spec fn are_the_doors_of(doors: [DoorId], key: Text, addresses: [Address]) -> Bool {
   (every address in addresses { not shows(key, address) or doors.has(address.door) })
-    and (every door in doors {
-      any address in addresses { shows(key, address) and address.door == door }
-    })
+    and (every door in doors { could_mean(key, door, addresses) })
     and every j in 0..doors.size {
       every i in 0..j { doors[i] != doors[j] }
     }
@@ -45,7 +48,7 @@ pub spec fn means_only(key: Text, door: DoorId, addresses: [Address]) -> Bool {
 
 pub type Directory {
   pub readonly addresses: ProofOnly<List<Address>> = proof_only([]),
-  doors_by_key: Map<Text, List<DoorId>> = Map(),
+  pub readonly doors_by_key: Map<Text, List<DoorId>> = Map(),
 }
   claim every address in @addresses {
     every form in address.forms() { @doors_by_key.has(form.key()) }
@@ -100,8 +103,8 @@ fn file_under(edit doors_by_key: Map<Text, List<DoorId>>, keys: [Text], door: Do
   }
 }
 
-pub fn Directory.read(self, written: Str) -> Reading {
-  spec key = spelling.key(written)
+pub fn Directory.read(self, key: Str) -> Reading {
+  from self
 
   // A door is named just when the address is one of its own, and is no other door's.
   claim every door: DoorId { (result == :door(door)) == means_only(key, door, @addresses) }
@@ -115,11 +118,11 @@ pub fn Directory.read(self, written: Str) -> Reading {
     every address in @addresses { not shows(key, address) }
   }
 
-  doors = @doors_by_key.get(spelling.key(written)) else return :unknown
+  doors = @doors_by_key.get(key) else return :unknown
   if doors.size == 1 { :door(doors[0]) } else { :ambiguous(doors) }
 }
 
-// Like `read`, for a caller that already has the key.
+// Like `read`, for a caller that needs no reason when there isn't just one door.
 pub fn Directory.only_door(self, key: Str) -> DoorId? {
   claim every door: DoorId { (result == door) == means_only(key, door, @addresses) }
 

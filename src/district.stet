@@ -1,7 +1,8 @@
-// Compiles a whole walks file, and decides where each address's mail goes.
+// Compiles a whole walks file, and decides where each letter goes.
+import ./addressees { DoorsByName }
 import ./census { Census }
 import ./directions
-import ./directory { Directory, DoorId, are_own_addresses, means_only, shows }
+import ./directory { Directory, DoorId, Reading, are_own_addresses, could_mean, means_only, shows }
 import ./hillside { Hillside }
 import ./outline { Line, Mistake }
 import ./plan { Plan, RackSize, fits, has_no_spare_pass, shares_only_if_it_must }
@@ -12,7 +13,9 @@ pub type District {
   pub readonly map: Hillside,
   pub readonly census: Census,
   pub readonly directory: Directory,
-  pub readonly own_addresses: Map<DoorId, Text>,
+  own_addresses: Map<DoorId, Text>,
+  doors_by_addressee: Map<Text, DoorsByName>,
+  reached_by_name: Set<DoorId>,
   pub readonly route: Route,
   pub readonly overlaps: List<Stop>,  // where a carrier passes a door that an earlier one serves
   pub readonly rack: RackSize?,
@@ -31,30 +34,74 @@ fn Candidates.new(doors: [DoorId]) -> Candidates {
   Candidates { first, more: doors.size - first.size }
 }
 
-pub fn District.destination(self, address: Str) -> Destination {
-  spec key = spelling.key(address)
+// These are `addressees.counts` and `addressees.is_for`, for this district's map and people.
+pub spec fn counts(key: Text, name: Text, door: DoorId, district: District) -> Bool {
+  addressees.counts(key, name, door, district.map.addresses, district.census)
+}
 
-  // Mail goes to a stop just when its address means one door, and that's the stop's door. A door
-  // that nobody serves still counts as a second meaning.
-  claim if result is :stop(at) {
-    at < @route.stops.size and @directory.read(address) == :door(@route.stops[at].door)
-  } else {
-    every stop in @route.stops { @directory.read(address) != :door(stop.door) }
+pub spec fn is_for(key: Text, name: Text, door: DoorId, district: District) -> Bool {
+  addressees.is_for(key, name, door, district.map.addresses, district.census)
+}
+
+// `key` is how the address is read, and `name` how the addressee is.
+fn District.read(self, key: Str, name: Str) -> Reading {
+  from self
+
+  claim every door: DoorId { (result == :door(door)) == is_for(key, name, door, self) }
+
+  if @doors_by_addressee.get(key) is some(by_name) and by_name.get(name) is some(doors) {
+    return if doors.size == 1 { :door(doors[0]) } else { :ambiguous(doors) }
   }
 
-  // A letter is never sent to one door when the map has its address for another.
+  @directory.read(key)
+}
+
+pub fn District.destination(self, address: Str, addressee: Str = "") -> Destination {
+  spec key = spelling.key(address)
+  spec name = spelling.name_key(addressee)
+
+  // Mail goes to a stop just when it's for one door, and that's the stop's door. A door that nobody
+  // serves still counts as a second meaning.
+  claim if result is :stop(at) { at < @route.stops.size }
+  claim every at, stop in @route.stops {
+    (result == :stop(at)) == is_for(key, name, stop.door, self)
+  }
+
+  // A letter is never sent to one door when its addressee lives at another that has its address,
+  // or has their mail forwarded from that address to another.
   claim if result is :stop(at) {
+    spec door = @route.stops[at].door
+    (every resident in @census.residents {
+      resident.name.key != name
+        or not could_mean(key, resident.door, @map.addresses)
+        or resident.door == door
+    })
+      and every forward in @census.forwards {
+        forward.name.key != name
+          or not could_mean(key, forward.from, @map.addresses)
+          or forward.to == door
+      }
+  }
+
+  // Unless the addressee is known there, it's never sent to one door when the map has its address
+  // for another.
+  claim if result is :stop(at) and not counts(key, name, @route.stops[at].door, self) {
     every listed in @map.addresses {
       not shows(key, listed) or listed.door == @route.stops[at].door
     }
   }
 
-  // Nor is it checked by hand when the map has its address for a door on a walk, and no other.
+  // Nor is it checked by hand when the map has its address for a door on a walk, and no other,
+  // unless that door forwards the addressee's mail.
   claim every at, stop in @route.stops {
-    if means_only(key, stop.door, @map.addresses) { result == :stop(at) }
+    if means_only(key, stop.door, @map.addresses) and every forward in @census.forwards {
+      forward.name.key != name or forward.from != stop.door
+    } {
+      result == :stop(at)
+    }
   }
 
-  match @directory.read(address) {
+  match @read(spelling.key(address), spelling.name_key(addressee)) {
     :door(door) => if @route.stop_at(door) is some(at) {
       :stop(at)
     } else {
@@ -65,24 +112,32 @@ pub fn District.destination(self, address: Str) -> Destination {
   }
 }
 
-// The stop for any address that has this key, or none if its mail is checked by hand.
-pub fn District.stop_for(self, key: Str) -> Size? {
+// The stop for any letter whose address and addressee have these keys, or none if it's checked by
+// hand.
+pub fn District.stop_for(self, key: Str, name: Str = "") -> Size? {
   claim if result is some(at) { at < @route.stops.size }
-  claim every at, stop in @route.stops {
-    (result == at) == means_only(key, stop.door, @map.addresses)
-  }
+  claim every at, stop in @route.stops { (result == at) == is_for(key, name, stop.door, self) }
 
-  @route.stop_at(try @directory.only_door(key))
+  if @read(key, name) is :door(door) { @route.stop_at(door) } else { none }
 }
 
 // The lookup sheets ask `stop_for`, and the trial asks `destination`.
-pub proof fn the_sheets_agree_with_the_trial(district: District, address: Str) {
-  claim if spelling.key(address) returns key and district.destination(address) returns destination {
+pub proof fn the_sheets_agree_with_the_trial(district: District, address: Str, addressee: Str) {
+  claim if spelling.key(address) returns key
+      and spelling.name_key(addressee) returns name
+      and district.destination(address, addressee) returns destination {
     match destination {
-      :stop(at) => district.stop_for(key) == at
-      :check(_) => district.stop_for(key) is none
+      :stop(at) => district.stop_for(key, name) == at
+      :check(_) => district.stop_for(key, name) is none
     }
   }
+}
+
+// Whether any letter is for this door, by its address or by a name.
+pub fn District.can_reach(self, door: DoorId) -> Bool {
+  claim result == any key: Text, name: Text { is_for(key, name, door, self) }
+
+  @own_addresses.has(door) or @reached_by_name.has(door)
 }
 
 // What the printout calls a door. That's its main address, unless another door shares that one.
@@ -103,7 +158,7 @@ pub fn District.door_title(self, stop: Size) -> Str { @title(@route.stops[stop].
 pub spec fn is_plan_for(plan: Plan, district: District) -> Bool {
   plan.codes.size == district.route.stops.size and every at, stop in district.route.stops {
     (plan.codes[at] is not none)
-      == any key: Text { means_only(key, stop.door, district.map.addresses) }
+      == any key: Text, name: Text { is_for(key, name, stop.door, district) }
   }
 }
 
@@ -119,7 +174,7 @@ fn District.carriers_of_sorted_mail(self) -> List<Size?> {
   claim result.size == @route.stops.size
   claim every at, stop in @route.stops { result[at] is none or result[at] == stop.carrier }
 
-  @route.stops.map(stop => if @own_addresses.has(stop.door) { stop.carrier } else { none })
+  @route.stops.map(stop => if @can_reach(stop.door) { stop.carrier } else { none })
 }
 
 pub fn compile(source: Str) -> District {
@@ -145,7 +200,19 @@ pub fn compile(source: Str) -> District {
   (route, overlaps) = read_rounds(lines, map)
   directory = Directory(map.addresses)
   own_addresses = directory.own_addresses(map.addresses)
-  District { map, census, directory, own_addresses, route, overlaps, rack }
+  doors_by_addressee = addressees.index(directory, census)
+  reached_by_name = addressees.doors_reached(doors_by_addressee)
+  District {
+    map,
+    census,
+    directory,
+    own_addresses,
+    doors_by_addressee,
+    reached_by_name,
+    route,
+    overlaps,
+    rack,
+  }
 }
 
 fn read_rack(size: Str, line: Line) -> RackSize {

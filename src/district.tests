@@ -143,3 +143,65 @@ test "a name means the same lane after same as that it does in a direction" (
     }
   }
 }
+
+// Doors 0 to 4 share s/n, and nobody serves door 4. Door 5 has a number.
+const namesakes = """
+  lane A
+    left s/n
+      home of Ana Lima, Rui Dias
+      forward Eva to 9 on A
+      forward Bia to s/n (bar) on A
+    left s/n (bar)
+      home of Rui Dias, Caio
+    left s/n
+      forward Eva to 9 on A
+    left s/n (fim)
+    right s/n
+      home of Caio, Davi
+    left 9
+      forward Ivo to s/n (fim) on A
+      forward Ivo to s/n (bar) on A
+  carrier M
+    up A, left side
+  """
+
+fn doubt_between(doors: [Int]) -> Destination {
+  :check(:ambiguous(Candidates(doors.map(door => DoorId(door)))))
+}
+
+test "a name decides a letter only when it leaves one door" {
+  district = compile(namesakes)
+  expect district.destination("A s/n", "ANA DE LIMA") == :stop(0)
+  expect district.destination("A s/n", "Davi") == :check(:unserved(DoorId(4)))
+  expect district.destination("A s/n", "Rui Dias") == doubt_between([0, 1])
+  expect district.destination("A s/n", "Caio") == doubt_between([1, 4])
+  expect district.destination("A 9", "Ivo") == doubt_between([1, 3])
+}
+
+test "a door that counts twice is still one door" {
+  district = compile(namesakes)
+  expect district.destination("A s/n", "Eva") == :stop(4)
+  expect district.destination("A s/n", "Bia") == :stop(1)
+}
+
+test "where no door counts, the address alone decides" {
+  district = compile(namesakes)
+  name = each("Ana", "A. Lima", "de", "")
+  expect district.destination("A s/n", name) == doubt_between([0, 1, 2, 3, 4])
+  expect district.destination("A 9", each(name, "Ana Lima")) == :stop(4)
+  expect district.destination("A 8", "Ana Lima") == :check(:unknown)
+}
+
+test "a door takes room in the rack just if a letter can reach it" {
+  district = compile("""
+    lane A
+      left s/n
+        home of Ana, Rui
+      left s/n
+        home of Rui
+      left 1, 2
+    carrier M
+      up A
+    """)
+  expect district.plan_for(3).codes == [0, none, 1, 2] and district.plan_for(3).passes.size == 2
+}

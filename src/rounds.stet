@@ -29,7 +29,7 @@ fn warnings(district: District) -> List<Text> {
     subject = "{district.title(DoorId(id))} (line {door.line})"
     if route.stop_at(DoorId(id)) is none {
       found.push("{subject} is on nobody's walk, so its mail is checked by hand.")
-    } else if not district.own_addresses.has(DoorId(id)) {
+    } else if not district.can_reach(DoorId(id)) {
       found.push("{subject} has no address to itself, so its mail is checked by hand.")
     }
   }
