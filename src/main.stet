@@ -13,7 +13,7 @@ import ./trial
 data Options {
   walks: cli.File,   // the lanes, and each carrier's directions
   slots: RackSize?,  // plan for a rack with N slots, whatever the walks file says
-  bag: cli.File?,    // try the plan on these addresses, one to a line
+  bag: cli.File?,    // try the plan on these letters, each a line of ADDRESS or NAME | ADDRESS
   only: Part?,       // print just this part
 }
 

@@ -340,6 +340,65 @@ test "residents are listed alphabetically, and then in walking order" with scena
   })
 }
 
+test "mail follows someone who has moved, unless a namesake stayed" with scenarios {
+  with_tool(() => {
+    write_file(
+      "w.walks",
+      """
+        rack 6
+        lane Rua Um = Escadão
+          left 21 = 7
+            home of Bia Reis
+            forward Ana Lima to 14 (bar) on Rua Dois
+            forward Bia Reis to 3 on Rua Dois
+            forward Caio Melo to 1 on Beco Alto
+        lane Rua Dois
+          left 3
+          left 14 (bar)
+          right 14 (capela)
+        lane Beco Alto
+          left 1
+        carrier Marta
+          up Rua Um
+        carrier João
+          up Rua Dois
+        """,
+    )
+    write_file(
+      "b.bag",
+      """
+        Ana Lima | Escadão 7
+        José Souza | Rua Um 21
+        Ana Lima | Rua Dois 14
+        Bia Reis | Rua Um 21
+        Bia Reis | Rua Dois 3
+        Caio Melo | Rua Um 7
+        Rua Um 7
+        """,
+    )
+    expect run_command("w.walks --bag b.bag --only trial") == success("""
+      TRIAL ON A BAG OF 7 LETTERS
+      ===========================
+
+      Letters in each slot
+        Pass 1: 2 in A, 1 in B, 2 in C, 2 in E (check)
+
+      Marta, 2 letters
+        1  Rua Um 21  "José Souza | Rua Um 21"
+        1  Rua Um 21  "Rua Um 7"
+
+      João, 3 letters
+        2  Rua Dois 3         "Bia Reis | Rua Dois 3"
+        3  Rua Dois 14 (bar)  "Ana Lima | Escadão 7"
+        3  Rua Dois 14 (bar)  "Ana Lima | Rua Dois 14"
+
+      Check by hand, 2 letters
+        "Bia Reis | Rua Um 21" could be Rua Um 21 or Rua Dois 3
+        "Caio Melo | Rua Um 7" is for Beco Alto 1, which is on nobody's walk
+      """)
+  })
+}
+
 type Damage = cut_off | drop_byte | write(u8)
 
 test "a damaged walks file is refused or compiled, and never crashes" (

@@ -2,29 +2,43 @@
 import printf
 import random
 import unicode
-import ./district { District, Doubt, is_plan_for }
+import ./district { Destination, District, Doubt, is_plan_for }
 import ./layout { section, slot_name }
 import ./plan { Plan }
 import ./rack { Letter }
 
-// Each line that isn't blank is the address on one letter.
-pub fn read_bag(text: Str) -> List<Text> {
-  addresses = text.trim_prefix("\u{feff}").lines().map(line => unicode.words(line).join(" "))
-  addresses
-    .filter(address => not address.is_empty())
-    .map(address => printf.replace_control_chars(address))
+// `line` is all that's written on it. If it has no addressee, that's empty.
+pub data Envelope { line: Text, addressee: Text = "", address: Text }
+
+// Each line that isn't blank is one letter.
+pub fn read_bag(text: Str) -> List<Envelope> {
+  lines = text.trim_prefix("\u{feff}").lines().map(line => unicode.words(line).join(" "))
+  lines
+    .filter(line => not line.is_empty())
+    .map(line => read_envelope(printf.replace_control_chars(line)))
 }
+
+fn read_envelope(line: Str) -> Envelope {
+  (addressee, some(rest)) = line.cut('|') else return unnamed(line)
+  Envelope { line, addressee, address: rest.cut('|').0 }
+}
+
+fn unnamed(address: Str) -> Envelope { Envelope { line: address, address } }
 
 // A letter for each door, under one of its addresses, and one that has no address. It's shuffled
 // the same way every time, so that two printouts can be compared.
-pub fn sample_bag(district: District) -> List<Text> {
-  var rng = random.new(1), bag: List<Text> = ["(illegible)"]
+pub fn sample_bag(district: District) -> List<Envelope> {
+  var rng = random.new(1), bag: List<Envelope> = [unnamed("(illegible)")]
   for _, addresses in district.map.addresses.group_by(address => address.door) {
-    bag.push(addresses[rng.below(addresses.size)].written())
+    bag.push(unnamed(addresses[rng.below(addresses.size)].written()))
   }
 
   rng.shuffle(edit bag)
   bag
+}
+
+fn Envelope.destination(self, district: District) -> Destination {
+  district.destination(@address, @addressee)
 }
 
 // Like a Letter's, this `id` is a position in the bag.
@@ -32,7 +46,7 @@ data DoubtfulLetter { id: Size, doubt: Doubt }
 
 data Outcome { sorted: rack.Sorted, to_check: List<DoubtfulLetter> }
 
-fn sort_bag(district: District, plan: Plan, bag: [Text]) -> Outcome {
+fn sort_bag(district: District, plan: Plan, bag: [Envelope]) -> Outcome {
   proved require is_plan_for(plan, district)
 
   spec stack = result.sorted.stack
@@ -43,10 +57,10 @@ fn sort_bag(district: District, plan: Plan, bag: [Text]) -> Outcome {
     stack.count(letter => letter.id == id) + result.to_check.count(letter => letter.id == id) == 1
   }
 
-  // Its address decides which.
-  claim every letter in stack { district.destination(bag[letter.id]) == :stop(letter.stop) }
+  // Its address and its addressee decide which.
+  claim every letter in stack { bag[letter.id].destination(district) == :stop(letter.stop) }
   claim every letter in result.to_check {
-    district.destination(bag[letter.id]) == :check(letter.doubt)
+    bag[letter.id].destination(district) == :check(letter.doubt)
   }
 
   // Nobody has to turn back, or finds another carrier's letter between two of their own.
@@ -63,16 +77,16 @@ fn sort_bag(district: District, plan: Plan, bag: [Text]) -> Outcome {
   }
 
   var recognized = List<Letter>(), to_check = List<DoubtfulLetter>()
-  for next, address in bag {
+  for next, envelope in bag {
     invariant every letter in recognized {
       letter.id < next
         and letter.stop < stops.size
         and plan.codes[letter.stop] is not none
-        and district.destination(bag[letter.id]) == :stop(letter.stop)
+        and bag[letter.id].destination(district) == :stop(letter.stop)
     }
 
     invariant every letter in to_check {
-      letter.id < next and district.destination(bag[letter.id]) == :check(letter.doubt)
+      letter.id < next and bag[letter.id].destination(district) == :check(letter.doubt)
     }
 
     invariant every j in 0..recognized.size {
@@ -83,7 +97,7 @@ fn sort_bag(district: District, plan: Plan, bag: [Text]) -> Outcome {
       recognized.count(letter => letter.id == id) + to_check.count(letter => letter.id == id) == 1
     }
 
-    match district.destination(address) {
+    match envelope.destination(district) {
       :stop(stop) => recognized.push(Letter { id: next, stop })
       :check(doubt) => to_check.push(DoubtfulLetter { id: next, doubt })
     }
@@ -92,7 +106,7 @@ fn sort_bag(district: District, plan: Plan, bag: [Text]) -> Outcome {
   Outcome { sorted: rack.follow(plan, recognized), to_check }
 }
 
-pub fn printout(district: District, plan: Plan, bag: [Text]) -> Text {
+pub fn printout(district: District, plan: Plan, bag: [Envelope]) -> Text {
   proved require is_plan_for(plan, district)
 
   outcome = sort_bag(district, plan, bag)
@@ -103,13 +117,18 @@ pub fn printout(district: District, plan: Plan, bag: [Text]) -> Text {
     title = "{district.route.carrier_at(bundle[0].stop)}, {bundle.size.with_noun("letter")}"
     var rows = List<List<Text>>()
     for letter in bundle {
-      rows.push(["{letter.stop + 1}", district.door_title(letter.stop), "\"{bag[letter.id]}\""])
+      rows.push([
+        "{letter.stop + 1}",
+        district.door_title(letter.stop),
+        "\"{bag[letter.id].line}\"",
+      ])
     }
 
     text += section(title, unicode.format_table(rows, [:right]))
   }
 
-  doubts = outcome.to_check.map(letter => "\"{bag[letter.id]}\" {explain(letter.doubt, district)}")
+  doubts =
+    outcome.to_check.map(letter => "\"{bag[letter.id].line}\" {explain(letter.doubt, district)}")
   text + section("Check by hand, {doubts.size.with_noun("letter")}", doubts.join("\n"))
 }
 

@@ -10,12 +10,24 @@ const source = """
     up Beco, right side, to 2
   """
 
-fn tried(bag: [Text]) -> Text {
+fn tried(bag: [Envelope]) -> Text {
   district = compile(source)
   printout(district, district.plan_for(3), bag)
 }
 
-expect read_bag("\u{feff} Beco\t1 \r\n\n#2 Beco\nBeco 1") == ["Beco 1", "#2 Beco", "Beco 1"]
+expect read_bag("\u{feff} Beco\t1 \r\n\n#2 Beco\nBeco 1")
+  == ["Beco 1", "#2 Beco", "Beco 1"].map(address => Envelope { line: address, address })
+
+test "a line with a | has an addressee, and whatever follows a second | is left out" {
+  (line, addressee, address) = each(
+    ("Ana|Beco 1", "Ana", "Beco 1"),
+    ("Ana|Beco 1|Rocinha|22451-000", "Ana", "Beco 1"),
+    ("|Beco 1|2", "", "Beco 1"),
+    ("Ana||Beco 1", "Ana", ""),
+    ("|", "", ""),
+  )
+  expect read_bag(line) == [Envelope { line, addressee, address }]
+}
 
 test "a bag with each kind of letter" {
   bag = read_bag("Beco 2\nAtalho 9 casa\nBeco 9\nbc. 10\nBeco 4\nBeco 5\nAtalho, nº 10")
@@ -46,15 +58,22 @@ test "a bag with each kind of letter" {
 expect tried([]).ends_with("Pass 2: none\n\nCheck by hand, 0 letters\n")
 
 test "the sample bag has mail for every door, and one letter more" {
-  expect sample_bag(compile("lane A\n left 1, 2\ncarrier M\n up A")).sorted()
+  expect sample_bag(compile("lane A\n left 1, 2\ncarrier M\n up A"))
+      .map(letter => letter.line)
+      .sorted()
     == ["(illegible)", "A 1", "A 2"]
 }
 
 test "a letter that could be for many doors doesn't list them all" {
   doors = List.filled_by(60, at => "s/n (casa {at + 1})").join(", ")
   district = compile("lane Beco\n left {doors}\ncarrier M\n up Beco")
-  expect printout(district, district.plan_for(3), ["Beco s/n"]).ends_with(
+  expect printout(district, district.plan_for(3), read_bag("Beco s/n")).ends_with(
     `"Beco s/n" could be Beco s/n (casa 1) or Beco s/n (casa 2) or Beco s/n (casa 3) or 57 more`
       + "\n"
   )
+}
+
+test "a | in the walks file doesn't give the sample bag's letters an addressee" {
+  district = compile("lane A|B\n left 1|2\ncarrier M\n up A B")
+  expect printout(district, district.plan_for(3), sample_bag(district)).contains("M, 1 letter\n")
 }
