@@ -43,6 +43,14 @@ pub fn Census.new(map: Hillside) -> Census {
   census
 }
 
+// How the file first writes this name, for any of these doors. It has to be a resident's at each.
+pub fn Census.written_name(self, name: Str, doors: [DoorId]) -> Str {
+  from self
+
+  first = doors.map(door => @positions[(door, copy name)]).min() else panic("there is a door")
+  @residents[first].name.written
+}
+
 fn Census.add_resident(edit self, name: Name, door: DoorId) {
   if @positions.has((door, name.key)) { return }
 

@@ -133,6 +133,23 @@ pub proof fn the_sheets_agree_with_the_trial(district: District, address: Str, a
   }
 }
 
+// The keys of the names that change which stop this address's mail goes to, or whether it's
+// checked.
+pub fn District.deciding_names(self, key: Str) -> List<Text> {
+  claim every name: Text { result.has(name) == (@stop_for(key, name) != @stop_for(key)) }
+
+  by_name = @doors_by_addressee.get(key) else return []
+  usual = @stop_for(key)
+  by_name.keys().filter(name => @stop_for(key, name) != usual)
+}
+
+// How to print one of an address's deciding names.
+pub fn District.written_name(self, key: Str, name: Str) -> Str {
+  from self
+
+  @census.written_name(name, @doors_by_addressee[key][name])
+}
+
 // Whether any letter is for this door, by its address or by a name.
 pub fn District.can_reach(self, door: DoorId) -> Bool {
   claim result == any key: Text, name: Text { is_for(key, name, door, self) }

@@ -16,22 +16,45 @@ pub type Listing { headings: List<Heading> }
 // name share its heading. `key` is how that name is read.
 data Heading { name: Text, key: Text, rows: List<Row> }
 
-// `key` is how the whole address is read. If `stop` is none, the mail is checked by hand.
-data Row { number: Text, key: Text, stop: Size? }
+// `key` is how the whole address is read. If `stop` is none, the mail is checked by hand. A letter
+// whose addressee is among the `exceptions` goes by that instead.
+data Row { number: Text, key: Text, stop: Size?, exceptions: List<Exception> }
+
+// `key` is how the name is read.
+data Exception { name: Text, key: Text, stop: Size? }
+
+// One way to write an address's number. `plain` is the address's key with no nº added.
+data Way { number: Text, key: Text, plain: Text }
+
+spec fn sort_alike(key: Text, other: Text, district: District) -> Bool {
+  every name: Text {
+    district.stop_for(key, name) == district.stop_for(other, name)
+  }
+}
 
 // A clerk ignores an envelope's nº unless a row has it, so a row has to wherever it matters.
 spec fn covers(rows: [Row], address: Address, district: District) -> Bool {
   spec plain = address.key()
   (any row in rows { row.key == plain }) and every form in address.forms() {
-    district.stop_for(form.key()) == district.stop_for(plain)
-      or any row in rows { row.key == form.key() }
+    sort_alike(form.key(), plain, district) or any row in rows { row.key == form.key() }
   }
 }
 
-// The row shows one of these addresses, with nº or without, and sends its mail where the trial
-// does.
+// The row sends its mail where the trial does, whoever it's for, and has no needless exception.
+spec fn agrees(row: Row, district: District) -> Bool {
+  row.stop == district.stop_for(row.key)
+    and (every exception in row.exceptions {
+      exception.stop == district.stop_for(row.key, exception.key) and exception.stop != row.stop
+    })
+    and every name: Text {
+      district.stop_for(row.key, name) == row.stop
+        or any exception in row.exceptions { exception.key == name }
+    }
+}
+
+// The row shows one of these addresses, with nº or without, and agrees with the trial.
 spec fn is_right(row: Row, addresses: [Address], district: District) -> Bool {
-  row.stop == district.stop_for(row.key) and any address in addresses {
+  agrees(row, district) and any address in addresses {
     any form in address.forms() { row.number == form.number and row.key == form.key() }
   }
 }
@@ -79,45 +102,63 @@ fn rows_for(addresses: [Address], district: District) -> List<Row> {
   claim every address in addresses { covers(result, address, district) }
   claim every row in result { is_right(row, addresses, district) }
 
-  needed = addresses.flat_map(address => needed_rows(address, district))
-  prove every address in addresses { covers(needed, address, district) }
-  prove every row in needed { is_right(row, addresses, district) }
-  var rows = first_of_each_key(needed)
+  // Many doors may share "s/n", and its names should be gone through just once.
+  ways = Set.of(addresses.flat_map(address => ways_to_write(address))).keys()
+  needed = ways.filter(way => way.key == way.plain or sign_matters(way, district))
+  var rows = first_of_each_key(needed).map(way => row_for(way, district))
 
   rows.sort_by(row => spelling.listing_order(row.number))
   rows
 }
 
-fn needed_rows(address: Address, district: District) -> List<Row> {
-  claim covers(result, address, district)
-  claim every row in result { is_right(row, [address], district) }
-
-  rows = address.forms().map(form => row_for(form, district))
-  [rows[0]] + rows.filter(row => row.stop != rows[0].stop)
+fn ways_to_write(address: Address) -> List<Way> {
+  forms = address.forms()
+  keys = forms.map(form => form.key())
+  List.filled_by(forms.size, at => Way { number: forms[at].number, key: keys[at], plain: keys[0] })
 }
 
-fn first_of_each_key(rows: [Row]) -> List<Row> {
-  claim every row in rows {
-    any kept in result { kept.key == row.key }
+fn sign_matters(way: Way, district: District) -> Bool {
+  claim result or sort_alike(way.key, way.plain, district)
+
+  names = district.deciding_names(way.key) + district.deciding_names(way.plain)
+  district.stop_for(way.key) != district.stop_for(way.plain)
+    or names.any(name => district.stop_for(way.key, name) != district.stop_for(way.plain, name))
+}
+
+fn first_of_each_key(ways: [Way]) -> List<Way> {
+  claim every way in ways {
+    any kept in result { kept.key == way.key }
   }
 
-  claim every kept in result { rows.has(kept) }
+  claim every kept in result { ways.has(kept) }
 
-  var firsts = List<Row>(), keys = Set<Text>()
-  for row in rows {
+  var firsts = List<Way>(), keys = Set<Text>()
+  for way in ways {
     invariant every key in keys {
       any kept in firsts { kept.key == key }
     }
 
-    if keys.add(row.key) { firsts.push(row) }
+    if keys.add(way.key) { firsts.push(way) }
   }
 
   firsts
 }
 
-fn row_for(address: Address, district: District) -> Row {
-  key = address.key()
-  Row { number: address.number, stop: district.stop_for(key), key }
+fn row_for(way: Way, district: District) -> Row {
+  claim result.number == way.number and result.key == way.key and agrees(result, district)
+
+  exceptions = district.deciding_names(way.key).sorted().map(name => Exception {
+    name: district.written_name(way.key, name),
+    key: name,
+    stop: district.stop_for(way.key, name),
+  })
+
+  Row { number: way.number, key: way.key, stop: district.stop_for(way.key), exceptions }
+}
+
+// What each of the row's cells is looked up by, and its stop.
+fn Row.cells(self) -> List<(Text, Size?)> {
+  [(copy @number, @stop)] + @exceptions.map(each => ("{@number} [{each.name}]", each.stop))
 }
 
 // `pass` counts from 0. `owners` has the carrier for each stop whose rows have to name one.
@@ -126,10 +167,10 @@ pub fn Listing.sheet(self, plan: Plan, pass: Size, owners: Map<Size, Text> = Map
   doubtful = if pass == 0 { "{slot_name(plan.check_slot())} (check)" } else { "set aside" }
   var text = ""
   for heading in @headings {
-    cells = heading.rows.map(row => {
-      stop = row.stop else return "{row.number} → {doubtful}"
-      slot = plan.slot(pass, stop) else panic("a stop that has an address is in the plan")
-      cell = "{row.number} → {slot_name(slot)}"
+    cells = heading.rows.flat_map(row => row.cells()).map(((label, sorted_to)) => {
+      stop = sorted_to else return "{label} → {doubtful}"
+      slot = plan.slot(pass, stop) else panic("a stop that a letter can reach is in the plan")
+      cell = "{label} → {slot_name(slot)}"
       if owners.get(stop) is some(carrier) { "{cell} for {carrier}" } else { cell }
     })
 

@@ -399,6 +399,94 @@ test "mail follows someone who has moved, unless a namesake stayed" with scenari
   })
 }
 
+test "the whole printout has the names' cells, and the residents before the trial" with scenarios {
+  with_tool(() => {
+    write_file(
+      "w.walks",
+      """
+        rack 4
+        lane Beco da Paz = Beco do Zé
+          left 5
+            home of Ana Lima, Rui Dias
+        lane Beco Alto = Beco do Zé
+          left 5
+            home of Rui Dias, Bia Reis
+        carrier Marta
+          up Beco da Paz
+        """,
+    )
+    write_file(
+      "b.bag",
+      """
+        Rui Dias | Beco do Zé 5
+        Ana Lima | Beco do Zé 5
+        Bia Reis | Beco do Zé 5
+        Rui Dias | Beco da Paz 5
+        """,
+    )
+    expect run_command("w.walks --bag b.bag") == success("""
+      ROUNDS
+      ======
+
+      Marta, 1 door
+        1  Beco da Paz 5
+
+      Warnings
+        Beco Alto 5 (line 6) is on nobody's walk, so its mail is checked by hand.
+
+      HOW TO DO A PASS
+      ================
+
+      Hold the stack face up. Look up the top letter, and lay it FACE DOWN on the
+      pile in its slot. When the stack is dealt, pick up the piles in order, still
+      face down, each on top of the one before. Then turn the whole stack over.
+      If the number has a cell with the addressee's name in brackets, use that cell.
+
+      PASS 1 OF 1
+      ===========
+
+      Slot labels
+        A  Marta: Beco da Paz 5
+        B  CHECK BY HAND
+
+      Lookup sheet
+        Beco Alto
+          5 → B (check)
+        Beco da Paz
+          5 → A
+        Beco do Zé
+          5 → B (check)             5 [Ana Lima] → A
+        Anything else → B (check)
+
+      Pickup order
+        Empty B first, and keep that mail apart to check by hand.
+        For Marta: A
+
+      RESIDENTS
+      =========
+
+      Ana Lima  Beco da Paz 5  stop 1, Marta
+      Bia Reis  Beco Alto 5    on nobody's walk
+      Rui Dias  Beco da Paz 5  stop 1, Marta
+      Rui Dias  Beco Alto 5    on nobody's walk
+
+      TRIAL ON A BAG OF 4 LETTERS
+      ===========================
+
+      Letters in each slot
+        Pass 1: 2 in A, 2 in B (check)
+
+      Marta, 2 letters
+        1  Beco da Paz 5  "Ana Lima | Beco do Zé 5"
+        1  Beco da Paz 5  "Rui Dias | Beco da Paz 5"
+
+      Check by hand, 2 letters
+        "Rui Dias | Beco do Zé 5" could be Beco da Paz 5 or Beco Alto 5
+        "Bia Reis | Beco do Zé 5" is for Beco Alto 5, which is on nobody's walk
+      """)
+  })
+}
+
 type Damage = cut_off | drop_byte | write(u8)
 
 test "a damaged walks file is refused or compiled, and never crashes" (

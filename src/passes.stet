@@ -13,6 +13,8 @@ const handling = """
   face down, each on top of the one before. Then turn the whole stack over.
   """
 
+const names_rule = "If the number has a cell with the addressee's name in brackets, use that cell."
+
 pub fn printout(district: District, plan: Plan) -> Text {
   proved require is_plan_for(plan, district)
 
@@ -20,6 +22,8 @@ pub fn printout(district: District, plan: Plan) -> Text {
   shares = final_shares(district, plan)
   check_slot = slot_name(plan.check_slot())
   var text = "{layout.heading("HOW TO DO A PASS")}\n{handling}\n"
+  if not district.census.residents.is_empty() { text += "{names_rule}\n" }
+
   for pass in 0..plan.passes.size {
     var guide = if pass == plan.passes.size - 1 {
       last_guide(district, shares)

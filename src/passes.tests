@@ -175,3 +175,47 @@ test "the last sheet says whose a letter is, where its pile has to be split" {
   expect printed.contains("70 → B for Marta") and printed.contains("9 → B for João")
   expect printed.count(" → B for ") == 4 and not printed.contains(" → A for ")
 }
+
+test "a name has a cell just where it changes the door, or whether the mail is checked" {
+  walks = """
+    lane A
+      left 1
+        home of Ana, Érica da Luz
+        forward ERICA LUZ to 2 on A
+        forward Fábio to 3 on A
+        forward bia to 2 on A
+      left 2
+      right 3
+        forward Davi to 2 on A
+    carrier M
+      up A, left side
+    """
+  expect first_sheet(walks) == """
+    A
+      1 → A        1 [bia] → B               1 [Érica da Luz] → C (check)
+      1 [Fábio] → C (check)     2 → B        3 → C (check)
+      3 [Davi] → B
+    Anything else → C (check)
+
+    """
+}
+
+test "a number has a second row where nº matters only for a name" {
+  sheet = first_sheet("""
+    lane Rua
+      left 5
+        home of Ana, Rui
+      left 5
+    lane Rua N
+      left 5
+        home of Ana
+    carrier M
+      up Rua
+    """)
+  expect sheet.cut_text("Rua N").0 == """
+    Rua
+      5 → B (check)             5 [Ana] → A               5 [Rui] → A
+      nº 5 → B (check)          nº 5 [Rui] → A
+
+    """
+}
