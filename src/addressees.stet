@@ -1,6 +1,7 @@
 // Finds the doors that a letter could be for, by its addressee and its address together.
-import ./census { Census }
+import ./census { Census, Resident }
 import ./directory { Address, Directory, DoorId, could_mean, means_only }
+import ./notices { Name }
 
 // The door counts for a letter with this address key and name key: it's at that address and the
 // addressee lives there, or a door at that address forwards their mail to it.
@@ -84,4 +85,41 @@ pub fn doors_reached(by_address: Map<Text, DoorsByName>) -> Set<DoorId> {
   }
 
   reached
+}
+
+// One of a door's addresses, and a resident whose mail to that address is for the door.
+pub data NamedAddress { address: Text, name: Name }
+
+// For each door that has no address in `own`, finds the first address at which a resident tells it
+// apart, and the first resident who does. A door that nobody tells apart is left out.
+pub fn named_addresses(
+  by_address: Map<Text, DoorsByName>,
+  addresses: [Address],
+  census: Census,
+  own: Map<DoorId, Text>,
+) -> Map<DoorId, NamedAddress> {
+  households = census.residents.group_by(resident => resident.door)
+  var named = Map<DoorId, NamedAddress>()
+  for address in addresses {
+    if own.has(address.door) or named.has(address.door) { continue }
+    household = households.get(address.door) else continue
+    if tell_apart(by_address, address, household) is some(found) { named[address.door] = found }
+  }
+
+  named
+}
+
+fn tell_apart(
+  by_address: Map<Text, DoorsByName>,
+  address: Address,
+  household: [Resident],
+) -> NamedAddress? {
+  for form in address.forms() {
+    by_name = by_address[form.key()]
+    if household.first_where(resident => by_name[resident.name.key].size == 1) is some(resident) {
+      return NamedAddress { address: form.written(), name: resident.name }
+    }
+  }
+
+  none
 }

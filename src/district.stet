@@ -1,5 +1,5 @@
 // Compiles a whole walks file, and decides where each letter goes.
-import ./addressees { DoorsByName }
+import ./addressees { DoorsByName, NamedAddress }
 import ./census { Census }
 import ./directions
 import ./directory { Directory, DoorId, Reading, are_own_addresses, could_mean, means_only, shows }
@@ -16,6 +16,7 @@ pub type District {
   own_addresses: Map<DoorId, Text>,
   doors_by_addressee: Map<Text, DoorsByName>,
   reached_by_name: Set<DoorId>,
+  pub readonly named_addresses: Map<DoorId, NamedAddress>,
   pub readonly route: Route,
   pub readonly overlaps: List<Stop>,  // where a carrier passes a door that an earlier one serves
   pub readonly rack: RackSize?,
@@ -158,7 +159,8 @@ pub fn District.can_reach(self, door: DoorId) -> Bool {
 }
 
 // What the printout calls a door. That's its main address, unless another door shares that one.
-pub fn District.title(self, door: DoorId) -> Str {
+// If they're all shared, a resident's name may tell it apart.
+pub fn District.title(self, door: DoorId) -> Text {
   // A clerk who is told to split a pile at a door can't take another for it.
   claim every key: Text {
     if means_only(key, door, @map.addresses) {
@@ -166,10 +168,13 @@ pub fn District.title(self, door: DoorId) -> Str {
     }
   }
 
-  if @own_addresses.get(door) is some(address) { address } else { @map.door(door).title }
+  if @own_addresses.get(door) is some(address) { return address }
+
+  named = @named_addresses.get(door) else return @map.door(door).title
+  "{named.address} [{named.name.written}]"
 }
 
-pub fn District.door_title(self, stop: Size) -> Str { @title(@route.stops[stop].door) }
+pub fn District.door_title(self, stop: Size) -> Text { @title(@route.stops[stop].door) }
 
 // The plan has a code for just those stops that some envelope could be sorted to.
 pub spec fn is_plan_for(plan: Plan, district: District) -> Bool {
@@ -219,6 +224,8 @@ pub fn compile(source: Str) -> District {
   own_addresses = directory.own_addresses(map.addresses)
   doors_by_addressee = addressees.index(directory, census)
   reached_by_name = addressees.doors_reached(doors_by_addressee)
+  named_addresses =
+    addressees.named_addresses(doors_by_addressee, map.addresses, census, own_addresses)
   District {
     map,
     census,
@@ -226,6 +233,7 @@ pub fn compile(source: Str) -> District {
     own_addresses,
     doors_by_addressee,
     reached_by_name,
+    named_addresses,
     route,
     overlaps,
     rack,

@@ -487,6 +487,147 @@ test "the whole printout has the names' cells, and the residents before the tria
   })
 }
 
+const beco_da_paz = """
+  rack 6
+  lane Beco da Paz
+    left 5
+      home of José Souza
+    left s/n
+      home of Maria da Silva, Ana Lima
+    right s/n
+      home of Maria Silva
+      home of Caio Melo
+    right s/n
+      home of MARIA DA SILVA
+    left 9
+  carrier Marta
+    up Beco da Paz
+  """
+
+test "a door with no address to itself is printed with a resident who tells it apart"
+    with scenarios {
+  with_tool(() => {
+    write_file("w.walks", beco_da_paz)
+    expect run_command("w.walks --only rounds") == success("""
+      ROUNDS
+      ======
+
+      Marta, 5 doors
+        1  Beco da Paz 5
+        2  Beco da Paz s/n [Ana Lima]
+        3  Beco da Paz s/n [Caio Melo]
+        4  Beco da Paz s/n
+        5  Beco da Paz 9
+
+      Warnings
+        Beco da Paz s/n (line 10) has no address to itself, so its mail is checked by hand.
+      """)
+  })
+}
+
+test "the addressee decides between doors that share an address" with scenarios {
+  with_tool(() => {
+    write_file("w.walks", beco_da_paz)
+    write_file(
+      "b.bag",
+      """
+        Caio Melo | Beco da Paz s/n
+        ANA DE LIMA|Bc. da Paz, sn|Rocinha|22451-000
+        Maria Silva | Beco da Paz s/n
+        Ana | Beco da Paz s/n
+        Ana Lima | Beco da Paz 9
+        Ana Lima | Beco da Pas s/n
+        | Beco da Paz 5 | 22451-000
+        Beco da Paz 5
+        """,
+    )
+    expect run_command("w.walks --bag b.bag --only trial") == success("""
+      TRIAL ON A BAG OF 8 LETTERS
+      ===========================
+
+      Letters in each slot
+        Pass 1: 2 in A, 1 in B, 1 in C, 1 in D, 3 in E (check)
+
+      Marta, 5 letters
+        1  Beco da Paz 5                "| Beco da Paz 5 | 22451-000"
+        1  Beco da Paz 5                "Beco da Paz 5"
+        2  Beco da Paz s/n [Ana Lima]   "ANA DE LIMA|Bc. da Paz, sn|Rocinha|22451-000"
+        3  Beco da Paz s/n [Caio Melo]  "Caio Melo | Beco da Paz s/n"
+        5  Beco da Paz 9                "Ana Lima | Beco da Paz 9"
+
+      Check by hand, 3 letters
+        "Maria Silva | Beco da Paz s/n" could be Beco da Paz s/n [Ana Lima] or Beco da Paz s/n [Caio Melo] or Beco da Paz s/n
+        "Ana | Beco da Paz s/n" could be Beco da Paz s/n [Ana Lima] or Beco da Paz s/n [Caio Melo] or Beco da Paz s/n
+        "Ana Lima | Beco da Pas s/n" isn't on the map
+      """)
+  })
+}
+
+test "each pass's sheet has cells for the names that matter" with scenarios {
+  with_tool(() => {
+    write_file(
+      "w.walks",
+      """
+        rack 3
+        lane Beco da Paz
+          left 5
+            home of José Souza
+            forward Caio Melo to 9 on Beco da Paz
+          left s/n
+            home of Rui Dias, Bia Reis
+          right s/n
+            home of Ana Lima, Rui Dias
+          left 9
+        carrier Marta
+          up Beco da Paz
+        """,
+    )
+    expect run_command("w.walks --only passes") == success("""
+      HOW TO DO A PASS
+      ================
+
+      Hold the stack face up. Look up the top letter, and lay it FACE DOWN on the
+      pile in its slot. When the stack is dealt, pick up the piles in order, still
+      face down, each on top of the one before. Then turn the whole stack over.
+      If the number has a cell with the addressee's name in brackets, use that cell.
+
+      PASS 1 OF 2
+      ===========
+
+      Slot labels
+        A  Pile 1 of 2
+        B  Pile 2 of 2
+        C  CHECK BY HAND
+
+      Lookup sheet
+        Beco da Paz
+          5 → A        5 [Caio Melo] → B         9 → B        s/n → C (check)
+          s/n [Ana Lima] → A        s/n [Bia Reis] → B
+        Anything else → C (check)
+
+      Pickup order
+        Empty C first, and keep that mail apart to check by hand.
+        For pass 2: A, B
+
+      PASS 2 OF 2
+      ===========
+
+      Slot labels
+        A  Marta: Beco da Paz 5 to Beco da Paz s/n [Bia Reis]
+        B  Marta: Beco da Paz s/n [Ana Lima] to Beco da Paz 9
+
+      Lookup sheet
+        Beco da Paz
+          5 → A        5 [Caio Melo] → B         9 → B        s/n → set aside
+          s/n [Ana Lima] → B        s/n [Bia Reis] → A
+        Anything else → set aside
+
+      Pickup order
+        For Marta: A, B
+      """)
+  })
+}
+
 type Damage = cut_off | drop_byte | write(u8)
 
 test "a damaged walks file is refused or compiled, and never crashes" (

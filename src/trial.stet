@@ -29,8 +29,19 @@ fn unnamed(address: Str) -> Envelope { Envelope { line: address, address } }
 // the same way every time, so that two printouts can be compared.
 pub fn sample_bag(district: District) -> List<Envelope> {
   var rng = random.new(1), bag: List<Envelope> = [unnamed("(illegible)")]
-  for _, addresses in district.map.addresses.group_by(address => address.door) {
-    bag.push(unnamed(addresses[rng.below(addresses.size)].written()))
+  for door, addresses in district.map.addresses.group_by(address => address.door) {
+    address = addresses[rng.below(addresses.size)].written()
+    bag.push(
+      if district.named_addresses.get(door) is some(named) {
+        Envelope {
+          line: "{named.name.written} | {address}",
+          addressee: named.name.written,
+          address,
+        }
+      } else {
+        unnamed(address)
+      }
+    )
   }
 
   rng.shuffle(edit bag)

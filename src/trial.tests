@@ -77,3 +77,22 @@ test "a | in the walks file doesn't give the sample bag's letters an addressee" 
   district = compile("lane A|B\n left 1|2\ncarrier M\n up A B")
   expect printout(district, district.plan_for(3), sample_bag(district)).contains("M, 1 letter\n")
 }
+
+test "a sample letter has the addressee that its door is printed with" {
+  district = compile("""
+    lane A
+      left 1
+        home of Bia
+      left s/n
+        home of Rui, Ana|Lima, Eva
+      left s/n
+        home of Rui
+    carrier M
+      up A
+    """)
+  bag = sample_bag(district)
+  expect bag.map(letter => letter.line).sorted()
+    == ["(illegible)", "A 1", "A s/n", "Ana|Lima | A s/n"]
+  expect printout(district, district.plan_for(3), bag)
+    .contains(`2  A s/n [Ana|Lima]  "Ana|Lima | A s/n"`)
+}
