@@ -10,15 +10,18 @@ const handling = "Hold the stack face up. Look up the top letter, and lay it FAC
   + "pile in its slot. When the stack is dealt, pick up the piles in order, still face down, each "
   + "on top of the one before. Then turn the whole stack over."
 
-// The clerk sorts and splits by the paper alone. `house_at` only serves to check that the doors
-// which the labels and the splits name are the right ones.
-pub fn sort_by_hand(printout: Str, bag: [Text], house_at: fn(Str) -> Int?) -> Handout {
+pub const names_rule =
+  "If the number has a cell with the addressee's name in brackets, use that cell."
+
+// The clerk sorts and splits by the paper alone. `stop_of` has a letter's position on the rounds,
+// and only serves to check that the doors which the labels and the splits name are the right ones.
+pub fn sort_by_hand(printout: Str, bag: [Text], stop_of: fn(Str) -> Size?) -> Handout {
   expect printout.replace("\n", " ").contains(handling)
 
-  var stops = Map<Int, Size>()
-  for stop, (_, door) in doors_on_rounds(printout) {
-    if house_at(door) is some(house) { stops[house] = stop }
-  }
+  expect printout.contains(names_rule) or not printout.contains("] → ")
+
+  titles = doors_on_rounds(printout).map(((_, title)) => title)
+  for stop, title in titles { expect (stop_of(letter_to(title)) else stop) == stop }
 
   var stack = copy bag, handout = Handout {}
   for page in pages(printout) {
@@ -30,9 +33,12 @@ pub fn sort_by_hand(printout: Str, bag: [Text], house_at: fn(Str) -> Int?) -> Ha
       pile.push(letter)
     }
 
-    stack = pick_up(page, sheet, edit piles, edit handout, address => {
-      house = house_at(address) else panic("the clerk can't tell which door that is")
-      stops.get(house) else panic("that door isn't on the rounds")
+    stack = pick_up(page, sheet, edit piles, edit handout, written => {
+      if stop_of(letter_to(written)) is some(stop) { return [stop] }
+
+      // A door that only forwarded mail reaches may have nothing to tell it apart.
+      expect printout.contains(names_rule)
+      List<Size>.filled_by(titles.size, stop => stop).filter(stop => titles[stop] == written)
     })
 
     expect piles.all((_, pile) => pile.is_empty())
@@ -40,6 +46,12 @@ pub fn sort_by_hand(printout: Str, bag: [Text], house_at: fn(Str) -> Int?) -> Ha
 
   expect stack.is_empty()
   handout
+}
+
+// A letter to the door that's printed like this.
+pub fn letter_to(title: Str) -> Text {
+  (address, some(name)) = title.cut_text(" [") else return title
+  "{name.trim_suffix("]")} | {address}"
 }
 
 // The carrier and the address of each door that the rounds list.
@@ -68,13 +80,13 @@ pub fn slots_on(page: Str) -> List<Text> {
   Set.of(lines_under(page, "Slot labels").map(label => copy label.cut(' ').0)).keys()
 }
 
-// Returns the stack for the next pass. `stop_of` finds an address on the rounds.
+// Returns the stack for the next pass. `stops_of` finds a letter or a printed door on the rounds.
 fn pick_up(
   page: Str,
   sheet: Sheet,
   edit piles: Map<Text, List<Text>>,
   edit handout: Handout,
-  stop_of: fn(Str) -> Size,
+  stops_of: fn(Str) -> List<Size>,
 ) -> List<Text> {
   // These are the parts that were split off, by their slot and their carrier.
   var parts = Map<(Text, Text), List<Text>>()
@@ -85,7 +97,8 @@ fn pick_up(
     (carrier, door) = cut_at(cut_at(rest, " or the next door with mail.").0, " begins, at ")
     edit pile = piles[slot]
     at = pile.find_where(letter => sheet.look_up(letter).carrier == carrier) else pile.size
-    expect at == pile.count(letter => stop_of(letter) < stop_of(door))
+    stops = pile.map(letter => stops_of(letter)[0])
+    expect stops_of(door).any(first => at == stops.count(stop => stop < first))
     parts[(slot, carrier)] = pile.split_off(at)
   }
 
@@ -101,7 +114,9 @@ fn pick_up(
           stack += pile
         } else {
           (first, last) = doors_on_label(page, slot, whose)
-          expect pile.all(letter => stop_of(first) <= stop_of(letter) <= stop_of(last))
+          stops = pile.map(letter => stops_of(letter)[0])
+          expect stops_of(first).any(start => stops.all(stop => start <= stop))
+          expect stops_of(last).any(end => stops.all(stop => stop <= end))
           if not pile.is_empty() { handout.bundles.get_or_insert(whose, []).extend(pile) }
         }
       }
@@ -125,39 +140,59 @@ fn doors_on_label(page: Str, slot: Str, carrier: Str) -> (Text, Text) {
 
 data Answer { slot: Text, carrier: Text? = none }
 
-// `rows` has the answer for each address on a lookup sheet, as the clerk reads them.
-data Sheet { rows: Map<Text, Answer> = Map(), anything_else: Text = "" }
+// A number's own cell is under the empty name, and its other cells are under their names.
+type Row = Map<Text, Answer>
+
+// `rows` has the cells for each address on a lookup sheet, as the clerk reads them.
+data Sheet { rows: Map<Text, Row> = Map(), anything_else: Text = "" }
 
 fn read_sheet(page: Str) -> Sheet {
-  var sheet = Sheet {}, with_signs = Map<Text, Answer>(), heading = ""
+  var sheet = Sheet {}, listed = List<(Text, Text, Row)>(), heading = ""
   for line in lines_under(page, "Lookup sheet") {
     if line.strip_prefix("Anything else → ") is some(slot) {
       sheet.anything_else = slot.trim_suffix(" (check)")
     } else if line.starts_with(" ") {
       for cell in line.split_text("  ").filter(cell => not cell.is_blank()) {
-        (number, rest) = cut_at(cell.trim_suffix(" (check)"), " → ")
+        (label, rest) = cut_at(cell.trim().trim_suffix(" (check)"), " → ")
         (slot, carrier) = rest.cut_text(" for ")
-        answer = Answer { slot, carrier }
+        (number, addressee) = label.cut_text(" [")
+        if addressee is none { listed.push((heading, number, Map())) }
 
-        // It can't matter which of two rows that fit an envelope the clerk finds.
-        expect sheet.rows.get_or_insert(handwriting.read("{heading} {number}"), answer) == answer
-        for way in handwriting.ways_to_sign(handwriting.read(number)) {
-          with_signs[handwriting.read("{heading} {way}")] = answer
-        }
+        // Names follow their number's own cell, in alphabetical order.
+        name = handwriting.read_name(addressee else "")
+        edit last = listed.last() else panic("a name has no number before it")
+        expect last.1 == number and last.2.all((earlier, _) => earlier < name)
+        last.2[name] = Answer { slot, carrier }
       }
     } else {
       heading = line
     }
   }
 
+  var with_signs = Map<Text, Row>()
+  for (lane, number, row) in listed {
+    // It can't matter which of two rows that fit an envelope the clerk finds.
+    expect sheet.rows.get_or_insert(handwriting.read("{lane} {number}"), row) == row
+    for way in handwriting.ways_to_sign(handwriting.read(number)) {
+      with_signs[handwriting.read("{lane} {way}")] = row
+    }
+  }
+
   // An envelope's nº is ignored, unless a row has it.
-  for address, answer in with_signs { _ = sheet.rows.get_or_insert(address, answer) }
+  for address, row in with_signs { _ = sheet.rows.get_or_insert(address, row) }
 
   sheet
 }
 
 fn Sheet.look_up(self, letter: Str) -> Answer {
-  @rows.get(handwriting.read(letter)) else Answer { slot: @anything_else }
+  (name, address) = handwriting.read_letter(letter)
+  row = @rows.get(address) else return Answer { slot: @anything_else }
+  row.get(name) else row[""]
+}
+
+// The names that have cells, for each address that the clerk can find on a page's sheet.
+pub fn names_on(page: Str) -> Map<Text, List<Text>> {
+  Map.of_pairs(read_sheet(page).rows.map((address, row) => (copy address, copy row.keys()[1..])))
 }
 
 fn lines_under(page: Str, title: Str) -> List<Text> {

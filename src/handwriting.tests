@@ -134,10 +134,34 @@ pub fn read(written: Str) -> Text {
   words.join(" ")
 }
 
+const linking_words: List<Text> = ["da", "das", "de", "do", "dos"]
+
+// Like `respell`, for a person's name, which may also gain linking words.
+pub fn respell_name(edit rng: random.Rng, plain: Str) -> Text {
+  linked = if rng.chance(0.3) {
+    plain.replace(" ", " {pick(edit rng, linking_words)} ")
+  } else {
+    copy plain
+  }
+
+  respell(edit rng, linked)
+}
+
+pub fn read_name(written: Str) -> Text {
+  read(written).words().filter(word => not linking_words.has(word)).join(" ")
+}
+
+// A letter's addressee, which is empty if it has none, and its address, both in plain words.
+pub fn read_letter(letter: Str) -> (Text, Text) {
+  parts = letter.split('|').list()
+  if parts.size == 1 { ("", read(letter)) } else { (read_name(parts[0]), read(parts[1])) }
+}
+
 test "what's respelled reads back the same" (seed: u32) {
   var rng = random.new(seed)
   expect read(respell(edit rng, "travessa sao joao 8 a")) == "travessa sao joao 8 a"
   expect read("{respell(edit rng, "rua 1")}, {any_sign(edit rng)}2-03") == "rua 1 n 2 3"
+  expect read_name(respell_name(edit rng, "joao sabia lima")) == "joao sabia lima"
 }
 
 expect read("1.200.050 1.20 1.2000 1. 200 1-200") == "1200050 1 20 1 2000 1 200 1 200"

@@ -1,7 +1,7 @@
 // Makes up a walks file, and writes down what it means at the same time. This calls none of the
 // program's code. Every name is kept in plain words, and is respelled each time that it's written.
 import random
-import ./handwriting { any_sign, pick, respell }
+import ./handwriting { any_sign, pick, respell, respell_name }
 
 // There are few of each, so that many addresses are ambiguous. Some only collide once a lane and a
 // number are joined, as "rua 1" and "2 3" do with "rua 1 2" and "3".
@@ -26,6 +26,9 @@ const look_alikes: List<Text> = [
 
 const notes: List<Text> = ["bar", "fundos", "dona zica", "casa 2"]
 
+// There are few of these too, so that there are many namesakes.
+pub const people: List<Text> = ["ana", "ana lima", "lima ana", "joao dias", "ze sabia"]
+
 type Side = left | right | ahead
 
 // A place with no door is a mark. The first of `names` is its main one.
@@ -33,6 +36,11 @@ data Place { names: List<Text>, door: Int?, side: Side }
 data Lane { names: List<Text>, places: List<Place> }
 pub data Address { lane: Text, number: Text, door: Int }
 pub data Visit { carrier: Text, door: Int }
+pub data Resident { name: Text, door: Int }
+pub data Forward { name: Text, from: Int, to: Int }
+
+// A line that lists just this door ends at this position in the source.
+data Doorstep { end: Size, door: Int }
 
 // `headings` has the names of every lane, even before it's in `lanes`. `visits` has the doors that
 // the carriers pass, each as often as it's passed.
@@ -40,10 +48,13 @@ pub type World {
   rng: random.Rng,
   headings: List<List<Text>> = [],
   lanes: List<Lane> = [],
+  doorsteps: List<Doorstep> = [],
   pub readonly source: Text = "",
   pub readonly door_count: Int = 0,
   pub readonly addresses: List<Address> = [],
   pub readonly visits: List<Visit> = [],
+  pub readonly residents: List<Resident> = [],
+  pub readonly forwards: List<Forward> = [],
 }
 
 pub fn World.new(seed: u32) -> World {
@@ -59,6 +70,51 @@ pub fn World.new(seed: u32) -> World {
   }
 
   world
+}
+
+// The same hillside, with people living on it. `residents` has one for each time that a name is
+// written, in the order of the file.
+pub fn World.inhabited(seed: u32) -> World {
+  var world = World(seed), source = "", copied = 0
+  for doorstep in copy world.doorsteps {
+    source += world.source[copied..doorstep.end]
+    copied = doorstep.end
+    for _ in 0..world.rng.below(4) {
+      line = if world.rng.chance(0.3) {
+        world.move_out(doorstep.door)
+      } else {
+        world.move_in(doorstep.door)
+      }
+
+      if line is some(text) { source += "  {text}\n" }
+    }
+  }
+
+  world.source = source + world.source[copied..]
+  world
+}
+
+fn World.move_in(edit self, door: Int) -> Text? {
+  var written = List<Text>()
+  for _ in 0..@rng.between(1, 2) {
+    name = pick(edit @rng, people)
+    @residents.push(Resident { name, door })
+    written.push(respell_name(edit @rng, name))
+  }
+
+  "home of {written.join(", ")}"
+}
+
+// Returns none if the forward that's drawn would be refused.
+fn World.move_out(edit self, from: Int) -> Text? {
+  name = pick(edit @rng, people)
+  (to, reference) = try @any_door()
+  is_chain = @forwards.any(other => other.name == name and (other.from == to or other.to == from))
+  if is_chain or to == from { return none }
+
+  @forwards.push(Forward { name, from, to })
+  @residents.push(Resident { name, door: to })
+  "forward {respell_name(edit @rng, name)} to {reference}"
 }
 
 // Has some letters for each address, and some for addresses that may not be on the map.
@@ -85,7 +141,12 @@ fn World.envelope(edit self, lane: Str, number: Str) -> Text {
     written = "{@write("{before}casa")} {any_sign(edit @rng)} {@write(house)}"
   }
 
-  "{@write(lane)}{pick(edit @rng, [" ", ", "])}{sign}{written}"
+  address = "{@write(lane)}{pick(edit @rng, [" ", ", "])}{sign}{written}"
+  if @residents.is_empty() or @rng.chance(0.2) { return address }
+
+  name = pick(edit @rng, people + ["lima", "a lima", ""])
+  extra = pick(edit @rng, ["", "", "|", " | Rocinha | 22451-000"])
+  "{respell_name(edit @rng, name)}{pick(edit @rng, ["|", "| "])}{address}{extra}"
 }
 
 fn World.write(edit self, plain: Str) -> Text { respell(edit @rng, plain) }
@@ -113,6 +174,10 @@ fn World.add_lane(edit self, heading: [Text]) {
     var doors = List<Text>()
     for _ in 0..@rng.between(1, 2) { doors.push(@add_door(edit lane, side)) }
     @source += " {side.name} {doors.join(", ")}\n"
+    if doors.size == 1 and lane.places.last()?.door is some(door) {
+      @doorsteps.push(Doorstep { end: @source.size, door })
+    }
+
     if @rng.chance(0.4) {
       names: List<Text> = ["poste {lane.places.size}", "bica"]
       @source += " mark {@write_names(names)}\n"
@@ -140,7 +205,7 @@ fn World.add_door(edit self, edit lane: Lane, side: Side) -> Text {
   }
 
   var door = @door_count
-  if @rng.chance(0.15) and @corner_house() is some((house, reference)) {
+  if @rng.chance(0.15) and @any_door() is some((house, reference)) {
     door = house
     written += " same as {reference}"
   } else {
@@ -155,8 +220,8 @@ fn World.add_door(edit self, edit lane: Lane, side: Side) -> Text {
   written
 }
 
-// A door on an earlier lane, and a reference to it.
-fn World.corner_house(edit self) -> (Int, Text)? {
+// A door on one of the lanes so far, and a reference to it.
+fn World.any_door(edit self) -> (Int, Text)? {
   lane = try @rng.choice(@lanes)
   at = @rng.below(lane.places.size)
   door = try lane.places[at].door
@@ -290,4 +355,7 @@ test "the made-up files use every part of the format" {
 
   expect Sides.all.all(sides => sources.contains(sides.detail))
   expect sources.contains("\n other side\n  at ")
+
+  inhabited = List.filled_by(50, seed => World.inhabited(u32(seed)).source).join("")
+  expect inhabited.contains("\n  home of ") and inhabited.contains("\n  forward ")
 }

@@ -3,18 +3,25 @@ import random
 import ./clerk { Handout }
 import ./district { District }
 import ./handwriting { pick }
-import ./made_up { Visit, World }
+import ./made_up { Forward, Resident, Visit, World, people }
 import ./outline { Mistake }
 import ./passes
+import ./residents
 import ./rounds
 import ./trial
 
 // `meanings` has the doors that each address could mean, with a sign and without. `stops` has the
-// first visit to each door.
-data Model { meanings: Map<Text, Set<Int>> = Map(), stops: List<Visit> = [] }
+// first visit to each door, and `reached` has the doors that some letter is for.
+data Model {
+  meanings: Map<Text, Set<Int>> = Map(),
+  stops: List<Visit> = [],
+  reached: Set<Int> = Set(),
+  residents: List<Resident>,
+  forwards: List<Forward>,
+}
 
 fn Model.new(world: World) -> Model {
-  var model = Model {}
+  var model = Model { residents: world.residents, forwards: world.forwards }
   for address in world.addresses {
     // It makes no difference whether the walks file has the sign.
     for number in handwriting.ways_to_sign(address.number.trim_prefix("n ")) {
@@ -26,18 +33,43 @@ fn Model.new(world: World) -> Model {
     if model.stops.all(stop => stop.door != visit.door) { model.stops.push(visit) }
   }
 
+  for address in model.meanings.keys() {
+    for name in people + [""] {
+      if model.only_door(name, address) is some(door) { model.reached.add(door) }
+    }
+  }
+
   model
 }
 
-// The one door that has this address.
-fn Model.door_at(self, address: Str) -> Int? {
-  [door] = (try @meanings.get(handwriting.read(address))).keys() else return none
+// The doors that a letter could be for. Its name and address are in plain words.
+fn Model.doors_for(self, name: Str, address: Str) -> Set<Int> {
+  meant = @meanings.get(address) else return Set()
+  var counted = Set<Int>()
+  for resident in @residents {
+    if resident.name == name and meant.has(resident.door) { counted.add(resident.door) }
+  }
+
+  for forward in @forwards {
+    if forward.name == name and meant.has(forward.from) { counted.add(forward.to) }
+  }
+
+  if counted.is_empty() { meant } else { counted }
+}
+
+fn Model.only_door(self, name: Str, address: Str) -> Int? {
+  [door] = @doors_for(name, address).keys() else return none
   door
 }
 
-fn Model.delivery(self, address: Str) -> Size? {
-  door = try @door_at(address)
+fn Model.stop_for(self, name: Str, address: Str) -> Size? {
+  door = try @only_door(name, address)
   @stops.find_where(stop => stop.door == door)
+}
+
+fn Model.delivery(self, letter: Str) -> Size? {
+  (name, address) = handwriting.read_letter(letter)
+  @stop_for(name, address)
 }
 
 fn Model.right_handout(self, bag: [Text]) -> Handout {
@@ -54,9 +86,15 @@ fn Model.has_own_address(self, door: Int) -> Bool {
   @meanings.any((_, doors) => doors.size == 1 and doors.has(door))
 }
 
+fn Model.first_to_tell_apart(self, door: Int, address: Str) -> Text? {
+  if not @meanings[address].has(door) { return none }
+
+  @residents.first_where(each => each.door == door and @only_door(each.name, address) == door)?.name
+}
+
 // For each carrier, how many of their doors a letter can be sorted to.
 fn Model.round_sizes(self) -> List<Int> {
-  stops = @stops.filter(stop => @has_own_address(stop.door))
+  stops = @stops.filter(stop => @reached.has(stop.door))
   stops.chunks_by(stop => copy stop.carrier).map(round => round.size)
 }
 
@@ -82,6 +120,10 @@ fn compiled(world: World) -> District? {
   none
 }
 
+fn world_of(seed: u32, is_inhabited: Bool) -> World {
+  if is_inhabited { World.inhabited(seed) } else { World(seed) }
+}
+
 type SmallRack = Int where 2 <= it <= 9
 
 test "a clerk who follows the printout gets the mail into walking order, as the trial does" (
@@ -91,14 +133,20 @@ test "a clerk who follows the printout gets the mail into walking order, as the 
   check_with_clerk(World(seed), rack)
 }
 
+test "so does a clerk who goes by the addressees too" (seed: u32, rack: SmallRack) {
+  check_with_clerk(World.inhabited(seed), rack)
+}
+
 type TinyRack = Int where 2 <= it <= 3
 
 // Few hillsides have a pile to split, so this looks for one that does.
 test "so does a clerk who has to split a pile" (seed: u32, rack: TinyRack) {
-  var next = seed
-  while not Model(World(next)).has_to_split(rack) { next = next +% 1 }
+  for is_inhabited in [false, true] {
+    var next = seed
+    while not Model(world_of(next, is_inhabited)).has_to_split(rack) { next = next +% 1 }
 
-  check_with_clerk(World(next), rack)
+    check_with_clerk(world_of(next, is_inhabited), rack)
+  }
 }
 
 fn check_with_clerk(take world: World, rack: SmallRack) {
@@ -108,7 +156,8 @@ fn check_with_clerk(take world: World, rack: SmallRack) {
   plan = hillside.plan_for(rack)
 
   printout = rounds.printout(hillside) + "\n" + passes.printout(hillside, plan)
-  handout = clerk.sort_by_hand(printout, bag, address => model.door_at(address))
+  handout = clerk.sort_by_hand(printout, bag, letter => model.delivery(letter))
+  expect printout.contains(clerk.names_rule) == not world.residents.is_empty()
   expect handout == model.right_handout(bag)
   expect read_trial(trial.printout(hillside, plan, trial.read_bag(bag.join("\n")))) == handout
 }
@@ -135,7 +184,7 @@ test "the printout needs no more slots, passes or splitting than it must" (
   seed: u32,
   rack: SmallRack,
 ) {
-  world = World(seed)
+  world = world_of(seed, each(false, true))
   hillside = compiled(world) else return
   pages = clerk.pages(passes.printout(hillside, hillside.plan_for(rack)))
   expect Set.of(pages.flat_map(page => clerk.slots_on(page))).size <= rack
@@ -146,20 +195,60 @@ test "the printout needs no more slots, passes or splitting than it must" (
 }
 
 test "the rounds have each door once, where it's first passed, and warn of the rest" (seed: u32) {
-  world = World(seed)
+  world = world_of(seed, each(false, true))
   model = Model(world)
   printout = rounds.printout(compiled(world) else return)
   listed = clerk.doors_on_rounds(printout)
   expect listed.size == model.stops.size
-  for at, (carrier, address) in listed {
+  for at, (carrier, title) in listed {
     stop = model.stops[at]
-    expect carrier == stop.carrier and model.meanings[handwriting.read(address)].has(stop.door)
-    expect (model.door_at(address) == stop.door) == model.has_own_address(stop.door)
+    (name, address) = handwriting.read_letter(clerk.letter_to(title))
+    expect carrier == stop.carrier and model.meanings[address].has(stop.door)
+    expect (model.only_door("", address) == stop.door) == model.has_own_address(stop.door)
+    if model.has_own_address(stop.door) {
+      expect name == ""
+    } else if name == "" {
+      expect model.meanings.all((other, _) => model.first_to_tell_apart(stop.door, other) is none)
+    } else {
+      expect model.first_to_tell_apart(stop.door, address) == name
+    }
   }
 
   expect printout.count("on nobody's walk") == world.door_count - model.stops.size
   expect printout.count("no address to itself") == model.stops.size - model.round_sizes().sum()
   expect printout.count(" serves it.") == Set.of(world.visits).size - model.stops.size
+}
+
+test "every address has a cell for just the names that change its stop" (seed: u32) {
+  world = World.inhabited(seed)
+  model = Model(world)
+  hillside = compiled(world) else return
+  names = clerk.names_on(clerk.pages(passes.printout(hillside, hillside.plan_for(9)))[0])
+  for address, _ in model.meanings {
+    usual = model.stop_for("", address)
+    expect names[address] == people.filter(name => model.stop_for(name, address) != usual).sorted()
+  }
+}
+
+test "the list has each door's residents once, by name and then by stop" (seed: u32) {
+  world = World.inhabited(seed)
+  model = Model(world)
+  var expected = List<(Text, Text)>()
+  for name in people.sorted() {
+    var doors = Set.of(world.residents.filter(each => each.name == name).map(each => each.door))
+    for at, stop in model.stops {
+      if doors.swap_remove(stop.door) { expected.push((name, "stop {at + 1}, {stop.carrier}")) }
+    }
+
+    for _ in doors { expected.push((name, "on nobody's walk")) }
+  }
+
+  listed = residents.printout(compiled(world) else return).lines()[3..].map(row => {
+    cells = row.split_text("  ").list()
+    (handwriting.read_name(cells[0]), copy cells[cells.size - 1].trim())
+  })
+
+  expect listed == expected
 }
 
 // The ways to get one line of a lane wrong without misspelling anything. `next` follows it.
@@ -196,7 +285,7 @@ fn with_line(lines: [Str], at: Size, line: Str) -> Text {
 }
 
 test "a # before any number in the file is refused at its line" (seed: u32) {
-  source = "rack 4\n{World(seed).source}"
+  source = "rack 4\n{world_of(seed, each(false, true)).source}"
   lines = source.lines()
   for at, line in lines {
     for column in 0..line.size {
