@@ -1,5 +1,6 @@
 #!/bin/sh
-# Sorts a bag for a district of 50,000 doors, and expands directions that are nested 1,000 deep.
+# Sorts a bag for a district of 50,000 doors, and for a lane of as many that have no number but three
+# residents each. Then expands directions that are nested 1,000 deep.
 set -eu
 
 awk 'BEGIN {
@@ -18,6 +19,26 @@ sort -r expected > bag
 "$PROGRAM" large.walks --bag bag > out
 grep -q 'PASS 5 OF 5' out
 awk -F '"' 'NF == 3 { print $2 }' out | cmp - expected
+
+# Each door has a Maria Silva, and every tenth Rui has left for the one door with a number.
+awk 'BEGIN {
+  print "rack 12\nlane Beco = Viela"
+  for (door = 1; door < 50000; door++) {
+    print "  left s/n\n    home of Maria da Silva, Ana " door ", José " door
+    if (door % 10 == 0) print "    forward Rui " door " to 1 on Beco"
+    print "Ana " door " | Viela sn" > "expected"
+  }
+  print "  left 1\n    home of Maria da Silva, Ana, José\ncarrier Marta\n  up Beco"
+  for (door = 10; door < 50000; door += 10) print "Rui " door " | Bc. s/n" > "forwarded"
+  for (door = 1; door < 50000; door++) print "MARIA SILVA | Beco s/n" > "namesakes"
+}' > homes.walks
+sort -r expected | cat namesakes - forwarded > bag
+"$PROGRAM" homes.walks --bag bag > out
+grep -q 'PASS 5 OF 5' out
+[ "$(grep -c 'stop [0-9]*, Marta$' out)" = 154999 ]
+[ "$(grep -c 'could be Beco s/n .Ana 1. or .* or 49996 more$' out)" = 49999 ]
+cat forwarded >> expected
+grep -v 'could be' out | awk -F '"' 'NF == 3 { print $2 }' | cmp - expected
 
 awk 'BEGIN {
   for (lane = 0; lane <= 1000; lane++) print "lane Beco " lane "\n  left 1, 2"
