@@ -1,7 +1,8 @@
 // Finds the doors that a letter could be for, by its addressee and its address together.
 import ./census { Census, Resident }
-import ./directory { Address, Directory, DoorId, could_mean, means_only }
+import ./directory { Address, Directory, DoorId, could_mean, means_only, shows }
 import ./notices { Name }
+import ./spelling
 
 // The door counts for a letter with this address key and name key: it's at that address and the
 // addressee lives there, or a door at that address forwards their mail to it.
@@ -37,58 +38,215 @@ pub spec fn is_for(
 // The doors that count at one address, for each name that has any. They're in the file's order.
 pub type DoorsByName = Map<Text, List<DoorId>>
 
-// Mail for `name` that's addressed to `from` may be for `to`, which is the same door for a
-// resident.
+// Each door is there once, in the order of the file.
+pub spec fn are_in_order(doors: [DoorId]) -> Bool {
+  every j in 0..doors.size {
+    every i in 0..j { doors[i] < doors[j] }
+  }
+}
+
+// `by_name` has just the doors that count at the address with this key.
+spec fn are_counted(by_name: DoorsByName, key: Text, addresses: [Address], census: Census) -> Bool {
+  (every _, doors in by_name { doors.size > 0 and are_in_order(doors) })
+    and every name: Text, door: DoorId {
+      counts(key, name, door, addresses, census) == (by_name.has(name) and by_name[name].has(door))
+    }
+}
+
+pub spec fn is_index(
+  by_address: Map<Text, DoorsByName>,
+  addresses: [Address],
+  census: Census,
+) -> Bool {
+  (every key, by_name in by_address { are_counted(by_name, key, addresses, census) })
+    and every key: Text, name: Text, door: DoorId {
+      by_address.has(key) or not counts(key, name, door, addresses, census)
+    }
+}
+
+// Mail for `name` that's addressed to `from` may be for `to`. For a resident, they're one door.
 data Lead { name: Text, from: DoorId, to: DoorId }
 
 // Works out the doors that count, by the key of each address at which any do. A whole lane may
 // share "s/n", so it would be too slow to go through an address's doors for each letter.
 pub fn index(directory: Directory, census: Census) -> Map<Text, DoorsByName> {
-  leads = leads_of(census).group_by(lead => lead.from)
+  claim is_index(result, directory.addresses, census)
+
+  leads = leads_of(census)
+  by_door = leads.group_by(lead => lead.from)
   var by_address = Map<Text, DoorsByName>()
   for key, doors in directory.doors_by_key {
-    here = doors.flat_map(door => leads.get(door) else [])
+    invariant every done, by_name in by_address {
+      are_counted(by_name, done, directory.addresses, census)
+    }
+
+    invariant every other: Text, name: Text, door: DoorId {
+      _rest.has(other)
+        or by_address.has(other)
+        or not counts(other, name, door, directory.addresses, census)
+    }
+
+    here = leads_from(doors, by_door, proof_only(leads))
+    proof leads_are_what_counts(key, doors, leads, here, directory.addresses, census)
     if not here.is_empty() { by_address[key] = doors_by_name(here) }
   }
 
   by_address
 }
 
+spec fn are_leads_of(leads: [Lead], census: Census) -> Bool {
+  (every each in census.residents {
+    any lead in leads {
+      lead.name == each.name.key and lead.from == each.door and lead.to == each.door
+    }
+  })
+    and (every each in census.forwards {
+      any lead in leads {
+        lead.name == each.name.key and lead.from == each.from and lead.to == each.to
+      }
+    })
+    and every lead in leads {
+      (any each in census.residents {
+        lead.name == each.name.key and lead.from == each.door and lead.to == each.door
+      })
+        or any each in census.forwards {
+          lead.name == each.name.key and lead.from == each.from and lead.to == each.to
+        }
+    }
+}
+
+proof fn leads_are_what_counts(
+  key: Text,
+  doors: [DoorId],
+  leads: [Lead],
+  here: [Lead],
+  addresses: [Address],
+  census: Census,
+) {
+  require are_leads_of(leads, census)
+  require every door: DoorId { doors.has(door) == could_mean(key, door, addresses) }
+  require every lead: Lead { here.has(lead) == (leads.has(lead) and doors.has(lead.from)) }
+  claim every name: Text, door: DoorId {
+    counts(key, name, door, addresses, census)
+      == any lead in here { lead.name == name and lead.to == door }
+  }
+}
+
 fn leads_of(census: Census) -> List<Lead> {
+  claim are_leads_of(result, census)
+
   census.residents.map(each => Lead { name: each.name.key, from: each.door, to: each.door })
     + census.forwards.map(each => Lead { name: each.name.key, from: each.from, to: each.to })
 }
 
+fn leads_from(
+  doors: [DoorId],
+  by_door: Map<DoorId, List<Lead>>,
+  all: ProofOnly<List<Lead>>,
+) -> List<Lead> {
+  proved require every lead in all { by_door.has(lead.from) }
+  proved require every door, group in by_door { group == all.filter(lead => lead.from == door) }
+  claim every lead: Lead { result.has(lead) == (all.has(lead) and doors.has(lead.from)) }
+
+  var here = List<Lead>()
+  for done, door in doors {
+    invariant every lead: Lead {
+      here.has(lead) == (all.has(lead) and doors[..done].has(lead.from))
+    }
+
+    if by_door.get(door) is some(group) { here.extend(group) }
+  }
+
+  here
+}
+
 fn doors_by_name(leads: [Lead]) -> DoorsByName {
+  claim every _, doors in result { doors.size > 0 and are_in_order(doors) }
+  claim every name: Text, door: DoorId {
+    (result.has(name) and result[name].has(door))
+      == any lead in leads { lead.name == name and lead.to == door }
+  }
+
   var by_name = Map<Text, List<DoorId>>()
-  for name, group in leads.group_by(lead => lead.name) {
+  groups = leads.group_by(lead => lead.name)
+  for name, group in groups {
+    invariant every _, doors in by_name { doors.size > 0 and are_in_order(doors) }
+    invariant every done, doors in by_name {
+      every door in doors {
+        any lead in leads { lead.name == done and lead.to == door }
+      }
+    }
+
+    invariant every lead in leads {
+      _rest.has(lead.name) or (by_name.has(lead.name) and by_name[lead.name].has(lead.to))
+    }
+
+    prove group == leads.filter(lead => lead.name == name)
     by_name[name] = in_file_order(group.map(lead => lead.to))
   }
 
   by_name
 }
 
-// Has each of these doors once.
 fn in_file_order(doors: [DoorId]) -> List<DoorId> {
+  claim are_in_order(result) and every door: DoorId { result.has(door) == doors.has(door) }
+
   var distinct = Set.of(doors).keys()
   distinct.sort()
   distinct
 }
 
-// The doors that some letter is for because of its addressee.
+// The doors that are the only one to count for some address and name.
+pub spec fn are_reached(reached: Set<DoorId>, by_address: Map<Text, DoorsByName>) -> Bool {
+  (every _, by_name in by_address {
+    every _, doors in by_name { doors.size != 1 or reached.has(doors[0]) }
+  }) and every door in reached { is_reached(door, by_address) }
+}
+
+spec fn is_reached(door: DoorId, by_address: Map<Text, DoorsByName>) -> Bool {
+  any _, by_name in by_address {
+    any _, doors in by_name { doors.size == 1 and doors[0] == door }
+  }
+}
+
 pub fn doors_reached(by_address: Map<Text, DoorsByName>) -> Set<DoorId> {
+  claim are_reached(result, by_address)
+
   var reached = Set<DoorId>()
   for _, by_name in by_address {
-    for _, doors in by_name {
-      if doors.size == 1 { reached.add(doors[0]) }
+    invariant every door in reached { is_reached(door, by_address) }
+    invariant every key, done in by_address {
+      _rest.has(key) or every _, doors in done { doors.size != 1 or reached.has(doors[0]) }
     }
+
+    reached.extend(sole_doors(by_name))
   }
 
   reached
 }
 
+fn sole_doors(by_name: DoorsByName) -> List<DoorId> {
+  claim every _, doors in by_name { doors.size != 1 or result.has(doors[0]) }
+  claim every door in result {
+    any _, doors in by_name { doors.size == 1 and doors[0] == door }
+  }
+
+  by_name.filter_map((_, doors) => if doors.size == 1 { doors[0] } else { none })
+}
+
 // One of a door's addresses, and a resident whose mail to that address is for the door.
 pub data NamedAddress { address: Text, name: Name }
+
+// A letter with a door's named address on it is for that door, and for no other.
+pub spec fn tell_apart(
+  named: Map<DoorId, NamedAddress>,
+  addresses: [Address],
+  census: Census,
+) -> Bool {
+  every door, each in named {
+    is_for(spelling.key(each.address), each.name.key, door, addresses, census)
+  }
+}
 
 // For each door that has no address in `own`, finds the first address at which a resident tells it
 // apart, and the first resident who does. A door that nobody tells apart is left out.
@@ -98,22 +256,46 @@ pub fn named_addresses(
   census: Census,
   own: Map<DoorId, Text>,
 ) -> Map<DoorId, NamedAddress> {
+  proved require is_index(by_address, addresses, census)
+  claim tell_apart(result, addresses, census)
+
   households = census.residents.group_by(resident => resident.door)
   var named = Map<DoorId, NamedAddress>()
   for address in addresses {
+    invariant tell_apart(named, addresses, census)
+
     if own.has(address.door) or named.has(address.door) { continue }
     household = households.get(address.door) else continue
-    if tell_apart(by_address, address, household) is some(found) { named[address.door] = found }
+    if name_at(by_address, address, household) is some(found) {
+      spec key = spelling.key(found.address)
+      prove any resident in census.residents {
+        resident.door == address.door and resident.name.key == found.name.key
+      }
+
+      prove could_mean(key, address.door, addresses)
+      prove counts(key, found.name.key, address.door, addresses, census)
+      prove is_for(key, found.name.key, address.door, addresses, census)
+      named[address.door] = found
+    }
   }
 
   named
 }
 
-fn tell_apart(
+fn name_at(
   by_address: Map<Text, DoorsByName>,
   address: Address,
   household: [Resident],
 ) -> NamedAddress? {
+  claim if result is some(found) {
+    spec key = spelling.key(found.address)
+    shows(key, address)
+      and (any resident in household { resident.name.key == found.name.key })
+      and by_address.has(key)
+      and by_address[key].has(found.name.key)
+      and by_address[key][found.name.key].size == 1
+  }
+
   for form in address.forms() {
     by_name = by_address[form.key()]
     if household.first_where(resident => by_name[resident.name.key].size == 1) is some(resident) {

@@ -13,6 +13,9 @@ pub type Census {
   pub readonly forwards: List<Forward> = [],
   positions: Map<(DoorId, Text), Size> = Map(),
 }
+  claim every (_, name), at in @positions {
+    at < @residents.size and @residents[at].name.key == name
+  }
 
 // This has to wait until every lane has been added, since a forward can lead anywhere in the file.
 pub fn Census.new(map: Hillside) -> Census {
@@ -44,11 +47,11 @@ pub fn Census.new(map: Hillside) -> Census {
 }
 
 // How the file first writes this name, for any of these doors. It has to be a resident's at each.
-pub fn Census.written_name(self, name: Str, doors: [DoorId]) -> Str {
-  from self
+pub fn Census.written_name(self, name: Str, doors: [DoorId]) -> Name {
+  claim result.key == name
 
   first = doors.map(door => @positions[(door, copy name)]).min() else panic("there is a door")
-  @residents[first].name.written
+  @residents[first].name
 }
 
 fn Census.add_resident(edit self, name: Name, door: DoorId) {

@@ -1,9 +1,10 @@
 // Compiles a whole walks file, and decides where each letter goes.
-import ./addressees { DoorsByName, NamedAddress }
+import ./addressees { DoorsByName, NamedAddress, are_reached, is_index, tell_apart }
 import ./census { Census }
 import ./directions
 import ./directory { Directory, DoorId, Reading, are_own_addresses, could_mean, means_only, shows }
 import ./hillside { Hillside }
+import ./notices
 import ./outline { Line, Mistake }
 import ./plan { Plan, RackSize, fits, has_no_spare_pass, shares_only_if_it_must }
 import ./route { Route, Stop }
@@ -23,6 +24,9 @@ pub type District {
 }
   claim @directory.addresses == @map.addresses
   claim are_own_addresses(@own_addresses, @map.addresses)
+  claim is_index(@doors_by_addressee, @map.addresses, @census)
+  claim tell_apart(@named_addresses, @map.addresses, @census)
+  claim are_reached(@reached_by_name, @doors_by_addressee)
 
 pub type Destination = stop(Size) | check(Doubt)
 pub type Doubt = ambiguous(Candidates) | unknown | unserved(DoorId)
@@ -51,9 +55,15 @@ fn District.read(self, key: Str, name: Str) -> Reading {
   claim every door: DoorId { (result == :door(door)) == is_for(key, name, door, self) }
 
   if @doors_by_addressee.get(key) is some(by_name) and by_name.get(name) is some(doors) {
+    prove every door: DoorId { counts(key, name, door, self) == doors.has(door) }
+    prove doors.size == 1
+      or (doors[0] != doors[1]
+        and counts(key, name, doors[0], self)
+        and counts(key, name, doors[1], self))
     return if doors.size == 1 { :door(doors[0]) } else { :ambiguous(doors) }
   }
 
+  prove every door: DoorId { not counts(key, name, door, self) }
   @directory.read(key)
 }
 
@@ -102,6 +112,18 @@ pub fn District.destination(self, address: Str, addressee: Str = "") -> Destinat
     }
   }
 
+  prove every resident in @census.residents {
+    if resident.name.key == name and could_mean(key, resident.door, @map.addresses) {
+      counts(key, name, resident.door, self)
+    }
+  }
+
+  prove every forward in @census.forwards {
+    if forward.name.key == name and could_mean(key, forward.from, @map.addresses) {
+      counts(key, name, forward.to, self)
+    }
+  }
+
   match @read(spelling.key(address), spelling.name_key(addressee)) {
     :door(door) => if @route.stop_at(door) is some(at) {
       :stop(at)
@@ -139,14 +161,68 @@ pub proof fn the_sheets_agree_with_the_trial(district: District, address: Str, a
 pub fn District.deciding_names(self, key: Str) -> List<Text> {
   claim every name: Text { result.has(name) == (@stop_for(key, name) != @stop_for(key)) }
 
+  prove every name: Text {
+    if not (@doors_by_addressee.has(key) and @doors_by_addressee[key].has(name)) {
+      @stop_for(key, name) == @stop_for(key)
+    }
+  } by {
+    an_unknown_name_changes_nothing(self, key, name)
+  }
+
   by_name = @doors_by_addressee.get(key) else return []
   usual = @stop_for(key)
   by_name.keys().filter(name => @stop_for(key, name) != usual)
 }
 
+proof fn an_unknown_name_changes_nothing(district: District, key: Text, name: Text) {
+  require not (district.doors_by_addressee.has(key) and district.doors_by_addressee[key].has(name))
+  claim district.stop_for(key, name) == district.stop_for(key)
+
+  prove every door: DoorId {
+    not counts(key, name, door, district) and not counts(key, "", door, district)
+  }
+
+  prove every door: DoorId {
+    is_for(key, name, door, district) == is_for(key, "", door, district)
+  }
+}
+
+proof fn reached_by_address(district: District, door: DoorId) {
+  require district.own_addresses.has(door)
+  claim is_for(spelling.key(district.own_addresses[door]), "", door, district)
+
+  prove every other: DoorId {
+    not counts(spelling.key(district.own_addresses[door]), "", other, district)
+  }
+}
+
+proof fn reached_by_name(district: District, door: DoorId) {
+  require district.reached_by_name.has(door)
+  claim any key: Text, name: Text { is_for(key, name, door, district) }
+
+  prove every key, by_name in district.doors_by_addressee {
+    every name, doors in by_name {
+      if doors.size == 1 { is_for(key, name, doors[0], district) }
+    }
+  }
+}
+
+proof fn reached_somehow(district: District, key: Text, name: Text, door: DoorId) {
+  require is_for(key, name, door, district)
+  claim district.own_addresses.has(door) or district.reached_by_name.has(door)
+
+  if counts(key, name, door, district) {
+    spec doors = district.doors_by_addressee[key][name]
+    prove doors.has(door)
+    prove every other in doors { counts(key, name, other, district) }
+    prove doors[0] == door and doors[doors.size - 1] == door
+    prove doors.size == 1
+  }
+}
+
 // How to print one of an address's deciding names.
-pub fn District.written_name(self, key: Str, name: Str) -> Str {
-  from self
+pub fn District.written_name(self, key: Str, name: Str) -> notices.Name {
+  claim result.key == name
 
   @census.written_name(name, @doors_by_addressee[key][name])
 }
@@ -154,6 +230,24 @@ pub fn District.written_name(self, key: Str, name: Str) -> Str {
 // Whether any letter is for this door, by its address or by a name.
 pub fn District.can_reach(self, door: DoorId) -> Bool {
   claim result == any key: Text, name: Text { is_for(key, name, door, self) }
+
+  prove if @own_addresses.has(door) {
+    is_for(spelling.key(@own_addresses[door]), "", door, self)
+  } by {
+    reached_by_address(self, door)
+  }
+
+  prove if @reached_by_name.has(door) {
+    any key: Text, name: Text { is_for(key, name, door, self) }
+  } by {
+    reached_by_name(self, door)
+  }
+
+  prove every key: Text, name: Text {
+    if is_for(key, name, door, self) { @own_addresses.has(door) or @reached_by_name.has(door) }
+  } by {
+    reached_somehow(self, key, name, door)
+  }
 
   @own_addresses.has(door) or @reached_by_name.has(door)
 }

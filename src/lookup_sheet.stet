@@ -3,6 +3,7 @@ import unicode
 import ./directory { Address }
 import ./district { District }
 import ./layout { slot_name }
+import ./notices { Name }
 import ./plan { Plan }
 import ./spelling
 
@@ -20,8 +21,7 @@ data Heading { name: Text, key: Text, rows: List<Row> }
 // whose addressee is among the `exceptions` goes by that instead.
 data Row { number: Text, key: Text, stop: Size?, exceptions: List<Exception> }
 
-// `key` is how the name is read.
-data Exception { name: Text, key: Text, stop: Size? }
+data Exception { name: Name, stop: Size? }
 
 // One way to write an address's number. `plain` is the address's key with no nº added.
 data Way { number: Text, key: Text, plain: Text }
@@ -44,19 +44,24 @@ spec fn covers(rows: [Row], address: Address, district: District) -> Bool {
 spec fn agrees(row: Row, district: District) -> Bool {
   row.stop == district.stop_for(row.key)
     and (every exception in row.exceptions {
-      exception.stop == district.stop_for(row.key, exception.key) and exception.stop != row.stop
+      exception.stop == district.stop_for(row.key, exception.name.key)
+        and exception.stop != row.stop
     })
     and every name: Text {
       district.stop_for(row.key, name) == row.stop
-        or any exception in row.exceptions { exception.key == name }
+        or any exception in row.exceptions { exception.name.key == name }
     }
 }
 
-// The row shows one of these addresses, with nº or without, and agrees with the trial.
-spec fn is_right(row: Row, addresses: [Address], district: District) -> Bool {
-  agrees(row, district) and any address in addresses {
-    any form in address.forms() { row.number == form.number and row.key == form.key() }
+// This number and key are those of one of the addresses, with nº or without.
+spec fn is_written(number: Text, key: Text, addresses: [Address]) -> Bool {
+  any address in addresses {
+    any form in address.forms() { number == form.number and key == form.key() }
   }
+}
+
+spec fn is_right(row: Row, addresses: [Address], district: District) -> Bool {
+  agrees(row, district) and is_written(row.number, row.key, addresses)
 }
 
 spec fn on_lane(key: Text, district: District) -> [Address] {
@@ -102,16 +107,72 @@ fn rows_for(addresses: [Address], district: District) -> List<Row> {
   claim every address in addresses { covers(result, address, district) }
   claim every row in result { is_right(row, addresses, district) }
 
-  // Many doors may share "s/n", and its names should be gone through just once.
-  ways = Set.of(addresses.flat_map(address => ways_to_write(address))).keys()
-  needed = ways.filter(way => way.key == way.plain or sign_matters(way, district))
-  var rows = first_of_each_key(needed).map(way => row_for(way, district))
+  var rows = List<Row>(), keys = Set<Text>()
+  ways = distinct_ways(addresses)
+  for done, way in ways {
+    invariant every row in rows { is_right(row, addresses, district) }
+    invariant every key in keys {
+      any row in rows { row.key == key }
+    }
+
+    invariant every earlier in ways[..done] {
+      keys.has(earlier.key)
+        or (earlier.key != earlier.plain and sort_alike(earlier.key, earlier.plain, district))
+    }
+
+    is_needed = way.key == way.plain or sign_matters(way, district)
+    if is_needed and keys.add(way.key) { rows.push(row_for(way, district)) }
+  }
+
+  prove every address in addresses { covers(rows, address, district) } by {
+    needed_ways_cover(rows, ways, address, district)
+  }
 
   rows.sort_by(row => spelling.listing_order(row.number))
   rows
 }
 
+// Many doors may share "s/n", and its names should be gone through just once.
+fn distinct_ways(addresses: [Address]) -> List<Way> {
+  claim every address in addresses { lists(result, address) }
+  claim every way in result { is_written(way.number, way.key, addresses) }
+
+  all = addresses.flat_map(address => ways_to_write(address))
+  prove every address in addresses { lists(all, address) }
+  prove every way in all { is_written(way.number, way.key, addresses) }
+  distinct = without_repeats(all)
+  prove every way in all { distinct.has(way) }
+  distinct
+}
+
+fn without_repeats(ways: [Way]) -> List<Way> {
+  claim every way in ways { result.has(way) }
+  claim every way in result { ways.has(way) }
+
+  Set.of(ways).keys()
+}
+
+spec fn lists(ways: [Way], address: Address) -> Bool {
+  spec plain = address.key()
+  (any way in ways { way.key == plain and way.plain == plain }) and every form in address.forms() {
+    any way in ways { way.key == form.key() and way.plain == plain }
+  }
+}
+
+proof fn needed_ways_cover(rows: [Row], ways: [Way], address: Address, district: District) {
+  require lists(ways, address)
+  require every way in ways {
+    (any row in rows { row.key == way.key })
+      or (way.key != way.plain and sort_alike(way.key, way.plain, district))
+  }
+
+  claim covers(rows, address, district)
+}
+
 fn ways_to_write(address: Address) -> List<Way> {
+  claim lists(result, address)
+  claim every way in result { is_written(way.number, way.key, [address]) }
+
   forms = address.forms()
   keys = forms.map(form => form.key())
   List.filled_by(forms.size, at => Way { number: forms[at].number, key: keys[at], plain: keys[0] })
@@ -125,31 +186,11 @@ fn sign_matters(way: Way, district: District) -> Bool {
     or names.any(name => district.stop_for(way.key, name) != district.stop_for(way.plain, name))
 }
 
-fn first_of_each_key(ways: [Way]) -> List<Way> {
-  claim every way in ways {
-    any kept in result { kept.key == way.key }
-  }
-
-  claim every kept in result { ways.has(kept) }
-
-  var firsts = List<Way>(), keys = Set<Text>()
-  for way in ways {
-    invariant every key in keys {
-      any kept in firsts { kept.key == key }
-    }
-
-    if keys.add(way.key) { firsts.push(way) }
-  }
-
-  firsts
-}
-
 fn row_for(way: Way, district: District) -> Row {
   claim result.number == way.number and result.key == way.key and agrees(result, district)
 
   exceptions = district.deciding_names(way.key).sorted().map(name => Exception {
     name: district.written_name(way.key, name),
-    key: name,
     stop: district.stop_for(way.key, name),
   })
 
@@ -158,7 +199,7 @@ fn row_for(way: Way, district: District) -> Row {
 
 // What each of the row's cells is looked up by, and its stop.
 fn Row.cells(self) -> List<(Text, Size?)> {
-  [(copy @number, @stop)] + @exceptions.map(each => ("{@number} [{each.name}]", each.stop))
+  [(copy @number, @stop)] + @exceptions.map(each => ("{@number} [{each.name.written}]", each.stop))
 }
 
 // `pass` counts from 0. `owners` has the carrier for each stop whose rows have to name one.
