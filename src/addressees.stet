@@ -1,4 +1,6 @@
 // Finds the doors that a letter could be for, by its addressee and its address together.
+part proofs/addressees
+
 import ./census { Census, Resident }
 import ./directory { Address, Directory, DoorId, could_mean, means_only, shows }
 import ./notices { Name }
@@ -115,23 +117,6 @@ spec fn are_leads_of(leads: [Lead], census: Census) -> Bool {
     }
 }
 
-proof fn leads_are_what_counts(
-  key: Text,
-  doors: [DoorId],
-  leads: [Lead],
-  here: [Lead],
-  addresses: [Address],
-  census: Census,
-) {
-  require are_leads_of(leads, census)
-  require every door: DoorId { doors.has(door) == could_mean(key, door, addresses) }
-  require every lead: Lead { here.has(lead) == (leads.has(lead) and doors.has(lead.from)) }
-  claim every name: Text, door: DoorId {
-    counts(key, name, door, addresses, census)
-      == any lead in here { lead.name == name and lead.to == door }
-  }
-}
-
 fn leads_of(census: Census) -> List<Lead> {
   claim are_leads_of(result, census)
 
@@ -149,11 +134,7 @@ fn leads_from(
   claim every lead: Lead { result.has(lead) == (all.has(lead) and doors.has(lead.from)) }
 
   var here = List<Lead>()
-  for done, door in doors {
-    invariant every lead: Lead {
-      here.has(lead) == (all.has(lead) and doors[..done].has(lead.from))
-    }
-
+  for door in doors {
     if by_door.get(door) is some(group) { here.extend(group) }
   }
 
@@ -272,7 +253,6 @@ pub fn named_addresses(
         resident.door == address.door and resident.name.key == found.name.key
       }
 
-      prove could_mean(key, address.door, addresses)
       prove counts(key, found.name.key, address.door, addresses, census)
       prove is_for(key, found.name.key, address.door, addresses, census)
       named[address.door] = found

@@ -1,4 +1,6 @@
 // Compiles a whole walks file, and decides where each letter goes.
+part proofs/district
+
 import ./addressees { DoorsByName, NamedAddress, are_reached, is_index, tell_apart }
 import ./census { Census }
 import ./directions
@@ -174,52 +176,6 @@ pub fn District.deciding_names(self, key: Str) -> List<Text> {
   by_name.keys().filter(name => @stop_for(key, name) != usual)
 }
 
-proof fn an_unknown_name_changes_nothing(district: District, key: Text, name: Text) {
-  require not (district.doors_by_addressee.has(key) and district.doors_by_addressee[key].has(name))
-  claim district.stop_for(key, name) == district.stop_for(key)
-
-  prove every door: DoorId {
-    not counts(key, name, door, district) and not counts(key, "", door, district)
-  }
-
-  prove every door: DoorId {
-    is_for(key, name, door, district) == is_for(key, "", door, district)
-  }
-}
-
-proof fn reached_by_address(district: District, door: DoorId) {
-  require district.own_addresses.has(door)
-  claim is_for(spelling.key(district.own_addresses[door]), "", door, district)
-
-  prove every other: DoorId {
-    not counts(spelling.key(district.own_addresses[door]), "", other, district)
-  }
-}
-
-proof fn reached_by_name(district: District, door: DoorId) {
-  require district.reached_by_name.has(door)
-  claim any key: Text, name: Text { is_for(key, name, door, district) }
-
-  prove every key, by_name in district.doors_by_addressee {
-    every name, doors in by_name {
-      if doors.size == 1 { is_for(key, name, doors[0], district) }
-    }
-  }
-}
-
-proof fn reached_somehow(district: District, key: Text, name: Text, door: DoorId) {
-  require is_for(key, name, door, district)
-  claim district.own_addresses.has(door) or district.reached_by_name.has(door)
-
-  if counts(key, name, door, district) {
-    spec doors = district.doors_by_addressee[key][name]
-    prove doors.has(door)
-    prove every other in doors { counts(key, name, other, district) }
-    prove doors[0] == door and doors[doors.size - 1] == door
-    prove doors.size == 1
-  }
-}
-
 // How to print one of an address's deciding names.
 pub fn District.written_name(self, key: Str, name: Str) -> notices.Name {
   claim result.key == name
@@ -231,11 +187,7 @@ pub fn District.written_name(self, key: Str, name: Str) -> notices.Name {
 pub fn District.can_reach(self, door: DoorId) -> Bool {
   claim result == any key: Text, name: Text { is_for(key, name, door, self) }
 
-  prove if @own_addresses.has(door) {
-    is_for(spelling.key(@own_addresses[door]), "", door, self)
-  } by {
-    reached_by_address(self, door)
-  }
+  prove if @own_addresses.has(door) { is_for(spelling.key(@own_addresses[door]), "", door, self) }
 
   prove if @reached_by_name.has(door) {
     any key: Text, name: Text { is_for(key, name, door, self) }

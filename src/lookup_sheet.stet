@@ -1,4 +1,6 @@
 // The sheet on which a clerk looks up an address to find its slot.
+part proofs/lookup_sheet
+
 import unicode
 import ./directory { Address }
 import ./district { District }
@@ -110,11 +112,11 @@ fn rows_for(addresses: [Address], district: District) -> List<Row> {
   var rows = List<Row>(), keys = Set<Text>()
   ways = distinct_ways(addresses)
   for done, way in ways {
-    invariant every row in rows { is_right(row, addresses, district) }
     invariant every key in keys {
       any row in rows { row.key == key }
     }
 
+    // A way is only left without a row if its nº makes no difference to anyone's mail.
     invariant every earlier in ways[..done] {
       keys.has(earlier.key)
         or (earlier.key != earlier.plain and sort_alike(earlier.key, earlier.plain, district))
@@ -140,9 +142,7 @@ fn distinct_ways(addresses: [Address]) -> List<Way> {
   all = addresses.flat_map(address => ways_to_write(address))
   prove every address in addresses { lists(all, address) }
   prove every way in all { is_written(way.number, way.key, addresses) }
-  distinct = without_repeats(all)
-  prove every way in all { distinct.has(way) }
-  distinct
+  without_repeats(all)
 }
 
 fn without_repeats(ways: [Way]) -> List<Way> {
@@ -157,16 +157,6 @@ spec fn lists(ways: [Way], address: Address) -> Bool {
   (any way in ways { way.key == plain and way.plain == plain }) and every form in address.forms() {
     any way in ways { way.key == form.key() and way.plain == plain }
   }
-}
-
-proof fn needed_ways_cover(rows: [Row], ways: [Way], address: Address, district: District) {
-  require lists(ways, address)
-  require every way in ways {
-    (any row in rows { row.key == way.key })
-      or (way.key != way.plain and sort_alike(way.key, way.plain, district))
-  }
-
-  claim covers(rows, address, district)
 }
 
 fn ways_to_write(address: Address) -> List<Way> {

@@ -1,0 +1,19 @@
+// The lemma that ties the leads to the rule for which doors count.
+part of addressees
+
+proof fn leads_are_what_counts(
+  key: Text,
+  doors: [DoorId],
+  leads: [Lead],
+  here: [Lead],
+  addresses: [Address],
+  census: Census,
+) {
+  require are_leads_of(leads, census)
+  require every door: DoorId { doors.has(door) == could_mean(key, door, addresses) }
+  require every lead: Lead { here.has(lead) == (leads.has(lead) and doors.has(lead.from)) }
+  claim every name: Text, door: DoorId {
+    counts(key, name, door, addresses, census)
+      == any lead in here { lead.name == name and lead.to == door }
+  }
+}
