@@ -110,7 +110,7 @@ fn rows_for(addresses: [Address], district: District) -> List<Row> {
   claim every row in result { is_right(row, addresses, district) }
 
   var rows = List<Row>(), keys = Set<Text>()
-  ways = distinct_ways(addresses)
+  ways = ways_to_try(addresses, district)
   for done, way in ways {
     invariant every key in keys {
       any row in rows { row.key == key }
@@ -134,15 +134,16 @@ fn rows_for(addresses: [Address], district: District) -> List<Row> {
   rows
 }
 
-// Many doors may share "s/n", and its names should be gone through just once.
-fn distinct_ways(addresses: [Address]) -> List<Way> {
+// Many doors may share "s/n", and its names should be gone through just once. Where there are no
+// names, it's quicker to leave the repeats in.
+fn ways_to_try(addresses: [Address], district: District) -> List<Way> {
   claim every address in addresses { lists(result, address) }
   claim every way in result { is_written(way.number, way.key, addresses) }
 
   all = addresses.flat_map(address => ways_to_write(address))
   prove every address in addresses { lists(all, address) }
   prove every way in all { is_written(way.number, way.key, addresses) }
-  without_repeats(all)
+  if district.census.residents.is_empty() { all } else { without_repeats(all) }
 }
 
 fn without_repeats(ways: [Way]) -> List<Way> {
@@ -187,28 +188,35 @@ fn row_for(way: Way, district: District) -> Row {
   Row { number: way.number, key: way.key, stop: district.stop_for(way.key), exceptions }
 }
 
-// What each of the row's cells is looked up by, and its stop.
-fn Row.cells(self) -> List<(Text, Size?)> {
-  [(copy @number, @stop)] + @exceptions.map(each => ("{@number} [{each.name.written}]", each.stop))
-}
-
 // `pass` counts from 0. `owners` has the carrier for each stop whose rows have to name one.
 pub fn Listing.sheet(self, plan: Plan, pass: Size, owners: Map<Size, Text> = Map()) -> Text {
   // After the first pass there's no slot for these, but one may have been dealt by mistake.
   doubtful = if pass == 0 { "{slot_name(plan.check_slot())} (check)" } else { "set aside" }
+  page = Page { plan, pass, owners, doubtful }
   var text = ""
   for heading in @headings {
-    cells = heading.rows.flat_map(row => row.cells()).map(((label, sorted_to)) => {
-      stop = sorted_to else return "{label} → {doubtful}"
-      slot = plan.slot(pass, stop) else panic("a stop that a letter can reach is in the plan")
-      cell = "{label} → {slot_name(slot)}"
-      if owners.get(stop) is some(carrier) { "{cell} for {carrier}" } else { cell }
-    })
+    var cells = List<Text>()
+    for row in heading.rows {
+      cells.push(page.cell(row.number, row.stop))
+      for each in row.exceptions {
+        cells.push(page.cell("{row.number} [{each.name.written}]", each.stop))
+      }
+    }
 
     text += "{heading.name}\n{layout.indented(in_columns(cells))}"
   }
 
   text + "Anything else → {doubtful}\n"
+}
+
+// What one pass's cells have in common. `doubtful` is what they say of mail to check by hand.
+data Page { plan: read Plan, pass: Size, owners: read Map<Size, Text>, doubtful: Str }
+
+fn Page.cell(self, label: Str, sorted_to: Size?) -> Text {
+  stop = sorted_to else return "{label} → {@doubtful}"
+  slot = @plan.slot(@pass, stop) else panic("a stop that a letter can reach is in the plan")
+  cell = "{label} → {slot_name(slot)}"
+  if @owners.get(stop) is some(carrier) { "{cell} for {carrier}" } else { cell }
 }
 
 // Cells start at tab stops, so that they line up down the whole sheet.
