@@ -42,6 +42,7 @@
 - A door's residents are in the order of the lines that name them, `forward` lines included. If a cell on a sheet stands for several namesakes, it has the spelling that comes first in the file.
 - A door may forward a name to two doors, or forward someone who also lives there. Their mail to it is then checked. It can't forward to itself.
 - A number has a second row with `nº` wherever that changes the answer for any addressee.
+- `home of` and `forward` are keywords only at the start of a line under a door, so `left 5, home of Ana` lists two doors.
 - `--only residents` prints just the heading if there are none.
 - A rack has at least 2 slots, written with no thousands dot, and at least one door has to be served.
 - Only the first mistake in a walks file is reported. Where a `forward` leads is checked after all the lanes, and before the directions. Warnings and mail to check don't change the exit code.

@@ -7,11 +7,12 @@ Turns mail carriers' walks through stairways and alleys into a plan for a rack w
     out/pigeonhole examples/sabia.walks --slots 7 --only passes
     out/pigeonhole examples/sabia.walks --bag examples/sabia.bag --only trial
 
-It prints three parts, or the one that `--only` names:
+It prints these parts, or the one that `--only` names:
 
 - `rounds`: each carrier's doors in walking order, and warnings, such as of a door on nobody's walk.
 - `passes`: the slot labels, lookup sheet and pickup order for each pass. Where two carriers share a slot, the last sheet says whose each letter is. `--slots` overrides the rack in the file.
-- `trial`: what the passes do to a bag. `--bag` names a file with an address on each line. Without it, a sample bag is made up.
+- `residents`: everyone's door and stop, in alphabetical order, for placing a letter that's checked by hand. The whole printout has it only if the file has residents.
+- `trial`: what the passes do to a bag. `--bag` names a file with a letter on each line, as `address` or `addressee | address`. Anything after a second `|`, such as a postcode, is ignored. Without it, a sample bag is made up.
 
 It exits with 1 for a mistake in the walks file, 2 for a wrong option or an unreadable file, and 3 if output was lost.
 
@@ -62,29 +63,53 @@ An address is any of a lane's names and then any of a door's numbers, with or wi
 
 A dot directly between a digit and exactly three digits marks thousands, on envelopes and in the walks file alike. So `1.200` is 1200, while `1.20`, `1.2000`, `1. 200` and `1-200` are two numbers each. That means that flat 101 of number 1 can't be written `1.101`: write `1-101`. A raised digit or a fraction sign never joins the ordinary digits beside it, so `5²` is `5-2` and `12½` is `12 1/2`. Doors are printed as the file writes them.
 
-The first pass sends a letter to be checked by hand if its address could mean two doors, isn't on the map, or is on nobody's walk. So `Escadão 14` is checked, and `Esc. do Sabia, nº 14 - bar` is sorted. Lanes may share a nickname, and then only the numbers that they have in common are checked.
+Unless its addressee decides it, the first pass sends a letter to be checked by hand if its address could mean two doors, isn't on the map, or is on nobody's walk. So `Escadão 14` is checked, and `Esc. do Sabia, nº 14 - bar` is sorted. Lanes may share a nickname, and then only the numbers that they have in common are checked.
 
 `nº` matters only where it changes which doors an address could mean. If `Rua 1` has a door `2-3` and `Rua 1-2` a door `3`, then `Rua 1 2-3` is checked, but `Rua 1 nº 2-3` is sorted. The lookup sheet then has a row for `2-3` and another for `nº 2-3`.
 
+## Residents
+
+These lines may be indented under a line that lists exactly one door:
+
+```
+lane Beco da Paz
+  left 5
+    home of José Souza
+    forward Caio Melo to 9 on Beco da Paz   # he left 5, and lives at 9
+  left s/n
+    home of Rui Dias, Bia Reis
+  right s/n
+    home of Ana Lima, Rui Dias
+  left 9
+```
+
+A `forward` names a place and a lane as directions do, anywhere in the file. They have to mean one door, which doesn't forward the same name.
+
+Names match if they have the same words in order. Case, accents, punctuation between words, and the words da, das, de, do and dos don't matter. Initials and partial names don't match, so neither `A. Lima` nor `Ana` is Ana Lima.
+
+Of the doors that a letter's address could mean, served or not, each one where the addressee lives counts, and so does each door to which one of them forwards that name. If one door counts, the letter is for that door. If several do, it's checked by hand, and if none does, the address alone decides. So mail to `s/n` is sorted for Ana Lima, and checked for Rui Dias.
+
+A lookup sheet has a cell such as `s/n [Ana Lima] → B` for each name that changes the answer. A door with no address to itself is printed with the first resident who tells it apart, if any does, as in `Beco da Paz s/n [Ana Lima]`. It takes room in the rack once a letter can reach it, which may cost a pass.
+
 ## What's proved, and what's tested
 
-The proofs begin once the walks file has been read, with the map's list of addresses and the doors that each carrier passes. They end just before the results are turned into text. They take as given which spellings count as the same and where `nº` may stand, and they're about runs that finish.
+The proofs begin once the walks file has been read, with the map's lists of addresses, residents and forwards, and the doors that each carrier passes. They end just before the results are turned into text. They take as given which spellings of an address or a name count as the same and where `nº` may stand, and they're about runs that finish.
 
 Proved, for any map, rounds, rack and bag:
 
 - The passes, as the trial carries them out, put every recognized letter in walking order, with each carrier's together. Letters for one door keep the bag's order. Every letter comes out exactly once, sorted or set aside.
 - Adding a carrier's round serves each door that it passes once, where it's first passed, unless an earlier carrier serves it.
-- A letter is sent to a door just when the map has its address for that door and no other, and somebody serves the door.
-- The plan fits the rack, and no door shares the checking slot in the first pass. It makes room for just the served doors that some address can reach, and with one pass fewer there would be more of those than ways through the rack.
+- A letter is sent to a door just when somebody serves the door, and either it's the only one that counts for the addressee, or none counts and the map has the address for that door and no other. So it never goes to one door when its addressee lives at another with that address, or has their mail forwarded from that address to another.
+- The plan fits the rack, and no door shares the checking slot in the first pass. It makes room for just the served doors that some letter can reach, by its address or by a name, and with one pass fewer there would be more of those than ways through the rack.
 - Carriers share a slot in the last pass only if no numbering of the doors could keep them apart in that many passes.
-- The lookup sheets' list has every address on the map under its lane, with another row wherever `nº` changes the answer. Each row is an address on the map, and has the door that the trial would choose, or says to check when the trial would.
+- The lookup sheets' list has every address on the map under its lane, with another row wherever `nº` changes the answer for any addressee. Each row is an address on the map, and lists just the names that change its answer. For every name, and for none, it has the door that the trial would choose, or says to check when the trial would.
 - The list of piles to pick up before another pass has every slot that can get mail, once, in the trial's order. For the last pass, the runs of doors on the labels are in walking order, and each door that gets mail is in a run with its own slot and carrier.
-- The name that's worked out for such a door is an address that no other door has.
+- A door that has an address to itself is called by one that no other door has. If a resident and an address are picked to tell a door apart, a letter with both is for that door alone.
 
 Only tested:
 
-- Reading the walks file and the bag, which lane a name in the file means, expanding directions into the doors passed, handing those to the route, listing each door's addresses, which spellings count as the same, where one number ends and the next begins, and where `nº` may stand.
-- The printed text, including each row's slot letter and carrier, the warnings, the trial's counts and its reasons for checking a letter, and the lines that say where to split a pile and who gets it. A simulated clerk sorts respelled letters for generated hillsides, which use every part of the format, by the printout alone. The clerk, the printed trial and a separate model have to agree.
-- The options and exit codes, that a damaged file doesn't crash it, and that it copes with 50,000 doors.
+- Reading the walks file and the bag, who lives where and where each forward leads, which lane a name in the file means, expanding directions into the doors passed, handing those to the route, listing each door's addresses, which spellings of an address or a name count as the same, where one number ends and the next begins, and where `nº` may stand.
+- The printed text, including each row's slot letter and carrier, the order of the names' cells, which resident a door is printed with, the list of residents, the sample bag, the warnings, the trial's counts and its reasons for checking a letter, and the lines that say where to split a pile and who gets it. A simulated clerk sorts respelled letters for generated hillsides, which use every part of the format, by the printout alone. The clerk, the printed trial and a separate model have to agree.
+- The options and exit codes, that a damaged file doesn't crash it, and that it copes with 50,000 doors of three residents each.
 
-Checked at run time: that a row of a lookup sheet, or a letter being dealt, has a slot in the plan, and any index or sum that the compiler couldn't show to be in range. If one of these failed, the program would stop before it printed anything.
+Checked at run time: that a row of a lookup sheet, or a letter being dealt, has a slot in the plan, and any index, lookup or sum that the compiler couldn't show to be safe. If one of these failed, the program would stop before it printed anything.
