@@ -49,6 +49,8 @@ pub fn sample_bag(district: District) -> List<Envelope> {
 }
 
 fn Envelope.destination(self, district: District) -> Destination {
+  claim result == district.destination(@address, @addressee)
+
   district.destination(@address, @addressee)
 }
 
