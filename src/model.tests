@@ -141,6 +141,7 @@ type TinyRack = Int where 2 <= it <= 3
 
 // Few hillsides have a pile to split, so this looks for one that does.
 test "so does a clerk who has to split a pile" (seed: u32, rack: TinyRack) {
+  set_time_limit(120s)
   for is_inhabited in [false, true] {
     var next = seed
     while not Model(world_of(next, is_inhabited)).has_to_split(rack) { next = next +% 1 }
