@@ -1,9 +1,9 @@
 # Notes
 
 ## Open questions
-1. What's a door called if a resident tells it apart only at another of its addresses? Say that doors `5 = 7`, `5` and `7` are listed, and an Ana lives at each of the first two. For now the first is printed as `7 [Ana]`, since `5 [Ana]` could be either. A door keeps its main address if any resident tells it apart there.
-2. Should a door be printed with a name if only forwarded mail can reach it, because everyone there has a namesake at the same address? For now it isn't, since the name wouldn't tell it apart. It does take room in the rack, and has no warning.
-3. Should `forward Ana, Rui to …` forward two people? For now it's refused, since reading it as one name would leave both their mail at the old door.
+1. Should `--short` give a lane a single line on the first sheet? The ticket asks for it in any pass, but for now it doesn't, even when there's only one pass. `Beco → A` would sort a letter for `Beco 99`, which isn't on the map and which the trial checks by hand. That breaks rule 10. Such letters are gone by the second pass.
+2. Should a lane get a single line if another lane's address begins with its name? Say that `Vila Nova` has a door `2`, and there's a lane `Vila Nova 2`. The line `Vila Nova 2 → B` would draw that door's mail, which breaks rules 1 and 10. For now the lane keeps its cells, except in a pass where the line is right for that mail too.
+3. Should a lane get a single line if it all goes to one slot, but for two carriers? For now it keeps its cells, since they don't end alike, and the clerk needs them to split the pile (rule 2).
 
 ## Rules that must always hold
 1. If I follow the passes, every recognized letter ends up in walking order, however the bag was mixed.
@@ -17,6 +17,7 @@
 9. A name decides a letter only when it leaves exactly one door. Namesakes are never guessed between.
 10. For every name and address, the sheets and the trial agree, and the mail comes out in walking order in the fewest passes.
 11. With no residents in the file and no `|` in the bag, every printout is as it was before there were residents.
+12. Without `--short`, every printout is as it was before there was that option. With it, nothing changes but the lookup sheets, and none of them gets longer.
 
 ## Other rules
 - The keywords and the sheets are in English. Addresses are read as Portuguese.
@@ -31,6 +32,8 @@
 - Raised digits that are side by side make one number, so `5²³` is `5-23`. Lowered digits are read like raised ones, and a symbol such as `②` like a fraction sign. A dot beside any of these doesn't mark thousands.
 - A door that no letter can reach, by its address or by a name, is on its round, but takes no room in the rack and is on no slot's label. A carrier with only such doors has no slot.
 - The printout calls a door by its lane's first name and its first number. If another door shares that address, it uses the first one that the door has to itself, so `5 = 7, 5 = 9` are printed as 7 and 9.
+- A door with no address to itself keeps its main address if any resident tells it apart there, and is otherwise printed with a later one. So with doors `5 = 7`, `5` and `7`, and an Ana at each of the first two, the first is `7 [Ana]`.
+- A door that only forwarded mail can reach takes room in the rack, and has no warning and no name in brackets.
 - A door on nobody's walk still makes an address that it shares ambiguous.
 - No two lanes may have the same first name, and no two carriers the same name. In directions and after `same as`, the first name of a lane or a place wins over another's later one. On an envelope it doesn't.
 - A detour at a door comes after that door, unless its direction skips that side. On a walk out and back it's taken once: on the way out, unless its door is only served on the way back.
@@ -41,7 +44,9 @@
 - A resident's name can't contain `,` or `#`, and after `forward` it ends at the first `to`. One with nothing but punctuation, da, das, de, do and dos is empty. An apostrophe separates words, so `D'Ávila` isn't `Davila`.
 - A door's residents are in the order of the lines that name them, `forward` lines included. If a cell on a sheet stands for several namesakes, it has the spelling that comes first in the file.
 - A door may forward a name to two doors, or forward someone who also lives there. Their mail to it is then checked. It can't forward to itself.
+- A `forward` takes one person, so `forward Ana, Rui to …` is refused.
 - A number has a second row with `nº` wherever that changes the answer for any addressee.
+- With `--short`, cells with a name or with `nº` count like any others. So a lane on nobody's walk stays on the sheets if it forwards mail to a door that's served.
 - `home of` and `forward` are keywords only at the start of a line under a door, so `left 5, home of Ana` lists two doors.
 - `--only residents` prints just the heading if there are none.
 - A rack has at least 2 slots, written with no thousands dot, and at least one door has to be served.
