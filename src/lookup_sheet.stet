@@ -188,6 +188,17 @@ fn row_for(way: Way, district: District) -> Row {
   Row { number: way.number, key: way.key, stop: district.stop_for(way.key), exceptions }
 }
 
+// Leaves off the headings whose mail is all checked by hand, since "Anything else" covers them.
+pub fn Listing.shorten(edit self) {
+  @headings.retain(heading => not stops_in(heading.rows).is_empty())
+}
+
+// The stops that these rows' cells send mail to.
+fn stops_in(rows: [Row]) -> List<Size> {
+  rows.filter_map(row => row.stop)
+    + rows.flat_map(row => row.exceptions.filter_map(exception => exception.stop))
+}
+
 // `pass` counts from 0. `owners` has the carrier for each stop whose rows have to name one.
 pub fn Listing.sheet(self, plan: Plan, pass: Size, owners: Map<Size, Text> = Map()) -> Text {
   // After the first pass there's no slot for these, but one may have been dealt by mistake.

@@ -15,6 +15,7 @@ data Options {
   slots: RackSize?,  // plan for a rack with N slots, whatever the walks file says
   bag: cli.File?,    // try the plan on these letters, each a line of ADDRESS or NAME | ADDRESS
   only: Part?,       // print just this part
+  short: Bool,       // leave lanes whose mail is all checked by hand off the lookup sheets
 }
 
 type Part = rounds | passes | residents | trial
@@ -54,7 +55,7 @@ fn run(options: Options) {
 
   parts = wanted.map(part => match part {
     :rounds => rounds.printout(compiled)
-    :passes => passes.printout(compiled, plan)
+    :passes => passes.printout(compiled, plan, options.short)
     :residents => residents.printout(compiled)
     :trial => trial.printout(compiled, plan, bag)
   })

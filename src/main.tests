@@ -628,6 +628,15 @@ test "each pass's sheet has cells for the names that matter" with scenarios {
   })
 }
 
+test "--short is no error when the sheets aren't printed, and changes nothing" with scenarios {
+  with_tool(() => {
+    for part in ["rounds", "residents", "trial"] {
+      ran = run_command("sabia --short --only {part}")
+      expect ran.exit_code == 0 and ran == run_command("sabia --only {part}")
+    }
+  })
+}
+
 type Damage = cut_off | drop_byte | write(u8)
 
 test "a damaged walks file is refused or compiled, and never crashes" (

@@ -15,10 +15,12 @@ const handling = """
 
 const names_rule = "If the number has a cell with the addressee's name in brackets, use that cell."
 
-pub fn printout(district: District, plan: Plan) -> Text {
+pub fn printout(district: District, plan: Plan, is_short: Bool = false) -> Text {
   proved require is_plan_for(plan, district)
 
-  listing = Listing(district)
+  var listing = Listing(district)
+  if is_short { listing.shorten() }
+
   shares = final_shares(district, plan)
   check_slot = slot_name(plan.check_slot())
   var text = "{layout.heading("HOW TO DO A PASS")}\n{handling}\n"

@@ -219,3 +219,53 @@ test "a number has a second row where nº matters only for a name" {
 
     """
 }
+
+// The lookup sheet for each pass, as --short prints it.
+fn short_sheets(walks: Str, rack: Int) -> List<Text> {
+  district = compile(walks)
+  pages = printout(district, district.plan_for(rack), is_short: true).split_text("Lookup sheet\n")
+  pages.list()[1..].map(page => page.cut_text("\n\n").0.lines().map(line => line[2..]).join("\n"))
+}
+
+test "short sheets leave off a lane or a nickname whose mail is all checked" {
+  walks = """
+    lane Beco = Atalho
+      left 1, 2, 3
+    lane Ladeira = Atalho
+      left 1, 2, 3
+    lane Vila
+      left s/n, s/n
+    carrier M
+      up Beco
+      up Vila
+    """
+  expect short_sheets(walks, 3) == [
+    "Beco\n  1 → A        2 → B        3 → A\nAnything else → C (check)",
+    "Beco\n  1 → A        2 → A        3 → B\nAnything else → set aside",
+  ]
+}
+
+test "a short sheet keeps a lane on nobody's walk that forwards someone's mail" {
+  walks = """
+    lane Beco
+      left 1
+    lane Ladeira
+      left 1
+        forward Ana to 1 on Beco
+      left 2
+    carrier M
+      up Beco
+    """
+  expect short_sheets(walks, 3)[0] == """
+    Beco
+      1 → A
+    Ladeira
+      1 → B (check)             1 [Ana] → A               2 → B (check)
+    Anything else → B (check)
+    """
+}
+
+test "a short sheet has no headings if no door can be reached" {
+  expect short_sheets("lane Beco\n left s/n, s/n\ncarrier M\n up Beco", 3)
+    == ["Anything else → B (check)"]
+}
