@@ -16,8 +16,9 @@ const sheet_width = 76
 pub type Listing { headings: List<Heading> }
 
 // Each name of a lane gets a full heading, so that no letter takes two lookups. Lanes that share a
-// name share its heading. `key` is how that name is read.
-data Heading { name: Text, key: Text, rows: List<Row> }
+// name share its heading. `key` is how that name is read. A single line in place of the rows has to
+// be right for all of `line_stops`. With none of those, the heading always has its rows.
+data Heading { name: Text, key: Text, rows: List<Row>, line_stops: List<Size> = [] }
 
 // `key` is how the whole address is read. If `stop` is none, the mail is checked by hand. A letter
 // whose addressee is among the `exceptions` goes by that instead.
@@ -188,9 +189,11 @@ fn row_for(way: Way, district: District) -> Row {
   Row { number: way.number, key: way.key, stop: district.stop_for(way.key), exceptions }
 }
 
-// Leaves off the headings whose mail is all checked by hand, since "Anything else" covers them.
+// Leaves off the headings whose mail is all checked by hand, since "Anything else" covers them, and
+// lets each of the others take a single line.
 pub fn Listing.shorten(edit self) {
-  @headings.retain(heading => not stops_in(heading.rows).is_empty())
+  for edit heading in @headings { heading.line_stops = stops_in(heading.rows) }
+  @headings.retain(heading => not heading.line_stops.is_empty())
 }
 
 // The stops that these rows' cells send mail to.
@@ -206,6 +209,11 @@ pub fn Listing.sheet(self, plan: Plan, pass: Size, owners: Map<Size, Text> = Map
   page = Page { plan, pass, owners, doubtful }
   var text = ""
   for heading in @headings {
+    if page.stop_for_line(heading) is some(stop) {
+      text += "{page.cell(heading.name, stop)}\n"
+      continue
+    }
+
     var cells = List<Text>()
     for row in heading.rows {
       cells.push(page.cell(row.number, row.stop))
@@ -228,6 +236,19 @@ fn Page.cell(self, label: Str, sorted_to: Size?) -> Text {
   slot = @plan.slot(@pass, stop) else panic("a stop that a letter can reach is in the plan")
   cell = "{label} → {slot_name(slot)}"
   if @owners.get(stop) is some(carrier) { "{cell} for {carrier}" } else { cell }
+}
+
+// A stop whose cell ends as the heading's single line does, or none if the heading keeps its cells.
+fn Page.stop_for_line(self, heading: Heading) -> Size? {
+  // The first pass has to find the numbers that aren't on the map, and a line would sort them.
+  if @pass == 0 { return none }
+
+  first = try heading.line_stops.first()
+  if heading.line_stops.all(stop => @end_alike(stop, first)) { first } else { none }
+}
+
+fn Page.end_alike(self, stop: Size, other: Size) -> Bool {
+  @plan.slot(@pass, stop) == @plan.slot(@pass, other) and @owners.get(stop) == @owners.get(other)
 }
 
 // Cells start at tab stops, so that they line up down the whole sheet.

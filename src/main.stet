@@ -15,7 +15,7 @@ data Options {
   slots: RackSize?,  // plan for a rack with N slots, whatever the walks file says
   bag: cli.File?,    // try the plan on these letters, each a line of ADDRESS or NAME | ADDRESS
   only: Part?,       // print just this part
-  short: Bool,       // leave lanes whose mail is all checked by hand off the lookup sheets
+  short: Bool,       // shorten the lookup sheets, with one line for a lane that goes to one slot
 }
 
 type Part = rounds | passes | residents | trial

@@ -269,3 +269,55 @@ test "a short sheet has no headings if no door can be reached" {
   expect short_sheets("lane Beco\n left s/n, s/n\ncarrier M\n up Beco", 3)
     == ["Anything else → B (check)"]
 }
+
+test "the first sheet keeps its cells, so that a number that isn't on the map is checked" {
+  walks = "lane Beco\n left 1\nlane Vila\n left 1, 2\ncarrier M\n up Beco\n up Vila"
+  expect short_sheets(walks, 4)
+    == ["Beco\n  1 → A\nVila\n  1 → B        2 → C\nAnything else → D (check)"]
+  expect short_sheets(walks, 2) == [
+    "Beco\n  1 → A\nVila\n  1 → A        2 → A\nAnything else → B (check)",
+    "Beco → A\nVila\n  1 → B        2 → A\nAnything else → set aside",
+    "Beco → A\nVila\n  1 → A        2 → B\nAnything else → set aside",
+  ]
+}
+
+test "a lane that two carriers share in one slot keeps its cells, for splitting the pile" {
+  walks = """
+    lane Beco
+      left 1, 2
+    lane Vila
+      left 1
+      right 2
+    carrier Marta
+      up Beco
+      up Vila, left side
+    carrier João
+      up Vila, right side
+    """
+  expect short_sheets(walks, 2)[2] == """
+    Beco → A
+    Vila
+      1 → B for Marta           2 → B for João
+    Anything else → set aside
+    """
+}
+
+test "a lane keeps its cells if someone's mail is forwarded to another slot" {
+  walks = """
+    lane Beco
+      left 1
+        forward Ana to 1 on Vila
+      left 2
+    lane Vila
+      left 1
+    carrier M
+      up Beco
+      up Vila
+    """
+  expect short_sheets(walks, 3)[1] == """
+    Beco
+      1 → A        1 [Ana] → B               2 → A
+    Vila → B
+    Anything else → set aside
+    """
+}
