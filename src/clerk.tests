@@ -143,8 +143,14 @@ data Answer { slot: Text, carrier: Text? = none }
 // A number's own cell is under the empty name, and its other cells are under their names.
 type Row = Map<Text, Answer>
 
-// `rows` has the cells for each address on a lookup sheet, as the clerk reads them.
-data Sheet { rows: Map<Text, Row> = Map(), anything_else: Text = "" }
+// `rows` has the cells for each address on a lookup sheet, as the clerk reads them, and `lanes` has
+// the longest heading that each is under. `lines` has the lanes that take a single line.
+data Sheet {
+  rows: Map<Text, Row> = Map(),
+  lanes: Map<Text, Text> = Map(),
+  lines: Map<Text, Answer> = Map(),
+  anything_else: Text = "",
+}
 
 fn read_sheet(page: Str) -> Sheet {
   var sheet = Sheet {}, listed = List<(Text, Text, Row)>(), heading = ""
@@ -164,6 +170,9 @@ fn read_sheet(page: Str) -> Sheet {
         expect last.1 == number and last.2.all((earlier, _) => earlier < name)
         last.2[name] = Answer { slot, carrier }
       }
+    } else if line.cut_text(" → ") is (lane, some(ending)) {
+      (slot, carrier) = ending.cut_text(" for ")
+      sheet.lines[handwriting.read(lane)] = Answer { slot, carrier }
     } else {
       heading = line
     }
@@ -174,7 +183,9 @@ fn read_sheet(page: Str) -> Sheet {
     // It can't matter which of two rows that fit an envelope the clerk finds.
     expect sheet.rows.get_or_insert(handwriting.read("{lane} {number}"), row) == row
     for way in handwriting.ways_to_sign(handwriting.read(number)) {
-      with_signs[handwriting.read("{lane} {way}")] = row
+      address = handwriting.read("{lane} {way}")
+      with_signs[address] = row
+      sheet.lanes[address] = handwriting.read(lane)  // A longer name is listed after its beginning.
     }
   }
 
@@ -184,8 +195,16 @@ fn read_sheet(page: Str) -> Sheet {
   sheet
 }
 
+// The clerk goes by the longest name that fits, so "Beco da Paz 5" isn't taken for a door on
+// "Beco".
 fn Sheet.look_up(self, letter: Str) -> Answer {
   (name, address) = handwriting.read_letter(letter)
+  fitting = @lines.keys().filter(lane => "{address} ".starts_with("{lane} "))
+  if fitting.max_by(lane => lane.size) is some(lane)
+      and lane.size > (@lanes.get(address) else "").size {
+    return @lines[lane]
+  }
+
   row = @rows.get(address) else return Answer { slot: @anything_else }
   row.get(name) else row[""]
 }

@@ -191,9 +191,37 @@ fn row_for(way: Way, district: District) -> Row {
 
 // Leaves off the headings whose mail is all checked by hand, since "Anything else" covers them, and
 // lets each of the others take a single line.
-pub fn Listing.shorten(edit self) {
-  for edit heading in @headings { heading.line_stops = stops_in(heading.rows) }
-  @headings.retain(heading => not heading.line_stops.is_empty())
+pub fn Listing.shorten(edit self, district: District) {
+  lookalikes = find_lookalikes(Set.of(@headings.map(heading => copy heading.key)), district)
+  @headings.retain(heading => not stops_in(heading.rows).is_empty())
+  for edit heading in @headings {
+    heading.line_stops = stops_in(heading.rows)
+    if lookalikes.get(heading.key) is some(keys) {
+      heading.line_stops += keys.keys().flat_map(key => stops_at(key, district))
+    }
+  }
+}
+
+// A single line draws any letter that begins with its name, and that's how door 2 of Vila Nova
+// looks to a lane called Vila Nova 2. For each of `lanes`, this has the keys of such addresses.
+fn find_lookalikes(lanes: Set<Text>, district: District) -> Map<Text, Set<Text>> {
+  var found = Map<Text, Set<Text>>()
+  for address in district.map.addresses {
+    own_lane = spelling.key(address.lane)
+    for form in address.forms() {
+      key = form.key()
+      for lane in spelling.longer_beginnings(key, own_lane) {
+        if lanes.has(lane) { found.get_or_insert(lane, Set()).add(key) }
+      }
+    }
+  }
+
+  found
+}
+
+// The stops that this address's mail goes to, whoever it's for.
+fn stops_at(key: Text, district: District) -> List<Size> {
+  (district.deciding_names(key) + [""]).filter_map(name => district.stop_for(key, name))
 }
 
 // The stops that these rows' cells send mail to.

@@ -156,10 +156,13 @@ fn check_with_clerk(take world: World, rack: SmallRack) {
   hillside = compiled(world) else return
   plan = hillside.plan_for(rack)
 
-  printout = rounds.printout(hillside) + "\n" + passes.printout(hillside, plan)
-  handout = clerk.sort_by_hand(printout, bag, letter => model.delivery(letter))
-  expect printout.contains(clerk.names_rule) == not world.residents.is_empty()
-  expect handout == model.right_handout(bag)
+  handout = model.right_handout(bag)
+  for is_short in [false, true] {
+    printout = rounds.printout(hillside) + "\n" + passes.printout(hillside, plan, is_short)
+    expect clerk.sort_by_hand(printout, bag, letter => model.delivery(letter)) == handout
+    expect printout.contains(clerk.names_rule) == not world.residents.is_empty()
+  }
+
   expect read_trial(trial.printout(hillside, plan, trial.read_bag(bag.join("\n")))) == handout
 }
 

@@ -19,7 +19,7 @@ pub fn printout(district: District, plan: Plan, is_short: Bool = false) -> Text 
   proved require is_plan_for(plan, district)
 
   var listing = Listing(district)
-  if is_short { listing.shorten() }
+  if is_short { listing.shorten(district) }
 
   shares = final_shares(district, plan)
   check_slot = slot_name(plan.check_slot())

@@ -321,3 +321,41 @@ test "a lane keeps its cells if someone's mail is forwarded to another slot" {
     Anything else → set aside
     """
 }
+
+// The last short sheet, where the first two lanes have two doors each, and a slot each.
+fn last_sheet_with(first: Str, doors: Str, second: Str) -> Text {
+  lanes = "lane {first}\n{doors}\nlane {second}\n left 7, 8"
+  short_sheets("{lanes}\ncarrier M\n up {first}\n up {second}", 3)[1]
+}
+
+test "a lane keeps its cells if its line would draw another lane's mail to the wrong slot" {
+  cells = "  7 → B        8 → B\nAnything else → set aside"
+  expect last_sheet_with("Vila Nova", " left 1, {each("2", "2-3", "2 (bar)")}", "Vila Nova 2")
+    == "Vila Nova → A\nVila Nova 2\n{cells}"
+  expect last_sheet_with("Rua", " left 1, 2", "Rua N") == "Rua → A\nRua N\n{cells}"
+
+  by_name = " left 2\n  home of Ana\n left 2\n  home of Rui"
+  expect last_sheet_with("Vila", by_name, "Vila 2") == "Vila → A\nVila 2\n{cells}"
+}
+
+test "a name that only begins with another lane's doesn't stand in the way of a line" {
+  second = each("Vila Nova", "Vila 2", "Vila 20 de Maio")
+  expect last_sheet_with("Vila", " left 1, 20", second)
+    == "Vila → A\n{second} → B\nAnything else → set aside"
+}
+
+test "nor does another lane's mail, if the line is right for it" {
+  walks = """
+    lane Vila
+      left 2
+    lane Vila 2
+      left 7
+    lane Beco
+      left 1
+    carrier M
+      up Vila
+      up Vila 2
+      up Beco
+    """
+  expect short_sheets(walks, 3)[1] == "Beco → B\nVila → A\nVila 2 → A\nAnything else → set aside"
+}

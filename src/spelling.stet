@@ -222,6 +222,17 @@ fn kind_of_lane(word: Str) -> Text {
   }
 }
 
+// The ways to cut `key` off after a word, that are longer than `start`. The whole key is one of
+// them.
+pub fn longer_beginnings(key: Str, start: Str) -> List<Text> {
+  var found = List<Text>()
+  for end in start.size + 1..=key.size {
+    if end == key.size or key[end] == ' ' { found.push(key[..end]) }
+  }
+
+  found
+}
+
 // A sort key that puts names in alphabetical order and numbers in numerical order: 8, 8A, 10.
 pub fn listing_order(written: Str) -> List<(Bool, Int, Text)> {
   key(written).words().map(word => {

@@ -168,3 +168,6 @@ test "names sort by their words, without the linking ones" {
   names = ["Ana Lima", "Anabela Dias", "Érica", "fabio", "Maria Lopes", "Maria da Silva"]
   expect names.reversed().sorted_by(name => name_key(name)) == names
 }
+
+expect longer_beginnings("rua 1 20 ß", "rua 1") == ["rua 1 20", "rua 1 20 ß"]
+expect longer_beginnings("rua 1", "rua 1").is_empty()
