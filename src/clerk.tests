@@ -214,6 +214,18 @@ pub fn names_on(page: Str) -> Map<Text, List<Text>> {
   Map.of_pairs(read_sheet(page).rows.map((address, row) => (copy address, copy row.keys()[1..])))
 }
 
+// How the cells end, for each address that the clerk can find on a page's sheet.
+pub fn endings_on(page: Str) -> Map<Text, List<Text>> {
+  Map.of_pairs(
+    read_sheet(page).rows.map(
+      (address, row) => (
+        copy address,
+        row.map((_, answer) => answer.slot + (answer.carrier.map(name => " for {name}") else "")),
+      )
+    )
+  )
+}
+
 fn lines_under(page: Str, title: Str) -> List<Text> {
   cut_at(page, "\n{title}\n").1.cut_text("\n\n").0.lines().map(line => copy line[2..])
 }

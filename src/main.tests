@@ -1185,6 +1185,7 @@ test "a damaged walks file is refused or compiled, and never crashes" (
   plan = compiled.plan_for(3)
   _ = rounds.printout(compiled)
   _ = passes.printout(compiled, plan)
+  _ = passes.printout(compiled, plan, is_short: true)
   _ = trial.printout(compiled, plan, trial.sample_bag(compiled))
 }
 

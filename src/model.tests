@@ -234,6 +234,56 @@ test "every address has a cell for just the names that change its stop" (seed: u
   }
 }
 
+// The addresses that a clerk would look for on a line with this lane's name, in plain words.
+fn addresses_drawn_by(lane: Str, world: World) -> List<Text> {
+  world.addresses
+    .filter(address => address.lane.size <= lane.size)
+    .flat_map(address => {
+      handwriting.ways_to_sign(address.number.trim_prefix("n ")).map(way => "{address.lane} {way}")
+    })
+    .filter(address => "{address} ".starts_with("{lane} "))
+}
+
+// What --short has to make of one pass's page.
+fn shortened(page: Str, world: World) -> Text {
+  (top, some(rest)) = page.cut_text("Lookup sheet\n") else panic("a pass has a sheet")
+  (sheet, some(bottom)) = rest.cut_text("  Anything else") else panic("a sheet has a last line")
+  var blocks = List<Text>()
+  for line in sheet.lines() {
+    if not line.starts_with("    ") { blocks.push("") }
+    blocks[blocks.size - 1] += "{line}\n"
+  }
+
+  blocks.retain(block => block.count(" → ") > block.count("(check)") + block.count("set aside"))
+  endings = clerk.endings_on(page)
+  for edit block in blocks {
+    heading = copy block.lines()[0]
+    drawn = addresses_drawn_by(handwriting.read(heading), world).flat_map(each => endings[each])
+    [ending] = Set.of(drawn.filter(each => each != "set aside")).keys() else continue
+    if not page.starts_with("1 OF") { block = "{heading} → {ending}\n" }
+  }
+
+  "{top}Lookup sheet\n{blocks.join("")}  Anything else{bottom}"
+}
+
+test "--short shortens just the headings that it may, and changes nothing else" (
+  seed: u32,
+  rack: SmallRack,
+) {
+  world = world_of(seed, each(false, true))
+  hillside = compiled(world) else return
+  plan = hillside.plan_for(rack)
+  full = passes.printout(hillside, plan)
+  short = passes.printout(hillside, plan, is_short: true)
+  expect short.cut_text("\nPASS ").0 == full.cut_text("\nPASS ").0
+  expect clerk.pages(short) == clerk.pages(full).map(page => shortened(page, world))
+
+  for pass, page in clerk.pages(short) {
+    long = clerk.pages(full)[pass]
+    expect page.size <= long.size and page.count("\n") <= long.count("\n")
+  }
+}
+
 test "the list has each door's residents once, by name and then by stop" (seed: u32) {
   world = World.inhabited(seed)
   model = Model(world)

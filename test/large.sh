@@ -1,6 +1,6 @@
 #!/bin/sh
 # Sorts a bag for a district of 50,000 doors, and for a lane of as many that have no number but three
-# residents each. Then expands directions that are nested 1,000 deep.
+# residents each, and prints their short sheets. Then expands directions that are nested 1,000 deep.
 set -eu
 
 awk 'BEGIN {
@@ -19,6 +19,10 @@ sort -r expected > bag
 "$PROGRAM" large.walks --bag bag > out
 grep -q 'PASS 5 OF 5' out
 awk -F '"' 'NF == 3 { print $2 }' out | cmp - expected
+
+# Only two lanes straddle slots in the last pass, and each lane has two names.
+"$PROGRAM" large.walks --short --only passes > out
+[ "$(sed -n '/^PASS 5/,$p' out | grep -c '^  [BV][a-z]* [0-9]* → ')" = 1996 ]
 
 # Each door has a Maria Silva, and every tenth Rui has left for the one door with a number.
 awk 'BEGIN {
@@ -39,6 +43,10 @@ grep -q 'PASS 5 OF 5' out
 [ "$(grep -c 'could be Beco s/n .Ana 1. or .* or 49996 more$' out)" = 49999 ]
 cat forwarded >> expected
 grep -v 'could be' out | awk -F '"' 'NF == 3 { print $2 }' | cmp - expected
+
+# No one slot takes all of this lane, so there's nothing to shorten.
+"$PROGRAM" homes.walks --only passes > full
+"$PROGRAM" homes.walks --short --only passes | cmp - full
 
 awk 'BEGIN {
   for (lane = 0; lane <= 1000; lane++) print "lane Beco " lane "\n  left 1, 2"
