@@ -1,5 +1,5 @@
 // The sheet on which a clerk looks up an address to find its slot.
-part proofs/lookup_sheet
+part short_listing, proofs/lookup_sheet
 
 import unicode
 import ./directory { Address }
@@ -102,7 +102,8 @@ pub fn Listing.new(district: District) -> Listing {
 
 spec fn is_right_heading(heading: Heading, district: District) -> Bool {
   heading.key == spelling.key(heading.name)
-    and every row in heading.rows { is_right(row, on_lane(heading.key, district), district) }
+    and (every row in heading.rows { is_right(row, on_lane(heading.key, district), district) })
+    and every address in on_lane(heading.key, district) { covers(heading.rows, address, district) }
 }
 
 // Addresses that are read alike share the row of the first of them.
@@ -189,47 +190,6 @@ fn row_for(way: Way, district: District) -> Row {
   Row { number: way.number, key: way.key, stop: district.stop_for(way.key), exceptions }
 }
 
-// Leaves off the headings whose mail is all checked by hand, since "Anything else" covers them, and
-// lets each of the others take a single line.
-pub fn Listing.shorten(edit self, district: District) {
-  lookalikes = find_lookalikes(Set.of(@headings.map(heading => copy heading.key)), district)
-  @headings.retain(heading => not stops_in(heading.rows).is_empty())
-  for edit heading in @headings {
-    heading.line_stops = stops_in(heading.rows)
-    if lookalikes.get(heading.key) is some(keys) {
-      heading.line_stops += keys.keys().flat_map(key => stops_at(key, district))
-    }
-  }
-}
-
-// A single line draws any letter that begins with its name, and that's how door 2 of Vila Nova
-// looks to a lane called Vila Nova 2. For each of `lanes`, this has the keys of such addresses.
-fn find_lookalikes(lanes: Set<Text>, district: District) -> Map<Text, Set<Text>> {
-  var found = Map<Text, Set<Text>>()
-  for address in district.map.addresses {
-    own_lane = spelling.key(address.lane)
-    for form in address.forms() {
-      key = form.key()
-      for lane in spelling.longer_beginnings(key, own_lane) {
-        if lanes.has(lane) { found.get_or_insert(lane, Set()).add(key) }
-      }
-    }
-  }
-
-  found
-}
-
-// The stops that this address's mail goes to, whoever it's for.
-fn stops_at(key: Text, district: District) -> List<Size> {
-  (district.deciding_names(key) + [""]).filter_map(name => district.stop_for(key, name))
-}
-
-// The stops that these rows' cells send mail to.
-fn stops_in(rows: [Row]) -> List<Size> {
-  rows.filter_map(row => row.stop)
-    + rows.flat_map(row => row.exceptions.filter_map(exception => exception.stop))
-}
-
 // `pass` counts from 0. `owners` has the carrier for each stop whose rows have to name one.
 pub fn Listing.sheet(self, plan: Plan, pass: Size, owners: Map<Size, Text> = Map()) -> Text {
   // After the first pass there's no slot for these, but one may have been dealt by mistake.
@@ -268,6 +228,14 @@ fn Page.cell(self, label: Str, sorted_to: Size?) -> Text {
 
 // A stop whose cell ends as the heading's single line does, or none if the heading keeps its cells.
 fn Page.stop_for_line(self, heading: Heading) -> Size? {
+  // The line has the slot and the carrier of every stop that it answers for.
+  claim if result is some(chosen) {
+    @pass > 0 and every stop in heading.line_stops {
+      @plan.slot(@pass, stop) == @plan.slot(@pass, chosen)
+        and @owners.get(stop) == @owners.get(chosen)
+    }
+  }
+
   // The first pass has to find the numbers that aren't on the map, and a line would sort them.
   if @pass == 0 { return none }
 

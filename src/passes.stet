@@ -18,9 +18,7 @@ const names_rule = "If the number has a cell with the addressee's name in bracke
 pub fn printout(district: District, plan: Plan, is_short: Bool = false) -> Text {
   proved require is_plan_for(plan, district)
 
-  var listing = Listing(district)
-  if is_short { listing.shorten(district) }
-
+  listing = if is_short { Listing.short(district) } else { Listing(district) }
   shares = final_shares(district, plan)
   check_slot = slot_name(plan.check_slot())
   var text = "{layout.heading("HOW TO DO A PASS")}\n{handling}\n"

@@ -1,4 +1,4 @@
-// The lemma that a sheet with the needed rows covers an address.
+// The lemmas that a sheet with the needed rows covers an address, and has all its stops.
 part of lookup_sheet
 
 proof fn needed_ways_cover(rows: [Row], ways: [Way], address: Address, district: District) {
@@ -9,4 +9,12 @@ proof fn needed_ways_cover(rows: [Row], ways: [Way], address: Address, district:
   }
 
   claim covers(rows, address, district)
+}
+
+proof fn cells_have_every_stop(rows: [Row], stops: [Size], address: Address, district: District) {
+  require every row in rows { agrees(row, district) }
+  require are_stops_in(stops, rows)
+  claim if covers(rows, address, district) { has_stops_of(stops, address, district) }
+
+  prove every row in rows { has_stops_at(stops, row.key, district) }
 }

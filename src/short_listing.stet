@@ -1,0 +1,207 @@
+// Works out which headings the short sheets have, and what a single line has to be right for.
+part of lookup_sheet
+
+// `stops` has the stop of every letter with this key that's sorted, whoever it's for.
+spec fn has_stops_at(stops: [Size], key: Text, district: District) -> Bool {
+  every name: Text {
+    if district.stop_for(key, name) is some(stop) { stops.has(stop) }
+  }
+}
+
+spec fn has_stops_of(stops: [Size], address: Address, district: District) -> Bool {
+  every form in address.forms() { has_stops_at(stops, form.key(), district) }
+}
+
+// A single line draws any letter that begins with its name, and that's how door 2 of Vila Nova
+// looks to a lane called Vila Nova 2. `form` is one way to write the address.
+spec fn looks_like(form: Address, address: Address, lane: Text) -> Bool {
+  spelling.longer_beginnings(form.key(), spelling.key(address.lane)).has(lane)
+}
+
+// `stops` has every stop whose mail a line with this lane's name would draw.
+spec fn has_all_drawn(stops: [Size], lane: Text, district: District) -> Bool {
+  every address in district.map.addresses {
+    every form in address.forms() {
+      if spelling.key(address.lane) == lane or looks_like(form, address, lane) {
+        has_stops_at(stops, form.key(), district)
+      }
+    }
+  }
+}
+
+// Every letter to this lane is checked by hand, whoever it's for.
+spec fn is_all_checked(lane: Text, district: District) -> Bool {
+  every address in on_lane(lane, district) {
+    every form in address.forms() {
+      every name: Text { district.stop_for(form.key(), name) is none }
+    }
+  }
+}
+
+// Leaves off the headings whose mail is all checked by hand, since "Anything else" covers them, and
+// lets each of the others take a single line.
+pub fn Listing.short(district: District) -> Listing {
+  // No letter that's sorted loses its heading.
+  claim every address in district.map.addresses {
+    spec lane = spelling.key(address.lane)
+    is_all_checked(lane, district) or any heading in result.headings { heading.key == lane }
+  }
+
+  // What's left agrees with the trial, and a line answers for all the mail that it would draw.
+  claim every heading in result.headings {
+    is_right_heading(heading, district) and has_all_drawn(heading.line_stops, heading.key, district)
+  }
+
+  Listing { headings: all } = Listing(district)
+  lanes = Set.of(all.map(heading => copy heading.key))
+  lookalikes = find_lookalikes(lanes, district)
+  spec full = all
+  var headings = List<Heading>()
+  for done, heading in take all {
+    invariant every kept in headings {
+      is_right_heading(kept, district) and has_all_drawn(kept.line_stops, kept.key, district)
+    }
+
+    invariant every earlier in full[..done] {
+      is_all_checked(earlier.key, district) or any kept in headings { kept.key == earlier.key }
+    }
+
+    prove lanes.has(heading.key)
+    line_stops = stops_for_line(heading, lookalikes, proof_only(lanes), district)
+    if not line_stops.is_empty() { headings.push(Heading { ..heading, line_stops }) }
+  }
+
+  Listing { headings }
+}
+
+// Returns no stops for a heading whose own mail is all checked by hand.
+fn stops_for_line(
+  heading: Heading,
+  lookalikes: Lookalikes,
+  lanes: ProofOnly<Set<Text>>,
+  district: District,
+) -> List<Size> {
+  proved require is_right_heading(heading, district) and lanes.has(heading.key)
+  proved require every address in district.map.addresses { has_noted(lookalikes, address, lanes) }
+  claim if result.is_empty() {
+    is_all_checked(heading.key, district)
+  } else {
+    has_all_drawn(result, heading.key, district)
+  }
+
+  own_stops = stops_in(heading.rows)
+  prove every address in on_lane(heading.key, district) {
+    has_stops_of(own_stops, address, district)
+  } by {
+    cells_have_every_stop(heading.rows, own_stops, address, district)
+  }
+
+  if own_stops.is_empty() { return [] }
+
+  others = lookalike_stops(lookalikes, heading.key, district)
+  prove every address in district.map.addresses {
+    every form in address.forms() {
+      not looks_like(form, address, heading.key) or has_stops_at(others, form.key(), district)
+    }
+  }
+
+  prove every address in district.map.addresses {
+    spelling.key(address.lane) != heading.key or has_stops_of(own_stops, address, district)
+  }
+
+  own_stops + others
+}
+
+// For some lanes, the keys of the addresses on other lanes that look like their own.
+type Lookalikes = Map<Text, Set<Text>>
+
+spec fn has_noted(found: Lookalikes, address: Address, lanes: Set<Text>) -> Bool {
+  every form in address.forms() {
+    every lane in lanes {
+      not looks_like(form, address, lane) or (found.has(lane) and found[lane].has(form.key()))
+    }
+  }
+}
+
+fn find_lookalikes(lanes: Set<Text>, district: District) -> Lookalikes {
+  claim every address in district.map.addresses { has_noted(result, address, lanes) }
+
+  var found = Map<Text, Set<Text>>()
+  for done, address in district.map.addresses {
+    invariant every earlier in district.map.addresses[..done] { has_noted(found, earlier, lanes) }
+
+    note_address(edit found, address, lanes)
+  }
+
+  found
+}
+
+spec fn has_grown(found: Lookalikes, before: Lookalikes) -> Bool {
+  every lane, keys in before {
+    found.has(lane) and every key in keys { found[lane].has(key) }
+  }
+}
+
+fn note_address(edit found: Lookalikes, address: Address, lanes: Set<Text>) {
+  claim has_noted(found, address, lanes) and has_grown(found, old found)
+
+  own_lane = spelling.key(address.lane)
+  forms = address.forms()
+  for done, form in forms {
+    invariant has_grown(found, old found)
+    invariant every earlier in forms[..done] {
+      every lane in lanes {
+        not looks_like(earlier, address, lane)
+          or (found.has(lane) and found[lane].has(earlier.key()))
+      }
+    }
+
+    key = form.key()
+    note_key(edit found, key, spelling.longer_beginnings(key, own_lane), lanes)
+  }
+}
+
+fn note_key(edit found: Lookalikes, key: Text, beginnings: [Text], lanes: Set<Text>) {
+  claim has_grown(found, old found)
+  claim every lane in beginnings {
+    not lanes.has(lane) or (found.has(lane) and found[lane].has(key))
+  }
+
+  for lane in beginnings {
+    if lanes.has(lane) { found.get_or_insert(lane, Set()).add(key) }
+  }
+}
+
+fn lookalike_stops(lookalikes: Lookalikes, lane: Text, district: District) -> List<Size> {
+  claim if lookalikes.get(lane) is some(keys) {
+    every key in keys { has_stops_at(result, key, district) }
+  }
+
+  keys = lookalikes.get(lane) else return []
+  keys.keys().flat_map(key => stops_at(key, district))
+}
+
+// The stops that this address's mail goes to, whoever it's for.
+fn stops_at(key: Text, district: District) -> List<Size> {
+  claim has_stops_at(result, key, district)
+
+  var stops = district.deciding_names(key).filter_map(name => district.stop_for(key, name))
+  if district.stop_for(key) is some(usual) { stops.push(usual) }
+  stops
+}
+
+// `stops` has just the stops that these rows' cells send mail to.
+spec fn are_stops_in(stops: [Size], rows: [Row]) -> Bool {
+  every stop: Size {
+    stops.has(stop) == any row in rows {
+      row.stop == stop or any exception in row.exceptions { exception.stop == stop }
+    }
+  }
+}
+
+fn stops_in(rows: [Row]) -> List<Size> {
+  claim are_stops_in(result, rows)
+
+  rows.filter_map(row => row.stop)
+    + rows.flat_map(row => row.exceptions.filter_map(exception => exception.stop))
+}
