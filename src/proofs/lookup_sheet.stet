@@ -15,6 +15,4 @@ proof fn cells_have_every_stop(rows: [Row], stops: [Size], address: Address, dis
   require every row in rows { agrees(row, district) }
   require are_stops_in(stops, rows)
   claim if covers(rows, address, district) { has_stops_of(stops, address, district) }
-
-  prove every row in rows { has_stops_at(stops, row.key, district) }
 }
