@@ -5,12 +5,13 @@ Turns mail carriers' walks through stairways and alleys into a plan for a rack w
     stet release -o out/pigeonhole
     out/pigeonhole examples/sabia.walks
     out/pigeonhole examples/sabia.walks --slots 7 --only passes
+    out/pigeonhole examples/sabia.walks --short
     out/pigeonhole examples/sabia.walks --bag examples/sabia.bag --only trial
 
 It prints these parts, or the one that `--only` names:
 
 - `rounds`: each carrier's doors in walking order, and warnings, such as of a door on nobody's walk.
-- `passes`: the slot labels, lookup sheet and pickup order for each pass. Where two carriers share a slot, the last sheet says whose each letter is. `--slots` overrides the rack in the file.
+- `passes`: the slot labels, lookup sheet and pickup order for each pass. Where two carriers share a slot, the last sheet says whose each letter is. `--slots` overrides the rack in the file, and `--short` shortens the sheets.
 - `residents`: everyone's door and stop, in alphabetical order, for placing a letter that's checked by hand. The whole printout has it only if the file has residents.
 - `trial`: what the passes do to a bag. `--bag` names a file with a letter on each line, as `address` or `addressee | address`. Anything after a second `|`, such as a postcode, is ignored. Without it, a sample bag is made up.
 
@@ -91,6 +92,26 @@ Of the doors that a letter's address could mean, served or not, each one where t
 
 A lookup sheet has a cell such as `s/n [Ana Lima] → B` for each name that changes the answer. A door with no address to itself is printed with the first resident who tells it apart, if any does, as in `Beco da Paz s/n [Ana Lima]`. It takes room in the rack once a letter can reach it, which may cost a pass.
 
+## Short sheets
+
+With `--short`, a lane whose letters all go to one slot in a pass takes a single line on that sheet. It goes with any other option, and changes nothing but the lookup sheets.
+
+```
+Beco da Paz → A
+Rua Alta
+  1 → B        2 → B        3 → B        4 → C
+Vila Esperança → C
+Anything else → set aside
+```
+
+Each pass and each heading is judged by itself, so a nickname gets its own line, and one that lanes share goes by all the mail under it. The line ends as the cells did, as in `Beco B → A for João`, and cells that say "set aside" don't stand in its way. A heading whose mail is all checked by hand is left off every sheet. If two names fit an envelope, as `Vila` and `Vila Nova` do, try the longer first.
+
+A lane keeps its cells wherever a line would send a letter astray:
+
+- On the first sheet, even if it's the only one. That pass has to find the numbers that aren't on the map.
+- Where its slot is split between carriers, and both have mail on the lane.
+- Where another lane's address begins with its name, and that mail goes elsewhere. Door 2 of `Vila Nova` would fit the line `Vila Nova 2 → B`.
+
 ## What's proved, and what's tested
 
 The proofs begin once the walks file has been read, with the map's lists of addresses, residents and forwards, and the doors that each carrier passes. They end just before the results are turned into text. They take as given which spellings of an address or a name count as the same and where `nº` may stand, and they're about runs that finish.
@@ -103,13 +124,15 @@ Proved, for any map, rounds, rack and bag:
 - The plan fits the rack, and no door shares the checking slot in the first pass. It makes room for just the served doors that some letter can reach, by its address or by a name, and with one pass fewer there would be more of those than ways through the rack.
 - Carriers share a slot in the last pass only if no numbering of the doors could keep them apart in that many passes.
 - The lookup sheets' list has every address on the map under its lane, with another row wherever `nº` changes the answer for any addressee. Each row is an address on the map, and lists just the names that change its answer. For every name, and for none, it has the door that the trial would choose, or says to check when the trial would.
+- With `--short`, a heading is left off that list only if all its mail is checked by hand, and the headings that are left still have every address, and agree with the trial. The first pass has no single lines. In a later one, a line has the slot, and any carrier, that a cell would have for every sorted letter to its lane, and for every one to a lane with a shorter name whose address begins with the line's. Cutting an address after each of its words, to see what it begins with, is only tested.
 - The list of piles to pick up before another pass has every slot that can get mail, once, in the trial's order. For the last pass, the runs of doors on the labels are in walking order, and each door that gets mail is in a run with its own slot and carrier.
 - A door that has an address to itself is called by one that no other door has. If a resident and an address are picked to tell a door apart, a letter with both is for that door alone.
 
 Only tested:
 
 - Reading the walks file and the bag, who lives where and where each forward leads, which lane a name in the file means, expanding directions into the doors passed, handing those to the route, listing each door's addresses, which spellings of an address or a name count as the same, where one number ends and the next begins, and where `nº` may stand.
-- The printed text, including each row's slot letter and carrier, the order of the names' cells, which resident a door is printed with, the list of residents, the sample bag, the warnings, the trial's counts and its reasons for checking a letter, and the lines that say where to split a pile and who gets it. A simulated clerk sorts respelled letters for generated hillsides, which use every part of the format, by the printout alone. The clerk, the printed trial and a separate model have to agree.
+- The printed text, including each row's slot letter and carrier, the order of the names' cells, which resident a door is printed with, the list of residents, the sample bag, the warnings, the trial's counts and its reasons for checking a letter, and the lines that say where to split a pile and who gets it. A simulated clerk sorts respelled letters for generated hillsides, which use every part of the format, by the printout alone, with `--short` and without. The clerk, the printed trial and a separate model have to agree.
+- That `--short` shortens every heading that it may, changes nothing else, and makes no sheet longer.
 - The options and exit codes, that a damaged file doesn't crash it, and that it copes with 50,000 doors of three residents each.
 
 Checked at run time: that a row of a lookup sheet, or a letter being dealt, has a slot in the plan, and any index, lookup or sum that the compiler couldn't show to be safe. If one of these failed, the program would stop before it printed anything.
