@@ -114,25 +114,49 @@ A lane keeps its cells wherever a line would send a letter astray:
 
 ## What's proved, and what's tested
 
-The proofs begin once the walks file has been read, with the map's lists of addresses, residents and forwards, and the doors that each carrier passes. They end just before the results are turned into text. They take as given which spellings of an address or a name count as the same and where `nº` may stand, and they're about runs that finish.
+The proofs cover what happens after the walks file and the bag have been read, and before the results are turned into text. They hold for any map, rounds, rack and bag, in any run that finishes.
 
-Proved, for any map, rounds, rack and bag:
+It's proved that the trial sorts the mail correctly. That a clerk gets the same result from the printout is only tested, and that includes the slot printed in each cell.
 
-- The passes, as the trial carries them out, put every recognized letter in walking order, with each carrier's together. Letters for one door keep the bag's order. Every letter comes out exactly once, sorted or set aside.
-- Adding a carrier's round serves each door that it passes once, where it's first passed, unless an earlier carrier serves it.
-- A letter is sent to a door just when somebody serves the door, and either it's the only one that counts for the addressee, or none counts and the map has the address for that door and no other. So it never goes to one door when its addressee lives at another with that address, or has their mail forwarded from that address to another.
-- The plan fits the rack, and no door shares the checking slot in the first pass. It makes room for just the served doors that some letter can reach, by its address or by a name, and with one pass fewer there would be more of those than ways through the rack.
-- Carriers share a slot in the last pass only if no numbering of the doors could keep them apart in that many passes.
-- The lookup sheets' list has every address on the map under its lane, with another row wherever `nº` changes the answer for any addressee. Each row is an address on the map, and lists just the names that change its answer. For every name, and for none, it has the door that the trial would choose, or says to check when the trial would.
-- With `--short`, a heading is left off that list only if all its mail is checked by hand, and the headings that are left still have every address, and agree with the trial. The first pass has no single lines. In a later one, a line has the slot, and any carrier, that a cell would have for every sorted letter to its lane, and for every one to a lane with a shorter name whose address begins with the line's. Cutting an address after each of its words, to see what it begins with, is only tested.
-- The list of piles to pick up before another pass has every slot that can get mail, once, in the trial's order. For the last pass, the runs of doors on the labels are in walking order, and each door that gets mail is in a run with its own slot and carrier.
-- A door that has an address to itself is called by one that no other door has. If a resident and an address are picked to tell a door apart, a letter with both is for that door alone.
+The proofs also take as given which spellings count as the same address or name. So a row that's proved to be on a sheet may be spelled differently from the envelope: the row `N5` also stands for `nº 5`.
+
+Proved of the sorting:
+
+- The trial puts every recognized letter in walking order, with each carrier's together. Letters for one door keep the bag's order. Every letter comes out exactly once, sorted or set aside.
+- Each door that a carrier passes is served once, where it's first passed, unless an earlier carrier serves it.
+- A letter is for the one door that counts for its addressee, as "Residents" describes. If none counts, it's for the one door that has its address. It's sorted if there's such a door and somebody serves it, and is otherwise checked by hand.
+- A letter never goes to one door when its addressee lives at another with that address, or has their mail forwarded from that address to another.
+
+Proved of the plan:
+
+- It fits the rack, and no door shares the checking slot in the first pass.
+- It makes room for just the served doors that some letter can reach. With one pass fewer, there would be too few ways through the rack for each of them to have its own.
+- Carriers share a slot in the last pass only if the rack can't keep them apart in that many passes.
+
+Proved of what goes into the printout:
+
+- Every address on the map has a row under its lane, and another wherever `nº` changes the answer. No row is made up, and each lists just the names that change its answer.
+- Whoever a letter is for, its row picks the same door as the trial, or says to check it when the trial does.
+- Between passes, the pickup order has every slot that the sheet sends mail to, once, in the trial's order.
+- The last pass's labels cover stretches of doors in walking order. Each door that gets mail is in a stretch with the right slot and carrier.
+- A door that has an address to itself is called by such an address. If a door is called by an address and a resident, a letter with both is for that door alone.
+
+Proved of `--short`:
+
+- A heading is left off only if all its mail is checked by hand. Those that are left still agree with the trial.
+- The first pass has no single lines.
+- A single line gives each of its lane's sorted letters the slot and carrier that its cell would have. It does the same for a lane with a shorter name whose address begins like the line, as door 2 of `Vila Nova` does for `Vila Nova 2 → B`.
+
+A line can be wrong for a lane with a longer name: `Vila → A` says nothing about `Vila Nova`. The clerk has to try the longer name first, and the printout doesn't say so.
 
 Only tested:
 
-- Reading the walks file and the bag, who lives where and where each forward leads, which lane a name in the file means, expanding directions into the doors passed, handing those to the route, listing each door's addresses, which spellings of an address or a name count as the same, where one number ends and the next begins, and where `nº` may stand.
-- The printed text, including each row's slot letter and carrier, the order of the names' cells, which resident a door is printed with, the list of residents, the sample bag, the warnings, the trial's counts and its reasons for checking a letter, and the lines that say where to split a pile and who gets it. A simulated clerk sorts respelled letters for generated hillsides, which use every part of the format, by the printout alone, with `--short` and without. The clerk, the printed trial and a separate model have to agree.
-- That `--short` shortens every heading that it may, changes nothing else, and makes no sheet longer.
+- Reading the walks file and the bag: each door's addresses, who lives where, where each forward leads, and which lane a name means.
+- Turning directions into the doors that each carrier passes.
+- Spelling: which addresses or names count as the same, where one number ends and the next begins, and where `nº` may stand.
+- The printed text. That includes each cell's slot and carrier, the last pickup order and where to split a pile, which resident a door is printed with, the list of residents, the warnings, the sample bag, and the trial's counts and reasons.
+- That the printout works. A simulated clerk sorts respelled letters for generated hillsides, with `--short` and without, and has to agree with the trial and a separate model. Besides the printout, this clerk knows the spelling rules, and to try the longer name first.
+- For `--short`: which lanes' names an address begins with, that every heading that may be shortened is, that nothing else changes, and that no sheet gets longer.
 - The options and exit codes, that a damaged file doesn't crash it, and that it copes with 50,000 doors of three residents each.
 
-Checked at run time: that a row of a lookup sheet, or a letter being dealt, has a slot in the plan, and any index, lookup or sum that the compiler couldn't show to be safe. If one of these failed, the program would stop before it printed anything.
+Checked at run time: that each row of a sheet and each letter being dealt has a slot in the plan, and any index, lookup or sum that the compiler couldn't show to be safe. If one of these failed, the program would stop before it printed anything.
