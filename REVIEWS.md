@@ -46,3 +46,49 @@ These look deliberate, and each was tried.
 3. **Some slips in a list of doors lose a door or make one up, with no warning.** `left casa # 2, casa 3` is the one door `casa`. `left 5, home of Ana` makes a door `home of Ana`, and `left 2, 4 right 1, 3` a door `4 right 1`. Should these be refused?
 4. **A thousands dot can pick the wrong door.** With doors `1-101` and `1101`, `Beco 1.101` goes to 1101. README.md gives the limit, but senders don't read it. Should it be checked by hand where the lane has both?
 5. **The first sheet never has single lines,** though the ticket asks for them in any pass. So `--short` gives a one-pass plan none. This is question 1 in NOTES.md, and harms no mail.
+
+## 2027-01-09, second review, of 92cc937
+
+Two more small bugs. The code hasn't changed since the review above, so its three bugs and five questions are still open, and the numbers here go on from its.
+
+### What was tried
+- 6,000 random hillsides with the spellings that the review above left out, such as `N2`, `s/nº 2`, `Rua N` and `Beco do Nó 2`, and notes with digits. Each printed cell of a one-pass sheet agreed with the trial, and listing the lanes, names and doors backwards changed no letter's stop. In 17, a door's address went to another door, always as in the last case of bug 4.
+- Rules 11 and 12 in NOTES.md, on the same hillsides, against builds from before residents (a07e539) and before `--short` (b686de0). The printouts were identical. `--short` changed only the sheets, and made none longer. The owner's 23 cases pass.
+- Every Unicode character between two digits or letters in a bag, and about 19,600 in each of eight places in a door's number. Nothing panicked. Only dots, accents, the soft hyphen and some Arabic signs join digits. Case still matters for some rare letters, such as `ƅ`, none of them Portuguese.
+- 50,000 each of detours, corner houses, carriers, forwards, residents of one door and lanes with one nickname, and a lane with 300 names. Each took under 2 s and 250 MB, with `--short` and without.
+- Repeated and wrong options, UTF-16, decomposed accents, a folder and a closed output. A bag whose lines end in a bare CR is read as one letter, and the trial says that it has one.
+
+### Bug 4: a door's letter N is taken for `nº` when its note begins with a digit
+```
+rack 6
+lane Vila
+  left 12 (1º andar), 12 (2º andar), 12-N (1º andar), 12-N (2º andar)
+carrier Marta
+  up Vila
+```
+These four doors have four different addresses, and `Vila 12-N (1º andar)` should be sorted to the third. It is if the file writes `12N`, and README.md says that punctuation doesn't matter. `12-M` works too.
+
+But the program warns that each `12-N` "has no address to itself", and gives neither a slot. The sheet checks all their mail, and the trial says that the letter "could be Vila 12-N (1º andar) or Vila 12 (1º andar)". `12 N` does the same.
+
+- It can pick the wrong door. If an Ana Lima lives at `12 (1º andar)`, then `Ana Lima | Vila 12-N (1º andar)` is sorted to 12. It should go to 12-N, the only door with that address.
+- With a door `N (2º andar)`, the letter `Vila nº N (2º andar)` "isn't on the map". It should be sorted, as it is for `M (2º andar)` and `N (térreo)`.
+- With doors `N (2)` and `N2`, the letter `Vila nº N (2)` is sorted to N2. It could mean either, so it should be checked, as it is with `M (2)` and `M2`.
+
+### Bug 5: `forward` and `same as` refuse a door whose note has the word "on"
+```
+rack 4
+lane Beco
+  left 5
+    forward Ana to 9 (house on stilts) on Beco
+  left 9 (house on stilts), 9 (bar)
+carrier Marta
+  up Beco
+```
+It should be accepted. README.md says that a `forward` names a place "as directions do", and `up Beco, to 9 (house on stilts)` works. The program exits with 1, and says that `no lane is called "stilts) on Beco"`. `same as 9 (bar on the corner) on Beco` is refused likewise. No mail goes astray, and writing `house-on-stilts` gets round it.
+
+### For the owner to decide
+These could be deliberate, and each was tried.
+
+6. **`Esc.` always means Escadaria, even beside an Escadinha of the same name.** With door 5 on both `Escadaria Azul` and `Escadinha Azul`, the letter `Esc. Azul 5` is sorted to the Escadaria with no warning. Giving the Escadinha the nickname `Esc. Azul` has it checked, but then even `Escadaria Azul 5` is checked, and that door gets no slot. Should just the abbreviation be checked?
+7. **Two names that aren't separated by a comma are silently one name.** With `forward Caio Melo e Ana Melo to 9 on Beco` under door 5, `Caio Melo | Beco 5` is sorted to 5, which he has left. So it is with a nickname, as in `Caio Melo (Cacá)`, or with `=`, which gives lanes and doors a second name. `home of` reads names the same way. Should these be refused, as `forward Ana, Rui` is?
+8. **`same as` in parentheses is just a note.** `left 1 (same as 9 on Beco)` makes a second door with no warning, so the corner house is served twice. Should it be refused, like the slips in question 3?
