@@ -1160,6 +1160,138 @@ test "--short is no error when the sheets aren't printed, and changes nothing" w
   })
 }
 
+test "a lane keeps its cells if its line would draw a longer name's mail to another slot"
+    with scenarios {
+  with_tool(() => {
+    write_file(
+      "w.walks",
+      """
+        rack 3
+        lane Vila
+          left 1, 3
+        lane Vila Nova
+          left 1, 2
+        carrier Marta
+          up Vila
+        carrier João
+          up Vila Nova
+        """,
+    )
+    expect run_command("w.walks --short --only passes") == success("""
+      {how_to}
+
+      PASS 1 OF 2
+      ===========
+
+      Slot labels
+        A  Pile 1 of 2
+        B  Pile 2 of 2
+        C  CHECK BY HAND
+
+      Lookup sheet
+        Vila
+          1 → A        3 → B
+        Vila Nova
+          1 → A        2 → B
+        Anything else → C (check)
+
+      Pickup order
+        Empty C first, and keep that mail apart to check by hand.
+        For pass 2: A, B
+
+      PASS 2 OF 2
+      ===========
+
+      Slot labels
+        A  Marta: Vila 1 to Vila 3
+        B  João: Vila Nova 1 to Vila Nova 2
+
+      Lookup sheet
+        Vila
+          1 → A        3 → A
+        Vila Nova → B
+        Anything else → set aside
+
+      Pickup order
+        For Marta: A
+        For João: B
+      """)
+  })
+}
+
+test "it has a line if that mail goes to its slot, or the name only begins with its letters"
+    with scenarios {
+  with_tool(() => {
+    write_file(
+      "w.walks",
+      """
+        rack 3
+        lane Vila
+          left 1
+        lane Vila Nova
+          left 2
+        lane Rua Alta
+          left 1, 3
+        lane Rua Altamira
+          left 2, 4
+        carrier Marta
+          up Vila
+          up Vila Nova
+        carrier João
+          up Rua Alta
+        carrier Bia
+          up Rua Altamira
+        """,
+    )
+    expect run_command("w.walks --short --only passes") == success("""
+      {how_to}
+
+      PASS 1 OF 2
+      ===========
+
+      Slot labels
+        A  Pile 1 of 2
+        B  Pile 2 of 2
+        C  CHECK BY HAND
+
+      Lookup sheet
+        Rua Alta
+          1 → A        3 → B
+        Rua Altamira
+          2 → A        4 → B
+        Vila
+          1 → A
+        Vila Nova
+          2 → B
+        Anything else → C (check)
+
+      Pickup order
+        Empty C first, and keep that mail apart to check by hand.
+        For pass 2: A, B
+
+      PASS 2 OF 2
+      ===========
+
+      Slot labels
+        A  Marta: Vila 1 to Vila Nova 2
+        B  João: Rua Alta 1 to Rua Alta 3
+        C  Bia: Rua Altamira 2 to Rua Altamira 4
+
+      Lookup sheet
+        Rua Alta → B
+        Rua Altamira → C
+        Vila → A
+        Vila Nova → A
+        Anything else → set aside
+
+      Pickup order
+        For Marta: A
+        For João: B
+        For Bia: C
+      """)
+  })
+}
+
 type Damage = cut_off | drop_byte | write(u8)
 
 test "a damaged walks file is refused or compiled, and never crashes" (
