@@ -143,11 +143,10 @@ data Answer { slot: Text, carrier: Text? = none }
 // A number's own cell is under the empty name, and its other cells are under their names.
 type Row = Map<Text, Answer>
 
-// `rows` has the cells for each address on a lookup sheet, as the clerk reads them, and `lanes` has
-// the longest heading that each is under. `lines` has the lanes that take a single line.
+// `rows` has the cells for each address on a lookup sheet, as the clerk reads them. `lines` has the
+// lanes that take a single line, from the top of the sheet down.
 data Sheet {
   rows: Map<Text, Row> = Map(),
-  lanes: Map<Text, Text> = Map(),
   lines: Map<Text, Answer> = Map(),
   anything_else: Text = "",
 }
@@ -183,9 +182,7 @@ fn read_sheet(page: Str) -> Sheet {
     // It can't matter which of two rows that fit an envelope the clerk finds.
     expect sheet.rows.get_or_insert(handwriting.read("{lane} {number}"), row) == row
     for way in handwriting.ways_to_sign(handwriting.read(number)) {
-      address = handwriting.read("{lane} {way}")
-      with_signs[address] = row
-      sheet.lanes[address] = handwriting.read(lane)  // A longer name is listed after its beginning.
+      with_signs[handwriting.read("{lane} {way}")] = row
     }
   }
 
@@ -195,14 +192,11 @@ fn read_sheet(page: Str) -> Sheet {
   sheet
 }
 
-// The clerk goes by the longest name that fits, so "Beco da Paz 5" isn't taken for a door on
-// "Beco".
+// The clerk takes the first single line that fits, and only looks for a cell if none does.
 fn Sheet.look_up(self, letter: Str) -> Answer {
   (name, address) = handwriting.read_letter(letter)
-  fitting = @lines.keys().filter(lane => "{address} ".starts_with("{lane} "))
-  if fitting.max_by(lane => lane.size) is some(lane)
-      and lane.size > (@lanes.get(address) else "").size {
-    return @lines[lane]
+  for lane, answer in @lines {
+    if "{address} ".starts_with("{lane} ") { return answer }
   }
 
   row = @rows.get(address) else return Answer { slot: @anything_else }

@@ -237,7 +237,6 @@ test "every address has a cell for just the names that change its stop" (seed: u
 // The addresses that a clerk would look for on a line with this lane's name, in plain words.
 fn addresses_drawn_by(lane: Str, world: World) -> List<Text> {
   world.addresses
-    .filter(address => address.lane.size <= lane.size)
     .flat_map(address => {
       handwriting.ways_to_sign(address.number.trim_prefix("n ")).map(way => "{address.lane} {way}")
     })

@@ -12,10 +12,10 @@ spec fn has_stops_of(stops: [Size], address: Address, district: District) -> Boo
   every form in address.forms() { has_stops_at(stops, form.key(), district) }
 }
 
-// A single line draws any letter that begins with its name, and that's how door 2 of Vila Nova
-// looks to a lane called Vila Nova 2. `form` is one way to write the address.
+// A single line draws any letter that begins with its name, on any lane. So door 2 of Vila Nova
+// looks like a door of Vila, and of Vila Nova 2. `form` is one way to write the address.
 spec fn looks_like(form: Address, address: Address, lane: Text) -> Bool {
-  spelling.longer_beginnings(form.key(), spelling.key(address.lane)).has(lane)
+  spelling.key(address.lane) != lane and spelling.longer_beginnings(form.key(), "").has(lane)
 }
 
 // `stops` has every stop whose mail a line with this lane's name would draw.
