@@ -18,6 +18,7 @@
 10. For every name and address, the sheets and the trial agree, and the mail comes out in walking order in the fewest passes.
 11. With no residents in the file and no `|` in the bag, every printout is as it was before there were residents.
 12. Without `--short`, every printout is as it was before there was that option. With it, nothing changes but the lookup sheets, and none of them gets longer.
+13. A clerk who takes the first single line that fits an envelope sorts it as the trial does.
 
 ## Other rules
 - The keywords and the sheets are in English. Addresses are read as Portuguese.

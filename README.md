@@ -104,13 +104,13 @@ Vila Esperança → C
 Anything else → set aside
 ```
 
-Each pass and each heading is judged by itself, so a nickname gets its own line, and one that lanes share goes by all the mail under it. The line ends as the cells did, as in `Beco B → A for João`, and cells that say "set aside" don't stand in its way. A heading whose mail is all checked by hand is left off every sheet. If two names fit an envelope, as `Vila` and `Vila Nova` do, try the longer first.
+Each pass and each heading is judged by itself, so a nickname gets its own line, and one that lanes share goes by all the mail under it. The line ends as the cells did, as in `Beco B → A for João`, and cells that say "set aside" don't stand in its way. A heading whose mail is all checked by hand is left off every sheet. Any line that fits an envelope is right for it, so take the first.
 
 A lane keeps its cells wherever a line would send a letter astray:
 
 - On the first sheet, even if it's the only one. That pass has to find the numbers that aren't on the map.
 - Where its slot is split between carriers, and both have mail on the lane.
-- Where another lane's address begins with its name, and that mail goes elsewhere. Door 2 of `Vila Nova` would fit the line `Vila Nova 2 → B`.
+- Where another lane's address begins with its name, in whole words, and that mail goes to another slot or carrier. Door 2 of `Vila Nova` would fit the lines `Vila → A` and `Vila Nova 2 → B`.
 
 ## What's proved, and what's tested
 
@@ -145,9 +145,7 @@ Proved of `--short`:
 
 - A heading is left off only if all its mail is checked by hand. Those that are left still agree with the trial.
 - The first pass has no single lines.
-- A single line gives each of its lane's sorted letters the slot and carrier that its cell would have. It does the same for a lane with a shorter name whose address begins like the line, as door 2 of `Vila Nova` does for `Vila Nova 2 → B`.
-
-A line can be wrong for a lane with a longer name: `Vila → A` says nothing about `Vila Nova`. The clerk has to try the longer name first, and the printout doesn't say so.
+- A single line gives each of its lane's sorted letters the slot and carrier that its cell would have. It does the same for every sorted letter to another lane whose address begins with the line's name.
 
 Only tested:
 
@@ -155,7 +153,7 @@ Only tested:
 - Turning directions into the doors that each carrier passes.
 - Spelling: which addresses or names count as the same, where one number ends and the next begins, and where `nº` may stand.
 - The printed text. That includes each cell's slot and carrier, the last pickup order and where to split a pile, which resident a door is printed with, the list of residents, the warnings, the sample bag, and the trial's counts and reasons.
-- That the printout works. A simulated clerk sorts respelled letters for generated hillsides, with `--short` and without, and has to agree with the trial and a separate model. Besides the printout, this clerk knows the spelling rules, and to try the longer name first.
+- That the printout works. A simulated clerk sorts respelled letters for generated hillsides, with `--short` and without, and has to agree with the trial and a separate model. Besides the printout, this clerk knows only the spelling rules, and takes the first single line that fits.
 - For `--short`: which lanes' names an address begins with, that every heading that may be shortened is, that nothing else changes, and that no sheet gets longer.
 - The options and exit codes, that a damaged file doesn't crash it, and that it copes with 50,000 doors of three residents each.
 

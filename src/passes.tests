@@ -330,21 +330,25 @@ fn last_sheet_with(first: Str, doors: Str, second: Str) -> Text {
 
 test "a lane keeps its cells if its line would draw another lane's mail to the wrong slot" {
   cells = "  7 → B        8 → B\nAnything else → set aside"
-  expect last_sheet_with("Vila Nova", " left 1, {each("2", "2-3", "2 (bar)")}", "Vila Nova 2")
-    == "Vila Nova → A\nVila Nova 2\n{cells}"
-  expect last_sheet_with("Rua", " left 1, 2", "Rua N") == "Rua → A\nRua N\n{cells}"
+  (door, its_cells) =
+    each(("2", "2 → A"), ("2-3", "2-3 → A"), ("2 (bar)", "2 → A        2 (bar) → A"))
+  expect last_sheet_with("Vila Nova", " left 1, {door}", "Vila Nova 2")
+    == "Vila Nova\n  1 → A        {its_cells}\nVila Nova 2\n{cells}"
+  expect last_sheet_with("Rua", " left 1, 2", "Rua N")
+    == "Rua\n  1 → A        2 → A\nRua N\n{cells}"
 
   by_name = " left 2\n  home of Ana\n left 2\n  home of Rui"
-  expect last_sheet_with("Vila", by_name, "Vila 2") == "Vila → A\nVila 2\n{cells}"
+  expect last_sheet_with("Vila", by_name, "Vila 2")
+    == "Vila\n  2 → set aside             2 [Ana] → A               2 [Rui] → A\nVila 2\n{cells}"
 }
 
-test "a name that only begins with another lane's doesn't stand in the way of a line" {
+test "a name that begins with another lane's has its line, and the shorter name keeps its cells" {
   second = each("Vila Nova", "Vila 2", "Vila 20 de Maio")
   expect last_sheet_with("Vila", " left 1, 20", second)
-    == "Vila → A\n{second} → B\nAnything else → set aside"
+    == "Vila\n  1 → A        20 → A\n{second} → B\nAnything else → set aside"
 }
 
-test "nor does another lane's mail, if the line is right for it" {
+test "another lane's mail doesn't stand in the way of a line that's right for it" {
   walks = """
     lane Vila
       left 2

@@ -15,7 +15,7 @@ spec fn has_stops_of(stops: [Size], address: Address, district: District) -> Boo
 // A single line draws any letter that begins with its name, on any lane. So door 2 of Vila Nova
 // looks like a door of Vila, and of Vila Nova 2. `form` is one way to write the address.
 spec fn looks_like(form: Address, address: Address, lane: Text) -> Bool {
-  spelling.key(address.lane) != lane and spelling.longer_beginnings(form.key(), "").has(lane)
+  spelling.key(address.lane) != lane and spelling.beginnings(form.key()).has(lane)
 }
 
 // `stops` has every stop whose mail a line with this lane's name would draw.
@@ -157,7 +157,7 @@ fn note_address(edit found: Lookalikes, address: Address, lanes: Set<Text>) {
     }
 
     key = form.key()
-    note_key(edit found, key, spelling.longer_beginnings(key, own_lane), lanes)
+    note_key(edit found, key, spelling.beginnings(key).filter(lane => lane != own_lane), lanes)
   }
 }
 

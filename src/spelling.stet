@@ -222,11 +222,10 @@ fn kind_of_lane(word: Str) -> Text {
   }
 }
 
-// The ways to cut `key` off after a word, that are longer than `start`. The whole key is one of
-// them.
-pub fn longer_beginnings(key: Str, start: Str) -> List<Text> {
+// The ways to cut `key` off after a word. The whole key is one of them.
+pub fn beginnings(key: Str) -> List<Text> {
   var found = List<Text>()
-  for end in start.size + 1..=key.size {
+  for end in 1..=key.size {
     if end == key.size or key[end] == ' ' { found.push(key[..end]) }
   }
 

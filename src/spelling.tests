@@ -169,5 +169,5 @@ test "names sort by their words, without the linking ones" {
   expect names.reversed().sorted_by(name => name_key(name)) == names
 }
 
-expect longer_beginnings("rua 1 20 ß", "rua 1") == ["rua 1 20", "rua 1 20 ß"]
-expect longer_beginnings("rua 1", "rua 1").is_empty()
+expect beginnings("rua 1 20 ß") == ["rua", "rua 1", "rua 1 20", "rua 1 20 ß"]
+expect beginnings("").is_empty()
