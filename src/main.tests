@@ -1292,6 +1292,114 @@ test "it has a line if that mail goes to its slot, or the name only begins with 
   })
 }
 
+test "Esc. is a nickname that an Escadaria and an Escadinha of one name share" with scenarios {
+  with_tool(() => {
+    write_file(
+      "w.walks",
+      """
+        rack 5
+        lane Escadaria Azul
+          left 5, 7
+        lane Escadinha Azul
+          left 5
+            home of Ana Lima
+          left 9
+        carrier Marta
+          up Escadaria Azul
+          up Escadinha Azul
+        """,
+    )
+    write_file(
+      "b.bag",
+      """
+        Esc. Azul 5
+        ESC AZUL, nº 9
+        Ana Lima | Esc. Azul 5
+        Escadinha Azul 5
+        Esc. Azul 7
+        Escadaria Azul 5
+        """,
+    )
+    expect run_command("w.walks --bag b.bag") == success("""
+      ROUNDS
+      ======
+
+      Marta, 4 doors
+        1  Escadaria Azul 5
+        2  Escadaria Azul 7
+        3  Escadinha Azul 5
+        4  Escadinha Azul 9
+
+      {how_to}
+      If the number has a cell with the addressee's name in brackets, use that cell.
+
+      PASS 1 OF 1
+      ===========
+
+      Slot labels
+        A  Marta: Escadaria Azul 5
+        B  Marta: Escadaria Azul 7
+        C  Marta: Escadinha Azul 5
+        D  Marta: Escadinha Azul 9
+        E  CHECK BY HAND
+
+      Lookup sheet
+        Esc. Azul
+          5 → E (check)             5 [Ana Lima] → C          7 → B        9 → D
+        Escadaria Azul
+          5 → A        7 → B
+        Escadinha Azul
+          5 → C        9 → D
+        Anything else → E (check)
+
+      Pickup order
+        Empty E first, and keep that mail apart to check by hand.
+        For Marta: A, B, C, D
+
+      RESIDENTS
+      =========
+
+      Ana Lima  Escadinha Azul 5  stop 3, Marta
+
+      TRIAL ON A BAG OF 6 LETTERS
+      ===========================
+
+      Letters in each slot
+        Pass 1: 1 in A, 1 in B, 2 in C, 1 in D, 1 in E (check)
+
+      Marta, 5 letters
+        1  Escadaria Azul 5  "Escadaria Azul 5"
+        2  Escadaria Azul 7  "Esc. Azul 7"
+        3  Escadinha Azul 5  "Ana Lima | Esc. Azul 5"
+        3  Escadinha Azul 5  "Escadinha Azul 5"
+        4  Escadinha Azul 9  "ESC AZUL, nº 9"
+
+      Check by hand, 1 letter
+        "Esc. Azul 5" could be Escadaria Azul 5 or Escadinha Azul 5
+      """)
+  })
+}
+
+test "the walks file has to write those names in full" with scenarios {
+  with_tool(() => {
+    write_file(
+      "w.walks",
+      """
+        rack 5
+        lane Escadaria Azul
+          left 5, 7
+        lane Escada Azul
+          left 5, 9
+        carrier Marta
+          up Escada Azul
+          up Esc. Azul
+        """,
+    )
+    expect run_command("w.walks")
+      == refusal(1, `w.walks:8: "Esc. Azul" could mean more than one lane, so write it in full`)
+  })
+}
+
 type Damage = cut_off | drop_byte | write(u8)
 
 test "a damaged walks file is refused or compiled, and never crashes" (
