@@ -1,6 +1,6 @@
 // A clerk who sees nothing but the printout, and does what it says. This calls none of the
 // program's code, so it shows that the paper works and not only the plan behind it.
-import ./handwriting
+import ./handwriting { as_staircase }
 
 // `bundles` has each carrier's mail, from the top of the stack down.
 pub data Handout { bundles: Map<Text, List<Text>> = Map(), to_check: List<Text> = [] }
@@ -153,6 +153,7 @@ data Sheet {
 
 fn read_sheet(page: Str) -> Sheet {
   var sheet = Sheet {}, listed = List<(Text, Text, Row)>(), heading = ""
+  var names = List<Text>(), lines = Map<Text, Answer>()
   for line in lines_under(page, "Lookup sheet") {
     if line.strip_prefix("Anything else → ") is some(slot) {
       sheet.anything_else = slot.trim_suffix(" (check)")
@@ -171,25 +172,51 @@ fn read_sheet(page: Str) -> Sheet {
       }
     } else if line.cut_text(" → ") is (lane, some(ending)) {
       (slot, carrier) = ending.cut_text(" for ")
-      sheet.lines[handwriting.read(lane)] = Answer { slot, carrier }
+      lines[handwriting.read(lane)] = Answer { slot, carrier }
+      names.push(handwriting.read(lane))
     } else {
-      heading = line
+      heading = handwriting.read(line)
+      names.push(heading)
     }
   }
 
-  var with_signs = Map<Text, Row>()
-  for (lane, number, row) in listed {
-    // It can't matter which of two rows that fit an envelope the clerk finds.
-    expect sheet.rows.get_or_insert(handwriting.read("{lane} {number}"), row) == row
-    for way in handwriting.ways_to_sign(handwriting.read(number)) {
-      with_signs[handwriting.read("{lane} {way}")] = row
+  for name, answer in lines {
+    for way in ways_to_name(name, names) { _ = sheet.lines.get_or_insert(way, answer) }
+  }
+
+  var with_signs = Map<Text, Row>(), respelled = List<(Text, Text)>()
+  for (lane, label, row) in listed {
+    spellings = ways_to_name(lane, names)
+    number = handwriting.read(label)
+
+    // A cell may have a whole address, with the lane's name written another way. It can't matter
+    // which of two rows that fit an envelope the clerk finds.
+    is_whole = spellings.any(name => number.starts_with("{name} "))
+    expect sheet.rows.get_or_insert(if is_whole { number } else { "{lane} {number}" }, row) == row
+    if is_whole { continue }
+
+    for way in handwriting.ways_to_sign(number) {
+      with_signs["{lane} {way}"] = row
+      for name in spellings { respelled.push(("{name} {way}", "{lane} {way}")) }
     }
   }
 
-  // An envelope's nº is ignored, unless a row has it.
+  // An envelope's nº is ignored, unless a row has it. So is how it writes the lane's name.
   for address, row in with_signs { _ = sheet.rows.get_or_insert(address, row) }
+  for (address, usual) in respelled {
+    _ = sheet.rows.get_or_insert(address, copy sheet.rows[usual])
+  }
 
   sheet
+}
+
+// The clerk knows that Esc. is shared from finding it beside the same name in full, among the
+// sheet's `names`.
+fn ways_to_name(lane: Str, names: [Text]) -> List<Text> {
+  short = as_staircase(lane, "esc") else return handwriting.ways_to_name(lane, false)
+  is_shared =
+    names.has(short) and names.any(name => name != short and as_staircase(name, "esc") == short)
+  handwriting.ways_to_name(lane, is_shared)
 }
 
 // The clerk takes the first single line that fits, and only looks for a cell if none does.

@@ -10,13 +10,7 @@ const accented = [
   ("ze", "Zé"),
 ]
 
-const abbreviated = [
-  ("beco", "Bc"),
-  ("escadaria", "Esc"),
-  ("ladeira", "Lad"),
-  ("rua", "R"),
-  ("travessa", "Tv"),
-]
+const abbreviated = [("beco", "Bc"), ("ladeira", "Lad"), ("rua", "R"), ("travessa", "Tv")]
 
 const signs = ["nº", "N°", "n.º", "No.", "número"]
 const digits = ascii_set("0123456789")
@@ -48,6 +42,28 @@ pub fn ways_to_sign(number: Str) -> List<Text> {
 }
 
 expect ways_to_sign("9 casa 1") == ["9 casa 1", "n 9 casa 1", "9 casa n 1", "n 9 casa n 1"]
+
+const staircases: List<Text> = ["escadaria", "escadinha", "escada", "escadao", "esc"]
+
+// A plain name with another first word, or none if that isn't one of the `staircases`.
+pub fn as_staircase(name: Str, kind: Str) -> Text? {
+  first = name.cut(' ').0
+  if staircases.has(first) { "{kind}{name[first.size..]}" } else { none }
+}
+
+// Whether a plain name is an Escadinha's, an Escada's or an Escadão's.
+pub fn is_other_staircase(name: Str) -> Bool {
+  name.cut(' ').0 is "escadinha" | "escada" | "escadao"
+}
+
+// The plain ways to write a lane's name, starting with this one. Esc. and Escadaria stand for each
+// other, unless the abbreviation `is_shared`.
+pub fn ways_to_name(lane: Str, is_shared: Bool) -> List<Text> {
+  if is_shared or is_other_staircase(lane) { return [lane] }
+
+  others = ["escadaria", "esc"].filter_map(kind => as_staircase(lane, kind))
+  Set.of([copy lane] + others).keys()
+}
 
 // `plain` is in lower case, with no accents and one space between its words.
 pub fn respell(edit rng: random.Rng, plain: Str) -> Text {

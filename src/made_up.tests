@@ -1,7 +1,7 @@
 // Makes up a walks file, and writes down what it means at the same time. This calls none of the
 // program's code. Every name is kept in plain words, and is respelled each time that it's written.
 import random
-import ./handwriting { any_sign, pick, respell, respell_name }
+import ./handwriting { any_sign, as_staircase, is_other_staircase, pick, respell, respell_name }
 
 // There are few of each, so that many addresses are ambiguous. Some only collide once a lane and a
 // number are joined, as "rua 1" and "2 3" do with "rua 1 2" and "3".
@@ -17,7 +17,20 @@ const lane_names: List<Text> = [
   "vila esperanca",
 ]
 
-const nicknames: List<Text> = ["beco do ze", "escadao", "rua um", "beco da paz", "rua 1"]
+// Every other hillside has some of these too, which may all be abbreviated to Esc.
+const staircases: List<Text> = [
+  "escadaria",
+  "escadaria azul",
+  "escadaria azul 2",
+  "escada azul",
+  "escadinha azul",
+  "escadinha do sabia",
+]
+
+const nicknames: List<Text> = [
+  "beco do ze", "escadao", "rua um", "beco da paz", "rua 1", "escadaria azul", "escadao azul",
+]
+
 const odd_numbers: List<Text> = ["2 3", "3", "3", "8 a", "9 fundos", "9", "casa 1", "s n"]
 
 const look_alikes: List<Text> = [
@@ -60,7 +73,8 @@ pub type World {
 pub fn World.new(seed: u32) -> World {
   var world = World { rng: random.new(seed) }
   lane_count = world.rng.between(1, 7)
-  for name in world.rng.sample(lane_names, lane_count) { world.add_heading(name) }
+  choices = if world.rng.chance(0.5) { lane_names + staircases } else { lane_names }
+  for name in world.rng.sample(choices, lane_count) { world.add_heading(name) }
   for heading in copy world.headings { world.add_lane(heading) }
   for carrier in ["Marta", "João", "Dona Bia"].first_items(world.rng.below(3) + 1) {
     world.source += "carrier {carrier}\n"
@@ -117,6 +131,22 @@ fn World.move_out(edit self, from: Int) -> Text? {
   "forward {respell_name(edit @rng, name)} to {reference}"
 }
 
+// Whether this is the name of one lane as an Escadaria, and of another as some other staircase.
+pub fn World.shares_abbreviation(self, name: Str) -> Bool {
+  full = as_staircase(name, "escadaria") else return false
+  for at, names in @headings {
+    others = (@headings[..at] + @headings[at + 1..]).flat_map(other => other)
+    if names.has(full)
+        and others.any(
+          other => is_other_staircase(other) and as_staircase(other, "escadaria") == full
+        ) {
+      return true
+    }
+  }
+
+  false
+}
+
 // Has some letters for each address, and some for addresses that may not be on the map.
 pub fn World.fill_bag(edit self) -> List<Text> {
   var bag: List<Text> = ["Beco da Paz 99", "Rua 1"]
@@ -125,7 +155,8 @@ pub fn World.fill_bag(edit self) -> List<Text> {
   }
 
   for _ in 0..5 {
-    lane = pick(edit @rng, lane_names + nicknames)
+    name = pick(edit @rng, lane_names + staircases + nicknames)
+    lane = pick(edit @rng, [copy name, as_staircase(name, "esc") else name])
     number = @any_number()
     bag.push(@envelope(lane, number))
   }
@@ -141,7 +172,8 @@ fn World.envelope(edit self, lane: Str, number: Str) -> Text {
     written = "{@write("{before}casa")} {any_sign(edit @rng)} {@write(house)}"
   }
 
-  address = "{@write(lane)}{pick(edit @rng, [" ", ", "])}{sign}{written}"
+  spelled = pick(edit @rng, handwriting.ways_to_name(lane, @shares_abbreviation(lane)))
+  address = "{@write(spelled)}{pick(edit @rng, [" ", ", "])}{sign}{written}"
   if @residents.is_empty() or @rng.chance(0.2) { return address }
 
   name = pick(edit @rng, people + ["lima", "a lima", ""])
@@ -151,8 +183,18 @@ fn World.envelope(edit self, lane: Str, number: Str) -> Text {
 
 fn World.write(edit self, plain: Str) -> Text { respell(edit @rng, plain) }
 
+// The file only abbreviates an Escadaria if no other staircase has its name, even on the same lane.
+// Under headings for both Esc. Azul and Escadinha Azul, a clerk would take Esc. to be shared.
+fn World.write_name(edit self, name: Str) -> Text {
+  has_namesake = @headings
+    .flat_map(names => names)
+    .any(other => is_other_staircase(other) and as_staircase(other, "escadaria") == name)
+
+  @write(pick(edit @rng, handwriting.ways_to_name(name, has_namesake)))
+}
+
 fn World.write_names(edit self, names: [Text]) -> Text {
-  names.map(name => @write(name)).join(" = ")
+  names.map(name => @write_name(name)).join(" = ")
 }
 
 fn World.any_number(edit self) -> Text {
@@ -212,7 +254,8 @@ fn World.add_door(edit self, edit lane: Lane, side: Side) -> Text {
     @door_count += 1
   }
 
-  for name in lane.names {
+  shared = lane.names.filter(name => @shares_abbreviation(name))
+  for name in lane.names + shared.filter_map(name => as_staircase(name, "esc")) {
     for number in names { @addresses.push(Address { lane: name, number, door }) }
   }
 
@@ -247,7 +290,7 @@ fn World.mention(edit self, names: [Text], others: [List<Text>]) -> Text? {
   })
 
   name = try @rng.choice(clear)
-  @write(name)
+  @write_name(name)
 }
 
 // Some lines of directions, and the doors that one passes by following them.

@@ -2,8 +2,8 @@
 import random
 import ./clerk { Handout }
 import ./district { District }
-import ./handwriting { pick }
-import ./made_up { Forward, Resident, Visit, World, people }
+import ./handwriting { as_staircase, pick }
+import ./made_up { Address, Forward, Resident, Visit, World, people }
 import ./outline { Mistake }
 import ./passes
 import ./residents
@@ -23,9 +23,8 @@ data Model {
 fn Model.new(world: World) -> Model {
   var model = Model { residents: world.residents, forwards: world.forwards }
   for address in world.addresses {
-    // It makes no difference whether the walks file has the sign.
-    for number in handwriting.ways_to_sign(address.number.trim_prefix("n ")) {
-      model.meanings.get_or_insert("{address.lane} {number}", Set()).add(address.door)
+    for written in ways_to_write(address, world) {
+      model.meanings.get_or_insert(written, Set()).add(address.door)
     }
   }
 
@@ -40,6 +39,16 @@ fn Model.new(world: World) -> Model {
   }
 
   model
+}
+
+fn ways_to_name(lane: Str, world: World) -> List<Text> {
+  handwriting.ways_to_name(lane, world.shares_abbreviation(lane))
+}
+
+fn ways_to_write(address: Address, world: World) -> List<Text> {
+  // It makes no difference whether the walks file has the sign.
+  numbers = handwriting.ways_to_sign(address.number.trim_prefix("n "))
+  ways_to_name(address.lane, world).flat_map(lane => numbers.map(number => "{lane} {number}"))
 }
 
 // The doors that a letter could be for. Its name and address are in plain words.
@@ -135,6 +144,16 @@ test "a clerk who follows the printout gets the mail into walking order, as the 
 
 test "so does a clerk who goes by the addressees too" (seed: u32, rack: SmallRack) {
   check_with_clerk(World.inhabited(seed), rack)
+}
+
+test "so does a clerk on a hillside where lanes share Esc." (seed: u32, rack: SmallRack) {
+  is_inhabited = each(false, true)
+  var next = seed
+  while not World(next).addresses.any(address => address.lane.cut(' ').0 == "esc") {
+    next = next +% 1
+  }
+
+  check_with_clerk(world_of(next, is_inhabited), rack)
 }
 
 type TinyRack = Int where 2 <= it <= 3
@@ -236,11 +255,14 @@ test "every address has a cell for just the names that change its stop" (seed: u
 
 // The addresses that a clerk would look for on a line with this lane's name, in plain words.
 fn addresses_drawn_by(lane: Str, world: World) -> List<Text> {
+  names = ways_to_name(lane, world)
   world.addresses
-    .flat_map(address => {
-      handwriting.ways_to_sign(address.number.trim_prefix("n ")).map(way => "{address.lane} {way}")
-    })
-    .filter(address => "{address} ".starts_with("{lane} "))
+    .flat_map(address => ways_to_write(address, world))
+    .filter(address => names.any(name => "{address} ".starts_with("{name} ")))
+}
+
+fn sorts_mail(cells: Str) -> Bool {
+  cells.count(" → ") > cells.count("(check)") + cells.count("set aside")
 }
 
 // What --short has to make of one pass's page.
@@ -253,9 +275,18 @@ fn shortened(page: Str, world: World) -> Text {
     blocks[blocks.size - 1] += "{line}\n"
   }
 
-  blocks.retain(block => block.count(" → ") > block.count("(check)") + block.count("set aside"))
+  // Without its heading, a shared Esc. Azul would be taken for an Escadaria Azul that has one.
+  sorted =
+    blocks.filter(block => sorts_mail(block)).map(block => handwriting.read(block.lines()[0]))
+  blocks.retain(block => {
+    name = handwriting.read(block.lines()[0])
+    sorted.has(name)
+      or (name.cut(' ').0 == "esc" and sorted.has(as_staircase(name, "escadaria") else name))
+  })
+
   endings = clerk.endings_on(page)
   for edit block in blocks {
+    if not sorts_mail(block) { continue }
     heading = copy block.lines()[0]
     drawn = addresses_drawn_by(handwriting.read(heading), world).flat_map(each => endings[each])
     [ending] = Set.of(drawn.filter(each => each != "set aside")).keys() else continue
