@@ -4,12 +4,13 @@
 1. Should `--short` give a lane a single line on the first sheet? The ticket asks for it in any pass, but for now it doesn't, even when there's only one pass. `Beco → A` would sort a letter for `Beco 99`, which isn't on the map and which the trial checks by hand. That breaks rule 10. Such letters are gone by the second pass.
 2. Should a lane get a single line if another lane's address begins with its name? Say that `Vila Nova` has a door `2`, and there's a lane `Vila Nova 2`. The line `Vila Nova 2 → B` would draw that door's mail, which breaks rules 1 and 10. For now the lane keeps its cells, except in a pass where the line is right for that mail too.
 3. Should a lane get a single line if it all goes to one slot, but for two carriers? For now it keeps its cells, since they don't end alike, and the clerk needs them to split the pile (rule 2).
+4. Should `--short` leave off a shared `Esc. Azul` whose mail is all checked, as it does any other nickname? For now it stays on every sheet that has `Escadaria Azul`. A clerk would otherwise look `Esc. Azul 5` up there, and sort a letter that the trial checks (rules 4 and 10).
 
 ## Rules that must always hold
 1. If I follow the passes, every recognized letter ends up in walking order, however the bag was mixed.
 2. Each carrier's mail ends up together.
 3. A door that's passed twice is served once, and no door on a walk is left out.
-4. An address that could mean two different doors goes to the slot for checking by hand, unless the addressee's name decides it. It's never guessed.
+4. An address that could mean two different doors goes to the slot for checking by hand, unless the addressee's name decides it. It's never guessed, however it's abbreviated.
 5. No letter is lost or doubled.
 6. The plan never needs more slots than my rack has, or more passes than it must.
 7. A lane's name means the same lane wherever the walks file refers to it.
@@ -46,6 +47,8 @@
 - A door's residents are in the order of the lines that name them, `forward` lines included. If a cell on a sheet stands for several namesakes, it has the spelling that comes first in the file.
 - A door may forward a name to two doors, or forward someone who also lives there. Their mail to it is then checked. It can't forward to itself.
 - A `forward` takes one person, so `forward Ana, Rui to …` is refused.
+- One lane that's both `Escadaria Azul` and `Escadinha Azul` shares `Esc. Azul` with nobody. `Escadaria nº 2` and `Escadinha 2` count as the same name. A mark may be called `Esc. Azul`. The shared heading is spelled like the first of those names in the file that has doors.
+- Where it matters how an envelope spells a lane's name, a cell has the whole address, as in `Esc. azul 2 3` under `Escadaria Azul 2`, if that's also door 2-3 of a shared `Esc. Azul`.
 - A number has a second row with `nº` wherever that changes the answer for any addressee.
 - With `--short`, cells with a name or with `nº` count like any others. So a lane on nobody's walk stays on the sheets if it forwards mail to a door that's served.
 - `home of` and `forward` are keywords only at the start of a line under a door, so `left 5, home of Ana` lists two doors.

@@ -66,6 +66,8 @@ A dot directly between a digit and exactly three digits marks thousands, on enve
 
 Unless its addressee decides it, the first pass sends a letter to be checked by hand if its address could mean two doors, isn't on the map, or is on nobody's walk. So `Escadão 14` is checked, and `Esc. do Sabia, nº 14 - bar` is sorted. Lanes may share a nickname, and then only the numbers that they have in common are checked.
 
+`Esc.` means Escadaria, with one exception. If one lane is `Escadaria Azul`, and another is `Escadinha Azul`, `Escada Azul` or `Escadão Azul`, under any of their names, then `Esc. Azul` is a nickname that they share on envelopes, with its own heading on the sheets. The walks file has to write those names in full. The limit is that nothing else is doubted in this way: `Esc.` doesn't reach an Escadinha with no such Escadaria, and every other abbreviation has just one meaning, so `Est.` is always Estrada and `Al.` always Alameda.
+
 `nº` matters only where it changes which doors an address could mean. If `Rua 1` has a door `2-3` and `Rua 1-2` a door `3`, then `Rua 1 2-3` is checked, but `Rua 1 nº 2-3` is sorted. The lookup sheet then has a row for `2-3` and another for `nº 2-3`.
 
 ## Residents
@@ -104,7 +106,7 @@ Vila Esperança → C
 Anything else → set aside
 ```
 
-Each pass and each heading is judged by itself, so a nickname gets its own line, and one that lanes share goes by all the mail under it. The line ends as the cells did, as in `Beco B → A for João`, and cells that say "set aside" don't stand in its way. A heading whose mail is all checked by hand is left off every sheet. Any line that fits an envelope is right for it, so take the first.
+Each pass and each heading is judged by itself, so a nickname gets its own line, and one that lanes share goes by all the mail under it. The line ends as the cells did, as in `Beco B → A for João`, and cells that say "set aside" don't stand in its way. A heading whose mail is all checked by hand is left off every sheet, except that a shared `Esc. Azul` stays as long as `Escadaria Azul` does. Any line that fits an envelope is right for it, so take the first.
 
 A lane keeps its cells wherever a line would send a letter astray:
 

@@ -2,9 +2,9 @@
 part proofs/addressees
 
 import ./census { Census, Resident }
-import ./directory { Address, Directory, DoorId, could_mean, means_only, shows }
+import ./directory { Address, Directory, DoorId, are_read_by, could_mean, means_only, shows }
 import ./notices { Name }
-import ./spelling
+import ./reader { Reader }
 
 // The door counts for a letter with this address key and name key: it's at that address and the
 // addressee lives there, or a door at that address forwards their mail to it.
@@ -223,9 +223,10 @@ pub spec fn tell_apart(
   named: Map<DoorId, NamedAddress>,
   addresses: [Address],
   census: Census,
+  reader: Frozen<Reader>,
 ) -> Bool {
   every door, each in named {
-    is_for(spelling.key(each.address), each.name.key, door, addresses, census)
+    is_for(reader.key(each.address), each.name.key, door, addresses, census)
   }
 }
 
@@ -236,19 +237,20 @@ pub fn named_addresses(
   addresses: [Address],
   census: Census,
   own: Map<DoorId, Text>,
+  reader: ProofOnly<Frozen<Reader>>,
 ) -> Map<DoorId, NamedAddress> {
-  proved require is_index(by_address, addresses, census)
-  claim tell_apart(result, addresses, census)
+  proved require is_index(by_address, addresses, census) and are_read_by(addresses, reader)
+  claim tell_apart(result, addresses, census, reader)
 
   households = census.residents.group_by(resident => resident.door)
   var named = Map<DoorId, NamedAddress>()
   for address in addresses {
-    invariant tell_apart(named, addresses, census)
+    invariant tell_apart(named, addresses, census, reader)
 
     if own.has(address.door) or named.has(address.door) { continue }
     household = households.get(address.door) else continue
     if name_at(by_address, address, household) is some(found) {
-      spec key = spelling.key(found.address)
+      spec key = address.reader.key(found.address)
       prove any resident in census.residents {
         resident.door == address.door and resident.name.key == found.name.key
       }
@@ -268,7 +270,7 @@ fn name_at(
   household: [Resident],
 ) -> NamedAddress? {
   claim if result is some(found) {
-    spec key = spelling.key(found.address)
+    spec key = address.reader.key(found.address)
     shows(key, address)
       and (any resident in household { resident.name.key == found.name.key })
       and by_address.has(key)

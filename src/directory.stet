@@ -1,25 +1,51 @@
 // Finds every door that a written address could mean.
+import ./reader { Reader }
 import ./spelling
 
 pub type DoorId = distinct Int
 
-// One way to address a door. A door may have many, and several doors may share one.
-pub data Address { lane: Text, number: Text, door: DoorId }
+// One way to address a door. A door may have many, and several doors may share one. All the
+// addresses on a map have the same reader.
+pub data Address { lane: Text, number: Text, door: DoorId, reader: Frozen<Reader> }
+
+pub spec fn are_read_by(addresses: [Address], reader: Frozen<Reader>) -> Bool {
+  every address in addresses { identical(address.reader, reader) }
+}
 
 pub type Reading = door(DoorId) | ambiguous([DoorId]) | unknown
 
 pub fn Address.written(self) -> Text { "{@lane} {@number}" }
 
 // The address as the map has it, and then with nº wherever a sender might add one to its number.
-pub fn Address.forms(self) -> List<Address> {
-  claim result.size > 0 and result[0] == self
+pub fn Address.signed_forms(self) -> List<Address> {
+  claim result.size > 0 and identical(result[0], self) and are_read_by(result, @reader)
 
   [self] + spelling.with_signs(@number).map(number => Address { ..self, number })
 }
 
+// Other spellings of this form, where the map has an address that's told from it by such a
+// spelling.
+pub fn Address.respellings(self) -> List<Address> {
+  claim are_read_by(result, @reader)
+
+  @reader.respellings(@lane, @number).map(((lane, number)) => Address { ..self, lane, number })
+}
+
+// An envelope shows this address just when it has the key of one of these.
+pub fn Address.forms(self) -> List<Address> {
+  claim result.size > 0 and identical(result[0], self) and are_read_by(result, @reader)
+
+  signed = @signed_forms()
+  respelled = signed.flat_map(form => form.respellings())
+  signed + respelled
+}
+
 // The key covers the lane and the number together, because an envelope needn't show where one ends.
 // "Rua 1 2 3" could be door 2-3 of Rua 1, or door 3 of Rua 1-2, and those have to collide.
-pub fn Address.key(self) -> Text { spelling.key(@written()) }
+pub fn Address.key(self) -> Text { @reader.key(@written()) }
+
+// The keys of the lanes' names that an envelope with this form may begin with.
+pub fn Address.beginnings(self) -> List<Text> { @reader.beginnings(@written()) }
 
 // Whether an envelope with this key shows the address, with nº or without.
 pub spec fn shows(key: Text, address: Address) -> Bool {
@@ -131,19 +157,27 @@ pub fn Directory.only_door(self, key: Str) -> DoorId? {
 }
 
 // `own` has an address that means only that door, for every door that has any.
-pub spec fn are_own_addresses(own: Map<DoorId, Text>, addresses: [Address]) -> Bool {
-  (every door, written in own { means_only(spelling.key(written), door, addresses) })
+pub spec fn are_own_addresses(
+  own: Map<DoorId, Text>,
+  addresses: [Address],
+  reader: Frozen<Reader>,
+) -> Bool {
+  (every door, written in own { means_only(reader.key(written), door, addresses) })
     and every key: Text, door: DoorId { not means_only(key, door, addresses) or own.has(door) }
 }
 
 // Returns the first address that each door has to itself. A door that has none is left out.
-pub fn Directory.own_addresses(self, addresses: [Address]) -> Map<DoorId, Text> {
-  proved require addresses == @addresses
-  claim are_own_addresses(result, addresses)
+pub fn Directory.own_addresses(
+  self,
+  addresses: [Address],
+  reader: ProofOnly<Frozen<Reader>>,
+) -> Map<DoorId, Text> {
+  proved require addresses == @addresses and are_read_by(addresses, reader)
+  claim are_own_addresses(result, addresses, reader)
 
   var own = Map<DoorId, Text>()
   for done, address in addresses {
-    invariant every door, written in own { means_only(spelling.key(written), door, addresses) }
+    invariant every door, written in own { means_only(reader.key(written), door, addresses) }
     invariant every earlier in addresses[..done] {
       own.has(earlier.door)
         or every form in earlier.forms() { not means_only(form.key(), earlier.door, addresses) }

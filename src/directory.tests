@@ -1,5 +1,11 @@
 fn directory_of(rows: [(Str, Str, Int)]) -> Directory {
-  Directory(rows.map(((lane, number, door)) => Address { lane, number, door: DoorId(door) }))
+  reader = Frozen.of(Reader())
+  Directory(rows.map(((lane, number, door)) => Address {
+    lane,
+    number,
+    door: DoorId(door),
+    reader,
+  }))
 }
 
 fn Directory.look_up(self, written: Str) -> Reading { @read(spelling.key(written)) }

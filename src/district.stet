@@ -25,9 +25,9 @@ pub type District {
   pub readonly rack: RackSize?,
 }
   claim @directory.addresses == @map.addresses
-  claim are_own_addresses(@own_addresses, @map.addresses)
+  claim are_own_addresses(@own_addresses, @map.addresses, @map.reader)
   claim is_index(@doors_by_addressee, @map.addresses, @census)
-  claim tell_apart(@named_addresses, @map.addresses, @census)
+  claim tell_apart(@named_addresses, @map.addresses, @census, @map.reader)
   claim are_reached(@reached_by_name, @doors_by_addressee)
 
 pub type Destination = stop(Size) | check(Doubt)
@@ -70,7 +70,7 @@ fn District.read(self, key: Str, name: Str) -> Reading {
 }
 
 pub fn District.destination(self, address: Str, addressee: Str = "") -> Destination {
-  spec key = spelling.key(address)
+  spec key = @map.reader.key(address)
   spec name = spelling.name_key(addressee)
 
   // Mail goes to a stop just when it's for one door, and that's the stop's door. A door that nobody
@@ -126,7 +126,7 @@ pub fn District.destination(self, address: Str, addressee: Str = "") -> Destinat
     }
   }
 
-  match @read(spelling.key(address), spelling.name_key(addressee)) {
+  match @read(@map.reader.key(address), spelling.name_key(addressee)) {
     :door(door) => if @route.stop_at(door) is some(at) {
       :stop(at)
     } else {
@@ -148,7 +148,7 @@ pub fn District.stop_for(self, key: Str, name: Str = "") -> Size? {
 
 // The lookup sheets ask `stop_for`, and the trial asks `destination`.
 pub proof fn the_sheets_agree_with_the_trial(district: District, address: Str, addressee: Str) {
-  claim if spelling.key(address) returns key
+  claim if district.map.reader.key(address) returns key
       and spelling.name_key(addressee) returns name
       and district.destination(address, addressee) returns destination {
     match destination {
@@ -187,7 +187,9 @@ pub fn District.written_name(self, key: Str, name: Str) -> notices.Name {
 pub fn District.can_reach(self, door: DoorId) -> Bool {
   claim result == any key: Text, name: Text { is_for(key, name, door, self) }
 
-  prove if @own_addresses.has(door) { is_for(spelling.key(@own_addresses[door]), "", door, self) }
+  prove if @own_addresses.has(door) {
+    is_for(@map.reader.key(@own_addresses[door]), "", door, self)
+  }
 
   prove if @reached_by_name.has(door) {
     any key: Text, name: Text { is_for(key, name, door, self) }
@@ -210,7 +212,7 @@ pub fn District.title(self, door: DoorId) -> Text {
   // A clerk who is told to split a pile at a door can't take another for it.
   claim every key: Text {
     if means_only(key, door, @map.addresses) {
-      means_only(spelling.key(result), door, @map.addresses)
+      means_only(@map.reader.key(result), door, @map.addresses)
     }
   }
 
@@ -221,6 +223,8 @@ pub fn District.title(self, door: DoorId) -> Text {
 }
 
 pub fn District.door_title(self, stop: Size) -> Text { @title(@route.stops[stop].door) }
+
+pub fn District.lane_key(self, name: Str) -> Text { @map.reader.lane_key(name) }
 
 // The plan has a code for just those stops that some envelope could be sorted to.
 pub spec fn is_plan_for(plan: Plan, district: District) -> Bool {
@@ -252,6 +256,7 @@ pub fn compile(source: Str) -> District {
     if line.after("lane") is some(names) { map.name_lane(names, line) }
   }
 
+  map.find_shared_abbreviations()
   for line in lines {
     if line.after("lane") is some(names) {
       map.add_lane(names, line)
@@ -264,14 +269,20 @@ pub fn compile(source: Str) -> District {
   }
 
   map.share_signed_addresses()
+  map.find_close_calls()
   census = Census(map)
   (route, overlaps) = read_rounds(lines, map)
   directory = Directory(map.addresses)
-  own_addresses = directory.own_addresses(map.addresses)
+  own_addresses = directory.own_addresses(map.addresses, proof_only(map.reader))
   doors_by_addressee = addressees.index(directory, census)
   reached_by_name = addressees.doors_reached(doors_by_addressee)
-  named_addresses =
-    addressees.named_addresses(doors_by_addressee, map.addresses, census, own_addresses)
+  named_addresses = addressees.named_addresses(
+    doors_by_addressee,
+    map.addresses,
+    census,
+    own_addresses,
+    proof_only(map.reader),
+  )
   District {
     map,
     census,

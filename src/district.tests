@@ -205,3 +205,58 @@ test "a door takes room in the rack just if a letter can reach it" {
     """)
   expect district.plan_for(3).codes == [0, none, 1, 2] and district.plan_for(3).passes.size == 2
 }
+
+// Two lanes with these names. Each has a 5, and the first a 7 and the second a 9.
+fn staircases(first: Str, second: Str) -> Text {
+  "lane A = {first}\n left 5, 7\nlane B = {second}\n left 5, 9\ncarrier M\n up A\n up B"
+}
+
+test "Esc. is shared under any of the lanes' names, and whichever the other staircase is" {
+  other = each("Escadinha Azul", "ESCADA AZUL", "Escadão Azul", "Escadaria Azul = Escada Azul")
+  district = compile(staircases("Escadaria Azul", other))
+  expect district.destination("Esc. Azul {each("", "nº ")}5") == doubt_between([0, 2])
+  expect district.destination("Esc. Azul 7") == :stop(1)
+  expect district.destination("esc azul 9") == :stop(3)
+}
+
+test "names that are written in full keep to their own lanes" {
+  district = compile(staircases("Escadaria Azul", "Escadinha Azul"))
+  expect district.destination("Escadaria Azul 5") == :stop(0)
+  expect district.destination("Escadinha Azul 5") == :stop(2)
+  expect district.destination(each("Escadaria Azul 9", "Escadinha Azul 7")) == :check(:unknown)
+}
+
+test "nº in one of the names doesn't hide that they share Esc." {
+  (first, second) = each(("Escadaria nº 2", "Escada 2"), ("Escadaria 2", "Escada nº 2"))
+  district = compile(staircases(first, second))
+  expect district.destination(each("Esc. 2, 5", "Esc. nº 2, 5")) is :check(:ambiguous(_))
+}
+
+test "everywhere else Esc. means Escadaria" {
+  (first, second) = each(
+    ("Escadaria Azul", "Escadinha Azul Claro"),
+    ("Esc. Azul", "Estrada Azul"),
+    ("Escadaria Azul = Escadinha Azul", "C"),
+    ("Escadinha Azul = Esc. Azul", "C"),
+  )
+  district = compile(staircases(first, second))
+  expect district.destination(each("Esc. Azul 5", "Escadaria Azul 5")) == :stop(0)
+  expect district.destination("Esc. Azul Claro 5") == :check(:unknown)
+  expect compile(staircases("Escada Azul", "Escadinha Azul")).destination("Esc. Azul 7")
+    == :check(:unknown)
+}
+
+test "a shared Esc. is refused wherever the file has it for a lane" {
+  last = each(
+    "lane Esc. Azul",
+    "lane C = Esc. Azul",
+    "lane C\n left 1 same as 7 on Esc. Azul",
+    "lane C\n left 1\n  forward Ana to 7 on Esc. Azul",
+    "carrier N\n up Esc. Azul",
+  )
+  source = "{staircases("Escadaria Azul", "Escadinha Azul")}\n{last}"
+  expect complaint(source)
+    == "{source.lines().size}: \"Esc. Azul\" could mean more than one lane, so write it in full"
+}
+
+expect complaint(staircases("Esc. Azul", "Escadinha Azul")).starts_with("1: ")

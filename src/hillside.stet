@@ -1,8 +1,9 @@
 // The map: the lanes, and what one passes on the way up each of them.
-import ./directory { Address, DoorId }
+import ./directory { Address, DoorId, are_read_by }
 import ./names
 import ./notices { Notice }
 import ./outline { Line }
+import ./reader { Reader }
 import ./spelling
 
 // Sides are as they're seen on the way up. A door that's `ahead` is on neither side.
@@ -17,17 +18,20 @@ pub data Door { title: Text, line: Int }
 // `places` goes from the bottom of the lane, or its mouth, to the top.
 pub type Lane { names: List<Text>, pub readonly places: List<Place>, place_index: names.Index }
 
-// `first_names` and `lane_index` cover every lane in the file, and `lanes` has those added so far.
+// `lane_names` and `lane_index` cover every lane in the file, and `lanes` has those added so far.
 pub type Hillside {
   lanes: List<Lane> = [],
-  first_names: List<Text> = [],
+  lane_names: List<List<Text>> = [],
   lane_index: names.Index,
+  pub readonly reader: Frozen<Reader>,
   pub readonly doors: List<Door> = [],
   pub readonly addresses: List<Address> = [],
   pub readonly notices: List<Notice> = [],
 }
 
-pub fn Hillside.new() -> Hillside { Hillside { lane_index: names.Index() } }
+pub fn Hillside.new() -> Hillside {
+  Hillside { lane_index: names.Index(), reader: Frozen.of(Reader()) }
+}
 
 pub fn Hillside.door(self, id: DoorId) -> read Door { @doors[Int(id)] }
 
@@ -39,14 +43,21 @@ pub fn Hillside.find_lane(self, name: Str, line: Line) -> read Lane {
 }
 
 fn Hillside.lane_position(self, name: Str, line: Line) -> Size {
+  @refuse_shared_abbreviation(name, line)
   found = @lane_index.find(name)
   if found.is_empty() { fail line.mistake("no lane is called \"{name}\"") }
   if found.size > 1 {
-    choices = found.map(lane => @first_names[lane][..]).join(" or ")
+    choices = found.map(lane => @lane_names[lane][0][..]).join(" or ")
     fail line.mistake("\"{name}\" could mean {choices}")
   }
 
   found[0]
+}
+
+fn Hillside.refuse_shared_abbreviation(self, name: Str, line: Line) {
+  if @reader.is_nickname(name) {
+    fail line.mistake("\"{name}\" could mean more than one lane, so write it in full")
+  }
 }
 
 pub fn Lane.find_place(self, name: Str, line: Line) -> Size {
@@ -75,9 +86,12 @@ pub fn Hillside.name_lane(edit self, written_names: Str, line: Line) {
   lane_names = names.parse(written_names, line) catch _ { return }
   if @lane_index.has_main_name(lane_names[0]) { return }
 
-  @lane_index.add(lane_names, @first_names.size)
-  @first_names.push(lane_names[0])
+  @lane_index.add(lane_names, @lane_names.size)
+  @lane_names.push(lane_names)
 }
+
+// This comes after every lane has been named, and before any is added.
+pub fn Hillside.find_shared_abbreviations(edit self) { @reader = Frozen.of(Reader(@lane_names)) }
 
 // Adds the lane whose heading is `line`. `written_names` is what follows the word "lane".
 pub fn Hillside.add_lane(edit self, written_names: Str, line: Line) {
@@ -87,6 +101,8 @@ pub fn Hillside.add_lane(edit self, written_names: Str, line: Line) {
     place_index: names.Index(),
   }
 
+  for name in lane.names { @refuse_shared_abbreviation(name, line) }
+  lane.names += lane.names.filter_map(name => @reader.nickname_for(name))
   if @lane_position(lane.name(), line) < @lanes.size {
     fail line.mistake(
       "another lane's first name is \"{lane.name()}\", so put a different one first"
@@ -127,7 +143,9 @@ fn Hillside.add_door(edit self, edit lane: Lane, written: Str, side: Side, line:
 
   lane.add_place(:door(door, side), numbers)
   for name in lane.names {
-    for number in numbers { @addresses.push(Address { lane: name, number, door }) }
+    for number in numbers {
+      @addresses.push(Address { lane: name, number, door, reader: @reader })
+    }
   }
 
   door
@@ -154,17 +172,32 @@ pub fn Hillside.share_signed_addresses(edit self) {
     lane = spelling.without_signs(address.lane)
     number = spelling.without_signs(address.number)
     if lane is none and number is none { continue }
-    plain = (spelling.key(lane else address.lane), spelling.key(number else address.number))
+    plain = (@reader.lane_key(lane else address.lane), spelling.key(number else address.number))
     _ = signed.get_or_insert(plain, Map()).get_or_insert(address.key(), address)
   }
 
   if signed.is_empty() { return }
   for address in copy @addresses {
-    others = signed.get((spelling.key(address.lane), spelling.key(address.number))) else continue
+    others =
+      signed.get((@reader.lane_key(address.lane), spelling.key(address.number))) else continue
     for _, other in others {
       if other.door != address.door { @addresses.push(Address { ..other, door: address.door }) }
     }
   }
+}
+
+// Settles how addresses are read, once the map has them all.
+pub fn Hillside.find_close_calls(edit self) {
+  claim are_read_by(@addresses, @reader)
+
+  var reader = copy @reader.value
+  for address in @addresses {
+    if reader.misread_words(address.lane).is_empty() { continue }
+    for form in address.signed_forms() { reader.note(form.lane, form.number) }
+  }
+
+  @reader = Frozen.of(reader)
+  for edit address in @addresses { address.reader = @reader }
 }
 
 // Reads a reference such as "14 on Escadão".
@@ -172,6 +205,7 @@ fn Hillside.find_door(self, reference: Str, line: Line) -> DoorId {
   (number, some(name)) =
     reference.cut_text(" on ") else fail line.mistake("expected \"same as NUMBER on LANE\"")
 
+  @refuse_shared_abbreviation(name, line)
   if not @lane_index.has_name_before(name, @lanes.size) {
     fail line.mistake("no lane above this one is called \"{name}\"")
   }

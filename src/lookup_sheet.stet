@@ -26,8 +26,10 @@ data Row { number: Text, key: Text, stop: Size?, exceptions: List<Exception> }
 
 data Exception { name: Name, stop: Size? }
 
-// One way to write an address's number. `plain` is the address's key with no nº added.
-data Way { number: Text, key: Text, plain: Text }
+// One way to write an address's number. `plain` is the key of the way that a clerk goes by if this
+// has no row. For a respelling that's the form that it respells, and otherwise the one with no nº
+// added.
+data Way { number: Text, key: Text, plain: Text, is_respelled: Bool = false }
 
 spec fn sort_alike(key: Text, other: Text, district: District) -> Bool {
   every name: Text {
@@ -35,11 +37,18 @@ spec fn sort_alike(key: Text, other: Text, district: District) -> Bool {
   }
 }
 
-// A clerk ignores an envelope's nº unless a row has it, so a row has to wherever it matters.
+spec fn has_row_if_needed(rows: [Row], key: Text, plain: Text, district: District) -> Bool {
+  sort_alike(key, plain, district) or any row in rows { row.key == key }
+}
+
+// A clerk ignores an envelope's nº, or another spelling of it, unless a row has that. So a row has
+// to wherever it matters.
 spec fn covers(rows: [Row], address: Address, district: District) -> Bool {
   spec plain = address.key()
-  (any row in rows { row.key == plain }) and every form in address.forms() {
-    sort_alike(form.key(), plain, district) or any row in rows { row.key == form.key() }
+  (any row in rows { row.key == plain }) and every form in address.signed_forms() {
+    has_row_if_needed(rows, form.key(), plain, district) and every other in form.respellings() {
+      has_row_if_needed(rows, other.key(), form.key(), district)
+    }
   }
 }
 
@@ -59,7 +68,7 @@ spec fn agrees(row: Row, district: District) -> Bool {
 // This number and key are those of one of the addresses, with nº or without.
 spec fn is_written(number: Text, key: Text, addresses: [Address]) -> Bool {
   any address in addresses {
-    any form in address.forms() { number == form.number and key == form.key() }
+    any form in address.forms() { number == label(form, address) and key == form.key() }
   }
 }
 
@@ -68,14 +77,14 @@ spec fn is_right(row: Row, addresses: [Address], district: District) -> Bool {
 }
 
 spec fn on_lane(key: Text, district: District) -> [Address] {
-  district.map.addresses.filter(address => spelling.key(address.lane) == key)
+  district.map.addresses.filter(address => district.lane_key(address.lane) == key)
 }
 
 pub fn Listing.new(district: District) -> Listing {
   // Every address on the map can be found under its lane.
   claim every address in district.map.addresses {
     any heading in result.headings {
-      heading.key == spelling.key(address.lane) and covers(heading.rows, address, district)
+      heading.key == district.lane_key(address.lane) and covers(heading.rows, address, district)
     }
   }
 
@@ -83,12 +92,12 @@ pub fn Listing.new(district: District) -> Listing {
   claim every heading in result.headings { is_right_heading(heading, district) }
 
   var headings = List<Heading>()
-  by_lane = district.map.addresses.group_by(address => spelling.key(address.lane))
+  by_lane = district.map.addresses.group_by(address => district.lane_key(address.lane))
   for key, addresses in by_lane {
     invariant every heading in headings { is_right_heading(heading, district) }
     invariant every address in district.map.addresses {
-      _rest.has(spelling.key(address.lane)) or any heading in headings {
-        heading.key == spelling.key(address.lane) and covers(heading.rows, address, district)
+      _rest.has(district.lane_key(address.lane)) or any heading in headings {
+        heading.key == district.lane_key(address.lane) and covers(heading.rows, address, district)
       }
     }
 
@@ -96,12 +105,12 @@ pub fn Listing.new(district: District) -> Listing {
     headings.push(Heading { name: addresses[0].lane, key, rows: rows_for(addresses, district) })
   }
 
-  headings.sort_by(heading => spelling.listing_order(heading.name))
+  headings.sort_by(heading => spelling.key_order(heading.key))
   Listing { headings }
 }
 
 spec fn is_right_heading(heading: Heading, district: District) -> Bool {
-  heading.key == spelling.key(heading.name)
+  heading.key == district.lane_key(heading.name)
     and (every row in heading.rows { is_right(row, on_lane(heading.key, district), district) })
     and every address in on_lane(heading.key, district) { covers(heading.rows, address, district) }
 }
@@ -142,7 +151,9 @@ fn ways_to_try(addresses: [Address], district: District) -> List<Way> {
   claim every address in addresses { lists(result, address) }
   claim every way in result { is_written(way.number, way.key, addresses) }
 
-  all = addresses.flat_map(address => ways_to_write(address))
+  // A row is spelled as the walks file has it, if it can be.
+  var all = addresses.flat_map(address => ways_to_write(address))
+  if all.any(way => way.is_respelled) { all.sort_by(way => way.is_respelled) }
   prove every address in addresses { lists(all, address) }
   prove every way in all { is_written(way.number, way.key, addresses) }
   if district.census.residents.is_empty() { all } else { without_repeats(all) }
@@ -155,10 +166,15 @@ fn without_repeats(ways: [Way]) -> List<Way> {
   Set.of(ways).keys()
 }
 
+spec fn has_way(ways: [Way], key: Text, plain: Text) -> Bool {
+  any way in ways { way.key == key and way.plain == plain }
+}
+
 spec fn lists(ways: [Way], address: Address) -> Bool {
   spec plain = address.key()
-  (any way in ways { way.key == plain and way.plain == plain }) and every form in address.forms() {
-    any way in ways { way.key == form.key() and way.plain == plain }
+  has_way(ways, plain, plain) and every form in address.signed_forms() {
+    has_way(ways, form.key(), plain)
+      and every other in form.respellings() { has_way(ways, other.key(), form.key()) }
   }
 }
 
@@ -166,9 +182,25 @@ fn ways_to_write(address: Address) -> List<Way> {
   claim lists(result, address)
   claim every way in result { is_written(way.number, way.key, [address]) }
 
-  forms = address.forms()
+  forms = address.signed_forms()
   keys = forms.map(form => form.key())
-  List.filled_by(forms.size, at => Way { number: forms[at].number, key: keys[at], plain: keys[0] })
+  var ways = List<Way>()
+  for at, form in forms {
+    ways.push(Way { number: label(form, address), key: keys[at], plain: keys[0] })
+    ways += form.respellings().map(other => Way {
+      number: label(other, address),
+      key: other.key(),
+      plain: keys[at],
+      is_respelled: true,
+    })
+  }
+
+  ways
+}
+
+// A row has the whole address if it spells the lane's name another way than its heading does.
+fn label(form: Address, address: Address) -> Text {
+  if form.lane == address.lane { form.number } else { form.written() }
 }
 
 fn sign_matters(way: Way, district: District) -> Bool {

@@ -14,19 +14,24 @@ spec fn has_stops_of(stops: [Size], address: Address, district: District) -> Boo
 
 // A single line draws any letter that begins with its name, on any lane. So door 2 of Vila Nova
 // looks like a door of Vila, and of Vila Nova 2. `form` is one way to write the address.
-spec fn looks_like(form: Address, address: Address, lane: Text) -> Bool {
-  spelling.key(address.lane) != lane and spelling.beginnings(form.key()).has(lane)
+spec fn looks_like(form: Address, address: Address, lane: Text, district: District) -> Bool {
+  district.lane_key(address.lane) != lane and form.beginnings().has(lane)
 }
 
 // `stops` has every stop whose mail a line with this lane's name would draw.
 spec fn has_all_drawn(stops: [Size], lane: Text, district: District) -> Bool {
   every address in district.map.addresses {
     every form in address.forms() {
-      if spelling.key(address.lane) == lane or looks_like(form, address, lane) {
+      if district.lane_key(address.lane) == lane or looks_like(form, address, lane, district) {
         has_stops_at(stops, form.key(), district)
       }
     }
   }
+}
+
+// A heading with no `line_stops` never takes a single line.
+spec fn is_safe_as_line(heading: Heading, district: District) -> Bool {
+  heading.line_stops.is_empty() or has_all_drawn(heading.line_stops, heading.key, district)
 }
 
 // Every letter to this lane is checked by hand, whoever it's for.
@@ -39,27 +44,30 @@ spec fn is_all_checked(lane: Text, district: District) -> Bool {
 }
 
 // Leaves off the headings whose mail is all checked by hand, since "Anything else" covers them, and
-// lets each of the others take a single line.
+// lets each of the others take a single line. But a shared Esc. Azul stays while Escadaria Azul
+// does, or a clerk would look its mail up there.
 pub fn Listing.short(district: District) -> Listing {
   // No letter that's sorted loses its heading.
   claim every address in district.map.addresses {
-    spec lane = spelling.key(address.lane)
+    spec lane = district.lane_key(address.lane)
     is_all_checked(lane, district) or any heading in result.headings { heading.key == lane }
   }
 
   // What's left agrees with the trial, and a line answers for all the mail that it would draw.
   claim every heading in result.headings {
-    is_right_heading(heading, district) and has_all_drawn(heading.line_stops, heading.key, district)
+    is_right_heading(heading, district) and is_safe_as_line(heading, district)
   }
 
   Listing { headings: all } = Listing(district)
   lanes = Set.of(all.map(heading => copy heading.key))
   lookalikes = find_lookalikes(lanes, district)
+  with_mail =
+    Set.of(all.filter_map(heading => if sorts_mail(heading) { copy heading.key } else { none }))
   spec full = all
   var headings = List<Heading>()
   for done, heading in take all {
     invariant every kept in headings {
-      is_right_heading(kept, district) and has_all_drawn(kept.line_stops, kept.key, district)
+      is_right_heading(kept, district) and is_safe_as_line(kept, district)
     }
 
     invariant every earlier in full[..done] {
@@ -68,10 +76,16 @@ pub fn Listing.short(district: District) -> Listing {
 
     prove lanes.has(heading.key)
     line_stops = stops_for_line(heading, lookalikes, proof_only(lanes), district)
-    if not line_stops.is_empty() { headings.push(Heading { ..heading, line_stops }) }
+    if not line_stops.is_empty() or with_mail.has(spelling.key(heading.name)) {
+      headings.push(Heading { ..heading, line_stops })
+    }
   }
 
   Listing { headings }
+}
+
+fn sorts_mail(heading: Heading) -> Bool {
+  heading.rows.any(row => row.stop is not none or not row.exceptions.is_empty())
 }
 
 // Returns no stops for a heading whose own mail is all checked by hand.
@@ -82,7 +96,10 @@ fn stops_for_line(
   district: District,
 ) -> List<Size> {
   proved require is_right_heading(heading, district) and lanes.has(heading.key)
-  proved require every address in district.map.addresses { has_noted(lookalikes, address, lanes) }
+  proved require every address in district.map.addresses {
+    has_noted(lookalikes, address, lanes, district)
+  }
+
   claim if result.is_empty() {
     is_all_checked(heading.key, district)
   } else {
@@ -101,12 +118,13 @@ fn stops_for_line(
   others = lookalike_stops(lookalikes, heading.key, district)
   prove every address in district.map.addresses {
     every form in address.forms() {
-      not looks_like(form, address, heading.key) or has_stops_at(others, form.key(), district)
+      not looks_like(form, address, heading.key, district)
+        or has_stops_at(others, form.key(), district)
     }
   }
 
   prove every address in district.map.addresses {
-    spelling.key(address.lane) != heading.key or has_stops_of(own_stops, address, district)
+    district.lane_key(address.lane) != heading.key or has_stops_of(own_stops, address, district)
   }
 
   own_stops + others
@@ -115,22 +133,30 @@ fn stops_for_line(
 // For some lanes, the keys of the addresses on other lanes that look like their own.
 type Lookalikes = Map<Text, Set<Text>>
 
-spec fn has_noted(found: Lookalikes, address: Address, lanes: Set<Text>) -> Bool {
+spec fn has_noted(
+  found: Lookalikes,
+  address: Address,
+  lanes: Set<Text>,
+  district: District,
+) -> Bool {
   every form in address.forms() {
     every lane in lanes {
-      not looks_like(form, address, lane) or (found.has(lane) and found[lane].has(form.key()))
+      not looks_like(form, address, lane, district)
+        or (found.has(lane) and found[lane].has(form.key()))
     }
   }
 }
 
 fn find_lookalikes(lanes: Set<Text>, district: District) -> Lookalikes {
-  claim every address in district.map.addresses { has_noted(result, address, lanes) }
+  claim every address in district.map.addresses { has_noted(result, address, lanes, district) }
 
   var found = Map<Text, Set<Text>>()
   for done, address in district.map.addresses {
-    invariant every earlier in district.map.addresses[..done] { has_noted(found, earlier, lanes) }
+    invariant every earlier in district.map.addresses[..done] {
+      has_noted(found, earlier, lanes, district)
+    }
 
-    note_address(edit found, address, lanes)
+    note_address(edit found, address, lanes, district)
   }
 
   found
@@ -142,34 +168,30 @@ spec fn has_grown(found: Lookalikes, before: Lookalikes) -> Bool {
   }
 }
 
-fn note_address(edit found: Lookalikes, address: Address, lanes: Set<Text>) {
-  claim has_noted(found, address, lanes) and has_grown(found, old found)
+fn note_address(edit found: Lookalikes, address: Address, lanes: Set<Text>, district: District) {
+  claim has_noted(found, address, lanes, district) and has_grown(found, old found)
 
-  own_lane = spelling.key(address.lane)
+  own_lane = district.lane_key(address.lane)
   forms = address.forms()
   for done, form in forms {
     invariant has_grown(found, old found)
     invariant every earlier in forms[..done] {
       every lane in lanes {
-        not looks_like(earlier, address, lane)
+        not looks_like(earlier, address, lane, district)
           or (found.has(lane) and found[lane].has(earlier.key()))
       }
     }
 
-    key = form.key()
-    note_key(edit found, key, spelling.beginnings(key).filter(lane => lane != own_lane), lanes)
+    others = form.beginnings().filter(lane => lane != own_lane and lanes.has(lane))
+    if not others.is_empty() { note_key(edit found, form.key(), others) }
   }
 }
 
-fn note_key(edit found: Lookalikes, key: Text, beginnings: [Text], lanes: Set<Text>) {
+fn note_key(edit found: Lookalikes, key: Text, lanes: [Text]) {
   claim has_grown(found, old found)
-  claim every lane in beginnings {
-    not lanes.has(lane) or (found.has(lane) and found[lane].has(key))
-  }
+  claim every lane in lanes { found.has(lane) and found[lane].has(key) }
 
-  for lane in beginnings {
-    if lanes.has(lane) { found.get_or_insert(lane, Set()).add(key) }
-  }
+  for lane in lanes { found.get_or_insert(lane, Set()).add(key) }
 }
 
 fn lookalike_stops(lookalikes: Lookalikes, lane: Text, district: District) -> List<Size> {

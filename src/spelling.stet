@@ -4,15 +4,40 @@ import unicode
 
 // Two addresses with the same key are read as the same address. The key ignores case, accents,
 // punctuation, leading zeros and the usual abbreviations. It never corrects a misspelling, since
-// that would be a guess.
+// that would be a guess. An envelope is read by a Reader, which knows where this is too loose.
 pub fn key(written: Str) -> Text {
+  var words = address_words(written)
+  if not words.is_empty() and words[0] == "esc" { words[0] = "escadaria" }
+
+  words.join(" ")
+}
+
+// The words of `key`, except that Esc. stays "esc".
+pub fn exact_words(written: Str) -> List<Text> {
+  address_words(written).join(" ").words().map(word => copy word)
+}
+
+fn address_words(written: Str) -> List<Text> {
   var words = split_words(without_thousands_dots(simplified(written)))
   for edit word in words { word = standard_word(word) }
 
   // Only the first word can be the kind of lane. In "Rua R", the R is its name.
   if not words.is_empty() { words[0] = kind_of_lane(words[0]) }
 
-  words.join(" ")
+  words
+}
+
+pub fn is_abbreviated(name: Str) -> Bool { address_words(name).first() == "esc" }
+
+// Writes "Escadinha Azul" as "Esc. Azul", or returns none if the name isn't a staircase's.
+pub fn abbreviated(name: Str) -> Text? {
+  kind = copy key(name).cut(' ').0
+  if kind is not "escadaria" | "escadinha" | "escada" | "escadao" { return none }
+
+  words = written_words(name)
+  var end = 1
+  while end < words.size and key(words[..end].join("")).size < kind.size { end += 1 }
+  "Esc. {words[end..].join("")}".trim_end()
 }
 
 // Two people's names match if they have the same key, and keys sort in alphabetical order. Unlike
@@ -211,7 +236,6 @@ fn kind_of_lane(word: Str) -> Text {
     "av" => "avenida"
     "bc" | "bco" => "beco"
     "cam" => "caminho"
-    "esc" => "escadaria"
     "est" | "estr" => "estrada"
     "lad" | "ld" => "ladeira"
     "lg" | "lgo" => "largo"
@@ -233,8 +257,10 @@ pub fn beginnings(key: Str) -> List<Text> {
 }
 
 // A sort key that puts names in alphabetical order and numbers in numerical order: 8, 8A, 10.
-pub fn listing_order(written: Str) -> List<(Bool, Int, Text)> {
-  key(written).words().map(word => {
+pub fn listing_order(written: Str) -> List<(Bool, Int, Text)> { key_order(key(written)) }
+
+pub fn key_order(key: Str) -> List<(Bool, Int, Text)> {
+  key.words().map(word => {
     is_number = word[0].is_digit()
     (not is_number, if is_number { word.size } else { 0 }, copy word)
   })

@@ -171,3 +171,14 @@ test "names sort by their words, without the linking ones" {
 
 expect beginnings("rua 1 20 ß") == ["rua", "rua 1", "rua 1 20", "rua 1 20 ß"]
 expect beginnings("").is_empty()
+
+test abbreviated {
+  "Escadinha Azul"      => "Esc. Azul"
+  "ESCADÃO-do Zé"       => "Esc. do Zé"
+  "'Escada' nº 2"       => "Esc. nº 2"
+  "Esca\u{ad}daria2"    => "Esc. 2"
+  "esc azul"            => "Esc. azul"
+  "Escadaria"           => "Esc."
+  "Escadas Azuis"       => none
+  "Beco da Escada Azul" => none
+}
