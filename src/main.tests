@@ -1400,6 +1400,100 @@ test "the walks file has to write those names in full" with scenarios {
   })
 }
 
+test "nº never stands for a door's letter N, though a bare N may stand for nº" with scenarios {
+  with_tool(() => {
+    write_file(
+      "w.walks",
+      """
+        rack 5
+        lane Beco
+          left N5
+            home of Ana
+          left 5, N7, s/n
+        carrier Marta
+          up Beco
+        """,
+    )
+    write_file(
+      "b.bag",
+      """
+        Beco s/nº
+        Ana | Beco nº 5
+        Beco nº 7
+        Beco N7
+        Beco número 5
+        Beco N5
+        Ana | Beco N5
+        Beco nº 5
+        """,
+    )
+    expect run_command("w.walks --bag b.bag --only trial") == success("""
+      TRIAL ON A BAG OF 8 LETTERS
+      ===========================
+
+      Letters in each slot
+        Pass 1: 1 in A, 3 in B, 1 in C, 1 in D, 2 in E (check)
+
+      Marta, 6 letters
+        1  Beco nº N5  "Ana | Beco N5"
+        2  Beco 5      "Ana | Beco nº 5"
+        2  Beco 5      "Beco número 5"
+        2  Beco 5      "Beco nº 5"
+        3  Beco N7     "Beco N7"
+        4  Beco s/n    "Beco s/nº"
+
+      Check by hand, 2 letters
+        "Beco nº 7" isn't on the map
+        "Beco N5" could be Beco nº N5 or Beco 5
+      """)
+  })
+}
+
+test "an N after a door's digits, or before its note, is a letter" with scenarios {
+  with_tool(() => {
+    write_file(
+      "w.walks",
+      """
+        rack 5
+        lane Vila
+          left 12 (1º andar)
+            home of Ana Lima
+          left 12-N (1º andar), 14 N (2º andar), N (2º andar)
+        carrier Marta
+          up Vila
+        """,
+    )
+    write_file(
+      "b.bag",
+      """
+        Vila nº N (2º andar)
+        Ana Lima | Vila 12-N (1º andar)
+        Vila 14 (2º andar)
+        Vila 14-N (2º andar)
+        Vila 12N 1º andar
+        Vila 12, 1º andar
+        """,
+    )
+    expect run_command("w.walks --bag b.bag --only trial") == success("""
+      TRIAL ON A BAG OF 6 LETTERS
+      ===========================
+
+      Letters in each slot
+        Pass 1: 1 in A, 2 in B, 1 in C, 1 in D, 1 in E (check)
+
+      Marta, 5 letters
+        1  Vila 12 (1º andar)    "Vila 12, 1º andar"
+        2  Vila 12-N (1º andar)  "Ana Lima | Vila 12-N (1º andar)"
+        2  Vila 12-N (1º andar)  "Vila 12N 1º andar"
+        3  Vila 14 N (2º andar)  "Vila 14-N (2º andar)"
+        4  Vila N (2º andar)     "Vila nº N (2º andar)"
+
+      Check by hand, 1 letter
+        "Vila 14 (2º andar)" isn't on the map
+      """)
+  })
+}
+
 type Damage = cut_off | drop_byte | write(u8)
 
 test "a damaged walks file is refused or compiled, and never crashes" (
