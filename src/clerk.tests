@@ -184,31 +184,38 @@ fn read_sheet(page: Str) -> Sheet {
     for way in ways_to_name(name, names) { _ = sheet.lines.get_or_insert(way, answer) }
   }
 
-  var with_signs = Map<Text, Row>(), respelled = List<(Text, Text)>()
-  for (lane, label, row) in listed {
-    spellings = ways_to_name(lane, names)
-    number = handwriting.read(label)
+  var fits = List<Fit>()
+  for (heading_name, label, row) in listed {
+    // A cell may have a whole address, with the lane's name written another way.
+    spellings = ways_to_name(heading_name, names)
+    written = handwriting.read(label)
+    own_name = spellings.first_where(name => written.starts_with("{name} "))
+    lanes: List<Text> = if own_name is some(name) { [copy name] } else { copy spellings }
+    number = written.trim_prefix("{own_name else ""} ")
+    own = "{lanes[0]} {number}"
 
-    // A cell may have a whole address, with the lane's name written another way. It can't matter
-    // which of two rows that fit an envelope the clerk finds.
-    is_whole = spellings.any(name => number.starts_with("{name} "))
-    expect sheet.rows.get_or_insert(if is_whole { number } else { "{lane} {number}" }, row) == row
-    if is_whole { continue }
-
-    for way in handwriting.ways_to_sign(number) {
-      with_signs["{lane} {way}"] = row
-      for name in spellings { respelled.push(("{name} {way}", "{lane} {way}")) }
+    // It can't matter which of two rows that fit an envelope the clerk finds.
+    expect sheet.rows.get_or_insert(own, row) == row
+    for at, way in handwriting.ways_to_sign(number) {
+      if at > 0 and own_name is not none { break }
+      for other in handwriting.ways_to_spell_n(way, is_number: true) {
+        rank = (at > 0, own_name is none, if at > 0 { number.size } else { way.size - other.size })
+        for lane in lanes { fits.push(Fit { address: "{lane} {other}", own, rank }) }
+      }
     }
   }
 
-  // An envelope's nº is ignored, unless a row has it. So is how it writes the lane's name.
-  for address, row in with_signs { _ = sheet.rows.get_or_insert(address, row) }
-  for (address, usual) in respelled {
-    _ = sheet.rows.get_or_insert(address, copy sheet.rows[usual])
+  for fit in fits.sorted_by(fit => fit.rank) {
+    _ = sheet.rows.get_or_insert(fit.address, copy sheet.rows[fit.own])
   }
 
   sheet
 }
+
+// An address that could be looked up in the row for `own`. By `rank`, the clerk goes by a row that
+// has the lane as the envelope does, and then by the one with nº for the fewest of its Ns. Failing
+// those, the clerk ignores every nº that it may have.
+data Fit { address: Text, own: Text, rank: (Bool, Bool, Int) }
 
 // The clerk knows that Esc. is shared from finding it beside the same name in full, among the
 // sheet's `names`.

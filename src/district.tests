@@ -260,3 +260,48 @@ test "a shared Esc. is refused wherever the file has it for a lane" {
 }
 
 expect complaint(staircases("Esc. Azul", "Escadinha Azul")).starts_with("1: ")
+
+const spelled_out = ["nº", "n°", "N.º", "no", "nr.", "num", "Número", "№"]
+
+test "however nº is spelled out, it's never a door's letter N, on an envelope or in the file" {
+  sign = each(spelled_out)
+  (door, mention) = each(("N5", "{sign} 5"), ("casa N-2", "casa {sign} 2"), ("12 N", "12 {sign}"))
+  lanes = "lane A\n left {door}\n"
+  expect compile("{lanes}carrier M\n up A").destination("A {mention}") == :check(:unknown)
+
+  last = each(
+    " left 1\n  forward Ana to {mention} on A",
+    "lane B\n left 1 same as {mention} on A",
+    "carrier M\n up A, to {mention}",
+  )
+  expect complaint(lanes + last) == "4: A has no door or mark called \"{mention}\""
+}
+
+test "s/nº is still s/n, and nº still fits an N in a lane's name or a mark's" {
+  sign = each(spelled_out)
+  district = compile("""
+    lane Rua N 1
+      left {each("s/n", "SN", "s/nº")}, N5
+      mark poste N2
+      left 7
+    carrier M
+      up Rua {sign} 1, from s/{sign}, to poste {sign} 2
+    """)
+  expect district.route.stops.size == 2
+  expect district.destination("Rua {each(sign, "n.")} 1 {each("s/{sign}", "s/n")}") == :stop(0)
+  expect district.destination("Rua {sign} 1 N5") == :stop(1)
+}
+
+test "an N after a door's digits, or just before its note, sorts as an M does" {
+  (doors, letters) = each(
+    ("12 (1º andar), 12-X (1º andar)", ["12 X 1 andar", "12 1 andar", "nº 12X nº 1 andar"]),
+    ("12 3, 12 X. 3", ["12 X 3", "12 3", "12 nº 3"]),
+    ("X. (2), X2, 7", ["nº X (2)", "X", "2", "nº 2"]),
+  )
+  results = ["M", "N"].map(letter => {
+    district = compile("lane A\n left {doors.replace("X", letter)}\ncarrier M\n up A")
+    letters.map(written => district.destination("A {written.replace("X", letter)}"))
+  })
+
+  expect results[0] == results[1]
+}

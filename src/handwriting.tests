@@ -22,18 +22,18 @@ pub fn pick<T: Copy>(edit rng: random.Rng, choices: [T]) -> T { choices[rng.belo
 
 pub fn any_sign(edit rng: random.Rng) -> Text { pick(edit rng, signs) }
 
-// Each way to write a plain number, with or without an "n" at its start and between any word and
-// the digits that follow. The first has none added.
+// Each way to write a plain number, with or without a sign at its start and between any word and
+// the digits that follow. The first has none added. In plain words a sign is "no", and "n" is an N.
 pub fn ways_to_sign(number: Str) -> List<Text> {
   var ways: List<Text> = [""], previous = ""
   for word in number.words() {
     takes_sign = if previous.is_empty() {
-      word != "n"
+      word != "no"
     } else {
-      previous != "n" and not previous[0].is_digit() and word[0].is_digit()
+      previous != "no" and not previous[0].is_digit() and word[0].is_digit()
     }
 
-    if takes_sign { ways += ways.map(way => "{way} n") }
+    if takes_sign { ways += ways.map(way => "{way} no") }
     ways = ways.map(way => "{way} {word}")
     previous = word
   }
@@ -41,7 +41,25 @@ pub fn ways_to_sign(number: Str) -> List<Text> {
   ways.map(way => copy way.trim())
 }
 
-expect ways_to_sign("9 casa 1") == ["9 casa 1", "n 9 casa 1", "9 casa n 1", "n 9 casa n 1"]
+expect ways_to_sign("9 casa 1") == ["9 casa 1", "no 9 casa 1", "9 casa no 1", "no 9 casa no 1"]
+
+// Each way to write these plain words with N for nº, or nº for N, starting with none changed. In a
+// door's number, nº only stands for the N of s/n.
+pub fn ways_to_spell_n(plain: Str, is_number: Bool) -> List<Text> {
+  var ways: List<Text> = [""], previous = ""
+  for word in plain.words() {
+    var choices: List<Text> = [word]
+    if word == "no" { choices.push("n") }
+    if word == "n" and (not is_number or previous == "s") { choices.push("no") }
+    ways = choices.flat_map(choice => ways.map(way => "{way} {choice}"))
+    previous = word
+  }
+
+  ways.map(way => copy way.trim())
+}
+
+expect ways_to_spell_n("no n 5 s n", true)
+  == ["no n 5 s n", "n n 5 s n", "no n 5 s no", "n n 5 s no"]
 
 const staircases: List<Text> = ["escadaria", "escadinha", "escada", "escadao", "esc"]
 
@@ -59,10 +77,12 @@ pub fn is_other_staircase(name: Str) -> Bool {
 // The plain ways to write a lane's name, starting with this one. Esc. and Escadaria stand for each
 // other, unless the abbreviation `is_shared`.
 pub fn ways_to_name(lane: Str, is_shared: Bool) -> List<Text> {
-  if is_shared or is_other_staircase(lane) { return [lane] }
+  var names = Set.of([copy lane])
+  if not is_shared and not is_other_staircase(lane) {
+    names.extend(["escadaria", "esc"].filter_map(kind => as_staircase(lane, kind)))
+  }
 
-  others = ["escadaria", "esc"].filter_map(kind => as_staircase(lane, kind))
-  Set.of([copy lane] + others).keys()
+  names.keys().flat_map(name => ways_to_spell_n(name, is_number: false))
 }
 
 // `plain` is in lower case, with no accents and one space between its words.
@@ -99,9 +119,14 @@ pub fn respell(edit rng: random.Rng, plain: Str) -> Text {
 
 // What may stand between two words, and leave them two.
 fn gaps_between(before: Str, after: Str) -> List<Text> {
-  var gaps: List<Text> = [" ", " ", "-", "/", ". "]
+  var gaps: List<Text> = [" ", " ", "-", "/"]
   last = shape(before.char_list()[before.char_count() - 1])
   if last != shape(after.char_list()[0]) or last is :fraction { gaps.push("") }
+
+  // The walks file would take "n. 5" for nº 5.
+  if before.lower_ascii().ends_with("n") { return gaps }
+
+  gaps.push(". ")
   if not (last is :digit and leading_digits(after) == 3) { gaps.push(".") }
 
   gaps
@@ -118,10 +143,10 @@ fn shape(char: Char) -> Shape {
 
 fn leading_digits(text: Str) -> Size { text.skip(0, digits) }
 
-// Undoes `respell`, and reads any sign as "n".
+// Undoes `respell`, and reads any sign as "no".
 pub fn read(written: Str) -> Text {
   var text = unicode.lower(written)
-  for sign in signs { text = text.replace(unicode.lower(sign), " n ") }
+  for sign in signs { text = text.replace(unicode.lower(sign), " no ") }
   for (plain, spelled) in accented { text = text.replace(unicode.lower(spelled), plain) }
 
   for (numbers, fraction) in fractions { text = text.replace(fraction, " {numbers} ") }
@@ -176,7 +201,7 @@ pub fn read_letter(letter: Str) -> (Text, Text) {
 test "what's respelled reads back the same" (seed: u32) {
   var rng = random.new(seed)
   expect read(respell(edit rng, "travessa sao joao 8 a")) == "travessa sao joao 8 a"
-  expect read("{respell(edit rng, "rua 1")}, {any_sign(edit rng)}2-03") == "rua 1 n 2 3"
+  expect read("{respell(edit rng, "rua 1")}, {any_sign(edit rng)}2-03") == "rua 1 no 2 3"
   expect read_name(respell_name(edit rng, "joao sabia lima")) == "joao sabia lima"
 }
 

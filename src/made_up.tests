@@ -37,7 +37,10 @@ const look_alikes: List<Text> = [
   "1200", "1 200", "1 20", "1020", "1 2000", "52", "5 2", "1 1 2", "11 2",
 ]
 
-const notes: List<Text> = ["bar", "fundos", "dona zica", "casa 2"]
+// Some hillsides have many of these, where a door's letter N could be taken for nº.
+const with_letter_n: List<Text> = ["n 3", "3", "casa n 1", "casa 1", "9 n", "9", "n", "n 2 3"]
+
+const notes: List<Text> = ["bar", "fundos", "dona zica", "casa 2", "1 andar", "3"]
 
 // There are few of these too, so that there are many namesakes.
 pub const people: List<Text> = ["ana", "ana lima", "lima ana", "joao dias", "ze sabia"]
@@ -59,6 +62,7 @@ data Doorstep { end: Size, door: Int }
 // the carriers pass, each as often as it's passed.
 pub type World {
   rng: random.Rng,
+  has_letter_n: Bool,
   headings: List<List<Text>> = [],
   lanes: List<Lane> = [],
   doorsteps: List<Doorstep> = [],
@@ -71,7 +75,7 @@ pub type World {
 }
 
 pub fn World.new(seed: u32) -> World {
-  var world = World { rng: random.new(seed) }
+  var world = World { rng: random.new(seed), has_letter_n: seed % 3 == 0 }
   lane_count = world.rng.between(1, 7)
   choices = if world.rng.chance(0.5) { lane_names + staircases } else { lane_names }
   for name in world.rng.sample(choices, lane_count) { world.add_heading(name) }
@@ -166,10 +170,10 @@ pub fn World.fill_bag(edit self) -> List<Text> {
 }
 
 fn World.envelope(edit self, lane: Str, number: Str) -> Text {
-  sign = if @rng.chance(0.4) { "{any_sign(edit @rng)} " } else { "" }
-  var written = @write(number)
+  sign = if @rng.chance(0.4) { "{@sign_or_n()} " } else { "" }
+  var written = @write(pick(edit @rng, handwriting.ways_to_spell_n(number, is_number: false)))
   if number.cut_text("casa ") is (before, some(house)) and @rng.chance(0.4) {
-    written = "{@write("{before}casa")} {any_sign(edit @rng)} {@write(house)}"
+    written = "{@write("{before}casa")} {@sign_or_n()} {@write(house)}"
   }
 
   spelled = pick(edit @rng, handwriting.ways_to_name(lane, @shares_abbreviation(lane)))
@@ -181,6 +185,10 @@ fn World.envelope(edit self, lane: Str, number: Str) -> Text {
   "{respell_name(edit @rng, name)}{pick(edit @rng, ["|", "| "])}{address}{extra}"
 }
 
+fn World.sign_or_n(edit self) -> Text {
+  if @rng.chance(0.3) { pick(edit @rng, ["N", "n."]) } else { any_sign(edit @rng) }
+}
+
 fn World.write(edit self, plain: Str) -> Text { respell(edit @rng, plain) }
 
 // The file only abbreviates an Escadaria if no other staircase has its name, even on the same lane.
@@ -190,7 +198,8 @@ fn World.write_name(edit self, name: Str) -> Text {
     .flat_map(names => names)
     .any(other => is_other_staircase(other) and as_staircase(other, "escadaria") == name)
 
-  @write(pick(edit @rng, handwriting.ways_to_name(name, has_namesake)))
+  is_short = name.cut(' ').0 == "escadaria" and not has_namesake and @rng.chance(0.5)
+  @write(if is_short { name.replace("escadaria", "esc") } else { name })
 }
 
 fn World.write_names(edit self, names: [Text]) -> Text {
@@ -198,6 +207,7 @@ fn World.write_names(edit self, names: [Text]) -> Text {
 }
 
 fn World.any_number(edit self) -> Text {
+  if @has_letter_n and @rng.chance(0.5) { return pick(edit @rng, with_letter_n) }
   if @rng.chance(0.3) { return pick(edit @rng, odd_numbers) }
   if @rng.chance(0.2) { pick(edit @rng, look_alikes) } else { "{@rng.below(30)}" }
 }
@@ -237,7 +247,7 @@ fn World.add_door(edit self, edit lane: Lane, side: Side) -> Text {
   var written = @write_names(names)
   if names[0][0].is_digit() and @rng.chance(0.1) {
     written = "{any_sign(edit @rng)} {written}"
-    names.insert(0, "n {names[0]}")
+    names.insert(0, "no {names[0]}")
   }
 
   if @rng.chance(0.25) {

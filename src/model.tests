@@ -47,7 +47,8 @@ fn ways_to_name(lane: Str, world: World) -> List<Text> {
 
 fn ways_to_write(address: Address, world: World) -> List<Text> {
   // It makes no difference whether the walks file has the sign.
-  numbers = handwriting.ways_to_sign(address.number.trim_prefix("n "))
+  numbers = handwriting.ways_to_sign(address.number.trim_prefix("no "))
+    .flat_map(way => handwriting.ways_to_spell_n(way, is_number: true))
   ways_to_name(address.lane, world).flat_map(lane => numbers.map(number => "{lane} {number}"))
 }
 
@@ -154,6 +155,25 @@ test "so does a clerk on a hillside where lanes share Esc." (seed: u32, rack: Sm
   }
 
   check_with_clerk(world_of(next, is_inhabited), rack)
+}
+
+test "each way to write an address sorts as the model says, on the sheet and in the trial" (
+  seed: u32,
+) {
+  world = World.inhabited(seed)
+  model = Model(world)
+  hillside = compiled(world) else return
+
+  // These include the ways that have nº for a door's letter N, which aren't that door's address.
+  addresses = Set.of(
+    model.meanings.keys().flat_map(way => handwriting.ways_to_spell_n(way, is_number: false))
+  )
+  bag = addresses.keys().flat_map(address => [copy address, "ana | {address}"])
+  plan = hillside.plan_for(26)
+  printout = rounds.printout(hillside) + "\n" + passes.printout(hillside, plan)
+  handout = model.right_handout(bag)
+  expect read_trial(trial.printout(hillside, plan, trial.read_bag(bag.join("\n")))) == handout
+  expect clerk.sort_by_hand(printout, bag, letter => model.delivery(letter)) == handout
 }
 
 type TinyRack = Int where 2 <= it <= 3

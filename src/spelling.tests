@@ -144,7 +144,8 @@ test "nº has the same places in a number, however the number is written" (seed:
   var rng = random.new(seed)
   plain = handwriting.pick(edit rng, ["casa 1 2", "5 2 casa 3 4", "8 a 1200", "2 3 fundos"])
   written = handwriting.respell(edit rng, plain)
-  expect with_signs(written).map(way => key(way)) == handwriting.ways_to_sign(plain)[1..]
+  expect with_signs(written).map(way => key(way))
+    == handwriting.ways_to_sign(plain)[1..].map(way => way.replace("no", "n"))
 }
 
 test "case, accents, punctuation and the linking words don't matter in a person's name" {
