@@ -20,6 +20,7 @@
 11. With no residents in the file and no `|` in the bag, every printout is as it was before there were residents.
 12. Without `--short`, every printout is as it was before there was that option. With it, nothing changes but the lookup sheets, and none of them gets longer.
 13. A clerk who takes the first single line that fits an envelope sorts it as the trial does.
+14. `nº 5` and `N5` each sort the same way on the sheets as in the trial.
 
 ## Other rules
 - The keywords and the sheets are in English. Addresses are read as Portuguese.
@@ -29,7 +30,9 @@
 - Letters for the same door stay in the order of the bag.
 - A misspelled address, or one with a name or a postcode that no `|` sets apart, isn't recognized, and is checked by hand whoever it's for.
 - `9, 9 fundos` are two different numbers, so mail for 9 goes to the first. `9, 9 (fundos)` share a number, so mail for 9 is checked by hand.
-- A name or a number that the walks file writes with `nº` also goes by the same without it, so `nº 5, 5` share a number, and so do `casa nº 1, casa 1`. `N5` and `5` don't. With both, a letter for `N5` could be for nº 5, so it's checked by hand. There's no warning, because `nº N5` still reaches the door.
+- A name or a number that the walks file writes with `nº` also goes by the same without it, so `nº 5, 5` share a number, and so do `casa nº 1, casa 1`. `N5` and `5` don't, and have no warning.
+- In the walks file, `n.` before digits is `nº`, unless it follows a door's digits. So `n. 5` and `nº 5` don't name door `N5` in a direction, a `forward` or a `same as`. A bare `N5` names door `nº 5` only if the lane has no `N5`.
+- `nº` still fits an N in the name of a lane or a mark, so `Rua nº 5` could be door 5 of `Rua N`. It also fits an N after an S in a door's number, which is read as s/n. Only eight words of an address are told apart as N or `nº`, and any more could be either.
 - `nº` inside a lane's name, as in `Rua nº 1`, is recognized only if the walks file has it there. In a door's number, only the first four places for one are.
 - Raised digits that are side by side make one number, so `5²³` is `5-23`. Lowered digits are read like raised ones, and a symbol such as `②` like a fraction sign. A dot beside any of these doesn't mark thousands.
 - A door that no letter can reach, by its address or by a name, is on its round, but takes no room in the rack and is on no slot's label. A carrier with only such doors has no slot.

@@ -66,9 +66,11 @@ A dot directly between a digit and exactly three digits marks thousands, on enve
 
 Unless its addressee decides it, the first pass sends a letter to be checked by hand if its address could mean two doors, isn't on the map, or is on nobody's walk. So `Escadão 14` is checked, and `Esc. do Sabia, nº 14 - bar` is sorted. Lanes may share a nickname, and then only the numbers that they have in common are checked.
 
+`nº` may be spelled out as `n°`, `no`, `nr`, `num` or `número`, and never stands for a door's letter N, though `s/nº` is `s/n`. In the walks file, an N that follows a door's digits or comes just before its note is a letter, as in `12-N (1º andar)`. On an envelope, a bare `N` or `n.` may be either. So with doors `5` and `N5`, `nº 5` is sorted, `N5` is checked, and `nº N5` reaches the second door.
+
 `Esc.` means Escadaria, with one exception. If one lane is `Escadaria Azul`, and another is `Escadinha Azul`, `Escada Azul` or `Escadão Azul`, under any of their names, then `Esc. Azul` is a nickname that they share on envelopes, with its own heading on the sheets. The walks file has to write those names in full. The limit is that nothing else is doubted in this way: `Esc.` doesn't reach an Escadinha with no such Escadaria, and every other abbreviation has just one meaning, so `Est.` is always Estrada and `Al.` always Alameda.
 
-`nº` matters only where it changes which doors an address could mean. If `Rua 1` has a door `2-3` and `Rua 1-2` a door `3`, then `Rua 1 2-3` is checked, but `Rua 1 nº 2-3` is sorted. The lookup sheet then has a row for `2-3` and another for `nº 2-3`.
+`nº` matters only where it changes which doors an address could mean. If `Rua 1` has a door `2-3` and `Rua 1-2` a door `3`, then `Rua 1 2-3` is checked, but `Rua 1 nº 2-3` is sorted. The lookup sheet then has a row for `2-3` and another for `nº 2-3`. An envelope's `nº` is ignored unless a row has it, and its bare N is read as `nº` unless a row has that N. So `nº 5` is looked up under `5`, and never under `N5`.
 
 ## Residents
 
@@ -120,7 +122,7 @@ The proofs cover what happens after the walks file and the bag have been read, a
 
 It's proved that the trial sorts the mail correctly. That a clerk gets the same result from the printout is only tested, and that includes the slot printed in each cell.
 
-The proofs also take as given which spellings count as the same address or name. So a row that's proved to be on a sheet may be spelled differently from the envelope: the row `N5` also stands for `nº 5`.
+The proofs also take as given which spellings count as the same address or name. So a row that's proved to be on a sheet may be spelled differently from the envelope: the row `nº 2-3` also stands for `N 2-3`.
 
 Proved of the sorting:
 

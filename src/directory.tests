@@ -17,7 +17,7 @@ test "a door is found under each of its addresses, however they're written" {
 }
 
 test "nº can come after a word in the number" {
-  directory = directory_of([("Vila", "casa 2", 0), ("Vila", "casa 7", 1), ("Vila", "casa N7", 2)])
+  directory = directory_of([("Vila", "casa 2", 0), ("Vila", "casa 7", 1), ("Vila", "casa n. 7", 2)])
   expect directory.look_up("Vila, casa nº 2") == :door(DoorId(0))
   expect directory.look_up("Vila, casa nº 7") == :ambiguous([DoorId(1), DoorId(2)])
 }

@@ -44,7 +44,7 @@ pub fn Hillside.find_lane(self, name: Str, line: Line) -> read Lane {
 
 fn Hillside.lane_position(self, name: Str, line: Line) -> Size {
   @refuse_shared_abbreviation(name, line)
-  found = @lane_index.find(name)
+  found = @lane_index.find(spelling.key(name))
   if found.is_empty() { fail line.mistake("no lane is called \"{name}\"") }
   if found.size > 1 {
     choices = found.map(lane => @lane_names[lane][0][..]).join(" or ")
@@ -61,7 +61,9 @@ fn Hillside.refuse_shared_abbreviation(self, name: Str, line: Line) {
 }
 
 pub fn Lane.find_place(self, name: Str, line: Line) -> Size {
-  found = @place_index.find(name)
+  // A bare N is a letter if any place has it so, and may otherwise stand for nº.
+  var found = @place_index.find(spelling.number_key(name))
+  if found.is_empty() { found = @place_index.find(spelling.key(name)) }
   if found.is_empty() {
     fail line.mistake("{@name()} has no door or mark called \"{name}\"")
   }
@@ -84,9 +86,9 @@ pub fn Lane.find_door(self, name: Str, line: Line) -> DoorId {
 // means. A mistake in the heading is left to `add_lane`, so that one above it is reported first.
 pub fn Hillside.name_lane(edit self, written_names: Str, line: Line) {
   lane_names = names.parse(written_names, line) catch _ { return }
-  if @lane_index.has_main_name(lane_names[0]) { return }
+  if @lane_index.has_main_name(spelling.key(lane_names[0])) { return }
 
-  @lane_index.add(lane_names, @lane_names.size)
+  @lane_index.add(lane_names.map(name => spelling.key(name)), @lane_names.size)
   @lane_names.push(lane_names)
 }
 
@@ -167,23 +169,28 @@ fn refuse_keywords(written: Str, line: Line) {
 // An address that's written with nº could mean any door that has it without, so this gives it to
 // them all. It has to wait until every lane has been added.
 pub fn Hillside.share_signed_addresses(edit self) {
-  var signed = Map<(Text, Text), Map<Text, Address>>()
+  var signed = Map<(Text, Text), Map<(Text, Text), Address>>()
   for address in @addresses {
     lane = spelling.without_signs(address.lane)
-    number = spelling.without_signs(address.number)
+    number = spelling.without_signs(address.number, is_number: true)
     if lane is none and number is none { continue }
-    plain = (@reader.lane_key(lane else address.lane), spelling.key(number else address.number))
-    _ = signed.get_or_insert(plain, Map()).get_or_insert(address.key(), address)
+    plain = @keys_of(lane else address.lane, number else address.number)
+    _ = signed
+      .get_or_insert(plain, Map())
+      .get_or_insert(@keys_of(address.lane, address.number), address)
   }
 
   if signed.is_empty() { return }
   for address in copy @addresses {
-    others =
-      signed.get((@reader.lane_key(address.lane), spelling.key(address.number))) else continue
+    others = signed.get(@keys_of(address.lane, address.number)) else continue
     for _, other in others {
       if other.door != address.door { @addresses.push(Address { ..other, door: address.door }) }
     }
   }
+}
+
+fn Hillside.keys_of(self, lane: Str, number: Str) -> (Text, Text) {
+  (@reader.lane_key(lane), spelling.number_key(number))
 }
 
 // Settles how addresses are read, once the map has them all.
@@ -192,7 +199,7 @@ pub fn Hillside.find_close_calls(edit self) {
 
   var reader = copy @reader.value
   for address in @addresses {
-    if reader.misread_words(address.lane).is_empty() { continue }
+    if reader.misread_words(address.lane, address.number).is_empty() { continue }
     for form in address.signed_forms() { reader.note(form.lane, form.number) }
   }
 
@@ -206,7 +213,7 @@ fn Hillside.find_door(self, reference: Str, line: Line) -> DoorId {
     reference.cut_text(" on ") else fail line.mistake("expected \"same as NUMBER on LANE\"")
 
   @refuse_shared_abbreviation(name, line)
-  if not @lane_index.has_name_before(name, @lanes.size) {
+  if not @lane_index.has_name_before(spelling.key(name), @lanes.size) {
     fail line.mistake("no lane above this one is called \"{name}\"")
   }
 
@@ -217,15 +224,19 @@ fn Hillside.find_door(self, reference: Str, line: Line) -> DoorId {
 }
 
 fn Lane.add_place(edit self, place: Place, place_names: [Text]) {
-  @place_index.add(place_names, @places.size)
+  var keys = place_names.map(name => spelling.number_key(name))
+
+  // Only a door's N can't be written as nº.
+  if place is :mark { keys += place_names.map(name => spelling.key(name)) }
+  @place_index.add(keys, @places.size)
   @places.push(place)
 }
 
 // Reads "21 = 7 (bar)" as all that a sender might write: each number with the note, and without it.
 fn parse_numbers(written: Str, line: Line) -> List<Text> {
-  (before, some(after)) = written.cut('(') else return names.parse(written, line)
+  (before, some(after)) = written.cut('(') else return names.parse(written, line, is_number: true)
   inside = after.strip_suffix(")") else fail line.mistake("\"{written}\" should end with \")\"")
-  numbers = names.parse(before, line)
-  notes = names.parse(inside, line)
+  numbers = names.parse(before, line, is_number: true)
+  notes = names.parse(inside, line, is_number: true)
   numbers.flat_map(number => notes.map(note => "{number} ({note})")) + numbers
 }

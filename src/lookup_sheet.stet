@@ -26,9 +26,8 @@ data Row { number: Text, key: Text, stop: Size?, exceptions: List<Exception> }
 
 data Exception { name: Name, stop: Size? }
 
-// One way to write an address's number. `plain` is the key of the way that a clerk goes by if this
-// has no row. For a respelling that's the form that it respells, and otherwise the one with no nº
-// added.
+// One way to write an address's number. It needs a row unless it sorts like `plain`, the address's
+// key with no nº added. A way that's its own `plain` always has one.
 data Way { number: Text, key: Text, plain: Text, is_respelled: Bool = false }
 
 spec fn sort_alike(key: Text, other: Text, district: District) -> Bool {
@@ -37,18 +36,22 @@ spec fn sort_alike(key: Text, other: Text, district: District) -> Bool {
   }
 }
 
-spec fn has_row_if_needed(rows: [Row], key: Text, plain: Text, district: District) -> Bool {
-  sort_alike(key, plain, district) or any row in rows { row.key == key }
+spec fn has_row(rows: [Row], key: Text) -> Bool {
+  any row in rows { row.key == key }
 }
 
-// A clerk ignores an envelope's nº, or another spelling of it, unless a row has that. So a row has
-// to wherever it matters.
+spec fn is_spelled_freely(form: Address, district: District) -> Bool {
+  every other in form.respellings() { sort_alike(other.key(), form.key(), district) }
+}
+
+// A clerk ignores an envelope's nº unless a row has it, so a row has to wherever it matters. If
+// respelling a form matters at all, each respelling has a row, or the clerk would take the nearest.
 spec fn covers(rows: [Row], address: Address, district: District) -> Bool {
   spec plain = address.key()
-  (any row in rows { row.key == plain }) and every form in address.signed_forms() {
-    has_row_if_needed(rows, form.key(), plain, district) and every other in form.respellings() {
-      has_row_if_needed(rows, other.key(), form.key(), district)
-    }
+  has_row(rows, plain) and every form in address.signed_forms() {
+    (sort_alike(form.key(), plain, district) or has_row(rows, form.key()))
+      and (is_spelled_freely(form, district)
+        or every other in form.respellings() { has_row(rows, other.key()) })
   }
 }
 
@@ -133,7 +136,7 @@ fn rows_for(addresses: [Address], district: District) -> List<Row> {
         or (earlier.key != earlier.plain and sort_alike(earlier.key, earlier.plain, district))
     }
 
-    is_needed = way.key == way.plain or sign_matters(way, district)
+    is_needed = way.key == way.plain or sort_apart(way.key, way.plain, district)
     if is_needed and keys.add(way.key) { rows.push(row_for(way, district)) }
   }
 
@@ -148,13 +151,13 @@ fn rows_for(addresses: [Address], district: District) -> List<Row> {
 // Many doors may share "s/n", and its names should be gone through just once. Where there are no
 // names, it's quicker to leave the repeats in.
 fn ways_to_try(addresses: [Address], district: District) -> List<Way> {
-  claim every address in addresses { lists(result, address) }
+  claim every address in addresses { lists(result, address, district) }
   claim every way in result { is_written(way.number, way.key, addresses) }
 
   // A row is spelled as the walks file has it, if it can be.
-  var all = addresses.flat_map(address => ways_to_write(address))
+  var all = addresses.flat_map(address => ways_to_write(address, district))
   if all.any(way => way.is_respelled) { all.sort_by(way => way.is_respelled) }
-  prove every address in addresses { lists(all, address) }
+  prove every address in addresses { lists(all, address, district) }
   prove every way in all { is_written(way.number, way.key, addresses) }
   if district.census.residents.is_empty() { all } else { without_repeats(all) }
 }
@@ -170,16 +173,17 @@ spec fn has_way(ways: [Way], key: Text, plain: Text) -> Bool {
   any way in ways { way.key == key and way.plain == plain }
 }
 
-spec fn lists(ways: [Way], address: Address) -> Bool {
+spec fn lists(ways: [Way], address: Address, district: District) -> Bool {
   spec plain = address.key()
   has_way(ways, plain, plain) and every form in address.signed_forms() {
     has_way(ways, form.key(), plain)
-      and every other in form.respellings() { has_way(ways, other.key(), form.key()) }
+      and (is_spelled_freely(form, district)
+        or every other in form.respellings() { has_way(ways, other.key(), other.key()) })
   }
 }
 
-fn ways_to_write(address: Address) -> List<Way> {
-  claim lists(result, address)
+fn ways_to_write(address: Address, district: District) -> List<Way> {
+  claim lists(result, address, district)
   claim every way in result { is_written(way.number, way.key, [address]) }
 
   forms = address.signed_forms()
@@ -187,12 +191,15 @@ fn ways_to_write(address: Address) -> List<Way> {
   var ways = List<Way>()
   for at, form in forms {
     ways.push(Way { number: label(form, address), key: keys[at], plain: keys[0] })
-    ways += form.respellings().map(other => Way {
-      number: label(other, address),
-      key: other.key(),
-      plain: keys[at],
-      is_respelled: true,
-    })
+    others = form.respellings()
+    if others.any(other => sort_apart(other.key(), keys[at], district)) {
+      ways += others.map(other => Way {
+        number: label(other, address),
+        key: other.key(),
+        plain: other.key(),
+        is_respelled: true,
+      })
+    }
   }
 
   ways
@@ -203,12 +210,12 @@ fn label(form: Address, address: Address) -> Text {
   if form.lane == address.lane { form.number } else { form.written() }
 }
 
-fn sign_matters(way: Way, district: District) -> Bool {
-  claim result or sort_alike(way.key, way.plain, district)
+fn sort_apart(key: Text, other: Text, district: District) -> Bool {
+  claim result or sort_alike(key, other, district)
 
-  names = district.deciding_names(way.key) + district.deciding_names(way.plain)
-  district.stop_for(way.key) != district.stop_for(way.plain)
-    or names.any(name => district.stop_for(way.key, name) != district.stop_for(way.plain, name))
+  names = district.deciding_names(key) + district.deciding_names(other)
+  district.stop_for(key) != district.stop_for(other)
+    or names.any(name => district.stop_for(key, name) != district.stop_for(other, name))
 }
 
 fn row_for(way: Way, district: District) -> Row {

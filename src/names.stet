@@ -3,7 +3,7 @@ import ./outline { Line }
 import ./spelling
 
 // Reads "A = B = C", where A is the main name. A name such as "nº 5" also goes by "5".
-pub fn parse(written: Str, line: Line) -> List<Text> {
+pub fn parse(written: Str, line: Line, is_number: Bool = false) -> List<Text> {
   var names = List<Text>()
   for part in written.split('=') {
     name = part.trim()
@@ -13,33 +13,29 @@ pub fn parse(written: Str, line: Line) -> List<Text> {
     }
 
     names.push(name)
-    if spelling.without_signs(name) is some(shorter) { names.push(shorter) }
+    if spelling.without_signs(name, is_number) is some(shorter) { names.push(shorter) }
   }
 
   names
 }
 
-// Finds the items of a list by name.
+// Finds the items of a list by the keys of their names.
 pub type Index { main: Map<Text, List<Size>>, any: Map<Text, List<Size>> }
 
 pub fn Index.new() -> Index { Index { main: Map(), any: Map() } }
 
-pub fn Index.add(edit self, names: [Text], item: Size) {
-  keys = names.map(name => spelling.key(name))
+pub fn Index.add(edit self, keys: [Text], item: Size) {
   @main.get_or_insert(keys[0], []).push(item)
   for key in Set.of(keys) { @any.get_or_insert(key, []).push(item) }
 }
 
-pub fn Index.has_main_name(self, name: Str) -> Bool { @main.has(spelling.key(name)) }
+pub fn Index.has_main_name(self, key: Str) -> Bool { @main.has(key) }
 
 // Whether an item that comes before `end` has this name, as its main one or not.
-pub fn Index.has_name_before(self, name: Str, end: Size) -> Bool {
-  @any.get(spelling.key(name)) is some(items) and items[0] < end
+pub fn Index.has_name_before(self, key: Str, end: Size) -> Bool {
+  @any.get(key) is some(items) and items[0] < end
 }
 
 // A main name wins, or an item whose only name is another's nickname could never be mentioned. That
 // suits the file's author, but not a letter's sender, so mail is looked up in a Directory instead.
-pub fn Index.find(self, name: Str) -> List<Size> {
-  key = spelling.key(name)
-  @main.get(key) else @any.get(key) else []
-}
+pub fn Index.find(self, key: Str) -> List<Size> { @main.get(key) else @any.get(key) else [] }

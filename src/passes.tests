@@ -408,3 +408,13 @@ test "an Escadaria's line has to be right for a longer name that begins with Esc
     Anything else → set aside
     """
 }
+
+test "the rows tell a door's letter N from nº" {
+  expect first_sheet("lane Beco\n left 5, N5\n left N7\ncarrier M\n up Beco") == """
+    Beco
+      5 → A        N5 → D (check)            N7 → C       nº N5 → B    N nº 5 → B
+      nº N nº 5 → B
+    Anything else → D (check)
+
+    """
+}

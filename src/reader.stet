@@ -1,6 +1,9 @@
-// Reads addresses as one map needs them read. `spelling.key` takes Esc. for Escadaria, and so does
-// this, except in the few addresses where the map makes that a guess.
+// Reads addresses as one map needs them read. `spelling.key` takes Esc. for Escadaria and N for nº,
+// and so does this, except in the few addresses where the map makes that a guess.
 import ./spelling
+
+// Each word whose spelling matters doubles the ways to write an address, so only eight can.
+const max_exact_words = 8
 
 // `shared` has the key of each Escadaria whose abbreviation another lane shares. `close_calls` has,
 // by an address's `spelling.key`, the positions of the words whose exact spelling matters.
@@ -65,25 +68,55 @@ pub fn Reader.key(self, written: Str) -> Text {
 }
 
 // The positions of the words in this address that `spelling.key` would take for something else.
-pub fn Reader.misread_words(self, lane: Str) -> List<Size> {
-  if @is_nickname(lane) { [0] } else { [] }
+pub fn Reader.misread_words(self, lane: Str, number: Str) -> List<Size> {
+  var found: List<Size> = if @is_nickname(lane) { [0] } else { [] }
+  for at, word in spelling.number_key(number).words().list() {
+    if word == "N" { found.push(spelling.key(lane).words().count() + at) }
+  }
+
+  found
 }
 
 // Call this for each way to write an address that has `misread_words`, before any is looked up.
 pub fn Reader.note(edit self, lane: Str, number: Str) {
-  misread = @misread_words(lane)
+  misread = @misread_words(lane, number)
   edit places = @close_calls.get_or_insert(spelling.key("{lane} {number}"), [])
-  for at in misread { places.push_unique(at) }
+  for at in misread {
+    if places.size < max_exact_words { places.push_unique(at) }
+  }
 }
 
 // The other ways to write this address that have keys of their own, each as a lane and a number.
 pub fn Reader.respellings(self, lane: Str, number: Str) -> List<(Text, Text)> {
-  if @close_calls.is_empty() or @is_shared(lane) { return [] }
-  if not @close_calls.has(spelling.key("{lane} {number}")) { return [] }
+  if @close_calls.is_empty() { return [] }
 
-  var words = spelling.exact_words(lane)
-  words[0] = if words[0] == "esc" { "Escadaria" } else { "Esc." }
-  [(words.join(" "), copy number)]
+  written = "{lane} {number}"
+  places = @close_calls.get(spelling.key(written)) else return []
+  fixed = @misread_words(lane, number)
+  exact = spelling.exact_words(written)
+  var ways: List<List<Text>> = [exact]
+  for at in places {
+    if fixed.has(at) or (at == 0 and @is_shared(lane)) { continue }
+    ways += ways.map(words => words[..at] + [other_spelling(words[at])] + words[at + 1..])
+  }
+
+  cut = spelling.key(lane).words().count()
+  ways[1..].map(
+    words => (
+      if words[..cut] == exact[..cut] { copy lane } else { words[..cut].join(" ") },
+      if words[cut..] == exact[cut..] { copy number } else { words[cut..].join(" ") },
+    )
+  )
+}
+
+fn other_spelling(exact_word: Str) -> Text {
+  match exact_word {
+    "esc" => "Escadaria"
+    "escadaria" => "Esc."
+    "N" => "nº"
+    "nº" => "N"
+    else => panic("no other word's spelling matters")
+  }
 }
 
 // The `lane_key` of every name that an envelope with this address's key may begin with.

@@ -6,28 +6,58 @@ import unicode
 // punctuation, leading zeros and the usual abbreviations. It never corrects a misspelling, since
 // that would be a guess. An envelope is read by a Reader, which knows where this is too loose.
 pub fn key(written: Str) -> Text {
-  var words = address_words(written)
-  if not words.is_empty() and words[0] == "esc" { words[0] = "escadaria" }
-
-  words.join(" ")
-}
-
-// The words of `key`, except that Esc. stays "esc".
-pub fn exact_words(written: Str) -> List<Text> {
-  address_words(written).join(" ").words().map(word => copy word)
-}
-
-fn address_words(written: Str) -> List<Text> {
   var words = split_words(without_thousands_dots(simplified(written)))
   for edit word in words { word = standard_word(word) }
 
   // Only the first word can be the kind of lane. In "Rua R", the R is its name.
   if not words.is_empty() { words[0] = kind_of_lane(words[0]) }
 
+  words.join(" ")
+}
+
+// The words of `key`, except that Esc. stays "esc", and that each "n" is "nº" if it's spelled out
+// and "N" if it's bare.
+pub fn exact_words(written: Str) -> List<Text> {
+  var words = List<Text>()
+  for part in without_thousands_dots(simplified(written.replace("º", "°"))).split_text("°") {
+    // A ° came between the last word and this part.
+    if words.last() == "N" { words[words.size - 1] = "nº" }
+
+    for word in split_words(part) {
+      for each in standard_word(word).words() {
+        words.push(if each != "n" { each } else if word is "n" | "sn" { "N" } else { "nº" })
+      }
+    }
+  }
+
+  if words.first() is some(first) and first != "esc" { words[0] = kind_of_lane(first) }
+
   words
 }
 
-pub fn is_abbreviated(name: Str) -> Bool { address_words(name).first() == "esc" }
+// Like `key`, for a door's number as the walks file has it. The door's letter N is "N", while a
+// sign or the end of s/n is "n".
+pub fn number_key(number: Str) -> Text {
+  plain = key(number)
+
+  // Most numbers have no N but that of s/n, and this saves time.
+  if not " {plain} ".replace(" s n ", " ").contains(" n ") { return plain }
+
+  written = written_words(number)
+  var spelled_out = ""
+  for at, word in written {
+    spelled_out += if is_sign(written, at, is_number: true) { "{word}°" } else { word }
+  }
+
+  var words = plain.words().map(word => copy word)
+  for at, word in exact_words(spelled_out) {
+    if word == "N" and (at == 0 or words[at - 1] != "s") { words[at] = word }
+  }
+
+  words.join(" ")
+}
+
+pub fn is_abbreviated(name: Str) -> Bool { exact_words(name).first() == "esc" }
 
 // Writes "Escadinha Azul" as "Esc. Azul", or returns none if the name isn't a staircase's.
 pub fn abbreviated(name: Str) -> Text? {
@@ -54,7 +84,9 @@ fn simplified(written: Str) -> Text {
   if written.is_ascii() { return written.lower_ascii() }
 
   // The º is dropped before it can turn into a letter, since people also type it as a degree sign.
-  text_search.fold(unicode.nfkd(with_numbers_apart(written.replace("º", " "))))
+  // U+1CBC is unassigned, and is the one code that would change again if it were simplified twice.
+  plain = written.replace("º", " ").replace("\u{1cbc}", " ")
+  text_search.fold(unicode.nfkd(with_numbers_apart(plain)))
 }
 
 // Puts spaces around the ² of 5² and the ½ of 12½, which NFKD would turn into ordinary digits.
@@ -107,12 +139,13 @@ fn without_thousands_dots(take plain: Text) -> Text {
   text
 }
 
-// Reads "casa nº 5" as "casa 5", or returns none if the name has no such sign.
-pub fn without_signs(name: Str) -> Text? {
+// Reads "casa nº 5" as "casa 5", or returns none if the name has no such sign. `is_number` says
+// that it's a door's number, or its note.
+pub fn without_signs(name: Str, is_number: Bool = false) -> Text? {
   words = written_words(name)
   var kept = List<Text>()
   for at, word in words {
-    if not is_sign(words, at) {
+    if not is_sign(words, at, is_number) {
       kept.push(word)
     } else if kept.last() is some(before) and would_merge(before, words[at + 1]) {
       kept[kept.size - 1] += " "
@@ -144,14 +177,14 @@ pub fn with_signs(number: Str) -> List<Text> {
 }
 
 fn has_room_for_sign(words: [Text], at: Size) -> Bool {
-  if at == 0 { return not is_sign(words, 0) }
+  if at == 0 { return not is_sign(words, 0, is_number: true) }
 
   begins_with_digit(words[at])
     and not begins_with_digit(words[at - 1])
-    and not is_sign(words, at - 1)
+    and not is_sign(words, at - 1, is_number: true)
 }
 
-fn is_sign(words: [Text], at: Size) -> Bool {
+fn is_sign(words: [Text], at: Size, is_number: Bool) -> Bool {
   next = words.get(at + 1) else return false
   word = words[at]
   if key(word) != "n" { return false }
@@ -162,6 +195,10 @@ fn is_sign(words: [Text], at: Size) -> Bool {
     if before.chars.all(char => kind_as_written(char) is not :separator) { return false }
     if key(before) == "s" and not before.ends_with(" ") { return false }
   }
+
+  // A bare N after a door's digits, or just before its note, is a letter as in 12-N (1º andar).
+  follows_digits = at > 0 and begins_with_digit(words[at - 1]) and not words[at - 1].has('(')
+  if is_number and (follows_digits or word.has('(')) and exact_words(word) == ["N"] { return false }
 
   // Without its º, it may be a word, as in "Beco no Alto". A bare N may be a block, as in N5.
   word.chars.any(char => char is 'º' | '°' | '№')
@@ -236,6 +273,7 @@ fn kind_of_lane(word: Str) -> Text {
     "av" => "avenida"
     "bc" | "bco" => "beco"
     "cam" => "caminho"
+    "esc" => "escadaria"
     "est" | "estr" => "estrada"
     "lad" | "ld" => "ladeira"
     "lg" | "lgo" => "largo"

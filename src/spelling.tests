@@ -183,3 +183,41 @@ test abbreviated {
   "Escadas Azuis"       => none
   "Beco da Escada Azul" => none
 }
+
+expect exact_words("Esc. N.º 1 n. 2, No 3 n° 4 SN")
+  == ["esc", "nº", "1", "N", "2", "nº", "3", "nº", "4", "s", "N"]
+
+fn check_exact_words(written: Str) {
+  exact = exact_words(written)
+  expect exact.map(word => copy key("x {word}")[2..]).join(" ").replace("escadaria", "esc")
+    == key(written).replace("escadaria", "esc")
+
+  // A respelling is put together from these words, and has to read back as them.
+  expect exact_words(exact.join(" ")) == exact
+  expect number_key(written).lower_ascii() == key(written)
+}
+
+test "the exact words of any text line up with its key" (written: Text) {
+  check_exact_words(written)
+}
+
+test "so do those of any character beside an N" {
+  for code in 0..0x3400 {
+    char = Char.of(u32(code)) else continue
+    check_exact_words("{char} n{char}5 {char}n.5 N {char}")
+  }
+}
+
+test number_key {
+  "N5"              => "N 5"
+  "nº N5"           => "n N 5"
+  "n. 5"            => "n 5"
+  "s/n (bloco N)"   => "s n bloco N"
+  "12 n. 3"         => "12 N 3"
+  "12 nº 3"         => "12 n 3"
+  "12 (n. 3)"       => "12 n 3"
+  "12-N (1º andar)" => "12 N 1 andar"
+  "N. (2)"          => "N 2"
+}
+
+expect without_signs("Quadra 3 n. 2") == "Quadra 3 2"

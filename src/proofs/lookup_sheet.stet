@@ -2,7 +2,7 @@
 part of lookup_sheet
 
 proof fn needed_ways_cover(rows: [Row], ways: [Way], address: Address, district: District) {
-  require lists(ways, address)
+  require lists(ways, address, district)
   require every way in ways {
     (any row in rows { row.key == way.key })
       or (way.key != way.plain and sort_alike(way.key, way.plain, district))
