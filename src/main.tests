@@ -1494,6 +1494,48 @@ test "an N after a door's digits, or before its note, is a letter" with scenario
   })
 }
 
+test "forward and same as accept a note that has the word on" with scenarios {
+  with_tool(() => {
+    write_file(
+      "w.walks",
+      """
+        rack 5
+        lane Beco
+          left 5
+            forward Ana to 9 (house on stilts) on Beco
+          left 9 (house on stilts), 9 (bar on the corner)
+        lane Rua Um
+          left 1 same as 9 (bar on the corner) on Beco
+        carrier Marta
+          up Beco
+          up Rua Um
+        """,
+    )
+    write_file(
+      "b.bag",
+      """
+        Rua Um 1
+        Ana | Beco 5
+        Beco 5
+        """,
+    )
+    expect run_command("w.walks --bag b.bag --only trial") == success("""
+      TRIAL ON A BAG OF 3 LETTERS
+      ===========================
+
+      Letters in each slot
+        Pass 1: 1 in A, 1 in B, 1 in C, 0 in D (check)
+
+      Marta, 3 letters
+        1  Beco 5                      "Beco 5"
+        2  Beco 9 (house on stilts)    "Ana | Beco 5"
+        3  Beco 9 (bar on the corner)  "Rua Um 1"
+
+      Check by hand, 0 letters
+      """)
+  })
+}
+
 type Damage = cut_off | drop_byte | write(u8)
 
 test "a damaged walks file is refused or compiled, and never crashes" (
