@@ -305,3 +305,33 @@ test "an N after a door's digits, or just before its note, sorts as an M does" {
 
   expect results[0] == results[1]
 }
+
+type Keyword = on | to | from | at | forward | casa
+
+// `first`, followed by each of the keywords and a letter.
+fn with_keywords(first: Str, keywords: [Keyword]) -> Text {
+  "{first}{keywords.map(keyword => " {keyword.name} x").join("")}"
+}
+
+test "forward and same as find any door that directions do, whatever words are in its names" (
+  in_lane: List<Keyword>,
+  in_number: List<Keyword>,
+  in_note: List<Keyword>,
+) {
+  lane = with_keywords("Beco", in_lane)
+  (number, note) = (with_keywords("9", in_number), with_keywords("bar", in_note))
+  place = each("{number} ({note})", "{number} {note}")
+  district = compile("""
+    lane {lane}
+      left {number} (loja), {number} ({note})
+    lane Rua
+      left 1 same as {place} on {lane}
+      left 2
+        forward Ana to {place} on {lane}
+    carrier M
+      up {lane}, from {place}
+    """)
+  expect district.route.stops.size == 1
+  expect district.destination("Rua 1") == :stop(0)
+  expect district.destination("Rua 2", "Ana") == :stop(0)
+}
