@@ -49,6 +49,7 @@
 - A resident's name can't contain `,` or `#`, and after `forward` it ends at the first `to`. One with nothing but punctuation, da, das, de, do and dos is empty. An apostrophe separates words, so `D'Ávila` isn't `Davila`.
 - A door's residents are in the order of the lines that name them, `forward` lines included. If a cell on a sheet stands for several namesakes, it has the spelling that comes first in the file.
 - A door may forward a name to two doors, or forward someone who also lives there. Their mail to it is then checked. It can't forward to itself.
+- After `forward` and `same as`, the lane comes after the first `on` that's outside parentheses and is followed by a lane's name.
 - A `forward` takes one person, so `forward Ana, Rui to …` is refused.
 - One lane that's both `Escadaria Azul` and `Escadinha Azul` shares `Esc. Azul` with nobody. `Escadaria nº 2` and `Escadinha 2` count as the same name. A mark may be called `Esc. Azul`. The shared heading is spelled like the first of those names in the file that has doors.
 - Where it matters how an envelope spells a lane's name, a cell has the whole address, as in `Esc. azul 2 3` under `Escadaria Azul 2`, if that's also door 2-3 of a shared `Esc. Azul`.

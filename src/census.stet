@@ -28,7 +28,8 @@ pub fn Census.new(map: Hillside) -> Census {
   var census = Census {}
   for notice in map.notices {
     for name in notice.names {
-      if notice.moved_to is some(reference) {
+      if notice.moved_to is some(readings) {
+        reference = map.choose_reading(readings)
         lane = map.find_lane(reference.lane, notice.line)
         door = lane.find_door(reference.place, notice.line)
         if departures.has((door, name.key)) {

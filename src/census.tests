@@ -41,6 +41,8 @@ test "mistakes under a door" {
     ("forward dos to 7 on B", "a name is missing"),
     ("forward to 7 on B", `expected "forward NAME to PLACE on LANE"`),
     ("forward Ana to 7", `expected "forward NAME to PLACE on LANE"`),
+    ("forward Ana to 7 (bar on B)", `expected "forward NAME to PLACE on LANE"`),
+    ("forward Ana to 7 (bar on B) on C", `no lane is called "C"`),
     ("forward Ana, Rui to 7 on B", "forward each name on a line of its own"),
     ("forward Ana to 7 on C", `no lane is called "C"`),
     ("forward Ana to 2 on B", `B has no door or mark called "2"`),

@@ -1,6 +1,6 @@
 // The map: the lanes, and what one passes on the way up each of them.
 import ./directory { Address, DoorId, are_read_by }
-import ./names
+import ./names { Reference }
 import ./notices { Notice }
 import ./outline { Line }
 import ./reader { Reader }
@@ -207,11 +207,19 @@ pub fn Hillside.find_close_calls(edit self) {
   for edit address in @addresses { address.reader = @reader }
 }
 
+// The first reading that names a lane. If none does, the first of all is the one to refuse.
+pub fn Hillside.choose_reading(self, readings: [Reference]) -> Reference {
+  readings[
+    readings.find_where(each => not @lane_index.find(spelling.key(each.lane)).is_empty()) else 0
+  ]
+}
+
 // Reads a reference such as "14 on Escadão".
 fn Hillside.find_door(self, reference: Str, line: Line) -> DoorId {
-  (number, some(name)) =
-    reference.cut_text(" on ") else fail line.mistake("expected \"same as NUMBER on LANE\"")
+  readings = names.read_reference(reference)
+  if readings.is_empty() { fail line.mistake("expected \"same as NUMBER on LANE\"") }
 
+  Reference { place: number, lane: name } = @choose_reading(readings)
   @refuse_shared_abbreviation(name, line)
   if not @lane_index.has_name_before(spelling.key(name), @lanes.size) {
     fail line.mistake("no lane above this one is called \"{name}\"")

@@ -19,6 +19,22 @@ pub fn parse(written: Str, line: Line, is_number: Bool = false) -> List<Text> {
   names
 }
 
+// A place on a lane, as in "14 on Escadão".
+pub data Reference { place: Text, lane: Text }
+
+// A place's name may have the word "on" too, and so may a lane's. This reads the reference at each
+// one that isn't inside a door's note.
+pub fn read_reference(written: Str) -> List<Reference> {
+  parts = written.split_text(" on ").list()
+  var readings = List<Reference>()
+  for at in 1..parts.size {
+    (place, lane) = (parts[..at].join(" on "), parts[at..].join(" on "))
+    if not (place.has('(') and lane.has(')')) { readings.push(Reference { place, lane }) }
+  }
+
+  readings
+}
+
 // Finds the items of a list by the keys of their names.
 pub type Index { main: Map<Text, List<Size>>, any: Map<Text, List<Size>> }
 

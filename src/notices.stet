@@ -1,5 +1,6 @@
 // Reads the lines under a door, which say who lives there and who has left.
 import ./directory { DoorId }
+import ./names { Reference, read_reference }
 import ./outline { Line }
 import ./spelling
 
@@ -7,11 +8,9 @@ import ./spelling
 pub type Name { pub readonly written: Text, pub readonly key: Text }
   claim @key == spelling.name_key(@written) and @key != ""
 
-// A place on a lane that may be further down the file, and so can't be looked up yet.
-pub data Reference { place: Text, lane: Text }
-
 // What one line says of the people that it names. If `moved_to` is none, they live at `door`.
-pub data Notice { door: DoorId, names: List<Name>, moved_to: Reference?, line: Line }
+// Otherwise it has the ways to read where they went, which may be further down the file.
+pub data Notice { door: DoorId, names: List<Name>, moved_to: List<Reference>?, line: Line }
 
 pub fn parse(line: Line, door: DoorId) -> Notice {
   notice = if line.after("home of") is some(list) {
@@ -32,15 +31,16 @@ pub fn parse(line: Line, door: DoorId) -> Notice {
   notice
 }
 
-fn parse_forward(written: Str, line: Line) -> (Name, Reference) {
+fn parse_forward(written: Str, line: Line) -> (Name, List<Reference>) {
   expected = "expected \"forward NAME to PLACE on LANE\""
   (name, some(reference)) = written.cut_text(" to ") else fail line.mistake(expected)
-  (place, some(lane)) = reference.cut_text(" on ") else fail line.mistake(expected)
+  readings = read_reference(reference)
+  if readings.is_empty() { fail line.mistake(expected) }
 
   // Read as one name, a list would forward nobody's mail.
   if name.has(',') { fail line.mistake("forward each name on a line of its own") }
 
-  (parse_name(name, line), Reference { place, lane })
+  (parse_name(name, line), readings)
 }
 
 fn parse_name(written: Str, line: Line) -> Name {
