@@ -1536,6 +1536,73 @@ test "forward and same as accept a note that has the word on" with scenarios {
   })
 }
 
+test "served doors that are printed alike are told apart by their stops" with scenarios {
+  with_tool(() => {
+    write_file(
+      "w.walks",
+      """
+        rack 4
+        lane Beco A
+          left s/n, 3, s/n
+          right s/n
+        carrier Marta
+          down Beco A, left side
+        """,
+    )
+    write_file(
+      "b.bag",
+      """
+        Beco A s/n
+        Beco A 3
+        """,
+    )
+    expect run_command("w.walks --bag b.bag") == success("""
+      ROUNDS
+      ======
+
+      Marta, 3 doors
+        1  Beco A s/n
+        2  Beco A 3
+        3  Beco A s/n
+
+      Warnings
+        Beco A s/n (line 3, stop 3) has no address to itself, so its mail is checked by hand.
+        Beco A s/n (line 3, stop 1) has no address to itself, so its mail is checked by hand.
+        Beco A s/n (line 4) is on nobody's walk, so its mail is checked by hand.
+
+      {how_to}
+
+      PASS 1 OF 1
+      ===========
+
+      Slot labels
+        A  Marta: Beco A 3
+        B  CHECK BY HAND
+
+      Lookup sheet
+        Beco A
+          3 → A        s/n → B (check)
+        Anything else → B (check)
+
+      Pickup order
+        Empty B first, and keep that mail apart to check by hand.
+        For Marta: A
+
+      TRIAL ON A BAG OF 2 LETTERS
+      ===========================
+
+      Letters in each slot
+        Pass 1: 1 in A, 1 in B (check)
+
+      Marta, 1 letter
+        2  Beco A 3  "Beco A 3"
+
+      Check by hand, 1 letter
+        "Beco A s/n" could be Beco A s/n (stop 3) or Beco A s/n (stop 1) or Beco A s/n
+      """)
+  })
+}
+
 type Damage = cut_off | drop_byte | write(u8)
 
 test "a damaged walks file is refused or compiled, and never crashes" (
