@@ -1,4 +1,5 @@
 import ./district { compile }
+import ./rounds
 
 const source = """
   lane Beco = Atalho
@@ -95,4 +96,39 @@ test "a sample letter has the addressee that its door is printed with" {
     == ["(illegible)", "A 1", "A s/n", "Ana|Lima | A s/n"]
   expect printout(district, district.plan_for(3), bag)
     .contains(`2  A s/n [Ana|Lima]  "Ana|Lima | A s/n"`)
+}
+
+// These are all one address, and are printed in three ways.
+table Plate | written: Str {
+  usual     | "s/n"
+  capitals  | "S/N"
+  joined    | "sn"
+}
+
+data Doorway { plate: Plate, is_served: Bool }
+
+test "warnings and doubts give a served door's stop just if another door is printed alike" (
+  first: Plate,
+  second: Doorway,
+  more: List<Doorway>,
+) {
+  doors = [Doorway { plate: first, is_served: true }, second] + more
+  lines = doors.map(door => " {if door.is_served { "left" } else { "right" }} {door.plate.written}")
+  district = compile("lane A\n{lines.join("\n")}\ncarrier M\n down A, left side")
+  warnings = rounds.printout(district)
+  var named = List<Text>()
+  for at, door in doors {
+    title = "A {door.plate.written}"
+    stop = "stop {doors[at..].count(other => other.is_served)}"
+    has_stop = door.is_served and doors.count(other => other.plate == door.plate) > 1
+    named.push(if has_stop { "{title} ({stop})" } else { title })
+
+    place = if has_stop { "line {at + 2}, {stop}" } else { "line {at + 2}" }
+    trouble = if door.is_served { "has no address to itself" } else { "is on nobody's walk" }
+    expect warnings.contains("  {title} ({place}) {trouble}")
+  }
+
+  rest = if doors.size > 3 { " or {doors.size - 3} more" } else { "" }
+  expect printout(district, district.plan_for(3), read_bag("A s/n"))
+    .ends_with(" could be {named.first_items(3).join(" or ")}{rest}\n")
 }
