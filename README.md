@@ -64,7 +64,7 @@ An address is any of a lane's names and then any of a door's numbers, with or wi
 
 A dot directly between a digit and exactly three digits marks thousands, on envelopes and in the walks file alike. So `1.200` is 1200, while `1.20`, `1.2000`, `1. 200` and `1-200` are two numbers each. That means that flat 101 of number 1 can't be written `1.101`: write `1-101`. A raised digit or a fraction sign never joins the ordinary digits beside it, so `5²` is `5-2` and `12½` is `12 1/2`. Doors are printed as the file writes them.
 
-Unless its addressee decides it, the first pass sends a letter to be checked by hand if its address could mean two doors, isn't on the map, or is on nobody's walk. So `Escadão 14` is checked, and `Esc. do Sabia, nº 14 - bar` is sorted. Lanes may share a nickname, and then only the numbers that they have in common are checked.
+Unless its addressee decides it, the first pass sends a letter to be checked by hand if its address could mean two doors, isn't on the map, or is on nobody's walk. So `Escadão 14` is checked, and `Esc. do Sabia, nº 14 - bar` is sorted. Where another door is printed exactly alike, the trial's "could be" and the warning of no address give a served door's stop, as in `Beco A s/n (stop 2)`. Lanes may share a nickname, and then only the numbers that they have in common are checked.
 
 `nº` may be spelled out as `n°`, `no`, `nr`, `num` or `número`, and never stands for a door's letter N, though `s/nº` is `s/n`. In the walks file, an N that follows a door's digits or comes just before its note is a letter, as in `12-N (1º andar)`. On an envelope, a bare `N` or `n.` may be either. So with doors `5` and `N5`, `nº 5` is sorted, `N5` is checked, and `nº N5` reaches the second door.
 

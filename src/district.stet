@@ -224,6 +224,20 @@ pub fn District.title(self, door: DoorId) -> Text {
 
 pub fn District.door_title(self, stop: Size) -> Text { @title(@route.stops[stop].door) }
 
+// The served doors that are printed exactly like another door on the map, each with its stop.
+pub fn District.stops_printed_alike(self) -> Map<DoorId, Size> {
+  all = List<DoorId>.filled_by(@map.doors.size, id => DoorId(id))
+  var stops = Map<DoorId, Size>()
+  for _, doors in all.group_by(door => @title(door)) {
+    if doors.size == 1 { continue }
+    for door in doors {
+      if @route.stop_at(door) is some(at) { stops[door] = at }
+    }
+  }
+
+  stops
+}
+
 pub fn District.lane_key(self, name: Str) -> Text { @map.reader.lane_key(name) }
 
 // The plan has a code for just those stops that some envelope could be sorted to.

@@ -24,9 +24,11 @@ pub fn printout(district: District) -> Text {
 
 fn warnings(district: District) -> List<Text> {
   route = district.route
+  printed_alike = district.stops_printed_alike()
   var found = List<Text>()
   for id, door in district.map.doors {
-    subject = "{district.title(DoorId(id))} (line {door.line})"
+    stop = if printed_alike.get(DoorId(id)) is some(at) { ", stop {at + 1}" } else { "" }
+    subject = "{district.title(DoorId(id))} (line {door.line}{stop})"
     if route.stop_at(DoorId(id)) is none {
       found.push("{subject} is on nobody's walk, so its mail is checked by hand.")
     } else if not district.can_reach(DoorId(id)) {

@@ -2,6 +2,7 @@
 import printf
 import random
 import unicode
+import ./directory { DoorId }
 import ./district { Destination, District, Doubt, is_plan_for }
 import ./layout { section, slot_name }
 import ./plan { Plan }
@@ -140,8 +141,10 @@ pub fn printout(district: District, plan: Plan, bag: [Envelope]) -> Text {
     text += section(title, unicode.format_table(rows, [:right]))
   }
 
-  doubts =
-    outcome.to_check.map(letter => "\"{bag[letter.id].line}\" {explain(letter.doubt, district)}")
+  printed_alike = district.stops_printed_alike()
+  doubts = outcome.to_check.map(
+    letter => "\"{bag[letter.id].line}\" {explain(letter.doubt, district, printed_alike)}"
+  )
   text + section("Check by hand, {doubts.size.with_noun("letter")}", doubts.join("\n"))
 }
 
@@ -163,10 +166,16 @@ fn slot_counts(outcome: Outcome, plan: Plan) -> Text {
   text
 }
 
-fn explain(doubt: Doubt, district: District) -> Text {
+fn explain(doubt: Doubt, district: District, printed_alike: Map<DoorId, Size>) -> Text {
   match doubt {
     :ambiguous(doors) => {
-      titles = doors.first.map(door => district.title(door)).join(" or ")
+      titles = doors.first
+        .map(door => {
+          stop = if printed_alike.get(door) is some(at) { " (stop {at + 1})" } else { "" }
+          district.title(door) + stop
+        })
+        .join(" or ")
+
       if doors.more == 0 { "could be {titles}" } else { "could be {titles} or {doors.more} more" }
     }
     :unknown => "isn't on the map"
