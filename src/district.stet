@@ -226,6 +226,9 @@ pub fn District.door_title(self, stop: Size) -> Text { @title(@route.stops[stop]
 
 // The served doors that are printed exactly like another door on the map, each with its stop.
 pub fn District.stops_printed_alike(self) -> Map<DoorId, Size> {
+  // No two doors have the same address to themselves, and this saves time.
+  if @own_addresses.size == @map.doors.size { return Map() }
+
   all = List<DoorId>.filled_by(@map.doors.size, id => DoorId(id))
   var stops = Map<DoorId, Size>()
   for _, doors in all.group_by(door => @title(door)) {

@@ -52,7 +52,7 @@ pub fn Reader.is_nickname(self, name: Str) -> Bool {
 // Names with the same key share a heading on the sheets.
 pub fn Reader.lane_key(self, name: Str) -> Text {
   key = spelling.key(name)
-  if @is_nickname(name) { nickname_key(key) } else { key }
+  if @shared.has(key) and spelling.is_abbreviated(name) { nickname_key(key) } else { key }
 }
 
 fn nickname_key(escadaria: Str) -> Text { "esc{escadaria.trim_prefix("escadaria")}" }
@@ -70,6 +70,10 @@ pub fn Reader.key(self, written: Str) -> Text {
 // The positions of the words in this address that `spelling.key` would take for something else.
 pub fn Reader.misread_words(self, lane: Str, number: Str) -> List<Size> {
   var found: List<Size> = if @is_nickname(lane) { [0] } else { [] }
+
+  // Most numbers are just digits, and this saves time.
+  if number.bytes.all(byte => byte.is_digit()) { return found }
+
   for at, word in spelling.number_key(number).words().list() {
     if word == "N" { found.push(spelling.key(lane).words().count() + at) }
   }

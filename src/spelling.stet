@@ -40,8 +40,8 @@ pub fn exact_words(written: Str) -> List<Text> {
 pub fn number_key(number: Str) -> Text {
   plain = key(number)
 
-  // Most numbers have no N but that of s/n, and this saves time.
-  if not " {plain} ".replace(" s n ", " ").contains(" n ") { return plain }
+  // Most numbers have no N but those of nº and s/n, and this saves time.
+  if not has_lone_n(plain) or not has_lone_n(key(number.replace("nº", " x "))) { return plain }
 
   written = written_words(number)
   var spelled_out = ""
@@ -55,6 +55,10 @@ pub fn number_key(number: Str) -> Text {
   }
 
   words.join(" ")
+}
+
+fn has_lone_n(key: Str) -> Bool {
+  key.has('n') and " {key} ".replace(" s n ", " ").contains(" n ")
 }
 
 pub fn is_abbreviated(name: Str) -> Bool { exact_words(name).first() == "esc" }
