@@ -34,6 +34,7 @@ pub fn Address.respellings(self) -> List<Address> {
 // An envelope shows this address just when it has the key of one of these.
 pub fn Address.forms(self) -> List<Address> {
   claim result.size > 0 and identical(result[0], self) and are_read_by(result, @reader)
+  claim identical(result, @signed_forms() + @signed_forms().flat_map(form => form.respellings()))
 
   signed = @signed_forms()
   respelled = signed.flat_map(form => form.respellings())
@@ -85,7 +86,7 @@ pub type Directory {
 
 pub fn Directory.new(addresses: [Address]) -> Directory {
   // No address is dropped, so an ambiguous one can't look certain.
-  claim result.addresses == addresses
+  claim identical(result.addresses, addresses)
 
   var directory = Directory {}
   for address in addresses { directory.add(address) }
@@ -94,7 +95,7 @@ pub fn Directory.new(addresses: [Address]) -> Directory {
 }
 
 fn Directory.add(edit self, address: Address) {
-  claim @addresses == old @addresses + [address]
+  claim identical(@addresses, old @addresses + [address])
 
   file_under(edit @doors_by_key, address.forms().map(form => form.key()), address.door)
   @addresses = proof_only(@addresses + [address])
@@ -172,7 +173,7 @@ pub fn Directory.own_addresses(
   addresses: [Address],
   reader: ProofOnly<Frozen<Reader>>,
 ) -> Map<DoorId, Text> {
-  proved require addresses == @addresses and are_read_by(addresses, reader)
+  proved require identical(addresses, @addresses) and are_read_by(addresses, reader)
   claim are_own_addresses(result, addresses, reader)
 
   var own = Map<DoorId, Text>()

@@ -24,7 +24,7 @@ pub type District {
   pub readonly overlaps: List<Stop>,  // where a carrier passes a door that an earlier one serves
   pub readonly rack: RackSize?,
 }
-  claim @directory.addresses == @map.addresses
+  claim identical(@directory.addresses, @map.addresses)
   claim are_own_addresses(@own_addresses, @map.addresses, @map.reader)
   claim is_index(@doors_by_addressee, @map.addresses, @census)
   claim tell_apart(@named_addresses, @map.addresses, @census, @map.reader)

@@ -68,10 +68,14 @@ spec fn agrees(row: Row, district: District) -> Bool {
     }
 }
 
-// This number and key are those of one of the addresses, with nº or without.
+// This number and key are those of one of the addresses, with nº or without, or of a respelling.
 spec fn is_written(number: Text, key: Text, addresses: [Address]) -> Bool {
   any address in addresses {
-    any form in address.forms() { number == label(form, address) and key == form.key() }
+    any form in address.signed_forms() {
+      (number == label(form, address) and key == form.key()) or any other in form.respellings() {
+        number == label(other, address) and key == other.key()
+      }
+    }
   }
 }
 
@@ -156,10 +160,25 @@ fn ways_to_try(addresses: [Address], district: District) -> List<Way> {
 
   // A row is spelled as the walks file has it, if it can be.
   var all = addresses.flat_map(address => ways_to_write(address, district))
+  spec unsorted = all
+  prove every address in addresses { lists(all, address, district) } by {
+    more_ways_list_it(ways_to_write(address, district), all, address, district)
+  }
+
   if all.any(way => way.is_respelled) { all.sort_by(way => way.is_respelled) }
-  prove every address in addresses { lists(all, address, district) }
+  prove every address in addresses { lists(all, address, district) } by {
+    more_ways_list_it(unsorted, all, address, district)
+  }
+
   prove every way in all { is_written(way.number, way.key, addresses) }
-  if district.census.residents.is_empty() { all } else { without_repeats(all) }
+  if district.census.residents.is_empty() { return all }
+
+  distinct = without_repeats(all)
+  prove every address in addresses { lists(distinct, address, district) } by {
+    more_ways_list_it(all, distinct, address, district)
+  }
+
+  distinct
 }
 
 fn without_repeats(ways: [Way]) -> List<Way> {
@@ -173,13 +192,16 @@ spec fn has_way(ways: [Way], key: Text, plain: Text) -> Bool {
   any way in ways { way.key == key and way.plain == plain }
 }
 
+spec fn lists_form(ways: [Way], form: Address, plain: Text, district: District) -> Bool {
+  has_way(ways, form.key(), plain)
+    and (is_spelled_freely(form, district)
+      or every other in form.respellings() { has_way(ways, other.key(), other.key()) })
+}
+
 spec fn lists(ways: [Way], address: Address, district: District) -> Bool {
   spec plain = address.key()
-  has_way(ways, plain, plain) and every form in address.signed_forms() {
-    has_way(ways, form.key(), plain)
-      and (is_spelled_freely(form, district)
-        or every other in form.respellings() { has_way(ways, other.key(), other.key()) })
-  }
+  has_way(ways, plain, plain)
+    and every form in address.signed_forms() { lists_form(ways, form, plain, district) }
 }
 
 fn ways_to_write(address: Address, district: District) -> List<Way> {
@@ -188,21 +210,46 @@ fn ways_to_write(address: Address, district: District) -> List<Way> {
 
   forms = address.signed_forms()
   keys = forms.map(form => form.key())
-  var ways = List<Way>()
-  for at, form in forms {
-    ways.push(Way { number: label(form, address), key: keys[at], plain: keys[0] })
-    others = form.respellings()
-    if others.any(other => sort_apart(other.key(), keys[at], district)) {
-      ways += others.map(other => Way {
-        number: label(other, address),
-        key: other.key(),
-        plain: other.key(),
-        is_respelled: true,
-      })
+  signed = List.filled_by(forms.size, at => Way {
+    number: label(forms[at], address),
+    key: keys[at],
+    plain: keys[0],
+  })
+
+  respelled = forms.flat_map(form => respelled_ways(form, address, district))
+  spec all = signed + respelled
+  prove every at, form in forms {
+    all[at].key == form.key() and has_way(all, form.key(), keys[0])
+  }
+
+  prove every form in forms {
+    every way in respelled_ways(form, address, district) { has_way(all, way.key, way.plain) }
+  }
+
+  prove every way in signed { is_written(way.number, way.key, [address]) }
+  prove every way in respelled { is_written(way.number, way.key, [address]) }
+  signed + respelled
+}
+
+// Has a way for each of the form's respellings, or none if they all sort as it does.
+fn respelled_ways(form: Address, address: Address, district: District) -> List<Way> {
+  claim is_spelled_freely(form, district)
+    or every other in form.respellings() { has_way(result, other.key(), other.key()) }
+  claim every way in result {
+    any other in form.respellings() {
+      way.number == label(other, address) and way.key == other.key()
     }
   }
 
-  ways
+  others = form.respellings()
+  if not others.any(other => sort_apart(other.key(), form.key(), district)) { return [] }
+
+  others.map(other => Way {
+    number: label(other, address),
+    key: other.key(),
+    plain: other.key(),
+    is_respelled: true,
+  })
 }
 
 // A row has the whole address if it spells the lane's name another way than its heading does.
