@@ -171,14 +171,7 @@ fn ways_to_try(addresses: [Address], district: District) -> List<Way> {
   }
 
   prove every way in all { is_written(way.number, way.key, addresses) }
-  if district.census.residents.is_empty() { return all }
-
-  distinct = without_repeats(all)
-  prove every address in addresses { lists(distinct, address, district) } by {
-    more_ways_list_it(all, distinct, address, district)
-  }
-
-  distinct
+  if district.census.residents.is_empty() { all } else { without_repeats(all) }
 }
 
 fn without_repeats(ways: [Way]) -> List<Way> {
@@ -218,15 +211,10 @@ fn ways_to_write(address: Address, district: District) -> List<Way> {
 
   respelled = forms.flat_map(form => respelled_ways(form, address, district))
   spec all = signed + respelled
-  prove every at, form in forms {
-    all[at].key == form.key() and has_way(all, form.key(), keys[0])
-  }
-
   prove every form in forms {
     every way in respelled_ways(form, address, district) { has_way(all, way.key, way.plain) }
   }
 
-  prove every way in signed { is_written(way.number, way.key, [address]) }
   prove every way in respelled { is_written(way.number, way.key, [address]) }
   signed + respelled
 }

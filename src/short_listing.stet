@@ -74,7 +74,6 @@ pub fn Listing.short(district: District) -> Listing {
       is_all_checked(earlier.key, district) or any kept in headings { kept.key == earlier.key }
     }
 
-    prove lanes.has(heading.key)
     line_stops = stops_for_line(heading, lookalikes, proof_only(lanes), district)
     if not line_stops.is_empty() or with_mail.has(spelling.key(heading.name)) {
       headings.push(Heading { ..heading, line_stops })

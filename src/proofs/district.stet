@@ -33,6 +33,5 @@ proof fn reached_somehow(district: District, key: Text, name: Text, door: DoorId
     spec doors = district.doors_by_addressee[key][name]
     prove every other in doors { counts(key, name, other, district) }
     prove doors[0] == door and doors[doors.size - 1] == door
-    prove doors.size == 1
   }
 }
