@@ -1,6 +1,8 @@
 #!/bin/sh
 # Sorts a bag for a district of 50,000 doors, and for a lane of as many that have no number but three
-# residents each, and prints their short sheets. Then expands directions that are nested 1,000 deep.
+# residents each, and prints their short sheets. Then does the same for 50,000 doors whose lanes all
+# share Esc. and whose numbers all have a twin with an N, and expands directions that are nested
+# 1,000 deep.
 set -eu
 
 awk 'BEGIN {
@@ -47,6 +49,26 @@ grep -v 'could be' out | awk -F '"' 'NF == 3 { print $2 }' | cmp - expected
 # No one slot takes all of this lane, so there's nothing to shorten.
 "$PROGRAM" homes.walks --only passes > full
 "$PROGRAM" homes.walks --short --only passes | cmp - full
+
+# Of the four letters for each number, the two with Esc. or a bare N could each mean several doors.
+awk 'BEGIN {
+  print "rack 12"
+  for (lane = 0; lane < 1000; lane++) {
+    name = (lane % 2 ? "Escadinha " : "Escadaria ") int(lane / 2)
+    walk = walk "\n  up " name
+    print "lane " name
+    for (door = 1; door <= 25; door++) {
+      print "  left " door ", N" door
+      print name ", nº " door "\n" name ", nº N" door > "expected"
+      print name ", N" door "\nEsc. " int(lane / 2) ", nº " door > "doubtful"
+    }
+  }
+  print "carrier Marta" walk
+}' > stairs.walks
+sort -r expected doubtful > bag
+"$PROGRAM" stairs.walks --short --bag bag > out
+[ "$(grep -c 'could be' out)" = 50000 ]
+grep -v 'could be' out | awk -F '"' 'NF == 3 { print $2 }' | cmp - expected
 
 awk 'BEGIN {
   for (lane = 0; lane <= 1000; lane++) print "lane Beco " lane "\n  left 1, 2"
