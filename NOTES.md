@@ -17,8 +17,8 @@
 8. Two ways of writing one number reach the same door, on the lookup sheets and in the trial alike. Digits that were written apart are never read as one number, except across a thousands dot.
 9. A name decides a letter only when it leaves exactly one door. Namesakes are never guessed between.
 10. For every name and address, the sheets and the trial agree, and the mail comes out in walking order in the fewest passes.
-11. With no residents in the file and no `|` in the bag, every printout is as it was before there were residents.
-12. Without `--short`, every printout is as it was before there was that option. With it, nothing changes but the lookup sheets, and none of them gets longer.
+11. With no residents in the file and no `|` in the bag, every printout is as it was before there were residents, except where lanes share `Esc.`, a door has a letter N or two doors are printed alike.
+12. Without `--short`, every printout is as it was before there was that option, with the same exceptions. With it, nothing changes but the lookup sheets, and none of them gets longer.
 13. A clerk who takes the first single line that fits an envelope sorts it as the trial does.
 14. `nº 5` and `N5` each sort the same way on the sheets as in the trial.
 

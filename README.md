@@ -122,7 +122,7 @@ The proofs cover what happens after the walks file and the bag have been read, a
 
 It's proved that the trial sorts the mail correctly. That a clerk gets the same result from the printout is only tested, and that includes the slot printed in each cell.
 
-The proofs also take as given which spellings count as the same address or name. So a row that's proved to be on a sheet may be spelled differently from the envelope: the row `nº 2-3` also stands for `N 2-3`.
+The proofs also take as given which spellings count as the same address or name, including where `Esc.` is shared and where an N is a letter. So a row that's proved to be on a sheet may be spelled differently from the envelope: the row `nº 2-3` also stands for `N 2-3`.
 
 Proved of the sorting:
 
@@ -139,7 +139,7 @@ Proved of the plan:
 
 Proved of what goes into the printout:
 
-- Every address on the map has a row under its lane, and another wherever `nº` changes the answer. No row is made up, and each lists just the names that change its answer.
+- Every address on the map has a row under its lane, and another wherever `nº`, a bare N or `Esc.` changes the answer. No row is made up, and each lists just the names that change its answer.
 - Whoever a letter is for, its row picks the same door as the trial, or says to check it when the trial does.
 - Between passes, the pickup order has every slot that the sheet sends mail to, once, in the trial's order.
 - The last pass's labels cover stretches of doors in walking order. Each door that gets mail is in a stretch with the right slot and carrier.
@@ -149,16 +149,16 @@ Proved of `--short`:
 
 - A heading is left off only if all its mail is checked by hand. Those that are left still agree with the trial.
 - The first pass has no single lines.
-- A single line gives each of its lane's sorted letters the slot and carrier that its cell would have. It does the same for every sorted letter to another lane whose address begins with the line's name.
+- A single line gives each of its lane's sorted letters the slot and carrier that its cell would have. It does the same for every sorted letter to another lane whose address begins with the line's name. Finding which names an address begins with is only tested.
 
 Only tested:
 
 - Reading the walks file and the bag: each door's addresses, who lives where, where each forward leads, and which lane a name means.
 - Turning directions into the doors that each carrier passes.
-- Spelling: which addresses or names count as the same, where one number ends and the next begins, and where `nº` may stand.
-- The printed text. That includes each cell's slot and carrier, the last pickup order and where to split a pile, which resident a door is printed with, the list of residents, the warnings, the sample bag, and the trial's counts and reasons.
+- Spelling: which addresses or names count as the same, where one number ends and the next begins, where `nº` may stand, which Ns are a door's letter, and which lanes share `Esc.`.
+- The printed text. That includes each cell's slot and carrier, the last pickup order and where to split a pile, which resident a door is printed with, the list of residents, the warnings, the sample bag, and the trial's counts and reasons, with the stops of doors that are printed alike.
 - That the printout works. A simulated clerk sorts respelled letters for generated hillsides, with `--short` and without, and has to agree with the trial and a separate model. Besides the printout, this clerk knows only the spelling rules, and takes the first single line that fits.
-- For `--short`: which lanes' names an address begins with, that every heading that may be shortened is, that nothing else changes, and that no sheet gets longer.
-- The options and exit codes, that a damaged file doesn't crash it, and that it copes with 50,000 doors of three residents each.
+- For `--short`: that a shared `Esc.` keeps its heading, that every heading that may be shortened is, that nothing else changes, and that no sheet gets longer.
+- The options and exit codes, that a damaged file doesn't crash it, and that it copes with 50,000 doors of three residents each, or that all share `Esc.` and have a twin with an N.
 
 Checked at run time: that each row of a sheet and each letter being dealt has a slot in the plan, and any index, lookup or sum that the compiler couldn't show to be safe. If one of these failed, the program would stop before it printed anything.
