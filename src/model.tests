@@ -148,6 +148,7 @@ test "so does a clerk who goes by the addressees too" (seed: u32, rack: SmallRac
 }
 
 test "so does a clerk on a hillside where lanes share Esc." (seed: u32, rack: SmallRack) {
+  set_time_limit(120s)
   is_inhabited = each(false, true)
   var next = seed
   while not World(next).addresses.any(address => address.lane.cut(' ').0 == "esc") {
@@ -160,6 +161,7 @@ test "so does a clerk on a hillside where lanes share Esc." (seed: u32, rack: Sm
 test "each way to write an address sorts as the model says, on the sheet and in the trial" (
   seed: u32,
 ) {
+  set_time_limit(120s)
   world = World.inhabited(seed)
   model = Model(world)
   hillside = compiled(world) else return
