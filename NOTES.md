@@ -1,11 +1,5 @@
 # Notes
 
-## Open questions
-1. Should `--short` give a lane a single line on the first sheet? The ticket asks for it in any pass, but for now it doesn't, even when there's only one pass. `Beco → A` would sort a letter for `Beco 99`, which isn't on the map and which the trial checks by hand. That breaks rule 10. Such letters are gone by the second pass.
-2. Should a lane get a single line if another lane's address begins with its name? Say that `Vila Nova` has a door `2`, and there's a lane `Vila Nova 2`. The line `Vila Nova 2 → B` would draw that door's mail, which breaks rules 1 and 10. For now the lane keeps its cells, except in a pass where the line is right for that mail too.
-3. Should a lane get a single line if it all goes to one slot, but for two carriers? For now it keeps its cells, since they don't end alike, and the clerk needs them to split the pile (rule 2).
-4. Should `--short` leave off a shared `Esc. Azul` whose mail is all checked, as it does any other nickname? For now it stays on every sheet that has `Escadaria Azul`. A clerk would otherwise look `Esc. Azul 5` up there, and sort a letter that the trial checks (rules 4 and 10).
-
 ## Rules that must always hold
 1. If I follow the passes, every recognized letter ends up in walking order, however the bag was mixed.
 2. Each carrier's mail ends up together.
@@ -14,20 +8,16 @@
 5. No letter is lost or doubled.
 6. The plan never needs more slots than my rack has, or more passes than it must.
 7. A lane's name means the same lane wherever the walks file refers to it.
-8. Two ways of writing one number reach the same door, on the lookup sheets and in the trial alike. Digits that were written apart are never read as one number, except across a thousands dot.
+8. Two ways of writing one number reach the same door. Digits that were written apart are never read as one number, except across a thousands dot.
 9. A name decides a letter only when it leaves exactly one door. Namesakes are never guessed between.
-10. For every name and address, the sheets and the trial agree, and the mail comes out in walking order in the fewest passes.
-11. With no residents in the file and no `|` in the bag, every printout is as it was before there were residents, except where lanes share `Esc.`, a door has a letter N or two doors are printed alike.
-12. Without `--short`, every printout is as it was before there was that option, with the same exceptions. With it, nothing changes but the lookup sheets, and none of them gets longer.
-13. A clerk who takes the first single line that fits an envelope sorts it as the trial does.
-14. `nº 5` and `N5` each sort the same way on the sheets as in the trial.
+10. For every name and address, however it's spelled, the sheets and the trial agree. That goes too for a clerk who takes the first single line that fits an envelope.
+11. `--short` changes nothing but the lookup sheets, and none of them gets longer.
 
 ## Other rules
 - The keywords and the sheets are in English. Addresses are read as Portuguese.
-- A door that two carriers pass goes to the first of them in the file, and the printout says so.
+- The rounds warn of each door that a carrier passes and an earlier one in the file serves.
 - The slot for checking by hand is emptied after the first pass, and is then used for sorting.
-- Carriers get slots of their own in the last pass if they all fit that way. Otherwise the pickup order says which piles to split, since that's quicker than another pass.
-- Letters for the same door stay in the order of the bag.
+- Where carriers share a slot, the pickup order says where to split the pile, since that's quicker than another pass.
 - A misspelled address, or one with a name or a postcode that no `|` sets apart, isn't recognized, and is checked by hand whoever it's for.
 - `9, 9 fundos` are two different numbers, so mail for 9 goes to the first. `9, 9 (fundos)` share a number, so mail for 9 is checked by hand.
 - A name or a number that the walks file writes with `nº` also goes by the same without it, so `nº 5, 5` share a number, and so do `casa nº 1, casa 1`. `N5` and `5` don't, and have no warning.
@@ -35,10 +25,10 @@
 - `nº` still fits an N in the name of a lane or a mark, so `Rua nº 5` could be door 5 of `Rua N`. It also fits an N after an S in a door's number, which is read as s/n. Only eight words of an address are told apart as N or `nº`, and any more could be either.
 - `nº` inside a lane's name, as in `Rua nº 1`, is recognized only if the walks file has it there. In a door's number, only the first four places for one are.
 - Raised digits that are side by side make one number, so `5²³` is `5-23`. Lowered digits are read like raised ones, and a symbol such as `②` like a fraction sign. A dot beside any of these doesn't mark thousands.
-- A door that no letter can reach, by its address or by a name, is on its round, but takes no room in the rack and is on no slot's label. A carrier with only such doors has no slot.
+- A door that no letter can reach, by its address or by a name, is on its round, but on no slot's label. A carrier with only such doors has no slot.
 - The printout calls a door by its lane's first name and its first number. If another door shares that address, it uses the first one that the door has to itself, so `5 = 7, 5 = 9` are printed as 7 and 9.
 - A door with no address to itself keeps its main address if any resident tells it apart there, and is otherwise printed with a later one. So with doors `5 = 7`, `5` and `7`, and an Ana at each of the first two, the first is `7 [Ana]`.
-- A door that only forwarded mail can reach takes room in the rack, and has no warning and no name in brackets.
+- A door that only forwarded mail can reach has no warning and no name in brackets.
 - A door on nobody's walk still makes an address that it shares ambiguous.
 - No two lanes may have the same first name, and no two carriers the same name. In directions and after `same as`, the first name of a lane or a place wins over another's later one. On an envelope it doesn't.
 - A detour at a door comes after that door, unless its direction skips that side. On a walk out and back it's taken once: on the way out, unless its door is only served on the way back.
@@ -53,7 +43,6 @@
 - A `forward` takes one person, so `forward Ana, Rui to …` is refused.
 - One lane that's both `Escadaria Azul` and `Escadinha Azul` shares `Esc. Azul` with nobody. `Escadaria nº 2` and `Escadinha 2` count as the same name. A mark may be called `Esc. Azul`. The shared heading is spelled like the first of those names in the file that has doors.
 - Where it matters how an envelope spells a lane's name, a cell has the whole address, as in `Esc. azul 2 3` under `Escadaria Azul 2`, if that's also door 2-3 of a shared `Esc. Azul`.
-- A number has a second row with `nº` wherever that changes the answer for any addressee.
 - With `--short`, cells with a name or with `nº` count like any others. So a lane on nobody's walk stays on the sheets if it forwards mail to a door that's served.
 - `home of` and `forward` are keywords only at the start of a line under a door, so `left 5, home of Ana` lists two doors.
 - `--only residents` prints just the heading if there are none.
