@@ -1,17 +1,12 @@
 // These tests run the real main on a simulated machine.
 import server/scenarios { CommandResult, run_command, write_file }
+import ./command { how_to, refusal, success }
 
 const sabia: [u8] = embed "../examples/sabia.walks"
 
 fn with_tool(scene: fn()) {
   scenarios.run(main, autostart: false, files: [("sabia", sabia)], scene)
 }
-
-fn refusal(exit_code: u8, message: Str) -> CommandResult {
-  CommandResult { exit_code, stderr: "pigeonhole: {message}\n" }
-}
-
-fn success(lines: Str) -> CommandResult { CommandResult { exit_code: 0, stdout: "{lines}\n" } }
 
 test "the example compiles without warnings" with scenarios {
   with_tool(() => {
@@ -60,201 +55,6 @@ test "--only prints one part of the whole" with scenarios {
     write_file("homes", "rack 3\nlane A\n left 1\n  home of Ana\ncarrier M\n up A")
     all_parts = Part.all.map(part => run_command("homes --only {part.name}").stdout)
     expect all_parts.join("\n") == run_command("homes").stdout
-  })
-}
-
-test "a # that's written for nº is refused, and doesn't hide the rest of the line" with scenarios {
-  with_tool(() => {
-    write_file(
-      "w.walks",
-      """
-        rack 4
-        lane Vila Nova
-          right casa 4
-          left casa #2, casa #3
-        carrier Marta
-          up Vila Nova
-        """,
-    )
-    expect run_command("w.walks") == refusal(
-      1,
-      `w.walks:4: write "nº" for a number, or put a space after the "#" for a comment`,
-    )
-  })
-}
-
-test "any other # starts a comment" with scenarios {
-  with_tool(() => {
-    write_file(
-      "w.walks",
-      """
-        rack 4
-        #1 first lane
-        lane Vila Nova
-          left 2, 6 # 2 dogs
-          #2 is blue
-          right 3 #dog
-          right 5 # see #4
-        carrier Marta
-          up Vila Nova
-        """,
-    )
-    expect run_command("w.walks --only rounds") == success("""
-      ROUNDS
-      ======
-
-      Marta, 4 doors
-        1  Vila Nova 2
-        2  Vila Nova 6
-        3  Vila Nova 3
-        4  Vila Nova 5
-      """)
-  })
-}
-
-// Runs a file in which Beco do Zé is a nickname above a "same as", and a name of `lower` below it.
-fn run_with_lower_lane(lower: Str) -> CommandResult {
-  write_file(
-    "w.walks",
-    """
-      rack 4
-      lane Beco da Paz = Beco do Zé
-        left 5, 7
-      lane Rua Um
-        left 2 same as 5 on Beco do Zé, 4
-      lane {lower}
-        left 5, 9
-      carrier Marta
-        up Beco da Paz
-      carrier João
-        up Rua Um
-        up {lower.cut_text(" = ").0}
-      """,
-  )
-  run_command("w.walks")
-}
-
-test "same as doesn't take a nickname above for a name that a lane below has too" with scenarios {
-  with_tool(() => {
-    expect run_with_lower_lane("Beco do Zé")
-      == refusal(1, `w.walks:5: "Beco do Zé" means a lane that isn't above this one`)
-    expect run_with_lower_lane("Beco das Flores = Beco do Zé")
-      == refusal(1, `w.walks:5: "Beco do Zé" could mean Beco da Paz or Beco das Flores`)
-  })
-}
-
-test "after same as, a first name above wins over a nickname below" with scenarios {
-  with_tool(() => {
-    write_file(
-      "w.walks",
-      """
-        rack 4
-        lane Beco do Zé
-          left 5, 7
-        lane Rua Um
-          left 2 same as 5 on Beco do Zé, 4
-        lane Beco das Flores = Beco do Zé
-          left 9
-        carrier Marta
-          up Beco do Zé
-          up Rua Um
-          up Beco das Flores
-        """,
-    )
-    expect run_command("w.walks --only rounds") == success("""
-      ROUNDS
-      ======
-
-      Marta, 4 doors
-        1  Beco do Zé 5
-        2  Beco do Zé 7
-        3  Rua Um 4
-        4  Beco das Flores 9
-      """)
-  })
-}
-
-fn write_rua_um(rack: Int, doors: Str) {
-  write_file("w.walks", "rack {rack}\nlane Rua Um\n  left {doors}\ncarrier Marta\n  up Rua Um\n")
-}
-
-test "1.200 is door 1200, on an envelope and in the walks file" with scenarios {
-  with_tool(() => {
-    write_rua_um(5, "1200, 1.350, 1-200, 1-20")
-    write_file(
-      "b.bag",
-      """
-        Rua Um 1.20
-        Rua Um 1. 200
-        Rua Um 1350
-        Rua Um, nº 1.200
-        Rua Um 1-350
-        Rua Um 1200
-        """,
-    )
-    expect run_command("w.walks --bag b.bag --only trial") == success("""
-      TRIAL ON A BAG OF 6 LETTERS
-      ===========================
-
-      Letters in each slot
-        Pass 1: 2 in A, 1 in B, 1 in C, 1 in D, 1 in E (check)
-
-      Marta, 5 letters
-        1  Rua Um 1200   "Rua Um, nº 1.200"
-        1  Rua Um 1200   "Rua Um 1200"
-        2  Rua Um 1.350  "Rua Um 1350"
-        3  Rua Um 1-200  "Rua Um 1. 200"
-        4  Rua Um 1-20   "Rua Um 1.20"
-
-      Check by hand, 1 letter
-        "Rua Um 1-350" isn't on the map
-      """)
-  })
-}
-
-test "doors 1.200 and 1200 share a number" with scenarios {
-  with_tool(() => {
-    write_rua_um(4, "1.200, 1200, 7")
-    expect run_command("w.walks --only rounds") == success("""
-      ROUNDS
-      ======
-
-      Marta, 3 doors
-        1  Rua Um 1.200
-        2  Rua Um 1200
-        3  Rua Um 7
-
-      Warnings
-        Rua Um 1.200 (line 3) has no address to itself, so its mail is checked by hand.
-        Rua Um 1200 (line 3) has no address to itself, so its mail is checked by hand.
-      """)
-  })
-}
-
-test "a raised digit or a fraction doesn't join the digits beside it" with scenarios {
-  with_tool(() => {
-    write_rua_um(5, "52, 12½, 121/2, 7-2")
-    write_file(
-      "b.bag",
-      "Rua Um 7²\nRua Um 5²\nRua Um 121/2\nRua Um 12 1/2\nRua Um 12½\nRua Um 52\n",
-    )
-    expect run_command("w.walks --bag b.bag --only trial") == success("""
-      TRIAL ON A BAG OF 6 LETTERS
-      ===========================
-
-      Letters in each slot
-        Pass 1: 1 in A, 2 in B, 1 in C, 1 in D, 1 in E (check)
-
-      Marta, 5 letters
-        1  Rua Um 52     "Rua Um 52"
-        2  Rua Um 12½    "Rua Um 12 1/2"
-        2  Rua Um 12½    "Rua Um 12½"
-        3  Rua Um 121/2  "Rua Um 121/2"
-        4  Rua Um 7-2    "Rua Um 7²"
-
-      Check by hand, 1 letter
-        "Rua Um 5²" isn't on the map
-      """)
   })
 }
 
@@ -627,15 +427,6 @@ test "each pass's sheet has cells for the names that matter" with scenarios {
       """)
   })
 }
-
-const how_to = """
-  HOW TO DO A PASS
-  ================
-
-  Hold the stack face up. Look up the top letter, and lay it FACE DOWN on the
-  pile in its slot. When the stack is dealt, pick up the piles in order, still
-  face down, each on top of the one before. Then turn the whole stack over.
-  """
 
 test "--short gives a lane one line in a pass that sends it all to one slot" with scenarios {
   with_tool(() => {
@@ -1490,48 +1281,6 @@ test "an N after a door's digits, or before its note, is a letter" with scenario
 
       Check by hand, 1 letter
         "Vila 14 (2º andar)" isn't on the map
-      """)
-  })
-}
-
-test "forward and same as accept a note that has the word on" with scenarios {
-  with_tool(() => {
-    write_file(
-      "w.walks",
-      """
-        rack 5
-        lane Beco
-          left 5
-            forward Ana to 9 (house on stilts) on Beco
-          left 9 (house on stilts), 9 (bar on the corner)
-        lane Rua Um
-          left 1 same as 9 (bar on the corner) on Beco
-        carrier Marta
-          up Beco
-          up Rua Um
-        """,
-    )
-    write_file(
-      "b.bag",
-      """
-        Rua Um 1
-        Ana | Beco 5
-        Beco 5
-        """,
-    )
-    expect run_command("w.walks --bag b.bag --only trial") == success("""
-      TRIAL ON A BAG OF 3 LETTERS
-      ===========================
-
-      Letters in each slot
-        Pass 1: 1 in A, 1 in B, 1 in C, 0 in D (check)
-
-      Marta, 3 letters
-        1  Beco 5                      "Beco 5"
-        2  Beco 9 (house on stilts)    "Ana | Beco 5"
-        3  Beco 9 (bar on the corner)  "Rua Um 1"
-
-      Check by hand, 0 letters
       """)
   })
 }

@@ -1,4 +1,6 @@
 import random
+import server/scenarios
+import ./command { run, success }
 import ./handwriting
 
 test "case, accents, punctuation and abbreviations don't matter" {
@@ -221,3 +223,75 @@ test number_key {
 }
 
 expect without_signs("Quadra 3 n. 2") == "Quadra 3 2"
+
+fn rua_um(rack: Int, doors: Str) -> Text {
+  "rack {rack}\nlane Rua Um\n  left {doors}\ncarrier Marta\n  up Rua Um\n"
+}
+
+test "1.200 is door 1200, on an envelope and in the walks file" with scenarios {
+  walks = rua_um(5, "1200, 1.350, 1-200, 1-20")
+  bag = """
+    Rua Um 1.20
+    Rua Um 1. 200
+    Rua Um 1350
+    Rua Um, nº 1.200
+    Rua Um 1-350
+    Rua Um 1200
+    """
+  expect run("w.walks --bag b.bag --only trial", walks, bag) == success("""
+    TRIAL ON A BAG OF 6 LETTERS
+    ===========================
+
+    Letters in each slot
+      Pass 1: 2 in A, 1 in B, 1 in C, 1 in D, 1 in E (check)
+
+    Marta, 5 letters
+      1  Rua Um 1200   "Rua Um, nº 1.200"
+      1  Rua Um 1200   "Rua Um 1200"
+      2  Rua Um 1.350  "Rua Um 1350"
+      3  Rua Um 1-200  "Rua Um 1. 200"
+      4  Rua Um 1-20   "Rua Um 1.20"
+
+    Check by hand, 1 letter
+      "Rua Um 1-350" isn't on the map
+    """)
+}
+
+test "doors 1.200 and 1200 share a number" with scenarios {
+  walks = rua_um(4, "1.200, 1200, 7")
+  expect run("w.walks --only rounds", walks) == success("""
+    ROUNDS
+    ======
+
+    Marta, 3 doors
+      1  Rua Um 1.200
+      2  Rua Um 1200
+      3  Rua Um 7
+
+    Warnings
+      Rua Um 1.200 (line 3) has no address to itself, so its mail is checked by hand.
+      Rua Um 1200 (line 3) has no address to itself, so its mail is checked by hand.
+    """)
+}
+
+test "a raised digit or a fraction doesn't join the digits beside it" with scenarios {
+  walks = rua_um(5, "52, 12½, 121/2, 7-2")
+  bag = "Rua Um 7²\nRua Um 5²\nRua Um 121/2\nRua Um 12 1/2\nRua Um 12½\nRua Um 52\n"
+  expect run("w.walks --bag b.bag --only trial", walks, bag) == success("""
+    TRIAL ON A BAG OF 6 LETTERS
+    ===========================
+
+    Letters in each slot
+      Pass 1: 1 in A, 2 in B, 1 in C, 1 in D, 1 in E (check)
+
+    Marta, 5 letters
+      1  Rua Um 52     "Rua Um 52"
+      2  Rua Um 12½    "Rua Um 12 1/2"
+      2  Rua Um 12½    "Rua Um 12½"
+      3  Rua Um 121/2  "Rua Um 121/2"
+      4  Rua Um 7-2    "Rua Um 7²"
+
+    Check by hand, 1 letter
+      "Rua Um 5²" isn't on the map
+    """)
+}
