@@ -1,3 +1,5 @@
+import server/scenarios
+import ./command { refusal, run }
 import ./district { compile }
 import ./outline { Mistake }
 
@@ -81,4 +83,34 @@ test "residents stand only under a line that lists one door" {
   source = "carrier M\n up A\nlane A\n left 1\n{last}"
   _ = compile(source) catch mistake { expect mistake.line == source.lines().size }
   expect compile(source) fails Mistake { .. }
+}
+
+test "residents under a line of two doors are refused" with scenarios {
+  walks = """
+    rack 4
+    lane Rua Um
+      left 2
+        home of Ana Lima
+      right 3, 5
+        home of Bia Reis
+    carrier Marta
+      up Rua Um
+    """
+  expect run("w.walks", walks)
+    == refusal(1, `w.walks:6: nothing can be indented under "right 3, 5"`)
+}
+
+test "a forward to a door that forwards the same name is refused" with scenarios {
+  walks = """
+    rack 4
+    lane Rua Um
+      left 2
+        forward Ana Lima to 4 on Rua Um
+      left 4
+        forward ANA DE LIMA to 6 on Rua Um
+      left 6
+    carrier Marta
+      up Rua Um
+    """
+  expect run("w.walks", walks) == refusal(1, "w.walks:4: Rua Um 4 forwards Ana Lima too")
 }

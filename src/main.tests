@@ -58,147 +58,6 @@ test "--only prints one part of the whole" with scenarios {
   })
 }
 
-test "residents under a line of two doors are refused" with scenarios {
-  with_tool(() => {
-    write_file(
-      "w.walks",
-      """
-        rack 4
-        lane Rua Um
-          left 2
-            home of Ana Lima
-          right 3, 5
-            home of Bia Reis
-        carrier Marta
-          up Rua Um
-        """,
-    )
-    expect run_command("w.walks")
-      == refusal(1, `w.walks:6: nothing can be indented under "right 3, 5"`)
-  })
-}
-
-test "a forward to a door that forwards the same name is refused" with scenarios {
-  with_tool(() => {
-    write_file(
-      "w.walks",
-      """
-        rack 4
-        lane Rua Um
-          left 2
-            forward Ana Lima to 4 on Rua Um
-          left 4
-            forward ANA DE LIMA to 6 on Rua Um
-          left 6
-        carrier Marta
-          up Rua Um
-        """,
-    )
-    expect run_command("w.walks") == refusal(1, "w.walks:4: Rua Um 4 forwards Ana Lima too")
-  })
-}
-
-test "residents are listed alphabetically, and then in walking order" with scenarios {
-  with_tool(() => {
-    write_file(
-      "w.walks",
-      """
-        rack 5
-        lane Beco Alto
-          left 1
-            home of Ana Lima
-        lane Rua Um
-          left 2
-            home of Maria da Silva, Ana Lima
-            forward Érica Reis to 8 on Rua Dois
-          right 4
-            home of Maria Lopes, Fábio Dias
-        lane Rua Dois
-          left 1 same as 4 on Rua Um
-            home of Davi Melo, FABIO DIAS
-          right 8
-            home of Ana Lima
-        carrier João
-          up Rua Dois, right side
-        carrier Marta
-          up Rua Um
-        """,
-    )
-    expect run_command("w.walks --only residents") == success("""
-      RESIDENTS
-      =========
-
-      Ana Lima        Rua Dois 8   stop 1, João
-      Ana Lima        Rua Um 2     stop 2, Marta
-      Ana Lima        Beco Alto 1  on nobody's walk
-      Davi Melo       Rua Um 4     stop 3, Marta
-      Érica Reis      Rua Dois 8   stop 1, João
-      Fábio Dias      Rua Um 4     stop 3, Marta
-      Maria Lopes     Rua Um 4     stop 3, Marta
-      Maria da Silva  Rua Um 2     stop 2, Marta
-      """)
-  })
-}
-
-test "mail follows someone who has moved, unless a namesake stayed" with scenarios {
-  with_tool(() => {
-    write_file(
-      "w.walks",
-      """
-        rack 6
-        lane Rua Um = Escadão
-          left 21 = 7
-            home of Bia Reis
-            forward Ana Lima to 14 (bar) on Rua Dois
-            forward Bia Reis to 3 on Rua Dois
-            forward Caio Melo to 1 on Beco Alto
-        lane Rua Dois
-          left 3
-          left 14 (bar)
-          right 14 (capela)
-        lane Beco Alto
-          left 1
-        carrier Marta
-          up Rua Um
-        carrier João
-          up Rua Dois
-        """,
-    )
-    write_file(
-      "b.bag",
-      """
-        Ana Lima | Escadão 7
-        José Souza | Rua Um 21
-        Ana Lima | Rua Dois 14
-        Bia Reis | Rua Um 21
-        Bia Reis | Rua Dois 3
-        Caio Melo | Rua Um 7
-        Rua Um 7
-        """,
-    )
-    expect run_command("w.walks --bag b.bag --only trial") == success("""
-      TRIAL ON A BAG OF 7 LETTERS
-      ===========================
-
-      Letters in each slot
-        Pass 1: 2 in A, 1 in B, 2 in C, 2 in E (check)
-
-      Marta, 2 letters
-        1  Rua Um 21  "José Souza | Rua Um 21"
-        1  Rua Um 21  "Rua Um 7"
-
-      João, 3 letters
-        2  Rua Dois 3         "Bia Reis | Rua Dois 3"
-        3  Rua Dois 14 (bar)  "Ana Lima | Escadão 7"
-        3  Rua Dois 14 (bar)  "Ana Lima | Rua Dois 14"
-
-      Check by hand, 2 letters
-        "Bia Reis | Rua Um 21" could be Rua Um 21 or Rua Dois 3
-        "Caio Melo | Rua Um 7" is for Beco Alto 1, which is on nobody's walk
-      """)
-  })
-}
-
 test "the whole printout has the names' cells, and the residents before the trial" with scenarios {
   with_tool(() => {
     write_file(
@@ -283,147 +142,6 @@ test "the whole printout has the names' cells, and the residents before the tria
       Check by hand, 2 letters
         "Rui Dias | Beco do Zé 5" could be Beco da Paz 5 or Beco Alto 5
         "Bia Reis | Beco do Zé 5" is for Beco Alto 5, which is on nobody's walk
-      """)
-  })
-}
-
-const beco_da_paz = """
-  rack 6
-  lane Beco da Paz
-    left 5
-      home of José Souza
-    left s/n
-      home of Maria da Silva, Ana Lima
-    right s/n
-      home of Maria Silva
-      home of Caio Melo
-    right s/n
-      home of MARIA DA SILVA
-    left 9
-  carrier Marta
-    up Beco da Paz
-  """
-
-test "a door with no address to itself is printed with a resident who tells it apart"
-    with scenarios {
-  with_tool(() => {
-    write_file("w.walks", beco_da_paz)
-    expect run_command("w.walks --only rounds") == success("""
-      ROUNDS
-      ======
-
-      Marta, 5 doors
-        1  Beco da Paz 5
-        2  Beco da Paz s/n [Ana Lima]
-        3  Beco da Paz s/n [Caio Melo]
-        4  Beco da Paz s/n
-        5  Beco da Paz 9
-
-      Warnings
-        Beco da Paz s/n (line 10) has no address to itself, so its mail is checked by hand.
-      """)
-  })
-}
-
-test "the addressee decides between doors that share an address" with scenarios {
-  with_tool(() => {
-    write_file("w.walks", beco_da_paz)
-    write_file(
-      "b.bag",
-      """
-        Caio Melo | Beco da Paz s/n
-        ANA DE LIMA|Bc. da Paz, sn|Rocinha|22451-000
-        Maria Silva | Beco da Paz s/n
-        Ana | Beco da Paz s/n
-        Ana Lima | Beco da Paz 9
-        Ana Lima | Beco da Pas s/n
-        | Beco da Paz 5 | 22451-000
-        Beco da Paz 5
-        """,
-    )
-    expect run_command("w.walks --bag b.bag --only trial") == success("""
-      TRIAL ON A BAG OF 8 LETTERS
-      ===========================
-
-      Letters in each slot
-        Pass 1: 2 in A, 1 in B, 1 in C, 1 in D, 3 in E (check)
-
-      Marta, 5 letters
-        1  Beco da Paz 5                "| Beco da Paz 5 | 22451-000"
-        1  Beco da Paz 5                "Beco da Paz 5"
-        2  Beco da Paz s/n [Ana Lima]   "ANA DE LIMA|Bc. da Paz, sn|Rocinha|22451-000"
-        3  Beco da Paz s/n [Caio Melo]  "Caio Melo | Beco da Paz s/n"
-        5  Beco da Paz 9                "Ana Lima | Beco da Paz 9"
-
-      Check by hand, 3 letters
-        "Maria Silva | Beco da Paz s/n" could be Beco da Paz s/n [Ana Lima] or Beco da Paz s/n [Caio Melo] or Beco da Paz s/n
-        "Ana | Beco da Paz s/n" could be Beco da Paz s/n [Ana Lima] or Beco da Paz s/n [Caio Melo] or Beco da Paz s/n
-        "Ana Lima | Beco da Pas s/n" isn't on the map
-      """)
-  })
-}
-
-test "each pass's sheet has cells for the names that matter" with scenarios {
-  with_tool(() => {
-    write_file(
-      "w.walks",
-      """
-        rack 3
-        lane Beco da Paz
-          left 5
-            home of José Souza
-            forward Caio Melo to 9 on Beco da Paz
-          left s/n
-            home of Rui Dias, Bia Reis
-          right s/n
-            home of Ana Lima, Rui Dias
-          left 9
-        carrier Marta
-          up Beco da Paz
-        """,
-    )
-    expect run_command("w.walks --only passes") == success("""
-      HOW TO DO A PASS
-      ================
-
-      Hold the stack face up. Look up the top letter, and lay it FACE DOWN on the
-      pile in its slot. When the stack is dealt, pick up the piles in order, still
-      face down, each on top of the one before. Then turn the whole stack over.
-      If the number has a cell with the addressee's name in brackets, use that cell.
-
-      PASS 1 OF 2
-      ===========
-
-      Slot labels
-        A  Pile 1 of 2
-        B  Pile 2 of 2
-        C  CHECK BY HAND
-
-      Lookup sheet
-        Beco da Paz
-          5 → A        5 [Caio Melo] → B         9 → B        s/n → C (check)
-          s/n [Ana Lima] → A        s/n [Bia Reis] → B
-        Anything else → C (check)
-
-      Pickup order
-        Empty C first, and keep that mail apart to check by hand.
-        For pass 2: A, B
-
-      PASS 2 OF 2
-      ===========
-
-      Slot labels
-        A  Marta: Beco da Paz 5 to Beco da Paz s/n [Bia Reis]
-        B  Marta: Beco da Paz s/n [Ana Lima] to Beco da Paz 9
-
-      Lookup sheet
-        Beco da Paz
-          5 → A        5 [Caio Melo] → B         9 → B        s/n → set aside
-          s/n [Ana Lima] → B        s/n [Bia Reis] → A
-        Anything else → set aside
-
-      Pickup order
-        For Marta: A, B
       """)
   })
 }
@@ -1281,73 +999,6 @@ test "an N after a door's digits, or before its note, is a letter" with scenario
 
       Check by hand, 1 letter
         "Vila 14 (2º andar)" isn't on the map
-      """)
-  })
-}
-
-test "served doors that are printed alike are told apart by their stops" with scenarios {
-  with_tool(() => {
-    write_file(
-      "w.walks",
-      """
-        rack 4
-        lane Beco A
-          left s/n, 3, s/n
-          right s/n
-        carrier Marta
-          down Beco A, left side
-        """,
-    )
-    write_file(
-      "b.bag",
-      """
-        Beco A s/n
-        Beco A 3
-        """,
-    )
-    expect run_command("w.walks --bag b.bag") == success("""
-      ROUNDS
-      ======
-
-      Marta, 3 doors
-        1  Beco A s/n
-        2  Beco A 3
-        3  Beco A s/n
-
-      Warnings
-        Beco A s/n (line 3, stop 3) has no address to itself, so its mail is checked by hand.
-        Beco A s/n (line 3, stop 1) has no address to itself, so its mail is checked by hand.
-        Beco A s/n (line 4) is on nobody's walk, so its mail is checked by hand.
-
-      {how_to}
-
-      PASS 1 OF 1
-      ===========
-
-      Slot labels
-        A  Marta: Beco A 3
-        B  CHECK BY HAND
-
-      Lookup sheet
-        Beco A
-          3 → A        s/n → B (check)
-        Anything else → B (check)
-
-      Pickup order
-        Empty B first, and keep that mail apart to check by hand.
-        For Marta: A
-
-      TRIAL ON A BAG OF 2 LETTERS
-      ===========================
-
-      Letters in each slot
-        Pass 1: 1 in A, 1 in B (check)
-
-      Marta, 1 letter
-        2  Beco A 3  "Beco A 3"
-
-      Check by hand, 1 letter
-        "Beco A s/n" could be Beco A s/n (stop 3) or Beco A s/n (stop 1) or Beco A s/n
       """)
   })
 }

@@ -1,3 +1,5 @@
+import server/scenarios
+import ./command { run, success }
 import ./district { compile }
 
 const source = """
@@ -417,4 +419,64 @@ test "the rows tell a door's letter N from nº" {
     Anything else → D (check)
 
     """
+}
+
+test "each pass's sheet has cells for the names that matter" with scenarios {
+  walks = """
+    rack 3
+    lane Beco da Paz
+      left 5
+        home of José Souza
+        forward Caio Melo to 9 on Beco da Paz
+      left s/n
+        home of Rui Dias, Bia Reis
+      right s/n
+        home of Ana Lima, Rui Dias
+      left 9
+    carrier Marta
+      up Beco da Paz
+    """
+  expect run("w.walks --only passes", walks) == success("""
+    HOW TO DO A PASS
+    ================
+
+    Hold the stack face up. Look up the top letter, and lay it FACE DOWN on the
+    pile in its slot. When the stack is dealt, pick up the piles in order, still
+    face down, each on top of the one before. Then turn the whole stack over.
+    If the number has a cell with the addressee's name in brackets, use that cell.
+
+    PASS 1 OF 2
+    ===========
+
+    Slot labels
+      A  Pile 1 of 2
+      B  Pile 2 of 2
+      C  CHECK BY HAND
+
+    Lookup sheet
+      Beco da Paz
+        5 → A        5 [Caio Melo] → B         9 → B        s/n → C (check)
+        s/n [Ana Lima] → A        s/n [Bia Reis] → B
+      Anything else → C (check)
+
+    Pickup order
+      Empty C first, and keep that mail apart to check by hand.
+      For pass 2: A, B
+
+    PASS 2 OF 2
+    ===========
+
+    Slot labels
+      A  Marta: Beco da Paz 5 to Beco da Paz s/n [Bia Reis]
+      B  Marta: Beco da Paz s/n [Ana Lima] to Beco da Paz 9
+
+    Lookup sheet
+      Beco da Paz
+        5 → A        5 [Caio Melo] → B         9 → B        s/n → set aside
+        s/n [Ana Lima] → B        s/n [Bia Reis] → A
+      Anything else → set aside
+
+    Pickup order
+      For Marta: A, B
+    """)
 }

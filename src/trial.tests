@@ -1,3 +1,5 @@
+import server/scenarios
+import ./command { how_to, run, success }
 import ./district { compile }
 import ./rounds
 
@@ -131,4 +133,63 @@ test "warnings and doubts give a served door's stop just if another door is prin
   rest = if doors.size > 3 { " or {doors.size - 3} more" } else { "" }
   expect printout(district, district.plan_for(3), read_bag("A s/n"))
     .ends_with(" could be {named.first_items(3).join(" or ")}{rest}\n")
+}
+
+test "served doors that are printed alike are told apart by their stops" with scenarios {
+  walks = """
+    rack 4
+    lane Beco A
+      left s/n, 3, s/n
+      right s/n
+    carrier Marta
+      down Beco A, left side
+    """
+  bag = """
+    Beco A s/n
+    Beco A 3
+    """
+  expect run("w.walks --bag b.bag", walks, bag) == success("""
+    ROUNDS
+    ======
+
+    Marta, 3 doors
+      1  Beco A s/n
+      2  Beco A 3
+      3  Beco A s/n
+
+    Warnings
+      Beco A s/n (line 3, stop 3) has no address to itself, so its mail is checked by hand.
+      Beco A s/n (line 3, stop 1) has no address to itself, so its mail is checked by hand.
+      Beco A s/n (line 4) is on nobody's walk, so its mail is checked by hand.
+
+    {how_to}
+
+    PASS 1 OF 1
+    ===========
+
+    Slot labels
+      A  Marta: Beco A 3
+      B  CHECK BY HAND
+
+    Lookup sheet
+      Beco A
+        3 → A        s/n → B (check)
+      Anything else → B (check)
+
+    Pickup order
+      Empty B first, and keep that mail apart to check by hand.
+      For Marta: A
+
+    TRIAL ON A BAG OF 2 LETTERS
+    ===========================
+
+    Letters in each slot
+      Pass 1: 1 in A, 1 in B (check)
+
+    Marta, 1 letter
+      2  Beco A 3  "Beco A 3"
+
+    Check by hand, 1 letter
+      "Beco A s/n" could be Beco A s/n (stop 3) or Beco A s/n (stop 1) or Beco A s/n
+    """)
 }
