@@ -1,6 +1,7 @@
 import server/scenarios
 import ./command { run, success }
 import ./district { compile }
+import ./sheets { first_sheet, short_sheets }
 
 const source = """
   lane Beco = Atalho
@@ -84,11 +85,6 @@ test "a slot that two carriers share has both their labels, and is split" {
       For João: B
 
     """)
-}
-
-fn first_sheet(walks: Str) -> Text {
-  district = compile(walks)
-  Listing(district).sheet(district.plan_for(9), 0)
 }
 
 test "a number has a second row where nº settles which door is meant" {
@@ -220,150 +216,6 @@ test "a number has a second row where nº matters only for a name" {
       nº 5 → B (check)          nº 5 [Rui] → A
 
     """
-}
-
-// The lookup sheet for each pass, as --short prints it.
-fn short_sheets(walks: Str, rack: Int) -> List<Text> {
-  district = compile(walks)
-  pages = printout(district, district.plan_for(rack), is_short: true).split_text("Lookup sheet\n")
-  pages.list()[1..].map(page => page.cut_text("\n\n").0.lines().map(line => line[2..]).join("\n"))
-}
-
-test "short sheets leave off a lane or a nickname whose mail is all checked" {
-  walks = """
-    lane Beco = Atalho
-      left 1, 2, 3
-    lane Ladeira = Atalho
-      left 1, 2, 3
-    lane Vila
-      left s/n, s/n
-    carrier M
-      up Beco
-      up Vila
-    """
-  expect short_sheets(walks, 3) == [
-    "Beco\n  1 → A        2 → B        3 → A\nAnything else → C (check)",
-    "Beco\n  1 → A        2 → A        3 → B\nAnything else → set aside",
-  ]
-}
-
-test "a short sheet keeps a lane on nobody's walk that forwards someone's mail" {
-  walks = """
-    lane Beco
-      left 1
-    lane Ladeira
-      left 1
-        forward Ana to 1 on Beco
-      left 2
-    carrier M
-      up Beco
-    """
-  expect short_sheets(walks, 3)[0] == """
-    Beco
-      1 → A
-    Ladeira
-      1 → B (check)             1 [Ana] → A               2 → B (check)
-    Anything else → B (check)
-    """
-}
-
-test "a short sheet has no headings if no door can be reached" {
-  expect short_sheets("lane Beco\n left s/n, s/n\ncarrier M\n up Beco", 3)
-    == ["Anything else → B (check)"]
-}
-
-test "the first sheet keeps its cells, so that a number that isn't on the map is checked" {
-  walks = "lane Beco\n left 1\nlane Vila\n left 1, 2\ncarrier M\n up Beco\n up Vila"
-  expect short_sheets(walks, 4)
-    == ["Beco\n  1 → A\nVila\n  1 → B        2 → C\nAnything else → D (check)"]
-  expect short_sheets(walks, 2) == [
-    "Beco\n  1 → A\nVila\n  1 → A        2 → A\nAnything else → B (check)",
-    "Beco → A\nVila\n  1 → B        2 → A\nAnything else → set aside",
-    "Beco → A\nVila\n  1 → A        2 → B\nAnything else → set aside",
-  ]
-}
-
-test "a lane that two carriers share in one slot keeps its cells, for splitting the pile" {
-  walks = """
-    lane Beco
-      left 1, 2
-    lane Vila
-      left 1
-      right 2
-    carrier Marta
-      up Beco
-      up Vila, left side
-    carrier João
-      up Vila, right side
-    """
-  expect short_sheets(walks, 2)[2] == """
-    Beco → A
-    Vila
-      1 → B for Marta           2 → B for João
-    Anything else → set aside
-    """
-}
-
-test "a lane keeps its cells if someone's mail is forwarded to another slot" {
-  walks = """
-    lane Beco
-      left 1
-        forward Ana to 1 on Vila
-      left 2
-    lane Vila
-      left 1
-    carrier M
-      up Beco
-      up Vila
-    """
-  expect short_sheets(walks, 3)[1] == """
-    Beco
-      1 → A        1 [Ana] → B               2 → A
-    Vila → B
-    Anything else → set aside
-    """
-}
-
-// The last short sheet, where the first two lanes have two doors each, and a slot each.
-fn last_sheet_with(first: Str, doors: Str, second: Str) -> Text {
-  lanes = "lane {first}\n{doors}\nlane {second}\n left 7, 8"
-  short_sheets("{lanes}\ncarrier M\n up {first}\n up {second}", 3)[1]
-}
-
-test "a lane keeps its cells if its line would draw another lane's mail to the wrong slot" {
-  cells = "  7 → B        8 → B\nAnything else → set aside"
-  (door, its_cells) =
-    each(("2", "2 → A"), ("2-3", "2-3 → A"), ("2 (bar)", "2 → A        2 (bar) → A"))
-  expect last_sheet_with("Vila Nova", " left 1, {door}", "Vila Nova 2")
-    == "Vila Nova\n  1 → A        {its_cells}\nVila Nova 2\n{cells}"
-  expect last_sheet_with("Rua", " left 1, 2", "Rua N")
-    == "Rua\n  1 → A        2 → A\nRua N\n{cells}"
-
-  by_name = " left 2\n  home of Ana\n left 2\n  home of Rui"
-  expect last_sheet_with("Vila", by_name, "Vila 2")
-    == "Vila\n  2 → set aside             2 [Ana] → A               2 [Rui] → A\nVila 2\n{cells}"
-}
-
-test "a name that begins with another lane's has its line, and the shorter name keeps its cells" {
-  second = each("Vila Nova", "Vila 2", "Vila 20 de Maio")
-  expect last_sheet_with("Vila", " left 1, 20", second)
-    == "Vila\n  1 → A        20 → A\n{second} → B\nAnything else → set aside"
-}
-
-test "another lane's mail doesn't stand in the way of a line that's right for it" {
-  walks = """
-    lane Vila
-      left 2
-    lane Vila 2
-      left 7
-    lane Beco
-      left 1
-    carrier M
-      up Vila
-      up Vila 2
-      up Beco
-    """
-  expect short_sheets(walks, 3)[1] == "Beco → B\nVila → A\nVila 2 → A\nAnything else → set aside"
 }
 
 test "a shared Esc. stays on the short sheets while its Escadaria does, even if it's all checked" {
