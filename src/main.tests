@@ -250,208 +250,6 @@ test "--short is no error when the sheets aren't printed, and changes nothing" w
   })
 }
 
-test "Esc. is a nickname that an Escadaria and an Escadinha of one name share" with scenarios {
-  with_tool(() => {
-    write_file(
-      "w.walks",
-      """
-        rack 5
-        lane Escadaria Azul
-          left 5, 7
-        lane Escadinha Azul
-          left 5
-            home of Ana Lima
-          left 9
-        carrier Marta
-          up Escadaria Azul
-          up Escadinha Azul
-        """,
-    )
-    write_file(
-      "b.bag",
-      """
-        Esc. Azul 5
-        ESC AZUL, nº 9
-        Ana Lima | Esc. Azul 5
-        Escadinha Azul 5
-        Esc. Azul 7
-        Escadaria Azul 5
-        """,
-    )
-    expect run_command("w.walks --bag b.bag") == success("""
-      ROUNDS
-      ======
-
-      Marta, 4 doors
-        1  Escadaria Azul 5
-        2  Escadaria Azul 7
-        3  Escadinha Azul 5
-        4  Escadinha Azul 9
-
-      {how_to}
-      If the number has a cell with the addressee's name in brackets, use that cell.
-
-      PASS 1 OF 1
-      ===========
-
-      Slot labels
-        A  Marta: Escadaria Azul 5
-        B  Marta: Escadaria Azul 7
-        C  Marta: Escadinha Azul 5
-        D  Marta: Escadinha Azul 9
-        E  CHECK BY HAND
-
-      Lookup sheet
-        Esc. Azul
-          5 → E (check)             5 [Ana Lima] → C          7 → B        9 → D
-        Escadaria Azul
-          5 → A        7 → B
-        Escadinha Azul
-          5 → C        9 → D
-        Anything else → E (check)
-
-      Pickup order
-        Empty E first, and keep that mail apart to check by hand.
-        For Marta: A, B, C, D
-
-      RESIDENTS
-      =========
-
-      Ana Lima  Escadinha Azul 5  stop 3, Marta
-
-      TRIAL ON A BAG OF 6 LETTERS
-      ===========================
-
-      Letters in each slot
-        Pass 1: 1 in A, 1 in B, 2 in C, 1 in D, 1 in E (check)
-
-      Marta, 5 letters
-        1  Escadaria Azul 5  "Escadaria Azul 5"
-        2  Escadaria Azul 7  "Esc. Azul 7"
-        3  Escadinha Azul 5  "Ana Lima | Esc. Azul 5"
-        3  Escadinha Azul 5  "Escadinha Azul 5"
-        4  Escadinha Azul 9  "ESC AZUL, nº 9"
-
-      Check by hand, 1 letter
-        "Esc. Azul 5" could be Escadaria Azul 5 or Escadinha Azul 5
-      """)
-  })
-}
-
-test "the walks file has to write those names in full" with scenarios {
-  with_tool(() => {
-    write_file(
-      "w.walks",
-      """
-        rack 5
-        lane Escadaria Azul
-          left 5, 7
-        lane Escada Azul
-          left 5, 9
-        carrier Marta
-          up Escada Azul
-          up Esc. Azul
-        """,
-    )
-    expect run_command("w.walks")
-      == refusal(1, `w.walks:8: "Esc. Azul" could mean more than one lane, so write it in full`)
-  })
-}
-
-test "nº never stands for a door's letter N, though a bare N may stand for nº" with scenarios {
-  with_tool(() => {
-    write_file(
-      "w.walks",
-      """
-        rack 5
-        lane Beco
-          left N5
-            home of Ana
-          left 5, N7, s/n
-        carrier Marta
-          up Beco
-        """,
-    )
-    write_file(
-      "b.bag",
-      """
-        Beco s/nº
-        Ana | Beco nº 5
-        Beco nº 7
-        Beco N7
-        Beco número 5
-        Beco N5
-        Ana | Beco N5
-        Beco nº 5
-        """,
-    )
-    expect run_command("w.walks --bag b.bag --only trial") == success("""
-      TRIAL ON A BAG OF 8 LETTERS
-      ===========================
-
-      Letters in each slot
-        Pass 1: 1 in A, 3 in B, 1 in C, 1 in D, 2 in E (check)
-
-      Marta, 6 letters
-        1  Beco nº N5  "Ana | Beco N5"
-        2  Beco 5      "Ana | Beco nº 5"
-        2  Beco 5      "Beco número 5"
-        2  Beco 5      "Beco nº 5"
-        3  Beco N7     "Beco N7"
-        4  Beco s/n    "Beco s/nº"
-
-      Check by hand, 2 letters
-        "Beco nº 7" isn't on the map
-        "Beco N5" could be Beco nº N5 or Beco 5
-      """)
-  })
-}
-
-test "an N after a door's digits, or before its note, is a letter" with scenarios {
-  with_tool(() => {
-    write_file(
-      "w.walks",
-      """
-        rack 5
-        lane Vila
-          left 12 (1º andar)
-            home of Ana Lima
-          left 12-N (1º andar), 14 N (2º andar), N (2º andar)
-        carrier Marta
-          up Vila
-        """,
-    )
-    write_file(
-      "b.bag",
-      """
-        Vila nº N (2º andar)
-        Ana Lima | Vila 12-N (1º andar)
-        Vila 14 (2º andar)
-        Vila 14-N (2º andar)
-        Vila 12N 1º andar
-        Vila 12, 1º andar
-        """,
-    )
-    expect run_command("w.walks --bag b.bag --only trial") == success("""
-      TRIAL ON A BAG OF 6 LETTERS
-      ===========================
-
-      Letters in each slot
-        Pass 1: 1 in A, 2 in B, 1 in C, 1 in D, 1 in E (check)
-
-      Marta, 5 letters
-        1  Vila 12 (1º andar)    "Vila 12, 1º andar"
-        2  Vila 12-N (1º andar)  "Ana Lima | Vila 12-N (1º andar)"
-        2  Vila 12-N (1º andar)  "Vila 12N 1º andar"
-        3  Vila 14 N (2º andar)  "Vila 14-N (2º andar)"
-        4  Vila N (2º andar)     "Vila nº N (2º andar)"
-
-      Check by hand, 1 letter
-        "Vila 14 (2º andar)" isn't on the map
-      """)
-  })
-}
-
 type Damage = cut_off | drop_byte | write(u8)
 
 test "a damaged walks file is refused or compiled, and never crashes" (

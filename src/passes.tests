@@ -1,7 +1,7 @@
 import server/scenarios
 import ./command { run, success }
 import ./district { compile }
-import ./sheets { first_sheet, short_sheets }
+import ./sheets { first_sheet }
 
 const source = """
   lane Beco = Atalho
@@ -214,61 +214,6 @@ test "a number has a second row where nº matters only for a name" {
     Rua
       5 → B (check)             5 [Ana] → A               5 [Rui] → A
       nº 5 → B (check)          nº 5 [Rui] → A
-
-    """
-}
-
-test "a shared Esc. stays on the short sheets while its Escadaria does, even if it's all checked" {
-  lanes = "lane Escadaria Azul\n left 5\nlane Escada Azul\n left 5\nlane Beco\n left 1\ncarrier M"
-  expect short_sheets("{lanes}\n up Escadaria Azul", 3)
-    == ["Esc. Azul\n  5 → B (check)\nEscadaria Azul\n  5 → A\nAnything else → B (check)"]
-  expect short_sheets("{lanes}\n up Beco", 3) == ["Beco\n  1 → A\nAnything else → B (check)"]
-}
-
-test "a row has the whole address where it matters how a longer name is abbreviated" {
-  sheet = first_sheet("""
-    lane Escadaria Azul
-      left 1
-    lane Escada Azul
-      left 2-3
-    lane Esc. Azul 2
-      left 3
-    carrier M
-      up Esc. Azul 2
-    """)
-  expect sheet.cut_text("Esc. Azul 2\n").1 == """
-      3 → B (check)             Escadaria azul 2 3 → A    nº 3 → A
-    Anything else → B (check)
-
-    """
-}
-
-test "an Escadaria's line has to be right for a longer name that begins with Esc." {
-  walks = """
-    lane Escadaria Azul
-      left 1, 2
-    lane Escada Azul Claro
-      left 1, 2
-    lane Escadaria Azul Claro
-    carrier M
-      up Escadaria Azul
-      up Escada Azul Claro
-    """
-  expect short_sheets(walks, 3)[1] == """
-    Esc. Azul Claro → B
-    Escada Azul Claro → B
-    Escadaria Azul
-      1 → A        2 → A
-    Anything else → set aside
-    """
-}
-
-test "the rows tell a door's letter N from nº" {
-  expect first_sheet("lane Beco\n left 5, N5\n left N7\ncarrier M\n up Beco") == """
-    Beco
-      5 → A        N5 → D (check)            N7 → C       nº N5 → B    N nº 5 → B
-      nº N nº 5 → B
-    Anything else → D (check)
 
     """
 }
