@@ -1,5 +1,5 @@
 import server/scenarios
-import ./command { run, success }
+import ./command { run_tool, success }
 
 const beco_da_paz = """
   rack 6
@@ -20,7 +20,7 @@ const beco_da_paz = """
 
 test "a door with no address to itself is printed with a resident who tells it apart"
     with scenarios {
-  expect run("w.walks --only rounds", beco_da_paz) == success("""
+  expect run_tool("w.walks --only rounds", beco_da_paz) == success("""
     ROUNDS
     ======
 
@@ -47,7 +47,7 @@ test "the addressee decides between doors that share an address" with scenarios 
     | Beco da Paz 5 | 22451-000
     Beco da Paz 5
     """
-  expect run("w.walks --bag b.bag --only trial", beco_da_paz, bag) == success("""
+  expect run_tool("w.walks --bag b.bag --only trial", beco_da_paz, bag) == success("""
     TRIAL ON A BAG OF 8 LETTERS
     ===========================
 
@@ -97,7 +97,7 @@ test "mail follows someone who has moved, unless a namesake stayed" with scenari
     Caio Melo | Rua Um 7
     Rua Um 7
     """
-  expect run("w.walks --bag b.bag --only trial", walks, bag) == success("""
+  expect run_tool("w.walks --bag b.bag --only trial", walks, bag) == success("""
     TRIAL ON A BAG OF 7 LETTERS
     ===========================
 

@@ -1,5 +1,5 @@
 import server/scenarios
-import ./command { refusal, run }
+import ./command { refusal, run_tool }
 import ./district { compile }
 import ./outline { Mistake }
 
@@ -96,7 +96,7 @@ test "residents under a line of two doors are refused" with scenarios {
     carrier Marta
       up Rua Um
     """
-  expect run("w.walks", walks)
+  expect run_tool("w.walks", walks)
     == refusal(1, `w.walks:6: nothing can be indented under "right 3, 5"`)
 }
 
@@ -112,5 +112,5 @@ test "a forward to a door that forwards the same name is refused" with scenarios
     carrier Marta
       up Rua Um
     """
-  expect run("w.walks", walks) == refusal(1, "w.walks:4: Rua Um 4 forwards Ana Lima too")
+  expect run_tool("w.walks", walks) == refusal(1, "w.walks:4: Rua Um 4 forwards Ana Lima too")
 }

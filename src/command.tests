@@ -1,9 +1,10 @@
-// Runs the real main on a simulated machine. A test that calls `run` has to say `with scenarios`.
+// Runs the real main on a simulated machine. A test that calls `run_tool` has to say
+// `with scenarios`.
 import server/scenarios { CommandResult, run_command }
 import ./main
 
 // The machine has two files, w.walks and b.bag, which `arguments` can name.
-pub fn run(arguments: Str, walks: Str, bag: Str = "") -> CommandResult {
+pub fn run_tool(arguments: Str, walks: Str, bag: Str = "") -> CommandResult {
   var ran = CommandResult {}
   files: List<(Str, [u8])> = [("w.walks", walks.bytes), ("b.bag", bag.bytes)]
   scenarios.run(main.main, autostart: false, files: files, () => { ran = run_command(arguments) })

@@ -1,5 +1,5 @@
 import server/scenarios { CommandResult }
-import ./command { refusal, run, success }
+import ./command { refusal, run_tool, success }
 import ./outline { Mistake }
 
 // Each heading is a lane's names.
@@ -98,7 +98,7 @@ fn run_with_lower_lane(lower: Str) -> CommandResult {
       up Rua Um
       up {lower.cut_text(" = ").0}
     """
-  run("w.walks", walks)
+  run_tool("w.walks", walks)
 }
 
 test "same as doesn't take a nickname above for a name that a lane below has too" with scenarios {
@@ -122,7 +122,7 @@ test "after same as, a first name above wins over a nickname below" with scenari
       up Rua Um
       up Beco das Flores
     """
-  expect run("w.walks --only rounds", walks) == success("""
+  expect run_tool("w.walks --only rounds", walks) == success("""
     ROUNDS
     ======
 
@@ -152,7 +152,7 @@ test "forward and same as accept a note that has the word on" with scenarios {
     Ana | Beco 5
     Beco 5
     """
-  expect run("w.walks --bag b.bag --only trial", walks, bag) == success("""
+  expect run_tool("w.walks --bag b.bag --only trial", walks, bag) == success("""
     TRIAL ON A BAG OF 3 LETTERS
     ===========================
 

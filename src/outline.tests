@@ -1,5 +1,5 @@
 import server/scenarios
-import ./command { refusal, run, success }
+import ./command { refusal, run_tool, success }
 
 fn shape(lines: [Line]) -> Text {
   lines.map(line => "{line.number}:{line.text}[{shape(line.children)}]").join(" ")
@@ -29,7 +29,7 @@ test "a # that's written for nº is refused, and doesn't hide the rest of the li
     carrier Marta
       up Vila Nova
     """
-  expect run("w.walks", walks)
+  expect run_tool("w.walks", walks)
     == refusal(1, `w.walks:4: write "nº" for a number, or put a space after the "#" for a comment`)
 }
 
@@ -45,7 +45,7 @@ test "a # starts a comment unless it's between other text and a digit" with scen
     carrier Marta
       up Vila Nova
     """
-  expect run("w.walks --only rounds", walks) == success("""
+  expect run_tool("w.walks --only rounds", walks) == success("""
     ROUNDS
     ======
 

@@ -1,5 +1,5 @@
 import server/scenarios
-import ./command { run, success }
+import ./command { run_tool, success }
 import ./district { compile }
 import ./sheets { first_sheet }
 
@@ -233,7 +233,7 @@ test "each pass's sheet has cells for the names that matter" with scenarios {
     carrier Marta
       up Beco da Paz
     """
-  expect run("w.walks --only passes", walks) == success("""
+  expect run_tool("w.walks --only passes", walks) == success("""
     HOW TO DO A PASS
     ================
 

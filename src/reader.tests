@@ -1,6 +1,6 @@
 // How Esc., N and nº are told apart, in the walks file, in the trial and on the sheets.
 import server/scenarios
-import ./command { how_to, refusal, run, success }
+import ./command { how_to, refusal, run_tool, success }
 import ./directory { DoorId }
 import ./district { Candidates, compile }
 import ./mistakes { complaint }
@@ -32,7 +32,7 @@ test "Esc. is a nickname that an Escadaria and an Escadinha of one name share" w
     Esc. Azul 7
     Escadaria Azul 5
     """
-  expect run("w.walks --bag b.bag", walks, bag) == success("""
+  expect run_tool("w.walks --bag b.bag", walks, bag) == success("""
     ROUNDS
     ======
 
@@ -138,7 +138,7 @@ test "a direction has to write in full a name whose Esc. is shared" with scenari
       up Escada Azul
       up Esc. Azul
     """
-  expect run("w.walks", walks)
+  expect run_tool("w.walks", walks)
     == refusal(1, `w.walks:8: "Esc. Azul" could mean more than one lane, so write it in full`)
 }
 
@@ -275,7 +275,7 @@ test "nº never stands for a door's letter N, though a bare N may stand for nº"
     Ana | Beco N5
     Beco nº 5
     """
-  expect run("w.walks --bag b.bag --only trial", walks, bag) == success("""
+  expect run_tool("w.walks --bag b.bag --only trial", walks, bag) == success("""
     TRIAL ON A BAG OF 8 LETTERS
     ===========================
 
@@ -345,7 +345,7 @@ test "an N after a door's digits, or before its note, is a letter" with scenario
     Vila 12N 1º andar
     Vila 12, 1º andar
     """
-  expect run("w.walks --bag b.bag --only trial", walks, bag) == success("""
+  expect run_tool("w.walks --bag b.bag --only trial", walks, bag) == success("""
     TRIAL ON A BAG OF 6 LETTERS
     ===========================
 

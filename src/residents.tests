@@ -1,5 +1,5 @@
 import server/scenarios
-import ./command { run, success }
+import ./command { run_tool, success }
 import ./district { compile }
 
 test "namesakes on nobody's walk come last, in the order of the doors" {
@@ -43,7 +43,7 @@ test "residents are listed alphabetically, and then in walking order" with scena
     carrier Marta
       up Rua Um
     """
-  expect run("w.walks --only residents", walks) == success("""
+  expect run_tool("w.walks --only residents", walks) == success("""
     RESIDENTS
     =========
 

@@ -1,6 +1,6 @@
 // The lookup sheets that --short prints.
 import server/scenarios
-import ./command { how_to, run, success }
+import ./command { how_to, run_tool, success }
 import ./sheets { short_sheets }
 
 test "--short gives a lane one line in a pass that sends it all to one slot" with scenarios {
@@ -18,7 +18,7 @@ test "--short gives a lane one line in a pass that sends it all to one slot" wit
       up Rua Alta
       up Vila Esperança
     """
-  expect run("w.walks --short --only passes", walks) == success("""
+  expect run_tool("w.walks --short --only passes", walks) == success("""
     {how_to}
 
     PASS 1 OF 2
@@ -75,7 +75,7 @@ test "a nickname has its own line, and a shared one goes by all its mail" with s
     carrier João
       up Beco das Mangueiras
     """
-  expect run("w.walks --short --only passes", walks) == success("""
+  expect run_tool("w.walks --short --only passes", walks) == success("""
     {how_to}
 
     PASS 1 OF 2
@@ -138,7 +138,7 @@ test "mail that's set aside doesn't stand in the way of a line" with scenarios {
     carrier João
       up Rua Alta
     """
-  expect run("w.walks --short --only passes", walks) == success("""
+  expect run_tool("w.walks --short --only passes", walks) == success("""
     {how_to}
 
     PASS 1 OF 2
@@ -194,7 +194,7 @@ test "names' cells that go to the lane's slot don't stand in the way of a line" 
     carrier João
       up Rua Alta
     """
-  expect run("w.walks --short --only passes", walks) == success("""
+  expect run_tool("w.walks --short --only passes", walks) == success("""
     {how_to}
     If the number has a cell with the addressee's name in brackets, use that cell.
 
@@ -257,7 +257,7 @@ test "a line says whose its mail is, where the pile is split" with scenarios {
     carrier Caio
       up Beco D
     """
-  expect run("w.walks --short --only passes", walks) == success("""
+  expect run_tool("w.walks --short --only passes", walks) == success("""
     {how_to}
 
     PASS 1 OF 2
@@ -332,7 +332,7 @@ test "--short judges each pass by itself, with the rack that --slots gives" with
       up Rua Alta
       up Vila Esperança
     """
-  expect run("w.walks --short --slots 3 --only passes", walks) == success("""
+  expect run_tool("w.walks --short --slots 3 --only passes", walks) == success("""
     {how_to}
 
     PASS 1 OF 3
@@ -405,7 +405,7 @@ test "a lane keeps its cells if its line would draw a longer name's mail to anot
     carrier João
       up Vila Nova
     """
-  expect run("w.walks --short --only passes", walks) == success("""
+  expect run_tool("w.walks --short --only passes", walks) == success("""
     {how_to}
 
     PASS 1 OF 2
@@ -466,7 +466,7 @@ test "a lane has a line if a longer name's mail goes to its slot, or only their 
     carrier Bia
       up Rua Altamira
     """
-  expect run("w.walks --short --only passes", walks) == success("""
+  expect run_tool("w.walks --short --only passes", walks) == success("""
     {how_to}
 
     PASS 1 OF 2

@@ -1,6 +1,6 @@
 import random
 import server/scenarios
-import ./command { run, success }
+import ./command { run_tool, success }
 import ./handwriting
 
 test "case, accents, punctuation and abbreviations don't matter" {
@@ -238,7 +238,7 @@ test "1.200 is door 1200, on an envelope and in the walks file" with scenarios {
     Rua Um 1-350
     Rua Um 1200
     """
-  expect run("w.walks --bag b.bag --only trial", walks, bag) == success("""
+  expect run_tool("w.walks --bag b.bag --only trial", walks, bag) == success("""
     TRIAL ON A BAG OF 6 LETTERS
     ===========================
 
@@ -259,7 +259,7 @@ test "1.200 is door 1200, on an envelope and in the walks file" with scenarios {
 
 test "doors 1.200 and 1200 share a number" with scenarios {
   walks = rua_um(4, "1.200, 1200, 7")
-  expect run("w.walks --only rounds", walks) == success("""
+  expect run_tool("w.walks --only rounds", walks) == success("""
     ROUNDS
     ======
 
@@ -277,7 +277,7 @@ test "doors 1.200 and 1200 share a number" with scenarios {
 test "a raised digit or a fraction doesn't join the digits beside it" with scenarios {
   walks = rua_um(5, "52, 12½, 121/2, 7-2")
   bag = "Rua Um 7²\nRua Um 5²\nRua Um 121/2\nRua Um 12 1/2\nRua Um 12½\nRua Um 52\n"
-  expect run("w.walks --bag b.bag --only trial", walks, bag) == success("""
+  expect run_tool("w.walks --bag b.bag --only trial", walks, bag) == success("""
     TRIAL ON A BAG OF 6 LETTERS
     ===========================
 

@@ -1,5 +1,5 @@
 import server/scenarios
-import ./command { how_to, run, success }
+import ./command { how_to, run_tool, success }
 import ./district { compile }
 import ./rounds
 
@@ -148,7 +148,7 @@ test "served doors that are printed alike are told apart by their stops" with sc
     Beco A s/n
     Beco A 3
     """
-  expect run("w.walks --bag b.bag", walks, bag) == success("""
+  expect run_tool("w.walks --bag b.bag", walks, bag) == success("""
     ROUNDS
     ======
 
