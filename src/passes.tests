@@ -1,5 +1,5 @@
 import server/scenarios
-import ./command { run_tool, success }
+import ./command { how_to, run_tool, success }
 import ./district { compile }
 import ./sheets { first_sheet }
 
@@ -274,6 +274,41 @@ test "each pass's sheet has cells for the names that matter" with scenarios {
       Anything else → set aside
 
     Pickup order
+      For Marta: A, B
+    """)
+}
+
+test "the labels and the sheet have nº where only that tells two doors apart" with scenarios {
+  walks = """
+    rack 3
+    lane Rua 1
+      left 2-3
+    lane Rua 1-2
+      left 3
+    carrier Marta
+      up Rua 1
+      up Rua 1-2
+    """
+  expect run_tool("w.walks --only passes", walks) == success("""
+    {how_to}
+
+    PASS 1 OF 1
+    ===========
+
+    Slot labels
+      A  Marta: Rua 1 nº 2-3
+      B  Marta: Rua 1-2 nº 3
+      C  CHECK BY HAND
+
+    Lookup sheet
+      Rua 1
+        2-3 → C (check)           nº 2-3 → A
+      Rua 1-2
+        3 → C (check)             nº 3 → B
+      Anything else → C (check)
+
+    Pickup order
+      Empty C first, and keep that mail apart to check by hand.
       For Marta: A, B
     """)
 }

@@ -387,3 +387,68 @@ test "the rows tell a door's letter N from nº" {
 
     """
 }
+
+test "--short prints a shared Esc. and its Escadaria, and leaves off an unserved Escadinha"
+    with scenarios {
+  walks = """
+    rack 3
+    lane Escadaria Azul
+      left 5
+    lane Escadinha Azul
+      left 5
+    lane Beco
+      left 1
+    carrier Marta
+      up Escadaria Azul
+    """
+  expect run_tool("w.walks --short --only passes", walks) == success("""
+    {how_to}
+
+    PASS 1 OF 1
+    ===========
+
+    Slot labels
+      A  Marta: Escadaria Azul 5
+      B  CHECK BY HAND
+
+    Lookup sheet
+      Esc. Azul
+        5 → B (check)
+      Escadaria Azul
+        5 → A
+      Anything else → B (check)
+
+    Pickup order
+      Empty B first, and keep that mail apart to check by hand.
+      For Marta: A
+    """)
+}
+
+test "a direction can't call door N5 nº 5" with scenarios {
+  walks = """
+    rack 3
+    lane Beco
+      left N5, 7
+    carrier Marta
+      up Beco, from nº 5
+    """
+  expect run_tool("w.walks", walks)
+    == refusal(1, `w.walks:5: Beco has no door or mark called "nº 5"`)
+}
+
+test "a forward can't use an Esc. that's shared with a lane further down" with scenarios {
+  walks = """
+    rack 3
+    lane Escadaria Azul
+      left 5
+    lane Beco
+      left 1
+        forward Ana to 5 on Esc. Azul
+    lane Vila = Escadão Azul
+      left 2
+    carrier Marta
+      up Beco
+    """
+  expect run_tool("w.walks", walks)
+    == refusal(1, `w.walks:6: "Esc. Azul" could mean more than one lane, so write it in full`)
+}

@@ -1,3 +1,5 @@
+import server/scenarios
+import ./command { run_tool, success }
 import ./district { compile }
 
 test "rounds are numbered straight through, and followed by any warnings" {
@@ -79,4 +81,76 @@ test "a door that only forwarded mail can reach has no warning, and no name" {
   expect district.door_title(1) == "B s/n"
   expect warnings(district)
     == ["C s/n [Rui] (line 7) is on nobody's walk, so its mail is checked by hand."]
+}
+
+test "a round takes in a detour, a corner house and both doors that share a number" with scenarios {
+  walks = """
+    rack 4
+    lane Escadaria do Sabiá = Escadão
+      left 2, 40
+      right 21 = 7
+      mark bica
+      left 14 (bar), 14 (Dona Zica)
+      ahead s/n
+    lane Beco da Paz
+      left 1 same as 40 on Escadão, 5
+      right 12
+    carrier Marta
+      up Escadão, left side
+        at bica
+          out and back Beco da Paz
+      other side
+    """
+  expect run_tool("w.walks --only rounds", walks) == success("""
+    ROUNDS
+    ======
+
+    Marta, 8 doors
+      1  Escadaria do Sabiá 2
+      2  Escadaria do Sabiá 40
+      3  Beco da Paz 5
+      4  Beco da Paz 12
+      5  Escadaria do Sabiá 14 (bar)
+      6  Escadaria do Sabiá 14 (Dona Zica)
+      7  Escadaria do Sabiá s/n
+      8  Escadaria do Sabiá 21
+    """)
+}
+
+test "a carrier whose doors are all served by an earlier one has an empty round" with scenarios {
+  walks = """
+    rack 3
+    lane Beco
+      left 1
+      right 2
+      left 3
+      right 4
+      left 5
+    lane Vila
+      left 7
+    carrier Marta
+      out and back Beco, left side first, to 4
+        at 2
+          up Vila
+    carrier João
+      down Beco, from 4, to 3
+    """
+  expect run_tool("w.walks --only rounds", walks) == success("""
+    ROUNDS
+    ======
+
+    Marta, 5 doors
+      1  Beco 1
+      2  Beco 3
+      3  Beco 4
+      4  Beco 2
+      5  Vila 7
+
+    João, 0 doors
+
+    Warnings
+      Beco 5 (line 7) is on nobody's walk, so its mail is checked by hand.
+      João passes Beco 4, but Marta serves it.
+      João passes Beco 3, but Marta serves it.
+    """)
 }

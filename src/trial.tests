@@ -193,3 +193,76 @@ test "served doors that are printed alike are told apart by their stops" with sc
       "Beco A s/n" could be Beco A s/n (stop 3) or Beco A s/n (stop 1) or Beco A s/n
     """)
 }
+
+test "a title misses a forward, J.K. isn't JK, and nº after a word needs digits" with scenarios {
+  walks = """
+    rack 6
+    lane Rua JK
+      left casa A, casa 2
+    lane Beco
+      left 5
+        forward Caio Melo to 9 on Beco
+      left 9
+    carrier Marta
+      up Rua JK
+      up Beco
+    """
+  bag = """
+    Caio Melo | Beco 5
+    Sr. Caio Melo | Beco 5
+    Rua J.K. casa A
+    Rua JK casa nº A
+    Rua JK casa nº 2
+    R. JK, casa A
+    """
+  expect run_tool("w.walks --only trial --bag b.bag", walks, bag) == success("""
+    TRIAL ON A BAG OF 6 LETTERS
+    ===========================
+
+    Letters in each slot
+      Pass 1: 1 in A, 1 in B, 1 in C, 1 in D, 2 in E (check)
+
+    Marta, 4 letters
+      1  Rua JK casa A  "R. JK, casa A"
+      2  Rua JK casa 2  "Rua JK casa nº 2"
+      3  Beco 5         "Sr. Caio Melo | Beco 5"
+      4  Beco 9         "Caio Melo | Beco 5"
+
+    Check by hand, 2 letters
+      "Rua J.K. casa A" isn't on the map
+      "Rua JK casa nº A" isn't on the map
+    """)
+}
+
+test "the trial names three of the doors that a letter could be for, with any stops it needs"
+    with scenarios {
+  walks = """
+    rack 3
+    lane Vila
+      left 1, casa nº 1, casa 1
+      right s/n, s/n, s/n, s/n, s/n
+    carrier Marta
+      down Vila
+    """
+  bag = """
+    Vila casa nº 1
+    Vila casa 1
+    Vila SN
+    Vila nº 1
+    """
+  expect run_tool("w.walks --only trial --bag b.bag", walks, bag) == success("""
+    TRIAL ON A BAG OF 4 LETTERS
+    ===========================
+
+    Letters in each slot
+      Pass 1: 1 in A, 3 in B (check)
+
+    Marta, 1 letter
+      8  Vila 1  "Vila nº 1"
+
+    Check by hand, 3 letters
+      "Vila casa nº 1" could be Vila casa nº 1 or Vila casa 1
+      "Vila casa 1" could be Vila casa nº 1 or Vila casa 1
+      "Vila SN" could be Vila s/n (stop 5) or Vila s/n (stop 4) or Vila s/n (stop 3) or 2 more
+    """)
+}
