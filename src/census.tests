@@ -1,11 +1,11 @@
 import server/scenarios
 import ./command { refusal, run_tool }
 import ./district { compile }
-import ./outline { Mistake }
+import ./mistakes { complaint }
 
 // Door 0 is A 1, with `lines` under it. Doors 1 to 3 are on a lane further down.
-fn census_of(lines: Str) -> Census {
-  compile("""
+fn walks_with(lines: Str) -> Text {
+  """
     lane A
      left 1
       {lines}
@@ -16,8 +16,10 @@ fn census_of(lines: Str) -> Census {
       home of Eva
     carrier M
      up A
-    """).census
+    """
 }
+
+fn census_of(lines: Str) -> Census { compile(walks_with(lines)).census }
 
 fn roll(census: Census) -> Text {
   census.residents.map(resident => "{resident.name.written} {Int(resident.door)}").join(", ")
@@ -53,8 +55,7 @@ test "mistakes under a door" {
     ("forward Ana to 9 on B", "A 1 forwards Ana too"),
     ("home Ana", `expected "home of" or "forward" under a door`),
   )
-  _ = census_of(lines) catch mistake { expect mistake == Mistake { line: 3, message } }
-  expect census_of(lines) fails Mistake { .. }
+  expect complaint(walks_with(lines)) == "3: {message}"
 }
 
 test "a door that forwards one name can be sent another" {
@@ -64,7 +65,7 @@ test "a door that forwards one name can be sent another" {
 
 test "a chain of forwards is refused at its first line, whatever is wrong further down" {
   source = "lane A\n left 1\n  forward Ana to 2 on A\n left 2\n  forward ANA to {each(1, 3)} on A"
-  expect compile(source) fails Mistake { line: 3, .. }
+  expect complaint(source).starts_with("3: ")
 }
 
 test "residents stand only under a line that lists one door" {
@@ -81,8 +82,7 @@ test "residents stand only under a line that lists one door" {
     "carrier N\n up A\n  at 1\n   {notice}",
   )
   source = "carrier M\n up A\nlane A\n left 1\n{last}"
-  _ = compile(source) catch mistake { expect mistake.line == source.lines().size }
-  expect compile(source) fails Mistake { .. }
+  expect complaint(source).starts_with("{source.lines().size}: ")
 }
 
 test "residents under a line of two doors are refused" with scenarios {

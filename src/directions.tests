@@ -1,29 +1,31 @@
-import ./outline { Mistake }
+import ./district { compile }
+import ./mistakes { complaint }
+import ./outline
 
 const lanes = """
-  S = Stairs
+  lane S = Stairs
     left 2
     right 1
     mark tap
     left 4
     right 3
     ahead 9
-  A
+  lane A
     left 2
     right 1
     left 4
     right 3
-  B
+  lane B
     left 1, 2
-  Bare
+  lane Bare
   """
 
-// The doors that are passed, as in "S2 S1". A semicolon in `directions` starts a new line.
+// A file that has these directions from its second line on. A semicolon in them starts a new line.
+fn walks_with(directions: Str) -> Text { "carrier M\n {directions.replace(";", "\n ")}\n{lanes}" }
+
+// The doors that are passed, as in "S2 S1".
 fn passed(directions: Str) -> Text {
-  var map = Hillside()
-  headings = outline.parse(lanes)
-  for line in headings { map.name_lane(line.text, line) }
-  for line in headings { map.add_lane(line.text, line) }
+  map = compile(walks_with("up S")).map
   doors = expand(outline.parse(directions.replace(";", "\n")), map)
   doors.map(door => map.door(door).title.replace(" ", "")).join(" ")
 }
@@ -61,24 +63,22 @@ test "on a walk out and back, a detour is taken once, from its door's side" {
   expect passed("out and back A, to 1; at 2;  up B") == "A2 B1 B2 A1 A1 A2"
 }
 
-fn complaint(directions: Str) -> Text {
-  passed(directions) catch e { "{e.line}: {e.message}" }
-}
-
 test "mistakes in directions" {
-  expect complaint("climb S") == "1: expected up, down, out and back, or other side"
-  expect complaint("up S, left")
-    == `1: expected left side, right side, from or to, but found "left"`
-  expect complaint("up S, to 1, to 2") == `1: "to 2" clashes with what comes before it`
-  expect complaint("up S, left side first") == `1: "left side first" only goes with "out and back"`
-  expect complaint("up S, from 4, to 2") == "1: that way is down S, not up"
-  expect complaint("down S, from 2, to 4") == "1: that way is up S, not down"
-  expect complaint("up S; up A") == `2: expected "at" and the place to turn off`
-  expect complaint("up S, to tap; at 9;  up A") == `2: this walk doesn't pass "9"`
-  expect complaint("up S; at 9") == `2: indent the directions for "9" under it`
+  expect complaint(walks_with("climb S")) == "2: expected up, down, out and back, or other side"
+  expect complaint(walks_with("up S, left"))
+    == `2: expected left side, right side, from or to, but found "left"`
+  expect complaint(walks_with("up S, to 1, to 2")) == `2: "to 2" clashes with what comes before it`
+  expect complaint(walks_with("up S, left side first"))
+    == `2: "left side first" only goes with "out and back"`
+  expect complaint(walks_with("up S, from 4, to 2")) == "2: that way is down S, not up"
+  expect complaint(walks_with("down S, from 2, to 4")) == "2: that way is up S, not down"
+  expect complaint(walks_with("up S; up A")) == `3: expected "at" and the place to turn off`
+  expect complaint(walks_with("up S, to tap; at 9;  up A")) == `3: this walk doesn't pass "9"`
+  expect complaint(walks_with("up S; at 9")) == `3: indent the directions for "9" under it`
 }
 
 test "there has to be another side" {
   before = each("", "up S", "out and back S, left side first", "up S, left side;other side")
-  expect complaint("{before};other side").ends_with("a walk up or down one side of a lane")
+  expect complaint(walks_with("{before};other side"))
+    .ends_with("a walk up or down one side of a lane")
 }

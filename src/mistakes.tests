@@ -1,7 +1,9 @@
-// Checks what a walks file is refused for.
+// Says what a walks file is refused for.
 import ./district { compile }
 
-pub fn complaint(source: Str) -> Text {
-  _ = compile(source) catch e { return "{e.line}: {e.message}" }
+// The mistake's line and message, as in "2: expected rack, lane or carrier". It's empty if the file
+// is accepted.
+pub fn complaint(walks: Str) -> Text {
+  _ = compile(walks) catch mistake { return "{mistake.line}: {mistake.message}" }
   ""
 }

@@ -4,6 +4,7 @@ import ./clerk { Handout }
 import ./district { District }
 import ./handwriting { as_staircase, pick }
 import ./made_up { Address, Forward, Resident, Visit, World, people }
+import ./mistakes { complaint }
 import ./outline { Mistake }
 import ./passes
 import ./residents
@@ -375,12 +376,7 @@ test "a lane's line that has a slip is refused, and isn't read as other doors" (
   for at in 1..lines.size {
     for slip in slips(lines[at - 1], lines[at]) {
       source = lines[..at - 1].map(line => "{line}\n").join("") + slip
-      _ = district.compile(source) catch mistake {
-        expect mistake.line == at
-        continue
-      }
-
-      panic("a file with no carriers is refused")
+      expect complaint(source).starts_with("{at}: ")
     }
   }
 }
@@ -396,13 +392,8 @@ test "a # before any number in the file is refused at its line" (seed: u32) {
   for at, line in lines {
     for column in 0..line.size {
       if not line[column].is_digit() { continue }
-      marked = with_line(lines, at, "{line[..column]}#{line[column..]}")
-      _ = district.compile(marked) catch mistake {
-        expect mistake.line == at + 1 and mistake.message.contains("nº")
-        continue
-      }
-
-      panic("the rest of the line was dropped")
+      refused = complaint(with_line(lines, at, "{line[..column]}#{line[column..]}"))
+      expect refused.starts_with("{at + 1}: ") and refused.contains("nº")
     }
   }
 }
