@@ -77,7 +77,7 @@ test "mistakes in directions" {
   expect complaint(walks_with("up S; at 9")) == `3: indent the directions for "9" under it`
 }
 
-test "there has to be another side" {
+test "other side is refused unless it follows a walk along one side" {
   before = each("", "up S", "out and back S, left side first", "up S, left side;other side")
   expect complaint(walks_with("{before};other side"))
     .ends_with("a walk up or down one side of a lane")

@@ -144,11 +144,17 @@ test "a clerk who follows the printout gets the mail into walking order, as the 
   check_with_clerk(World(seed), rack)
 }
 
-test "so does a clerk who goes by the addressees too" (seed: u32, rack: SmallRack) {
+test "a clerk who goes by the addressees too gets the mail into walking order" (
+  seed: u32,
+  rack: SmallRack,
+) {
   check_with_clerk(World.inhabited(seed), rack)
 }
 
-test "so does a clerk on a hillside where lanes share Esc." (seed: u32, rack: SmallRack) {
+test "a clerk gets the mail into walking order where lanes share Esc." (
+  seed: u32,
+  rack: SmallRack,
+) {
   set_time_limit(120s)
   is_inhabited = each(false, true)
   var next = seed
@@ -182,7 +188,10 @@ test "each way to write an address sorts as the model says, on the sheet and in 
 type TinyRack = Int where 2 <= it <= 3
 
 // Few hillsides have a pile to split, so this looks for one that does.
-test "so does a clerk who has to split a pile" (seed: u32, rack: TinyRack) {
+test "a clerk who has to split a pile gets the mail into walking order" (
+  seed: u32,
+  rack: TinyRack,
+) {
   set_time_limit(120s)
   for is_inhabited in [false, true] {
     var next = seed
@@ -337,7 +346,7 @@ test "--short shortens just the headings that it may, and changes nothing else" 
   }
 }
 
-test "the list has each door's residents once, by name and then by stop" (seed: u32) {
+test "the list of residents has each door's once, by name and then by stop" (seed: u32) {
   world = World.inhabited(seed)
   model = Model(world)
   var expected = List<(Text, Text)>()

@@ -113,7 +113,7 @@ test "nº in one of the names doesn't hide that they share Esc." {
   expect district.destination(each("Esc. 2, 5", "Esc. nº 2, 5")) is :check(:ambiguous(_))
 }
 
-test "everywhere else Esc. means Escadaria" {
+test "Esc. means Escadaria unless another staircase has the same name" {
   (first, second) = each(
     ("Escadaria Azul", "Escadinha Azul Claro"),
     ("Esc. Azul", "Estrada Azul"),

@@ -155,7 +155,7 @@ test "case, accents, punctuation and the linking words don't matter in a person'
   expect name_key(written) == name_key("José Souza da Lima do")
 }
 
-test "initials, partial names and other words or orders do" {
+test "initials, partial names and other words or orders make another person's name" {
   written = each("R. Dias", "Rui", "Dias Rui", "RuiDias", "Rui e Dias", "Rui Dias Filho")
   expect name_key(written) != name_key("Rui Dias")
 }
@@ -203,7 +203,7 @@ test "the exact words of any text line up with its key" (written: Text) {
   check_exact_words(written)
 }
 
-test "so do those of any character beside an N" {
+test "the exact words of any character beside an N line up with its key" {
   for code in 0..0x3400 {
     char = Char.of(u32(code)) else continue
     check_exact_words("{char} n{char}5 {char}n.5 N {char}")
