@@ -143,66 +143,74 @@ data Answer { slot: Text, carrier: Text? = none }
 // A number's own cell is under the empty name, and its other cells are under their names.
 type Row = Map<Text, Answer>
 
-// `rows` has the cells for each address on a lookup sheet, as the clerk reads them. `lines` has the
-// lanes that take a single line, from the top of the sheet down.
-data Sheet {
-  rows: Map<Text, Row> = Map(),
+// `heading` is in plain words, and `label` is as it's printed.
+data PrintedRow { heading: Text, label: Text, cells: Row }
+
+// What a lookup sheet says, from the top down. `lines` has the lanes that take a single line, and
+// `names` has those and the headings.
+data PrintedSheet {
+  names: List<Text> = [],
   lines: Map<Text, Answer> = Map(),
+  rows: List<PrintedRow> = [],
   anything_else: Text = "",
 }
 
-fn read_sheet(page: Str) -> Sheet {
-  var sheet = Sheet {}, listed = List<(Text, Text, Row)>(), heading = ""
-  var names = List<Text>(), lines = Map<Text, Answer>()
+fn parse_sheet(page: Str) -> PrintedSheet {
+  var sheet = PrintedSheet {}, heading = ""
   for line in lines_under(page, "Lookup sheet") {
     if line.strip_prefix("Anything else → ") is some(slot) {
       sheet.anything_else = slot.trim_suffix(" (check)")
     } else if line.starts_with(" ") {
       for cell in line.split_text("  ").filter(cell => not cell.is_blank()) {
-        (label, rest) = cut_at(cell.trim().trim_suffix(" (check)"), " → ")
-        (slot, carrier) = rest.cut_text(" for ")
-        (number, addressee) = label.cut_text(" [")
-        if addressee is none { listed.push((heading, number, Map())) }
-
-        // Names follow their number's own cell, in alphabetical order.
-        name = handwriting.read_name(addressee else "")
-        edit last = listed.last() else panic("a name has no number before it")
-        expect last.1 == number and last.2.all((earlier, _) => earlier < name)
-        last.2[name] = Answer { slot, carrier }
+        add_cell(edit sheet.rows, heading, cell.trim())
       }
     } else if line.cut_text(" → ") is (lane, some(ending)) {
-      (slot, carrier) = ending.cut_text(" for ")
-      lines[handwriting.read(lane)] = Answer { slot, carrier }
-      names.push(handwriting.read(lane))
+      sheet.lines[handwriting.read(lane)] = parse_answer(ending)
+      sheet.names.push(handwriting.read(lane))
     } else {
       heading = handwriting.read(line)
-      names.push(heading)
+      sheet.names.push(heading)
     }
   }
 
-  for name, answer in lines {
-    for way in ways_to_name(name, names) { _ = sheet.lines.get_or_insert(way, answer) }
+  sheet
+}
+
+fn add_cell(edit rows: List<PrintedRow>, heading: Str, cell: Str) {
+  (start, ending) = cut_at(cell.trim_suffix(" (check)"), " → ")
+  (label, addressee) = start.cut_text(" [")
+  if addressee is none { rows.push(PrintedRow { heading, label, cells: Map() }) }
+
+  // Names follow their number's own cell, in alphabetical order.
+  name = handwriting.read_name(addressee else "")
+  edit row = rows.last() else panic("a name has no number before it")
+  expect row.label == label and row.cells.all((earlier, _) => earlier < name)
+  row.cells[name] = parse_answer(ending)
+}
+
+fn parse_answer(ending: Str) -> Answer {
+  (slot, carrier) = ending.cut_text(" for ")
+  Answer { slot, carrier }
+}
+
+// What the clerk makes of a lookup sheet. `rows` has the row to go by for each address, and `lines`
+// has each way to name a lane that takes a single line, from the top of the sheet down.
+data Sheet { rows: Map<Text, Row> = Map(), lines: Map<Text, Answer> = Map(), anything_else: Text }
+
+fn read_sheet(page: Str) -> Sheet {
+  printed = parse_sheet(page)
+  var sheet = Sheet { anything_else: printed.anything_else }
+  for name, answer in printed.lines {
+    for way in ways_to_name(name, printed.names) { _ = sheet.lines.get_or_insert(way, answer) }
   }
 
   var fits = List<Fit>()
-  for (heading_name, label, row) in listed {
-    // A cell may have a whole address, with the lane's name written another way.
-    spellings = ways_to_name(heading_name, names)
-    written = handwriting.read(label)
-    own_name = spellings.first_where(name => written.starts_with("{name} "))
-    lanes: List<Text> = if own_name is some(name) { [copy name] } else { copy spellings }
-    number = written.trim_prefix("{own_name else ""} ")
-    own = "{lanes[0]} {number}"
+  for row in printed.rows {
+    (own, others) = addresses_of(row, printed.names)
 
     // It can't matter which of two rows that fit an envelope the clerk finds.
-    expect sheet.rows.get_or_insert(own, row) == row
-    for at, way in handwriting.ways_to_sign(number) {
-      if at > 0 and own_name is not none { break }
-      for other in handwriting.ways_to_spell_n(way, is_number: true) {
-        rank = (at > 0, own_name is none, if at > 0 { number.size } else { way.size - other.size })
-        for lane in lanes { fits.push(Fit { address: "{lane} {other}", own, rank }) }
-      }
-    }
+    expect sheet.rows.get_or_insert(own, row.cells) == row.cells
+    fits += others
   }
 
   for fit in fits.sorted_by(fit => fit.rank) {
@@ -216,6 +224,28 @@ fn read_sheet(page: Str) -> Sheet {
 // has the lane as the envelope does, and then by the one with nº for the fewest of its Ns. Failing
 // those, the clerk ignores every nº that it may have.
 data Fit { address: Text, own: Text, rank: (Bool, Bool, Int) }
+
+// The address that a row spells out, and all those that it fits. `names` are the sheet's.
+fn addresses_of(row: PrintedRow, names: [Text]) -> (Text, List<Fit>) {
+  // A cell may have a whole address, with the lane's name written another way.
+  spellings = ways_to_name(row.heading, names)
+  written = handwriting.read(row.label)
+  own_name = spellings.first_where(name => written.starts_with("{name} "))
+  lanes: List<Text> = if own_name is some(name) { [copy name] } else { copy spellings }
+  number = written.trim_prefix("{own_name else ""} ")
+  own = "{lanes[0]} {number}"
+
+  var fits = List<Fit>()
+  for at, way in handwriting.ways_to_sign(number) {
+    if at > 0 and own_name is not none { break }
+    for other in handwriting.ways_to_spell_n(way, is_number: true) {
+      rank = (at > 0, own_name is none, if at > 0 { number.size } else { way.size - other.size })
+      for lane in lanes { fits.push(Fit { address: "{lane} {other}", own, rank }) }
+    }
+  }
+
+  (own, fits)
+}
 
 // The clerk knows that Esc. is shared from finding it beside the same name in full, among the
 // sheet's `names`.
