@@ -3,7 +3,7 @@ part proofs/addressees
 
 import ./census { Census, Resident }
 import ./directory { Address, Directory, DoorId, are_read_by, could_mean, means_only, shows }
-import ./notices { Name }
+import ./people { Name }
 import ./reader { Reader }
 
 // The door counts for a letter with this address key and name key: it's at that address and the

@@ -1,7 +1,7 @@
 // Who lives at each door, and whose mail each door forwards.
 import ./directory { DoorId }
 import ./hillside { Hillside }
-import ./notices { Name }
+import ./people { Name }
 
 pub data Resident { name: Name, door: DoorId }
 pub data Forward { name: Name, from: DoorId, to: DoorId }

@@ -6,8 +6,8 @@ import ./census { Census }
 import ./directions
 import ./directory { Directory, DoorId, Reading, are_own_addresses, could_mean, means_only, shows }
 import ./hillside { Hillside }
-import ./notices
 import ./outline { Line, Mistake }
+import ./people { name_key }
 import ./plan { Plan, RackSize, fits, has_no_spare_pass, shares_only_if_it_must }
 import ./route { Route, Stop }
 import ./spelling
@@ -71,7 +71,7 @@ fn District.read(self, key: Str, name: Str) -> Reading {
 
 pub fn District.destination(self, address: Str, addressee: Str = "") -> Destination {
   spec key = @map.reader.key(address)
-  spec name = spelling.name_key(addressee)
+  spec name = name_key(addressee)
 
   // Mail goes to a stop just when it's for one door, and that's the stop's door. A door that nobody
   // serves still counts as a second meaning.
@@ -126,7 +126,7 @@ pub fn District.destination(self, address: Str, addressee: Str = "") -> Destinat
     }
   }
 
-  match @read(@map.reader.key(address), spelling.name_key(addressee)) {
+  match @read(@map.reader.key(address), name_key(addressee)) {
     :door(door) => if @route.stop_at(door) is some(at) {
       :stop(at)
     } else {
@@ -149,7 +149,7 @@ pub fn District.stop_for(self, key: Str, name: Str = "") -> Size? {
 // The lookup sheets ask `stop_for`, and the trial asks `destination`.
 pub proof fn the_sheets_agree_with_the_trial(district: District, address: Str, addressee: Str) {
   claim if district.map.reader.key(address) returns key
-      and spelling.name_key(addressee) returns name
+      and name_key(addressee) returns name
       and district.destination(address, addressee) returns destination {
     match destination {
       :stop(at) => district.stop_for(key, name) == at
@@ -177,7 +177,7 @@ pub fn District.deciding_names(self, key: Str) -> List<Text> {
 }
 
 // How to print one of an address's deciding names.
-pub fn District.written_name(self, key: Str, name: Str) -> notices.Name {
+pub fn District.written_name(self, key: Str, name: Str) -> people.Name {
   claim result.key == name
 
   @census.written_name(name, @doors_by_addressee[key][name])

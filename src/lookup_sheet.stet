@@ -5,7 +5,7 @@ import unicode
 import ./directory { Address }
 import ./district { District }
 import ./layout { slot_name }
-import ./notices { Name }
+import ./people { Name }
 import ./plan { Plan }
 import ./spelling
 
@@ -112,7 +112,7 @@ pub fn Listing.new(district: District) -> Listing {
     headings.push(Heading { name: addresses[0].lane, key, rows: rows_for(addresses, district) })
   }
 
-  headings.sort_by(heading => spelling.key_order(heading.key))
+  headings.sort_by(heading => key_order(heading.key))
   Listing { headings }
 }
 
@@ -148,7 +148,7 @@ fn rows_for(addresses: [Address], district: District) -> List<Row> {
     needed_ways_cover(rows, ways, address, district)
   }
 
-  rows.sort_by(row => spelling.listing_order(row.number))
+  rows.sort_by(row => listing_order(row.number))
   rows
 }
 
@@ -342,3 +342,13 @@ fn in_columns(cells: [Text]) -> Text {
 
 expect in_columns(List.filled(7, "1 → A")).lines().map(line => line.count("→")) == [6, 1]
 expect in_columns(["x".repeat(90), "y"]) == "x".repeat(90) + "\ny"
+
+// A sort key that puts names in alphabetical order and numbers in numerical order: 8, 8A, 10.
+fn listing_order(written: Str) -> List<(Bool, Int, Text)> { key_order(spelling.key(written)) }
+
+fn key_order(key: Str) -> List<(Bool, Int, Text)> {
+  key.words().map(word => {
+    is_number = word[0].is_digit()
+    (not is_number, if is_number { word.size } else { 0 }, copy word)
+  })
+}

@@ -2,11 +2,7 @@
 import ./directory { DoorId }
 import ./names { Reference, read_reference }
 import ./outline { Line }
-import ./spelling
-
-// A person's name. No key is empty, so a letter with no addressee matches nobody.
-pub type Name { pub readonly written: Text, pub readonly key: Text }
-  claim @key == spelling.name_key(@written) and @key != ""
+import ./people { Name }
 
 // What one line says of the people that it names. If `moved_to` is none, they live at `door`.
 // Otherwise it has the ways to read where they went, which may be further down the file.
@@ -44,8 +40,5 @@ fn parse_forward(written: Str, line: Line) -> (Name, List<Reference>) {
 }
 
 fn parse_name(written: Str, line: Line) -> Name {
-  key = spelling.name_key(written.trim())
-  if key == "" { fail line.mistake("a name is missing") }
-
-  Name { written: written.trim(), key }
+  Name.parse(written.trim()) else fail line.mistake("a name is missing")
 }

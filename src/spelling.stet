@@ -1,6 +1,6 @@
-// Decides which differences in the writing of an address or a person's name don't matter.
-import text_search
+// Decides which differences in the writing of an address don't matter.
 import unicode
+import ./plain_text { begins_with_digit, runs_on, simplified, split_words, written_words }
 
 // Two addresses with the same key are read as the same address. The key ignores case, accents,
 // punctuation, leading zeros and the usual abbreviations. It never corrects a misspelling, since
@@ -74,59 +74,6 @@ pub fn abbreviated(name: Str) -> Text? {
   "Esc. {words[end..].join("")}".trim_end()
 }
 
-// Two people's names match if they have the same key, and keys sort in alphabetical order. Unlike
-// an address, a name has no abbreviations: the R of "R. Dias" isn't Rua.
-pub fn name_key(written: Str) -> Text {
-  var words = split_words(simplified(written))
-  words.retain(word => word is not "da" | "das" | "de" | "do" | "dos")
-  words.join(" ")
-}
-
-// Drops case and accents, and spells out symbols such as ½ and №.
-fn simplified(written: Str) -> Text {
-  // Most addresses have nothing more to them, and this saves time.
-  if written.is_ascii() { return written.lower_ascii() }
-
-  // The º is dropped before it can turn into a letter, since people also type it as a degree sign.
-  // U+1CBC is unassigned, and is the one code that would change again if it were simplified twice.
-  plain = written.replace("º", " ").replace("\u{1cbc}", " ")
-  text_search.fold(unicode.nfkd(with_numbers_apart(plain)))
-}
-
-// Puts spaces around the ² of 5² and the ½ of 12½, which NFKD would turn into ordinary digits.
-fn with_numbers_apart(take written: Text) -> Text {
-  if not written.chars.any(char => is_symbol_with_digits(char)) { return written }
-
-  var text = "", previous = Style.ordinary
-  for char in written.chars {
-    style = style_of(char)
-    if style != previous or style is :alone { text += " " }
-    text.push_char(char)
-    previous = style
-  }
-
-  text
-}
-
-// Raised digits make a number with each other, as in 5²³, and so do lowered ones. Any other symbol
-// that has digits in it, such as ½ or ②, stands alone.
-type Style = ordinary | raised | lowered | alone
-
-fn style_of(char: Char) -> Style {
-  match char {
-    '⁰' | '¹' | '²' | '³' | '⁴'..='⁹' => :raised
-    '₀'..='₉' => :lowered
-    else => if is_symbol_with_digits(char) { :alone } else { :ordinary }
-  }
-}
-
-fn is_symbol_with_digits(char: Char) -> Bool {
-  // Nearly every character is ASCII or an accented letter, and needs no looking up.
-  if char.utf8_size() == 1 or char is 'À'..='ÿ' { return false }
-
-  kind_of_char(char) is :separator and unicode.nfkd("{char}").bytes.any(byte => byte.is_digit())
-}
-
 // A dot directly between a digit and exactly three digits marks thousands, as in 1.200.
 fn without_thousands_dots(take plain: Text) -> Text {
   if not plain.has('.') { return plain }
@@ -196,7 +143,7 @@ fn is_sign(words: [Text], at: Size, is_number: Bool) -> Bool {
   // The N of "12N" or "s/n" belongs to what comes before it.
   if at > 0 {
     before = words[at - 1]
-    if before.chars.all(char => kind_as_written(char) is not :separator) { return false }
+    if runs_on(before) { return false }
     if key(before) == "s" and not before.ends_with(" ") { return false }
   }
 
@@ -207,60 +154,6 @@ fn is_sign(words: [Text], at: Size, is_number: Bool) -> Bool {
   // Without its º, it may be a word, as in "Beco no Alto". A bare N may be a block, as in N5.
   word.chars.any(char => char is 'º' | '°' | '№')
     or (begins_with_digit(next) and word.trim_chars(ascii_set(" -/")).size > 1)
-}
-
-fn begins_with_digit(word: Str) -> Bool {
-  word.chars.first() is some(char) and kind_as_written(char) is :digit
-}
-
-// Cuts a name before each run of letters or digits, and keeps its punctuation.
-fn written_words(name: Str) -> List<Text> {
-  var words = List<Text>(), previous = CharKind.separator
-  for char in unicode.nfc(name).chars {
-    kind = kind_as_written(char)
-    if words.is_empty() or (kind != previous and kind is not :separator) { words.push("") }
-    words[words.size - 1].push_char(char)
-    previous = kind
-  }
-
-  words
-}
-
-// The kind that a character has once `key` has simplified it.
-fn kind_as_written(char: Char) -> CharKind {
-  match char {
-    'º' => :separator
-    '№' => :letter
-    else => if is_symbol_with_digits(char) { :digit } else { kind_of_char(char) }
-  }
-}
-
-// Returns the runs of letters and the runs of digits, so that 12A, 12-A and 12 A come out alike.
-fn split_words(text: Str) -> List<Text> {
-  var words = List<Text>(), previous = CharKind.separator
-  for char in text.chars {
-    kind = kind_of_char(char)
-    if kind is not :separator {
-      if kind != previous { words.push("") }
-      words[words.size - 1].push_char(char)
-    }
-
-    previous = kind
-  }
-
-  words
-}
-
-type CharKind = letter | digit | separator
-
-fn kind_of_char(char: Char) -> CharKind {
-  if unicode.is_digit(char) {
-    :digit
-  } else if unicode.is_letter(char) {
-    :letter
-  } else {
-    :separator
-  }
 }
 
 fn standard_word(word: Str) -> Text {
@@ -296,14 +189,4 @@ pub fn beginnings(key: Str) -> List<Text> {
   }
 
   found
-}
-
-// A sort key that puts names in alphabetical order and numbers in numerical order: 8, 8A, 10.
-pub fn listing_order(written: Str) -> List<(Bool, Int, Text)> { key_order(key(written)) }
-
-pub fn key_order(key: Str) -> List<(Bool, Int, Text)> {
-  key.words().map(word => {
-    is_number = word[0].is_digit()
-    (not is_number, if is_number { word.size } else { 0 }, copy word)
-  })
 }

@@ -48,16 +48,6 @@ test key {
   "A.200"         => "a 200"
 }
 
-expect ["1.200", "1300", "999"].sorted_by(number => listing_order(number))
-  == ["999", "1.200", "1300"]
-
-expect ["s/n", "10", "8A", "9", "8"].sorted_by(number => listing_order(number))
-  == ["8", "8A", "9", "10", "s/n"]
-
-test "any text has a key and a place in a listing" (written: Text) {
-  expect listing_order(written).size == key(written).words().count()
-}
-
 test without_signs {
   "nº 5"            => "5"
   "N.º5A"           => "5A"
@@ -148,28 +138,6 @@ test "nº has the same places in a number, however the number is written" (seed:
   written = handwriting.respell(edit rng, plain)
   expect with_signs(written).map(way => key(way))
     == handwriting.ways_to_sign(plain)[1..].map(way => way.replace("no", "n"))
-}
-
-test "case, accents, punctuation and the linking words don't matter in a person's name" {
-  written = each("JOSE SOUZA LIMA", "José de Souza-Lima", " jose\u{301} DOS Souza, das Lima.")
-  expect name_key(written) == name_key("José Souza da Lima do")
-}
-
-test "initials, partial names and other words or orders make another person's name" {
-  written = each("R. Dias", "Rui", "Dias Rui", "RuiDias", "Rui e Dias", "Rui Dias Filho")
-  expect name_key(written) != name_key("Rui Dias")
-}
-
-test "a name isn't read as an address" {
-  (first, second) = each(("Al Melo", "Alameda Melo"), ("Ana No", "Ana N"), ("Bar 07", "Bar 7"))
-  expect name_key(first) != name_key(second)
-}
-
-expect name_key("- de la -") == "la" and name_key("- de -") == ""
-
-test "names sort by their words, without the linking ones" {
-  names = ["Ana Lima", "Anabela Dias", "Érica", "fabio", "Maria Lopes", "Maria da Silva"]
-  expect names.reversed().sorted_by(name => name_key(name)) == names
 }
 
 expect beginnings("rua 1 20 ß") == ["rua", "rua 1", "rua 1 20", "rua 1 20 ß"]
