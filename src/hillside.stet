@@ -135,7 +135,7 @@ pub fn Hillside.add_lane(edit self, written_names: Str, line: Line) {
 fn Hillside.add_door(edit self, edit lane: Lane, written: Str, side: Side, line: Line) -> DoorId {
   (own, elsewhere) = written.cut_text(" same as ")
   refuse_keywords(own, line)
-  numbers = parse_numbers(own, line)
+  numbers = parse_door(own, line)
   door = if elsewhere is some(reference) {
     @find_door(reference, line)
   } else {
@@ -171,8 +171,8 @@ fn refuse_keywords(written: Str, line: Line) {
 pub fn Hillside.share_signed_addresses(edit self) {
   var signed = Map<(Text, Text), Map<(Text, Text), Address>>()
   for address in @addresses {
-    lane = spelling.without_signs(address.lane)
-    number = spelling.without_signs(address.number, is_number: true)
+    lane = spelling.name_without_signs(address.lane)
+    number = spelling.number_without_signs(address.number)
     if lane is none and number is none { continue }
     plain = @keys_of(lane else address.lane, number else address.number)
     _ = signed
@@ -241,10 +241,10 @@ fn Lane.add_place(edit self, place: Place, place_names: [Text]) {
 }
 
 // Reads "21 = 7 (bar)" as all that a sender might write: each number with the note, and without it.
-fn parse_numbers(written: Str, line: Line) -> List<Text> {
-  (before, some(after)) = written.cut('(') else return names.parse(written, line, is_number: true)
+fn parse_door(written: Str, line: Line) -> List<Text> {
+  (before, some(after)) = written.cut('(') else return names.parse_numbers(written, line)
   inside = after.strip_suffix(")") else fail line.mistake("\"{written}\" should end with \")\"")
-  numbers = names.parse(before, line, is_number: true)
-  notes = names.parse(inside, line, is_number: true)
+  numbers = names.parse_numbers(before, line)
+  notes = names.parse_numbers(inside, line)
   numbers.flat_map(number => notes.map(note => "{number} ({note})")) + numbers
 }

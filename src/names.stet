@@ -2,8 +2,18 @@
 import ./outline { Line }
 import ./spelling
 
-// Reads "A = B = C", where A is the main name. A name such as "nº 5" also goes by "5".
-pub fn parse(written: Str, line: Line, is_number: Bool = false) -> List<Text> {
+// Reads "A = B = C" as the names of a lane or a mark, where A is the main one. A name such as
+// "Travessa nº 2" also goes by "Travessa 2".
+pub fn parse(written: Str, line: Line) -> List<Text> {
+  parse_with(written, line, spelling.name_without_signs)
+}
+
+// Like `parse`, for a door's numbers or its notes.
+pub fn parse_numbers(written: Str, line: Line) -> List<Text> {
+  parse_with(written, line, spelling.number_without_signs)
+}
+
+fn parse_with(written: Str, line: Line, without_signs: fn(Str) -> Text?) -> List<Text> {
   var names = List<Text>()
   for part in written.split('=') {
     name = part.trim()
@@ -13,7 +23,7 @@ pub fn parse(written: Str, line: Line, is_number: Bool = false) -> List<Text> {
     }
 
     names.push(name)
-    if spelling.without_signs(name, is_number) is some(shorter) { names.push(shorter) }
+    if without_signs(name) is some(shorter) { names.push(shorter) }
   }
 
   names

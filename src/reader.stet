@@ -27,7 +27,7 @@ pub fn Reader.new(lanes: [List<Text>] = []) -> Reader {
 
   // Escadaria nº 2 also goes by Escadaria 2, and is shared if that is.
   for short in lanes.flat_map(names => names.filter_map(name => spelling.abbreviated(name))) {
-    if spelling.without_signs(short) is some(plain) and reader.is_shared(plain) {
+    if spelling.name_without_signs(short) is some(plain) and reader.is_shared(plain) {
       reader.shared.add(spelling.key(short))
     }
   }

@@ -46,7 +46,7 @@ pub fn number_key(number: Str) -> Text {
   written = written_words(number)
   var spelled_out = ""
   for at, word in written {
-    spelled_out += if is_sign(written, at, is_number: true) { "{word}°" } else { word }
+    spelled_out += if is_sign_in_number(written, at) { "{word}°" } else { word }
   }
 
   var words = plain.words().map(word => copy word)
@@ -90,13 +90,17 @@ fn without_thousands_dots(take plain: Text) -> Text {
   text
 }
 
-// Reads "casa nº 5" as "casa 5", or returns none if the name has no such sign. `is_number` says
-// that it's a door's number, or its note.
-pub fn without_signs(name: Str, is_number: Bool = false) -> Text? {
-  words = written_words(name)
+// Reads "Travessa nº 2" as "Travessa 2", or returns none if the name has no such sign.
+pub fn name_without_signs(name: Str) -> Text? { without_signs(name, is_sign) }
+
+// Like `name_without_signs`, for a door's number or its note.
+pub fn number_without_signs(number: Str) -> Text? { without_signs(number, is_sign_in_number) }
+
+fn without_signs(written: Str, is_dropped: fn([Text], Size) -> Bool) -> Text? {
+  words = written_words(written)
   var kept = List<Text>()
   for at, word in words {
-    if not is_sign(words, at, is_number) {
+    if not is_dropped(words, at) {
       kept.push(word)
     } else if kept.last() is some(before) and would_merge(before, words[at + 1]) {
       kept[kept.size - 1] += " "
@@ -128,14 +132,24 @@ pub fn with_signs(number: Str) -> List<Text> {
 }
 
 fn has_room_for_sign(words: [Text], at: Size) -> Bool {
-  if at == 0 { return not is_sign(words, 0, is_number: true) }
+  if at == 0 { return not is_sign_in_number(words, 0) }
 
   begins_with_digit(words[at])
     and not begins_with_digit(words[at - 1])
-    and not is_sign(words, at - 1, is_number: true)
+    and not is_sign_in_number(words, at - 1)
 }
 
-fn is_sign(words: [Text], at: Size, is_number: Bool) -> Bool {
+// In a door's number, a bare N that follows its digits or comes just before its note is a letter,
+// as in 12-N (1º andar).
+fn is_sign_in_number(words: [Text], at: Size) -> Bool {
+  if not is_sign(words, at) { return false }
+
+  follows_digits = at > 0 and begins_with_digit(words[at - 1]) and not words[at - 1].has('(')
+  not ((follows_digits or words[at].has('(')) and exact_words(words[at]) == ["N"])
+}
+
+// Whether the walks file means nº by this one of a name's `written_words`.
+fn is_sign(words: [Text], at: Size) -> Bool {
   next = words.get(at + 1) else return false
   word = words[at]
   if key(word) != "n" { return false }
@@ -146,10 +160,6 @@ fn is_sign(words: [Text], at: Size, is_number: Bool) -> Bool {
     if runs_on(before) { return false }
     if key(before) == "s" and not before.ends_with(" ") { return false }
   }
-
-  // A bare N after a door's digits, or just before its note, is a letter as in 12-N (1º andar).
-  follows_digits = at > 0 and begins_with_digit(words[at - 1]) and not words[at - 1].has('(')
-  if is_number and (follows_digits or word.has('(')) and exact_words(word) == ["N"] { return false }
 
   // Without its º, it may be a word, as in "Beco no Alto". A bare N may be a block, as in N5.
   word.chars.any(char => char is 'º' | '°' | '№')

@@ -48,7 +48,7 @@ test key {
   "A.200"         => "a 200"
 }
 
-test without_signs {
+test name_without_signs {
   "nº 5"            => "5"
   "N.º5A"           => "5A"
   "casa No. 1"      => "casa 1"
@@ -88,12 +88,12 @@ test "a name reads the same once its signs are dropped, wherever they were" (
     plain += "{words[word]}{gaps[gap]}"
   }
 
-  expect key(without_signs(written) else written) == key(plain)
+  expect key(name_without_signs(written) else written) == key(plain)
 }
 
 test "dropping signs keeps every digit" (name: Text, number: u8) {
   written = "{name} nº {number} {name}"
-  shorter = without_signs(written) else panic("there is a sign")
+  shorter = name_without_signs(written) else panic("there is a sign")
   expect shorter.bytes.filter(byte => byte.is_digit())
     == written.bytes.filter(byte => byte.is_digit())
 }
@@ -117,7 +117,7 @@ test "dropping a sign from between two numbers leaves them two" (seed: u32) {
     (first, second) = (any_numbers(edit rng), any_numbers(edit rng))
     before = handwriting.respell(edit rng, first) + handwriting.pick(edit rng, gaps)
     written = "{before}{handwriting.any_sign(edit rng)} {handwriting.respell(edit rng, second)}"
-    expect without_signs(written).map(shorter => key(shorter)) == "{first} {second}"
+    expect name_without_signs(written).map(shorter => key(shorter)) == "{first} {second}"
   }
 }
 
@@ -190,7 +190,7 @@ test number_key {
   "N. (2)"          => "N 2"
 }
 
-expect without_signs("Quadra 3 n. 2") == "Quadra 3 2"
+expect name_without_signs("Quadra 3 n. 2") == "Quadra 3 2"
 
 fn rua_um(rack: Int, doors: Str) -> Text {
   "rack {rack}\nlane Rua Um\n  left {doors}\ncarrier Marta\n  up Rua Um\n"
