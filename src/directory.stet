@@ -1,6 +1,5 @@
 // Finds every door that a written address could mean.
-import ./reader { Reader }
-import ./spelling
+import ./reader { Reader, with_signs }
 
 pub type DoorId = distinct Int
 
@@ -20,7 +19,7 @@ pub fn Address.written(self) -> Text { "{@lane} {@number}" }
 pub fn Address.signed_forms(self) -> List<Address> {
   claim result.size > 0 and identical(result[0], self) and are_read_by(result, @reader)
 
-  [self] + spelling.with_signs(@number).map(number => Address { ..self, number })
+  [self] + with_signs(@number).map(number => Address { ..self, number })
 }
 
 // Other spellings of this form, where the map has an address that's told from it by such a

@@ -1,3 +1,5 @@
+import ./spelling
+
 fn directory_of(rows: [(Str, Str, Int)]) -> Directory {
   reader = Frozen.of(Reader())
   Directory(rows.map(((lane, number, door)) => Address {

@@ -22,6 +22,11 @@ pub fn pick<T: Copy>(edit rng: random.Rng, choices: [T]) -> T { choices[rng.belo
 
 pub fn any_sign(edit rng: random.Rng) -> Text { pick(edit rng, signs) }
 
+// Numbers of one to seven digits come up about equally often.
+pub fn any_numbers(edit rng: random.Rng) -> Text {
+  List.filled_by(rng.between(1, 4), _ => "{rng.below(10.pow(rng.between(1, 7)))}").join(" ")
+}
+
 // Each way to write a plain number, with or without a sign at its start and between any word and
 // the digits that follow. The first has none added. In plain words a sign is "no", and "n" is an N.
 pub fn ways_to_sign(number: Str) -> List<Text> {

@@ -3,7 +3,7 @@ import ./directory { Address, DoorId, are_read_by }
 import ./names { Reference }
 import ./notices { Notice }
 import ./outline { Line }
-import ./reader { Reader }
+import ./reader { PlaceKey, Reader, name_without_signs, number_without_signs, place_key }
 import ./spelling
 
 // Sides are as they're seen on the way up. A door that's `ahead` is on neither side.
@@ -16,13 +16,17 @@ pub type Place = door(id: DoorId, side: Side) | mark
 pub data Door { title: Text, line: Int }
 
 // `places` goes from the bottom of the lane, or its mouth, to the top.
-pub type Lane { names: List<Text>, pub readonly places: List<Place>, place_index: names.Index }
+pub type Lane {
+  names: List<Text>,
+  pub readonly places: List<Place>,
+  place_index: names.Index<PlaceKey>,
+}
 
 // `lane_names` and `lane_index` cover every lane in the file, and `lanes` has those added so far.
 pub type Hillside {
   lanes: List<Lane> = [],
   lane_names: List<List<Text>> = [],
-  lane_index: names.Index,
+  lane_index: names.Index<Text>,
   pub readonly reader: Frozen<Reader>,
   pub readonly doors: List<Door> = [],
   pub readonly addresses: List<Address> = [],
@@ -62,8 +66,11 @@ fn Hillside.refuse_shared_abbreviation(self, name: Str, line: Line) {
 
 pub fn Lane.find_place(self, name: Str, line: Line) -> Size {
   // A bare N is a letter if any place has it so, and may otherwise stand for nº.
-  var found = @place_index.find(spelling.number_key(name))
-  if found.is_empty() { found = @place_index.find(spelling.key(name)) }
+  var found = @place_index.find(place_key(name))
+  if found.is_empty() {
+    found = @place_index.find(PlaceKey { loose: spelling.key(name) })
+  }
+
   if found.is_empty() {
     fail line.mistake("{@name()} has no door or mark called \"{name}\"")
   }
@@ -169,10 +176,10 @@ fn refuse_keywords(written: Str, line: Line) {
 // An address that's written with nº could mean any door that has it without, so this gives it to
 // them all. It has to wait until every lane has been added.
 pub fn Hillside.share_signed_addresses(edit self) {
-  var signed = Map<(Text, Text), Map<(Text, Text), Address>>()
+  var signed = Map<(Text, PlaceKey), Map<(Text, PlaceKey), Address>>()
   for address in @addresses {
-    lane = spelling.name_without_signs(address.lane)
-    number = spelling.number_without_signs(address.number)
+    lane = name_without_signs(address.lane)
+    number = number_without_signs(address.number)
     if lane is none and number is none { continue }
     plain = @keys_of(lane else address.lane, number else address.number)
     _ = signed
@@ -189,8 +196,8 @@ pub fn Hillside.share_signed_addresses(edit self) {
   }
 }
 
-fn Hillside.keys_of(self, lane: Str, number: Str) -> (Text, Text) {
-  (@reader.lane_key(lane), spelling.number_key(number))
+fn Hillside.keys_of(self, lane: Str, number: Str) -> (Text, PlaceKey) {
+  (@reader.lane_key(lane), place_key(number))
 }
 
 // Settles how addresses are read, once the map has them all.
@@ -232,10 +239,13 @@ fn Hillside.find_door(self, reference: Str, line: Line) -> DoorId {
 }
 
 fn Lane.add_place(edit self, place: Place, place_names: [Text]) {
-  var keys = place_names.map(name => spelling.number_key(name))
+  var keys = place_names.map(name => place_key(name))
 
   // Only a door's N can't be written as nº.
-  if place is :mark { keys += place_names.map(name => spelling.key(name)) }
+  if place is :mark {
+    keys += place_names.map(name => PlaceKey { loose: spelling.key(name) })
+  }
+
   @place_index.add(keys, @places.size)
   @places.push(place)
 }

@@ -1,16 +1,17 @@
 // The names by which a walks file refers to its own lanes and places.
 import ./outline { Line }
+import ./reader
 import ./spelling
 
 // Reads "A = B = C" as the names of a lane or a mark, where A is the main one. A name such as
 // "Travessa nº 2" also goes by "Travessa 2".
 pub fn parse(written: Str, line: Line) -> List<Text> {
-  parse_with(written, line, spelling.name_without_signs)
+  parse_with(written, line, reader.name_without_signs)
 }
 
 // Like `parse`, for a door's numbers or its notes.
 pub fn parse_numbers(written: Str, line: Line) -> List<Text> {
-  parse_with(written, line, spelling.number_without_signs)
+  parse_with(written, line, reader.number_without_signs)
 }
 
 fn parse_with(written: Str, line: Line, without_signs: fn(Str) -> Text?) -> List<Text> {
@@ -46,22 +47,22 @@ pub fn read_reference(written: Str) -> List<Reference> {
 }
 
 // Finds the items of a list by the keys of their names.
-pub type Index { main: Map<Text, List<Size>>, any: Map<Text, List<Size>> }
+pub type Index<K: Key + Copy + Owned> { main: Map<K, List<Size>>, any: Map<K, List<Size>> }
 
-pub fn Index.new() -> Index { Index { main: Map(), any: Map() } }
+pub fn Index.new() -> Index<K> { Index { main: Map(), any: Map() } }
 
-pub fn Index.add(edit self, keys: [Text], item: Size) {
+pub fn Index.add(edit self, keys: [K], item: Size) {
   @main.get_or_insert(keys[0], []).push(item)
   for key in Set.of(keys) { @any.get_or_insert(key, []).push(item) }
 }
 
-pub fn Index.has_main_name(self, key: Str) -> Bool { @main.has(key) }
+pub fn Index.has_main_name(self, key: K) -> Bool { @main.has(key) }
 
 // Whether an item that comes before `end` has this name, as its main one or not.
-pub fn Index.has_name_before(self, key: Str, end: Size) -> Bool {
+pub fn Index.has_name_before(self, key: K, end: Size) -> Bool {
   @any.get(key) is some(items) and items[0] < end
 }
 
 // A main name wins, or an item whose only name is another's nickname could never be mentioned. That
 // suits the file's author, but not a letter's sender, so mail is looked up in a Directory instead.
-pub fn Index.find(self, key: Str) -> List<Size> { @main.get(key) else @any.get(key) else [] }
+pub fn Index.find(self, key: K) -> List<Size> { @main.get(key) else @any.get(key) else [] }

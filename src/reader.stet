@@ -1,5 +1,6 @@
 // Reads addresses as one map needs them read. `spelling.key` takes Esc. for Escadaria and N for nº,
 // and so does this, except in the few addresses where the map makes that a guess.
+import ./plain_text { begins_with_digit, runs_on, simplified, split_words, written_words }
 import ./spelling
 
 // Each word whose spelling matters doubles the ways to write an address, so only eight can.
@@ -14,7 +15,7 @@ pub fn Reader.new(lanes: [List<Text>] = []) -> Reader {
   var escadarias = Map<Text, Set<Size>>(), others = Map<Text, Set<Size>>()
   for lane, names in lanes {
     for name in names {
-      key = spelling.key(spelling.abbreviated(name) else continue)
+      key = spelling.key(abbreviated(name) else continue)
       edit kind = if key == spelling.key(name) { escadarias } else { others }
       kind.get_or_insert(key, Set()).add(lane)
     }
@@ -26,8 +27,8 @@ pub fn Reader.new(lanes: [List<Text>] = []) -> Reader {
   }
 
   // Escadaria nº 2 also goes by Escadaria 2, and is shared if that is.
-  for short in lanes.flat_map(names => names.filter_map(name => spelling.abbreviated(name))) {
-    if spelling.name_without_signs(short) is some(plain) and reader.is_shared(plain) {
+  for short in lanes.flat_map(names => names.filter_map(name => abbreviated(name))) {
+    if name_without_signs(short) is some(plain) and reader.is_shared(plain) {
       reader.shared.add(spelling.key(short))
     }
   }
@@ -41,18 +42,16 @@ fn Reader.is_shared(self, name: Str) -> Bool {
 
 // The nickname that a lane with this name shares with another, such as Esc. Azul.
 pub fn Reader.nickname_for(self, name: Str) -> Text? {
-  short = try spelling.abbreviated(name)
+  short = try abbreviated(name)
   if @is_shared(short) { short } else { none }
 }
 
-pub fn Reader.is_nickname(self, name: Str) -> Bool {
-  @is_shared(name) and spelling.is_abbreviated(name)
-}
+pub fn Reader.is_nickname(self, name: Str) -> Bool { @is_shared(name) and is_abbreviated(name) }
 
 // Names with the same key share a heading on the sheets.
 pub fn Reader.lane_key(self, name: Str) -> Text {
   key = spelling.key(name)
-  if @shared.has(key) and spelling.is_abbreviated(name) { nickname_key(key) } else { key }
+  if @shared.has(key) and is_abbreviated(name) { nickname_key(key) } else { key }
 }
 
 fn nickname_key(escadaria: Str) -> Text { "esc{escadaria.trim_prefix("escadaria")}" }
@@ -61,7 +60,7 @@ fn nickname_key(escadaria: Str) -> Text { "esc{escadaria.trim_prefix("escadaria"
 pub fn Reader.key(self, written: Str) -> Text {
   key = spelling.key(written)
   places = @close_calls.get(key) else return key
-  exact = spelling.exact_words(written)
+  exact = exact_words(written)
   var words = key.words().map(word => copy word)
   for at in places { words[at] = exact[at] }
   words.join(" ")
@@ -74,9 +73,7 @@ pub fn Reader.misread_words(self, lane: Str, number: Str) -> List<Size> {
   // Most numbers are just digits, and this saves time.
   if number.bytes.all(byte => byte.is_digit()) { return found }
 
-  for at, word in spelling.number_key(number).words().list() {
-    if word == "N" { found.push(spelling.key(lane).words().count() + at) }
-  }
+  for at in place_key(number).letters { found.push(spelling.key(lane).words().count() + at) }
 
   found
 }
@@ -97,7 +94,7 @@ pub fn Reader.respellings(self, lane: Str, number: Str) -> List<(Text, Text)> {
   written = "{lane} {number}"
   places = @close_calls.get(spelling.key(written)) else return []
   fixed = @misread_words(lane, number)
-  exact = spelling.exact_words(written)
+  exact = exact_words(written)
   var ways: List<List<Text>> = [exact]
   for at in places {
     if fixed.has(at) or (at == 0 and @is_shared(lane)) { continue }
@@ -130,9 +127,161 @@ pub fn Reader.beginnings(self, written: Str) -> List<Text> {
   if @shared.is_empty() { return names }
 
   is_either = not (@close_calls.get(key) is some(places) and places.has(0))
-  is_short = spelling.is_abbreviated(written)
+  is_short = is_abbreviated(written)
   names.filter(name => not @shared.has(name) or is_either or not is_short)
     + names
       .filter(name => @shared.has(name) and (is_either or is_short))
       .map(name => nickname_key(name))
+}
+
+fn is_abbreviated(name: Str) -> Bool { exact_words(name).first() == "esc" }
+
+// Writes "Escadinha Azul" as "Esc. Azul", or returns none if the name isn't a staircase's.
+fn abbreviated(name: Str) -> Text? {
+  kind = copy spelling.key(name).cut(' ').0
+  if kind is not "escadaria" | "escadinha" | "escada" | "escadao" { return none }
+
+  words = written_words(name)
+  var end = 1
+  while end < words.size and spelling.key(words[..end].join("")).size < kind.size { end += 1 }
+  "Esc. {words[end..].join("")}".trim_end()
+}
+
+// The words of `spelling.key`, with those that it runs together kept apart: Esc. is "esc" and not
+// "escadaria", and each "n" is "nº" if it's spelled out and "N" if it's bare.
+fn exact_words(written: Str) -> List<Text> {
+  // Simplifying would drop a º, but keeps a °.
+  plain = spelling.without_thousands_dots(simplified(written.replace("º", "°")))
+  var words = List<Text>()
+  for part in plain.split_text("°") {
+    // A ° came between the last word and this part.
+    if words.last() == "N" { words[words.size - 1] = "nº" }
+
+    for word in split_words(part) {
+      for each in spelling.standard_word(word).words() {
+        words.push(if each != "n" { each } else if word is "n" | "sn" { "N" } else { "nº" })
+      }
+    }
+  }
+
+  if words.first() is some(first) and first != "esc" { words[0] = spelling.kind_of_lane(first) }
+
+  words
+}
+
+// How the walks file tells one door's number from another's. `letters` has the positions of the
+// words in `loose` that are the door's letter N. Any other "n" is a sign, or the end of s/n.
+pub data PlaceKey { loose: Text, letters: List<Size> = [] }
+
+pub fn place_key(number: Str) -> PlaceKey {
+  loose = spelling.key(number)
+
+  // Most numbers have no N but those of nº and s/n, and this saves time.
+  if not has_lone_n(loose)
+      or not number.split_text("nº").any(part => has_lone_n(spelling.key(part))) {
+    return PlaceKey { loose }
+  }
+
+  words = exact_words(with_signs_spelled_out(number))
+  var letters = List<Size>()
+  for at, word in words {
+    if word == "N" and (at == 0 or words[at - 1] != "s") { letters.push(at) }
+  }
+
+  PlaceKey { loose, letters }
+}
+
+// Whether a loose key has an "n" that doesn't end an s/n.
+fn has_lone_n(key: Str) -> Bool {
+  key.has('n') and " {key} ".replace(" s n ", " ").contains(" n ")
+}
+
+// The walks file may mean nº by a bare N, as in "n. 5". This puts a ° after every sign, so that the
+// Ns that are still bare are letters.
+fn with_signs_spelled_out(number: Str) -> Text {
+  words = written_words(number)
+  var text = ""
+  for at, word in words {
+    text += if is_sign_in_number(words, at) { "{word}°" } else { word }
+  }
+
+  text
+}
+
+// Reads "Travessa nº 2" as "Travessa 2", or returns none if the name has no such sign.
+pub fn name_without_signs(name: Str) -> Text? { without_signs(name, is_sign) }
+
+// Like `name_without_signs`, for a door's number or its note.
+pub fn number_without_signs(number: Str) -> Text? { without_signs(number, is_sign_in_number) }
+
+fn without_signs(written: Str, is_dropped: fn([Text], Size) -> Bool) -> Text? {
+  words = written_words(written)
+  var kept = List<Text>()
+  for at, word in words {
+    if not is_dropped(words, at) {
+      kept.push(word)
+    } else if kept.last() is some(before) and would_merge(before, words[at + 1]) {
+      kept[kept.size - 1] += " "
+    }
+  }
+
+  if kept.size == words.size { none } else { kept.join("") }
+}
+
+// With nothing in place of its sign, "1.nº 200" would turn into 1.200.
+fn would_merge(before: Str, after: Str) -> Bool {
+  spelling.key(before + after) != spelling.key("{before} {after}")
+}
+
+// Each place for a sign doubles the ways to write a number, so only the first four are used.
+const max_ways = 16
+
+// The ways to add nº to a door's number: at its start, or where digits follow a word in it.
+pub fn with_signs(number: Str) -> List<Text> {
+  words = written_words(number)
+  var ways: List<Text> = [""]
+  for at, word in words {
+    if ways.size < max_ways and has_room_for_sign(words, at) {
+      ways += ways.map(way => if at == 0 { "nº " } else { "{way.trim_end()} nº " })
+    }
+
+    for edit way in ways { way += word }
+  }
+
+  ways.split_off(1)
+}
+
+fn has_room_for_sign(words: [Text], at: Size) -> Bool {
+  if at == 0 { return not is_sign_in_number(words, 0) }
+
+  begins_with_digit(words[at])
+    and not begins_with_digit(words[at - 1])
+    and not is_sign_in_number(words, at - 1)
+}
+
+// In a door's number, a bare N that follows its digits or comes just before its note is a letter,
+// as in 12-N (1º andar).
+fn is_sign_in_number(words: [Text], at: Size) -> Bool {
+  if not is_sign(words, at) { return false }
+
+  follows_digits = at > 0 and begins_with_digit(words[at - 1]) and not words[at - 1].has('(')
+  not ((follows_digits or words[at].has('(')) and exact_words(words[at]) == ["N"])
+}
+
+// Whether the walks file means nº by this one of a name's `written_words`.
+fn is_sign(words: [Text], at: Size) -> Bool {
+  next = words.get(at + 1) else return false
+  word = words[at]
+  if spelling.key(word) != "n" { return false }
+
+  // The N of "12N" or "s/n" belongs to what comes before it.
+  if at > 0 {
+    before = words[at - 1]
+    if runs_on(before) { return false }
+    if spelling.key(before) == "s" and not before.ends_with(" ") { return false }
+  }
+
+  // Without its º, it may be a word, as in "Beco no Alto". A bare N may be a block, as in N5.
+  word.chars.any(char => char is 'º' | '°' | '№')
+    or (begins_with_digit(next) and word.trim_chars(ascii_set(" -/")).size > 1)
 }

@@ -1,8 +1,10 @@
 // How Esc., N and nº are told apart, in the walks file, in the trial and on the sheets.
+import random
 import server/scenarios
 import ./command { how_to, refusal, run_tool, success }
 import ./directory { DoorId }
 import ./district { Candidates, compile }
+import ./handwriting
 import ./mistakes { complaint }
 import ./sheets { first_sheet, short_sheets }
 
@@ -451,4 +453,130 @@ test "a forward can't use an Esc. that's shared with a lane further down" with s
     """
   expect run_tool("w.walks", walks)
     == refusal(1, `w.walks:6: "Esc. Azul" could mean more than one lane, so write it in full`)
+}
+
+test abbreviated {
+  "Escadinha Azul"      => "Esc. Azul"
+  "ESCADÃO-do Zé"       => "Esc. do Zé"
+  "'Escada' nº 2"       => "Esc. nº 2"
+  "Esca\u{ad}daria2"    => "Esc. 2"
+  "esc azul"            => "Esc. azul"
+  "Escadaria"           => "Esc."
+  "Escadas Azuis"       => none
+  "Beco da Escada Azul" => none
+}
+
+test name_without_signs {
+  "nº 5"            => "5"
+  "N.º5A"           => "5A"
+  "casa No. 1"      => "casa 1"
+  "bloco nº 2 nr 3" => "bloco 2 3"
+  "1.nº 200"        => "1. 200"
+  "No. ½"           => "½"
+  "N5"              => none
+  "N - 5"           => none
+  "bloco N/5"       => none
+  "12N.3"           => none
+  "N. Sra. da Paz"  => none
+  "s/nº 2"          => none
+  "Nova 5"          => none
+  "Beco no Alto"    => none
+}
+
+expect name_without_signs("Quadra 3 n. 2") == "Quadra 3 2"
+
+expect with_signs("14 (casa2)") == ["nº 14 (casa2)", "14 (casa nº 2)", "nº 14 (casa nº 2)"]
+expect with_signs("2-3A") == ["nº 2-3A"]
+expect with_signs("nº 5").is_empty()
+expect with_signs("casa 1 ".repeat(100)).size == 15
+
+type Sign = Int where 0 <= it < signs.size
+type Gap = Int where 0 <= it < gaps.size
+type Word = Int where 0 <= it < pieces.size
+
+const signs = ["nº", "N°", "n.º", "№"]
+const gaps = [" ", "-", "/", ".", " - "]
+const pieces = ["5", "12A", "A", "N5", "casa", "Zé", "sa\u{303}no", "bloco B"]
+
+test "a name reads the same once its signs are dropped, wherever they were" (
+  parts: List<(Sign?, Word, Gap)>,
+) {
+  var written = "", plain = ""
+  for (sign, word, gap) in parts {
+    if sign is some(which) { written += "{signs[which]} " }
+    written += "{pieces[word]}{gaps[gap]}"
+    plain += "{pieces[word]}{gaps[gap]}"
+  }
+
+  expect spelling.key(name_without_signs(written) else written) == spelling.key(plain)
+}
+
+test "dropping signs keeps every digit" (name: Text, number: u8) {
+  written = "{name} nº {number} {name}"
+  shorter = name_without_signs(written) else panic("there is a sign")
+  expect shorter.bytes.filter(byte => byte.is_digit())
+    == written.bytes.filter(byte => byte.is_digit())
+}
+
+test "dropping a sign from between two numbers leaves them two" (seed: u32) {
+  var rng = random.new(seed)
+  for _ in 0..20 {
+    (first, second) = (handwriting.any_numbers(edit rng), handwriting.any_numbers(edit rng))
+    before = handwriting.respell(edit rng, first) + handwriting.pick(edit rng, gaps)
+    written = "{before}{handwriting.any_sign(edit rng)} {handwriting.respell(edit rng, second)}"
+    expect name_without_signs(written).map(shorter => spelling.key(shorter)) == "{first} {second}"
+  }
+}
+
+test "nº has the same places in a number, however the number is written" (seed: u32) {
+  var rng = random.new(seed)
+  plain = handwriting.pick(edit rng, ["casa 1 2", "5 2 casa 3 4", "8 a 1200", "2 3 fundos"])
+  written = handwriting.respell(edit rng, plain)
+  expect with_signs(written).map(way => spelling.key(way))
+    == handwriting.ways_to_sign(plain)[1..].map(way => way.replace("no", "n"))
+}
+
+expect exact_words("Esc. N.º 1 n. 2, No 3 n° 4 SN")
+  == ["esc", "nº", "1", "N", "2", "nº", "3", "nº", "4", "s", "N"]
+
+fn check_exact_words(written: Str) {
+  exact = exact_words(written)
+  expect exact.map(word => copy spelling.key("x {word}")[2..]).join(" ").replace("escadaria", "esc")
+    == spelling.key(written).replace("escadaria", "esc")
+
+  // A respelling is put together from these words, and has to read back as them.
+  expect exact_words(exact.join(" ")) == exact
+  number = place_key(written)
+  expect number.loose == spelling.key(written) and number.letters.all(at => exact[at] == "N")
+}
+
+test "the exact words of any text line up with its key" (written: Text) {
+  check_exact_words(written)
+}
+
+test "the exact words of any character beside an N line up with its key" {
+  for code in 0..0x3400 {
+    char = Char.of(u32(code)) else continue
+    check_exact_words("{char} n{char}5 {char}n.5 N {char}")
+  }
+}
+
+// A number's loose key, with "N" for each of its door's letters.
+fn letters_in_capitals(number: Str) -> Text {
+  PlaceKey { loose, letters } = place_key(number)
+  var parts = loose.words().map(word => copy word)
+  for at in letters { parts[at] = parts[at].upper_ascii() }
+  parts.join(" ")
+}
+
+test letters_in_capitals {
+  "N5"              => "N 5"
+  "nº N5"           => "n N 5"
+  "n. 5"            => "n 5"
+  "s/n (bloco N)"   => "s n bloco N"
+  "12 n. 3"         => "12 N 3"
+  "12 nº 3"         => "12 n 3"
+  "12 (n. 3)"       => "12 n 3"
+  "12-N (1º andar)" => "12 N 1 andar"
+  "N. (2)"          => "N 2"
 }

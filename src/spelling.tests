@@ -48,76 +48,11 @@ test key {
   "A.200"         => "a 200"
 }
 
-test name_without_signs {
-  "nº 5"            => "5"
-  "N.º5A"           => "5A"
-  "casa No. 1"      => "casa 1"
-  "bloco nº 2 nr 3" => "bloco 2 3"
-  "1.nº 200"        => "1. 200"
-  "No. ½"           => "½"
-  "N5"              => none
-  "N - 5"           => none
-  "bloco N/5"       => none
-  "12N.3"           => none
-  "N. Sra. da Paz"  => none
-  "s/nº 2"          => none
-  "Nova 5"          => none
-  "Beco no Alto"    => none
-}
-
-expect with_signs("14 (casa2)") == ["nº 14 (casa2)", "14 (casa nº 2)", "nº 14 (casa nº 2)"]
-expect with_signs("2-3A") == ["nº 2-3A"]
-expect with_signs("nº 5").is_empty()
-expect with_signs("casa 1 ".repeat(100)).size == 15
-
-type Sign = Int where 0 <= it < signs.size
-type Gap = Int where 0 <= it < gaps.size
-type Word = Int where 0 <= it < words.size
-
-const signs = ["nº", "N°", "n.º", "№"]
-const gaps = [" ", "-", "/", ".", " - "]
-const words = ["5", "12A", "A", "N5", "casa", "Zé", "sa\u{303}no", "bloco B"]
-
-test "a name reads the same once its signs are dropped, wherever they were" (
-  parts: List<(Sign?, Word, Gap)>,
-) {
-  var written = "", plain = ""
-  for (sign, word, gap) in parts {
-    if sign is some(which) { written += "{signs[which]} " }
-    written += "{words[word]}{gaps[gap]}"
-    plain += "{words[word]}{gaps[gap]}"
-  }
-
-  expect key(name_without_signs(written) else written) == key(plain)
-}
-
-test "dropping signs keeps every digit" (name: Text, number: u8) {
-  written = "{name} nº {number} {name}"
-  shorter = name_without_signs(written) else panic("there is a sign")
-  expect shorter.bytes.filter(byte => byte.is_digit())
-    == written.bytes.filter(byte => byte.is_digit())
-}
-
-// Numbers of one to seven digits come up about equally often.
-fn any_numbers(edit rng: random.Rng) -> Text {
-  List.filled_by(rng.between(1, 4), _ => "{rng.below(10.pow(rng.between(1, 7)))}").join(" ")
-}
-
 test "however some numbers are written, they're read as just those numbers" (seed: u32) {
   var rng = random.new(seed)
   for _ in 0..20 {
-    numbers = any_numbers(edit rng)
+    numbers = handwriting.any_numbers(edit rng)
     expect key(handwriting.respell(edit rng, numbers)) == numbers
-  }
-}
-
-test "dropping a sign from between two numbers leaves them two" (seed: u32) {
-  var rng = random.new(seed)
-  for _ in 0..20 {
-    (first, second) = (any_numbers(edit rng), any_numbers(edit rng))
-    before = handwriting.respell(edit rng, first) + handwriting.pick(edit rng, gaps)
-    written = "{before}{handwriting.any_sign(edit rng)} {handwriting.respell(edit rng, second)}"
-    expect name_without_signs(written).map(shorter => key(shorter)) == "{first} {second}"
   }
 }
 
@@ -132,65 +67,8 @@ test "no character that has digits in it joins the ordinary digits beside it" {
   }
 }
 
-test "nº has the same places in a number, however the number is written" (seed: u32) {
-  var rng = random.new(seed)
-  plain = handwriting.pick(edit rng, ["casa 1 2", "5 2 casa 3 4", "8 a 1200", "2 3 fundos"])
-  written = handwriting.respell(edit rng, plain)
-  expect with_signs(written).map(way => key(way))
-    == handwriting.ways_to_sign(plain)[1..].map(way => way.replace("no", "n"))
-}
-
 expect beginnings("rua 1 20 ß") == ["rua", "rua 1", "rua 1 20", "rua 1 20 ß"]
 expect beginnings("").is_empty()
-
-test abbreviated {
-  "Escadinha Azul"      => "Esc. Azul"
-  "ESCADÃO-do Zé"       => "Esc. do Zé"
-  "'Escada' nº 2"       => "Esc. nº 2"
-  "Esca\u{ad}daria2"    => "Esc. 2"
-  "esc azul"            => "Esc. azul"
-  "Escadaria"           => "Esc."
-  "Escadas Azuis"       => none
-  "Beco da Escada Azul" => none
-}
-
-expect exact_words("Esc. N.º 1 n. 2, No 3 n° 4 SN")
-  == ["esc", "nº", "1", "N", "2", "nº", "3", "nº", "4", "s", "N"]
-
-fn check_exact_words(written: Str) {
-  exact = exact_words(written)
-  expect exact.map(word => copy key("x {word}")[2..]).join(" ").replace("escadaria", "esc")
-    == key(written).replace("escadaria", "esc")
-
-  // A respelling is put together from these words, and has to read back as them.
-  expect exact_words(exact.join(" ")) == exact
-  expect number_key(written).lower_ascii() == key(written)
-}
-
-test "the exact words of any text line up with its key" (written: Text) {
-  check_exact_words(written)
-}
-
-test "the exact words of any character beside an N line up with its key" {
-  for code in 0..0x3400 {
-    char = Char.of(u32(code)) else continue
-    check_exact_words("{char} n{char}5 {char}n.5 N {char}")
-  }
-}
-
-test number_key {
-  "N5"              => "N 5"
-  "nº N5"           => "n N 5"
-  "n. 5"            => "n 5"
-  "s/n (bloco N)"   => "s n bloco N"
-  "12 n. 3"         => "12 N 3"
-  "12 nº 3"         => "12 n 3"
-  "12 (n. 3)"       => "12 n 3"
-  "12-N (1º andar)" => "12 N 1 andar"
-  "N. (2)"          => "N 2"
-}
-
-expect name_without_signs("Quadra 3 n. 2") == "Quadra 3 2"
 
 fn rua_um(rack: Int, doors: Str) -> Text {
   "rack {rack}\nlane Rua Um\n  left {doors}\ncarrier Marta\n  up Rua Um\n"
