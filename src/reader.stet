@@ -196,13 +196,14 @@ fn has_lone_n(key: Str) -> Bool {
   key.has('n') and " {key} ".replace(" s n ", " ").contains(" n ")
 }
 
-// The walks file may mean nº by a bare N, as in "n. 5". This puts a ° after every sign, so that the
-// Ns that are still bare are letters.
+// The walks file may mean nº by a bare N before digits, as in "n. 5". This puts a ° after each sign
+// that's before digits, so that the Ns that are still bare are letters.
 fn with_signs_spelled_out(number: Str) -> Text {
   words = written_words(number)
   var text = ""
   for at, word in words {
-    text += if is_sign_in_number(words, at) { "{word}°" } else { word }
+    text += word
+    if is_sign_in_number(words, at) and begins_with_digit(words[at + 1]) { text += "°" }
   }
 
   text

@@ -580,3 +580,9 @@ test letters_in_capitals {
   "12-N (1º andar)" => "12 N 1 andar"
   "N. (2)"          => "N 2"
 }
+
+test "a № that an invisible character joins to the next word doesn't shift a door's letter N" {
+  number = "№{each("\u{ad}", "\u{301}")}x-N"
+  expect place_key(number) == PlaceKey { loose: "nox n", letters: [1] }
+  expect compile("lane A\n left {number}\ncarrier M\n up A").destination("A {number}") == :stop(0)
+}
