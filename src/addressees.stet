@@ -1,40 +1,28 @@
 // Finds the doors that a letter could be for, by its addressee and its address together.
 part proofs/addressees
 
+import ./address { Address, DoorId }
 import ./census { Census, Resident }
-import ./directory { Address, Directory, DoorId, are_read_by, could_mean, means_only, shows }
+import ./directory { Directory, could_mean, means_only, shows }
+import ./hillside { Hillside }
 import ./people { Name }
-import ./reader { Reader }
 
 // The door counts for a letter with this address key and name key: it's at that address and the
 // addressee lives there, or a door at that address forwards their mail to it.
-pub spec fn counts(
-  key: Text,
-  name: Text,
-  door: DoorId,
-  addresses: [Address],
-  census: Census,
-) -> Bool {
+pub spec fn counts(key: Text, name: Text, door: DoorId, map: Hillside, census: Census) -> Bool {
   (any resident in census.residents {
-    resident.name.key == name and resident.door == door and could_mean(key, door, addresses)
+    resident.name.key == name and resident.door == door and could_mean(key, door, map)
   })
     or any forward in census.forwards {
-      forward.name.key == name and forward.to == door and could_mean(key, forward.from, addresses)
+      forward.name.key == name and forward.to == door and could_mean(key, forward.from, map)
     }
 }
 
 // The letter is for this door. It's the only one that counts, or none does and the address is its
 // own.
-pub spec fn is_for(
-  key: Text,
-  name: Text,
-  door: DoorId,
-  addresses: [Address],
-  census: Census,
-) -> Bool {
-  (every other: DoorId {
-    other == door or not counts(key, name, other, addresses, census)
-  }) and (counts(key, name, door, addresses, census) or means_only(key, door, addresses))
+pub spec fn is_for(key: Text, name: Text, door: DoorId, map: Hillside, census: Census) -> Bool {
+  (every other: DoorId { other == door or not counts(key, name, other, map, census) })
+    and (counts(key, name, door, map, census) or means_only(key, door, map))
 }
 
 // The doors that count at one address, for each name that has any. They're in the file's order.
@@ -48,21 +36,17 @@ pub spec fn are_in_order(doors: [DoorId]) -> Bool {
 }
 
 // `by_name` has just the doors that count at the address with this key.
-spec fn are_counted(by_name: DoorsByName, key: Text, addresses: [Address], census: Census) -> Bool {
+spec fn are_counted(by_name: DoorsByName, key: Text, map: Hillside, census: Census) -> Bool {
   (every _, doors in by_name { doors.size > 0 and are_in_order(doors) })
     and every name: Text, door: DoorId {
-      counts(key, name, door, addresses, census) == (by_name.has(name) and by_name[name].has(door))
+      counts(key, name, door, map, census) == (by_name.has(name) and by_name[name].has(door))
     }
 }
 
-pub spec fn is_index(
-  by_address: Map<Text, DoorsByName>,
-  addresses: [Address],
-  census: Census,
-) -> Bool {
-  (every key, by_name in by_address { are_counted(by_name, key, addresses, census) })
+pub spec fn is_index(by_address: Map<Text, DoorsByName>, map: Hillside, census: Census) -> Bool {
+  (every key, by_name in by_address { are_counted(by_name, key, map, census) })
     and every key: Text, name: Text, door: DoorId {
-      by_address.has(key) or not counts(key, name, door, addresses, census)
+      by_address.has(key) or not counts(key, name, door, map, census)
     }
 }
 
@@ -72,24 +56,24 @@ data Lead { name: Text, from: DoorId, to: DoorId }
 // Works out the doors that count, by the key of each address at which any do. A whole lane may
 // share "s/n", so it would be too slow to go through an address's doors for each letter.
 pub fn index(directory: Directory, census: Census) -> Map<Text, DoorsByName> {
-  claim is_index(result, directory.addresses, census)
+  claim is_index(result, directory.map, census)
 
   leads = leads_of(census)
   by_door = leads.group_by(lead => lead.from)
   var by_address = Map<Text, DoorsByName>()
   for key, doors in directory.doors_by_key {
     invariant every done, by_name in by_address {
-      are_counted(by_name, done, directory.addresses, census)
+      are_counted(by_name, done, directory.map, census)
     }
 
     invariant every other: Text, name: Text, door: DoorId {
       _rest.has(other)
         or by_address.has(other)
-        or not counts(other, name, door, directory.addresses, census)
+        or not counts(other, name, door, directory.map, census)
     }
 
     here = leads_from(doors, by_door, proof_only(leads))
-    proof leads_are_what_counts(key, doors, leads, here, directory.addresses, census)
+    proof leads_are_what_counts(key, doors, leads, here, directory.map, census)
     if not here.is_empty() { by_address[key] = doors_by_name(here) }
   }
 
@@ -219,14 +203,9 @@ fn sole_doors(by_name: DoorsByName) -> List<DoorId> {
 pub data NamedAddress { address: Text, name: Name }
 
 // A letter with a door's named address on it is for that door, and for no other.
-pub spec fn tell_apart(
-  named: Map<DoorId, NamedAddress>,
-  addresses: [Address],
-  census: Census,
-  reader: Frozen<Reader>,
-) -> Bool {
+pub spec fn tell_apart(named: Map<DoorId, NamedAddress>, map: Hillside, census: Census) -> Bool {
   every door, each in named {
-    is_for(reader.key(each.address), each.name.key, door, addresses, census)
+    is_for(map.reader.key(each.address), each.name.key, door, map, census)
   }
 }
 
@@ -234,29 +213,28 @@ pub spec fn tell_apart(
 // apart, and the first resident who does. A door that nobody tells apart is left out.
 pub fn named_addresses(
   by_address: Map<Text, DoorsByName>,
-  addresses: [Address],
+  map: Hillside,
   census: Census,
   own: Map<DoorId, Text>,
-  reader: ProofOnly<Frozen<Reader>>,
 ) -> Map<DoorId, NamedAddress> {
-  proved require is_index(by_address, addresses, census) and are_read_by(addresses, reader)
-  claim tell_apart(result, addresses, census, reader)
+  proved require is_index(by_address, map, census)
+  claim tell_apart(result, map, census)
 
   households = census.residents.group_by(resident => resident.door)
   var named = Map<DoorId, NamedAddress>()
-  for address in addresses {
-    invariant tell_apart(named, addresses, census, reader)
+  for address in map.addresses {
+    invariant tell_apart(named, map, census)
 
     if own.has(address.door) or named.has(address.door) { continue }
     household = households.get(address.door) else continue
-    if name_at(by_address, address, household) is some(found) {
-      spec key = address.reader.key(found.address)
+    if name_at(by_address, address, household, map) is some(found) {
+      spec key = map.reader.key(found.address)
       prove any resident in census.residents {
         resident.door == address.door and resident.name.key == found.name.key
       }
 
-      prove counts(key, found.name.key, address.door, addresses, census)
-      prove is_for(key, found.name.key, address.door, addresses, census)
+      prove counts(key, found.name.key, address.door, map, census)
+      prove is_for(key, found.name.key, address.door, map, census)
       named[address.door] = found
     }
   }
@@ -268,18 +246,19 @@ fn name_at(
   by_address: Map<Text, DoorsByName>,
   address: Address,
   household: [Resident],
+  map: Hillside,
 ) -> NamedAddress? {
   claim if result is some(found) {
-    spec key = address.reader.key(found.address)
-    shows(key, address)
+    spec key = map.reader.key(found.address)
+    shows(key, address, map)
       and (any resident in household { resident.name.key == found.name.key })
       and by_address.has(key)
       and by_address[key].has(found.name.key)
       and by_address[key][found.name.key].size == 1
   }
 
-  for form in address.forms() {
-    by_name = by_address[form.key()]
+  for form in map.reader.forms(address.form) {
+    by_name = by_address[map.reader.key_of(form)]
     if household.first_where(resident => by_name[resident.name.key].size == 1) is some(resident) {
       return NamedAddress { address: form.written(), name: resident.name }
     }

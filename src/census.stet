@@ -1,5 +1,5 @@
 // Who lives at each door, and whose mail each door forwards.
-import ./directory { DoorId }
+import ./address { DoorId }
 import ./hillside { Hillside }
 import ./people { Name }
 

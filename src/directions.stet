@@ -1,5 +1,5 @@
 // Expands a carrier's nested directions into the doors that they pass.
-import ./directory { DoorId }
+import ./address { DoorId }
 import ./hillside { Hillside, Lane, Place }
 import ./outline { Line }
 

@@ -1,10 +1,11 @@
 // Compiles a whole walks file, and decides where each letter goes.
 part proofs/district
 
+import ./address { DoorId }
 import ./addressees { DoorsByName, NamedAddress, are_reached, is_index, tell_apart }
 import ./census { Census }
 import ./directions
-import ./directory { Directory, DoorId, Reading, are_own_addresses, could_mean, means_only, shows }
+import ./directory { Directory, Reading, are_own_addresses, could_mean, means_only, shows }
 import ./hillside { Hillside }
 import ./outline { Line, Mistake }
 import ./people { name_key }
@@ -24,10 +25,10 @@ pub type District {
   pub readonly overlaps: List<Stop>,  // where a carrier passes a door that an earlier one serves
   pub readonly rack: RackSize?,
 }
-  claim identical(@directory.addresses, @map.addresses)
-  claim are_own_addresses(@own_addresses, @map.addresses, @map.reader)
-  claim is_index(@doors_by_addressee, @map.addresses, @census)
-  claim tell_apart(@named_addresses, @map.addresses, @census, @map.reader)
+  claim identical(@directory.map, @map)
+  claim are_own_addresses(@own_addresses, @map)
+  claim is_index(@doors_by_addressee, @map, @census)
+  claim tell_apart(@named_addresses, @map, @census)
   claim are_reached(@reached_by_name, @doors_by_addressee)
 
 pub type Destination = stop(Size) | check(Doubt)
@@ -43,11 +44,11 @@ fn Candidates.new(doors: [DoorId]) -> Candidates {
 
 // These are `addressees.counts` and `addressees.is_for`, for this district's map and people.
 pub spec fn counts(key: Text, name: Text, door: DoorId, district: District) -> Bool {
-  addressees.counts(key, name, door, district.map.addresses, district.census)
+  addressees.counts(key, name, door, district.map, district.census)
 }
 
 pub spec fn is_for(key: Text, name: Text, door: DoorId, district: District) -> Bool {
-  addressees.is_for(key, name, door, district.map.addresses, district.census)
+  addressees.is_for(key, name, door, district.map, district.census)
 }
 
 // `key` is how the address is read, and `name` how the addressee is.
@@ -85,14 +86,10 @@ pub fn District.destination(self, address: Str, addressee: Str = "") -> Destinat
   claim if result is :stop(at) {
     spec door = @route.stops[at].door
     (every resident in @census.residents {
-      resident.name.key != name
-        or not could_mean(key, resident.door, @map.addresses)
-        or resident.door == door
+      resident.name.key != name or not could_mean(key, resident.door, @map) or resident.door == door
     })
       and every forward in @census.forwards {
-        forward.name.key != name
-          or not could_mean(key, forward.from, @map.addresses)
-          or forward.to == door
+        forward.name.key != name or not could_mean(key, forward.from, @map) or forward.to == door
       }
   }
 
@@ -100,14 +97,14 @@ pub fn District.destination(self, address: Str, addressee: Str = "") -> Destinat
   // for another.
   claim if result is :stop(at) and not counts(key, name, @route.stops[at].door, self) {
     every listed in @map.addresses {
-      not shows(key, listed) or listed.door == @route.stops[at].door
+      not shows(key, listed, @map) or listed.door == @route.stops[at].door
     }
   }
 
   // Nor is it checked by hand when the map has its address for a door on a walk, and no other,
   // unless that door forwards the addressee's mail.
   claim every at, stop in @route.stops {
-    if means_only(key, stop.door, @map.addresses) and every forward in @census.forwards {
+    if means_only(key, stop.door, @map) and every forward in @census.forwards {
       forward.name.key != name or forward.from != stop.door
     } {
       result == :stop(at)
@@ -115,13 +112,13 @@ pub fn District.destination(self, address: Str, addressee: Str = "") -> Destinat
   }
 
   prove every resident in @census.residents {
-    if resident.name.key == name and could_mean(key, resident.door, @map.addresses) {
+    if resident.name.key == name and could_mean(key, resident.door, @map) {
       counts(key, name, resident.door, self)
     }
   }
 
   prove every forward in @census.forwards {
-    if forward.name.key == name and could_mean(key, forward.from, @map.addresses) {
+    if forward.name.key == name and could_mean(key, forward.from, @map) {
       counts(key, name, forward.to, self)
     }
   }
@@ -211,9 +208,7 @@ pub fn District.can_reach(self, door: DoorId) -> Bool {
 pub fn District.title(self, door: DoorId) -> Text {
   // A clerk who is told to split a pile at a door can't take another for it.
   claim every key: Text {
-    if means_only(key, door, @map.addresses) {
-      means_only(@map.reader.key(result), door, @map.addresses)
-    }
+    if means_only(key, door, @map) { means_only(@map.reader.key(result), door, @map) }
   }
 
   if @own_addresses.get(door) is some(address) { return address }
@@ -289,17 +284,11 @@ pub fn compile(source: Str) -> District {
   map.find_close_calls()
   census = Census(map)
   (route, overlaps) = read_rounds(lines, map)
-  directory = Directory(map.addresses)
-  own_addresses = directory.own_addresses(map.addresses, proof_only(map.reader))
+  directory = Directory(map)
+  own_addresses = directory.own_addresses(map)
   doors_by_addressee = addressees.index(directory, census)
   reached_by_name = addressees.doors_reached(doors_by_addressee)
-  named_addresses = addressees.named_addresses(
-    doors_by_addressee,
-    map.addresses,
-    census,
-    own_addresses,
-    proof_only(map.reader),
-  )
+  named_addresses = addressees.named_addresses(doors_by_addressee, map, census, own_addresses)
   District {
     map,
     census,

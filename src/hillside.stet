@@ -1,9 +1,9 @@
 // The map: the lanes, and what one passes on the way up each of them.
-import ./directory { Address, DoorId, are_read_by }
+import ./address { Address, DoorId }
 import ./names { Reference }
 import ./notices { Notice }
 import ./outline { Line }
-import ./reader { PlaceKey, Reader, name_without_signs, number_without_signs, place_key }
+import ./reader { Form, PlaceKey, Reader, name_without_signs, number_without_signs, place_key }
 import ./spelling
 
 // Sides are as they're seen on the way up. A door that's `ahead` is on neither side.
@@ -27,15 +27,13 @@ pub type Hillside {
   lanes: List<Lane> = [],
   lane_names: List<List<Text>> = [],
   lane_index: names.Index<Text>,
-  pub readonly reader: Frozen<Reader>,
+  pub readonly reader: Reader,
   pub readonly doors: List<Door> = [],
   pub readonly addresses: List<Address> = [],
   pub readonly notices: List<Notice> = [],
 }
 
-pub fn Hillside.new() -> Hillside {
-  Hillside { lane_index: names.Index(), reader: Frozen.of(Reader()) }
-}
+pub fn Hillside.new() -> Hillside { Hillside { lane_index: names.Index(), reader: Reader() } }
 
 pub fn Hillside.door(self, id: DoorId) -> read Door { @doors[Int(id)] }
 
@@ -100,7 +98,7 @@ pub fn Hillside.name_lane(edit self, written_names: Str, line: Line) {
 }
 
 // This comes after every lane has been named, and before any is added.
-pub fn Hillside.find_shared_abbreviations(edit self) { @reader = Frozen.of(Reader(@lane_names)) }
+pub fn Hillside.find_shared_abbreviations(edit self) { @reader = Reader(@lane_names) }
 
 // Adds the lane whose heading is `line`. `written_names` is what follows the word "lane".
 pub fn Hillside.add_lane(edit self, written_names: Str, line: Line) {
@@ -153,7 +151,7 @@ fn Hillside.add_door(edit self, edit lane: Lane, written: Str, side: Side, line:
   lane.add_place(:door(door, side), numbers)
   for name in lane.names {
     for number in numbers {
-      @addresses.push(Address { lane: name, number, door, reader: @reader })
+      @addresses.push(Address { form: Form { lane: name, number }, door })
     }
   }
 
@@ -178,18 +176,18 @@ fn refuse_keywords(written: Str, line: Line) {
 pub fn Hillside.share_signed_addresses(edit self) {
   var signed = Map<(Text, PlaceKey), Map<(Text, PlaceKey), Address>>()
   for address in @addresses {
-    lane = name_without_signs(address.lane)
-    number = number_without_signs(address.number)
+    lane = name_without_signs(address.form.lane)
+    number = number_without_signs(address.form.number)
     if lane is none and number is none { continue }
-    plain = @keys_of(lane else address.lane, number else address.number)
+    plain = @keys_of(lane else address.form.lane, number else address.form.number)
     _ = signed
       .get_or_insert(plain, Map())
-      .get_or_insert(@keys_of(address.lane, address.number), address)
+      .get_or_insert(@keys_of(address.form.lane, address.form.number), address)
   }
 
   if signed.is_empty() { return }
   for address in copy @addresses {
-    others = signed.get(@keys_of(address.lane, address.number)) else continue
+    others = signed.get(@keys_of(address.form.lane, address.form.number)) else continue
     for _, other in others {
       if other.door != address.door { @addresses.push(Address { ..other, door: address.door }) }
     }
@@ -202,16 +200,10 @@ fn Hillside.keys_of(self, lane: Str, number: Str) -> (Text, PlaceKey) {
 
 // Settles how addresses are read, once the map has them all.
 pub fn Hillside.find_close_calls(edit self) {
-  claim are_read_by(@addresses, @reader)
-
-  var reader = copy @reader.value
   for address in @addresses {
-    if reader.misread_words(address.lane, address.number).is_empty() { continue }
-    for form in address.signed_forms() { reader.note(form.lane, form.number) }
+    if @reader.misread_words(address.form).is_empty() { continue }
+    for form in address.form.signed_forms() { @reader.note(form) }
   }
-
-  @reader = Frozen.of(reader)
-  for edit address in @addresses { address.reader = @reader }
 }
 
 // The first reading that names a lane. If none does, the first of all is the one to refuse.

@@ -22,7 +22,7 @@ test "places keep the order of the file, whatever their numbers" {
 
 test "a door has each of its numbers under each of its lane's names" {
   addresses =
-    hillside_of("lane A = B\n left 21 = 7 (bar)").addresses.map(address => address.written())
+    hillside_of("lane A = B\n left 21 = 7 (bar)").addresses.map(address => address.form.written())
   expect addresses.join(", ")
     == "A 21 (bar), A 7 (bar), A 21, A 7, B 21 (bar), B 7 (bar), B 21, B 7"
 }

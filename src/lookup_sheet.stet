@@ -2,11 +2,12 @@
 part short_listing, proofs/lookup_sheet
 
 import unicode
-import ./directory { Address }
+import ./address { Address }
 import ./district { District }
 import ./layout { slot_name }
 import ./people { Name }
 import ./plan { Plan }
+import ./reader { Form }
 import ./spelling
 
 // With its indent, a sheet fits 80 columns.
@@ -40,18 +41,23 @@ spec fn has_row(rows: [Row], key: Text) -> Bool {
   any row in rows { row.key == key }
 }
 
-spec fn is_spelled_freely(form: Address, district: District) -> Bool {
-  every other in form.respellings() { sort_alike(other.key(), form.key(), district) }
+spec fn is_spelled_freely(form: Form, district: District) -> Bool {
+  every other in district.map.reader.respellings(form) {
+    sort_alike(district.map.reader.key_of(other), district.map.reader.key_of(form), district)
+  }
 }
 
 // A clerk ignores an envelope's nº unless a row has it, so a row has to wherever it matters. If
 // respelling a form matters at all, each respelling has a row, or the clerk would take the nearest.
 spec fn covers(rows: [Row], address: Address, district: District) -> Bool {
-  spec plain = address.key()
-  has_row(rows, plain) and every form in address.signed_forms() {
-    (sort_alike(form.key(), plain, district) or has_row(rows, form.key()))
+  spec plain = district.map.reader.key_of(address.form)
+  has_row(rows, plain) and every form in address.form.signed_forms() {
+    (sort_alike(district.map.reader.key_of(form), plain, district)
+        or has_row(rows, district.map.reader.key_of(form)))
       and (is_spelled_freely(form, district)
-        or every other in form.respellings() { has_row(rows, other.key()) })
+        or every other in district.map.reader.respellings(form) {
+          has_row(rows, district.map.reader.key_of(other))
+        })
   }
 }
 
@@ -69,29 +75,31 @@ spec fn agrees(row: Row, district: District) -> Bool {
 }
 
 // This number and key are those of one of the addresses, with nº or without, or of a respelling.
-spec fn is_written(number: Text, key: Text, addresses: [Address]) -> Bool {
+spec fn is_written(number: Text, key: Text, addresses: [Address], district: District) -> Bool {
   any address in addresses {
-    any form in address.signed_forms() {
-      (number == label(form, address) and key == form.key()) or any other in form.respellings() {
-        number == label(other, address) and key == other.key()
-      }
+    any form in address.form.signed_forms() {
+      (number == label(form, address) and key == district.map.reader.key_of(form))
+        or any other in district.map.reader.respellings(form) {
+          number == label(other, address) and key == district.map.reader.key_of(other)
+        }
     }
   }
 }
 
 spec fn is_right(row: Row, addresses: [Address], district: District) -> Bool {
-  agrees(row, district) and is_written(row.number, row.key, addresses)
+  agrees(row, district) and is_written(row.number, row.key, addresses, district)
 }
 
 spec fn on_lane(key: Text, district: District) -> [Address] {
-  district.map.addresses.filter(address => district.lane_key(address.lane) == key)
+  district.map.addresses.filter(address => district.lane_key(address.form.lane) == key)
 }
 
 pub fn Listing.new(district: District) -> Listing {
   // Every address on the map can be found under its lane.
   claim every address in district.map.addresses {
     any heading in result.headings {
-      heading.key == district.lane_key(address.lane) and covers(heading.rows, address, district)
+      heading.key == district.lane_key(address.form.lane)
+        and covers(heading.rows, address, district)
     }
   }
 
@@ -99,17 +107,22 @@ pub fn Listing.new(district: District) -> Listing {
   claim every heading in result.headings { is_right_heading(heading, district) }
 
   var headings = List<Heading>()
-  by_lane = district.map.addresses.group_by(address => district.lane_key(address.lane))
+  by_lane = district.map.addresses.group_by(address => district.lane_key(address.form.lane))
   for key, addresses in by_lane {
     invariant every heading in headings { is_right_heading(heading, district) }
     invariant every address in district.map.addresses {
-      _rest.has(district.lane_key(address.lane)) or any heading in headings {
-        heading.key == district.lane_key(address.lane) and covers(heading.rows, address, district)
+      _rest.has(district.lane_key(address.form.lane)) or any heading in headings {
+        heading.key == district.lane_key(address.form.lane)
+          and covers(heading.rows, address, district)
       }
     }
 
     prove addresses == on_lane(key, district)
-    headings.push(Heading { name: addresses[0].lane, key, rows: rows_for(addresses, district) })
+    headings.push(Heading {
+      name: addresses[0].form.lane,
+      key,
+      rows: rows_for(addresses, district),
+    })
   }
 
   headings.sort_by(heading => key_order(heading.key))
@@ -156,7 +169,7 @@ fn rows_for(addresses: [Address], district: District) -> List<Row> {
 // names, it's quicker to leave the repeats in.
 fn ways_to_try(addresses: [Address], district: District) -> List<Way> {
   claim every address in addresses { lists(result, address, district) }
-  claim every way in result { is_written(way.number, way.key, addresses) }
+  claim every way in result { is_written(way.number, way.key, addresses, district) }
 
   // A row is spelled as the walks file has it, if it can be.
   var all = addresses.flat_map(address => ways_to_write(address, district))
@@ -170,7 +183,7 @@ fn ways_to_try(addresses: [Address], district: District) -> List<Way> {
     more_ways_list_it(unsorted, all, address, district)
   }
 
-  prove every way in all { is_written(way.number, way.key, addresses) }
+  prove every way in all { is_written(way.number, way.key, addresses, district) }
   if district.census.residents.is_empty() { all } else { without_repeats(all) }
 }
 
@@ -185,24 +198,25 @@ spec fn has_way(ways: [Way], key: Text, plain: Text) -> Bool {
   any way in ways { way.key == key and way.plain == plain }
 }
 
-spec fn lists_form(ways: [Way], form: Address, plain: Text, district: District) -> Bool {
-  has_way(ways, form.key(), plain)
-    and (is_spelled_freely(form, district)
-      or every other in form.respellings() { has_way(ways, other.key(), other.key()) })
+spec fn lists_form(ways: [Way], form: Form, plain: Text, district: District) -> Bool {
+  has_way(ways, district.map.reader.key_of(form), plain)
+    and (is_spelled_freely(form, district) or every other in district.map.reader.respellings(form) {
+      has_way(ways, district.map.reader.key_of(other), district.map.reader.key_of(other))
+    })
 }
 
 spec fn lists(ways: [Way], address: Address, district: District) -> Bool {
-  spec plain = address.key()
+  spec plain = district.map.reader.key_of(address.form)
   has_way(ways, plain, plain)
-    and every form in address.signed_forms() { lists_form(ways, form, plain, district) }
+    and every form in address.form.signed_forms() { lists_form(ways, form, plain, district) }
 }
 
 fn ways_to_write(address: Address, district: District) -> List<Way> {
   claim lists(result, address, district)
-  claim every way in result { is_written(way.number, way.key, [address]) }
+  claim every way in result { is_written(way.number, way.key, [address], district) }
 
-  forms = address.signed_forms()
-  keys = forms.map(form => form.key())
+  forms = address.form.signed_forms()
+  keys = forms.map(form => district.map.reader.key_of(form))
   signed = List.filled_by(forms.size, at => Way {
     number: label(forms[at], address),
     key: keys[at],
@@ -215,34 +229,44 @@ fn ways_to_write(address: Address, district: District) -> List<Way> {
     every way in respelled_ways(form, address, district) { has_way(all, way.key, way.plain) }
   }
 
-  prove every way in respelled { is_written(way.number, way.key, [address]) }
+  prove every way in respelled { is_written(way.number, way.key, [address], district) }
   signed + respelled
 }
 
 // Has a way for each of the form's respellings, or none if they all sort as it does.
-fn respelled_ways(form: Address, address: Address, district: District) -> List<Way> {
-  claim is_spelled_freely(form, district)
-    or every other in form.respellings() { has_way(result, other.key(), other.key()) }
+fn respelled_ways(form: Form, address: Address, district: District) -> List<Way> {
+  claim is_spelled_freely(form, district) or every other in district.map.reader.respellings(form) {
+    has_way(result, district.map.reader.key_of(other), district.map.reader.key_of(other))
+  }
+
   claim every way in result {
-    any other in form.respellings() {
-      way.number == label(other, address) and way.key == other.key()
+    any other in district.map.reader.respellings(form) {
+      way.number == label(other, address) and way.key == district.map.reader.key_of(other)
     }
   }
 
-  others = form.respellings()
-  if not others.any(other => sort_apart(other.key(), form.key(), district)) { return [] }
+  others = district.map.reader.respellings(form)
+  if not others.any(
+    other => sort_apart(
+      district.map.reader.key_of(other),
+      district.map.reader.key_of(form),
+      district,
+    )
+  ) {
+    return []
+  }
 
   others.map(other => Way {
     number: label(other, address),
-    key: other.key(),
-    plain: other.key(),
+    key: district.map.reader.key_of(other),
+    plain: district.map.reader.key_of(other),
     is_respelled: true,
   })
 }
 
 // A row has the whole address if it spells the lane's name another way than its heading does.
-fn label(form: Address, address: Address) -> Text {
-  if form.lane == address.lane { form.number } else { form.written() }
+fn label(form: Form, address: Address) -> Text {
+  if form.lane == address.form.lane { form.number } else { form.written() }
 }
 
 fn sort_apart(key: Text, other: Text, district: District) -> Bool {

@@ -418,5 +418,6 @@ test "comments change nothing, whatever numbers are in them" (seed: u32) {
 
   commented = district.compile(source)
   expect commented.map.addresses == plain.map.addresses
+  expect commented.map.reader == plain.map.reader
   expect commented.route.stops == plain.route.stops
 }

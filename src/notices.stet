@@ -1,5 +1,5 @@
 // Reads the lines under a door, which say who lives there and who has left.
-import ./directory { DoorId }
+import ./address { DoorId }
 import ./names { Reference, read_reference }
 import ./outline { Line }
 import ./people { Name }

@@ -66,48 +66,75 @@ pub fn Reader.key(self, written: Str) -> Text {
   words.join(" ")
 }
 
-// The positions of the words in this address that `spelling.key` would take for something else.
-pub fn Reader.misread_words(self, lane: Str, number: Str) -> List<Size> {
-  var found: List<Size> = if @is_nickname(lane) { [0] } else { [] }
+// One way to write an address.
+pub data Form { lane: Text, number: Text }
+
+pub fn Form.written(self) -> Text { "{@lane} {@number}" }
+
+// This form, and then the same with nº wherever a sender might add one to its number.
+pub fn Form.signed_forms(self) -> List<Form> {
+  claim result.size > 0 and result[0] == self
+
+  [self] + with_signs(@number).map(number => Form { lane: @lane, number })
+}
+
+// The key covers the lane and the number together, because an envelope needn't show where one ends.
+// "Rua 1 2 3" could be door 2-3 of Rua 1, or door 3 of Rua 1-2, and those have to collide.
+pub fn Reader.key_of(self, form: Form) -> Text { @key(form.written()) }
+
+// An envelope shows the address that the map has as `listed` just when it has the key of one of
+// these.
+pub fn Reader.forms(self, listed: Form) -> List<Form> {
+  claim result.size > 0 and result[0] == listed
+  claim result == listed.signed_forms() + listed.signed_forms().flat_map(form => @respellings(form))
+
+  signed = listed.signed_forms()
+  respelled = signed.flat_map(form => @respellings(form))
+  signed + respelled
+}
+
+// The positions of the words in this form that `spelling.key` would take for something else.
+pub fn Reader.misread_words(self, form: Form) -> List<Size> {
+  var found: List<Size> = if @is_nickname(form.lane) { [0] } else { [] }
 
   // Most numbers are just digits, and this saves time.
-  if number.bytes.all(byte => byte.is_digit()) { return found }
+  if form.number.bytes.all(byte => byte.is_digit()) { return found }
 
-  for at in place_key(number).letters { found.push(spelling.key(lane).words().count() + at) }
+  for at in place_key(form.number).letters {
+    found.push(spelling.key(form.lane).words().count() + at)
+  }
 
   found
 }
 
 // Call this for each way to write an address that has `misread_words`, before any is looked up.
-pub fn Reader.note(edit self, lane: Str, number: Str) {
-  misread = @misread_words(lane, number)
-  edit places = @close_calls.get_or_insert(spelling.key("{lane} {number}"), [])
+pub fn Reader.note(edit self, form: Form) {
+  misread = @misread_words(form)
+  edit places = @close_calls.get_or_insert(spelling.key(form.written()), [])
   for at in misread {
     if places.size < max_exact_words { places.push_unique(at) }
   }
 }
 
-// The other ways to write this address that have keys of their own, each as a lane and a number.
-pub fn Reader.respellings(self, lane: Str, number: Str) -> List<(Text, Text)> {
+// The other spellings of this form that have keys of their own.
+pub fn Reader.respellings(self, form: Form) -> List<Form> {
   if @close_calls.is_empty() { return [] }
 
-  written = "{lane} {number}"
+  written = form.written()
   places = @close_calls.get(spelling.key(written)) else return []
-  fixed = @misread_words(lane, number)
+  fixed = @misread_words(form)
   exact = exact_words(written)
   var ways: List<List<Text>> = [exact]
   for at in places {
-    if fixed.has(at) or (at == 0 and @is_shared(lane)) { continue }
+    if fixed.has(at) or (at == 0 and @is_shared(form.lane)) { continue }
     ways += ways.map(words => words[..at] + [other_spelling(words[at])] + words[at + 1..])
   }
 
-  cut = spelling.key(lane).words().count()
-  ways[1..].map(
-    words => (
-      if words[..cut] == exact[..cut] { copy lane } else { words[..cut].join(" ") },
-      if words[cut..] == exact[cut..] { copy number } else { words[cut..].join(" ") },
-    )
-  )
+  cut = spelling.key(form.lane).words().count()
+  ways[1..].map(words => Form {
+    lane: if words[..cut] == exact[..cut] { copy form.lane } else { words[..cut].join(" ") },
+    number: if words[cut..] == exact[cut..] { copy form.number } else { words[cut..].join(" ") },
+  })
 }
 
 fn other_spelling(exact_word: Str) -> Text {
@@ -120,8 +147,9 @@ fn other_spelling(exact_word: Str) -> Text {
   }
 }
 
-// The `lane_key` of every name that an envelope with this address's key may begin with.
-pub fn Reader.beginnings(self, written: Str) -> List<Text> {
+// The `lane_key` of every name that an envelope with this form's key may begin with.
+pub fn Reader.beginnings(self, form: Form) -> List<Text> {
+  written = form.written()
   key = spelling.key(written)
   names = spelling.beginnings(key)
   if @shared.is_empty() { return names }

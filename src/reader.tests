@@ -1,8 +1,8 @@
 // How Esc., N and nº are told apart, in the walks file, in the trial and on the sheets.
 import random
 import server/scenarios
+import ./address { DoorId }
 import ./command { how_to, refusal, run_tool, success }
-import ./directory { DoorId }
 import ./district { Candidates, compile }
 import ./handwriting
 import ./mistakes { complaint }

@@ -1,6 +1,6 @@
 // Prints each carrier's doors in walking order, and what the file's author should look at again.
 import unicode
-import ./directory { DoorId }
+import ./address { DoorId }
 import ./district { District }
 import ./layout
 

@@ -1,5 +1,5 @@
 // The walking order: every carrier's round, one after another.
-import ./directory { DoorId }
+import ./address { DoorId }
 
 // `carrier` is a position in the route's `carriers`.
 pub data Stop { door: DoorId, carrier: Size }

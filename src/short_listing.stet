@@ -9,21 +9,23 @@ spec fn has_stops_at(stops: [Size], key: Text, district: District) -> Bool {
 }
 
 spec fn has_stops_of(stops: [Size], address: Address, district: District) -> Bool {
-  every form in address.forms() { has_stops_at(stops, form.key(), district) }
+  every form in district.map.reader.forms(address.form) {
+    has_stops_at(stops, district.map.reader.key_of(form), district)
+  }
 }
 
 // A single line draws any letter that begins with its name, on any lane. So door 2 of Vila Nova
 // looks like a door of Vila, and of Vila Nova 2. `form` is one way to write the address.
-spec fn looks_like(form: Address, address: Address, lane: Text, district: District) -> Bool {
-  district.lane_key(address.lane) != lane and form.beginnings().has(lane)
+spec fn looks_like(form: Form, address: Address, lane: Text, district: District) -> Bool {
+  district.lane_key(address.form.lane) != lane and district.map.reader.beginnings(form).has(lane)
 }
 
 // `stops` has every stop whose mail a line with this lane's name would draw.
 spec fn has_all_drawn(stops: [Size], lane: Text, district: District) -> Bool {
   every address in district.map.addresses {
-    every form in address.forms() {
-      if district.lane_key(address.lane) == lane or looks_like(form, address, lane, district) {
-        has_stops_at(stops, form.key(), district)
+    every form in district.map.reader.forms(address.form) {
+      if district.lane_key(address.form.lane) == lane or looks_like(form, address, lane, district) {
+        has_stops_at(stops, district.map.reader.key_of(form), district)
       }
     }
   }
@@ -37,8 +39,10 @@ spec fn is_safe_as_line(heading: Heading, district: District) -> Bool {
 // Every letter to this lane is checked by hand, whoever it's for.
 spec fn is_all_checked(lane: Text, district: District) -> Bool {
   every address in on_lane(lane, district) {
-    every form in address.forms() {
-      every name: Text { district.stop_for(form.key(), name) is none }
+    every form in district.map.reader.forms(address.form) {
+      every name: Text {
+        district.stop_for(district.map.reader.key_of(form), name) is none
+      }
     }
   }
 }
@@ -49,7 +53,7 @@ spec fn is_all_checked(lane: Text, district: District) -> Bool {
 pub fn Listing.short(district: District) -> Listing {
   // No letter that's sorted loses its heading.
   claim every address in district.map.addresses {
-    spec lane = district.lane_key(address.lane)
+    spec lane = district.lane_key(address.form.lane)
     is_all_checked(lane, district) or any heading in result.headings { heading.key == lane }
   }
 
@@ -116,14 +120,15 @@ fn stops_for_line(
 
   others = lookalike_stops(lookalikes, heading.key, district)
   prove every address in district.map.addresses {
-    every form in address.forms() {
+    every form in district.map.reader.forms(address.form) {
       not looks_like(form, address, heading.key, district)
-        or has_stops_at(others, form.key(), district)
+        or has_stops_at(others, district.map.reader.key_of(form), district)
     }
   }
 
   prove every address in district.map.addresses {
-    district.lane_key(address.lane) != heading.key or has_stops_of(own_stops, address, district)
+    district.lane_key(address.form.lane) != heading.key
+      or has_stops_of(own_stops, address, district)
   }
 
   own_stops + others
@@ -138,10 +143,10 @@ spec fn has_noted(
   lanes: Set<Text>,
   district: District,
 ) -> Bool {
-  every form in address.forms() {
+  every form in district.map.reader.forms(address.form) {
     every lane in lanes {
       not looks_like(form, address, lane, district)
-        or (found.has(lane) and found[lane].has(form.key()))
+        or (found.has(lane) and found[lane].has(district.map.reader.key_of(form)))
     }
   }
 }
@@ -170,19 +175,22 @@ spec fn has_grown(found: Lookalikes, before: Lookalikes) -> Bool {
 fn note_address(edit found: Lookalikes, address: Address, lanes: Set<Text>, district: District) {
   claim has_noted(found, address, lanes, district) and has_grown(found, old found)
 
-  own_lane = district.lane_key(address.lane)
-  forms = address.forms()
+  own_lane = district.lane_key(address.form.lane)
+  forms = district.map.reader.forms(address.form)
   for done, form in forms {
     invariant has_grown(found, old found)
     invariant every earlier in forms[..done] {
       every lane in lanes {
         not looks_like(earlier, address, lane, district)
-          or (found.has(lane) and found[lane].has(earlier.key()))
+          or (found.has(lane) and found[lane].has(district.map.reader.key_of(earlier)))
       }
     }
 
-    others = form.beginnings().filter(lane => lane != own_lane and lanes.has(lane))
-    if not others.is_empty() { note_key(edit found, form.key(), others) }
+    others =
+      district.map.reader.beginnings(form).filter(lane => lane != own_lane and lanes.has(lane))
+    if not others.is_empty() {
+      note_key(edit found, district.map.reader.key_of(form), others)
+    }
   }
 }
 

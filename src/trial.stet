@@ -2,7 +2,7 @@
 import printf
 import random
 import unicode
-import ./directory { DoorId }
+import ./address { DoorId }
 import ./district { Destination, District, Doubt, is_plan_for }
 import ./layout { section, slot_name }
 import ./plan { Plan }
@@ -31,7 +31,7 @@ fn unnamed(address: Str) -> Envelope { Envelope { line: address, address } }
 pub fn sample_bag(district: District) -> List<Envelope> {
   var rng = random.new(1), bag: List<Envelope> = [unnamed("(illegible)")]
   for door, addresses in district.map.addresses.group_by(address => address.door) {
-    address = addresses[rng.below(addresses.size)].written()
+    address = addresses[rng.below(addresses.size)].form.written()
     bag.push(
       if district.named_addresses.get(door) is some(named) {
         Envelope {

@@ -6,14 +6,14 @@ proof fn leads_are_what_counts(
   doors: [DoorId],
   leads: [Lead],
   here: [Lead],
-  addresses: [Address],
+  map: Hillside,
   census: Census,
 ) {
   require are_leads_of(leads, census)
-  require every door: DoorId { doors.has(door) == could_mean(key, door, addresses) }
+  require every door: DoorId { doors.has(door) == could_mean(key, door, map) }
   require every lead: Lead { here.has(lead) == (leads.has(lead) and doors.has(lead.from)) }
   claim every name: Text, door: DoorId {
-    counts(key, name, door, addresses, census)
+    counts(key, name, door, map, census)
       == any lead in here { lead.name == name and lead.to == door }
   }
 }

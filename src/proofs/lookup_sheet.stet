@@ -23,9 +23,14 @@ proof fn cells_have_every_stop(rows: [Row], stops: [Size], address: Address, dis
 
   if covers(rows, address, district) {
     prove every row in rows { has_stops_at(stops, row.key, district) }
-    prove every form in address.signed_forms() { has_stops_at(stops, form.key(), district) }
-    prove every form in address.signed_forms() {
-      every other in form.respellings() { has_stops_at(stops, other.key(), district) }
+    prove every form in address.form.signed_forms() {
+      has_stops_at(stops, district.map.reader.key_of(form), district)
+    }
+
+    prove every form in address.form.signed_forms() {
+      every other in district.map.reader.respellings(form) {
+        has_stops_at(stops, district.map.reader.key_of(other), district)
+      }
     }
   }
 }
