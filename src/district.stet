@@ -236,7 +236,7 @@ pub fn District.stops_printed_alike(self) -> Map<DoorId, Size> {
   stops
 }
 
-pub fn District.lane_key(self, name: Str) -> Text { @map.reader.lane_key(name) }
+pub fn District.lane_key(self, name: Str) -> Text { @map.reader.shared_esc.lane_key(name) }
 
 // The plan has a code for just those stops that some envelope could be sorted to.
 pub spec fn is_plan_for(plan: Plan, district: District) -> Bool {

@@ -3,7 +3,9 @@ import ./address { Address, DoorId }
 import ./names { Reference }
 import ./notices { Notice }
 import ./outline { Line }
-import ./reader { Form, PlaceKey, Reader, name_without_signs, number_without_signs, place_key }
+import ./reader {
+  Form, PlaceKey, Reader, SharedEsc, name_without_signs, number_without_signs, place_key,
+}
 import ./spelling
 
 // Sides are as they're seen on the way up. A door that's `ahead` is on neither side.
@@ -33,7 +35,9 @@ pub type Hillside {
   pub readonly notices: List<Notice> = [],
 }
 
-pub fn Hillside.new() -> Hillside { Hillside { lane_index: names.Index(), reader: Reader() } }
+pub fn Hillside.new() -> Hillside {
+  Hillside { lane_index: names.Index(), reader: Reader(SharedEsc([]), []) }
+}
 
 pub fn Hillside.door(self, id: DoorId) -> read Door { @doors[Int(id)] }
 
@@ -57,7 +61,7 @@ fn Hillside.lane_position(self, name: Str, line: Line) -> Size {
 }
 
 fn Hillside.refuse_shared_abbreviation(self, name: Str, line: Line) {
-  if @reader.is_nickname(name) {
+  if @reader.shared_esc.has(name) {
     fail line.mistake("\"{name}\" could mean more than one lane, so write it in full")
   }
 }
@@ -98,7 +102,9 @@ pub fn Hillside.name_lane(edit self, written_names: Str, line: Line) {
 }
 
 // This comes after every lane has been named, and before any is added.
-pub fn Hillside.find_shared_abbreviations(edit self) { @reader = Reader(@lane_names) }
+pub fn Hillside.find_shared_abbreviations(edit self) {
+  @reader = Reader(SharedEsc(@lane_names), [])
+}
 
 // Adds the lane whose heading is `line`. `written_names` is what follows the word "lane".
 pub fn Hillside.add_lane(edit self, written_names: Str, line: Line) {
@@ -109,7 +115,7 @@ pub fn Hillside.add_lane(edit self, written_names: Str, line: Line) {
   }
 
   for name in lane.names { @refuse_shared_abbreviation(name, line) }
-  lane.names += lane.names.filter_map(name => @reader.nickname_for(name))
+  lane.names += lane.names.filter_map(name => @reader.shared_esc.abbreviation_of(name))
   if @lane_position(lane.name(), line) < @lanes.size {
     fail line.mistake(
       "another lane's first name is \"{lane.name()}\", so put a different one first"
@@ -195,16 +201,11 @@ pub fn Hillside.share_signed_addresses(edit self) {
 }
 
 fn Hillside.keys_of(self, lane: Str, number: Str) -> (Text, PlaceKey) {
-  (@reader.lane_key(lane), place_key(number))
+  (@reader.shared_esc.lane_key(lane), place_key(number))
 }
 
 // Settles how addresses are read, once the map has them all.
-pub fn Hillside.find_close_calls(edit self) {
-  for address in @addresses {
-    if @reader.misread_words(address.form).is_empty() { continue }
-    for form in address.form.signed_forms() { @reader.note(form) }
-  }
-}
+pub fn Hillside.find_close_calls(edit self) { @reader = Reader(@reader.shared_esc, @addresses) }
 
 // The first reading that names a lane. If none does, the first of all is the one to refuse.
 pub fn Hillside.choose_reading(self, readings: [Reference]) -> Reference {

@@ -1,17 +1,17 @@
 // Reads addresses as one map needs them read. `spelling.key` takes Esc. for Escadaria and N for nº,
 // and so does this, except in the few addresses where the map makes that a guess.
+import ./address { Address }
 import ./plain_text { begins_with_digit, runs_on, simplified, split_words, written_words }
 import ./spelling
 
 // Each word whose spelling matters doubles the ways to write an address, so only eight can.
 const max_exact_words = 8
 
-// `shared` has the key of each Escadaria whose abbreviation another lane shares. `close_calls` has,
-// by an address's `spelling.key`, the positions of the words whose exact spelling matters.
-pub type Reader { shared: Set<Text> = Set(), close_calls: Map<Text, List<Size>> = Map() }
+// The loose key of each Escadaria whose abbreviation another lane shares.
+pub type SharedEsc { escadarias: Set<Text> }
 
 // `lanes` has each lane's names.
-pub fn Reader.new(lanes: [List<Text>] = []) -> Reader {
+pub fn SharedEsc.new(lanes: [List<Text>]) -> SharedEsc {
   var escadarias = Map<Text, Set<Size>>(), others = Map<Text, Set<Size>>()
   for lane, names in lanes {
     for name in names {
@@ -21,40 +21,56 @@ pub fn Reader.new(lanes: [List<Text>] = []) -> Reader {
     }
   }
 
-  var reader = Reader {}
+  var esc = SharedEsc { escadarias: Set() }
   for key, found in escadarias {
-    if others.get(key) is some(more) and found.union(more).size > 1 { reader.shared.add(key) }
+    if others.get(key) is some(more) and found.union(more).size > 1 { esc.escadarias.add(key) }
   }
 
   // Escadaria nº 2 also goes by Escadaria 2, and is shared if that is.
   for short in lanes.flat_map(names => names.filter_map(name => abbreviated(name))) {
-    if name_without_signs(short) is some(plain) and reader.is_shared(plain) {
-      reader.shared.add(spelling.key(short))
+    if name_without_signs(short) is some(plain) and esc.affects(plain) {
+      esc.escadarias.add(spelling.key(short))
     }
+  }
+
+  esc
+}
+
+// Whether this is one of those Escadarias' names, in full or abbreviated.
+fn SharedEsc.affects(self, name: Str) -> Bool {
+  not @escadarias.is_empty() and @escadarias.has(spelling.key(name))
+}
+
+// Whether this name is a shared abbreviation, as Esc. Azul may be.
+pub fn SharedEsc.has(self, name: Str) -> Bool { @affects(name) and is_abbreviated(name) }
+
+// The abbreviation that a lane with this name shares with another.
+pub fn SharedEsc.abbreviation_of(self, name: Str) -> Text? {
+  short = try abbreviated(name)
+  if @affects(short) { short } else { none }
+}
+
+pub fn SharedEsc.lane_key(self, name: Str) -> Text {
+  key = spelling.key(name)
+  if @escadarias.has(key) and is_abbreviated(name) { abbreviated_key(key) } else { key }
+}
+
+fn abbreviated_key(escadaria: Str) -> Text { "esc{escadaria.trim_prefix("escadaria")}" }
+
+// Reads envelopes for one map. `close_calls` has, by an address's loose key, the positions of the
+// words whose exact spelling matters.
+pub type Reader { pub readonly shared_esc: SharedEsc, close_calls: Map<Text, List<Size>> }
+
+// `addresses` has all that are on the map.
+pub fn Reader.new(take shared_esc: SharedEsc, addresses: [Address]) -> Reader {
+  var reader = Reader { shared_esc, close_calls: Map() }
+  for address in addresses {
+    if reader.misread_words(address.form).is_empty() { continue }
+    for form in address.form.signed_forms() { reader.add_close_call(form) }
   }
 
   reader
 }
-
-fn Reader.is_shared(self, name: Str) -> Bool {
-  not @shared.is_empty() and @shared.has(spelling.key(name))
-}
-
-// The nickname that a lane with this name shares with another, such as Esc. Azul.
-pub fn Reader.nickname_for(self, name: Str) -> Text? {
-  short = try abbreviated(name)
-  if @is_shared(short) { short } else { none }
-}
-
-pub fn Reader.is_nickname(self, name: Str) -> Bool { @is_shared(name) and is_abbreviated(name) }
-
-// Names with the same key share a heading on the sheets.
-pub fn Reader.lane_key(self, name: Str) -> Text {
-  key = spelling.key(name)
-  if @shared.has(key) and is_abbreviated(name) { nickname_key(key) } else { key }
-}
-
-fn nickname_key(escadaria: Str) -> Text { "esc{escadaria.trim_prefix("escadaria")}" }
 
 // Two envelopes with the same key could mean the same doors.
 pub fn Reader.key(self, written: Str) -> Text {
@@ -94,8 +110,8 @@ pub fn Reader.forms(self, listed: Form) -> List<Form> {
 }
 
 // The positions of the words in this form that `spelling.key` would take for something else.
-pub fn Reader.misread_words(self, form: Form) -> List<Size> {
-  var found: List<Size> = if @is_nickname(form.lane) { [0] } else { [] }
+fn Reader.misread_words(self, form: Form) -> List<Size> {
+  var found: List<Size> = if @shared_esc.has(form.lane) { [0] } else { [] }
 
   // Most numbers are just digits, and this saves time.
   if form.number.bytes.all(byte => byte.is_digit()) { return found }
@@ -107,8 +123,7 @@ pub fn Reader.misread_words(self, form: Form) -> List<Size> {
   found
 }
 
-// Call this for each way to write an address that has `misread_words`, before any is looked up.
-pub fn Reader.note(edit self, form: Form) {
+fn Reader.add_close_call(edit self, form: Form) {
   misread = @misread_words(form)
   edit places = @close_calls.get_or_insert(spelling.key(form.written()), [])
   for at in misread {
@@ -126,7 +141,7 @@ pub fn Reader.respellings(self, form: Form) -> List<Form> {
   exact = exact_words(written)
   var ways: List<List<Text>> = [exact]
   for at in places {
-    if fixed.has(at) or (at == 0 and @is_shared(form.lane)) { continue }
+    if fixed.has(at) or (at == 0 and @shared_esc.affects(form.lane)) { continue }
     ways += ways.map(words => words[..at] + [other_spelling(words[at])] + words[at + 1..])
   }
 
@@ -152,14 +167,15 @@ pub fn Reader.beginnings(self, form: Form) -> List<Text> {
   written = form.written()
   key = spelling.key(written)
   names = spelling.beginnings(key)
-  if @shared.is_empty() { return names }
+  escadarias = @shared_esc.escadarias
+  if escadarias.is_empty() { return names }
 
   is_either = not (@close_calls.get(key) is some(places) and places.has(0))
   is_short = is_abbreviated(written)
-  names.filter(name => not @shared.has(name) or is_either or not is_short)
+  names.filter(name => not escadarias.has(name) or is_either or not is_short)
     + names
-      .filter(name => @shared.has(name) and (is_either or is_short))
-      .map(name => nickname_key(name))
+      .filter(name => escadarias.has(name) and (is_either or is_short))
+      .map(name => abbreviated_key(name))
 }
 
 fn is_abbreviated(name: Str) -> Bool { exact_words(name).first() == "esc" }
