@@ -17,7 +17,7 @@ pub type Census {
     at < @residents.size and @residents[at].name.key == name
   }
 
-// This has to wait until every lane has been added, since a forward can lead anywhere in the file.
+// A forward can lead anywhere in the file, so it's only followed once there's a whole map.
 pub fn Census.new(map: Hillside) -> Census {
   departures = Set.of(
     map.notices
@@ -28,10 +28,8 @@ pub fn Census.new(map: Hillside) -> Census {
   var census = Census {}
   for notice in map.notices {
     for name in notice.names {
-      if notice.moved_to is some(readings) {
-        reference = map.choose_reading(readings)
-        lane = map.find_lane(reference.lane, notice.line)
-        door = lane.find_door(reference.place, notice.line)
+      if notice.moved_to is some(reference) {
+        door = map.lanes.find_door(reference, notice.line)
         if departures.has((door, name.key)) {
           fail notice.line.mistake("{map.door(door).title} forwards {name.written} too")
         }

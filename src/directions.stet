@@ -1,12 +1,12 @@
 // Expands a carrier's nested directions into the doors that they pass.
 import ./address { DoorId }
-import ./hillside { Hillside, Lane, Place }
+import ./lanes { Lane, Lanes }
 import ./outline { Line }
 
 // A door is listed each time that it's passed on a side that the carrier is working.
-pub fn expand(directions: [Line], map: Hillside) -> List<DoorId> {
+pub fn expand(directions: [Line], lanes: Lanes) -> List<DoorId> {
   var passed = List<DoorId>()
-  follow(directions, map, edit passed)
+  follow(directions, lanes, edit passed)
   passed
 }
 
@@ -28,12 +28,12 @@ fn Leg.door_at(self, position: Size) -> DoorId? {
   if is_across { none } else { door }
 }
 
-fn follow(directions: [Line], map: Hillside, edit passed: List<DoorId>) {
+fn follow(directions: [Line], lanes: Lanes, edit passed: List<DoorId>) {
   for index, line in directions {
     (out, back) = if line.text == "other side" {
-      (other_side(directions[..index], line, map), none)
+      (other_side(directions[..index], line, lanes), none)
     } else {
-      read_legs(line, map)
+      read_legs(line, lanes)
     }
 
     var outward = List<Detour>(), homeward = List<Detour>()
@@ -47,24 +47,24 @@ fn follow(directions: [Line], map: Hillside, edit passed: List<DoorId>) {
       if waits { homeward.push(detour) } else { outward.push(detour) }
     }
 
-    walk(out, outward, map, edit passed)
-    if back is some(leg) { walk(leg, homeward, map, edit passed) }
+    walk(out, outward, lanes, edit passed)
+    if back is some(leg) { walk(leg, homeward, lanes, edit passed) }
   }
 }
 
-fn walk(leg: Leg, detours: [Detour], map: Hillside, edit passed: List<DoorId>) {
+fn walk(leg: Leg, detours: [Detour], lanes: Lanes, edit passed: List<DoorId>) {
   detours_at = detours.group_by(detour => detour.position)
   for position in leg.path {
     if leg.door_at(position) is some(door) { passed.push(door) }
     here = detours_at.get(position) else continue
-    for detour in here { follow(detour.directions, map, edit passed) }
+    for detour in here { follow(detour.directions, lanes, edit passed) }
   }
 }
 
 // Retraces the last of the `earlier` directions, without its detours.
-fn other_side(earlier: [Line], line: Line, map: Hillside) -> Leg {
+fn other_side(earlier: [Line], line: Line, lanes: Lanes) -> Leg {
   if earlier.last() is some(previous) and previous.text != "other side" {
-    (leg, back) = read_legs(previous, map)
+    (leg, back) = read_legs(previous, lanes)
     if back is none and leg.sides is not :both {
       return leg.turned_around(if leg.sides is :left { :right } else { :left })
     }
@@ -99,10 +99,10 @@ table SideChoice | words: Str         | out: Sides | back: Sides {
 }
 
 // Reads a line such as "up Escadão, left side, to bica" as a leg, and perhaps the leg back.
-fn read_legs(line: Line, map: Hillside) -> (Leg, Leg?) {
+fn read_legs(line: Line, lanes: Lanes) -> (Leg, Leg?) {
   (verb, rest) = read_verb(line)
   parts = rest.split(',').map(part => part.trim())
-  lane = map.find_lane(parts[0], line)
+  lane = lanes.find(parts[0], line)
   details = read_details(parts[1..], lane, line)
   sides = details.sides else :both
   out = Leg { lane, path: path_along(lane, verb, details, line), sides: sides.out }

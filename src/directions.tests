@@ -2,7 +2,7 @@ import ./district { compile }
 import ./mistakes { complaint }
 import ./outline
 
-const lanes = """
+const some_lanes = """
   lane S = Stairs
     left 2
     right 1
@@ -21,12 +21,14 @@ const lanes = """
   """
 
 // A file that has these directions from its second line on. A semicolon in them starts a new line.
-fn walks_with(directions: Str) -> Text { "carrier M\n {directions.replace(";", "\n ")}\n{lanes}" }
+fn walks_with(directions: Str) -> Text {
+  "carrier M\n {directions.replace(";", "\n ")}\n{some_lanes}"
+}
 
 // The doors that are passed, as in "S2 S1".
 fn passed(directions: Str) -> Text {
   map = compile(walks_with("up S")).map
-  doors = expand(outline.parse(directions.replace(";", "\n")), map)
+  doors = expand(outline.parse(directions.replace(";", "\n")), map.lanes)
   doors.map(door => map.door(door).title.replace(" ", "")).join(" ")
 }
 

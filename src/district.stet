@@ -7,6 +7,7 @@ import ./census { Census }
 import ./directions
 import ./directory { Directory, Reading, are_own_addresses, could_mean, means_only, shows }
 import ./hillside { Hillside }
+import ./lanes { Lanes }
 import ./outline { Line, Mistake }
 import ./people { name_key }
 import ./plan { Plan, RackSize, fits, has_no_spare_pass, shares_only_if_it_must }
@@ -263,27 +264,18 @@ fn District.carriers_of_sorted_mail(self) -> List<Size?> {
 
 pub fn compile(source: Str) -> District {
   lines = outline.parse(source)
-  var map = Hillside(), rack: RackSize? = none
-  for line in lines {
-    if line.after("lane") is some(names) { map.name_lane(names, line) }
-  }
-
-  map.find_shared_abbreviations()
-  for line in lines {
-    if line.after("lane") is some(names) {
-      map.add_lane(names, line)
-    } else if line.after("rack") is some(size) {
+  var rack: RackSize? = none
+  map = Hillside(lines, line => {
+    if line.after("rack") is some(size) {
       if rack is not none { fail line.mistake("the rack's size is given twice") }
       rack = read_rack(size, line)
     } else if line.after("carrier") is none {
       fail line.mistake("expected rack, lane or carrier")
     }
-  }
+  })
 
-  map.share_signed_addresses()
-  map.find_close_calls()
   census = Census(map)
-  (route, overlaps) = read_rounds(lines, map)
+  (route, overlaps) = read_rounds(lines, map.lanes)
   directory = Directory(map)
   own_addresses = directory.own_addresses(map)
   doors_by_addressee = addressees.index(directory, census)
@@ -311,7 +303,7 @@ fn read_rack(size: Str, line: Line) -> RackSize {
 }
 
 // The rounds are read last, so that they can mention lanes that are further down the file.
-fn read_rounds(lines: [Line], map: Hillside) -> (Route, List<Stop>) {
+fn read_rounds(lines: [Line], lanes: Lanes) -> (Route, List<Stop>) {
   var route = Route(), overlaps = List<Stop>(), names = Set<Text>()
   for line in lines {
     name = line.after("carrier") else continue
@@ -319,7 +311,7 @@ fn read_rounds(lines: [Line], map: Hillside) -> (Route, List<Stop>) {
     if not names.add(spelling.key(name)) { fail line.mistake("{name} already has a round") }
 
     carrier = route.carriers.size
-    passed = directions.expand(line.children, map)
+    passed = directions.expand(line.children, lanes)
     for door in Set.of(passed) {
       if route.stop_at(door) is not none { overlaps.push(Stop { door, carrier }) }
     }

@@ -179,3 +179,9 @@ test "forward and same as find any door that directions do, whatever words are i
   expect district.destination("Rua 1") == :stop(0)
   expect district.destination("Rua 2", "Ana") == :stop(0)
 }
+
+test "of a mistake in a lane and one at the top level, the first in the file is reported" {
+  (top, lane) = (each("rack 1", "street A"), "lane A\n middle 1")
+  expect complaint("{top}\n{lane}") == complaint(top)
+  expect complaint("{lane}\n{top}") == "2: expected left, right, ahead or mark"
+}

@@ -2,20 +2,19 @@ import server/scenarios { CommandResult }
 import ./command { refusal, run_tool, success }
 import ./district { compile }
 import ./mistakes { complaint }
-import ./outline { Mistake }
 
 // One of the `lanes` has to go by A, so that the file can have a round.
 fn hillside_of(lanes: Str) -> Hillside { compile("{lanes}\ncarrier M\n up A").map }
 
 fn place(hillside: Hillside, lane: Str, name: Str) -> Size {
   line = Line { number: 9, text: "" }
-  hillside.find_lane(lane, line).find_place(name, line)
+  hillside.lanes.find(lane, line).find_place(name, line)
 }
 
 test "places keep the order of the file, whatever their numbers" {
   hillside = hillside_of("lane Beco = A\n left 30, 2A\n mark bica\n right s/n\n ahead 7")
   expect hillside.doors.map(door => door.title) == ["Beco 30", "Beco 2A", "Beco s/n", "Beco 7"]
-  expect hillside.lanes[0].places[1..4]
+  expect hillside.lanes.find("Beco", Line { number: 9, text: "" }).places[1..4]
     == [:door(DoorId(1), :left), :mark, :door(DoorId(2), :right)]
   expect place(hillside, "bc.", "Bica") == 2
 }

@@ -30,20 +30,22 @@ fn parse_with(written: Str, line: Line, without_signs: fn(Str) -> Text?) -> List
   names
 }
 
-// A place on a lane, as in "14 on Escadão".
-pub data Reference { place: Text, lane: Text }
+// A place on a lane, as in "14 on Escadão". A place's name may have the word "on" too, and so may a
+// lane's, so `cuts` has a way to divide it for each one that isn't inside a door's note.
+pub type Reference { pub readonly cuts: List<Cut> }
 
-// A place's name may have the word "on" too, and so may a lane's. This reads the reference at each
-// one that isn't inside a door's note.
-pub fn read_reference(written: Str) -> List<Reference> {
+pub data Cut { place: Text, lane: Text }
+
+// Returns none if there's nowhere to cut.
+pub fn Reference.parse(written: Str) -> Reference? {
   parts = written.split_text(" on ").list()
-  var readings = List<Reference>()
+  var cuts = List<Cut>()
   for at in 1..parts.size {
     (place, lane) = (parts[..at].join(" on "), parts[at..].join(" on "))
-    if not (place.has('(') and lane.has(')')) { readings.push(Reference { place, lane }) }
+    if not (place.has('(') and lane.has(')')) { cuts.push(Cut { place, lane }) }
   }
 
-  readings
+  if cuts.is_empty() { none } else { Reference { cuts } }
 }
 
 // Finds the items of a list by the keys of their names.

@@ -1,12 +1,12 @@
 // Reads the lines under a door, which say who lives there and who has left.
 import ./address { DoorId }
-import ./names { Reference, read_reference }
+import ./names { Reference }
 import ./outline { Line }
 import ./people { Name }
 
 // What one line says of the people that it names. If `moved_to` is none, they live at `door`.
-// Otherwise it has the ways to read where they went, which may be further down the file.
-pub data Notice { door: DoorId, names: List<Name>, moved_to: List<Reference>?, line: Line }
+// Otherwise it's where they went, which may be further down the file.
+pub data Notice { door: DoorId, names: List<Name>, moved_to: Reference?, line: Line }
 
 pub fn parse(line: Line, door: DoorId) -> Notice {
   notice = if line.after("home of") is some(list) {
@@ -27,16 +27,15 @@ pub fn parse(line: Line, door: DoorId) -> Notice {
   notice
 }
 
-fn parse_forward(written: Str, line: Line) -> (Name, List<Reference>) {
+fn parse_forward(written: Str, line: Line) -> (Name, Reference) {
   expected = "expected \"forward NAME to PLACE on LANE\""
-  (name, some(reference)) = written.cut_text(" to ") else fail line.mistake(expected)
-  readings = read_reference(reference)
-  if readings.is_empty() { fail line.mistake(expected) }
+  (name, some(rest)) = written.cut_text(" to ") else fail line.mistake(expected)
+  reference = Reference.parse(rest) else fail line.mistake(expected)
 
   // Read as one name, a list would forward nobody's mail.
   if name.has(',') { fail line.mistake("forward each name on a line of its own") }
 
-  (parse_name(name, line), readings)
+  (parse_name(name, line), reference)
 }
 
 fn parse_name(written: Str, line: Line) -> Name {
