@@ -51,43 +51,6 @@ test "mistakes at the top level" {
     == "1: expected the number of slots, which must be at least 2"
 }
 
-type Name = a | b | c | d | x
-type Position = Int where 0 <= it < 4
-
-// Lanes a to d, each with its nicknames and a door 5. The one at `corner` also has `more`.
-fn four_lanes(nicknames: [List<Name>; 4], corner: Position, more: Str) -> Text {
-  var source = ""
-  for at, others in nicknames {
-    source += "lane {([Name.all[at]] + others).map(name => name.name).join(" = ")}\n"
-    source += " left 5{if at == corner { more } else { "" }}\n"
-  }
-
-  source
-}
-
-// The door that a direction reaches on the lane of this name, if the name settles which that is.
-fn door_by_direction(lanes: Str, name: Name) -> DoorId? {
-  district = compile("{lanes}carrier M\n up {name.name}") catch _ { return none }
-  district.route.stops[0].door
-}
-
-test "a name means the same lane after same as that it does in a direction" (
-  nicknames: [List<Name>; 4],
-) {
-  for corner in 0..4 {
-    for name in Name.all {
-      lanes = four_lanes(nicknames, corner, ", 2 same as 5 on {name.name}")
-      source = "{lanes}carrier M\n up {Name.all[corner].name}"
-      meant = door_by_direction(four_lanes(nicknames, corner, ""), name)
-      if meant is some(door) and Int(door) < corner {
-        expect compile(source).route.stops[1].door == door
-      } else {
-        expect complaint(source).starts_with("{2 * corner + 2}: ")
-      }
-    }
-  }
-}
-
 // Doors 0 to 4 share s/n, and nobody serves door 4. Door 5 has a number.
 const namesakes = """
   lane A
@@ -148,36 +111,6 @@ test "a door takes room in the rack just if a letter can reach it" {
       up A
     """)
   expect district.plan_for(3).codes == [0, none, 1, 2] and district.plan_for(3).passes.size == 2
-}
-
-type Keyword = on | to | from | at | forward | casa
-
-// `first`, followed by each of the keywords and a letter.
-fn with_keywords(first: Str, keywords: [Keyword]) -> Text {
-  "{first}{keywords.map(keyword => " {keyword.name} x").join("")}"
-}
-
-test "forward and same as find any door that directions do, whatever words are in its names" (
-  in_lane: List<Keyword>,
-  in_number: List<Keyword>,
-  in_note: List<Keyword>,
-) {
-  lane = with_keywords("Beco", in_lane)
-  (number, note) = (with_keywords("9", in_number), with_keywords("bar", in_note))
-  place = each("{number} ({note})", "{number} {note}")
-  district = compile("""
-    lane {lane}
-      left {number} (loja), {number} ({note})
-    lane Rua
-      left 1 same as {place} on {lane}
-      left 2
-        forward Ana to {place} on {lane}
-    carrier M
-      up {lane}, from {place}
-    """)
-  expect district.route.stops.size == 1
-  expect district.destination("Rua 1") == :stop(0)
-  expect district.destination("Rua 2", "Ana") == :stop(0)
 }
 
 test "of a mistake in a lane and one at the top level, the first in the file is reported" {

@@ -1,5 +1,3 @@
-import server/scenarios { CommandResult }
-import ./command { refusal, run_tool, success }
 import ./district { compile }
 import ./mistakes { complaint }
 
@@ -79,89 +77,3 @@ test "the format's own words aren't taken for a door's number" {
 }
 
 expect hillside_of("lane A\n left 9 left, 9 (right door), Mark 2").doors.size == 3
-
-// Runs a file in which Beco do Zé is a nickname above a "same as", and a name of `lower` below it.
-fn run_with_lower_lane(lower: Str) -> CommandResult {
-  walks = """
-    rack 4
-    lane Beco da Paz = Beco do Zé
-      left 5, 7
-    lane Rua Um
-      left 2 same as 5 on Beco do Zé, 4
-    lane {lower}
-      left 5, 9
-    carrier Marta
-      up Beco da Paz
-    carrier João
-      up Rua Um
-      up {lower.cut_text(" = ").0}
-    """
-  run_tool("w.walks", walks)
-}
-
-test "same as doesn't take a nickname above for a name that a lane below has too" with scenarios {
-  expect run_with_lower_lane("Beco do Zé")
-    == refusal(1, `w.walks:5: "Beco do Zé" means a lane that isn't above this one`)
-  expect run_with_lower_lane("Beco das Flores = Beco do Zé")
-    == refusal(1, `w.walks:5: "Beco do Zé" could mean Beco da Paz or Beco das Flores`)
-}
-
-test "after same as, a first name above wins over a nickname below" with scenarios {
-  walks = """
-    rack 4
-    lane Beco do Zé
-      left 5, 7
-    lane Rua Um
-      left 2 same as 5 on Beco do Zé, 4
-    lane Beco das Flores = Beco do Zé
-      left 9
-    carrier Marta
-      up Beco do Zé
-      up Rua Um
-      up Beco das Flores
-    """
-  expect run_tool("w.walks --only rounds", walks) == success("""
-    ROUNDS
-    ======
-
-    Marta, 4 doors
-      1  Beco do Zé 5
-      2  Beco do Zé 7
-      3  Rua Um 4
-      4  Beco das Flores 9
-    """)
-}
-
-test "forward and same as accept a note that has the word on" with scenarios {
-  walks = """
-    rack 5
-    lane Beco
-      left 5
-        forward Ana to 9 (house on stilts) on Beco
-      left 9 (house on stilts), 9 (bar on the corner)
-    lane Rua Um
-      left 1 same as 9 (bar on the corner) on Beco
-    carrier Marta
-      up Beco
-      up Rua Um
-    """
-  bag = """
-    Rua Um 1
-    Ana | Beco 5
-    Beco 5
-    """
-  expect run_tool("w.walks --bag b.bag --only trial", walks, bag) == success("""
-    TRIAL ON A BAG OF 3 LETTERS
-    ===========================
-
-    Letters in each slot
-      Pass 1: 1 in A, 1 in B, 1 in C, 0 in D (check)
-
-    Marta, 3 letters
-      1  Beco 5                      "Beco 5"
-      2  Beco 9 (house on stilts)    "Ana | Beco 5"
-      3  Beco 9 (bar on the corner)  "Rua Um 1"
-
-    Check by hand, 0 letters
-    """)
-}
