@@ -5,11 +5,18 @@ import ./address { Address, DoorId }
 import ./census { Census, Resident }
 import ./directory { Directory, could_mean, means_only, shows }
 import ./hillside { Hillside }
-import ./people { Name }
+import ./people { Name, NameKey }
+import ./reader { AddressKey }
 
 // The door counts for a letter with this address key and name key: it's at that address and the
 // addressee lives there, or a door at that address forwards their mail to it.
-pub spec fn counts(key: Text, name: Text, door: DoorId, map: Hillside, census: Census) -> Bool {
+pub spec fn counts(
+  key: AddressKey,
+  name: NameKey,
+  door: DoorId,
+  map: Hillside,
+  census: Census,
+) -> Bool {
   (any resident in census.residents {
     resident.name.key == name and resident.door == door and could_mean(key, door, map)
   })
@@ -20,13 +27,19 @@ pub spec fn counts(key: Text, name: Text, door: DoorId, map: Hillside, census: C
 
 // The letter is for this door. It's the only one that counts, or none does and the address is its
 // own.
-pub spec fn is_for(key: Text, name: Text, door: DoorId, map: Hillside, census: Census) -> Bool {
+pub spec fn is_for(
+  key: AddressKey,
+  name: NameKey,
+  door: DoorId,
+  map: Hillside,
+  census: Census,
+) -> Bool {
   (every other: DoorId { other == door or not counts(key, name, other, map, census) })
     and (counts(key, name, door, map, census) or means_only(key, door, map))
 }
 
 // The doors that count at one address, for each name that has any. They're in the file's order.
-pub type DoorsByName = Map<Text, List<DoorId>>
+pub type DoorsByName = Map<NameKey, List<DoorId>>
 
 // Each door is there once, in the order of the file.
 pub spec fn are_in_order(doors: [DoorId]) -> Bool {
@@ -36,37 +49,41 @@ pub spec fn are_in_order(doors: [DoorId]) -> Bool {
 }
 
 // `by_name` has just the doors that count at the address with this key.
-spec fn are_counted(by_name: DoorsByName, key: Text, map: Hillside, census: Census) -> Bool {
+spec fn are_counted(by_name: DoorsByName, key: AddressKey, map: Hillside, census: Census) -> Bool {
   (every _, doors in by_name { doors.size > 0 and are_in_order(doors) })
-    and every name: Text, door: DoorId {
+    and every name: NameKey, door: DoorId {
       counts(key, name, door, map, census) == (by_name.has(name) and by_name[name].has(door))
     }
 }
 
-pub spec fn is_index(by_address: Map<Text, DoorsByName>, map: Hillside, census: Census) -> Bool {
+pub spec fn is_index(
+  by_address: Map<AddressKey, DoorsByName>,
+  map: Hillside,
+  census: Census,
+) -> Bool {
   (every key, by_name in by_address { are_counted(by_name, key, map, census) })
-    and every key: Text, name: Text, door: DoorId {
+    and every key: AddressKey, name: NameKey, door: DoorId {
       by_address.has(key) or not counts(key, name, door, map, census)
     }
 }
 
 // Mail for `name` that's addressed to `from` may be for `to`. For a resident, they're one door.
-data Lead { name: Text, from: DoorId, to: DoorId }
+data Lead { name: NameKey, from: DoorId, to: DoorId }
 
 // Works out the doors that count, by the key of each address at which any do. A whole lane may
 // share "s/n", so it would be too slow to go through an address's doors for each letter.
-pub fn index(directory: Directory, census: Census) -> Map<Text, DoorsByName> {
+pub fn index(directory: Directory, census: Census) -> Map<AddressKey, DoorsByName> {
   claim is_index(result, directory.map, census)
 
   leads = leads_of(census)
   by_door = leads.group_by(lead => lead.from)
-  var by_address = Map<Text, DoorsByName>()
+  var by_address = Map<AddressKey, DoorsByName>()
   for key, doors in directory.doors_by_key {
     invariant every done, by_name in by_address {
       are_counted(by_name, done, directory.map, census)
     }
 
-    invariant every other: Text, name: Text, door: DoorId {
+    invariant every other: AddressKey, name: NameKey, door: DoorId {
       _rest.has(other)
         or by_address.has(other)
         or not counts(other, name, door, directory.map, census)
@@ -127,12 +144,12 @@ fn leads_from(
 
 fn doors_by_name(leads: [Lead]) -> DoorsByName {
   claim every _, doors in result { doors.size > 0 and are_in_order(doors) }
-  claim every name: Text, door: DoorId {
+  claim every name: NameKey, door: DoorId {
     (result.has(name) and result[name].has(door))
       == any lead in leads { lead.name == name and lead.to == door }
   }
 
-  var by_name = Map<Text, List<DoorId>>()
+  var by_name = Map<NameKey, List<DoorId>>()
   groups = leads.group_by(lead => lead.name)
   for name, group in groups {
     invariant every _, doors in by_name { doors.size > 0 and are_in_order(doors) }
@@ -162,19 +179,19 @@ fn in_file_order(doors: [DoorId]) -> List<DoorId> {
 }
 
 // The doors that are the only one to count for some address and name.
-pub spec fn are_reached(reached: Set<DoorId>, by_address: Map<Text, DoorsByName>) -> Bool {
+pub spec fn are_reached(reached: Set<DoorId>, by_address: Map<AddressKey, DoorsByName>) -> Bool {
   (every _, by_name in by_address {
     every _, doors in by_name { doors.size != 1 or reached.has(doors[0]) }
   }) and every door in reached { is_reached(door, by_address) }
 }
 
-spec fn is_reached(door: DoorId, by_address: Map<Text, DoorsByName>) -> Bool {
+spec fn is_reached(door: DoorId, by_address: Map<AddressKey, DoorsByName>) -> Bool {
   any _, by_name in by_address {
     any _, doors in by_name { doors.size == 1 and doors[0] == door }
   }
 }
 
-pub fn doors_reached(by_address: Map<Text, DoorsByName>) -> Set<DoorId> {
+pub fn doors_reached(by_address: Map<AddressKey, DoorsByName>) -> Set<DoorId> {
   claim are_reached(result, by_address)
 
   var reached = Set<DoorId>()
@@ -212,7 +229,7 @@ pub spec fn tell_apart(named: Map<DoorId, NamedAddress>, map: Hillside, census: 
 // For each door that has no address in `own`, finds the first address at which a resident tells it
 // apart, and the first resident who does. A door that nobody tells apart is left out.
 pub fn named_addresses(
-  by_address: Map<Text, DoorsByName>,
+  by_address: Map<AddressKey, DoorsByName>,
   map: Hillside,
   census: Census,
   own: Map<DoorId, Text>,
@@ -243,7 +260,7 @@ pub fn named_addresses(
 }
 
 fn name_at(
-  by_address: Map<Text, DoorsByName>,
+  by_address: Map<AddressKey, DoorsByName>,
   address: Address,
   household: [Resident],
   map: Hillside,

@@ -1,7 +1,7 @@
 // Who lives at each door, and whose mail each door forwards.
 import ./address { DoorId }
 import ./hillside { Hillside }
-import ./people { Name }
+import ./people { Name, NameKey }
 
 pub data Resident { name: Name, door: DoorId }
 pub data Forward { name: Name, from: DoorId, to: DoorId }
@@ -11,7 +11,7 @@ pub data Forward { name: Name, from: DoorId, to: DoorId }
 pub type Census {
   pub readonly residents: List<Resident> = [],
   pub readonly forwards: List<Forward> = [],
-  positions: Map<(DoorId, Text), Size> = Map(),
+  positions: Map<(DoorId, NameKey), Size> = Map(),
 }
   claim every (_, name), at in @positions {
     at < @residents.size and @residents[at].name.key == name
@@ -46,7 +46,7 @@ pub fn Census.new(map: Hillside) -> Census {
 }
 
 // How the file first writes this name, for any of these doors. It has to be a resident's at each.
-pub fn Census.written_name(self, name: Str, doors: [DoorId]) -> Name {
+pub fn Census.written_name(self, name: NameKey, doors: [DoorId]) -> Name {
   claim result.key == name
 
   first = doors.map(door => @positions[(door, copy name)]).min() else panic("there is a door")

@@ -1,16 +1,17 @@
 // Finds every door that a written address could mean.
 import ./address { Address, DoorId }
 import ./hillside { Hillside }
+import ./reader { AddressKey }
 
 pub type Reading = door(DoorId) | ambiguous([DoorId]) | unknown
 
 // Whether an envelope with this key shows the address, with nº or without.
-pub spec fn shows(key: Text, address: Address, map: Hillside) -> Bool {
+pub spec fn shows(key: AddressKey, address: Address, map: Hillside) -> Bool {
   any form in map.reader.forms(address.form) { key == map.reader.key_of(form) }
 }
 
 // An envelope with this key shows one of the door's addresses.
-pub spec fn could_mean(key: Text, door: DoorId, map: Hillside) -> Bool {
+pub spec fn could_mean(key: AddressKey, door: DoorId, map: Hillside) -> Bool {
   any address in map.addresses { shows(key, address, map) and address.door == door }
 }
 
@@ -21,21 +22,21 @@ spec fn are_distinct(doors: [DoorId]) -> Bool {
 }
 
 // `doors` has just the doors that an envelope with this key could mean, each of them once.
-spec fn are_the_doors_of(doors: [DoorId], key: Text, map: Hillside) -> Bool {
+spec fn are_the_doors_of(doors: [DoorId], key: AddressKey, map: Hillside) -> Bool {
   (every address in map.addresses { not shows(key, address, map) or doors.has(address.door) })
     and (every door in doors { could_mean(key, door, map) })
     and are_distinct(doors)
 }
 
 // An envelope with this key shows one of the door's addresses, and none of any other door's.
-pub spec fn means_only(key: Text, door: DoorId, map: Hillside) -> Bool {
+pub spec fn means_only(key: AddressKey, door: DoorId, map: Hillside) -> Bool {
   (any address in map.addresses { shows(key, address, map) })
     and every address in map.addresses { not shows(key, address, map) or address.door == door }
 }
 
 pub type Directory {
   pub readonly map: ProofOnly<Hillside>,
-  pub readonly doors_by_key: Map<Text, List<DoorId>>,
+  pub readonly doors_by_key: Map<AddressKey, List<DoorId>>,
 }
   claim every address in @map.addresses {
     every form in @map.reader.forms(address.form) { @doors_by_key.has(@map.reader.key_of(form)) }
@@ -46,7 +47,7 @@ pub fn Directory.new(map: Hillside) -> Directory {
   // No address is dropped, so an ambiguous one can't look certain.
   claim identical(result.map, map)
 
-  var doors_by_key = Map<Text, List<DoorId>>()
+  var doors_by_key = Map<AddressKey, List<DoorId>>()
   for done, address in map.addresses {
     invariant every earlier in map.addresses[..done] {
       every form in map.reader.forms(earlier.form) {
@@ -70,15 +71,15 @@ spec fn with_door(doors: [DoorId], door: DoorId) -> [DoorId] {
   if doors.has(door) { doors } else { doors + [door] }
 }
 
-fn file_under(edit doors_by_key: Map<Text, List<DoorId>>, keys: [Text], door: DoorId) {
+fn file_under(edit doors_by_key: Map<AddressKey, List<DoorId>>, keys: [AddressKey], door: DoorId) {
   spec before = old doors_by_key
-  claim every key: Text { doors_by_key.has(key) == (before.has(key) or keys.has(key)) }
+  claim every key: AddressKey { doors_by_key.has(key) == (before.has(key) or keys.has(key)) }
   claim every key, doors in doors_by_key {
     doors == if keys.has(key) { with_door(before.get(key) else [], door) } else { before[key] }
   }
 
   for done, next in keys {
-    invariant every key: Text {
+    invariant every key: AddressKey {
       doors_by_key.has(key) == (before.has(key) or keys[..done].has(key))
     }
 
@@ -95,7 +96,7 @@ fn file_under(edit doors_by_key: Map<Text, List<DoorId>>, keys: [Text], door: Do
   }
 }
 
-pub fn Directory.read(self, key: Str) -> Reading {
+pub fn Directory.read(self, key: AddressKey) -> Reading {
   from self
 
   // A door is named just when the address is one of its own, and is no other door's.
@@ -113,7 +114,7 @@ pub fn Directory.read(self, key: Str) -> Reading {
 }
 
 // Like `read`, for a caller that needs no reason when there isn't just one door.
-pub fn Directory.only_door(self, key: Str) -> DoorId? {
+pub fn Directory.only_door(self, key: AddressKey) -> DoorId? {
   claim every door: DoorId { (result == door) == means_only(key, door, @map) }
 
   doors = try @doors_by_key.get(key)
@@ -123,7 +124,7 @@ pub fn Directory.only_door(self, key: Str) -> DoorId? {
 // `own` has an address that means only that door, for every door that has any.
 pub spec fn are_own_addresses(own: Map<DoorId, Text>, map: Hillside) -> Bool {
   (every door, written in own { means_only(map.reader.key(written), door, map) })
-    and every key: Text, door: DoorId { not means_only(key, door, map) or own.has(door) }
+    and every key: AddressKey, door: DoorId { not means_only(key, door, map) or own.has(door) }
 }
 
 // Returns the first address that each door has to itself. A door that has none is left out.

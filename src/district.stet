@@ -9,17 +9,18 @@ import ./directory { Directory, Reading, are_own_addresses, could_mean, means_on
 import ./hillside { Hillside }
 import ./lanes { Lanes }
 import ./outline { Line, Mistake }
-import ./people { name_key }
+import ./people { Name, NameKey, name_key }
 import ./plan { Plan, RackSize, fits, has_no_spare_pass, shares_only_if_it_must }
+import ./reader { AddressKey, LaneKey }
 import ./route { Route, Stop }
-import ./spelling
+import ./spelling { LooseKey }
 
 pub type District {
   pub readonly map: Hillside,
   pub readonly census: Census,
   pub readonly directory: Directory,
   own_addresses: Map<DoorId, Text>,
-  doors_by_addressee: Map<Text, DoorsByName>,
+  doors_by_addressee: Map<AddressKey, DoorsByName>,
   reached_by_name: Set<DoorId>,
   pub readonly named_addresses: Map<DoorId, NamedAddress>,
   pub readonly route: Route,
@@ -44,16 +45,15 @@ fn Candidates.new(doors: [DoorId]) -> Candidates {
 }
 
 // These are `addressees.counts` and `addressees.is_for`, for this district's map and people.
-pub spec fn counts(key: Text, name: Text, door: DoorId, district: District) -> Bool {
+pub spec fn counts(key: AddressKey, name: NameKey, door: DoorId, district: District) -> Bool {
   addressees.counts(key, name, door, district.map, district.census)
 }
 
-pub spec fn is_for(key: Text, name: Text, door: DoorId, district: District) -> Bool {
+pub spec fn is_for(key: AddressKey, name: NameKey, door: DoorId, district: District) -> Bool {
   addressees.is_for(key, name, door, district.map, district.census)
 }
 
-// `key` is how the address is read, and `name` how the addressee is.
-fn District.read(self, key: Str, name: Str) -> Reading {
+fn District.read(self, key: AddressKey, name: NameKey) -> Reading {
   from self
 
   claim every door: DoorId { (result == :door(door)) == is_for(key, name, door, self) }
@@ -137,7 +137,7 @@ pub fn District.destination(self, address: Str, addressee: Str = "") -> Destinat
 
 // The stop for any letter whose address and addressee have these keys, or none if it's checked by
 // hand.
-pub fn District.stop_for(self, key: Str, name: Str = "") -> Size? {
+pub fn District.stop_for(self, key: AddressKey, name: NameKey = "") -> Size? {
   claim if result is some(at) { at < @route.stops.size }
   claim every at, stop in @route.stops { (result == at) == is_for(key, name, stop.door, self) }
 
@@ -158,10 +158,10 @@ pub proof fn the_sheets_agree_with_the_trial(district: District, address: Str, a
 
 // The keys of the names that change which stop this address's mail goes to, or whether it's
 // checked.
-pub fn District.deciding_names(self, key: Str) -> List<Text> {
-  claim every name: Text { result.has(name) == (@stop_for(key, name) != @stop_for(key)) }
+pub fn District.deciding_names(self, key: AddressKey) -> List<NameKey> {
+  claim every name: NameKey { result.has(name) == (@stop_for(key, name) != @stop_for(key)) }
 
-  prove every name: Text {
+  prove every name: NameKey {
     if not (@doors_by_addressee.has(key) and @doors_by_addressee[key].has(name)) {
       @stop_for(key, name) == @stop_for(key)
     }
@@ -175,7 +175,7 @@ pub fn District.deciding_names(self, key: Str) -> List<Text> {
 }
 
 // How to print one of an address's deciding names.
-pub fn District.written_name(self, key: Str, name: Str) -> people.Name {
+pub fn District.written_name(self, key: AddressKey, name: NameKey) -> Name {
   claim result.key == name
 
   @census.written_name(name, @doors_by_addressee[key][name])
@@ -183,19 +183,19 @@ pub fn District.written_name(self, key: Str, name: Str) -> people.Name {
 
 // Whether any letter is for this door, by its address or by a name.
 pub fn District.can_reach(self, door: DoorId) -> Bool {
-  claim result == any key: Text, name: Text { is_for(key, name, door, self) }
+  claim result == any key: AddressKey, name: NameKey { is_for(key, name, door, self) }
 
   prove if @own_addresses.has(door) {
     is_for(@map.reader.key(@own_addresses[door]), "", door, self)
   }
 
   prove if @reached_by_name.has(door) {
-    any key: Text, name: Text { is_for(key, name, door, self) }
+    any key: AddressKey, name: NameKey { is_for(key, name, door, self) }
   } by {
     reached_by_name(self, door)
   }
 
-  prove every key: Text, name: Text {
+  prove every key: AddressKey, name: NameKey {
     if is_for(key, name, door, self) { @own_addresses.has(door) or @reached_by_name.has(door) }
   } by {
     reached_somehow(self, key, name, door)
@@ -208,7 +208,7 @@ pub fn District.can_reach(self, door: DoorId) -> Bool {
 // If they're all shared, a resident's name may tell it apart.
 pub fn District.title(self, door: DoorId) -> Text {
   // A clerk who is told to split a pile at a door can't take another for it.
-  claim every key: Text {
+  claim every key: AddressKey {
     if means_only(key, door, @map) { means_only(@map.reader.key(result), door, @map) }
   }
 
@@ -237,13 +237,13 @@ pub fn District.stops_printed_alike(self) -> Map<DoorId, Size> {
   stops
 }
 
-pub fn District.lane_key(self, name: Str) -> Text { @map.reader.shared_esc.lane_key(name) }
+pub fn District.lane_key(self, name: Str) -> LaneKey { @map.reader.shared_esc.lane_key(name) }
 
 // The plan has a code for just those stops that some envelope could be sorted to.
 pub spec fn is_plan_for(plan: Plan, district: District) -> Bool {
   plan.codes.size == district.route.stops.size and every at, stop in district.route.stops {
     (plan.codes[at] is not none)
-      == any key: Text, name: Text { is_for(key, name, stop.door, district) }
+      == any key: AddressKey, name: NameKey { is_for(key, name, stop.door, district) }
   }
 }
 
@@ -304,11 +304,11 @@ fn read_rack(size: Str, line: Line) -> RackSize {
 
 // The rounds are read last, so that they can mention lanes that are further down the file.
 fn read_rounds(lines: [Line], lanes: Lanes) -> (Route, List<Stop>) {
-  var route = Route(), overlaps = List<Stop>(), names = Set<Text>()
+  var route = Route(), overlaps = List<Stop>(), names = Set<LooseKey>()
   for line in lines {
     name = line.after("carrier") else continue
     if name.is_empty() { fail line.mistake("the carrier's name is missing") }
-    if not names.add(spelling.key(name)) { fail line.mistake("{name} already has a round") }
+    if not names.add(spelling.loose_key(name)) { fail line.mistake("{name} already has a round") }
 
     carrier = route.carriers.size
     passed = directions.expand(line.children, lanes)

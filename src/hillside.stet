@@ -5,7 +5,7 @@ import ./names { Reference }
 import ./notices { Notice }
 import ./outline { Line, Mistake }
 import ./reader {
-  Form, PlaceKey, Reader, SharedEsc, name_without_signs, number_without_signs, place_key,
+  Form, LaneKey, PlaceKey, Reader, SharedEsc, name_without_signs, number_without_signs, place_key,
 }
 
 // `title` is the door's main address, as in "Beco da Paz 14 (fundos)".
@@ -119,7 +119,7 @@ fn parse_door(written: Str, line: Line) -> List<Text> {
 // An address that's written with nº could mean any door that has it without. This returns the
 // addresses that those doors gain.
 fn shared_signed_addresses(listed: [Address], shared_esc: SharedEsc) -> List<Address> {
-  var signed = Map<(Text, PlaceKey), Map<(Text, PlaceKey), Address>>()
+  var signed = Map<(LaneKey, PlaceKey), Map<(LaneKey, PlaceKey), Address>>()
   for address in listed {
     form = address.form
     (lane, number) = (name_without_signs(form.lane), number_without_signs(form.number))
@@ -143,6 +143,6 @@ fn shared_signed_addresses(listed: [Address], shared_esc: SharedEsc) -> List<Add
   gained
 }
 
-fn keys_of(lane: Str, number: Str, shared_esc: SharedEsc) -> (Text, PlaceKey) {
+fn keys_of(lane: Str, number: Str, shared_esc: SharedEsc) -> (LaneKey, PlaceKey) {
   (shared_esc.lane_key(lane), place_key(number))
 }

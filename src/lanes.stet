@@ -4,7 +4,7 @@ import ./address { DoorId }
 import ./names { Reference }
 import ./outline { Line }
 import ./reader { PlaceKey, SharedEsc, place_key }
-import ./spelling
+import ./spelling { LooseKey, loose_key }
 
 // Sides are as they're seen on the way up. A door that's `ahead` is on neither side.
 pub type Side = left | right | ahead
@@ -26,7 +26,7 @@ pub fn Lane.add_place(edit self, place: Place, place_names: [Text]) {
 
   // Only a door's N can't be written as nº.
   if place is :mark {
-    keys += place_names.map(name => PlaceKey { loose: spelling.key(name) })
+    keys += place_names.map(name => PlaceKey { loose: loose_key(name) })
   }
 
   @place_index.add(keys, @places.size)
@@ -37,7 +37,7 @@ pub fn Lane.find_place(self, name: Str, line: Line) -> Size {
   // A bare N is a letter if any place has it so, and may otherwise stand for nº.
   var found = @place_index.find(place_key(name))
   if found.is_empty() {
-    found = @place_index.find(PlaceKey { loose: spelling.key(name) })
+    found = @place_index.find(PlaceKey { loose: loose_key(name) })
   }
 
   if found.is_empty() {
@@ -54,7 +54,7 @@ pub fn Lane.find_place(self, name: Str, line: Line) -> Size {
 // `all_names` and `index` cover every lane in the file, and `added` has those read so far.
 pub type Lanes {
   all_names: List<List<Text>>,
-  index: names.Index<Text>,
+  index: names.Index<LooseKey>,
   pub readonly shared_esc: SharedEsc,
   added: List<Lane> = [],
 }
@@ -62,12 +62,12 @@ pub type Lanes {
 // This names every lane before any is added, since one further down can change what a name means. A
 // mistake in a heading is left to `begin`, so that one above it is reported first.
 pub fn Lanes.new(file: [Line]) -> Lanes {
-  var all_names = List<List<Text>>(), index = names.Index<Text>()
+  var all_names = List<List<Text>>(), index = names.Index<LooseKey>()
   for line in file {
     lane_names = names.parse(line.after("lane") else continue, line) catch _ { continue }
-    if index.has_main_name(spelling.key(lane_names[0])) { continue }
+    if index.has_main_name(loose_key(lane_names[0])) { continue }
 
-    index.add(lane_names.map(name => spelling.key(name)), all_names.size)
+    index.add(lane_names.map(name => loose_key(name)), all_names.size)
     all_names.push(lane_names)
   }
 
@@ -95,7 +95,7 @@ pub fn Lanes.add(edit self, take lane: Lane) { @added.push(lane) }
 // Until every lane has been added, as for a `same as`, it has to mean one above the current lane.
 pub fn Lanes.find(self, name: Str, line: Line) -> read Lane {
   @refuse_shared_esc(name, line)
-  if @added.size < @all_names.size and not @index.has_name_before(spelling.key(name), @added.size) {
+  if @added.size < @all_names.size and not @index.has_name_before(loose_key(name), @added.size) {
     fail line.mistake("no lane above this one is called \"{name}\"")
   }
 
@@ -106,7 +106,7 @@ pub fn Lanes.find(self, name: Str, line: Line) -> read Lane {
 // Goes by the first cut that names a lane. If none does, the first of all is the one to refuse.
 pub fn Lanes.find_door(self, reference: Reference, line: Line) -> DoorId {
   cuts = reference.cuts
-  cut = cuts[cuts.find_where(each => not @index.find(spelling.key(each.lane)).is_empty()) else 0]
+  cut = cuts[cuts.find_where(each => not @index.find(loose_key(each.lane)).is_empty()) else 0]
   lane = @find(cut.lane, line)
   :door(door, _) = lane.places[lane.find_place(cut.place, line)]
     else fail line.mistake("\"{cut.place}\" is a mark, not a door")
@@ -115,7 +115,7 @@ pub fn Lanes.find_door(self, reference: Reference, line: Line) -> DoorId {
 }
 
 fn Lanes.position(self, name: Str, line: Line) -> Size {
-  found = @index.find(spelling.key(name))
+  found = @index.find(loose_key(name))
   if found.is_empty() { fail line.mistake("no lane is called \"{name}\"") }
   if found.size > 1 {
     choices = found.map(lane => @all_names[lane][0][..]).join(" or ")

@@ -5,9 +5,9 @@ import unicode
 import ./address { Address }
 import ./district { District }
 import ./layout { slot_name }
-import ./people { Name }
+import ./people { Name, NameKey }
 import ./plan { Plan }
-import ./reader { Form }
+import ./reader { AddressKey, Form, LaneKey }
 import ./spelling
 
 // With its indent, a sheet fits 80 columns.
@@ -19,25 +19,25 @@ pub type Listing { headings: List<Heading> }
 // Each name of a lane gets a full heading, so that no letter takes two lookups. Lanes that share a
 // name share its heading. `key` is how that name is read. A single line in place of the rows has to
 // be right for all of `line_stops`. With none of those, the heading always has its rows.
-data Heading { name: Text, key: Text, rows: List<Row>, line_stops: List<Size> = [] }
+data Heading { name: Text, key: LaneKey, rows: List<Row>, line_stops: List<Size> = [] }
 
 // `key` is how the whole address is read. If `stop` is none, the mail is checked by hand. A letter
 // whose addressee is among the `exceptions` goes by that instead.
-data Row { number: Text, key: Text, stop: Size?, exceptions: List<Exception> }
+data Row { number: Text, key: AddressKey, stop: Size?, exceptions: List<Exception> }
 
 data Exception { name: Name, stop: Size? }
 
 // One way to write an address's number. It needs a row unless it sorts like `plain`, the address's
 // key with no nº added. A way that's its own `plain` always has one.
-data Way { number: Text, key: Text, plain: Text, is_respelled: Bool = false }
+data Way { number: Text, key: AddressKey, plain: AddressKey, is_respelled: Bool = false }
 
-spec fn sort_alike(key: Text, other: Text, district: District) -> Bool {
-  every name: Text {
+spec fn sort_alike(key: AddressKey, other: AddressKey, district: District) -> Bool {
+  every name: NameKey {
     district.stop_for(key, name) == district.stop_for(other, name)
   }
 }
 
-spec fn has_row(rows: [Row], key: Text) -> Bool {
+spec fn has_row(rows: [Row], key: AddressKey) -> Bool {
   any row in rows { row.key == key }
 }
 
@@ -68,14 +68,19 @@ spec fn agrees(row: Row, district: District) -> Bool {
       exception.stop == district.stop_for(row.key, exception.name.key)
         and exception.stop != row.stop
     })
-    and every name: Text {
+    and every name: NameKey {
       district.stop_for(row.key, name) == row.stop
         or any exception in row.exceptions { exception.name.key == name }
     }
 }
 
 // This number and key are those of one of the addresses, with nº or without, or of a respelling.
-spec fn is_written(number: Text, key: Text, addresses: [Address], district: District) -> Bool {
+spec fn is_written(
+  number: Text,
+  key: AddressKey,
+  addresses: [Address],
+  district: District,
+) -> Bool {
   any address in addresses {
     any form in address.form.signed_forms() {
       (number == label(form, address) and key == district.map.reader.key_of(form))
@@ -90,7 +95,7 @@ spec fn is_right(row: Row, addresses: [Address], district: District) -> Bool {
   agrees(row, district) and is_written(row.number, row.key, addresses, district)
 }
 
-spec fn on_lane(key: Text, district: District) -> [Address] {
+spec fn on_lane(key: LaneKey, district: District) -> [Address] {
   district.map.addresses.filter(address => district.lane_key(address.form.lane) == key)
 }
 
@@ -125,7 +130,7 @@ pub fn Listing.new(district: District) -> Listing {
     })
   }
 
-  headings.sort_by(heading => key_order(heading.key))
+  headings.sort_by(heading => key_order(Str(heading.key)))
   Listing { headings }
 }
 
@@ -140,7 +145,7 @@ fn rows_for(addresses: [Address], district: District) -> List<Row> {
   claim every address in addresses { covers(result, address, district) }
   claim every row in result { is_right(row, addresses, district) }
 
-  var rows = List<Row>(), keys = Set<Text>()
+  var rows = List<Row>(), keys = Set<AddressKey>()
   ways = ways_to_try(addresses, district)
   for done, way in ways {
     invariant every key in keys {
@@ -194,11 +199,11 @@ fn without_repeats(ways: [Way]) -> List<Way> {
   Set.of(ways).keys()
 }
 
-spec fn has_way(ways: [Way], key: Text, plain: Text) -> Bool {
+spec fn has_way(ways: [Way], key: AddressKey, plain: AddressKey) -> Bool {
   any way in ways { way.key == key and way.plain == plain }
 }
 
-spec fn lists_form(ways: [Way], form: Form, plain: Text, district: District) -> Bool {
+spec fn lists_form(ways: [Way], form: Form, plain: AddressKey, district: District) -> Bool {
   has_way(ways, district.map.reader.key_of(form), plain)
     and (is_spelled_freely(form, district) or every other in district.map.reader.respellings(form) {
       has_way(ways, district.map.reader.key_of(other), district.map.reader.key_of(other))
@@ -269,7 +274,7 @@ fn label(form: Form, address: Address) -> Text {
   if form.lane == address.form.lane { form.number } else { form.written() }
 }
 
-fn sort_apart(key: Text, other: Text, district: District) -> Bool {
+fn sort_apart(key: AddressKey, other: AddressKey, district: District) -> Bool {
   claim result or sort_alike(key, other, district)
 
   names = district.deciding_names(key) + district.deciding_names(other)
@@ -368,7 +373,9 @@ expect in_columns(List.filled(7, "1 → A")).lines().map(line => line.count("→
 expect in_columns(["x".repeat(90), "y"]) == "x".repeat(90) + "\ny"
 
 // A sort key that puts names in alphabetical order and numbers in numerical order: 8, 8A, 10.
-fn listing_order(written: Str) -> List<(Bool, Int, Text)> { key_order(spelling.key(written)) }
+fn listing_order(written: Str) -> List<(Bool, Int, Text)> {
+  key_order(spelling.loose_key(written).text())
+}
 
 fn key_order(key: Str) -> List<(Bool, Int, Text)> {
   key.words().map(word => {

@@ -18,7 +18,7 @@ fn parse_with(written: Str, line: Line, without_signs: fn(Str) -> Text?) -> List
   var names = List<Text>()
   for part in written.split('=') {
     name = part.trim()
-    if spelling.key(name).is_empty() { fail line.mistake("a name or a number is missing") }
+    if spelling.loose_key(name) == "" { fail line.mistake("a name or a number is missing") }
     if name.bytes.any(byte => byte is ',' | '(' | ')') {
       fail line.mistake("\"{name}\" has a stray comma or parenthesis")
     }

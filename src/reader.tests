@@ -508,7 +508,7 @@ test "a name reads the same once its signs are dropped, wherever they were" (
     plain += "{pieces[word]}{gaps[gap]}"
   }
 
-  expect spelling.key(name_without_signs(written) else written) == spelling.key(plain)
+  expect loose_key(name_without_signs(written) else written) == loose_key(plain)
 }
 
 test "dropping signs keeps every digit" (name: Text, number: u8) {
@@ -524,7 +524,8 @@ test "dropping a sign from between two numbers leaves them two" (seed: u32) {
     (first, second) = (handwriting.any_numbers(edit rng), handwriting.any_numbers(edit rng))
     before = handwriting.respell(edit rng, first) + handwriting.pick(edit rng, gaps)
     written = "{before}{handwriting.any_sign(edit rng)} {handwriting.respell(edit rng, second)}"
-    expect name_without_signs(written).map(shorter => spelling.key(shorter)) == "{first} {second}"
+    expect name_without_signs(written).map(shorter => Text(loose_key(shorter)))
+      == "{first} {second}"
   }
 }
 
@@ -532,7 +533,7 @@ test "nº has the same places in a number, however the number is written" (seed:
   var rng = random.new(seed)
   plain = handwriting.pick(edit rng, ["casa 1 2", "5 2 casa 3 4", "8 a 1200", "2 3 fundos"])
   written = handwriting.respell(edit rng, plain)
-  expect with_signs(written).map(way => spelling.key(way))
+  expect with_signs(written).map(way => Text(loose_key(way)))
     == handwriting.ways_to_sign(plain)[1..].map(way => way.replace("no", "n"))
 }
 
@@ -541,13 +542,16 @@ expect exact_words("Esc. N.º 1 n. 2, No 3 n° 4 SN")
 
 fn check_exact_words(written: Str) {
   exact = exact_words(written)
-  expect exact.map(word => copy spelling.key("x {word}")[2..]).join(" ").replace("escadaria", "esc")
-    == spelling.key(written).replace("escadaria", "esc")
+  expect exact
+      .map(word => copy loose_key("x {word}").text()[2..])
+      .join(" ")
+      .replace("escadaria", "esc")
+    == loose_key(written).text().replace("escadaria", "esc")
 
   // A respelling is put together from these words, and has to read back as them.
   expect exact_words(exact.join(" ")) == exact
   number = place_key(written)
-  expect number.loose == spelling.key(written) and number.letters.all(at => exact[at] == "N")
+  expect number.loose == loose_key(written) and number.letters.all(at => exact[at] == "N")
 }
 
 test "the exact words of any text line up with its key" (written: Text) {
@@ -564,7 +568,7 @@ test "the exact words of any character beside an N line up with its key" {
 // A number's loose key, with "N" for each of its door's letters.
 fn letters_in_capitals(number: Str) -> Text {
   PlaceKey { loose, letters } = place_key(number)
-  var parts = loose.words().map(word => copy word)
+  var parts = loose.text().words().map(word => copy word)
   for at in letters { parts[at] = parts[at].upper_ascii() }
   parts.join(" ")
 }

@@ -7,7 +7,7 @@ pub fn printout(district: District) -> Text {
   route = district.route
   in_order = district.census.residents.sorted_by(
     resident => (
-      resident.name.key[..],
+      Str(resident.name.key),
       route.stop_at(resident.door) else route.stops.size + Int(resident.door),
     )
   )

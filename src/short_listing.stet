@@ -2,8 +2,8 @@
 part of lookup_sheet
 
 // `stops` has the stop of every letter with this key that's sorted, whoever it's for.
-spec fn has_stops_at(stops: [Size], key: Text, district: District) -> Bool {
-  every name: Text {
+spec fn has_stops_at(stops: [Size], key: AddressKey, district: District) -> Bool {
+  every name: NameKey {
     if district.stop_for(key, name) is some(stop) { stops.has(stop) }
   }
 }
@@ -16,12 +16,12 @@ spec fn has_stops_of(stops: [Size], address: Address, district: District) -> Boo
 
 // A single line draws any letter that begins with its name, on any lane. So door 2 of Vila Nova
 // looks like a door of Vila, and of Vila Nova 2. `form` is one way to write the address.
-spec fn looks_like(form: Form, address: Address, lane: Text, district: District) -> Bool {
+spec fn looks_like(form: Form, address: Address, lane: LaneKey, district: District) -> Bool {
   district.lane_key(address.form.lane) != lane and district.map.reader.beginnings(form).has(lane)
 }
 
 // `stops` has every stop whose mail a line with this lane's name would draw.
-spec fn has_all_drawn(stops: [Size], lane: Text, district: District) -> Bool {
+spec fn has_all_drawn(stops: [Size], lane: LaneKey, district: District) -> Bool {
   every address in district.map.addresses {
     every form in district.map.reader.forms(address.form) {
       if district.lane_key(address.form.lane) == lane or looks_like(form, address, lane, district) {
@@ -37,10 +37,10 @@ spec fn is_safe_as_line(heading: Heading, district: District) -> Bool {
 }
 
 // Every letter to this lane is checked by hand, whoever it's for.
-spec fn is_all_checked(lane: Text, district: District) -> Bool {
+spec fn is_all_checked(lane: LaneKey, district: District) -> Bool {
   every address in on_lane(lane, district) {
     every form in district.map.reader.forms(address.form) {
-      every name: Text {
+      every name: NameKey {
         district.stop_for(district.map.reader.key_of(form), name) is none
       }
     }
@@ -79,7 +79,7 @@ pub fn Listing.short(district: District) -> Listing {
     }
 
     line_stops = stops_for_line(heading, lookalikes, proof_only(lanes), district)
-    if not line_stops.is_empty() or with_mail.has(spelling.key(heading.name)) {
+    if not line_stops.is_empty() or with_mail.has(LaneKey(Text(spelling.loose_key(heading.name)))) {
       headings.push(Heading { ..heading, line_stops })
     }
   }
@@ -95,7 +95,7 @@ fn sorts_mail(heading: Heading) -> Bool {
 fn stops_for_line(
   heading: Heading,
   lookalikes: Lookalikes,
-  lanes: ProofOnly<Set<Text>>,
+  lanes: ProofOnly<Set<LaneKey>>,
   district: District,
 ) -> List<Size> {
   proved require is_right_heading(heading, district) and lanes.has(heading.key)
@@ -135,12 +135,12 @@ fn stops_for_line(
 }
 
 // For some lanes, the keys of the addresses on other lanes that look like their own.
-type Lookalikes = Map<Text, Set<Text>>
+type Lookalikes = Map<LaneKey, Set<AddressKey>>
 
 spec fn has_noted(
   found: Lookalikes,
   address: Address,
-  lanes: Set<Text>,
+  lanes: Set<LaneKey>,
   district: District,
 ) -> Bool {
   every form in district.map.reader.forms(address.form) {
@@ -151,10 +151,10 @@ spec fn has_noted(
   }
 }
 
-fn find_lookalikes(lanes: Set<Text>, district: District) -> Lookalikes {
+fn find_lookalikes(lanes: Set<LaneKey>, district: District) -> Lookalikes {
   claim every address in district.map.addresses { has_noted(result, address, lanes, district) }
 
-  var found = Map<Text, Set<Text>>()
+  var found = Map<LaneKey, Set<AddressKey>>()
   for done, address in district.map.addresses {
     invariant every earlier in district.map.addresses[..done] {
       has_noted(found, earlier, lanes, district)
@@ -172,7 +172,7 @@ spec fn has_grown(found: Lookalikes, before: Lookalikes) -> Bool {
   }
 }
 
-fn note_address(edit found: Lookalikes, address: Address, lanes: Set<Text>, district: District) {
+fn note_address(edit found: Lookalikes, address: Address, lanes: Set<LaneKey>, district: District) {
   claim has_noted(found, address, lanes, district) and has_grown(found, old found)
 
   own_lane = district.lane_key(address.form.lane)
@@ -194,14 +194,14 @@ fn note_address(edit found: Lookalikes, address: Address, lanes: Set<Text>, dist
   }
 }
 
-fn note_key(edit found: Lookalikes, key: Text, lanes: [Text]) {
+fn note_key(edit found: Lookalikes, key: AddressKey, lanes: [LaneKey]) {
   claim has_grown(found, old found)
   claim every lane in lanes { found.has(lane) and found[lane].has(key) }
 
   for lane in lanes { found.get_or_insert(lane, Set()).add(key) }
 }
 
-fn lookalike_stops(lookalikes: Lookalikes, lane: Text, district: District) -> List<Size> {
+fn lookalike_stops(lookalikes: Lookalikes, lane: LaneKey, district: District) -> List<Size> {
   claim if lookalikes.get(lane) is some(keys) {
     every key in keys { has_stops_at(result, key, district) }
   }
@@ -211,7 +211,7 @@ fn lookalike_stops(lookalikes: Lookalikes, lane: Text, district: District) -> Li
 }
 
 // The stops that this address's mail goes to, whoever it's for.
-fn stops_at(key: Text, district: District) -> List<Size> {
+fn stops_at(key: AddressKey, district: District) -> List<Size> {
   claim has_stops_at(result, key, district)
 
   var stops = district.deciding_names(key).filter_map(name => district.stop_for(key, name))

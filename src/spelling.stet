@@ -2,18 +2,24 @@
 import unicode
 import ./plain_text { simplified, split_words }
 
-// Two addresses with the same key are read as the same address. The key ignores case, accents,
-// punctuation, leading zeros and the usual abbreviations. It never corrects a misspelling, since
-// that would be a guess. An envelope is read by a Reader, which knows where this is too loose.
-pub fn key(written: Str) -> Text {
+// A name or an address without the differences that seldom matter. It's what the walks file's own
+// names are looked up by. It takes Esc. for Escadaria and N for nº, so it's too loose for an
+// envelope or a door's number. reader.stet has the keys for those.
+pub type LooseKey = distinct Text
+
+// Ignores case, accents, punctuation, leading zeros and the usual abbreviations. It never corrects
+// a misspelling, since that would be a guess.
+pub fn loose_key(written: Str) -> LooseKey {
   var words = split_words(without_thousands_dots(simplified(written)))
   for edit word in words { word = standard_word(word) }
 
   // Only the first word can be the kind of lane. In "Rua R", the R is its name.
   if not words.is_empty() { words[0] = kind_of_lane(words[0]) }
 
-  words.join(" ")
+  LooseKey(words.join(" "))
 }
+
+pub fn LooseKey.text(self) -> Str { Str(self) }
 
 // A dot directly between a digit and exactly three digits marks thousands, as in 1.200.
 pub fn without_thousands_dots(take plain: Text) -> Text {
@@ -56,11 +62,12 @@ pub fn kind_of_lane(word: Str) -> Text {
   }
 }
 
-// The ways to cut `key` off after a word. The whole key is one of them.
-pub fn beginnings(key: Str) -> List<Text> {
-  var found = List<Text>()
+// The ways to cut the key off after a word. The whole key is one of them.
+pub fn LooseKey.beginnings(self) -> List<LooseKey> {
+  key = @text()
+  var found = List<LooseKey>()
   for end in 1..=key.size {
-    if end == key.size or key[end] == ' ' { found.push(key[..end]) }
+    if end == key.size or key[end] == ' ' { found.push(LooseKey(key[..end])) }
   }
 
   found

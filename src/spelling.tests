@@ -6,23 +6,23 @@ import ./handwriting
 test "case, accents, punctuation and abbreviations don't matter" {
   written =
     each("Travessa São João 12A", "TV. SAO JOAO, 12-a", "trav  sa\u{303}o joa\u{303}o\u{a0}012 A.")
-  expect key(written) == "travessa sao joao 12 a"
+  expect loose_key(written) == "travessa sao joao 12 a"
 }
 
 test "each way to write nº is the same word" {
-  expect key("Beco {each("nº", "N°", "n.º", "n.", "No.", "número")} 5") == "beco n 5"
+  expect loose_key("Beco {each("nº", "N°", "n.º", "n.", "No.", "número")} 5") == "beco n 5"
 }
 
-expect key("s/nº") == key("SN") and key("s/n") == key("SN")
-expect key("R. R 000") == "rua r 0"
-expect key(" -- ") == ""
+expect loose_key("s/nº") == loose_key("SN") and loose_key("s/n") == loose_key("SN")
+expect loose_key("R. R 000") == "rua r 0"
+expect loose_key(" -- ") == ""
 
 // Different doors stay different.
-expect key("Rua 1, 23") != key("Rua 12, 3")
-expect key("Rua Um 12") != key("Rua Um 12A")
-expect key("Rua Um 10") != key("Rua Um 1")
+expect loose_key("Rua 1, 23") != loose_key("Rua 12, 3")
+expect loose_key("Rua Um 12") != loose_key("Rua Um 12A")
+expect loose_key("Rua Um 10") != loose_key("Rua Um 1")
 
-test key {
+test loose_key {
   "1.200"         => "1200"
   "1.050.000A"    => "1050000 a"
   "1.200.5"       => "1200 5"
@@ -52,7 +52,7 @@ test "however some numbers are written, they're read as just those numbers" (see
   var rng = random.new(seed)
   for _ in 0..20 {
     numbers = handwriting.any_numbers(edit rng)
-    expect key(handwriting.respell(edit rng, numbers)) == numbers
+    expect loose_key(handwriting.respell(edit rng, numbers)).text() == numbers
   }
 }
 
@@ -63,12 +63,12 @@ test "no character that has digits in it joins the ordinary digits beside it" {
       continue
     }
 
-    expect key("7{char}700") == "7 {key("{char}")} 700"
+    expect loose_key("7{char}700").text() == "7 {loose_key("{char}")} 700"
   }
 }
 
-expect beginnings("rua 1 20 ß") == ["rua", "rua 1", "rua 1 20", "rua 1 20 ß"]
-expect beginnings("").is_empty()
+expect LooseKey("rua 1 20 ß").beginnings() == ["rua", "rua 1", "rua 1 20", "rua 1 20 ß"]
+expect LooseKey("").beginnings().is_empty()
 
 fn rua_um(rack: Int, doors: Str) -> Text {
   "rack {rack}\nlane Rua Um\n  left {doors}\ncarrier Marta\n  up Rua Um\n"

@@ -1,7 +1,7 @@
 // Lemmas on which doors a letter can reach, and on names that nobody has.
 part of district
 
-proof fn an_unknown_name_changes_nothing(district: District, key: Text, name: Text) {
+proof fn an_unknown_name_changes_nothing(district: District, key: AddressKey, name: NameKey) {
   require not (district.doors_by_addressee.has(key) and district.doors_by_addressee[key].has(name))
   claim district.stop_for(key, name) == district.stop_for(key)
 
@@ -16,7 +16,7 @@ proof fn an_unknown_name_changes_nothing(district: District, key: Text, name: Te
 
 proof fn reached_by_name(district: District, door: DoorId) {
   require district.reached_by_name.has(door)
-  claim any key: Text, name: Text { is_for(key, name, door, district) }
+  claim any key: AddressKey, name: NameKey { is_for(key, name, door, district) }
 
   prove every key, by_name in district.doors_by_addressee {
     every name, doors in by_name {
@@ -25,7 +25,7 @@ proof fn reached_by_name(district: District, door: DoorId) {
   }
 }
 
-proof fn reached_somehow(district: District, key: Text, name: Text, door: DoorId) {
+proof fn reached_somehow(district: District, key: AddressKey, name: NameKey, door: DoorId) {
   require is_for(key, name, door, district)
   claim district.own_addresses.has(door) or district.reached_by_name.has(door)
 
