@@ -2,7 +2,8 @@
 import unicode
 import ./district { District, is_plan_for }
 import ./layout { section, slot_name }
-import ./lookup_sheet { Listing }
+import ./listing { Listing }
+import ./lookup_sheet
 import ./plan { Plan }
 import ./route { Stop }
 
@@ -38,7 +39,7 @@ pub fn printout(district: District, plan: Plan, is_short: Bool = false) -> Text 
 
     text += "\n" + layout.heading("PASS {pass + 1} OF {plan.passes.size}")
     text += section("Slot labels", unicode.format_table(guide.labels, []))
-    text += section("Lookup sheet", listing.sheet(plan, pass, guide.owners))
+    text += section("Lookup sheet", lookup_sheet.printout(listing, plan, pass, guide.owners))
     text += section("Pickup order", guide.pickup.join("\n"))
   }
 

@@ -1,12 +1,13 @@
 // Prints the lookup sheets for a walks file.
 import ./district { compile }
-import ./lookup_sheet { Listing }
+import ./listing { Listing }
+import ./lookup_sheet
 import ./passes { printout }
 
 // The full sheet for the first pass, with a rack of nine slots.
 pub fn first_sheet(walks: Str) -> Text {
   district = compile(walks)
-  Listing(district).sheet(district.plan_for(9), 0)
+  lookup_sheet.printout(Listing(district), district.plan_for(9), 0)
 }
 
 // The lookup sheet for each pass, as --short prints it.

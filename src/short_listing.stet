@@ -1,5 +1,5 @@
 // Works out which headings the short sheets have, and what a single line has to be right for.
-part of lookup_sheet
+part of listing
 
 // `stops` has the stop of every letter with this key that's sorted, whoever it's for.
 spec fn has_stops_at(stops: [Size], key: AddressKey, district: District) -> Bool {

@@ -1,5 +1,5 @@
 // The lemmas that a sheet with the needed rows covers an address, and has all its stops.
-part of lookup_sheet
+part of listing
 
 proof fn more_ways_list_it(ways: [Way], more: [Way], address: Address, district: District) {
   require lists(ways, address, district), every way in ways { more.has(way) }
