@@ -4,7 +4,7 @@ part short_listing, proofs/listing
 import ./address { Address }
 import ./district { District }
 import ./people { Name, NameKey }
-import ./reader { AddressKey, Form, LaneKey }
+import ./reader { AddressKey, Form, LaneKey, Reader }
 import ./spelling
 
 // Every address on the map, in the order that's easiest to search. It's the same for each pass.
@@ -21,10 +21,6 @@ pub data Row { number: Text, key: AddressKey, stop: Size?, exceptions: List<Exce
 
 pub data Exception { name: Name, stop: Size? }
 
-// One way to write an address's number. It needs a row unless it sorts like `plain`, the address's
-// key with no nº added. A way that's its own `plain` always has one.
-data Way { number: Text, key: AddressKey, plain: AddressKey, is_respelled: Bool = false }
-
 spec fn sort_alike(key: AddressKey, other: AddressKey, district: District) -> Bool {
   every name: NameKey {
     district.stop_for(key, name) == district.stop_for(other, name)
@@ -36,22 +32,21 @@ spec fn has_row(rows: [Row], key: AddressKey) -> Bool {
 }
 
 spec fn is_spelled_freely(form: Form, district: District) -> Bool {
-  every other in district.map.reader.respellings(form) {
-    sort_alike(district.map.reader.key_of(other), district.map.reader.key_of(form), district)
+  spec reader = district.map.reader
+  every other in reader.respellings(form) {
+    sort_alike(reader.key_of(other), reader.key_of(form), district)
   }
 }
 
 // A clerk ignores an envelope's nº unless a row has it, so a row has to wherever it matters. If
 // respelling a form matters at all, each respelling has a row, or the clerk would take the nearest.
 spec fn covers(rows: [Row], address: Address, district: District) -> Bool {
-  spec plain = district.map.reader.key_of(address.form)
+  spec reader = district.map.reader
+  spec plain = reader.key_of(address.form)
   has_row(rows, plain) and every form in address.form.signed_forms() {
-    (sort_alike(district.map.reader.key_of(form), plain, district)
-        or has_row(rows, district.map.reader.key_of(form)))
+    (sort_alike(reader.key_of(form), plain, district) or has_row(rows, reader.key_of(form)))
       and (is_spelled_freely(form, district)
-        or every other in district.map.reader.respellings(form) {
-          has_row(rows, district.map.reader.key_of(other))
-        })
+        or every other in reader.respellings(form) { has_row(rows, reader.key_of(other)) })
   }
 }
 
@@ -68,25 +63,20 @@ spec fn agrees(row: Row, district: District) -> Bool {
     }
 }
 
-// This number and key are those of one of the addresses, with nº or without, or of a respelling.
-spec fn is_written(
-  number: Text,
-  key: AddressKey,
-  addresses: [Address],
-  district: District,
-) -> Bool {
-  any address in addresses {
-    any form in address.form.signed_forms() {
-      (number == label(form, address) and key == district.map.reader.key_of(form))
-        or any other in district.map.reader.respellings(form) {
-          number == label(other, address) and key == district.map.reader.key_of(other)
-        }
-    }
+// This number and key are those of the address `listed`, with nº or without, or of a respelling.
+spec fn is_written(number: Text, key: AddressKey, listed: Form, reader: Reader) -> Bool {
+  any form in listed.signed_forms() {
+    (number == label(form, listed) and key == reader.key_of(form))
+      or any other in reader.respellings(form) {
+        number == label(other, listed) and key == reader.key_of(other)
+      }
   }
 }
 
 spec fn is_right(row: Row, addresses: [Address], district: District) -> Bool {
-  agrees(row, district) and is_written(row.number, row.key, addresses, district)
+  agrees(row, district) and any address in addresses {
+    is_written(row.number, row.key, address.form, district.map.reader)
+  }
 }
 
 spec fn on_lane(key: LaneKey, district: District) -> [Address] {
@@ -134,26 +124,18 @@ spec fn is_right_heading(heading: Heading, district: District) -> Bool {
     and every address in on_lane(heading.key, district) { covers(heading.rows, address, district) }
 }
 
-// Addresses that are read alike share the row of the first of them.
+// Ways that are read alike share the row of the first of them.
 fn rows_for(addresses: [Address], district: District) -> List<Row> {
   claim every address in addresses { covers(result, address, district) }
   claim every row in result { is_right(row, addresses, district) }
 
   var rows = List<Row>(), keys = Set<AddressKey>()
-  ways = ways_to_try(addresses, district)
+  ways = ways_needed(addresses, district)
   for done, way in ways {
-    invariant every key in keys {
-      any row in rows { row.key == key }
-    }
+    invariant every key in keys { has_row(rows, key) }
+    invariant every earlier in ways[..done] { keys.has(earlier.key) }
 
-    // A way is only left without a row if its nº makes no difference to anyone's mail.
-    invariant every earlier in ways[..done] {
-      keys.has(earlier.key)
-        or (earlier.key != earlier.plain and sort_alike(earlier.key, earlier.plain, district))
-    }
-
-    is_needed = way.key == way.plain or sort_apart(way.key, way.plain, district)
-    if is_needed and keys.add(way.key) { rows.push(row_for(way, district)) }
+    if keys.add(way.key) { rows.push(row_for(way, district)) }
   }
 
   prove every address in addresses { covers(rows, address, district) } by {
@@ -164,108 +146,99 @@ fn rows_for(addresses: [Address], district: District) -> List<Row> {
   rows
 }
 
-// Many doors may share "s/n", and its names should be gone through just once. Where there are no
-// names, it's quicker to leave the repeats in.
-fn ways_to_try(addresses: [Address], district: District) -> List<Way> {
-  claim every address in addresses { lists(result, address, district) }
-  claim every way in result { is_written(way.number, way.key, addresses, district) }
+// A way to write an address that a clerk has to find a row for. `number` is what that row says.
+data Way { number: Text, key: AddressKey }
 
-  // A row is spelled as the walks file has it, if it can be.
-  var all = addresses.flat_map(address => ways_to_write(address, district))
-  spec unsorted = all
-  prove every address in addresses { lists(all, address, district) } by {
-    more_ways_list_it(ways_to_write(address, district), all, address, district)
-  }
-
-  if all.any(way => way.is_respelled) { all.sort_by(way => way.is_respelled) }
-  prove every address in addresses { lists(all, address, district) } by {
-    more_ways_list_it(unsorted, all, address, district)
-  }
-
-  prove every way in all { is_written(way.number, way.key, addresses, district) }
-  if district.census.residents.is_empty() { all } else { without_repeats(all) }
-}
-
-fn without_repeats(ways: [Way]) -> List<Way> {
-  claim every way in ways { result.has(way) }
-  claim every way in result { ways.has(way) }
-
-  Set.of(ways).keys()
-}
-
-spec fn has_way(ways: [Way], key: AddressKey, plain: AddressKey) -> Bool {
-  any way in ways { way.key == key and way.plain == plain }
-}
-
-spec fn lists_form(ways: [Way], form: Form, plain: AddressKey, district: District) -> Bool {
-  has_way(ways, district.map.reader.key_of(form), plain)
-    and (is_spelled_freely(form, district) or every other in district.map.reader.respellings(form) {
-      has_way(ways, district.map.reader.key_of(other), district.map.reader.key_of(other))
-    })
-}
-
-spec fn lists(ways: [Way], address: Address, district: District) -> Bool {
-  spec plain = district.map.reader.key_of(address.form)
-  has_way(ways, plain, plain)
-    and every form in address.form.signed_forms() { lists_form(ways, form, plain, district) }
-}
-
-fn ways_to_write(address: Address, district: District) -> List<Way> {
-  claim lists(result, address, district)
-  claim every way in result { is_written(way.number, way.key, [address], district) }
-
-  forms = address.form.signed_forms()
-  keys = forms.map(form => district.map.reader.key_of(form))
-  signed = List.filled_by(forms.size, at => Way {
-    number: label(forms[at], address),
-    key: keys[at],
-    plain: keys[0],
-  })
-
-  respelled = forms.flat_map(form => respelled_ways(form, address, district))
-  spec all = signed + respelled
-  prove every form in forms {
-    every way in respelled_ways(form, address, district) { has_way(all, way.key, way.plain) }
-  }
-
-  prove every way in respelled { is_written(way.number, way.key, [address], district) }
-  signed + respelled
-}
-
-// Has a way for each of the form's respellings, or none if they all sort as it does.
-fn respelled_ways(form: Form, address: Address, district: District) -> List<Way> {
-  claim is_spelled_freely(form, district) or every other in district.map.reader.respellings(form) {
-    has_way(result, district.map.reader.key_of(other), district.map.reader.key_of(other))
-  }
-
-  claim every way in result {
-    any other in district.map.reader.respellings(form) {
-      way.number == label(other, address) and way.key == district.map.reader.key_of(other)
-    }
-  }
-
-  others = district.map.reader.respellings(form)
-  if not others.any(
-    other => sort_apart(
-      district.map.reader.key_of(other),
-      district.map.reader.key_of(form),
-      district,
-    )
-  ) {
-    return []
-  }
-
-  others.map(other => Way {
-    number: label(other, address),
-    key: district.map.reader.key_of(other),
-    plain: district.map.reader.key_of(other),
-    is_respelled: true,
-  })
+fn Way.new(form: Form, listed: Form, reader: Reader) -> Way {
+  Way { number: label(form, listed), key: reader.key_of(form) }
 }
 
 // A row has the whole address if it spells the lane's name another way than its heading does.
-fn label(form: Form, address: Address) -> Text {
-  if form.lane == address.form.lane { form.number } else { form.written() }
+fn label(form: Form, listed: Form) -> Text {
+  if form.lane == listed.lane { form.number } else { form.written() }
+}
+
+spec fn has_way(ways: [Way], key: AddressKey) -> Bool {
+  any way in ways { way.key == key }
+}
+
+// The address has a way, and so does each form of it whose nº makes a difference to anyone's mail.
+spec fn has_signed_ways(ways: [Way], listed: Form, district: District) -> Bool {
+  spec reader = district.map.reader
+  has_way(ways, reader.key_of(listed)) and every form in listed.signed_forms() {
+    sort_alike(reader.key_of(form), reader.key_of(listed), district)
+      or has_way(ways, reader.key_of(form))
+  }
+}
+
+// Each of the form's respellings has a way, unless they all sort as it does.
+spec fn has_respelled_ways(ways: [Way], form: Form, district: District) -> Bool {
+  spec reader = district.map.reader
+  is_spelled_freely(form, district)
+    or every other in reader.respellings(form) { has_way(ways, reader.key_of(other)) }
+}
+
+spec fn has_all_ways(ways: [Way], listed: Form, district: District) -> Bool {
+  has_signed_ways(ways, listed, district)
+    and every form in listed.signed_forms() { has_respelled_ways(ways, form, district) }
+}
+
+// The respellings come last, so that a row is spelled as the walks file has it, if it can be.
+fn ways_needed(addresses: [Address], district: District) -> List<Way> {
+  spec reader = district.map.reader
+  claim every address in addresses { has_all_ways(result, address.form, district) }
+  claim every way in result {
+    any address in addresses { is_written(way.number, way.key, address.form, reader) }
+  }
+
+  // Many doors may share "s/n", and its names should be gone through just once.
+  distinct = Set.of(addresses.map(address => copy address.form))
+  var signed = List<Way>(), respelled = List<Way>()
+  for listed in distinct {
+    invariant every done in distinct { _rest.has(done) or has_signed_ways(signed, done, district) }
+    invariant every done in distinct {
+      _rest.has(done)
+        or every form in done.signed_forms() { has_respelled_ways(respelled, form, district) }
+    }
+
+    invariant every way in signed {
+      any address in addresses { is_written(way.number, way.key, address.form, reader) }
+    }
+
+    invariant every way in respelled {
+      any address in addresses { is_written(way.number, way.key, address.form, reader) }
+    }
+
+    forms = listed.signed_forms()
+    signed += signed_ways(forms, listed, district)
+    respelled += forms.flat_map(form => respelled_ways(form, listed, district))
+  }
+
+  signed + respelled
+}
+
+fn signed_ways(forms: [Form], listed: Form, district: District) -> List<Way> {
+  proved require forms == listed.signed_forms()
+  claim has_signed_ways(result, listed, district)
+  claim every way in result { is_written(way.number, way.key, listed, district.map.reader) }
+
+  var ways = forms.map(form => Way(form, listed, district.map.reader))
+  plain = copy ways[0].key
+  ways.retain(way => way.key == plain or sort_apart(way.key, plain, district))
+  ways
+}
+
+fn respelled_ways(form: Form, listed: Form, district: District) -> List<Way> {
+  claim has_respelled_ways(result, form, district)
+  claim every way in result {
+    any other in district.map.reader.respellings(form) {
+      way.number == label(other, listed) and way.key == district.map.reader.key_of(other)
+    }
+  }
+
+  reader = district.map.reader
+  ways = reader.respellings(form).map(other => Way(other, listed, reader))
+  if ways.any(way => sort_apart(way.key, reader.key_of(form), district)) { ways } else { [] }
 }
 
 fn sort_apart(key: AddressKey, other: AddressKey, district: District) -> Bool {

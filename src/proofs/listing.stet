@@ -1,18 +1,9 @@
 // The lemmas that a sheet with the needed rows covers an address, and has all its stops.
 part of listing
 
-proof fn more_ways_list_it(ways: [Way], more: [Way], address: Address, district: District) {
-  require lists(ways, address, district), every way in ways { more.has(way) }
-  claim lists(more, address, district)
-}
-
 proof fn needed_ways_cover(rows: [Row], ways: [Way], address: Address, district: District) {
-  require lists(ways, address, district)
-  require every way in ways {
-    (any row in rows { row.key == way.key })
-      or (way.key != way.plain and sort_alike(way.key, way.plain, district))
-  }
-
+  require has_all_ways(ways, address.form, district)
+  require every way in ways { has_row(rows, way.key) }
   claim covers(rows, address, district)
 }
 
