@@ -11,9 +11,14 @@ import ./spelling
 pub type Listing { pub readonly headings: List<Heading> }
 
 // Each name of a lane gets a full heading, so that no letter takes two lookups. Lanes that share a
-// name share its heading. `key` is how that name is read. A single line in place of the rows has to
-// be right for all of `line_stops`. With none of those, the heading always has its rows.
-pub data Heading { name: Text, key: LaneKey, rows: List<Row>, line_stops: List<Size> = [] }
+// name share its heading. `key` is how that name is read.
+pub data Heading { name: Text, key: LaneKey, rows: List<Row>, line: SingleLine = :not_asked_for }
+
+// Whether a heading may have a single line in place of its rows.
+pub type SingleLine =
+  | not_asked_for          // No, since these are the full sheets.
+  | all_checked            // No, since none of the lane's mail is sorted.
+  | right_for(List<Size>)  // Yes, in any pass where one line is right for all of these stops.
 
 // `key` is how the whole address is read. If `stop` is none, the mail is checked by hand. A letter
 // whose addressee is among the `exceptions` goes by that instead.
@@ -95,10 +100,14 @@ pub fn Listing.new(district: District) -> Listing {
   // Nothing on the sheet disagrees with the trial.
   claim every heading in result.headings { is_right_heading(heading, district) }
 
+  // The full sheets have no single lines.
+  claim every heading in result.headings { heading.line is :not_asked_for }
+
   var headings = List<Heading>()
   by_lane = district.map.addresses.group_by(address => district.lane_key(address.form.lane))
   for key, addresses in by_lane {
     invariant every heading in headings { is_right_heading(heading, district) }
+    invariant every heading in headings { heading.line is :not_asked_for }
     invariant every address in district.map.addresses {
       _rest.has(district.lane_key(address.form.lane)) or any heading in headings {
         heading.key == district.lane_key(address.form.lane)

@@ -1,7 +1,8 @@
 // Lays out the sheet on which a clerk looks up an address to find its slot.
 import unicode
+import ./district { District }
 import ./layout { slot_name }
-import ./listing { Heading, Listing }
+import ./listing { Heading, Listing, draws }
 import ./plan { Plan }
 
 // With its indent, a sheet fits 80 columns.
@@ -45,9 +46,9 @@ fn Page.cell(self, label: Str, sorted_to: Size?) -> Text {
 
 // A stop whose cell ends as the heading's single line does, or none if the heading keeps its cells.
 fn Page.stop_for_line(self, heading: Heading) -> Size? {
-  // The line has the slot and the carrier of every stop that it answers for.
+  // Only a heading that may have a line gets one, with the slot and the carrier of all its stops.
   claim if result is some(chosen) {
-    @pass > 0 and every stop in heading.line_stops {
+    @pass > 0 and heading.line is :right_for(stops) and every stop in stops {
       @plan.slot(@pass, stop) == @plan.slot(@pass, chosen)
         and @owners.get(stop) == @owners.get(chosen)
     }
@@ -56,8 +57,20 @@ fn Page.stop_for_line(self, heading: Heading) -> Size? {
   // The first pass has to find the numbers that aren't on the map, and a line would sort them.
   if @pass == 0 { return none }
 
-  first = try heading.line_stops.first()
-  if heading.line_stops.all(stop => @end_alike(stop, first)) { first } else { none }
+  :right_for(stops) = heading.line else return none
+  first = try stops.first()
+  if stops.all(stop => @end_alike(stop, first)) { first } else { none }
+}
+
+// Every line on a short sheet gives each letter that it draws the slot and carrier of its own cell.
+pub proof fn every_line_is_right(district: District, heading: Heading, page: Page, stop: Size) {
+  claim if Listing.short(district) returns short
+      and (any listed in short.headings { identical(listed, heading) })
+      and page.stop_for_line(heading) returns some(chosen)
+      and draws(heading.key, stop, district) {
+    page.plan.slot(page.pass, stop) == page.plan.slot(page.pass, chosen)
+      and page.owners.get(stop) == page.owners.get(chosen)
+  }
 }
 
 fn Page.end_alike(self, stop: Size, other: Size) -> Bool {

@@ -219,6 +219,11 @@ pub fn SharedEsc.abbreviation_of(self, name: Str) -> Text? {
   if @affects(short) { short } else { none }
 }
 
+// The Escadaria that a clerk would take this name for, if it's a shared abbreviation.
+pub fn SharedEsc.escadaria_of(self, name: Str) -> LaneKey? {
+  if @has(name) { LaneKey(Text(loose_key(name))) } else { none }
+}
+
 pub fn SharedEsc.lane_key(self, name: Str) -> LaneKey {
   key = loose_key(name)
   if @escadarias.has(key) and is_abbreviated(name) {

@@ -20,6 +20,18 @@ spec fn looks_like(form: Form, address: Address, lane: LaneKey, district: Distri
   district.lane_key(address.form.lane) != lane and district.map.reader.beginnings(form).has(lane)
 }
 
+// A line with this lane's name would draw some letter that's for this stop.
+pub spec fn draws(lane: LaneKey, stop: Size, district: District) -> Bool {
+  any address in district.map.addresses {
+    any form in district.map.reader.forms(address.form) {
+      (district.lane_key(address.form.lane) == lane or looks_like(form, address, lane, district))
+        and any name: NameKey {
+          district.stop_for(district.map.reader.key_of(form), name) == stop
+        }
+    }
+  }
+}
+
 // `stops` has every stop whose mail a line with this lane's name would draw.
 spec fn has_all_drawn(stops: [Size], lane: LaneKey, district: District) -> Bool {
   every address in district.map.addresses {
@@ -31,9 +43,14 @@ spec fn has_all_drawn(stops: [Size], lane: LaneKey, district: District) -> Bool 
   }
 }
 
-// A heading with no `line_stops` never takes a single line.
-spec fn is_safe_as_line(heading: Heading, district: District) -> Bool {
-  heading.line_stops.is_empty() or has_all_drawn(heading.line_stops, heading.key, district)
+// A line for this heading would answer for all the mail that it draws. It's only denied one if its
+// own mail is all checked.
+spec fn is_safe_as_line(line: SingleLine, lane: LaneKey, district: District) -> Bool {
+  match line {
+    :not_asked_for => false
+    :all_checked => is_all_checked(lane, district)
+    :right_for(stops) => has_all_drawn(stops, lane, district)
+  }
 }
 
 // Every letter to this lane is checked by hand, whoever it's for.
@@ -59,55 +76,53 @@ pub fn Listing.short(district: District) -> Listing {
 
   // What's left agrees with the trial, and a line answers for all the mail that it would draw.
   claim every heading in result.headings {
-    is_right_heading(heading, district) and is_safe_as_line(heading, district)
+    is_right_heading(heading, district) and is_safe_as_line(heading.line, heading.key, district)
   }
 
   Listing { headings: all } = Listing(district)
   lanes = Set.of(all.map(heading => copy heading.key))
   lookalikes = find_lookalikes(lanes, district)
-  with_mail =
-    Set.of(all.filter_map(heading => if sorts_mail(heading) { copy heading.key } else { none }))
   spec full = all
   var headings = List<Heading>()
   for done, heading in take all {
     invariant every kept in headings {
-      is_right_heading(kept, district) and is_safe_as_line(kept, district)
+      is_right_heading(kept, district) and is_safe_as_line(kept.line, kept.key, district)
     }
 
     invariant every earlier in full[..done] {
-      is_all_checked(earlier.key, district) or any kept in headings { kept.key == earlier.key }
+      any kept in headings { kept.key == earlier.key }
     }
 
-    line_stops = stops_for_line(heading, lookalikes, proof_only(lanes), district)
-    if not line_stops.is_empty() or with_mail.has(LaneKey(Text(spelling.loose_key(heading.name)))) {
-      headings.push(Heading { ..heading, line_stops })
-    }
+    line = single_line(heading, lookalikes, proof_only(lanes), district)
+    headings.push(Heading { ..heading, line })
   }
 
+  with_mail = Set.of(headings.filter_map(heading => if heading.line is :all_checked {
+    none
+  } else {
+    copy heading.key
+  }))
+
+  shared_esc = district.map.reader.shared_esc
+  headings.retain(
+    heading => heading.line is not :all_checked
+      or (shared_esc.escadaria_of(heading.name) is some(escadaria) and with_mail.has(escadaria))
+  )
   Listing { headings }
 }
 
-fn sorts_mail(heading: Heading) -> Bool {
-  heading.rows.any(row => row.stop is not none or not row.exceptions.is_empty())
-}
-
-// Returns no stops for a heading whose own mail is all checked by hand.
-fn stops_for_line(
+fn single_line(
   heading: Heading,
   lookalikes: Lookalikes,
   lanes: ProofOnly<Set<LaneKey>>,
   district: District,
-) -> List<Size> {
+) -> SingleLine {
   proved require is_right_heading(heading, district) and lanes.has(heading.key)
   proved require every address in district.map.addresses {
     has_noted(lookalikes, address, lanes, district)
   }
 
-  claim if result.is_empty() {
-    is_all_checked(heading.key, district)
-  } else {
-    has_all_drawn(result, heading.key, district)
-  }
+  claim is_safe_as_line(result, heading.key, district)
 
   own_stops = stops_in(heading.rows)
   prove every address in on_lane(heading.key, district) {
@@ -116,7 +131,7 @@ fn stops_for_line(
     cells_have_every_stop(heading.rows, own_stops, address, district)
   }
 
-  if own_stops.is_empty() { return [] }
+  if own_stops.is_empty() { return :all_checked }
 
   others = lookalike_stops(lookalikes, heading.key, district)
   prove every address in district.map.addresses {
@@ -131,7 +146,7 @@ fn stops_for_line(
       or has_stops_of(own_stops, address, district)
   }
 
-  own_stops + others
+  :right_for(own_stops + others)
 }
 
 // For some lanes, the keys of the addresses on other lanes that look like their own.
