@@ -31,7 +31,7 @@ pub fn Census.new(map: Hillside) -> Census {
       if notice.moved_to is some(reference) {
         door = map.lanes.find_door(reference, notice.line)
         if departures.has((door, name.key)) {
-          fail notice.line.mistake("{map.door(door).title} forwards {name.written} too")
+          fail notice.line.mistake("{map.door(door).main_address} forwards {name.written} too")
         }
 
         census.forwards.push(Forward { name, from: notice.door, to: door })

@@ -29,7 +29,7 @@ fn walks_with(directions: Str) -> Text {
 fn passed(directions: Str) -> Text {
   map = compile(walks_with("up S")).map
   doors = expand(outline.parse(directions.replace(";", "\n")), map.lanes)
-  doors.map(door => map.door(door).title.replace(" ", "")).join(" ")
+  doors.map(door => map.door(door).main_address.replace(" ", "")).join(" ")
 }
 
 test "walks along one lane" {

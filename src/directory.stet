@@ -113,14 +113,6 @@ pub fn Directory.read(self, key: AddressKey) -> Reading {
   if doors.size == 1 { :door(doors[0]) } else { :ambiguous(doors) }
 }
 
-// Like `read`, for a caller that needs no reason when there isn't just one door.
-pub fn Directory.only_door(self, key: AddressKey) -> DoorId? {
-  claim every door: DoorId { (result == door) == means_only(key, door, @map) }
-
-  doors = try @doors_by_key.get(key)
-  if doors.size == 1 { doors[0] } else { none }
-}
-
 // `own` has an address that means only that door, for every door that has any.
 pub spec fn are_own_addresses(own: Map<DoorId, Text>, map: Hillside) -> Bool {
   (every door, written in own { means_only(map.reader.key(written), door, map) })
@@ -144,7 +136,7 @@ pub fn Directory.own_addresses(self, map: Hillside) -> Map<DoorId, Text> {
 
     if own.has(address.door) { continue }
     forms = reader.forms(address.form)
-    if forms.first_where(form => @only_door(reader.key_of(form)) == address.door) is some(form) {
+    if forms.first_where(form => @read(reader.key_of(form)) == :door(address.door)) is some(form) {
       own[address.door] = form.written()
     }
   }

@@ -206,7 +206,7 @@ pub fn District.can_reach(self, door: DoorId) -> Bool {
 
 // What the printout calls a door. That's its main address, unless another door shares that one.
 // If they're all shared, a resident's name may tell it apart.
-pub fn District.title(self, door: DoorId) -> Text {
+pub fn District.door_title(self, door: DoorId) -> Text {
   // A clerk who is told to split a pile at a door can't take another for it.
   claim every key: AddressKey {
     if means_only(key, door, @map) { means_only(@map.reader.key(result), door, @map) }
@@ -214,11 +214,11 @@ pub fn District.title(self, door: DoorId) -> Text {
 
   if @own_addresses.get(door) is some(address) { return address }
 
-  named = @named_addresses.get(door) else return @map.door(door).title
+  named = @named_addresses.get(door) else return @map.door(door).main_address
   "{named.address} [{named.name.written}]"
 }
 
-pub fn District.door_title(self, stop: Size) -> Text { @title(@route.stops[stop].door) }
+pub fn District.stop_title(self, stop: Size) -> Text { @door_title(@route.stops[stop].door) }
 
 // The served doors that are printed exactly like another door on the map, each with its stop.
 pub fn District.stops_printed_alike(self) -> Map<DoorId, Size> {
@@ -227,7 +227,7 @@ pub fn District.stops_printed_alike(self) -> Map<DoorId, Size> {
 
   all = List<DoorId>.filled_by(@map.doors.size, id => DoorId(id))
   var stops = Map<DoorId, Size>()
-  for _, doors in all.group_by(door => @title(door)) {
+  for _, doors in all.group_by(door => @door_title(door)) {
     if doors.size == 1 { continue }
     for door in doors {
       if @route.stop_at(door) is some(at) { stops[door] = at }

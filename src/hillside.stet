@@ -8,8 +8,8 @@ import ./reader {
   Form, LaneKey, PlaceKey, Reader, SharedEsc, name_without_signs, number_without_signs, place_key,
 }
 
-// `title` is the door's main address, as in "Beco da Paz 14 (fundos)".
-pub data Door { title: Text, line: Int }
+// `main_address` has the first name and number, as in "Beco da Paz 14 (fundos)".
+pub data Door { main_address: Text, line: Int }
 
 pub type Hillside {
   pub readonly lanes: Lanes,
@@ -80,7 +80,7 @@ fn Draft.add_door(edit self, edit lane: Lane, written: Str, side: Side, line: Li
     reference = Reference.parse(rest) else fail line.mistake("expected \"same as NUMBER on LANE\"")
     @lanes.find_door(reference, line)
   } else {
-    @doors.push(Door { title: "{lane.name()} {numbers[0]}", line: line.number })
+    @doors.push(Door { main_address: "{lane.name()} {numbers[0]}", line: line.number })
     DoorId(@doors.size - 1)
   }
 

@@ -11,7 +11,8 @@ fn place(hillside: Hillside, lane: Str, name: Str) -> Size {
 
 test "places keep the order of the file, whatever their numbers" {
   hillside = hillside_of("lane Beco = A\n left 30, 2A\n mark bica\n right s/n\n ahead 7")
-  expect hillside.doors.map(door => door.title) == ["Beco 30", "Beco 2A", "Beco s/n", "Beco 7"]
+  expect hillside.doors.map(door => door.main_address)
+    == ["Beco 30", "Beco 2A", "Beco s/n", "Beco 7"]
   expect hillside.lanes.find("Beco", Line { number: 9, text: "" }).places[1..4]
     == [:door(DoorId(1), :left), :mark, :door(DoorId(2), :right)]
   expect place(hillside, "bc.", "Bica") == 2

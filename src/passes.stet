@@ -136,8 +136,8 @@ fn last_guide(district: District, shares: [Share]) -> Guide {
   carriers = district.route.carriers
   var guide = Guide { labels: [], pickup: [] }
   for share in shares {
-    var label = "{carriers[share.carrier]}: {district.door_title(share.first)}"
-    if share.last != share.first { label += " to {district.door_title(share.last)}" }
+    var label = "{carriers[share.carrier]}: {district.stop_title(share.first)}"
+    if share.last != share.first { label += " to {district.stop_title(share.last)}" }
     guide.labels.push([slot_name(share.slot), label])
   }
 
@@ -150,7 +150,7 @@ fn last_guide(district: District, shares: [Share]) -> Guide {
     for share in pile[1..] {
       guide.pickup.push(
         "Split {slot_name(share.slot)} where the mail for {carriers[share.carrier]} begins, at "
-          + "{district.door_title(share.first)} or the next door with mail."
+          + "{district.stop_title(share.first)} or the next door with mail."
       )
     }
   }

@@ -20,7 +20,7 @@ pub fn printout(district: District) -> Text {
       "on nobody's walk"
     }
 
-    rows.push([resident.name.written, district.title(resident.door), whereabouts])
+    rows.push([resident.name.written, district.door_title(resident.door), whereabouts])
   }
 
   "{layout.heading("RESIDENTS")}\n{unicode.format_table(rows, [])}"

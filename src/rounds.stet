@@ -7,7 +7,7 @@ import ./layout
 pub fn printout(district: District) -> Text {
   var rows = List.filled(district.route.carriers.size, List<List<Text>>())
   for at, stop in district.route.stops {
-    rows[stop.carrier].push(["{at + 1}", district.door_title(at)])
+    rows[stop.carrier].push(["{at + 1}", district.stop_title(at)])
   }
 
   var text = layout.heading("ROUNDS")
@@ -28,7 +28,7 @@ fn warnings(district: District) -> List<Text> {
   var found = List<Text>()
   for id, door in district.map.doors {
     stop = if printed_alike.get(DoorId(id)) is some(at) { ", stop {at + 1}" } else { "" }
-    subject = "{district.title(DoorId(id))} (line {door.line}{stop})"
+    subject = "{district.door_title(DoorId(id))} (line {door.line}{stop})"
     if route.stop_at(DoorId(id)) is none {
       found.push("{subject} is on nobody's walk, so its mail is checked by hand.")
     } else if not district.can_reach(DoorId(id)) {
@@ -38,7 +38,7 @@ fn warnings(district: District) -> List<Text> {
 
   for overlap in district.overlaps {
     stop = route.stop_at(overlap.door) else panic("an overlap is at a door that's served")
-    title = district.door_title(stop)
+    title = district.stop_title(stop)
     passer = route.carriers[overlap.carrier]
     found.push("{passer} passes {title}, but {route.carrier_at(stop)} serves it.")
   }

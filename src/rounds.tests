@@ -48,7 +48,7 @@ test "doors that differ only by nº both get a warning" {
 
 fn titles(lane: Str) -> List<Text> {
   district = compile("lane A\n{lane}\ncarrier M\n up A")
-  List.filled_by(district.route.stops.size, stop => district.door_title(stop))
+  List.filled_by(district.route.stops.size, stop => district.stop_title(stop))
 }
 
 test "a door keeps its main address if a resident tells it apart there, and else takes another" {
@@ -78,7 +78,7 @@ test "a door that only forwarded mail can reach has no warning, and no name" {
       up A
       up B
     """)
-  expect district.door_title(1) == "B s/n"
+  expect district.stop_title(1) == "B s/n"
   expect warnings(district)
     == ["C s/n [Rui] (line 7) is on nobody's walk, so its mail is checked by hand."]
 }

@@ -133,7 +133,7 @@ pub fn printout(district: District, plan: Plan, bag: [Envelope]) -> Text {
     for letter in bundle {
       rows.push([
         "{letter.stop + 1}",
-        district.door_title(letter.stop),
+        district.stop_title(letter.stop),
         "\"{bag[letter.id].line}\"",
       ])
     }
@@ -172,13 +172,13 @@ fn explain(doubt: Doubt, district: District, printed_alike: Map<DoorId, Size>) -
       titles = doors.first
         .map(door => {
           stop = if printed_alike.get(door) is some(at) { " (stop {at + 1})" } else { "" }
-          district.title(door) + stop
+          district.door_title(door) + stop
         })
         .join(" or ")
 
       if doors.more == 0 { "could be {titles}" } else { "could be {titles} or {doors.more} more" }
     }
     :unknown => "isn't on the map"
-    :unserved(door) => "is for {district.title(door)}, which is on nobody's walk"
+    :unserved(door) => "is for {district.door_title(door)}, which is on nobody's walk"
   }
 }
