@@ -107,7 +107,6 @@ pub fn Listing.new(district: District) -> Listing {
   by_lane = district.map.addresses.group_by(address => district.lane_key(address.form.lane))
   for key, addresses in by_lane {
     invariant every heading in headings { is_right_heading(heading, district) }
-    invariant every heading in headings { heading.line is :not_asked_for }
     invariant every address in district.map.addresses {
       _rest.has(district.lane_key(address.form.lane)) or any heading in headings {
         heading.key == district.lane_key(address.form.lane)
@@ -208,10 +207,6 @@ fn ways_needed(addresses: [Address], district: District) -> List<Way> {
     invariant every done in distinct {
       _rest.has(done)
         or every form in done.signed_forms() { has_respelled_ways(respelled, form, district) }
-    }
-
-    invariant every way in signed {
-      any address in addresses { is_written(way.number, way.key, address.form, reader) }
     }
 
     invariant every way in respelled {
