@@ -8,10 +8,10 @@
 // - Door N5 isn't nº 5, though a sender may write N5 for either. So `is_sign_in_number` settles
 //   which each N in the walks file is, and nº never reaches one that's a letter.
 //
-// A loose key that one of those addresses has is a close call. A Reader keeps the exact spelling of
-// just the words in it that matter, and reads every other address loosely. It then lists each form
-// in which an envelope may show an address, so that a spelling which fits two doors is filed under
-// both.
+// An address is a close call if it has the loose key of one with a shared Esc. or a letter N. A
+// Reader keeps the exact spelling of just those words in it, and reads every other address loosely.
+// It also lists each form in which an envelope may show an address, so that a spelling which fits
+// two doors is filed under both.
 import ./address { Address }
 import ./plain_text { begins_with_digit, runs_on, simplified, split_words, written_words }
 import ./spelling { LooseKey, loose_key }
@@ -138,17 +138,17 @@ fn other_spelling(exact_word: Str) -> Text {
 pub fn Reader.beginnings(self, form: Form) -> List<LaneKey> {
   written = form.written()
   key = loose_key(written)
-  escadarias = @shared_esc.escadarias
-  if escadarias.is_empty() { return key.beginnings().map(name => LaneKey(Text(name))) }
-
-  // Unless its first word is a close call, the key stands for both Esc. and Escadaria.
-  is_either = not (@close_calls.get(key) is some(places) and places.has(0))
-  is_short = is_abbreviated(written)
   var found = List<LaneKey>()
   for name in take key.beginnings() {
-    is_shared = escadarias.has(name)
-    if is_shared and (is_either or is_short) { found.push(abbreviated_key(name)) }
-    if not is_shared or is_either or not is_short { found.push(LaneKey(Text(name))) }
+    if @shared_esc.escadarias.has(name) {
+      // Unless its first word is a close call, the key stands for both Esc. and Escadaria.
+      is_either = not (@close_calls.get(key) is some(places) and places.has(0))
+      is_short = is_abbreviated(written)
+      if is_either or is_short { found.push(abbreviated_key(name)) }
+      if is_short and not is_either { continue }
+    }
+
+    found.push(LaneKey(Text(name)))
   }
 
   found

@@ -97,17 +97,17 @@ pub fn Listing.short(district: District) -> Listing {
     headings.push(Heading { ..heading, line })
   }
 
-  with_mail = Set.of(headings.filter_map(heading => if heading.line is :all_checked {
-    none
-  } else {
-    copy heading.key
-  }))
+  var with_mail = Set<LaneKey>()
+  for heading in headings {
+    if heading.line is not :all_checked { with_mail.add(heading.key) }
+  }
 
   shared_esc = district.map.reader.shared_esc
   headings.retain(
     heading => heading.line is not :all_checked
       or (shared_esc.escadaria_of(heading.name) is some(escadaria) and with_mail.has(escadaria))
   )
+
   Listing { headings }
 }
 
