@@ -36,7 +36,7 @@
 - Directions aren't checked for whether one lane really meets the next.
 - The name after `same as` is looked up among all the file's lanes. If it could mean two, or means one that isn't above the lane being listed, the file is refused at that line.
 - The names of lanes and marks, and doors' numbers, can't contain `,`, `=` or `#`, or parentheses other than a door's note. A number can't contain `same as`, or begin with `left`, `right`, `ahead` or `mark` and go on. Files are UTF-8, and are indented with spaces.
-- A resident's name can't contain `,` or `#`, and after `forward` it ends at the first `to`. One with nothing but punctuation, da, das, de, do and dos is empty. An apostrophe separates words, so `D'Ávila` isn't `Davila`.
+- A resident's name can't contain `,` or `#`, and after `forward` it ends at the first `to`. One with nothing but punctuation, da, das, de, do and dos is empty.
 - A door's residents are in the order of the lines that name them, `forward` lines included. If a cell on a sheet stands for several namesakes, it has the spelling that comes first in the file.
 - A door may forward a name to two doors, or forward someone who also lives there. Their mail to it is then checked. It can't forward to itself.
 - After `forward` and `same as`, the lane comes after the first `on` that's outside parentheses and is followed by a lane's name.

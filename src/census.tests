@@ -114,3 +114,9 @@ test "a forward to a door that forwards the same name is refused" with scenarios
     """
   expect run_tool("w.walks", walks) == refusal(1, "w.walks:4: Rua Um 4 forwards Ana Lima too")
 }
+
+test "only a comma separates two people's names" {
+  name = each("Caio Melo e Ana Melo", "Caio Melo (Cacá)", "Caio Melo = Cacá")
+  expect roll(census_of("home of {name}")) == "{name} 0, Eva 0"
+  expect roll(census_of("forward {name} to 7 on B")) == "{name} 1, Eva 0"
+}

@@ -78,3 +78,9 @@ test "the format's own words aren't taken for a door's number" {
 }
 
 expect hillside_of("lane A\n left 9 left, 9 (right door), Mark 2").doors.size == 3
+
+test "a side after a door's number, or same as in its note, is just part of its address" {
+  hillside = hillside_of("lane Beco\n left 9\nlane A\n left 2, 4 right 1, 1 (same as 9 on Beco)")
+  expect hillside.doors.map(door => door.main_address)
+    == ["Beco 9", "A 2", "A 4 right 1", "A 1 (same as 9 on Beco)"]
+}

@@ -4,9 +4,21 @@ import ./command { how_to, refusal, run_tool, success }
 
 with scenarios
 
+const readme: Str = embed "../README.md"
+const first_walks: Str = embed "../examples/first.walks"
+const first_bag: Str = embed "../examples/first.bag"
 const sabia: Str = embed "../examples/sabia.walks"
 
-test "the example compiles without warnings" {
+test "the first example in README.md runs as it's shown" {
+  (_, example) = readme.cut_text("## A first example")
+  blocks = (example else "").cut_text("\n## ").0.split_text("```\n").list()
+  printout = run_tool("w.walks --bag b.bag", first_walks, first_bag).stdout
+  expect blocks.size == 9 and blocks[1] == first_walks
+  expect printout.starts_with(blocks[3]) and printout.contains(blocks[5])
+  expect printout.ends_with(blocks[7])
+}
+
+test "the larger example compiles without warnings" {
   ran = run_tool("w.walks", sabia)
   expect ran.exit_code == 0 and ran.stderr == "" and not ran.stdout.contains("Warnings")
   expect ran.stdout.contains("Marta, 21 doors") and ran.stdout.contains("João, 11 doors")
